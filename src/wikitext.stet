@@ -1,0 +1,220 @@
+// Finds the calls and blanks in wikitext, by the rules of MediaWiki's preprocessor. Every text
+// parses: what doesn't match up is plain text.
+
+// This is MediaWiki's limit on how deep an expansion may go.
+pub const max_nesting = 100
+
+pub type Nodes = Frozen<List<Node>>
+
+pub type Node =
+  | text(Text)
+  | call(Call)
+  | blank(Blank)
+  | too_deep  // stands for braces that nest beyond `max_nesting`
+
+// `{{name|part|part}}`. No two calls in a text have the same `position`.
+pub data Call { name: Nodes, parts: List<Part>, position: Int, starts_line: Bool }
+
+// `value` or `name=value`.
+pub data Part { name: Nodes?, value: Nodes }
+
+// `{{{name}}}` or `{{{name|default}}}`.
+pub data Blank { name: Nodes, default: Nodes? }
+
+pub fn parse(source: Str) -> Nodes {
+  var parser = Parser { source }
+  parser.run()
+  Frozen.of(take parser.nodes)
+}
+
+// Inside a link or a heading, `|`, `=` and `}}` don't belong to the call around it.
+type Bracket = braces | link | heading
+
+// Something that has been opened and not yet closed. `start` is the node that holds its braces, and
+// `depth` is how deep the braces that have closed inside it went.
+type Opener {
+  bracket: Bracket,
+  count: Int = 0,
+  start: Int = 0,
+  separators: List<Separator> = [],
+  starts_line: Bool = false,
+  depth: Int = 0,
+}
+
+// The nodes that hold a part's `|`, and its first `=`.
+type Separator { pipe: Int, equals: Int? = none }
+
+// Braces and separators go into `nodes` as plain text, and are taken back out when their braces
+// close. So whatever is never closed needs no more work. The source before `copied` is in `nodes`.
+type Parser {
+  source: Str,
+  at: Int = 0,
+  copied: Int = 0,
+  nodes: List<Node> = [],
+  openers: List<Opener> = [],
+}
+
+const significant = ascii_set("\{\}[]|=\n")
+
+fn Parser.run(edit self) {
+  while @source.bytes[@at..].find_in(significant) is some(distance) {
+    @at += distance
+    match (@source[@at], @openers.last()?.bracket) {
+      ('{', _) => @open_braces()
+      ('}', some(:braces)) => @close_braces()
+      ('|', some(:braces)) => @start_part()
+      ('[', some(_)) => @open_link()
+      (']', some(:link)) => @close_link()
+      ('=', some(_)) => @read_equals()
+      ('\n', some(:heading)) => @pop_opener()
+      else => @at += 1
+    }
+  }
+
+  @at = @source.size
+  @copy_text()
+}
+
+fn Parser.copy_text(edit self) {
+  if @copied < @at { @nodes.push(:text(@source[@copied..@at])) }
+  @copied = @at
+}
+
+// Gives the next `size` bytes a node of their own, and returns its index.
+fn Parser.push_token(edit self, size: Int) -> Int {
+  @copy_text()
+  @at += size
+  @copy_text()
+  @nodes.size - 1
+}
+
+fn Parser.run_length(self, byte: u8, most: Int = Int.max_value()) -> Int {
+  var length = 0
+  while length < most and @source.get(@at + length) == byte { length += 1 }
+  length
+}
+
+fn Parser.is_at_line_start(self) -> Bool { @source.get(@at - 1) == '\n' }
+
+fn Parser.innermost(self) -> edit Opener { @openers[@openers.size - 1] }
+
+fn Parser.pop_opener(edit self) {
+  closed = @openers.pop() else panic("only an open bracket is closed")
+  if edit @openers.last() is some(outer) { outer.depth = max(outer.depth, closed.depth) }
+}
+
+fn Parser.open_link(edit self) {
+  count = @run_length('[')
+  if count >= 2 { @openers.push(Opener { bracket: :link, count }) }
+  @at += count
+}
+
+fn Parser.close_link(edit self) {
+  count = @run_length(']', 2)
+  @at += count
+  if count < 2 { return }
+
+  @innermost().count -= 2
+  if @innermost().count < 2 { @pop_opener() }
+}
+
+fn Parser.open_braces(edit self) {
+  count = @run_length('{')
+  if count < 2 {
+    @at += count
+    return
+  }
+
+  starts_line = @is_at_line_start()
+  start = @push_token(count)
+  @openers.push(Opener { bracket: :braces, count, start, starts_line })
+}
+
+fn Parser.start_part(edit self) {
+  pipe = @push_token(1)
+  @innermost().separators.push(Separator { pipe })
+}
+
+fn Parser.read_equals(edit self) {
+  ends_name = @innermost().separators.last() is some(part) and part.equals is none
+  if @is_at_line_start() and not (ends_name and @run_length('=', 2) == 1) {
+    @openers.push(Opener { bracket: :heading })
+    @at += 1
+  } else if ends_name {
+    equals = @push_token(1)
+    if edit @innermost().separators.last() is some(part) { part.equals = equals }
+  } else {
+    @at += 1
+  }
+}
+
+// Three braces make a blank, and two a call. They match the innermost of a run of opening braces.
+fn Parser.close_braces(edit self) {
+  count = @run_length('}', min(@innermost().count, 3))
+  if count < 2 {
+    @at += count
+    return
+  }
+
+  @copy_text()
+  @at += count
+  @copied = @at
+
+  edit opener = @openers[@openers.size - 1]
+  opener.count -= count
+  opener.depth += 1
+  separators = replace(edit opener.separators, [])
+  node = if count == 3 {
+    Node.blank(take_blank(edit @nodes, opener.start, separators))
+  } else {
+    parts = take_parts(edit @nodes, separators)
+    name = take_after(edit @nodes, opener.start)
+    Node.call(Call {
+      name,
+      parts,
+      position: @at,
+      starts_line: opener.starts_line and opener.count == 0,
+    })
+  }
+
+  if opener.count == 0 {
+    @nodes.truncate(opener.start)
+  } else if edit @nodes[opener.start] is :text(braces) {
+    braces.truncate(opener.count)
+  }
+
+  @nodes.push(if opener.depth > max_nesting { :too_deep } else { node })
+  if opener.count < 2 { @pop_opener() }
+}
+
+fn take_after(edit nodes: List<Node>, index: Int) -> Nodes { Frozen.of(nodes.split_off(index + 1)) }
+
+fn take_parts(edit nodes: List<Node>, separators: [Separator]) -> List<Part> {
+  var parts = List<Part>()
+  for separator in reverse separators {
+    value = take_after(edit nodes, separator.equals else separator.pipe)
+    var name: Nodes? = none
+    if separator.equals is some(equals) {
+      nodes.truncate(equals)
+      name = take_after(edit nodes, separator.pipe)
+    }
+
+    nodes.truncate(separator.pipe)
+    parts.push(Part { name, value })
+  }
+
+  parts.reverse()
+  parts
+}
+
+// A default keeps its `=`, and any parts after it are dropped.
+fn take_blank(edit nodes: List<Node>, start: Int, separators: [Separator]) -> Blank {
+  if separators.get(1) is some(second) { nodes.truncate(second.pipe) }
+  var default: Nodes? = none
+  if separators.first() is some(first) {
+    default = take_after(edit nodes, first.pipe)
+    nodes.truncate(first.pipe)
+  }
+
+  Blank { name: take_after(edit nodes, start), default }
+}
