@@ -1,5 +1,6 @@
 // Finds the calls and blanks in wikitext, by the rules of MediaWiki's preprocessor. Every text
 // parses: what doesn't match up is plain text.
+part tags
 
 // This is MediaWiki's limit on how deep an expansion may go.
 pub const max_nesting = 100
@@ -10,7 +11,8 @@ pub type Node =
   | text(Text)
   | call(Call)
   | blank(Blank)
-  | too_deep  // stands for braces that nest beyond `max_nesting`
+  | detached(Nodes)  // a tag's content that's expanded without the caller's values
+  | too_deep         // stands for braces that nest beyond `max_nesting`
 
 // `{{name|part|part}}`. No two calls in a text have the same `position`.
 pub data Call { name: Nodes, parts: List<Part>, position: Int, starts_line: Bool }
@@ -21,8 +23,12 @@ pub data Part { name: Nodes?, value: Nodes }
 // `{{{name}}}` or `{{{name|default}}}`.
 pub data Blank { name: Nodes, default: Nodes? }
 
-pub fn parse(source: Str) -> Nodes {
-  var parser = Parser { source }
+// A text is read in one way when its own page is shown, and in another when a page calls it.
+pub type Reading = shown | included
+
+// `tags` has the lower-case names of the wiki's extension tags, such as "ref" and "nowiki".
+pub fn parse(source: Str, reading: Reading, tags: Set<Text>) -> Nodes {
+  var parser = Parser { source, reading, tags }
   parser.run()
   Frozen.of(take parser.nodes)
 }
@@ -48,18 +54,30 @@ type Separator { pipe: Int, equals: Int? = none }
 // close. So whatever is never closed needs no more work. The source before `copied` is in `nodes`.
 type Parser {
   source: Str,
+  reading: Reading,
+  tags: read Set<Text>,
+  offset: Int = 0,  // where `source` begins in the page's text
   at: Int = 0,
   copied: Int = 0,
   nodes: List<Node> = [],
   openers: List<Opener> = [],
+  has_onlyinclude: Bool = false,
+  // These remember searches that failed, which would otherwise be repeated at every `<`.
+  has_no_tag_end: Bool = false,
+  unclosed_tags: Set<Text> = Set(),
 }
 
-const significant = ascii_set("\{\}[]|=\n")
+const significant = ascii_set("\{\}[]|=<\n")
 
 fn Parser.run(edit self) {
+  @has_onlyinclude =
+    @reading is :included and @source.contains(onlyinclude) and @source.contains(end_onlyinclude)
+  if @has_onlyinclude { @drop_until_onlyinclude() }
+
   while @source.bytes[@at..].find_in(significant) is some(distance) {
     @at += distance
     match (@source[@at], @openers.last()?.bracket) {
+      ('<', _) => @read_angle_bracket()
       ('{', _) => @open_braces()
       ('}', some(:braces)) => @close_braces()
       ('|', some(:braces)) => @start_part()
@@ -78,6 +96,12 @@ fn Parser.run(edit self) {
 fn Parser.copy_text(edit self) {
   if @copied < @at { @nodes.push(:text(@source[@copied..@at])) }
   @copied = @at
+}
+
+fn Parser.drop_until(edit self, end: Int) {
+  @copy_text()
+  @at = end
+  @copied = end
 }
 
 // Gives the next `size` bytes a node of their own, and returns its index.
@@ -156,9 +180,7 @@ fn Parser.close_braces(edit self) {
     return
   }
 
-  @copy_text()
-  @at += count
-  @copied = @at
+  @drop_until(@at + count)
 
   edit opener = @openers[@openers.size - 1]
   opener.count -= count
@@ -172,7 +194,7 @@ fn Parser.close_braces(edit self) {
     Node.call(Call {
       name,
       parts,
-      position: @at,
+      position: @offset + @at,
       starts_line: opener.starts_line and opener.count == 0,
     })
   }

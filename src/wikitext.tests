@@ -6,6 +6,7 @@ fn outline(nodes: Nodes) -> Text {
       :call(call) => "({outline(call.name)}{call.parts.map(part => outline_part(part)).join("")})"
       :blank(blank) =>
         "‹{outline(blank.name)}{blank.default.map(default => ",{outline(default)}") else ""}›"
+      :detached(content) => "«{outline(content)}»"
       :too_deep => "too deep"
     })
     .join("")
@@ -15,7 +16,10 @@ fn outline_part(part: Part) -> Text {
   ",{part.name.map(name => "{outline(name)}:") else ""}{outline(part.value)}"
 }
 
-fn parsed(source: Str) -> Text { outline(parse(source)) }
+const known_tags: Set<Text> = Set.of(["nowiki", "ref", "poem"])
+
+fn parsed(source: Str) -> Text { outline(parse(source, :shown, known_tags)) }
+fn included(source: Str) -> Text { outline(parse(source, :included, known_tags)) }
 
 test parsed {
   `a {{b}} c`               => "a (b) c"
@@ -40,6 +44,34 @@ test parsed {
 test "a heading doesn't name or split a part" {
   expect parsed(`{{a|` + "\n== b|c ==\n" + `|d}}`) == "(a,\n== b|c ==\n,d)"
   expect parsed(`{{a|b` + "\n" + `=c}}`) == "(a,b\n:c)"
+}
+
+test "comments are dropped, along with a line that has nothing else" {
+  expect parsed(`{{a<!-- | -->|b}} <!-- {{c}}`) == "(a,b) "
+  expect parsed("a\n <!--1--> <!--2-->\t\nb") == "a\nb"
+  expect parsed("a\n<!--1-->\n<!--2-->\nb") == "a\nb"
+  expect parsed("a\n <!--1--> c\nb <!--2-->\n") == "a\n  c\nb \n"
+}
+
+test "a text says which parts are shown, and which are included" {
+  source = "a<noinclude>b</noinclude><includeonly>c</includeonly><NOINCLUDE >d"
+  expect parsed(source) == "abd" and included(source) == "ac"
+
+  picked = "a<onlyinclude>b</onlyinclude>c<onlyinclude>d</onlyinclude>e"
+  expect parsed(picked) == "abcde" and included(picked) == "bd"
+  expect included(`{{<includeonly>a</includeonly><noinclude/>|b}}`) == "(a,b)"
+}
+
+test "a tag's content is left alone, or parsed apart from what's around it" {
+  expect parsed(`{{a|<nowiki>{{b}}|</nowiki>}}`) == `(a,<nowiki>{{b}}|</nowiki>)`
+  expect parsed(`{{a|<ref name=x>{{b}}|</REF >}}`) == "(a,<ref name=x>«(b)|»</REF >)"
+  expect parsed(`{{a|<ref name=x/>}}`) == "(a,<ref name=x/>)"
+  expect parsed(`<poem>{{{a}}}</poem>`) == "<poem>‹a›</poem>"
+}
+
+test "HTML and unclosed tags hide nothing" {
+  expect parsed(`{{a|<span id=x>|</span>}}`) == "(a,<span id:x>,</span>)"
+  expect parsed(`<nowiki>{{a}} <ref {{b}}`) == "<nowiki>(a) <ref (b)"
 }
 
 test "nesting is cut off at the wiki's limit" {

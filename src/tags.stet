@@ -1,0 +1,134 @@
+// Comments, the tags that choose what's included, and the wiki's extension tags.
+part of wikitext
+
+const onlyinclude = "<onlyinclude>"
+const end_onlyinclude = "</onlyinclude>"
+const blanks = ascii_set(" \t")
+const spaces = ascii_set(" \t\r\n")
+const name_bytes = ascii_set_where(c => c is 'a'..='z' | 'A'..='Z' | '0'..='9' | '-' | '_' | ':')
+
+type TagKind =
+  | dropped  // the tag goes, and what it encloses stays
+  | dropped_with_content
+  | verbatim
+  | detached  // its content is wikitext, in which no blank has a value
+  | expanded
+
+// Returns none for a tag that the preprocessor doesn't know, such as HTML's.
+fn Parser.tag_kind(self, name: Str) -> TagKind? {
+  match (@reading, name) {
+    (:shown, "noinclude" | "/noinclude" | "onlyinclude" | "/onlyinclude") => :dropped
+    (:included, "includeonly" | "/includeonly") => :dropped
+    (:shown, "includeonly") | (:included, "noinclude") => :dropped_with_content
+    else => if @tags.has(name) { extension_kind(name) } else { none }
+  }
+}
+
+// The wiki doesn't say what its tags do. One that isn't listed is expanded, so that no change in it
+// is missed.
+table extension_kind(name: Str) -> TagKind {
+  "nowiki" or "pre" or "source" or "syntaxhighlight" or "templatedata" => :verbatim
+  "math" or "chem" or "ce" or "score" or "timeline" or "hiero" or "graph" => :verbatim
+  "ref" or "references" or "gallery" => :detached
+  else                               => :expanded
+}
+
+fn Parser.find(self, wanted: Str, start: Int) -> Int? {
+  start + (try @source.bytes[start..].find_bytes(wanted))
+}
+
+fn Parser.drop_until_onlyinclude(edit self) {
+  @drop_until(@find(onlyinclude, @at).map(start => start + onlyinclude.size) else @source.size)
+}
+
+fn Parser.read_angle_bracket(edit self) {
+  rest = @source[@at..]
+  if @has_onlyinclude and rest.starts_with(end_onlyinclude) { return @drop_until_onlyinclude() }
+  if rest.starts_with("<!--") { return @drop_comment() }
+
+  name_end = rest.skip(if rest.starts_with("</") { 2 } else { 1 }, name_bytes)
+  name = rest[1..name_end].lower_ascii()
+  is_whole_name =
+    rest.get(name_end) is some(' ' | '\t' | '\r' | '\n' | '>') or rest[name_end..].starts_with("/>")
+  if is_whole_name and @tag_kind(name) is some(kind) and @find_tag_end() is some(end) {
+    @read_element(name, kind, end)
+  } else {
+    @at += 1
+  }
+}
+
+fn Parser.find_tag_end(edit self) -> Int? {
+  if @has_no_tag_end { return none }
+  found = @find(">", @at)
+  @has_no_tag_end = found is none
+  (try found) + 1
+}
+
+// Returns where the closing tag starts and ends.
+fn Parser.find_closing_tag(edit self, name: Str, content_start: Int) -> (Int, Int)? {
+  if @unclosed_tags.has(name) { return none }
+  var search_from = content_start
+  while @find("</", search_from) is some(start) {
+    search_from = start + 2
+    name_end = @source.skip(search_from, name_bytes)
+    last = @source.skip(name_end, spaces)
+    if @source[search_from..name_end].equals_no_case_ascii(name) and @source.get(last) == '>' {
+      return (start, last + 1)
+    }
+  }
+
+  @unclosed_tags.add(name)
+  none
+}
+
+fn Parser.read_element(edit self, name: Str, kind: TagKind, content_start: Int) {
+  has_content = kind is not :dropped and @source[content_start - 2] != '/'
+  closing = if has_content { @find_closing_tag(name, content_start) } else { none }
+  (content_end, end) = closing else (content_start, content_start)
+  match kind {
+    :dropped | :dropped_with_content => {
+      @drop_until(if has_content and closing is none { @source.size } else { end })
+    }
+    :verbatim => @at = end
+    :detached | :expanded => {
+      var inner = Parser {
+        source: @source[content_start..content_end],
+        reading: :shown,
+        tags: @tags,
+        offset: @offset + content_start,
+      }
+
+      inner.run()
+      content = take inner.nodes
+
+      @at = content_start
+      @drop_until(content_end)
+      @at = end
+      if kind is :detached and closing is not none {
+        @nodes.push(:detached(Frozen.of(content)))
+      } else {
+        @nodes.append(content)
+      }
+    }
+  }
+}
+
+fn Parser.comment_end(self, start: Int) -> Int {
+  @find("-->", start + 4).map(close => close + 3) else @source.size
+}
+
+// A line that has nothing but comments is dropped whole.
+fn Parser.drop_comment(edit self) {
+  before = @source[@copied..@at].trim_end_chars(blanks)
+  line_start = @copied + before.size
+  if @source.get(line_start - 1) == '\n' {
+    var end = @at
+    while @source[end..].starts_with("<!--") { end = @source.skip(@comment_end(end), blanks) }
+    if @source.get(end) == '\n' {
+      @at = line_start
+      return @drop_until(end + 1)
+    }
+  }
+
+  @drop_until(@comment_end(@at))
+}
