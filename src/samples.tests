@@ -1,0 +1,56 @@
+// A small wiki's settings, for the other modules' tests.
+import ./sites { Site, Word, Words }
+import ./titles { Namespace, Namespaces, Title }
+
+pub fn namespaces() -> List<Namespace> {
+  [
+    Namespace { id: -1, name: "Special" },
+    Namespace { id: 0, name: "" },
+    Namespace { id: 2, name: "User", has_subpages: true },
+    Namespace { id: 10, name: "Template", aliases: ["TM"], has_subpages: true },
+  ]
+}
+
+pub fn words() -> List<Word> {
+  var all: List<Word> = [
+    Word { id: "redirect", aliases: ["#REDIRECT", "#WEITERLEITUNG"] },
+    Word { id: "default", aliases: ["#default"], is_case_sensitive: true },
+    Word { id: "if", aliases: ["if", "si"], is_function: true },
+  ]
+  for id in ["subst", "safesubst", "msg", "msgnw", "raw"] {
+    all.push(Word { id, aliases: ["{id.upper_ascii()}:"] })
+  }
+
+  for id in ["ifeq", "switch", "expr", "ifexpr", "invoke", "lst"] {
+    all.push(Word { id, aliases: [id], is_function: true })
+  }
+
+  for id in ["lc", "uc", "lcfirst", "ucfirst", "formatnum"] {
+    all.push(Word { id, aliases: ["{id.upper_ascii()}:"], is_function: true })
+  }
+
+  for id in ["!", "=", "pagename", "fullpagename", "namespace", "currentyear"] {
+    aliases: List<Text> = [id.upper_ascii()]
+    all.push(Word {
+      id,
+      aliases,
+      is_case_sensitive: true,
+      is_variable: true,
+      is_function: id.contains("name"),
+    })
+  }
+
+  all
+}
+
+pub fn site() -> Site {
+  Site {
+    namespaces: Namespaces(namespaces()),
+    tags: Set.of(["nowiki", "ref"]),
+    words: Words(words()),
+  }
+}
+
+pub fn title(written: Str) -> Title {
+  Namespaces(namespaces()).parse(written, 0) else panic("a test's titles are valid")
+}
