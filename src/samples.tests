@@ -1,5 +1,6 @@
 // A small wiki's settings, for the other modules' tests.
 import ./sites { Site, Word, Words }
+import ./snapshots { Page, Snapshot }
 import ./titles { Namespace, Namespaces, Title }
 
 pub fn namespaces() -> List<Namespace> {
@@ -53,4 +54,15 @@ pub fn site() -> Site {
 
 pub fn title(written: Str) -> Title {
   Namespaces(namespaces()).parse(written, 0) else panic("a test's titles are valid")
+}
+
+pub fn page(name: Str, text: Str) -> Frozen<Page> { Frozen.of(Page(site(), title(name), text)) }
+
+// Template:Gone is known not to exist, and Template:Lost couldn't be fetched.
+pub fn snapshot(pages: [(Str, Str)]) -> Snapshot {
+  var fetched = Snapshot()
+  for (name, text) in pages { fetched.add(title(name), :page(page(name, text))) }
+  fetched.add(title("TM:Gone"), :missing)
+  fetched.add(title("TM:Lost"), :unavailable("timed out"))
+  fetched
 }

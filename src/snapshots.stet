@@ -1,12 +1,14 @@
 // The pages that have been fetched, and the two views of them that are compared.
 import ./sites { Site }
 import ./titles { Title }
+import ./unknowns
 import ./wikitext
 
 // `title` is the wiki's own spelling, which may differ from the one that the page was asked for by.
 pub data Page { title: Title, text: Text, redirect: Title?, included: wikitext.Nodes }
 
-pub fn Page.new(site: Site, title: Title, text: Str) -> Page {
+pub fn Page.new(site: Site, title: Title, source: Str) -> Page {
+  text = unknowns.cleaned(source)
   Page {
     title,
     text,

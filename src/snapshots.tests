@@ -1,6 +1,4 @@
-import ./samples { site, title }
-
-fn page(name: Str, text: Str) -> Frozen<Page> { Frozen.of(Page(site(), title(name), text)) }
+import ./samples { page, title }
 
 test "a later answer for a title is ignored" {
   var snapshot = Snapshot()

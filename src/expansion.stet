@@ -1,0 +1,199 @@
+// Expands a page's templates as MediaWiki does, from the pages that have been fetched so far.
+import ./sites { Site }
+import ./snapshots { Page, View }
+import ./titles { Title }
+import ./unknowns { is_known }
+import ./wikitext { Blank, Call, Node, Nodes, Part }
+
+// Each of `loops` is a chain of calls that ends where it began.
+pub data Expansion { text: Text, loops: Set<List<Title>> }
+
+pub type Obstacle = too_deep | too_large | unavailable(Title, reason: Text)
+
+// `:needs` asks for pages to be fetched, and the expansion to be tried again.
+pub type Outcome = expanded(Expansion) | needs(Set<Title>) | blocked(Obstacle)
+
+// A few lines of templates can multiply without end. These are well above what MediaWiki allows by
+// default, which is a million nodes and 2 MiB of included text.
+const max_text_bytes = 8 << 20
+const max_work = 256 << 20
+const work_per_node = 64  // A byte of text costs 1.
+
+const max_redirects = 2  // MediaWiki includes a third redirect as text.
+
+// `nodes` is the text of `page`, read as it's shown.
+pub fn expand(site: Site, view: View, page: Title, nodes: Nodes) -> Outcome {
+  var expander = Expander { site, view, page }
+  text = expander.expand(nodes, page_frame) catch obstacle {
+    // An obstacle may lie on a branch that the missing pages will rule out.
+    return if expander.needed.is_empty() { :blocked(obstacle) } else { :needs(expander.needed) }
+  }
+
+  if not expander.needed.is_empty() { return :needs(expander.needed) }
+  :expanded(Expansion { text, loops: expander.loops })
+}
+
+// One call of a template. `caller` is the frame that its arguments are expanded in.
+type Frame { template: Title?, caller: FrameId?, arguments: Map<Text, Argument> = Map() }
+
+type FrameId = Size
+const page_frame = 0
+
+// An argument is only expanded when it's first read, and `value` then keeps the result.
+type Argument { nodes: Nodes, is_named: Bool, value: Text? = none }
+
+type Expander {
+  site: read Site,
+  view: read View,
+  page: read Title,
+  frames: List<Frame> = [Frame { template: none, caller: none }],
+  depth: Int = 0,
+  work: Int = 0,
+  needed: Set<Title> = Set(),
+  loops: Set<List<Title>> = Set(),
+}
+
+fn Expander.spend(edit self, work: Int) {
+  @work += work
+  if @work > max_work { fail Obstacle.too_large }
+}
+
+fn Expander.expand(edit self, nodes: Nodes, frame: FrameId) -> Text {
+  if @depth > wikitext.max_nesting { fail Obstacle.too_deep }
+  @depth += 1
+  var text = ""
+  for node in nodes.value {
+    match node {
+      :text(plain) => text.add(plain)
+      :call(call) => text.add(@expand_call(call, frame))
+      :blank(blank) => text.add(@fill(blank, frame))
+      :detached(content) => text.add(@expand_in(content, Frame { template: none, caller: frame }))
+      :too_deep => fail Obstacle.too_deep
+    }
+
+    if text.size > max_text_bytes { fail Obstacle.too_large }
+  }
+
+  @spend(text.size + work_per_node * nodes.value.size)
+  @depth -= 1
+  text
+}
+
+fn Expander.expand_in(edit self, nodes: Nodes, take frame: Frame) -> Text {
+  @frames.push(frame)
+  text = @expand(nodes, @frames.size - 1)
+  _ = @frames.pop()
+  text
+}
+
+fn Expander.expand_part(edit self, part: Part, frame: FrameId) -> Text {
+  name = part.name else return @expand(part.value, frame)
+  "{@expand(name, frame)}={@expand(part.value, frame)}"
+}
+
+fn Expander.fill(edit self, blank: Blank, frame: FrameId) -> Text {
+  name = @expand(blank.name, frame)
+  if @read_argument(name.trim(), frame) is some(value) { return value }
+  if blank.default is some(default) { @expand(default, frame) } else { "\{\{\{{name}\}\}\}" }
+}
+
+fn Expander.read_argument(edit self, name: Str, frame: FrameId) -> Text? {
+  argument = try @frames[frame].arguments.get(name)
+  if argument.value is some(value) { return value }
+
+  caller = @frames[frame].caller else panic("only a call has arguments")
+  expanded = @expand(argument.nodes, caller)
+  value: Text = if argument.is_named { expanded.trim() } else { expanded }
+  @frames[frame].arguments[name].value = value
+  value
+}
+
+fn Expander.expand_call(edit self, call: Call, frame: FrameId) -> Text {
+  @spend(work_per_node * call.parts.size)
+  name = @expand(call.name, frame)
+  if not is_known(name) { return unknowns.marked(@as_written(name, call, frame)) }
+
+  title = @site.namespaces.parse_call(name.trim(), @page) else return @as_written(name, call, frame)
+  text = @include(title, name, call, frame)
+
+  // A table or a list only works at the start of a line, so the wiki gives it one.
+  starts_block = text.starts_with(`{|`) or text.get(0) is some(':' | ';' | '#' | '*')
+  if starts_block and not call.starts_line { "\n{text}" } else { text }
+}
+
+// Returns the call itself, with its parts expanded.
+fn Expander.as_written(edit self, name: Str, call: Call, frame: FrameId) -> Text {
+  var text = "\{\{{name}"
+  for part in call.parts { text.add("|{@expand_part(part, frame)}") }
+  text + `}}`
+}
+
+// Where a title leads, once redirects are followed.
+type Destination = page(Frozen<Page>) | missing | not_fetched(Title) | circle(List<Title>)
+
+fn Expander.follow(self, title: Title) -> Destination {
+  var next = title, passed = List<Title>()
+  loop {
+    page = match @view.get(next) else return :not_fetched(next) {
+      :page(found) => found
+      :missing => return :missing
+      :unavailable(reason) => fail Obstacle.unavailable(next, reason)
+    }
+
+    if passed.find(page.title) is some(first) { return :circle(passed[first..] + [page.title]) }
+    next = page.redirect else return :page(page)
+    if passed.size == max_redirects { return :page(page) }
+    passed.push(page.title)
+  }
+}
+
+fn Expander.include(edit self, title: Title, name: Str, call: Call, frame: FrameId) -> Text {
+  page = match @follow(title) {
+    :page(found) => found
+    :missing => return "[[:{title}]]"
+    :circle(chain) => return @report_loop(chain)
+    :not_fetched(needed) => {
+      // Going on, through its arguments too, finds more pages to fetch in the same batch.
+      @needed.add(needed)
+      return unknowns.marked(@as_written(name, call, frame))
+    }
+  }
+
+  if @loop_through(page.title, frame) is some(chain) { return @report_loop(chain) }
+  arguments = @bind(call.parts, frame)
+  @expand_in(page.included, Frame { template: page.title, caller: frame, arguments })
+}
+
+// Unnamed arguments are numbered from 1, and the last of the same name wins.
+fn Expander.bind(edit self, parts: [Part], frame: FrameId) -> Map<Text, Argument> {
+  var arguments = Map<Text, Argument>(), number = 0
+  for part in parts {
+    if part.name is some(name) {
+      arguments[@expand(name, frame).trim()] = Argument { nodes: part.value, is_named: true }
+    } else {
+      number += 1
+      arguments["{number}"] = Argument { nodes: part.value, is_named: false }
+    }
+  }
+
+  arguments
+}
+
+// Returns the frames from the page's own down to this one.
+fn Expander.ancestry(self, frame: FrameId) -> List<FrameId> {
+  var chain: List<FrameId> = [frame]
+  while @frames[chain[chain.size - 1]].caller is some(caller) { chain.push(caller) }
+  chain.reversed()
+}
+
+// Returns the loop that calling `template` from `frame` would close.
+fn Expander.loop_through(self, template: Title, frame: FrameId) -> List<Title>? {
+  callers = @ancestry(frame)
+  first = try callers.find_where(caller => @frames[caller].template == template)
+  callers[first..].filter_map(caller => @frames[caller].template) + [template]
+}
+
+fn Expander.report_loop(edit self, chain: [Title]) -> Text {
+  @loops.add(copy chain)
+  `<span class="error">Template loop detected: ` + "[[{chain[0]}]]</span>"
+}
