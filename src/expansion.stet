@@ -1,4 +1,8 @@
 // Expands a page's templates as MediaWiki does, from the pages that have been fetched so far.
+part functions
+
+import html
+import unicode
 import ./sites { Site }
 import ./snapshots { Page, View }
 import ./titles { Title }
@@ -113,8 +117,12 @@ fn Expander.expand_call(edit self, call: Call, frame: FrameId) -> Text {
   name = @expand(call.name, frame)
   if not is_known(name) { return unknowns.marked(@as_written(name, call, frame)) }
 
-  title = @site.namespaces.parse_call(name.trim(), @page) else return @as_written(name, call, frame)
-  text = @include(title, name, call, frame)
+  text = match @site.callee(name, not call.parts.is_empty(), @page) {
+    :template(title) => @include(title, name, call, frame)
+    :function(id, first) =>
+      @evaluate(id, first, call.parts, frame) else unknowns.marked(@as_written(name, call, frame))
+    :invalid => @as_written(name, call, frame)
+  }
 
   // A table or a list only works at the start of a line, so the wiki gives it one.
   starts_block = text.starts_with(`{|`) or text.get(0) is some(':' | ';' | '#' | '*')

@@ -80,3 +80,38 @@ test "templates that go too deep or multiply are stopped" {
   expect chain(110, 1, "a") == :blocked(:too_deep)
   expect chain(40, 2, "a".repeat(1000)) == :blocked(:too_large)
 }
+
+test "conditions choose as the wiki's do" {
+  cases: [(Str, Str)] = [
+    (`{{#if: x | a=b | c }}`, "a=b"),
+    (`{{#if: {{{x|}}} | a | c }}`, "c"),
+    (`{{#if: | a }}`, ""),
+    (`{{ {{{|safesubst:}}}#si:0|a|{{Lost}}}}`, "a"),
+    (`{{#ifeq: 01 | 1.0 | a | b }}`, "a"),
+    (`{{#ifeq: 1e3 | +1000 | a | b }}`, "a"),
+    (`{{#ifeq: .5 | 0.50 | a | b }}`, "a"),
+    (`{{#ifeq: 9007199254740993 | 9007199254740992 | a | b }}`, "b"),
+    (`{{#ifeq: x | X | a | b }}`, "b"),
+    (`{{#ifeq: &amp; | & | a | b }}`, "a"),
+    (`{{#switch: b | a = 1 | b | c = 2 | d = {{Lost}} }}`, "2"),
+    (`{{#switch: z | #default = 0 | a = 1 }}`, "0"),
+    (`{{#switch: a | #default = 0 | a = 1 }}`, "1"),
+    (`{{#switch: z | #default | a = 1 | b = 2 }}`, "1"),
+    (`{{#switch: z | #default = 0 | last }}`, "last"),
+    (`{{#switch: z | a = 1 }}`, ""),
+    (`{{#switch: | = blank | other }}`, "blank"),
+    (`a{{#if:x|:b}}`, "a\n:b"),
+  ]
+  for (text, wanted) in cases { expect expanded(text) == wanted }
+}
+
+test "case functions and the page's name are worked out" {
+  expect expanded(`{{lc:ÄB}} {{UC: äb }} {{lcfirst:ÄB}} {{ucfirst:äb}}{{lcfirst:}}`)
+    == "äb ÄB äB Äb"
+  expect expanded(`{{FULLPAGENAME}} {{NAMESPACE}} {{PAGENAME}}`) == "User:Ann User Ann"
+  expect expanded(`{{Echo|a{{!}}b{{=}}c}}`) == "[a|b=c]"
+}
+
+test "a condition on a page that isn't fetched yet asks for both branches" {
+  expect outcome(`{{#if:{{A}}|{{B}}|{{Lost}}}}`) == :needs(Set.of([title("TM:A"), title("TM:B")]))
+}

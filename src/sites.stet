@@ -44,12 +44,10 @@ pub fn Words.new(all: [Word]) -> Words {
 }
 
 // Returns the function's id, with a # if it was written with one.
-pub fn Words.function(self, written: Str) -> Text? {
+fn Words.function(self, written: Str) -> Text? {
   bare = written.strip_prefix("#") else return @functions.id(written)
   "#{try @functions.id(bare)}"
 }
-
-pub fn Words.variable(self, written: Str) -> Text? { @variables.id(written) }
 
 // Returns what follows the word `id`, if `text` begins with it, in any case.
 pub fn Words.strip(self, id: Str, text: Str) -> Str? {
@@ -71,4 +69,27 @@ pub fn Site.redirect_in(self, text: Str) -> Title? {
   (inside, some(_)) = link.cut_text("]]") else return none
   written = inside.cut('|').0
   @namespaces.parse(written.percent_decode() else "{written}", titles.article_namespace)
+}
+
+// What a call's name refers to. A function's `first` is what follows its colon. A variable, such as
+// PAGENAME, is a function without one.
+pub type Callee = template(Title) | function(id: Text, first: Text?) | invalid
+
+// `page` is the page that's being shown.
+pub fn Site.callee(self, written: Str, has_parts: Bool, page: Title) -> Callee {
+  var name = written.trim()
+
+  // These only differ from a plain call when a page is saved, or in the wiki's own messages.
+  for prefix in ["safesubst", "msg", "raw"] { name = @words.strip(prefix, name) else name }
+
+  for prefix in ["subst", "msgnw"] {
+    if @words.strip(prefix, name) is some(rest) { return :function(prefix, rest) }
+  }
+
+  if not has_parts and @words.variables.id(name) is some(id) { return :function(id, none) }
+  if name.cut(':') is (before, some(first)) and @words.function(before) is some(id) {
+    return :function(id, first.trim())
+  }
+
+  :template(@namespaces.parse_call(name, page) else return :invalid)
 }

@@ -1,0 +1,76 @@
+// The conditions, and the few other functions that are worked out here.
+part of expansion
+
+// Returns none for any other function, or if the answer hangs on something unknown.
+fn Expander.evaluate(edit self, id: Str, first: Str?, parts: [Part], frame: FrameId) -> Text? {
+  subject = first else return variable(id, @page)
+  if not is_known(subject) { return none }
+  match id {
+    "#if" => @branch(parts, if subject.is_empty() { 1 } else { 0 }, frame)
+    "#ifeq" => {
+      other = @branch(parts, 0, frame)
+      if not is_known(other) { return none }
+      @branch(parts, if is_same_value(subject, other) { 1 } else { 2 }, frame)
+    }
+    "#switch" => @switch(subject, parts, frame)
+    "lc" => unicode.lower(subject)
+    "uc" => unicode.upper(subject)
+    "lcfirst" => unicode.lower(subject.first_chars(1)) + subject[subject.first_chars(1).size..]
+    "ucfirst" => titles.capitalized(subject)
+    else => none
+  }
+}
+
+fn variable(id: Str, page: Title) -> Text? {
+  match id {
+    "!" => "|"
+    "=" => "="
+    "fullpagename" => page.text
+    "namespace" => page.split().0
+    "pagename" => page.split().1
+    else => none
+  }
+}
+
+fn Expander.branch(edit self, parts: [Part], index: Int, frame: FrameId) -> Text {
+  @expand_part(parts.get(index) else return "", frame).trim()
+}
+
+// A case with no `=` shares the next one's result. If it's the last, it's the default.
+fn Expander.switch(edit self, subject: Str, cases: [Part], frame: FrameId) -> Text? {
+  var has_matched = false, is_default = false, default: Nodes? = none
+  for index, case in cases {
+    if has_matched and case.name is not none { return @expand(case.value, frame).trim() }
+
+    label: Text = @expand(case.name else case.value, frame).trim()
+    if case.name is none and index == cases.size - 1 { return label }
+    if not is_known(label) { return none }
+
+    has_matched = has_matched or is_same_value(subject, label)
+    is_default = is_default or @site.words.strip("default", label) == ""
+    if case.name is none { continue }
+    if has_matched { return @expand(case.value, frame).trim() }
+    if is_default { default = case.value }
+    is_default = false
+  }
+
+  @expand(default else return "", frame).trim()
+}
+
+// Two numbers are compared by value, so that 01 equals 1.0.
+fn is_same_value(left: Str, right: Str) -> Bool {
+  a = decoded(left)
+  b = decoded(right)
+  if a == b { return true }
+  if a.to_int() is some(x) and b.to_int() is some(y) { return x == y }
+  number(a) is some(p) and number(b) is some(q) and p == q
+}
+
+fn decoded(text: Str) -> Text {
+  if text.has('&') { html.unescape(text).trim() } else { text }
+}
+
+fn number(text: Str) -> F64? {
+  is_numeral = text.bytes.all(byte => byte is '0'..='9' | '+' | '-' | '.' | 'e' | 'E')
+  if is_numeral { text.to_float() } else { none }
+}
