@@ -9,8 +9,9 @@ import ./titles { Title }
 import ./unknowns { is_known }
 import ./wikitext { Blank, Call, Node, Nodes, Part }
 
-// Each of `loops` is a chain of calls that ends where it began.
-pub data Expansion { text: Text, loops: Set<List<Title>> }
+// Each of `loops` is a chain of calls that ends where it began. `blind_spot` names something
+// that wasn't run and could itself call the template, so that the same text may hide a change.
+pub data Expansion { text: Text, loops: Set<List<Title>>, blind_spot: Text? }
 
 pub type Obstacle = too_deep | too_large | unavailable(Title, reason: Text)
 
@@ -34,7 +35,7 @@ pub fn expand(site: Site, view: View, page: Title, nodes: Nodes) -> Outcome {
   }
 
   if not expander.needed.is_empty() { return :needs(expander.needed) }
-  :expanded(Expansion { text, loops: expander.loops })
+  :expanded(Expansion { text, loops: expander.loops, blind_spot: expander.blind_spot })
 }
 
 // One call of a template. `caller` is the frame that its arguments are expanded in.
@@ -55,6 +56,7 @@ type Expander {
   work: Int = 0,
   needed: Set<Title> = Set(),
   loops: Set<List<Title>> = Set(),
+  blind_spot: Text? = none,
 }
 
 fn Expander.spend(edit self, work: Int) {
@@ -97,6 +99,11 @@ fn Expander.expand_part(edit self, part: Part, frame: FrameId) -> Text {
 
 fn Expander.fill(edit self, blank: Blank, frame: FrameId) -> Text {
   name = @expand(blank.name, frame)
+  if not is_known(name) {
+    default = blank.default.map(nodes => "|{@expand(nodes, frame)}") else ""
+    return unknowns.marked("\{\{\{{name}{default}\}\}\}{@read_all_arguments(frame)}")
+  }
+
   if @read_argument(name.trim(), frame) is some(value) { return value }
   if blank.default is some(default) { @expand(default, frame) } else { "\{\{\{{name}\}\}\}" }
 }
@@ -112,16 +119,27 @@ fn Expander.read_argument(edit self, name: Str, frame: FrameId) -> Text? {
   value
 }
 
+// For something unknown that may read any of the frame's arguments, and so depends on them all.
+fn Expander.read_all_arguments(edit self, frame: FrameId) -> Text {
+  var text = ""
+  for name in @frames[frame].arguments.keys() {
+    value = @read_argument(name, frame) else panic("the name is one of the frame's")
+    @spend(work_per_node + value.size)
+    text.add("|{name}={value}")
+  }
+
+  text
+}
+
 fn Expander.expand_call(edit self, call: Call, frame: FrameId) -> Text {
   @spend(work_per_node * call.parts.size)
   name = @expand(call.name, frame)
-  if not is_known(name) { return unknowns.marked(@as_written(name, call, frame)) }
-
   text = match @site.callee(name, not call.parts.is_empty(), @page) {
+    :template(title) if title.namespace < 0 => @leave_unknown(name, call, frame)  // a special page
     :template(title) => @include(title, name, call, frame)
-    :function(id, first) =>
-      @evaluate(id, first, call.parts, frame) else unknowns.marked(@as_written(name, call, frame))
-    :invalid => @as_written(name, call, frame)
+    :function(id, first) => @call_function(id, first, name, call, frame)
+    :invalid if is_known(name) => @as_written(name, call, frame)
+    :invalid => @leave_blind_spot(computed_name, name, call, frame)
   }
 
   // A table or a list only works at the start of a line, so the wiki gives it one.
@@ -134,6 +152,17 @@ fn Expander.as_written(edit self, name: Str, call: Call, frame: FrameId) -> Text
   var text = "\{\{{name}"
   for part in call.parts { text.add("|{@expand_part(part, frame)}") }
   text + `}}`
+}
+
+fn Expander.leave_unknown(edit self, name: Str, call: Call, frame: FrameId) -> Text {
+  unknowns.marked(@as_written(name, call, frame))
+}
+
+const computed_name = "a name that can't be worked out"
+
+fn Expander.leave_blind_spot(edit self, what: Str, name: Str, call: Call, frame: FrameId) -> Text {
+  if @blind_spot is none { @blind_spot = what }
+  @leave_unknown(name, call, frame)
 }
 
 // Where a title leads, once redirects are followed.
@@ -163,12 +192,16 @@ fn Expander.include(edit self, title: Title, name: Str, call: Call, frame: Frame
     :not_fetched(needed) => {
       // Going on, through its arguments too, finds more pages to fetch in the same batch.
       @needed.add(needed)
-      return unknowns.marked(@as_written(name, call, frame))
+      return @leave_unknown(name, call, frame)
     }
   }
 
   if @loop_through(page.title, frame) is some(chain) { return @report_loop(chain) }
   arguments = @bind(call.parts, frame)
+  if arguments.any((key, _) => not is_known(key)) {
+    return @leave_blind_spot(computed_name, name, call, frame)
+  }
+
   @expand_in(page.included, Frame { template: page.title, caller: frame, arguments })
 }
 

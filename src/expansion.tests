@@ -12,6 +12,7 @@ const templates: [(Str, Str)] = [
   ("TM:Two", "#REDIRECT [[TM:One]]"),
   ("TM:Three", "#REDIRECT [[TM:Two]]"),
   ("TM:Circle", "#REDIRECT [[TM:Circle]]"),
+  ("TM:Lua", `{{#invoke:Box|main}}`),
   ("Article", "prose"),
 ]
 
@@ -114,4 +115,29 @@ test "case functions and the page's name are worked out" {
 
 test "a condition on a page that isn't fetched yet asks for both branches" {
   expect outcome(`{{#if:{{A}}|{{B}}|{{Lost}}}}`) == :needs(Set.of([title("TM:A"), title("TM:B")]))
+}
+
+fn bracketed(text: Str) -> Text { expanded(text).replace("\u{1}", "‹").replace("\u{2}", "›") }
+
+test bracketed {
+  `{{#expr:{{Echo|1}}}}`             => `‹{{#expr:[1]}}›`
+  `{{#if:{{#expr:1}}|{{Echo|a}}|b}}` => `‹{{#if:‹{{#expr:1}}›|[a]|b}}›`
+  `{{#if:x|{{CURRENTYEAR}}|b}}`      => `‹{{CURRENTYEAR}}›`
+  `{{#switch:a|{{#expr:1}}=1|a=2}}`  => `‹{{#switch:a|‹{{#expr:1}}›=1|a=2}}›`
+  `{{Lua|a|b={{Echo|c}}}}`           => `‹‹{{#invoke:Box|main}}›|1=a|b=[c]›`
+  `{{{ {{#expr:1}}|a}}}`             => `‹{{{ ‹{{#expr:1}}›|a}}}›`
+  `{{Special:Recent}}`               => `‹{{Special:Recent}}›`
+  `{{#unheard of:a}}`                => `{{#unheard of:a}}`
+}
+
+fn blind_spot(text: Str) -> Text { expansion(text).blind_spot else "none" }
+
+test blind_spot {
+  `{{Lua}}`                                => "#invoke"
+  `{{#lst:Article|intro}}`                 => "#lst"
+  `{{msgnw:Echo}}`                         => "msgnw"
+  `{{News {{CURRENTYEAR}}}}`               => "a name that can't be worked out"
+  `{{Echo|{{#expr:1}}=a}}`                 => "a name that can't be worked out"
+  `{{#ifexpr:{{CURRENTYEAR}}>1|{{Echo}}}}` => "none"
+  `{{#if:|{{Lua}}}}`                       => "none"
 }

@@ -1,6 +1,33 @@
 // The conditions, and the few other functions that are worked out here.
 part of expansion
 
+// These aren't worked out, but they include no page, so equal calls of one have equal results.
+const self_contained: Set<Text> = Set.of([
+  "#if", "#ifeq", "#switch", "#expr", "#ifexpr", "#iferror", "#ifexist", "#time", "#timel",
+  "#titleparts", "#rel2abs", "#tag", "#language", "#formatdate", "#property", "#statements",
+  "#coordinates", "lc", "uc", "lcfirst", "ucfirst", "ns", "nse", "urlencode", "anchorencode",
+  "localurl", "fullurl", "canonicalurl", "filepath", "formatnum", "padleft", "padright", "plural",
+  "grammar", "gender", "displaytitle", "defaultsort", "shortdesc",
+])
+
+fn Expander.call_function(
+  edit self,
+  id: Str,
+  first: Str?,
+  name: Str,
+  call: Call,
+  frame: FrameId,
+) -> Text {
+  if @evaluate(id, first, call.parts, frame) is some(result) { return result }
+  if self_contained.has(id) or @site.words.is_variable(id) {
+    return @leave_unknown(name, call, frame)
+  }
+
+  // A Lua module can also read the arguments of the template that invokes it.
+  written = @leave_blind_spot(id, name, call, frame)
+  if id == "#invoke" { unknowns.marked(written + @read_all_arguments(frame)) } else { written }
+}
+
 // Returns none for any other function, or if the answer hangs on something unknown.
 fn Expander.evaluate(edit self, id: Str, first: Str?, parts: [Part], frame: FrameId) -> Text? {
   subject = first else return variable(id, @page)

@@ -49,6 +49,8 @@ fn Words.function(self, written: Str) -> Text? {
   "#{try @functions.id(bare)}"
 }
 
+pub fn Words.is_variable(self, id: Str) -> Bool { @by_id.get(id)?.is_variable else false }
+
 // Returns what follows the word `id`, if `text` begins with it, in any case.
 pub fn Words.strip(self, id: Str, text: Str) -> Str? {
   from text
