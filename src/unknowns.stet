@@ -9,3 +9,27 @@ pub fn without_marks(text: Str) -> Text { text.replace("\u{1}", "").replace("\u{
 pub fn cleaned(text: Str) -> Text {
   text.replace("\u{1}", "\u{fffd}").replace("\u{2}", "\u{fffd}")
 }
+
+// Returns whether two texts differ whatever their unknown parts stand for, supposing that equal
+// parts stand for the same. That's so if the first or the last difference is in known text.
+pub fn surely_differ(a: Str, b: Str) -> Bool {
+  claim if is_known(a) and is_known(b) { result == (a != b) }
+  claim if result { a != b }
+
+  if a == b { return false }
+  if is_known(a) and is_known(b) { return true }
+
+  head = a.common_prefix(b)
+  rest_a = a[head.size..]
+  rest_b = b[head.size..]
+  if is_balanced(head) and not rest_a.starts_with("\u{1}") and not rest_b.starts_with("\u{1}") {
+    return true
+  }
+
+  tail = a.common_suffix(b)
+  is_balanced(tail)
+    and not a[..a.size - tail.size].ends_with("\u{2}")
+    and not b[..b.size - tail.size].ends_with("\u{2}")
+}
+
+fn is_balanced(text: Str) -> Bool { text.count("\u{1}") == text.count("\u{2}") }

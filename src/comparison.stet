@@ -1,0 +1,102 @@
+// Expands one page with both wordings, and says what the proposal does to it.
+import ./differences { Change, Example }
+import ./expansion { Expansion, Obstacle, Outcome }
+import ./sites { Site }
+import ./snapshots { Page, Snapshot, View, Wording }
+import ./titles { Title }
+import ./unknowns { is_known, without_marks }
+import ./wikitext
+
+pub type Verdict = changed | unchanged | unchecked(Reason)
+
+pub type Reason =
+  | not_fetched(Text)
+  | missing
+  | blocked(Wording, Obstacle)
+  | blind_spot(Text)
+  | uncertain_difference
+
+pub type LoopAge = introduced | existing | mended
+pub data Loop { chain: List<Title>, age: LoopAge }
+
+pub data Finding { verdict: Verdict, changes: Map<Change, Example> = Map(), loops: List<Loop> = [] }
+
+// `:needs` asks for pages to be added to the snapshot, and the comparison to be tried again.
+pub type Progress = done(Finding) | needs(Set<Title>)
+
+pub fn compare(
+  site: Site,
+  snapshot: Snapshot,
+  proposal: Frozen<Page>,
+  page: Frozen<Page>,
+) -> Progress {
+  before = expand(site, View { snapshot, proposal, wording: :current }, page)
+  after = expand(site, View { snapshot, proposal, wording: :proposed }, page)
+  conclude(before, after)
+}
+
+// The page may be the template's own, and then its text is replaced too.
+fn expand(site: Site, view: View, page: Frozen<Page>) -> Outcome {
+  expansion.expand(
+    site,
+    view,
+    page.title,
+    wikitext.parse(view.version_of(page).text, :shown, site.tags),
+  )
+}
+
+fn conclude(before: Outcome, after: Outcome) -> Progress {
+  // A page is called unchanged just when both expansions are complete and equal, and hide nothing.
+  claim (result is :done(found) and found.verdict is :unchanged)
+    == (before is :expanded(a)
+      and after is :expanded(b)
+      and a.text == b.text
+      and a.blind_spot is none
+      and b.blind_spot is none)
+
+  // It's only called changed if they differ, and always if they differ and are fully worked out.
+  claim if result is :done(found) and found.verdict is :changed {
+    before is :expanded(a) and after is :expanded(b) and a.text != b.text
+  }
+
+  claim if before is :expanded(a)
+      and after is :expanded(b)
+      and is_known(a.text)
+      and is_known(b.text)
+      and a.text != b.text {
+    result is :done(found) and found.verdict is :changed
+  }
+
+  match (before, after) {
+    (:needs(some_pages), :needs(others)) => :needs(some_pages.union(others))
+    (:needs(pages), _) | (_, :needs(pages)) => :needs(pages)
+    (:blocked(obstacle), _) => :done(Finding { verdict: :unchecked(:blocked(:current, obstacle)) })
+    (_, :blocked(obstacle)) => :done(Finding { verdict: :unchecked(:blocked(:proposed, obstacle)) })
+    (:expanded(a), :expanded(b)) =>
+      :done(Finding { verdict: verdict(a, b), changes: changes(a, b), loops: loops(a, b) })
+  }
+}
+
+fn verdict(before: Expansion, after: Expansion) -> Verdict {
+  if unknowns.surely_differ(before.text, after.text) { return :changed }
+  if before.text != after.text { return :unchecked(:uncertain_difference) }
+  :unchecked(:blind_spot(before.blind_spot else after.blind_spot else return :unchanged))
+}
+
+fn changes(before: Expansion, after: Expansion) -> Map<Change, Example> {
+  if before.text == after.text { return Map() }
+  differences.between(without_marks(before.text), without_marks(after.text), [])
+}
+
+fn loops(before: Expansion, after: Expansion) -> List<Loop> {
+  after.loops.union(before.loops).map(chain => Loop {
+    chain,
+    age: if not before.loops.has(chain) {
+      :introduced
+    } else if after.loops.has(chain) {
+      :existing
+    } else {
+      :mended
+    },
+  })
+}
