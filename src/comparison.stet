@@ -1,8 +1,9 @@
 // Expands one page with both wordings, and says what the proposal does to it.
-import ./differences { Change, Example }
+import ./differences { Change, Example, Value }
 import ./expansion { Expansion, Obstacle, Outcome }
 import ./sites { Site }
 import ./snapshots { Page, Snapshot, View, Wording }
+import ./supplied
 import ./titles { Title }
 import ./unknowns { is_known, without_marks }
 import ./wikitext
@@ -19,7 +20,12 @@ pub type Reason =
 pub type LoopAge = introduced | existing | mended
 pub data Loop { chain: List<Title>, age: LoopAge }
 
-pub data Finding { verdict: Verdict, changes: Map<Change, Example> = Map(), loops: List<Loop> = [] }
+pub data Finding {
+  verdict: Verdict,
+  changes: Map<Change, Example> = Map(),
+  loops: List<Loop> = [],
+  ignored: List<Value> = [],
+}
 
 // `:needs` asks for pages to be added to the snapshot, and the comparison to be tried again.
 pub type Progress = done(Finding) | needs(Set<Title>)
@@ -72,8 +78,12 @@ fn conclude(before: Outcome, after: Outcome) -> Progress {
     (:needs(pages), _) | (_, :needs(pages)) => :needs(pages)
     (:blocked(obstacle), _) => :done(Finding { verdict: :unchecked(:blocked(:current, obstacle)) })
     (_, :blocked(obstacle)) => :done(Finding { verdict: :unchecked(:blocked(:proposed, obstacle)) })
-    (:expanded(a), :expanded(b)) =>
-      :done(Finding { verdict: verdict(a, b), changes: changes(a, b), loops: loops(a, b) })
+    (:expanded(a), :expanded(b)) => :done(Finding {
+      verdict: verdict(a, b),
+      changes: changes(a, b),
+      loops: loops(a, b),
+      ignored: supplied.newly_ignored(a.reads, b.reads),
+    })
   }
 }
 
@@ -85,7 +95,8 @@ fn verdict(before: Expansion, after: Expansion) -> Verdict {
 
 fn changes(before: Expansion, after: Expansion) -> Map<Change, Example> {
   if before.text == after.text { return Map() }
-  differences.between(without_marks(before.text), without_marks(after.text), [])
+  values = supplied.values(before.reads) + supplied.values(after.reads)
+  differences.between(without_marks(before.text), without_marks(after.text), values)
 }
 
 fn loops(before: Expansion, after: Expansion) -> List<Loop> {

@@ -54,3 +54,39 @@ test "a loop is put down to the wording that has it" {
   expect finding(`{{Wrap}}`, `{{Wrap}}`, `{{T}}`)
     == Finding { verdict: :unchanged, loops: [Loop { chain, age: :existing }] }
 }
+
+fn ignored(current: Str, proposed: Str, text: Str) -> Text {
+  finding(current, proposed, text).ignored.map(value => "{value.name}={value.text}").join(" ")
+}
+
+test "a value that's no longer read is listed, however it's supplied" {
+  both = `{{{1}}} {{{b}}}`
+  expect ignored(both, `{{{1}}}`, `{{T|x|b=y}} {{Alias|b=z}}`) == "b=y b=z"
+  expect ignored(both, `{{{b}}}`, `{{Wrap| x |b=y}}`) == "1=x"
+  expect ignored(both, `{{First|{{{1}}}|{{{b}}}}}`, `{{T|x|b=y}}`) == "b=y"
+  expect ignored(both, "#REDIRECT [[TM:First]]", `{{T|x|b=y}}`) == "b=y"
+  expect ignored(both, `{{{1}}}`, `<ref>{{T|b=y}}</ref><ref>{{T|b=z}}</ref>`) == "b=y b=z"
+}
+
+test "each call of the template is judged by itself" {
+  expect ignored(`{{{b}}}`, `{{#if:{{{1|}}}|{{{b}}}}}`, `{{Wrap|x|b=kept}} {{Wrap|b=lost}}`)
+    == "b=lost"
+  expect ignored(`{{{1|}}}{{{b}}}`, `{{{b}}}`, `{{T|{{T|b=inner}}|b=outer}}`) == "1=inner"
+}
+
+test "a value isn't listed if it's blank, was already ignored or may still be read" {
+  expect ignored(`{{{1}}}{{{b}}}`, "", `{{Wrap}}`) == ""
+  expect ignored(`{{{1}}}`, "", `{{T|b=y}}`) == ""
+  expect ignored(`{{{1}}}`, `{{#ifexpr:1|{{{1}}}}}`, `{{T|x}}`) == ""
+  expect ignored(`{{{1}}}`, `{{#invoke:M|f}}`, `{{T|x}}`) == ""
+}
+
+test "a value is listed even if the page doesn't change" {
+  found = finding(`{{{1|x}}}`, "x", `{{T|x}}`)
+  expect found.verdict == :unchanged and found.ignored == [Value { name: "1", text: "x" }]
+}
+
+test "calls with different values make the same change" {
+  found = finding(`{{{1}}} (b. {{{b}}})`, `{{{1}}}`, `{{T|Ann|b=1950}}, {{T|Bo Li|b=May 1961}}.`)
+  expect found.changes.keys() == [Change { removed: ` (b. {{{b}}})`, added: "" }]
+}

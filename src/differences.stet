@@ -12,67 +12,93 @@ pub data Change { removed: Text, added: Text }
 // A Change as it reads on one page, with a little of the old text on each side.
 pub data Example { lead: Text, removed: Text, added: Text, trail: Text }
 
-const context_bytes = 40
+const context_tokens = 12
 
 // Returns each kind of change, with the first place where it's made.
 pub fn between(before: Str, after: Str, values: [Value]) -> Map<Change, Example> {
-  var found = Map<Change, Example>()
-  for replacement in replacements(before, after, values) {
-    _ = found.get_or_insert_by(replacement.change, () => Example {
-      lead: before[..replacement.start].last_bytes(context_bytes),
-      removed: before[replacement.start..replacement.end],
-      added: replacement.added,
-      trail: before[replacement.end..].first_bytes(context_bytes),
-    })
-  }
-
-  found
-}
-
-// The old text from `start` to `end` becomes `added`.
-type Replacement {
-  start: Size,
-  end: Size,
-  added: Text = "",
-  change: Change = Change { removed: "", added: "" },
-}
-
-fn Replacement.remove(edit self, token: Token) {
-  @end += token.text.size
-  @change.removed.add(token.pattern())
-}
-
-fn Replacement.add(edit self, token: Token) {
-  @added.add(token.text)
-  @change.added.add(token.pattern())
-}
-
-// Replacements that only a space separates are joined, so that a phrase stays whole.
-fn replacements(before: Str, after: Str, values: [Value]) -> List<Replacement> {
   index = ValueIndex(values)
   old_tokens = tokens(before, index)
   new_tokens = tokens(after, index)
 
-  var found = List<Replacement>(), at: Size = 0
-  for step in diff.items(old_tokens.map(token => token.text), new_tokens.map(token => token.text)) {
-    if step is :same(position, _) {
-      at += old_tokens[position].text.size
-      continue
-    }
-
-    if edit found.last() is some(last) and before[last.end..at] == " " {
-      last.remove(Token { text: " " })
-      last.add(Token { text: " " })
-    }
-
-    if found.last()?.end != at { found.push(Replacement { start: at, end: at }) }
-    edit current = found[found.size - 1]
-    if step is :removed(position) { current.remove(old_tokens[position]) }
-    if step is :added(position) { current.add(new_tokens[position]) }
-    at = current.end
+  var found = Map<Change, Example>()
+  for span in spans(old_tokens.map(token => token.text), new_tokens.map(token => token.text)) {
+    removed = old_tokens[span.old_start..span.old_end]
+    added = new_tokens[span.new_start..span.new_end]
+    _ = found.get_or_insert_by(
+      Change { removed: pattern_of(removed), added: pattern_of(added) },
+      () => Example {
+        lead: text_of(old_tokens[..span.old_start].last_items(context_tokens)),
+        removed: text_of(removed),
+        added: text_of(added),
+        trail: text_of(old_tokens[span.old_end..].first_items(context_tokens)),
+      },
+    )
   }
 
   found
+}
+
+// A run of old tokens, and the run of new ones that replaces it.
+type Span { old_start: Size, old_end: Size, new_start: Size, new_end: Size }
+
+fn Span.size(self) -> Int { @old_end - @old_start + @new_end - @new_start }
+
+fn Span.through(self, later: Span) -> Span {
+  Span { ..self, old_end: later.old_end, new_end: later.new_end }
+}
+
+// Leaves out the tokens that both runs begin or end with.
+fn Span.trimmed(self, before: [Str], after: [Str]) -> Span {
+  var span = self
+  while span.has_both() and before[span.old_start] == after[span.new_start] {
+    span.old_start += 1
+    span.new_start += 1
+  }
+
+  while span.has_both() and before[span.old_end - 1] == after[span.new_end - 1] {
+    span.old_end -= 1
+    span.new_end -= 1
+  }
+
+  span
+}
+
+fn Span.has_both(self) -> Bool { @old_start < @old_end and @new_start < @new_end }
+
+// Returns one span in place of two, if only a space is between them, so that a phrase stays whole.
+// It also does if that's no longer, as when a page's full stop was matched to one in removed text.
+fn join(first: Span, second: Span, before: [Str], after: [Str]) -> Span? {
+  whole = first.through(second).trimmed(before, after)
+  is_phrase = before[first.old_end..second.old_start] is [" "]
+  if is_phrase or whole.size() <= first.size() + second.size() { whole } else { none }
+}
+
+fn spans(before: [Str], after: [Str]) -> List<Span> {
+  var runs = List<Span>(), old_at: Size = 0, new_at: Size = 0
+  for step in diff.items(before, after) {
+    (old_start, new_start) = (old_at, new_at)
+    if step is not :added(_) { old_at += 1 }
+    if step is not :removed(_) { new_at += 1 }
+    if step is :same(_, _) { continue }
+
+    span = Span { old_start, old_end: old_at, new_start, new_end: new_at }
+    if edit runs.last() is some(last) and last.old_end == old_start {
+      last = last.through(span)
+    } else {
+      runs.push(span)
+    }
+  }
+
+  var joined = List<Span>()
+  for run in runs {
+    if edit joined.last() is some(last) and join(last, run, before, after) is some(whole) {
+      last = whole
+    } else {
+      joined.push(run)
+    }
+  }
+
+  joined
 }
 
 // A word, one other character, or the whole of a value for the blank `name`.
@@ -81,6 +107,9 @@ type Token { text: Str, name: Str? = none }
 fn Token.pattern(self) -> Text {
   if @name is some(name) { "\{\{\{{name}\}\}\}" } else { @text }
 }
+
+fn text_of(run: [Token]) -> Text { run.map(token => token.text).join("") }
+fn pattern_of(run: [Token]) -> Text { run.map(token => token.pattern()).join("") }
 
 // The values that begin with each word, longest first.
 type ValueIndex { by_first_word: Map<Text, List<Value>> }

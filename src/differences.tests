@@ -9,6 +9,11 @@ test "a change is whole words, and a phrase stays together" {
   expect changes("same", "same").is_empty()
 }
 
+test "a page's punctuation doesn't split a change" {
+  expect changes("Bo (b. May).", "Bo.") == [(" (b. May)", "")]
+  expect changes("Bo.", "Bo (b. May).") == [("", " (b. May)")]
+}
+
 test "a page's own values are written as blanks" {
   born = Value { name: "born", text: "3 May 1950" }
   expect changes("Ann (3 May 1950).", "Ann.", [Value { name: "day", text: "3" }, born])
@@ -36,17 +41,23 @@ table Piece | text: Str {
 
 fn joined(pieces: [Piece]) -> Text { pieces.map(piece => piece.text).join("") }
 
-test "the replacements turn the old text into the new" (
+test "the spans turn the old text into the new" (
   a: List<Piece>,
   b: List<Piece>,
   value: List<Piece>,
 ) {
-  before = joined(a)
+  index = ValueIndex([Value { name: "1", text: joined(value) }])
+  (old_text, new_text) = (joined(a), joined(b))
+  before = tokens(old_text, index).map(token => token.text)
+  after = tokens(new_text, index).map(token => token.text)
+
   var rebuilt = "", copied = 0
-  for found in replacements(before, joined(b), [Value { name: "1", text: joined(value) }]) {
-    rebuilt.add(before[copied..found.start] + found.added)
-    copied = found.end
+  for span in spans(before, after) {
+    rebuilt.add(
+      before[copied..span.old_start].join("") + after[span.new_start..span.new_end].join("")
+    )
+    copied = span.old_end
   }
 
-  expect rebuilt + before[copied..] == joined(b)
+  expect rebuilt + before[copied..].join("") == new_text
 }

@@ -5,13 +5,14 @@ import html
 import unicode
 import ./sites { Site }
 import ./snapshots { Page, View }
+import ./supplied { Reads, Route }
 import ./titles { Title }
 import ./unknowns { is_known }
 import ./wikitext { Blank, Call, Node, Nodes, Part }
 
 // Each of `loops` is a chain of calls that ends where it began. `blind_spot` names something
 // that wasn't run and could itself call the template, so that the same text may hide a change.
-pub data Expansion { text: Text, loops: Set<List<Title>>, blind_spot: Text? }
+pub data Expansion { text: Text, loops: Set<List<Title>>, blind_spot: Text?, reads: Reads }
 
 pub type Obstacle = too_deep | too_large | unavailable(Title, reason: Text)
 
@@ -35,11 +36,22 @@ pub fn expand(site: Site, view: View, page: Title, nodes: Nodes) -> Outcome {
   }
 
   if not expander.needed.is_empty() { return :needs(expander.needed) }
-  :expanded(Expansion { text, loops: expander.loops, blind_spot: expander.blind_spot })
+  :expanded(Expansion {
+    text,
+    loops: expander.loops,
+    blind_spot: expander.blind_spot,
+    reads: expander.reads,
+  })
 }
 
-// One call of a template. `caller` is the frame that its arguments are expanded in.
-type Frame { template: Title?, caller: FrameId?, arguments: Map<Text, Argument> = Map() }
+// One call of a template. `caller` is the frame that its arguments are expanded in, and
+// `position` is where the call is in that frame's text.
+type Frame {
+  template: Title?,
+  caller: FrameId?,
+  position: Int = 0,
+  arguments: Map<Text, Argument> = Map(),
+}
 
 type FrameId = Size
 const page_frame = 0
@@ -57,6 +69,7 @@ type Expander {
   needed: Set<Title> = Set(),
   loops: Set<List<Title>> = Set(),
   blind_spot: Text? = none,
+  reads: Reads = Map(),
 }
 
 fn Expander.spend(edit self, work: Int) {
@@ -73,7 +86,7 @@ fn Expander.expand(edit self, nodes: Nodes, frame: FrameId) -> Text {
       :text(plain) => text.add(plain)
       :call(call) => text.add(@expand_call(call, frame))
       :blank(blank) => text.add(@fill(blank, frame))
-      :detached(content) => text.add(@expand_in(content, Frame { template: none, caller: frame }))
+      :detached(content) => text.add(@expand_in(content, Frame { template: none, caller: frame }).0)
       :too_deep => fail Obstacle.too_deep
     }
 
@@ -85,11 +98,11 @@ fn Expander.expand(edit self, nodes: Nodes, frame: FrameId) -> Text {
   text
 }
 
-fn Expander.expand_in(edit self, nodes: Nodes, take frame: Frame) -> Text {
+// Returns the text, and the frame as the expansion left it.
+fn Expander.expand_in(edit self, nodes: Nodes, take frame: Frame) -> (Text, Frame) {
   @frames.push(frame)
   text = @expand(nodes, @frames.size - 1)
-  _ = @frames.pop()
-  text
+  (text, @frames.pop() else panic("each expansion removes the frames that it adds"))
 }
 
 fn Expander.expand_part(edit self, part: Part, frame: FrameId) -> Text {
@@ -165,11 +178,16 @@ fn Expander.leave_blind_spot(edit self, what: Str, name: Str, call: Call, frame:
   @leave_unknown(name, call, frame)
 }
 
-// Where a title leads, once redirects are followed.
-type Destination = page(Frozen<Page>) | missing | not_fetched(Title) | circle(List<Title>)
+// Where a title leads, once redirects are followed. A call is also one of the template if that's a
+// redirect on the way.
+type Destination =
+  | page(Frozen<Page>, is_template: Bool)
+  | missing
+  | not_fetched(Title)
+  | circle(List<Title>)
 
 fn Expander.follow(self, title: Title) -> Destination {
-  var next = title, passed = List<Title>()
+  var next = title, passed = List<Title>(), is_template = false
   loop {
     page = match @view.get(next) else return :not_fetched(next) {
       :page(found) => found
@@ -178,15 +196,16 @@ fn Expander.follow(self, title: Title) -> Destination {
     }
 
     if passed.find(page.title) is some(first) { return :circle(passed[first..] + [page.title]) }
-    next = page.redirect else return :page(page)
-    if passed.size == max_redirects { return :page(page) }
+    is_template = is_template or @view.is_template(page)
+    next = page.redirect else return :page(page, is_template)
+    if passed.size == max_redirects { return :page(page, is_template) }
     passed.push(page.title)
   }
 }
 
 fn Expander.include(edit self, title: Title, name: Str, call: Call, frame: FrameId) -> Text {
-  page = match @follow(title) {
-    :page(found) => found
+  (page, is_template) = match @follow(title) {
+    :page(found, is_watched) => (found, is_watched)
     :missing => return "[[:{title}]]"
     :circle(chain) => return @report_loop(chain)
     :not_fetched(needed) => {
@@ -202,7 +221,17 @@ fn Expander.include(edit self, title: Title, name: Str, call: Call, frame: Frame
     return @leave_blind_spot(computed_name, name, call, frame)
   }
 
-  @expand_in(page.included, Frame { template: page.title, caller: frame, arguments })
+  callee = Frame { template: page.title, caller: frame, position: call.position, arguments }
+  (text, finished) = @expand_in(page.included, callee)
+  if is_template { @record_reads(finished.arguments, call, frame) }
+  text
+}
+
+fn Expander.record_reads(edit self, arguments: Map<Text, Argument>, call: Call, frame: FrameId) {
+  var route: Route = @ancestry(frame).map(id => (@frames[id].template, @frames[id].position))
+  route.push((none, call.position))
+  @spend(work_per_node * route.size)
+  @reads[route] = Map.of_pairs(arguments.filter_map((name, argument) => (name, try argument.value)))
 }
 
 // Unnamed arguments are numbered from 1, and the last of the same name wins.
