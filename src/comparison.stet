@@ -11,6 +11,7 @@ import ./wikitext
 pub type Verdict = changed | unchanged | unchecked(Reason)
 
 pub type Reason =
+  | not_reached
   | not_fetched(Text)
   | missing
   | blocked(Wording, Obstacle)
