@@ -1,0 +1,92 @@
+// Fetches pages as they were at the run's moment.
+//
+// The API only gives a batch's latest revisions. So the few pages that have been edited since the
+// moment are fetched again, one at a time, from their histories.
+part of wiki
+
+const content_fields: [(Str, Str)] = [
+  ("prop", "revisions"),
+  ("rvprop", "timestamp|content"),
+  ("rvslots", "main"),
+]
+
+// Returns an entry for each title, in order. A failure makes the pages that it affects unavailable.
+pub fn Wiki.fetch(self, batch: [Title]) -> List<Entry> {
+  require batch.size <= batch_size
+  claim result.size == batch.size
+
+  var latest = Latest {}, why_absent = "the wiki left it out of its reply"
+  @api.query_all<Contents>(
+    content_fields + [("titles", joined(batch)[..])],
+    part => latest.add(part),
+  ) catch e {
+    why_absent = e.message
+  }
+
+  batch.map(title => {
+    page = latest.get(title) else return :unavailable(why_absent)
+    @as_of_moment(page) catch e { :unavailable(e.message) }
+  })
+}
+
+// The pages that the wiki has answered for, and the titles that it spells differently.
+type Latest { pages: Map<Text, PageInfo> = Map(), respelled: Map<Text, Text> = Map() }
+
+fn Latest.add(edit self, part: Contents) {
+  for spelling in part.normalized { @respelled[spelling.from] = spelling.to }
+
+  // Each part of a long reply lists every page, but has revisions for only some.
+  for page in part.pages {
+    if page.missing or page.invalid or not page.revisions.is_empty() { @pages[page.title] = page }
+  }
+}
+
+fn Latest.get(self, title: Title) -> read PageInfo? {
+  @pages.get(@respelled.get(title.text) else title.text)
+}
+
+fn Wiki.as_of_moment(self, page: PageInfo) -> Entry {
+  newest = page.revisions.first() else return :missing
+  if newest.timestamp <= @moment { return @entry_for(page, newest) }
+
+  start = time.format(@moment).replace(".000Z", "Z")
+  history_fields: [(Str, Str)] = [
+    ("titles", page.title),
+    ("rvstart", start),
+    ("rvdir", "older"),
+    ("rvlimit", "1"),
+  ]
+  [history] = @api.query<Contents>(content_fields + history_fields).answer.pages
+    else fail WikiError { message: "the wiki left its history out of its reply" }
+  @entry_for(page, history.revisions.first() else return :missing)
+}
+
+fn Wiki.entry_for(self, page: PageInfo, revision: Revision) -> Entry {
+  // No text that was saved after the moment is ever expanded.
+  claim if result is :page(_) { revision.timestamp <= @moment }
+
+  if revision.timestamp > @moment {
+    return :unavailable("the wiki sent a later revision than was asked for")
+  }
+
+  slot = revision.slots.main
+  content = slot.content else return :unavailable("its text is hidden")
+  if slot.contentmodel != "wikitext" { return :unavailable("it isn't wikitext") }
+  :page(Frozen.of(Page(@site, Title { namespace: page.ns, text: page.title }, content)))
+}
+
+data Contents is Json { normalized: List<Respelling> = [], pages: List<PageInfo> = [] }
+data Respelling is Json { from: Text, to: Text }
+
+// An invalid title has no namespace.
+data PageInfo is Json {
+  title: Text,
+  ns: Int = 0,
+  missing: Bool = false,
+  invalid: Bool = false,
+  revisions: List<Revision> = [],
+}
+
+data Revision is Json { timestamp: Moment, slots: Slots }
+data Slots is Json { main: Slot }
+data Slot is Json { contentmodel: Text?, content: Text? }

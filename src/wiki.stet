@@ -1,0 +1,185 @@
+// The wiki's Action API. Calls are made one at a time, as MediaWiki asks of its clients.
+part revisions
+
+import json { Json }
+import time
+import web
+import ./sites { Site, Word, Words }
+import ./snapshots { Entry, Page }
+import ./titles { Namespace, Namespaces, Title }
+
+// The most titles that the API takes in one call.
+pub const batch_size = 50
+
+// MediaWiki cuts a reply at 8 MiB of content, which escapes can make several times longer.
+const max_reply_bytes = 64 << 20
+
+// `moment` is the time, by the wiki's clock, that every page is fetched as of.
+pub type Wiki { api: Api, pub readonly site: Site, pub readonly moment: Moment }
+
+pub data WikiError { message: Text }
+
+// `url` is the address of the wiki's api.php.
+pub fn connect(url: Url) -> Wiki {
+  api = Api {
+    client: web.Client {
+      site: web.site(url) catch e { fail WikiError { message: e.operator_message() } },
+      headers: [("user-agent", "template-preview/1.0"), ("promise-non-write-api-action", "true")],
+      timeout: 60s,
+      retry: web.Retry { statuses: [429, 500, 502, 503, 504], first_delay: 1s, max_delay: 10s },
+    },
+  }
+
+  reply = api.query<SiteInfo>([
+    ("meta", "siteinfo"),
+    ("siprop", "namespaces|namespacealiases|magicwords|functionhooks|variables|extensiontags"),
+    ("curtimestamp", "1"),
+  ])
+  now = reply.now else fail WikiError { message: "the wiki didn't say what time it is" }
+
+  // Edits are dated to the second, and more could still be made in the current one.
+  Wiki { api, site: reply.answer.to_site(), moment: now - 1s }
+}
+
+// Adds to `found` the pages that use or redirect to any of `used`. After a failure, it has those
+// that were listed until then.
+pub fn Wiki.list_users(self, used: [Title], edit found: Set<Title>) {
+  require used.size <= batch_size
+
+  fields: [(Str, Str)] = [
+    ("prop", "transcludedin|redirects"),
+    ("titles", joined(used)),
+    ("tilimit", "max"),
+    ("rdlimit", "max"),
+  ]
+  @api.query_all<Usage>(fields, usage => {
+    for page in usage.pages {
+      for user in page.transcludedin + page.redirects {
+        found.add(Title { namespace: user.ns, text: user.title })
+      }
+    }
+  })
+}
+
+fn joined(batch: [Title]) -> Text { batch.map(title => title.text).join("|") }
+
+// ## Queries
+
+type Api { client: web.Client }
+
+data Envelope {
+  query: json.RawJson?,
+  error: ApiError?,
+  more: Map<Text, json.RawJson> = Map(),
+  curtimestamp: Moment?,
+}
+
+Envelope is Json { more as "continue" }
+
+data ApiError is Json { code: Text, info: Text = "" }
+
+// `more` has the fields that ask for the next part of the answer, if there is one.
+type Reply<T> { answer: T, more: List<(Text, Text)>, now: Moment? }
+
+// This is the program's only call, and `action=query` changes nothing. It's a POST because a batch
+// of titles may be too long for a URL.
+fn Api.query<T: Json + Owned>(self, fields: [(Str, Str)]) -> Reply<T> fails WikiError {
+  fixed: [(Str, Str)] = [("action", "query"), ("format", "json"), ("formatversion", "2")]
+  request = web.Request {
+    method: "POST",
+    body: :form(web.form(fields + fixed)),
+    effect: :reads,
+    decompress: true,
+    max_body: max_reply_bytes,
+  }
+
+  response = @client.request("/", request) catch e {
+    fail WikiError { message: e.operator_message() }
+  }
+
+  envelope = json.decode<Envelope>(response.body) catch e { fail malformed(e) }
+  if envelope.error is some(refusal) {
+    fail WikiError { message: "the wiki refused with {refusal.code}: {refusal.info}" }
+  }
+
+  query = envelope.query else fail WikiError { message: "the wiki's reply has no answer" }
+  Reply {
+    answer: query.decode<T>() catch e { fail malformed(e) },
+    more: envelope.more.map(
+      (name, value) => (name, json.try_decode<Text>(value.text()) else value.text())
+    ),
+    now: envelope.curtimestamp,
+  }
+}
+
+fn malformed(problem: json.Error) -> WikiError {
+  WikiError { message: "the reply isn't what MediaWiki's api.php sends: {problem}" }
+}
+
+// Passes each part of a long answer to `handle`.
+fn Api.query_all<T: Json + Owned>(self, fields: [(Str, Str)], handle: fn(T)) {
+  var more = List<(Text, Text)>(), asked = Set<List<(Text, Text)>>()
+  loop {
+    reply = @query<T>(more.map(field => (field.0[..], field.1[..])) + fields)
+    handle(reply.answer)
+    if reply.more.is_empty() { return }
+    if asked.has(reply.more) {
+      fail WikiError { message: "the wiki's list goes round in a circle" }
+    }
+
+    asked.add(reply.more)
+    more = reply.more
+  }
+}
+
+// ## Answers
+
+data SiteInfo is Json {
+  namespaces: Map<Text, NamespaceInfo>,
+  namespacealiases: List<NamespaceAlias>,
+  magicwords: List<WordInfo>,
+  functionhooks: List<Text>,
+  variables: List<Text>,
+  extensiontags: List<Text>,
+}
+
+data NamespaceInfo is Json {
+  id: Int,
+  name: Text,
+  canonical: Text?,
+  case: Text,
+  subpages: Bool = false,
+}
+
+data NamespaceAlias is Json { id: Int, alias: Text }
+data WordInfo { name: Text, aliases: List<Text>, is_case_sensitive: Bool = false }
+WordInfo is Json { is_case_sensitive as "case-sensitive" }
+
+fn SiteInfo.to_site(self) -> Site {
+  namespaces = @namespaces.map((_, info) => {
+    var aliases = @namespacealiases.filter(other => other.id == info.id).map(other => other.alias)
+    if info.canonical is some(english) { aliases.push(english) }
+    Namespace {
+      id: info.id,
+      name: info.name,
+      aliases,
+      capitalizes: info.case == "first-letter",
+      has_subpages: info.subpages,
+    }
+  })
+
+  words = @magicwords.map(info => Word {
+    id: info.name,
+    aliases: info.aliases,
+    is_case_sensitive: info.is_case_sensitive,
+    is_function: @functionhooks.has(info.name),
+    is_variable: @variables.has(info.name),
+  })
+
+  tags = @extensiontags.map(tag => tag.trim_prefix("<").trim_suffix(">").lower_ascii())
+  Site { namespaces: Namespaces(namespaces), tags: Set.of(tags), words: Words(words) }
+}
+
+data Usage is Json { pages: List<UsedPage> }
+data UsedPage is Json { transcludedin: List<Listed> = [], redirects: List<Listed> = [] }
+data Listed is Json { ns: Int, title: Text }

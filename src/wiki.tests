@@ -1,0 +1,142 @@
+// These replies are written by hand, in the shapes that MediaWiki's API documents.
+import url
+import web
+import ./samples { title }
+
+const site_info = `{"curtimestamp": "2027-01-09T12:00:01Z", "batchcomplete": true, "query": {`
+  + `"namespaces": {"0": {"id": 0, "case": "first-letter", "name": "", "subpages": false},`
+  + ` "10": {"id": 10, "case": "first-letter", "name": "Vorlage", "canonical": "Template"}},`
+  + `"namespacealiases": [{"id": 10, "alias": "V"}],`
+  + `"magicwords": [{"name": "if", "aliases": ["wenn", "if"], "case-sensitive": false}],`
+  + `"functionhooks": ["if"], "variables": [], "extensiontags": ["<pre>", "<ref>"]}}`
+
+with Http = web.FakeHttp {}
+
+fn wiki_replying(bodies: [Str]) -> Wiki {
+  Http.replies.push(web.reply(200, site_info))
+  for body in bodies { Http.replies.push(web.reply(200, body)) }
+  connect("https://wiki.example/w/api.php")
+}
+
+// Call 0 is for the site's settings.
+fn fields_of_call(index: Int) -> Map<Text, Text> {
+  expect Http.sent[index].url == "https://wiki.example/w/api.php"
+  Map.of(url.parse_query(Http.sent[index].body.utf8_lossy()), field => (field.name, field.value))
+}
+
+test "a wiki's own names and its clock are learned first" {
+  wiki = wiki_replying([])
+  greet = Title { namespace: 10, text: "Vorlage:Greet" }
+  for name in ["greet", "template:greet", "V:Greet"] {
+    expect wiki.site.callee(name, false, title("A")) == :template(greet)
+  }
+
+  expect wiki.site.callee("#Wenn: x", true, title("A")) == :function("#if", "x")
+  expect wiki.site.tags == Set.of(["pre", "ref"])
+  expect "{wiki.moment}" == "2027-01-09T12:00:00.000Z"
+}
+
+const first_users =
+  `{"continue": {"ticontinue": 17, "continue": "||redirects"}, "query": {"pages": [`
+    + `{"transcludedin": [{"ns": 0, "title": "A"}], "redirects": [{"ns": 0, "title": "R"}]}, {}]}}`
+
+test "a usage list is read to its end" {
+  rest = `{"query": {"pages": [{}, {"transcludedin": [{"ns": 0, "title": "B"}, {"ns": 0, "title": "A"}]}]}}`
+  var found = Set<Title>()
+  wiki_replying([first_users, rest]).list_users([title("T"), title("U")], edit found)
+
+  expect found.map(user => user.text) == ["A", "R", "B"]
+  second = fields_of_call(2)
+  expect second["titles"] == "T|U" and second["ticontinue"] == "17"
+  expect second["continue"] == "||redirects"
+}
+
+test "a list that breaks off fails, and keeps what came" {
+  (second, complaint) = each(
+    (first_users[..], "circle"),
+    (`{"error": {"code": "readapidenied", "info": "Log in."}}`, "readapidenied: Log in."),
+    (`{"batchcomplete": true}`, "no answer"),
+    ("<html>", "api.php"),
+  )
+  wiki = wiki_replying([first_users, second])
+  var found = Set<Title>(), message = ""
+  wiki.list_users([title("T")], edit found) catch e { message = e.message }
+  expect message.contains(complaint) and found.size == 2
+}
+
+// The run's moment is 12:00:00.
+fn revised(name: Str, clock: Str, text: Str, model: Str = "wikitext") -> Text {
+  slot = json.object().put("contentmodel", model).put("content", text).finish()
+  `{"ns": 0, "title": "`
+    + name
+    + `", "revisions": [{"timestamp": "2027-01-09T`
+    + clock
+    + `Z", "slots": {"main": `
+    + slot
+    + `}}]}`
+}
+
+fn pages(listed: [Str], rest: Str = "") -> Text {
+  `{"query": {"pages": [` + listed.join(",") + `]}` + rest + `}`
+}
+
+fn fetched(names: [Str], bodies: [Str]) -> List<Text> {
+  wiki_replying(bodies).fetch(names.map(name => title(name))).map(entry => match entry {
+    :page(page) => "{page.title}: {page.text}"
+    :missing => "missing"
+    :unavailable(reason) => "{reason}"
+  })
+}
+
+test "each title of a batch gets its own answer" {
+  reply = pages([
+    revised("D", "11:00:00", "x", model: "css"),
+    `{"ns": 0, "title": "B", "missing": true}`,
+    revised("A", "12:00:00", "a"),
+    `{"ns": 0, "title": "E", "revisions": [{"timestamp": "2020-01-01T00:00:00Z", "slots": {"main": {"texthidden": true}}}]}`,
+  ])
+  expect fetched(["A", "B", "C", "D", "E"], [reply]) == [
+    "A: a",
+    "missing",
+    "the wiki left it out of its reply",
+    "it isn't wikitext",
+    "its text is hidden",
+  ]
+}
+
+test "a title that the wiki spells differently is matched up" {
+  reply = `{"query": {"normalized": [{"from": "A", "to": "Ä"}], "pages": [`
+    + revised("Ä", "11:00:00", "a")
+    + `]}}`
+  expect fetched(["A"], [reply]) == ["Ä: a"]
+}
+
+test "a long batch comes in parts, and a failure loses only those that are left" {
+  (a, b, c) = (`{"title": "A"}`, `{"title": "B"}`, `{"title": "C"}`)
+  expect fetched(
+    ["A", "B", "C"],
+    [
+      pages([revised("A", "11:00:00", "a"), b, c], `, "continue": {"rvcontinue": "2"}`),
+      pages([a, revised("B", "11:00:00", "b"), c], `, "continue": {"rvcontinue": "3"}`),
+      `{"error": {"code": "internal", "info": "Oops."}}`,
+    ],
+  ) == ["A: a", "B: b", "the wiki refused with internal: Oops."]
+}
+
+test "a page that was edited after the moment is taken from its history" {
+  expect fetched(
+    ["A", "B", "C"],
+    [
+      pages([
+        revised("A", "12:00:01", "new"),
+        revised("B", "12:00:01", "new"),
+        revised("C", "12:00:01", "new"),
+      ]),
+      pages([revised("A", "11:00:00", "old")], `, "continue": {"rvcontinue": "1"}`),
+      pages([`{"ns": 0, "title": "B"}`]),
+      pages([revised("C", "12:00:01", "new")]),
+    ],
+  ) == ["A: old", "missing", "the wiki sent a later revision than was asked for"]
+  expect fields_of_call(2)["titles"] == "A"
+    and fields_of_call(2)["rvstart"] == "2027-01-09T12:00:00Z"
+}
