@@ -192,6 +192,7 @@ fn Expander.follow(self, title: Title) -> Destination {
     page = match @view.get(next) else return :not_fetched(next) {
       :page(found) => found
       :missing => return :missing
+      :not_wikitext => fail Obstacle.unavailable(next, "it isn't wikitext")
       :unavailable(reason) => fail Obstacle.unavailable(next, reason)
     }
 

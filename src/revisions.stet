@@ -71,7 +71,7 @@ fn Wiki.entry_for(self, page: PageInfo, revision: Revision) -> Entry {
 
   slot = revision.slots.main
   content = slot.content else return :unavailable("its text is hidden")
-  if slot.contentmodel != "wikitext" { return :unavailable("it isn't wikitext") }
+  if slot.contentmodel != "wikitext" { return :not_wikitext }
   :page(Frozen.of(Page(@site, Title { namespace: page.ns, text: page.title }, content)))
 }
 

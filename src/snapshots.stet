@@ -18,7 +18,7 @@ pub fn Page.new(site: Site, title: Title, source: Str) -> Page {
 }
 
 // What a title held at the run's moment. `:unavailable` has the reason why that isn't known.
-pub type Entry = page(Frozen<Page>) | missing | unavailable(Text)
+pub type Entry = page(Frozen<Page>) | missing | not_wikitext | unavailable(Text)
 
 pub type Snapshot { pub readonly entries: Map<Title, Entry> }
 

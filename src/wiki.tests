@@ -84,6 +84,7 @@ fn fetched(names: [Str], bodies: [Str]) -> List<Text> {
   wiki_replying(bodies).fetch(names.map(name => title(name))).map(entry => match entry {
     :page(page) => "{page.title}: {page.text}"
     :missing => "missing"
+    :not_wikitext => "it isn't wikitext"
     :unavailable(reason) => "{reason}"
   })
 }
