@@ -14,6 +14,7 @@ pub type Reason =
   | not_reached
   | not_fetched(Text)
   | missing
+  | not_wikitext
   | blocked(Wording, Obstacle)
   | blind_spot(Text)
   | uncertain_difference

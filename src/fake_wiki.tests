@@ -1,0 +1,131 @@
+// A MediaWiki for the whole program's tests. Its usage lists name only direct users, and both they
+// and its batches come in small parts.
+import json
+import time
+import url
+import server/scenarios { FakeResponse, PeerRequest, Peers }
+import ./samples
+
+data Saved { at: Moment, text: Text }
+
+// - `histories`: each page's revisions, oldest first.
+// - `is_restless`: every page is vandalized after each call.
+// - `refused`: a call fails if it has this field, and the field contains this text.
+// - `batches`: the titles of each call for pages, leaving out those that continue one.
+pub shared data FakeWiki {
+  histories: Map<Text, List<Saved>> = Map(),
+  is_restless: Bool = false,
+  refused: (Text, Text)? = none,
+  batches: List<List<Text>> = [],
+}
+
+pub fn FakeWiki.save(edit self, title: Str, text: Str, at: Moment = Moment.epoch()) {
+  @histories.get_or_insert(title, []).push(Saved { at, text })
+}
+
+pub FakeWiki is Peers {
+  fn respond(edit self, request: PeerRequest) -> FakeResponse {
+    fields = Map.of(url.parse_query(request.body), field => (field.name, field.value))
+    expect fields["action"] == "query"  // Nothing on the wiki is changed.
+    if @refused is some((name, text)) and (fields.get(name) else "").contains(text) {
+      return FakeResponse { status: 403 }
+    }
+
+    batch = (fields.get("titles") else "").split('|').map(title => "{title}")
+    expect batch.size <= 50
+
+    now = Moment.from_seconds(request.at.seconds())
+    start = (fields.get("offset") else "0").to_int() else panic("offsets are numbers")
+    (query, next) = match fields.get("prop") else "" {
+      "revisions" => @revisions(
+        batch,
+        start,
+        fields.get("rvstart").map(text => time.parse(text) else panic("a time")),
+      )
+      "transcludedin|redirects" => @users(batch, start)
+      else => (site_info(), none)
+    }
+
+    if @is_restless {
+      for title in @histories.keys() { @save(title, "vandalized", now) }
+    }
+
+    var reply = json.object().put("curtimestamp", "{now}").raw("query", query)
+    if next is some(offset) {
+      reply = reply.raw("continue", json.object().put("offset", "{offset}").finish())
+    }
+
+    FakeResponse { body: reply.finish() }
+  }
+}
+
+const pages_per_reply = 20
+const users_per_reply = 3
+
+fn FakeWiki.revisions(edit self, batch: [Text], start: Int, as_of: Moment?) -> (Text, Int?) {
+  expect as_of is none or batch.size == 1
+  if start == 0 { @batches.push(copy batch) }
+
+  end = start + pages_per_reply
+  pages = List.filled_by(batch.size, index => {
+    page = listed(batch[index])
+    history = @histories.get(batch[index]) else return page.put("missing", true).finish()
+    saved = history.last_where(revision => revision.at <= (as_of else revision.at))
+      else return page.finish()
+    if not (start <= index < end) { return page.finish() }
+
+    slot = json.object().put("contentmodel", "wikitext").put("content", saved.text).finish()
+    revision = json.object()
+      .put("timestamp", "{saved.at}")
+      .raw("slots", json.object().raw("main", slot).finish())
+    page.raw_list("revisions", [revision.finish()]).finish()
+  })
+
+  (json.object().raw_list("pages", pages).finish(), if end < batch.size { end } else { none })
+}
+
+// The lists go by each page's first revision, as if the wiki's job queue had stalled.
+fn FakeWiki.users(self, batch: [Text], start: Int) -> (Text, Int?) {
+  var links = List<(Text, Text)>()
+  for used in batch {
+    name = used.strip_prefix("Template:").map(bare => "{bare}") else ":{used}"
+    for user, history in @histories {
+      text = history[0].text
+      if text == "#REDIRECT [[{used}]]" { links.push(("redirects", user)) }
+      if text.contains("\{\{{name}|") or text.contains("\{\{{name}\}\}") {
+        links.push(("transcludedin", user))
+      }
+    }
+  }
+
+  end = start + users_per_reply
+  pages = links[start..].first_items(users_per_reply)
+    .map(((kind, user)) => json.object().raw_list(kind, [listed(user).finish()]).finish())
+  (json.object().raw_list("pages", pages).finish(), if end < links.size { end } else { none })
+}
+
+fn listed(title: Str) -> json.Writer {
+  json.object().put("ns", if title.starts_with("Template:") { 10 } else { 0 }).put("title", title)
+}
+
+fn site_info() -> Text {
+  var namespaces = json.object()
+  for namespace in samples.namespaces() {
+    info =
+      json.object().put("id", namespace.id).put("name", namespace.name).put("case", "first-letter")
+    namespaces = namespaces.raw("{namespace.id}", info.finish())
+  }
+
+  words = samples.words()
+  json.object()
+    .raw("namespaces", namespaces.finish())
+    .raw("namespacealiases", "[]")
+    .raw_list(
+      "magicwords",
+      words.map(word => json.object().put("name", word.id).put("aliases", word.aliases).finish()),
+    )
+    .put("functionhooks", words.filter(word => word.is_function).map(word => word.id))
+    .put("variables", words.filter(word => word.is_variable).map(word => word.id))
+    .raw("extensiontags", `["<nowiki>", "<ref>"]`)
+    .finish()
+}

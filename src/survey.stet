@@ -1,0 +1,156 @@
+// A whole run: finds the pages that use the template, and compares each with both wordings.
+import unicode
+import ./carriers { Carriers }
+import ./comparison { Finding }
+import ./ledgers { Ledger }
+import ./snapshots { Entry, Page, Snapshot }
+import ./titles { Title }
+import ./wiki { Wiki, WikiError, batch_size }
+
+// `template` is the page that's replaced, which `named` may only redirect to. If `list_failures`
+// has anything, there may be pages that weren't discovered.
+pub data Survey {
+  named: Title,
+  template: Title,
+  moment: Moment,
+  ledger: Ledger,
+  list_failures: Set<Text>,
+}
+
+pub fn run(wiki: Wiki, name: Str, wording: Str) -> Survey {
+  named = wiki.site.namespaces.parse(name, titles.template_namespace)
+    else fail WikiError { message: "no page could be named {name}" }
+  text = as_saved(wording)
+
+  // A proposal that's itself a redirect is meant for the very page that was named.
+  var snapshot = Snapshot()
+  template = find_template(wiki, edit snapshot, named, wiki.site.redirect_in(text) is none)
+
+  var surveyor = Surveyor {
+    wiki,
+    snapshot,
+    proposal: Frozen.of(Page(wiki.site, template, text)),
+    carriers: Carriers(template),
+  }
+
+  loop {
+    users = surveyor.discover_users()
+    if users.is_empty() { break }
+    for batch in users.chunks(batch_size) { surveyor.check(batch) }
+  }
+
+  Survey {
+    named,
+    template,
+    moment: wiki.moment,
+    ledger: take surveyor.ledger,
+    list_failures: surveyor.list_failures,
+  }
+}
+
+// Saving a page tidies it in these ways, so a file's last newline isn't a change.
+fn as_saved(wording: Str) -> Text {
+  unicode.nfc(wording.trim_prefix("\u{feff}").replace("\r\n", "\n").replace("\r", "\n").trim_end())
+}
+
+fn find_template(
+  wiki: Wiki,
+  edit snapshot: Snapshot,
+  title: Title,
+  follows_redirects: Bool,
+) -> Title {
+  if snapshot.entries.has(title) { fail WikiError { message: "{title} redirects in a circle" } }
+
+  entry = wiki.fetch([title])[0]
+  snapshot.add(title, entry)
+  page = match entry {
+    :page(found) => found
+    :missing => fail WikiError { message: "{title} doesn't exist" }
+    :not_wikitext => fail WikiError { message: "{title} isn't wikitext" }
+    :unavailable(reason) => fail WikiError { message: "can't fetch {title}: {reason}" }
+  }
+
+  if follows_redirects and page.redirect is some(target) {
+    return find_template(wiki, edit snapshot, target, follows_redirects)
+  }
+
+  page.title
+}
+
+type Surveyor {
+  wiki: read Wiki,
+  snapshot: Snapshot,
+  proposal: Frozen<Page>,
+  carriers: Carriers,
+  ledger: Ledger = Ledger(),
+  list_failures: Set<Text> = Set(),
+}
+
+// Reads the usage lists that are due, and returns the pages that are new.
+fn Surveyor.discover_users(edit self) -> List<Title> {
+  var listed = Set<Title>()
+  for batch in @carriers.take_unlisted().chunks(batch_size) {
+    @wiki.list_users(batch, edit listed) catch e { @list_failures.add(e.message) }
+  }
+
+  var users = List<Title>()
+  for title in listed {
+    if @ledger.discover(title) { users.push(title) }
+  }
+
+  // Templates go first, so that the articles find them fetched and known as carriers.
+  users.sorted_by(title => (title.namespace != titles.template_namespace, title.text[..]))
+}
+
+fn Surveyor.check(edit self, batch: [Title]) {
+  var pending = List<(Title, Frozen<Page>)>()
+  for title, entry in @fetch_users(batch) {
+    @carriers.consider(@wiki.site, title, entry)
+    match entry {
+      :page(page) => pending.push((title, page))
+      :missing => @give_up(title, :missing)
+      :not_wikitext => @give_up(title, :not_wikitext)
+      :unavailable(reason) => @give_up(title, :not_fetched(reason))
+    }
+  }
+
+  // Each round fetches one more level of templates, for all of the batch's pages together.
+  while not pending.is_empty() {
+    var needed = Set<Title>(), unfinished = List<(Title, Frozen<Page>)>()
+    for (title, page) in pending {
+      match comparison.compare(@wiki.site, @snapshot, @proposal, page) {
+        :done(finding) => @ledger.record(title, finding)
+        :needs(pages) => {
+          needed.add_all(pages)
+          unfinished.push((title, page))
+        }
+      }
+    }
+
+    for title, entry in @fetch(needed.keys()) { @snapshot.add(title, entry) }
+    pending = unfinished
+  }
+}
+
+fn Surveyor.give_up(edit self, title: Title, reason: comparison.Reason) {
+  @ledger.record(title, Finding { verdict: :unchecked(reason) })
+}
+
+// Only templates are kept, so that memory doesn't grow with the articles' text.
+fn Surveyor.fetch_users(edit self, batch: [Title]) -> Map<Title, Entry> {
+  fetched = @fetch(batch.filter(title => not @snapshot.entries.has(title)))
+  for title, entry in fetched {
+    if title.namespace == titles.template_namespace { @snapshot.add(title, entry) }
+  }
+
+  Map.of(batch, title => (title, fetched.get(title) else @snapshot.entries[title]))
+}
+
+fn Surveyor.fetch(self, wanted: [Title]) -> Map<Title, Entry> {
+  var fetched = Map<Title, Entry>()
+  for batch in wanted.chunks(batch_size) {
+    for index, entry in @wiki.fetch(batch) { fetched[batch[index]] = entry }
+  }
+
+  fetched
+}
