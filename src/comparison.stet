@@ -1,5 +1,5 @@
 // Expands one page with both wordings, and says what the proposal does to it.
-import ./differences { Change, Example, Value }
+import ./differences { Difference, Value }
 import ./expansion { Expansion, Obstacle, Outcome }
 import ./sites { Site }
 import ./snapshots { Page, Snapshot, View, Wording }
@@ -24,7 +24,7 @@ pub data Loop { chain: List<Title>, age: LoopAge }
 
 pub data Finding {
   verdict: Verdict,
-  changes: Map<Change, Example> = Map(),
+  differences: List<Difference> = [],
   loops: List<Loop> = [],
   ignored: List<Value> = [],
 }
@@ -82,7 +82,7 @@ fn conclude(before: Outcome, after: Outcome) -> Progress {
     (_, :blocked(obstacle)) => :done(Finding { verdict: :unchecked(:blocked(:proposed, obstacle)) })
     (:expanded(a), :expanded(b)) => :done(Finding {
       verdict: verdict(a, b),
-      changes: changes(a, b),
+      differences: differences_of(a, b),
       loops: loops(a, b),
       ignored: supplied.newly_ignored(a.reads, b.reads),
     })
@@ -95,8 +95,8 @@ fn verdict(before: Expansion, after: Expansion) -> Verdict {
   :unchecked(:blind_spot(before.blind_spot else after.blind_spot else return :unchanged))
 }
 
-fn changes(before: Expansion, after: Expansion) -> Map<Change, Example> {
-  if before.text == after.text { return Map() }
+fn differences_of(before: Expansion, after: Expansion) -> List<Difference> {
+  if before.text == after.text { return [] }
   values = supplied.values(before.reads) + supplied.values(after.reads)
   differences.between(without_marks(before.text), without_marks(after.text), values)
 }

@@ -1,3 +1,4 @@
+import ./differences { Change }
 import ./samples { title }
 
 fn progress(current: Str, proposed: Str, text: Str, name: Str = "Article") -> Progress {
@@ -13,6 +14,10 @@ fn progress(current: Str, proposed: Str, text: Str, name: Str = "Article") -> Pr
 fn finding(current: Str, proposed: Str, text: Str, name: Str = "Article") -> Finding {
   :done(found) = progress(current, proposed, text, name) else panic("the test has all its pages")
   found
+}
+
+fn changes(found: Finding) -> List<Change> {
+  differences.group([found.differences]).map(group => group.change)
 }
 
 fn judged(current: Str, proposed: Str, text: Str) -> Verdict {
@@ -39,12 +44,9 @@ test "the pages that either wording needs are asked for together" {
 }
 
 test "the template's own page is compared too" {
-  expect finding(
-    "<noinclude>a</noinclude>",
-    "<noinclude>b</noinclude>",
-    "<noinclude>a</noinclude>",
-    "TM:T",
-  ).changes.keys() == [Change { removed: "a", added: "b" }]
+  current = "<noinclude>a</noinclude>"
+  found = finding(current, "<noinclude>b</noinclude>", current, "TM:T")
+  expect changes(found) == [Change { removed: "a", added: "b" }]
 }
 
 test "a loop is put down to the wording that has it" {
@@ -88,5 +90,5 @@ test "a value is listed even if the page doesn't change" {
 
 test "calls with different values make the same change" {
   found = finding(`{{{1}}} (b. {{{b}}})`, `{{{1}}}`, `{{T|Ann|b=1950}}, {{T|Bo Li|b=May 1961}}.`)
-  expect found.changes.keys() == [Change { removed: ` (b. {{{b}}})`, added: "" }]
+  expect changes(found) == [Change { removed: ` (b. {{{b}}})`, added: "" }]
 }

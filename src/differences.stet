@@ -12,30 +12,94 @@ pub data Change { removed: Text, added: Text }
 // A Change as it reads on one page, with a little of the old text on each side.
 pub data Example { lead: Text, removed: Text, added: Text, trail: Text }
 
-const context_tokens = 12
+// `forms` has the ways to describe it. Going from "Ann, 1950, paints" to "Ann, paints" removes
+// either ", 1950" or "1950, ", and only other pages can show which of them the template wrote.
+pub data Difference { forms: List<Change>, example: Example }
 
-// Returns each kind of change, with the first place where it's made.
-pub fn between(before: Str, after: Str, values: [Value]) -> Map<Change, Example> {
+const context_tokens = 12
+const max_slide_tokens = 4
+
+// Returns each kind of difference, at the first place where it occurs.
+pub fn between(before: Str, after: Str, values: [Value]) -> List<Difference> {
   index = ValueIndex(values)
   old_tokens = tokens(before, index)
   new_tokens = tokens(after, index)
 
-  var found = Map<Change, Example>()
+  var found = Map<List<Change>, Example>()
   for span in spans(old_tokens.map(token => token.text), new_tokens.map(token => token.text)) {
-    removed = old_tokens[span.old_start..span.old_end]
-    added = new_tokens[span.new_start..span.new_end]
-    _ = found.get_or_insert_by(
-      Change { removed: pattern_of(removed), added: pattern_of(added) },
-      () => Example {
-        lead: text_of(old_tokens[..span.old_start].last_items(context_tokens)),
-        removed: text_of(removed),
-        added: text_of(added),
-        trail: text_of(old_tokens[span.old_end..].first_items(context_tokens)),
-      },
-    )
+    _ = found.get_or_insert_by(forms(span, old_tokens, new_tokens), () => Example {
+      lead: text_of(old_tokens[..span.old_start].last_items(context_tokens)),
+      removed: text_of(old_tokens[span.old_start..span.old_end]),
+      added: text_of(new_tokens[span.new_start..span.new_end]),
+      trail: text_of(old_tokens[span.old_end..].first_items(context_tokens)),
+    })
   }
 
-  found
+  found.map((forms, example) => Difference { forms, example })
+}
+
+fn forms(span: Span, before: [Token], after: [Token]) -> List<Change> {
+  if span.new_start == span.new_end {
+    return slides(before, span.old_start, span.old_end)
+      .map(removed => Change { removed, added: "" })
+  }
+
+  if span.old_start == span.old_end {
+    return slides(after, span.new_start, span.new_end).map(added => Change { removed: "", added })
+  }
+
+  [
+    Change {
+      removed: pattern_of(before[span.old_start..span.old_end]),
+      added: pattern_of(after[span.new_start..span.new_end]),
+    },
+  ]
+}
+
+// Returns the nearby runs whose removal leaves the same text as this one's, from left to right.
+fn slides(all: [Token], start: Size, end: Size) -> List<Text> {
+  var left = 0, right = 0
+  while left < min(start, max_slide_tokens)
+      and all[start - left - 1].text == all[end - left - 1].text {
+    left += 1
+  }
+
+  while right < min(all.size - end, max_slide_tokens)
+      and all[start + right].text == all[end + right].text {
+    right += 1
+  }
+
+  List.filled_by(left + right + 1, step => pattern_of(all[start - left + step..end - left + step]))
+}
+
+// `pages` has the indexes of the pages with this change, and `example` is from the first of them.
+pub data Group { change: Change, pages: List<Size>, example: Example }
+
+// Takes each page's differences, and files each under whichever of its forms is the most common.
+pub fn group(pages: [List<Difference>]) -> List<Group> {
+  var votes = Map<Change, Int>()
+  for found in pages {
+    for difference in found {
+      for form in difference.forms { votes.increment(form) }
+    }
+  }
+
+  var groups = Map<Change, Group>()
+  for page, found in pages {
+    for difference in found {
+      change =
+        difference.forms.min_by(form => -votes[form]) else panic("every difference has a form")
+      edit members = groups.get_or_insert_by(change, () => Group {
+        change,
+        pages: [],
+        example: difference.example,
+      }).pages
+
+      if members.last() != page { members.push(page) }
+    }
+  }
+
+  groups.values().sorted_by(each_group => -each_group.pages.size)
 }
 
 // A run of old tokens, and the run of new ones that replaces it.

@@ -1,5 +1,5 @@
 fn changes(before: Str, after: Str, values: [Value] = []) -> List<(Text, Text)> {
-  between(before, after, values).map((change, _) => (change.removed, change.added))
+  group([between(before, after, values)]).map(found => (found.change.removed, found.change.added))
 }
 
 test "a change is whole words, and a phrase stays together" {
@@ -22,8 +22,18 @@ test "a page's own values are written as blanks" {
 }
 
 test "a change that's made twice has its first place as the example" {
-  expect between("one red, two red", "one blue, two blue", []).values()
+  expect between("one red, two red", "one blue, two blue", []).map(found => found.example)
     == [Example { lead: "one ", removed: "red", added: "blue", trail: ", two red" }]
+}
+
+test "pages share a group even if their own text blurs where the change is" {
+  texts = [("A, b. 1, x", "A, x"), ("B, b. 1 y", "B y"), ("1, b. 1", "1"), ("C red", "C")]
+  forward = group(texts.map(((long, short)) => between(long, short, [])))
+  expect forward.map(found => (found.change.removed, found.pages))
+    == [(", b. 1", [0, 1, 2]), (" red", [3])]
+  backward = group(texts.map(((long, short)) => between(short, long, [])))
+  expect backward.map(found => (found.change.added, found.pages))
+    == [(", b. 1", [0, 1, 2]), (" red", [3])]
 }
 
 test "thousands of changes on a page are still told apart" {

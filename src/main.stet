@@ -1,8 +1,9 @@
-// template-preview --wiki URL TEMPLATE FILE
+// template-preview [--all] --wiki URL TEMPLATE FILE
 import cli
 import io
 import settings
 import system
+import ./report
 import ./survey
 import ./wiki
 
@@ -11,6 +12,7 @@ data Options {
   wiki: cli.Setting,     // the address of the wiki's api.php
   template: Text,        // its name, with or without "Template:"
   file: cli.FileOrDash,  // the proposed wording, or - for standard input
+  all: Bool,             // list every page and value, and cut no text short
 }
 
 Options is cli.Cli { wiki as "--wiki URL", template as "TEMPLATE", file as "FILE" }
@@ -33,9 +35,10 @@ fn main() -> u8 {
     return stop(e.message)
   }
 
-  totals = found.ledger.totals()
-  Console.print(
-    "Pages found: {found.ledger.pages.size} ({totals.changed} changed, {totals.unchanged} unchanged, {totals.unchecked} unchecked)"
-  )
-  if totals.unchecked == 0 and found.list_failures.is_empty() { complete } else { incomplete }
+  io.write_stdout(report.text(found, if options.all { :full } else { :brief })) catch e {
+    return stop("the report was lost: {e.unquoted()}")
+  }
+
+  is_complete = found.ledger.totals().unchecked == 0 and found.list_failures.is_empty()
+  if is_complete { complete } else { incomplete }
 }

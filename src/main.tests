@@ -67,3 +67,91 @@ test "a run that can't start says why" {
     expect_refusal(preview("Round", "a"), "404")
   })
 }
+
+// The first line has the time.
+fn body_of(run: CommandResult) -> Str { run.stdout.cut('\n').1 else "" }
+
+const people_report = """
+  Pages found: 7 (3 changed, 4 unchanged, 0 unchecked)
+
+  Difference 1: “, born \{\{\{born\}\}\}” is removed (3 pages)
+    Ann
+    Bo
+    Digest
+    For example, on Ann:
+      - Ann, born 1950, paints.
+      + Ann, paints.
+
+  Values of “born” that would now be ignored (3 pages)
+    Ann: “1950”
+    Bo: “May 1961”
+    Digest: “1950”
+
+  """
+
+test "the report groups differences, shows an example and lists ignored values" {
+  with_wiki(people, () => {
+    run = preview("Person", `{{{1}}}`)
+    expect run.stdout.starts_with("Template:Person, as of 2027-") and run.stderr == ""
+    expect body_of(run) == people_report
+    expect preview("Bio", `{{{1}}}`).stdout.starts_with("Template:Bio leads to Template:Person.\n")
+    expect preview("--all Person", `{{{1}}}`).stdout
+      .ends_with("Unchanged (4 pages)\n  Cy\n  Template:Author\n  Template:Bio\n  Template:Stub\n")
+  })
+}
+
+test "a loop is reported, and the other pages are still checked" {
+  with_wiki(people, () => {
+    run = preview("Person", `{{{1}}}{{#if:{{{born|}}}|{{Author}}}}`)
+    chain = "Template:Person → Template:Author → Template:Person"
+    expect run.exit_code == 0 and run.stdout.contains(people_totals)
+    expect run.stdout.contains("Loop that the proposal makes: {chain} (2 pages)\n  Ann\n  Digest\n")
+  })
+}
+
+test "a page that can't be compared is unchecked, with the reason" {
+  with_wiki(
+    [
+      ("Template:T", "1"),
+      ("Lua", `{{#if:{{T}}|{{#invoke:M|f}}}}`),
+      ("Sum", `{{#expr:{{T}}}}`),
+      ("Needy", `{{T}}{{Secret}}`),
+      ("Plain", `{{T}}`),
+    ],
+    () => {
+      Peers.refused = ("titles", "Template:Secret")
+      run = preview("T", "2")
+      expect run.exit_code == 1
+      expect run.stdout.contains("Pages found: 4 (1 changed, 0 unchanged, 3 unchecked)")
+      expect run.stdout.contains(
+        "no difference was seen, but #invoke could hide one (1 page)\n  Lua\n"
+      )
+      expect run.stdout.contains("Unchecked: it needs Template:Secret, which couldn't be fetched: ")
+      expect run.stdout.contains("  For example, on Sum:\n" + `    - {{#expr:1}}`)
+    },
+  )
+}
+
+test "a usage list that breaks off is admitted, and its pages so far are checked" {
+  for n in 0..5 { Peers.save("Page {n}", `{{T}}`) }
+  with_wiki([("Template:T", "a")], () => {
+    Peers.refused = ("offset", "3")
+    run = preview("T", "b")
+    expect run.exit_code == 1
+    expect body_of(run)
+      .starts_with("Pages found: 3 (3 changed, 0 unchanged, 0 unchecked)\nThere may be more pages")
+  })
+}
+
+test "long lists and texts are cut short unless --all is given, and no text can steer the terminal" {
+  for n in 10..22 { Peers.save("Page {n}", `{{T}}`) }
+  with_wiki([("Template:T", "a")], () => {
+    wording = "\u{1b}[2J\n" + "é".repeat(300)
+    brief = preview("T", wording).stdout
+    expect brief.contains("  Page 19\n  … and 2 more") and brief.contains("é … é")
+    expect brief.contains("\u{fffd}[2J↵") and not brief.contains("\u{1b}")
+
+    full = preview("--all T", wording).stdout
+    expect full.contains("  Page 21\n") and not full.contains("…")
+  })
+}
