@@ -43,6 +43,7 @@ pub FakeWiki is Peers {
         fields.get("rvstart").map(text => time.parse(text) else panic("a time")),
       )
       "transcludedin|redirects" => @users(batch, start)
+      _ if fields.get("list") == "logevents" => (`{"logevents": []}`, none)
       else => (site_info(), none)
     }
 

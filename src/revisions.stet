@@ -1,7 +1,8 @@
 // Fetches pages as they were at the run's moment.
 //
 // The API only gives a batch's latest revisions. So the few pages that have been edited since the
-// moment are fetched again, one at a time, from their histories.
+// moment are fetched again, one at a time, from their histories. But a history goes with its page
+// when that's moved or deleted, and then what the title held at the moment can't be fetched.
 part of wiki
 
 const content_fields: [(Str, Str)] = [
@@ -23,9 +24,10 @@ pub fn Wiki.fetch(self, batch: [Title]) -> List<Entry> {
     why_absent = e.message
   }
 
+  var displaced: Set<Text>? = none  // It's only asked for if a page needs it.
   batch.map(title => {
     page = latest.get(title) else return :unavailable(why_absent)
-    @as_of_moment(page) catch e { :unavailable(e.message) }
+    @as_of_moment(page, edit displaced) catch e { :unavailable(e.message) }
   })
 }
 
@@ -45,11 +47,20 @@ fn Latest.get(self, title: Title) -> read PageInfo? {
   @pages.get(@respelled.get(title.text) else title.text)
 }
 
-fn Wiki.as_of_moment(self, page: PageInfo) -> Entry {
-  newest = page.revisions.first() else return :missing
-  if newest.timestamp <= @moment { return @entry_for(page, newest) }
+fn Wiki.as_of_moment(self, page: PageInfo, edit displaced: Set<Text>?) -> Entry {
+  // A move adds a revision, so this page hasn't been moved.
+  if page.revisions.first() is some(newest) and newest.timestamp <= @moment {
+    return @entry_for(page, newest)
+  }
 
-  start = time.format(@moment).replace(".000Z", "Z")
+  if displaced is none { displaced = @displaced_titles() }
+  if displaced is some(logged) and logged.has(page.title) {
+    return :unavailable("it was moved or deleted during the run")
+  }
+
+  if page.revisions.is_empty() { return :missing }
+
+  start = timestamp(@moment)
   history_fields: [(Str, Str)] = [
     ("titles", page.title),
     ("rvstart", start),
@@ -60,6 +71,31 @@ fn Wiki.as_of_moment(self, page: PageInfo) -> Entry {
     else fail WikiError { message: "the wiki left its history out of its reply" }
   @entry_for(page, history.revisions.first() else return :missing)
 }
+
+// Returns the titles that pages have been deleted from, or moved from or to, since the moment.
+fn Wiki.displaced_titles(self) -> Set<Text> {
+  var displaced = Set<Text>()
+  since = timestamp(@moment + 1s)
+  for kind in ["move", "delete"] {
+    fields: [(Str, Str)] = [
+      ("list", "logevents"),
+      ("letype", kind),
+      ("leend", since),
+      ("leprop", "title|type|details"),
+      ("lelimit", "max"),
+    ]
+    @api.query_all<Events>(fields, part => {
+      for event in part.logevents {
+        if event.title is some(title) { displaced.add(title) }
+        if event.params?.target_title is some(title) { displaced.add(title) }
+      }
+    })
+  }
+
+  displaced
+}
+
+fn timestamp(moment: Moment) -> Text { time.format(moment).replace(".000Z", "Z") }
 
 fn Wiki.entry_for(self, page: PageInfo, revision: Revision) -> Entry {
   // No text that was saved after the moment is ever expanded.
@@ -90,3 +126,8 @@ data PageInfo is Json {
 data Revision is Json { timestamp: Moment, slots: Slots }
 data Slots is Json { main: Slot }
 data Slot is Json { contentmodel: Text?, content: Text? }
+
+// An event has no title or details if they've been hidden.
+data Events is Json { logevents: List<Event> }
+data Event is Json { title: Text?, params: EventDetails? }
+data EventDetails is Json { target_title: Text? }

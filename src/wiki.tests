@@ -89,6 +89,8 @@ fn fetched(names: [Str], bodies: [Str]) -> List<Text> {
   })
 }
 
+const empty_log = `{"query": {"logevents": []}}`
+
 test "each title of a batch gets its own answer" {
   reply = pages([
     revised("D", "11:00:00", "x", model: "css"),
@@ -96,7 +98,7 @@ test "each title of a batch gets its own answer" {
     revised("A", "12:00:00", "a"),
     `{"ns": 0, "title": "E", "revisions": [{"timestamp": "2020-01-01T00:00:00Z", "slots": {"main": {"texthidden": true}}}]}`,
   ])
-  expect fetched(["A", "B", "C", "D", "E"], [reply]) == [
+  expect fetched(["A", "B", "C", "D", "E"], [reply, empty_log, empty_log]) == [
     "A: a",
     "missing",
     "the wiki left it out of its reply",
@@ -133,11 +135,27 @@ test "a page that was edited after the moment is taken from its history" {
         revised("B", "12:00:01", "new"),
         revised("C", "12:00:01", "new"),
       ]),
+      empty_log,
+      empty_log,
       pages([revised("A", "11:00:00", "old")], `, "continue": {"rvcontinue": "1"}`),
       pages([`{"ns": 0, "title": "B"}`]),
       pages([revised("C", "12:00:01", "new")]),
     ],
   ) == ["A: old", "missing", "the wiki sent a later revision than was asked for"]
-  expect fields_of_call(2)["titles"] == "A"
-    and fields_of_call(2)["rvstart"] == "2027-01-09T12:00:00Z"
+  expect fields_of_call(4)["titles"] == "A"
+    and fields_of_call(4)["rvstart"] == "2027-01-09T12:00:00Z"
+}
+
+test "a page that was moved or deleted after the moment isn't taken for another, or for missing" {
+  reply = pages([
+    revised("From", "12:00:05", "#REDIRECT [[To]]"),
+    revised("To", "12:00:05", "text"),
+    `{"title": "Deleted", "missing": true}`,
+  ])
+  moves = `{"query": {"logevents": [{"title": "From", "params": {"target_title": "To"}}]}}`
+  deletions =
+    `{"query": {"logevents": [{"actionhidden": true}, {"title": "Deleted", "params": {}}]}}`
+  expect fetched(["From", "To", "Deleted"], [reply, moves, deletions])
+    == List.filled(3, "it was moved or deleted during the run")
+  expect fields_of_call(2)["leend"] == "2027-01-09T12:00:01Z"
 }
