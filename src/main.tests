@@ -1,5 +1,5 @@
 // These tests run the real main against a fake wiki, on a simulated network and clock.
-import server/scenarios { CommandResult, Peers, peer_address, run_command, set_peer }
+import server/scenarios { CommandResult, Peers, checkpoint, peer_address, run_command, set_peer }
 import ./fake_wiki { FakeWiki }
 
 with scenarios
@@ -153,5 +153,18 @@ test "long lists and texts are cut short unless --all is given, and no text can 
 
     full = preview("--all T", wording).stdout
     expect full.contains("  Page 21\n") and not full.contains("…")
+  })
+}
+
+test "a wiki that keeps failing is left alone, and every page is still counted" {
+  for n in 0..400 { Peers.save("Page {n}", `{{T}}`) }
+  with_wiki([("Template:T", "a")], () => {
+    Peers.refused = ("titles", "Page")
+    since = checkpoint()
+    run = preview("T", "b")
+    expect run.exit_code == 1 and run.stdout.contains("400 (0 changed, 0 unchanged, 400 unchecked)")
+    expect run.stdout.contains("couldn't be fetched: the wiki stopped answering (150 pages)")
+    expect run.stdout.contains("There may be more pages")
+    expect since.outgoing_calls("POST").count(call => call.contains("titles=Page")) == 5
   })
 }

@@ -84,13 +84,35 @@ type Surveyor {
   carriers: Carriers,
   ledger: Ledger = Ledger(),
   list_failures: Set<Text> = Set(),
+  failures_in_a_row: Int = 0,
+}
+
+// Each failure has already been retried. Waiting out thousands more would only delay the report.
+const max_failures_in_a_row = 5
+const wiki_is_down = "the wiki stopped answering"
+
+fn Surveyor.is_wiki_down(self) -> Bool { @failures_in_a_row >= max_failures_in_a_row }
+
+fn Surveyor.count_call(edit self, has_failed: Bool) {
+  @failures_in_a_row = if has_failed { @failures_in_a_row + 1 } else { 0 }
 }
 
 // Reads the usage lists that are due, and returns the pages that are new.
 fn Surveyor.discover_users(edit self) -> List<Title> {
   var listed = Set<Title>()
   for batch in @carriers.take_unlisted().chunks(batch_size) {
-    @wiki.list_users(batch, edit listed) catch e { @list_failures.add(e.message) }
+    if @is_wiki_down() {
+      @list_failures.add(wiki_is_down)
+      break
+    }
+
+    var has_failed = false
+    @wiki.list_users(batch, edit listed) catch e {
+      @list_failures.add(e.message)
+      has_failed = true
+    }
+
+    @count_call(has_failed)
   }
 
   var users = List<Title>()
@@ -146,10 +168,17 @@ fn Surveyor.fetch_users(edit self, batch: [Title]) -> Map<Title, Entry> {
   Map.of(batch, title => (title, fetched.get(title) else @snapshot.entries[title]))
 }
 
-fn Surveyor.fetch(self, wanted: [Title]) -> Map<Title, Entry> {
+fn Surveyor.fetch(edit self, wanted: [Title]) -> Map<Title, Entry> {
   var fetched = Map<Title, Entry>()
   for batch in wanted.chunks(batch_size) {
-    for index, entry in @wiki.fetch(batch) { fetched[batch[index]] = entry }
+    if @is_wiki_down() {
+      for title in batch { fetched[title] = :unavailable(wiki_is_down) }
+      continue
+    }
+
+    entries = @wiki.fetch(batch)
+    @count_call(entries.all(entry => entry is :unavailable(_)))
+    for index, entry in entries { fetched[batch[index]] = entry }
   }
 
   fetched
