@@ -1,6 +1,7 @@
 // These tests run the real main against a fake wiki, on a simulated network and clock.
 import server/scenarios { CommandResult, Peers, checkpoint, peer_address, run_command, set_peer }
 import ./fake_wiki { FakeWiki }
+import ./model { Name, Pieces, Result, Templates }
 
 with scenarios
 with Peers = FakeWiki {}
@@ -166,5 +167,78 @@ test "a wiki that keeps failing is left alone, and every page is still counted" 
     expect run.stdout.contains("couldn't be fetched: the wiki stopped answering (150 pages)")
     expect run.stdout.contains("There may be more pages")
     expect since.outgoing_calls("POST").count(call => call.contains("titles=Page")) == 5
+  })
+}
+
+// Returns the lines below a heading of the report.
+fn section(run: CommandResult, heading: Str) -> List<Text> {
+  below = run.stdout.cut_text("\n{heading}").1 else return []
+  below.cut_text("\n\n").0.lines()[1..].map(line => "{line.trim()}")
+}
+
+test "the report agrees with a plain model, though every page is vandalized as it runs" (
+  current: Templates,
+  proposal: Pieces,
+  first: Pieces,
+  second: Pieces,
+) {
+  set_time_limit(120s)
+  proposed = Templates { ..current, t: proposal }
+  probe: Pieces = [:call(:t, [:word(:a)], [:word(:b)])]
+  pages: [(Str, Pieces)] = [
+    ("First", first),
+    ("Probe", probe),
+    ("Second", second),
+    ("Template:T", current.t),
+    ("Template:U", current.u),
+    ("Template:V", current.v),
+  ]
+
+  var changed = 0, unchanged: List<Text> = ["Template:R"], has_new_loop = false
+  for (title, pieces) in pages {
+    Peers.save(title, model.wikitext(pieces))
+    if not current.leads_to_t(pieces) { continue }
+    before = current.expand(pieces).text
+    after = proposed.expand(if title == "Template:T" { proposal } else { pieces }).text
+    if before == after { unchanged.push(title) } else { changed += 1 }
+    has_new_loop = has_new_loop or (after.contains("loop") and not before.contains("loop"))
+  }
+
+  watched = Map.of(Name.all, name => (name, Result { text: name.text, sources: Set.of([name]) }))
+  ignored = current.call(:t, watched, []).sources.difference(proposed.call(:t, watched, []).sources)
+
+  Peers.is_restless = true
+  with_wiki([("Template:R", "#REDIRECT [[Template:T]]")], () => {
+    run = preview("--all T", model.wikitext(proposal))
+    expect run.exit_code == 0 and not run.stdout.contains("vandalized")
+    expect run.stdout.contains(
+      "Pages found: {changed + unchanged.size} ({changed} changed, {unchanged.size} unchanged, 0 unchecked)"
+    )
+    expect section(run, "Unchanged") == unchanged.sorted()
+    expect run.stdout.contains("\nLoop ") or not has_new_loop
+    for name in Name.all {
+      expect section(run, "Values of “{name.text}”").has("Probe: “{name.text}”")
+        == ignored.has(name)
+    }
+  })
+}
+
+test "whatever fails, no page gets a wrong verdict, and an incomplete report says so" {
+  set_time_limit(120s)
+  with_wiki(people, () => {
+    whole = preview("--all Person", `{{{1}}}`)
+    set_peer("wiki", :flaky(each(0, 60)))
+    run = simulate(() => preview("--all Person", `{{{1}}}`))
+    if run.exit_code == 0 {
+      expect body_of(run) == body_of(whole)
+    } else if run.exit_code == 1 {
+      expect run.stdout.contains("\nUnchecked: ")
+        or run.stdout.contains("\nThere may be more pages")
+      expect section(run, "Unchanged").all(page => section(whole, "Unchanged").has(page))
+      expect not section(run, "Difference").any(page => section(whole, "Unchanged").has(page))
+    } else {
+      // It couldn't start, or the simulation ended it with SIGKILL or SIGTERM.
+      expect run.exit_code is 2 | 137 | 143 and run.stdout == ""
+    }
   })
 }
