@@ -175,27 +175,30 @@ fn Token.pattern(self) -> Text {
 fn text_of(run: [Token]) -> Text { run.map(token => token.text).join("") }
 fn pattern_of(run: [Token]) -> Text { run.map(token => token.pattern()).join("") }
 
-// The values that begin with each word, longest first.
-type ValueIndex { by_first_word: Map<Text, List<Value>> }
+// `names` has each value's blank, and `sizes` the sizes of the values that begin with each word,
+// largest first. A long list may have thousands of values that begin alike, but few sizes.
+type ValueIndex { names: Map<Text, Text>, sizes: Map<Text, List<Size>> }
 
 fn ValueIndex.new(values: [Value]) -> ValueIndex {
-  var by_first_word = Map<Text, List<Value>>(), seen = Set<Text>()
+  var names = Map<Text, Text>(), sizes = Map<Text, List<Size>>()
   for value in values.sorted_by(value => -value.text.size) {
     has_words = value.text.char_list().any(c => unicode.is_letter(c) or unicode.is_digit(c))
-    if has_words and not seen.has(value.text) {
-      seen.add(value.text)
-      by_first_word.get_or_insert(first_word(value.text), []).push(value)
+    if has_words and not names.has(value.text) {
+      names[value.text] = value.name
+      sizes.get_or_insert(first_word(value.text), []).push_unique(value.text.size)
     }
   }
 
-  ValueIndex { by_first_word }
+  ValueIndex { names, sizes }
 }
 
 fn ValueIndex.first_token(self, text: Str) -> Token {
   word = first_word(text)
-  for value in @by_first_word.get(word) else return Token { text: word } {
-    if text.starts_with(value.text) and not is_inside_word(text, value.text.size) {
-      return Token { text: text[..value.text.size], name: value.name }
+  sizes = @sizes.get(word) else return Token { text: word }
+  for size in sizes {
+    start = text.slice(0, size) else continue
+    if not is_inside_word(text, size) and @names.get(start) is some(name) {
+      return Token { text: start, name }
     }
   }
 

@@ -19,11 +19,12 @@ pub type Obstacle = too_deep | too_large | unavailable(Title, reason: Text)
 // `:needs` asks for pages to be fetched, and the expansion to be tried again.
 pub type Outcome = expanded(Expansion) | needs(Set<Title>) | blocked(Obstacle)
 
-// A few lines of templates can multiply without end. These are well above what MediaWiki allows by
-// default, which is a million nodes and 2 MiB of included text.
+// A few lines of templates can multiply without end. These limits are meant to admit what MediaWiki
+// does by default, which is 2 MiB of included text, and a million nodes at two or more for a call.
 const max_text_bytes = 8 << 20
-const max_work = 256 << 20
-const work_per_node = 64  // A byte of text costs 1.
+const max_work = 256 << 20  // A byte of text costs 1.
+const work_per_node = 16
+const work_per_call = 384
 
 const max_redirects = 2  // MediaWiki includes a third redirect as text.
 
@@ -145,7 +146,7 @@ fn Expander.read_all_arguments(edit self, frame: FrameId) -> Text {
 }
 
 fn Expander.expand_call(edit self, call: Call, frame: FrameId) -> Text {
-  @spend(work_per_node * call.parts.size)
+  @spend(work_per_call + work_per_node * call.parts.size)
   name = @expand(call.name, frame)
   text = match @site.callee(name, not call.parts.is_empty(), @page) {
     :template(title) if title.namespace < 0 => @leave_unknown(name, call, frame)  // a special page
@@ -259,9 +260,9 @@ fn Expander.ancestry(self, frame: FrameId) -> List<FrameId> {
 
 // Returns the loop that calling `template` from `frame` would close.
 fn Expander.loop_through(self, template: Title, frame: FrameId) -> List<Title>? {
-  callers = @ancestry(frame)
-  first = try callers.find_where(caller => @frames[caller].template == template)
-  callers[first..].filter_map(caller => @frames[caller].template) + [template]
+  var first = frame
+  while @frames[first].template != template { first = try @frames[first].caller }
+  @ancestry(frame).filter(id => id >= first).filter_map(id => @frames[id].template) + [template]
 }
 
 fn Expander.report_loop(edit self, chain: [Title]) -> Text {

@@ -80,6 +80,7 @@ test "templates that go too deep or multiply are stopped" {
   expect chain(90, 1, "a") is :expanded(_)
   expect chain(110, 1, "a") == :blocked(:too_deep)
   expect chain(40, 2, "a".repeat(1000)) == :blocked(:too_large)
+  expect chain(40, 2, "") == :blocked(:too_large)
 }
 
 test "conditions choose as the wiki's do" {

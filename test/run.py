@@ -1,0 +1,146 @@
+#!/usr/bin/env python3
+# Runs the built program, $PROGRAM, over a real socket against a small stand-in for MediaWiki: on
+# README.md's example, on many pages, and on hostile pages of the largest size that a wiki allows.
+import http.server
+import json
+import os
+import subprocess
+import threading
+import time
+import urllib.parse
+
+MANY = int(os.environ.get("PAGES", 5000))
+MAX_PAGE_BYTES = 2 << 20
+SITE = {
+    "namespaces": {
+        "0": {"id": 0, "name": "", "case": "first-letter"},
+        "10": {"id": 10, "name": "Template", "case": "first-letter"},
+    },
+    "namespacealiases": [],
+    "magicwords": [{"name": "if", "aliases": ["if"]}, {"name": "redirect", "aliases": ["#REDIRECT"]}],
+    "functionhooks": ["if"],
+    "variables": [],
+    "extensiontags": ["<ref>", "<nowiki>"],
+}
+pages = {}
+users = []
+
+
+def listed(title):
+    return {"ns": 10 if title.startswith("Template:") else 0, "title": title}
+
+
+def latest(title):
+    if title not in pages:
+        return {**listed(title), "missing": True}
+    slots = {"main": {"contentmodel": "wikitext", "content": pages[title]}}
+    return {**listed(title), "revisions": [{"timestamp": "2020-01-01T00:00:00Z", "slots": slots}]}
+
+
+def answer(fields):
+    if "meta" in fields:
+        return {"curtimestamp": "2027-01-09T12:00:01Z", "query": SITE}
+    if "list" in fields:
+        return {"query": {"logevents": []}}
+    titles = fields["titles"].split("|")
+    if fields["prop"] == "revisions":
+        return {"query": {"pages": [latest(title) for title in titles]}}
+
+    # As in MediaWiki, the template's list has its indirect users too.
+    found = users if "Template:Person" in titles else []
+    start = int(fields.get("ticontinue", 0))
+    reply = {"query": {"pages": [{"transcludedin": [listed(title) for title in found[start:start + 500]]}]}}
+    if start + 500 < len(found):
+        reply["continue"] = {"ticontinue": str(start + 500), "continue": "||"}
+    return reply
+
+
+class Wiki(http.server.BaseHTTPRequestHandler):
+    protocol_version = "HTTP/1.1"
+    disable_nagle_algorithm = True
+
+    def do_POST(self):
+        assert self.path == "/w/api.php", self.path
+        form = self.rfile.read(int(self.headers["Content-Length"])).decode()
+        body = json.dumps(answer(dict(urllib.parse.parse_qsl(form)))).encode()
+        self.send_response(200)
+        self.send_header("Content-Length", str(len(body)))
+        self.end_headers()
+        self.wfile.write(body)
+
+    def log_message(self, *_):
+        pass
+
+
+server = http.server.ThreadingHTTPServer(("127.0.0.1", int(os.environ["PORT"])), Wiki)
+threading.Thread(target=server.serve_forever, daemon=True).start()
+
+
+def preview(label, articles, exit_code=0, helpers={}):
+    pages.clear()
+    pages.update({"Template:Person": "{{{1}}}{{#if:{{{born|}}}|, born {{{born}}}}}", **helpers, **articles})
+    users[:] = articles
+    with open("person.txt", "w") as proposal:
+        proposal.write("{{{1}}}\n")
+
+    started = time.time()
+    address = f"http://127.0.0.1:{server.server_port}/w/api.php"
+    run = subprocess.run([os.environ["PROGRAM"], "--wiki", address, "Person", "person.txt"],
+                         capture_output=True, text=True, timeout=120)
+    print(f"{label}: {time.time() - started:.1f} s")
+    assert run.returncode == exit_code, (label, run.returncode, run.stderr, run.stdout[:2000])
+    return run.stdout
+
+
+report = preview("the example", {
+    "Template:Author": "The author {{Person|{{{name}}}|born={{{year|}}}}}",
+    "Ann": "{{Person|Ann|born=1950}}, paints.",
+    "Bo": "{{Author|name=Bo Li|year=May 1961}} writes.",
+    "Cy": "{{Person|Cy}} sings.",
+})
+assert report == """\
+Template:Person, as of 2027-01-09T12:00:00.000Z
+Pages found: 4 (2 changed, 2 unchanged, 0 unchecked)
+
+Difference 1: “, born {{{born}}}” is removed (2 pages)
+  Ann
+  Bo
+  For example, on Ann:
+    - Ann, born 1950, paints.
+    + Ann, paints.
+
+Values of “born” that would now be ignored (2 pages)
+  Ann: “1950”
+  Bo: “May 1961”
+""", report
+
+prose = "Some [[linked|words]] of prose.<ref>{{Cite|title=A book|year=2001}}</ref>\n" * 100
+report = preview(
+    f"{MANY} pages",
+    {f"Page {n}": prose + "{{Person|Name %d|born=%d}} " % (n, 1000 + n) + prose for n in range(MANY)},
+    helpers={"Template:Cite": "''{{{title}}}''{{#if:{{{year|}}}| ({{{year}}})}}"},
+)
+assert f"({MANY} changed, 0 unchanged, 0 unchecked)" in report and "Difference 2" not in report, report
+
+rows = "".join("| {{Person|[[Name %d]]|born=%d}}\n" % (n, n) for n in range(50_000))
+assert len(rows) <= MAX_PAGE_BYTES
+report = preview("one long list", {"List": rows})
+assert "(1 changed," in report and "Difference 2" not in report and "49990 more" in report, report[:2000]
+
+for junk in ["{", "{{a|", "{{[[", "{{a|\n==", "<ref>", "<ref ", "</", "<!--a--> ", "\n<!--a-->b", "<aaa", "é "]:
+    report = preview(repr(junk), {"Junk": "{{Person|A|born=1}}" + junk * (MAX_PAGE_BYTES // len(junk.encode()))})
+    assert "(1 changed," in report, report[:2000]
+
+report = preview(
+    "pages that nest or multiply",
+    {
+        "Deep": "{{Person|" * 150_000 + "}}" * 150_000,
+        "Braces": "{" * 1_000_000 + "}" * 1_000_000,
+        "Bomb": "{{B0}}",
+        "Plain": "{{Person|A|born=1}}",
+    },
+    exit_code=1,
+    helpers={**{f"Template:B{n}": "{{B%d}}" % (n + 1) * 2 for n in range(60)}, "Template:B60": ""},
+)
+assert "(1 changed, 0 unchanged, 3 unchecked)" in report, report
+assert "nest too deeply (2 pages)" in report and "too large (1 page)" in report, report
