@@ -7,6 +7,8 @@
   `#ifexpr`, and Lua modules aren't run, so a page whose answer hangs on one is unchecked.
 - **How does a page with a loop count?** It's expanded as the wiki does it, with an error where the
   loop closes, and so it's changed or unchanged like any other. The loop is reported either way.
+- **Are the usage lists as of the moment too?** They can't be, since MediaWiki only has current ones.
+  A page that stops using the template between the moment and the reading of its list isn't found.
 
 ## Rules that must always hold
 1. Every page that's found is counted exactly once, as changed, unchanged or unchecked.
@@ -18,3 +20,26 @@
 5. A template loop is reported, and the other pages are still checked.
 6. A value is listed as ignored only if the old wording read it and mine doesn't.
 7. Nothing on the wiki is changed.
+
+## Other rules
+- The moment is the last whole second before the run, by the wiki's clock.
+- A title that's moved or deleted after the moment, and before it's fetched, makes the pages that
+  need it unchecked. A listed page that didn't yet exist, or isn't wikitext, is unchecked too.
+- Naming a redirect replaces the template that it leads to, unless the proposal is itself a redirect.
+  Naming a template that doesn't exist is an error.
+- The proposal is tidied as a save would: line ends, trailing white space and Unicode form. `subst:`
+  isn't worked out, and signatures stay as tildes.
+- Redirects and templates in a usage list count as pages. The template's own page counts only if a
+  list names it.
+- A page's own users are looked up only if calling it might call the template. A use inside
+  `<noinclude>` doesn't qualify, and a computed name or a failed fetch does.
+- A call follows two redirects, as the wiki does. Redirects in a circle are reported as a loop.
+- A page is counted once, but is listed under each kind of difference that it has.
+- A value is judged call by call, and blank values aren't listed. Testing a value counts as reading
+  it. A condition that isn't worked out counts as taking every branch, for values and for loops, and
+  a Lua module as reading every value of the template that invokes it.
+- A page is unchecked if its calls nest over 100 deep, a text in it grows past 8 MiB, or it takes
+  more work than some 600,000 calls do. Its loops and ignored values then aren't listed, and nor are
+  those of a page that needs one that couldn't be fetched.
+- Calls are made one at a time. One that may succeed later is tried up to four times, for a minute
+  each. After five batches fail in a row no more are sent, and the pages that are left are unchecked.
