@@ -38,8 +38,29 @@ pub fn compare(
   proposal: Frozen<Page>,
   page: Frozen<Page>,
 ) -> Progress {
-  before = expand(site, View { snapshot, proposal, wording: :current }, page)
-  after = expand(site, View { snapshot, proposal, wording: :proposed }, page)
+  // The answer comes from expanding this one page in both views of one snapshot, the old one first.
+  // Its own text is the same both times, unless it's the template.
+  spec proposed_text = if page.title == proposal.title { proposal.text } else { page.text }
+  claim identical(
+    result,
+    conclude(
+      before: expansion.expand(
+        site,
+        View(snapshot, proposal, :current),
+        page.title,
+        wikitext.parse(page.text, :shown, site.tags),
+      ),
+      after: expansion.expand(
+        site,
+        View(snapshot, proposal, :proposed),
+        page.title,
+        wikitext.parse(proposed_text, :shown, site.tags),
+      ),
+    ),
+  )
+
+  before = expand(site, View(snapshot, proposal, :current), page)
+  after = expand(site, View(snapshot, proposal, :proposed), page)
   conclude(before, after)
 }
 

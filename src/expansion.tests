@@ -19,7 +19,7 @@ const templates: [(Str, Str)] = [
 fn outcome(text: Str, pages: [(Str, Str)] = templates) -> Outcome {
   site = samples.site()
   snapshot = samples.snapshot(pages)
-  view = View { snapshot, proposal: samples.page("TM:Greet", ""), wording: :current }
+  view = View(snapshot, samples.page("TM:Greet", ""), :current)
   expand(site, view, title("User:Ann"), wikitext.parse(text, :shown, site.tags))
 }
 

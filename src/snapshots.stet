@@ -35,7 +35,13 @@ pub fn Snapshot.add(edit self, title: Title, take entry: Entry) {
 pub type Wording = current | proposed
 
 // The wiki with one wording of the template, which is the page that has the title of `proposal`.
-pub data View { snapshot: read Snapshot, proposal: Frozen<Page>, wording: Wording }
+// The fields are private so that an expansion can't reach a page, or tell which wording it has,
+// except by the methods below.
+pub type View { snapshot: read Snapshot, proposal: Frozen<Page>, wording: Wording }
+
+pub fn View.new(snapshot: Snapshot, proposal: Frozen<Page>, wording: Wording) -> View {
+  View { snapshot, proposal, wording }
+}
 
 pub fn View.is_template(self, page: Page) -> Bool { page.title == @proposal.title }
 
@@ -59,8 +65,8 @@ pub proof fn views_differ_only_in_the_template(
   title: Title,
 ) {
   spec fetched = snapshot.entries.get(title)
-  claim View { snapshot, proposal, wording: :current }.get(title) == fetched
-  claim View { snapshot, proposal, wording: :proposed }.get(title)
+  claim View(snapshot, proposal, :current).get(title) == fetched
+  claim View(snapshot, proposal, :proposed).get(title)
     == if fetched is some(:page(page)) and page.title == proposal.title {
       some(Entry.page(proposal))
     } else {
