@@ -11,11 +11,13 @@ data Saved { at: Moment, text: Text }
 // - `histories`: each page's revisions, oldest first.
 // - `is_restless`: every page is vandalized after each call.
 // - `refused`: a call fails if it has this field, and the field contains this text.
+// - `forgotten`: usage lists say nothing about this title.
 // - `batches`: the titles of each call for pages, leaving out those that continue one.
 pub shared data FakeWiki {
   histories: Map<Text, List<Saved>> = Map(),
   is_restless: Bool = false,
   refused: (Text, Text)? = none,
+  forgotten: Text? = none,
   batches: List<List<Text>> = [],
 }
 
@@ -85,23 +87,34 @@ fn FakeWiki.revisions(edit self, batch: [Text], start: Int, as_of: Moment?) -> (
   (json.object().raw_list("pages", pages).finish(), if end < batch.size { end } else { none })
 }
 
-// The lists go by each page's first revision, as if the wiki's job queue had stalled.
+data Link { used: Text, kind: Text, user: Text }
+
+// The lists go by each page's first revision, as if the wiki's job queue had stalled. Every
+// part has each title that was asked about, with whichever of its users fall in that part.
 fn FakeWiki.users(self, batch: [Text], start: Int) -> (Text, Int?) {
-  var links = List<(Text, Text)>()
+  var links = List<Link>()
   for used in batch {
     name = used.strip_prefix("Template:").map(bare => "{bare}") else ":{used}"
     for user, history in @histories {
       text = history[0].text
-      if text == "#REDIRECT [[{used}]]" { links.push(("redirects", user)) }
+      if text == "#REDIRECT [[{used}]]" { links.push(Link { used, kind: "redirects", user }) }
       if text.contains("\{\{{name}|") or text.contains("\{\{{name}\}\}") {
-        links.push(("transcludedin", user))
+        links.push(Link { used, kind: "transcludedin", user })
       }
     }
   }
 
   end = start + users_per_reply
-  pages = links[start..].first_items(users_per_reply)
-    .map(((kind, user)) => json.object().raw_list(kind, [listed(user).finish()]).finish())
+  part = links[start..].first_items(users_per_reply)
+  pages = batch.filter(used => used != @forgotten).map(used => {
+    var page = listed(used)
+    for kind, users in part.filter(link => link.used == used).group_by(link => link.kind) {
+      page = page.raw_list(kind, users.map(link => listed(link.user).finish()))
+    }
+
+    page.finish()
+  })
+
   (json.object().raw_list("pages", pages).finish(), if end < links.size { end } else { none })
 }
 

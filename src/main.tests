@@ -144,6 +144,25 @@ test "a usage list that breaks off is admitted, and its pages so far are checked
   })
 }
 
+test "a usage list that the wiki leaves out is admitted, and the other lists are still followed" {
+  (forgotten, totals) = each(
+    ("Template:Person", "0 (0 changed, 0 unchanged"),
+    ("Template:Bio", "5 (2 changed, 3 unchanged"),
+    ("Template:Author", "6 (2 changed, 4 unchanged"),
+    ("Ann", "6 (2 changed, 4 unchanged"),
+    ("Cy", "7 (3 changed, 4 unchanged"),
+  )
+  with_wiki(people, () => {
+    Peers.forgotten = forgotten
+    run = preview("Person", `{{{1}}}`)
+    expect run.exit_code == 1
+    expect body_of(run).lines()[..2] == [
+      "Pages found: {totals}, 0 unchecked)",
+      "There may be more pages, since a usage list couldn't be read: the wiki left {forgotten} out of its reply",
+    ]
+  })
+}
+
 test "long lists and texts are cut short unless --all is given, and no text can steer the terminal" {
   for n in 10..22 { Peers.save("Page {n}", `{{T}}`) }
   with_wiki([("Template:T", "a")], () => {

@@ -52,13 +52,28 @@ pub fn Wiki.list_users(self, used: [Title], edit found: Set<Title>) {
     ("tilimit", "max"),
     ("rdlimit", "max"),
   ]
+  var left_out: Title? = none
   @api.query_all<Usage>(fields, usage => {
+    if left_out is none {
+      left_out = used.first_where(title => not usage.answers_for(title))
+    }
+
     for page in usage.pages {
       for user in page.transcludedin + page.redirects {
         found.add(Title { namespace: user.ns, text: user.title })
       }
     }
   })
+
+  if left_out is some(title) {
+    fail WikiError { message: "the wiki left {title} out of its reply" }
+  }
+}
+
+// Each part of a reply has every title that was asked about, even one that has no users.
+fn Usage.answers_for(self, title: Title) -> Bool {
+  spelled = @normalized.first_where(spelling => spelling.from == title.text)?.to else title.text
+  @pages.any(page => page.title == spelled and not page.invalid)
 }
 
 fn joined(batch: [Title]) -> Text { batch.map(title => title.text).join("|") }
@@ -180,6 +195,13 @@ fn SiteInfo.to_site(self) -> Site {
   Site { namespaces: Namespaces(namespaces), tags: Set.of(tags), words: Words(words) }
 }
 
-data Usage is Json { pages: List<UsedPage> }
-data UsedPage is Json { transcludedin: List<Listed> = [], redirects: List<Listed> = [] }
+data Usage is Json { normalized: List<Respelling> = [], pages: List<UsedPage> }
+
+data UsedPage is Json {
+  title: Text,
+  invalid: Bool = false,
+  transcludedin: List<Listed> = [],
+  redirects: List<Listed> = [],
+}
+
 data Listed is Json { ns: Int, title: Text }

@@ -37,11 +37,11 @@ test "a wiki's own names and its clock are learned first" {
 }
 
 const first_users =
-  `{"continue": {"ticontinue": 17, "continue": "||redirects"}, "query": {"pages": [`
-    + `{"transcludedin": [{"ns": 0, "title": "A"}], "redirects": [{"ns": 0, "title": "R"}]}, {}]}}`
+  `{"continue": {"ticontinue": 17, "continue": "||redirects"}, "query": {"pages": [{"title": "T", `
+    + `"transcludedin": [{"ns": 0, "title": "A"}], "redirects": [{"ns": 0, "title": "R"}]}, {"title": "U"}]}}`
 
 test "a usage list is read to its end" {
-  rest = `{"query": {"pages": [{}, {"transcludedin": [{"ns": 0, "title": "B"}, {"ns": 0, "title": "A"}]}]}}`
+  rest = `{"query": {"pages": [{"title": "T"}, {"title": "U", "transcludedin": [{"ns": 0, "title": "B"}, {"ns": 0, "title": "A"}]}]}}`
   var found = Set<Title>()
   wiki_replying([first_users, rest]).list_users([title("T"), title("U")], edit found)
 
@@ -62,6 +62,40 @@ test "a list that breaks off fails, and keeps what came" {
   var found = Set<Title>(), message = ""
   wiki.list_users([title("T")], edit found) catch e { message = e.message }
   expect message.contains(complaint) and found.size == 2
+}
+
+// Returns the users of T and U, and then any complaint.
+fn users_from(bodies: [Str]) -> List<Text> {
+  var found = Set<Title>(), complaints = List<Text>()
+  wiki_replying(bodies).list_users([title("T"), title("U")], edit found) catch e {
+    complaints.push(e.message)
+  }
+
+  found.map(user => user.text) + complaints
+}
+
+const used_by_a = `{"title": "T", "transcludedin": [{"ns": 0, "title": "A"}]}`
+const left_out = "the wiki left U out of its reply"
+
+test "a title that a reply leaves out isn't taken to have no users" {
+  (about_u, wanted): (Str, List<Text>) = each(
+    (`{"title": "U"}`[..], ["A"]),
+    (`{"title": "U", "missing": true}`, ["A"]),
+    (`{"title": "Other"}`, ["A", left_out]),
+    (`{"title": "U", "invalid": true}`, ["A", left_out]),
+  )
+  expect users_from([pages([used_by_a, about_u])]) == wanted
+}
+
+test "a list is still read to its end after a part leaves a title out" {
+  rest = pages([`{"title": "T", "redirects": [{"ns": 0, "title": "R"}]}`, `{"title": "U"}`])
+  expect users_from([pages([used_by_a], `, "continue": {"ticontinue": "1"}`), rest])
+    == ["A", "R", left_out]
+}
+
+test "a list's title may be spelled differently" {
+  reply = `{"query": {"normalized": [{"from": "U", "to": "Ü"}], "pages": [{"title": "Ü"}, `
+  expect users_from([reply + used_by_a + `]}}`]) == ["A"]
 }
 
 // The run's moment is 12:00:00.

@@ -49,7 +49,8 @@ def answer(fields):
     # As in MediaWiki, the template's list has its indirect users too.
     found = users if "Template:Person" in titles else []
     start = int(fields.get("ticontinue", 0))
-    reply = {"query": {"pages": [{"transcludedin": [listed(title) for title in found[start:start + 500]]}]}}
+    part = {"transcludedin": [listed(title) for title in found[start:start + 500]]}
+    reply = {"query": {"pages": [{**listed(title), **(part if title == "Template:Person" else {})} for title in titles]}}
     if start + 500 < len(found):
         reply["continue"] = {"ticontinue": str(start + 500), "continue": "||"}
     return reply
