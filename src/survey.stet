@@ -18,6 +18,9 @@ pub data Survey {
 }
 
 pub fn run(wiki: Wiki, name: Str, wording: Str) -> Survey {
+  // A usage list that fails is always owned up to.
+  claim if succeeds and Wiki.list_users failed _ { not result.list_failures.is_empty() }
+
   named = wiki.site.namespaces.parse(name, titles.template_namespace)
     else fail WikiError { message: "no page could be named {name}" }
   text = as_saved(wording)
@@ -113,6 +116,15 @@ fn Surveyor.discover_users(edit self) -> List<Title> {
     }
 
     @count_call(has_failed)
+  }
+
+  @discover(listed)
+}
+
+// Returns the pages that are new.
+fn Surveyor.discover(edit self, listed: Set<Title>) -> List<Title> {
+  claim every title: Title {
+    @ledger.pages.has(title) == (listed.has(title) or (old @ledger).pages.has(title))
   }
 
   var users = List<Title>()

@@ -46,27 +46,64 @@ pub fn connect(url: Url) -> Wiki {
 pub fn Wiki.list_users(self, used: [Title], edit found: Set<Title>) {
   require used.size <= batch_size
 
+  // It only succeeds if the wiki said that there's no more, and no call failed on the way.
+  claim if succeeds {
+    last Api.query<Usage>(_, _) returned reply and reply.more.is_empty()
+  }
+
+  claim if succeeds { Api.query<Usage> never failed }
+
+  // Every part then answered for every title, and none of the pages that it listed is lost.
+  claim if succeeds {
+    every Api.query<Usage>(_, _) returned reply {
+      every title in used { reply.answer.answers_for(title) }
+    }
+  }
+
+  claim every Api.query<Usage>(_, _) returned reply { has_users(found, reply.answer) }
+  claim every title in old found { found.has(title) }
+
   fields: [(Str, Str)] = [
     ("prop", "transcludedin|redirects"),
     ("titles", joined(used)),
     ("tilimit", "max"),
     ("rdlimit", "max"),
   ]
-  var left_out: Title? = none
-  @api.query_all<Usage>(fields, usage => {
+  var paging = Paging { fields }, left_out: Title? = none
+  while @api.next_part<Usage>(edit paging) is some(usage) {
+    invariant every title in old found { found.has(title) }
+    invariant every Api.query<Usage>(_, _) returned reply { has_users(found, reply.answer) }
+    invariant left_out is not none
+      or every Api.query<Usage>(_, _) returned reply {
+        every title in used { reply.answer.answers_for(title) }
+      }
+
     if left_out is none {
       left_out = used.first_where(title => not usage.answers_for(title))
     }
 
-    for page in usage.pages {
-      for user in page.transcludedin + page.redirects {
-        found.add(Title { namespace: user.ns, text: user.title })
-      }
-    }
-  })
+    usage.add_users_to(edit found)
+  }
 
   if left_out is some(title) {
     fail WikiError { message: "the wiki left {title} out of its reply" }
+  }
+}
+
+fn Usage.add_users_to(self, edit found: Set<Title>) {
+  claim has_users(found, self)
+  claim every title in old found { found.has(title) }
+
+  found.extend(@pages
+    .flat_map(page => page.transcludedin + page.redirects)
+    .map(user => Title { namespace: user.ns, text: user.title }))
+}
+
+spec fn has_users(found: Set<Title>, usage: Usage) -> Bool {
+  every page in usage.pages {
+    every user in page.transcludedin + page.redirects {
+      found.has(Title { namespace: user.ns, text: user.title })
+    }
   }
 }
 
@@ -131,20 +168,30 @@ fn malformed(problem: json.Error) -> WikiError {
   WikiError { message: "the reply isn't what MediaWiki's api.php sends: {problem}" }
 }
 
+// How far a long answer has been read. `more` asks for the next part, and is none after the last.
+type Paging {
+  fields: [(Str, Str)],
+  more: List<(Text, Text)>? = List(),
+  asked: Set<List<(Text, Text)>> = Set(),
+}
+
+fn Api.next_part<T: Json + Owned>(self, edit paging: Paging) -> T? {
+  more = try paging.more
+  if paging.asked.has(more) {
+    fail WikiError { message: "the wiki's list goes round in a circle" }
+  }
+
+  paging.asked.add(more)
+
+  reply = @query<T>(more.map(field => (field.0[..], field.1[..])) + paging.fields)
+  paging.more = if reply.more.is_empty() { none } else { reply.more }
+  reply.answer
+}
+
 // Passes each part of a long answer to `handle`.
 fn Api.query_all<T: Json + Owned>(self, fields: [(Str, Str)], handle: fn(T)) {
-  var more = List<(Text, Text)>(), asked = Set<List<(Text, Text)>>()
-  loop {
-    reply = @query<T>(more.map(field => (field.0[..], field.1[..])) + fields)
-    handle(reply.answer)
-    if reply.more.is_empty() { return }
-    if asked.has(reply.more) {
-      fail WikiError { message: "the wiki's list goes round in a circle" }
-    }
-
-    asked.add(reply.more)
-    more = reply.more
-  }
+  var paging = Paging { fields }
+  while @next_part<T>(edit paging) is some(part) { handle(part) }
 }
 
 // ## Answers
