@@ -96,6 +96,18 @@ fn conclude(before: Outcome, after: Outcome) -> Progress {
     result is :done(found) and found.verdict is :changed
   }
 
+  // Two finished expansions always make a finding, whatever loops they have.
+  claim if before is :expanded(a) and after is :expanded(b) {
+    result is :done(found)
+      and tells_loops(found.loops, a, b)
+      and found.ignored == supplied.newly_ignored(a.reads, b.reads)
+  }
+
+  // Nothing else makes a loop or an ignored value.
+  claim if result is :done(found) and not (before is :expanded(_) and after is :expanded(_)) {
+    found.loops.is_empty() and found.ignored.is_empty()
+  }
+
   match (before, after) {
     (:needs(some_pages), :needs(others)) => :needs(some_pages.union(others))
     (:needs(pages), _) | (_, :needs(pages)) => :needs(pages)
@@ -122,7 +134,20 @@ fn differences_of(before: Expansion, after: Expansion) -> List<Difference> {
   differences.between(without_marks(before.text), without_marks(after.text), values)
 }
 
+// Every loop of either expansion is there, and each is put down to the wordings that have it.
+spec fn tells_loops(told: [Loop], before: Expansion, after: Expansion) -> Bool {
+  every found: Loop {
+    told.has(found) == match found.age {
+      :introduced => not before.loops.has(found.chain) and after.loops.has(found.chain)
+      :existing => before.loops.has(found.chain) and after.loops.has(found.chain)
+      :mended => before.loops.has(found.chain) and not after.loops.has(found.chain)
+    }
+  }
+}
+
 fn loops(before: Expansion, after: Expansion) -> List<Loop> {
+  claim tells_loops(result, before, after)
+
   after.loops.union(before.loops).map(chain => Loop {
     chain,
     age: if not before.loops.has(chain) {

@@ -77,6 +77,11 @@ pub data Group { change: Change, pages: List<Size>, example: Example }
 
 // Takes each page's differences, and files each under whichever of its forms is the most common.
 pub fn group(pages: [List<Difference>]) -> List<Group> {
+  // A page is in some group just if it has a difference.
+  claim every page in 0..pages.size {
+    result.any(found => found.pages.has(page)) == not pages[page].is_empty()
+  }
+
   var votes = Map<Change, Int>()
   for found in pages {
     for difference in found {
@@ -86,7 +91,16 @@ pub fn group(pages: [List<Difference>]) -> List<Group> {
 
   var groups = Map<Change, Group>()
   for page, found in pages {
-    for difference in found {
+    invariant every other: Int {
+      is_in_some(groups, other) == (0 <= other < page and not pages[other].is_empty())
+    }
+
+    for index, difference in found {
+      invariant every other: Int {
+        is_in_some(groups, other)
+          == ((0 <= other < page and not pages[other].is_empty()) or (other == page and index > 0))
+      }
+
       change =
         difference.forms.min_by(form => -votes[form]) else panic("every difference has a form")
       edit members = groups.get_or_insert_by(change, () => Group {
@@ -100,6 +114,12 @@ pub fn group(pages: [List<Difference>]) -> List<Group> {
   }
 
   groups.values().sorted_by(each_group => -each_group.pages.size)
+}
+
+spec fn is_in_some(groups: Map<Change, Group>, page: Int) -> Bool {
+  any _, found in groups {
+    any member in found.pages { member == page }
+  }
 }
 
 // A run of old tokens, and the run of new ones that replaces it.

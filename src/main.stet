@@ -17,6 +17,9 @@ data Options {
 
 Options is cli.Cli { wiki as "--wiki URL", template as "TEMPLATE", file as "FILE" }
 
+// Nothing is sent to the wiki except as a query.
+claim never uses network except [wiki.Api.query]
+
 const complete = 0
 const incomplete = 1
 const no_report = 2

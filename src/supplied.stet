@@ -13,15 +13,32 @@ pub type Reads = Map<Route, Map<Text, Text>>
 // Returns the values that `before` read and `after` doesn't, in calls that both make. A call inside
 // an ignored value is no longer made, and is covered by listing that value.
 pub fn newly_ignored(before: Reads, after: Reads) -> List<Value> {
-  var ignored = List<Value>()
-  for route, values in before {
-    still_read = after.get(route) else continue
-    for name, text in values {
-      if not still_read.has(name) and not text.is_blank() { ignored.push(shown(name, text)) }
+  claim every value in result {
+    any route, values in before {
+      any name, text in values {
+        is_dropped(after, route, name, text) and value == shown(name, text)
+      }
     }
   }
 
-  ignored
+  claim every route, values in before {
+    every name, text in values {
+      if is_dropped(after, route, name, text) { result.has(shown(name, text)) }
+    }
+  }
+
+  before.entry_list().flat_map(call => {
+    still_read = after.get(call.key) else return List<Value>()
+    call.value.filter_map((name, text) => if still_read.has(name) or text.is_blank() {
+      none
+    } else {
+      shown(name, text)
+    })
+  })
+}
+
+spec fn is_dropped(after: Reads, route: Route, name: Text, text: Text) -> Bool {
+  after.get(route) is some(still_read) and not still_read.has(name) and not text.is_blank()
 }
 
 pub fn values(reads: Reads) -> List<Value> {

@@ -136,6 +136,11 @@ type Reply<T> { answer: T, more: List<(Text, Text)>, now: Moment? }
 // This is the program's only call, and `action=query` changes nothing. It's a POST because a batch
 // of titles may be too long for a URL.
 fn Api.query<T: Json + Owned>(self, fields: [(Str, Str)]) -> Reply<T> fails WikiError {
+  claim before web.Client.request(_, _, sent) {
+    sent.body
+      == :form(web.form(fields + [("action", "query"), ("format", "json"), ("formatversion", "2")]))
+  }
+
   fixed: [(Str, Str)] = [("action", "query"), ("format", "json"), ("formatversion", "2")]
   request = web.Request {
     method: "POST",
