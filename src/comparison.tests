@@ -1,4 +1,6 @@
 import ./differences { Change }
+import ./drawing
+import ./model
 import ./samples { title }
 
 fn progress(current: Str, proposed: Str, text: Str, name: Str = "Article") -> Progress {
@@ -91,4 +93,30 @@ test "a value is listed even if the page doesn't change" {
 test "calls with different values make the same change" {
   found = finding(`{{{1}}} (b. {{{b}}})`, `{{{1}}}`, `{{T|Ann|b=1950}}, {{T|Bo Li|b=May 1961}}.`)
   expect changes(found) == [Change { removed: ` (b. {{{b}}})`, added: "" }]
+}
+
+// Compares each page of a drawn wiki, and checks the answer against the model's.
+fn check_drawn(site: Site, seed: i128) {
+  drawn = drawing.draw(seed)
+  sources = drawn.current.pages.map((name, page) => (name, model.wikitext(page.pieces)))
+  snapshot = samples.snapshot(sources.map(source => (source.0[..], source.1[..])))
+  proposal = samples.page(model.template, drawn.proposal())
+
+  for (name, source) in sources {
+    page = samples.page(name, source)
+    (before, after) = (drawn.current.show(name), drawn.proposed.show(name))
+    for (wording, wanted) in [(Wording.current, before.text), (Wording.proposed, after.text)] {
+      :expanded(found) =
+        expand(site, View(snapshot, proposal, wording), page) else panic("it has all its pages")
+      expect found.text == wanted
+    }
+
+    :done(finding) = compare(site, snapshot, proposal, page) else panic("it has all its pages")
+    expect finding.verdict == if before.text == after.text { :unchanged } else { :changed }
+  }
+}
+
+test "pages expand as they do in a plain model" (seed: u64) {
+  set_time_limit(120s)
+  check_drawn(samples.site(), seed)
 }

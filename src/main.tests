@@ -1,7 +1,8 @@
 // These tests run the real main against a fake wiki, on a simulated network and clock.
 import server/scenarios { CommandResult, Peers, checkpoint, peer_address, run_command, set_peer }
 import ./fake_wiki { FakeWiki }
-import ./model { Name, Pieces, Result, Templates }
+import ./drawing
+import ./model
 
 with scenarios
 with Peers = FakeWiki {}
@@ -196,48 +197,32 @@ fn section(run: CommandResult, heading: Str) -> List<Text> {
 }
 
 test "the report agrees with a plain model, though every page is vandalized as it runs" (
-  current: Templates,
-  proposal: Pieces,
-  first: Pieces,
-  second: Pieces,
+  seed: u64,
 ) {
   set_time_limit(120s)
-  proposed = Templates { ..current, t: proposal }
-  probe: Pieces = [:call(:t, [:word(:a)], [:word(:b)])]
-  pages: [(Str, Pieces)] = [
-    ("First", first),
-    ("Probe", probe),
-    ("Second", second),
-    ("Template:T", current.t),
-    ("Template:U", current.u),
-    ("Template:V", current.v),
-  ]
+  drawn = drawing.draw(seed)
+  for title, page in drawn.current.pages { Peers.save(title, model.wikitext(page.pieces)) }
 
-  var changed = 0, unchanged: List<Text> = ["Template:R"], has_new_loop = false
-  for (title, pieces) in pages {
-    Peers.save(title, model.wikitext(pieces))
-    if not current.leads_to_t(pieces) { continue }
-    before = current.expand(pieces).text
-    after = proposed.expand(if title == "Template:T" { proposal } else { pieces }).text
-    if before == after { unchanged.push(title) } else { changed += 1 }
-    has_new_loop = has_new_loop or (after.contains("loop") and not before.contains("loop"))
+  var changed = 0, unchanged = List<Text>(), has_new_loop = false
+  for title in drawn.current.users() {
+    (before, after) = (drawn.current.show(title), drawn.proposed.show(title))
+    if before.text == after.text { unchanged.push(title) } else { changed += 1 }
+    has_new_loop = has_new_loop or not before.loops.has_all(after.loops)
   }
 
-  watched = Map.of(Name.all, name => (name, Result { text: name.text, sources: Set.of([name]) }))
-  ignored = current.call(:t, watched, []).sources.difference(proposed.call(:t, watched, []).sources)
-
   Peers.is_restless = true
-  with_wiki([("Template:R", "#REDIRECT [[Template:T]]")], () => {
-    run = preview("--all T", model.wikitext(proposal))
+  with_wiki([], () => {
+    run = preview("--all T", drawn.proposal())
     expect run.exit_code == 0 and not run.stdout.contains("vandalized")
     expect run.stdout.contains(
       "Pages found: {changed + unchanged.size} ({changed} changed, {unchanged.size} unchanged, 0 unchecked)"
     )
     expect section(run, "Unchanged") == unchanged.sorted()
     expect run.stdout.contains("\nLoop ") or not has_new_loop
-    for name in Name.all {
-      expect section(run, "Values of “{name.text}”").has("Probe: “{name.text}”")
-        == ignored.has(name)
+    ignored = drawn.current.show("Probe").reads.difference(drawn.proposed.show("Probe").reads)
+    for name in ["a", "b"] {
+      expect section(run, "Values of “{name}”").has("Probe: “{name}”")
+        == ignored.any(value => value.name == name)
     }
   })
 }

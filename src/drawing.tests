@@ -1,0 +1,191 @@
+// Draws small wikis for the model, each with a proposal. They have few names and words, so that
+// values are often read and conditions often met. Most proposals are one small edit, since a page
+// that's wrongly called unchanged has two wordings that are nearly the same.
+import random
+import ./model { Function, Page, Part, Piece, Pieces, Wiki, template }
+
+pub data Drawn { current: Wiki, proposed: Wiki }
+
+pub fn Drawn.proposal(self) -> Text { model.wikitext(@proposed.pages[template].pieces) }
+
+// A test that fails shows what it logged.
+fn Drawn.log(self) {
+  for title, page in @current.pages { Log.line("{title} is {model.wikitext(page.pieces)}") }
+  Log.line("the proposal is {@proposal()}")
+}
+
+// Template:Gone doesn't exist.
+const callees: List<Text> = [
+  template,
+  template,
+  template,
+  template,
+  "Template:U",
+  "Template:U",
+  "Template:V",
+  "Template:R",
+  "Template:Echo",
+  "Template:Gone",
+  "First",
+]
+
+const words: List<Text> = ["a", "b", "A", "1", "01", " ", " ", "\n", "*"]
+const names: List<Text> = ["a", "b", "1", "2"]
+
+type Pen { rng: random.Rng }
+
+pub fn draw(seed: i128) -> Drawn {
+  var pen = Pen { rng: random.new(seed) }
+  depth = 1 + pen.rng.below(3)
+  wording = saved(pen.pieces(depth, in_template: true) + pen.pieces(depth, in_template: true))
+
+  var current = Wiki { pages: Map() }
+  current.pages[template] = wording
+  current.pages["Template:R"] = model.redirect_to(template)
+  current.pages["Template:Echo"] = Page { pieces: [:blank("1", none)] }
+  for title in ["Template:U", "Template:V"] { current.pages[title] = pen.helper(depth) }
+  current.pages["First"] = saved(pen.pieces(depth, in_template: false))
+  current.pages["Second"] = saved(pen.pieces(depth, in_template: false))
+  current.pages["Direct"] = Page { pieces: [:call(template, pen.arguments(depth - 1, false))] }
+  probe = ["a", "b"].map(name => Part { name: [Piece.word(name)], value: [:word(name)] })
+  current.pages["Probe"] = Page { pieces: [:call(template, probe)] }
+
+  var proposed = current
+  proposed.pages[template] = if pen.rng.chance(0.2) {
+    pen.helper(depth)
+  } else {
+    saved(pen.edited(wording.pieces))
+  }
+
+  drawn = Drawn { current, proposed }
+  drawn.log()
+  drawn
+}
+
+// A saved page doesn't end with white space.
+fn saved(take pieces: Pieces) -> Page {
+  while pieces.last() is some(:word(" " | "\n")) { _ = pieces.pop() }
+  Page { pieces }
+}
+
+fn Pen.one_of<T: Copy>(edit self, items: [T]) -> T { items[@rng.below(items.size)] }
+
+fn Pen.helper(edit self, depth: Int) -> Page {
+  if @rng.chance(0.25) { return model.redirect_to(@one_of(callees)) }
+  saved(@pieces(depth, in_template: true))
+}
+
+fn Pen.pieces(edit self, depth: Int, in_template: Bool) -> Pieces {
+  var pieces = Pieces()
+  for _ in 0..@one_of([0, 1, 1, 1, 1, 2, 2, 3]) { pieces.push(@piece(depth, in_template)) }
+  pieces
+}
+
+// A template has more blanks than a page does, and fewer calls.
+fn Pen.piece(edit self, depth: Int, in_template: Bool) -> Piece {
+  if depth <= 0 or @rng.chance(0.3) {
+    if @rng.chance(if in_template { 0.5 } else { 0.05 }) {
+      return :blank(@one_of(names), if @rng.chance(0.3) { none } else { @pieces(depth - 1, false) })
+    }
+
+    return if @rng.chance(0.1) { :escape("{@one_of(["!", "="])}") } else { :word(@one_of(words)) }
+  }
+
+  if @rng.chance(if in_template { 0.25 } else { 0.6 }) {
+    return :call(@one_of(callees), @arguments(depth - 1, in_template))
+  }
+
+  @function(depth - 1, in_template)
+}
+
+fn Pen.arguments(edit self, depth: Int, in_template: Bool) -> List<Part> {
+  var parts = List<Part>()
+  for _ in 0..@rng.below(5) {
+    name: Pieces = [:word("{@one_of(["", " "])}{@one_of(names)}")]
+    parts.push(Part {
+      name: if @rng.chance(0.5) { name } else { none },
+      value: @pieces(depth, in_template),
+    })
+  }
+
+  parts
+}
+
+fn Pen.function(edit self, depth: Int, in_template: Bool) -> Piece {
+  function = if @rng.chance(0.5) {
+    @one_of([Function.if_filled, :if_equal, :switch])
+  } else {
+    @one_of(Function.all)
+  }
+
+  subject = @pieces(depth, in_template)
+
+  var parts = List<Part>()
+  for _ in 0..@rng.below(5) {
+    // What's compared with the subject is often the same again.
+    label: Pieces = match @rng.below(8) {
+      0 | 1 => subject
+      2 if function is :switch => [:word("#default")]
+      else => @pieces(depth, in_template)
+    }
+
+    has_label = @rng.chance(if function is :switch { 0.6 } else { 0.1 })
+    parts.push(
+      if has_label {
+        Part { name: label, value: @pieces(depth, in_template) }
+      } else {
+        Part { name: none, value: label }
+      }
+    )
+  }
+
+  :function(function, subject, parts)
+}
+
+// ## Edits
+
+fn Pen.edited(edit self, pieces: [Piece]) -> Pieces {
+  start = @rng.below(pieces.size + 1)
+  if pieces.get(start) is some(piece)
+      and @rng.chance(0.7)
+      and @edited_inside(piece) is some(inside) {
+    return pieces[..start] + [inside] + pieces[start + 1..]
+  }
+
+  end = @rng.between(start, pieces.size)
+  run = copy pieces[start..end]
+  replacement: Pieces = match @rng.below(6) {
+    0 => []
+    1 => run.reversed()
+    2 => [:function(:if_filled, [:word("a")], [Part { name: none, value: run }])]
+    3 => [
+      :call("Template:Echo", [
+        Part { name: if @rng.chance(0.5) { [Piece.word("1")] } else { none }, value: run },
+      ]),
+    ]
+    else => @pieces(1, in_template: true)
+  }
+
+  pieces[..start] + replacement + pieces[end..]
+}
+
+// Returns none if the piece has no others inside it.
+fn Pen.edited_inside(edit self, piece: Piece) -> Piece? {
+  match piece {
+    :word(_) | :escape(_) => none
+    :blank(name, default) => Piece.blank(name, @edited(try default))
+    :call(title, parts) => Piece.call(title, try @edited_parts(parts))
+    :function(function, subject, parts) => if @rng.chance(0.3) {
+      Piece.function(function, @edited(subject), parts)
+    } else {
+      Piece.function(function, subject, try @edited_parts(parts))
+    }
+  }
+}
+
+fn Pen.edited_parts(edit self, take parts: List<Part>) -> List<Part>? {
+  if parts.is_empty() { return none }
+  index = @rng.below(parts.size)
+  parts[index].value = @edited(parts[index].value)
+  parts
+}
