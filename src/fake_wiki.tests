@@ -12,12 +12,14 @@ data Saved { at: Moment, text: Text }
 // - `is_restless`: every page is vandalized after each call.
 // - `refused`: a call fails if it has this field, and the field contains this text.
 // - `forgotten`: usage lists say nothing about this title.
+// - `hidden`: this page's text isn't given out.
 // - `batches`: the titles of each call for pages, leaving out those that continue one.
 pub shared data FakeWiki {
   histories: Map<Text, List<Saved>> = Map(),
   is_restless: Bool = false,
   refused: (Text, Text)? = none,
   forgotten: Text? = none,
+  hidden: Text? = none,
   batches: List<List<Text>> = [],
 }
 
@@ -77,7 +79,12 @@ fn FakeWiki.revisions(edit self, batch: [Text], start: Int, as_of: Moment?) -> (
       else return page.finish()
     if not (start <= index < end) { return page.finish() }
 
-    slot = json.object().put("contentmodel", "wikitext").put("content", saved.text).finish()
+    slot = if batch[index] == @hidden {
+      json.object().put("texthidden", true).finish()
+    } else {
+      json.object().put("contentmodel", "wikitext").put("content", saved.text).finish()
+    }
+
     revision = json.object()
       .put("timestamp", "{saved.at}")
       .raw("slots", json.object().raw("main", slot).finish())

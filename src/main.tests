@@ -1,7 +1,8 @@
 // These tests run the real main against a fake wiki, on a simulated network and clock.
+import sim
 import server/scenarios { CommandResult, Peers, checkpoint, peer_address, run_command, set_peer }
 import ./fake_wiki { FakeWiki }
-import ./drawing
+import ./drawing { Drawn }
 import ./model
 
 with scenarios
@@ -190,10 +191,58 @@ test "a wiki that keeps failing is left alone, and every page is still counted" 
   })
 }
 
-// Returns the lines below a heading of the report.
-fn section(run: CommandResult, heading: Str) -> List<Text> {
-  below = run.stdout.cut_text("\n{heading}").1 else return []
-  below.cut_text("\n\n").0.lines()[1..].map(line => "{line.trim()}")
+// Returns the items under each heading that begins this way, without any example.
+fn sections(run: CommandResult, start: Str) -> Map<Text, List<Text>> {
+  var found = Map<Text, List<Text>>()
+  for block in run.stdout.split_text("\n\n") {
+    lines = block.lines()
+    if not lines[0].starts_with(start) { continue }
+
+    (heading, some(count)) = lines[0].cut_last('(') else panic("a heading ends with a count")
+    end = lines.find_where(line => line.starts_with("  For example, on ")) else lines.size
+    items = lines[1..end].map(line => "{line.trim()}")
+    pages = Set.of(items.map(item => "{item.cut_text(": “").0}"))
+    expect count == "{pages.size.with_noun("page", "pages")})" and not found.has(heading.trim())
+    found[heading.trim()] = items
+  }
+
+  found
+}
+
+fn items(run: CommandResult, start: Str) -> List<Text> {
+  sections(run, start).values().flat_map(listed => listed)
+}
+
+data Kinds { changed: List<Text>, unchanged: List<Text>, unchecked: List<Text> }
+
+fn Kinds.all(self) -> List<Text> { (@changed + @unchanged + @unchecked).sorted() }
+
+// Returns the pages that a full report names under each kind, and checks them against its totals.
+fn kinds(run: CommandResult) -> Kinds {
+  expect sections(run, "Difference").all((_, pages) => Set.of(pages).size == pages.size)
+  named = Kinds {
+    changed: Set.of(items(run, "Difference")).keys().sorted(),
+    unchanged: items(run, "Unchanged"),
+    unchecked: items(run, "Unchecked"),
+  }
+
+  expect Set.of(named.all()).size == named.all().size
+  counts = "{named.changed.size} changed, {named.unchanged.size} unchanged, {named.unchecked.size} unchecked"
+  expect body_of(run).lines()[0] == "Pages found: {named.all().size} ({counts})"
+  expect (run.exit_code == 0)
+    == (named.unchecked.is_empty() and not run.stdout.contains("\nThere may be more pages"))
+  named
+}
+
+fn check_kinds(run: CommandResult, drawn: Drawn) {
+  named = kinds(run)
+  expect named.all() == drawn.current.users().keys().sorted()
+  expect run.exit_code == 0
+  for title, _ in drawn.current.pages {
+    expect named.changed.has(title)
+      == (drawn.current.show(title).text != drawn.proposed.show(title).text
+        and named.all().has(title))
+  }
 }
 
 test "the report agrees with a plain model, though every page is vandalized as it runs" (
@@ -203,26 +252,40 @@ test "the report agrees with a plain model, though every page is vandalized as i
   drawn = drawing.draw(seed)
   for title, page in drawn.current.pages { Peers.save(title, model.wikitext(page.pieces)) }
 
-  var changed = 0, unchanged = List<Text>(), has_new_loop = false
-  for title in drawn.current.users() {
-    (before, after) = (drawn.current.show(title), drawn.proposed.show(title))
-    if before.text == after.text { unchanged.push(title) } else { changed += 1 }
-    has_new_loop = has_new_loop or not before.loops.has_all(after.loops)
-  }
+  has_new_loop = drawn.current.users()
+    .any(title => not drawn.current.show(title).loops.has_all(drawn.proposed.show(title).loops))
 
   Peers.is_restless = true
   with_wiki([], () => {
     run = preview("--all T", drawn.proposal())
-    expect run.exit_code == 0 and not run.stdout.contains("vandalized")
-    expect run.stdout.contains(
-      "Pages found: {changed + unchanged.size} ({changed} changed, {unchanged.size} unchanged, 0 unchecked)"
-    )
-    expect section(run, "Unchanged") == unchanged.sorted()
+    expect not run.stdout.contains("vandalized")
+    check_kinds(run, drawn)
     expect run.stdout.contains("\nLoop ") or not has_new_loop
     ignored = drawn.current.show("Probe").reads.difference(drawn.proposed.show("Probe").reads)
     for name in ["a", "b"] {
-      expect section(run, "Values of “{name}”").has("Probe: “{name}”")
+      expect items(run, "Values of “{name}”").has("Probe: “{name}”")
         == ignored.any(value => value.name == name)
+    }
+  })
+}
+
+test "where a drawn wiki won't give up one page, the rest are still named once, and rightly" (
+  seed: u64,
+) {
+  set_time_limit(120s)
+  drawn = drawing.draw(seed)
+  for title, page in drawn.current.pages { Peers.save(title, model.wikitext(page.pieces)) }
+
+  hidden = sim.one_of(["Template:U", "Template:V", "Template:R", "Template:Echo", "First"])
+  Peers.hidden = hidden
+  with_wiki([], () => {
+    run = preview("--all T", drawn.proposal())
+    named = kinds(run)
+    expect Set.of(named.all()).has_all(drawn.current.users())
+    expect named.unchecked.has(hidden) == named.all().has(hidden)
+    for title in named.changed + named.unchanged {
+      expect named.unchanged.has(title)
+        == (drawn.current.show(title).text == drawn.proposed.show(title).text)
     }
   })
 }
@@ -238,8 +301,14 @@ test "whatever fails, no page gets a wrong verdict, and an incomplete report say
     } else if run.exit_code == 1 {
       expect run.stdout.contains("\nUnchecked: ")
         or run.stdout.contains("\nThere may be more pages")
-      expect section(run, "Unchanged").all(page => section(whole, "Unchanged").has(page))
-      expect not section(run, "Difference").any(page => section(whole, "Unchanged").has(page))
+      named = kinds(run)
+      expect named.unchanged.all(page => kinds(whole).unchanged.has(page))
+      expect named.changed.all(page => kinds(whole).changed.has(page))
+
+      // It may find more than a whole run, since it follows the list of any page that it can't
+      // fetch.
+      expect Set.of(named.all()).has_all(Set.of(kinds(whole).all()))
+        or run.stdout.contains("\nThere may be more pages")
     } else {
       // It couldn't start, or the simulation ended it with SIGKILL or SIGTERM.
       expect run.exit_code is 2 | 137 | 143 and run.stdout == ""
