@@ -34,7 +34,8 @@
 - A page's own users are looked up only if calling it might call the template. A use inside
   `<noinclude>` doesn't qualify, and a computed name or a failed fetch does.
 - A usage list counts as unread if any part of the wiki's reply leaves its title out.
-- A call follows two redirects, as the wiki does. Redirects in a circle are reported as a loop.
+- A call follows two redirects, as the wiki does. Redirects that lead into a circle are reported as
+  a loop, however many they are.
 - A page is counted once, but is listed under each kind of difference that it has.
 - A value is judged call by call, and blank values aren't listed. Testing a value counts as reading
   it. A condition that isn't worked out counts as taking every branch, for values and for loops, and

@@ -187,20 +187,26 @@ type Destination =
   | not_fetched(Title)
   | circle(List<Title>)
 
-fn Expander.follow(self, title: Title) -> Destination {
-  var next = title, passed = List<Title>(), is_template = false
+// A call goes no further than `max_redirects`, but any more are still followed to find a circle.
+fn Expander.follow(edit self, title: Title) -> Destination {
+  var next = title, passed = List<Title>(), is_template = false, reached = Destination.missing
   loop {
     page = match @view.get(next) else return :not_fetched(next) {
       :page(found) => found
-      :missing => return :missing
+      :missing => return if passed.size > max_redirects { reached } else { :missing }
       :not_wikitext => fail Obstacle.unavailable(next, "it isn't wikitext")
       :unavailable(reason) => fail Obstacle.unavailable(next, reason)
     }
 
     if passed.find(page.title) is some(first) { return :circle(passed[first..] + [page.title]) }
-    is_template = is_template or @view.is_template(page)
-    next = page.redirect else return :page(page, is_template)
-    if passed.size == max_redirects { return :page(page, is_template) }
+    if passed.size <= max_redirects {
+      is_template = is_template or @view.is_template(page)
+      reached = :page(page, is_template)
+    } else {
+      @spend(work_per_call + passed.size)
+    }
+
+    next = page.redirect else return reached
     passed.push(page.title)
   }
 }

@@ -11,6 +11,9 @@ const templates: [(Str, Str)] = [
   ("TM:One", "#REDIRECT [[TM:Echo]]"),
   ("TM:Two", "#REDIRECT [[TM:One]]"),
   ("TM:Three", "#REDIRECT [[TM:Two]]"),
+  ("TM:Astray", "#REDIRECT [[TM:Stray]]"),
+  ("TM:Stray", "#REDIRECT [[TM:Broken]]"),
+  ("TM:Broken", "#REDIRECT [[TM:Gone]]"),
   ("TM:Circle", "#REDIRECT [[TM:Circle]]"),
   ("TM:Lua", `{{#invoke:Box|main}}`),
   ("Article", "prose"),
@@ -48,6 +51,7 @@ test expanded {
   "a\n" + `{{Item}}`          => "a\n* item"
   `{{One|a}} {{Two|b}}`       => "[a] [b]"
   `{{Three}}`                 => "\n#REDIRECT [[TM:Echo]]"
+  `{{Astray}}`                => "\n#REDIRECT [[TM:Gone]]"
   `{{Greet|unread={{Lost}}}}` => "Hi you"
 }
 
@@ -58,6 +62,14 @@ test "a loop is marked and reported, and the rest of the page is expanded" {
   expect looped.loops.keys() == [[title("TM:Ping"), title("TM:Pong"), title("TM:Ping")]]
   expect expansion(`{{Circle}}`).loops.keys() == [[title("TM:Circle"), title("TM:Circle")]]
   expect expansion(`{{Echo|{{Echo|a}}}}`).loops.is_empty()
+}
+
+test "redirects in a circle are a loop, however many there are and however far off" {
+  size = each(1..6)
+  var pages = List.filled_by(size, i => ("TM:C{i}", "#REDIRECT [[TM:C{(i + 1) % size}]]"))
+  pages.append([("TM:Far", "#REDIRECT [[TM:Near]]"), ("TM:Near", "#REDIRECT [[TM:C0]]")])
+  found = expansion(each(`{{C0}}`, `{{Far}}`), pages.map(page => (page.0[..], page.1[..])))
+  expect found.loops.keys() == [List.filled_by(size + 1, i => title("TM:C{i % size}"))]
 }
 
 test "all the pages that aren't fetched yet are asked for at once" {

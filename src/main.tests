@@ -245,6 +245,24 @@ fn check_kinds(run: CommandResult, drawn: Drawn) {
   }
 }
 
+fn loops_in(drawn: Drawn) -> Map<Text, List<Text>> {
+  var wanted = Map<Text, List<Text>>()
+  for title in drawn.current.users().keys().sorted() {
+    (before, after) = (drawn.current.show(title).loops, drawn.proposed.show(title).loops)
+    for (heading, chains) in [
+      ("Loop that the proposal makes", after.difference(before)),
+      ("Loop with either wording", after.intersection(before)),
+      ("Loop that the proposal ends", before.difference(after)),
+    ] {
+      for chain in chains {
+        wanted.get_or_insert("{heading}: {chain.join(" → ")}", []).push(title)
+      }
+    }
+  }
+
+  wanted
+}
+
 test "the report agrees with a plain model, though every page is vandalized as it runs" (
   seed: u64,
 ) {
@@ -252,15 +270,12 @@ test "the report agrees with a plain model, though every page is vandalized as i
   drawn = drawing.draw(seed)
   for title, page in drawn.current.pages { Peers.save(title, model.wikitext(page.pieces)) }
 
-  has_new_loop = drawn.current.users()
-    .any(title => not drawn.current.show(title).loops.has_all(drawn.proposed.show(title).loops))
-
   Peers.is_restless = true
   with_wiki([], () => {
     run = preview("--all T", drawn.proposal())
     expect not run.stdout.contains("vandalized")
     check_kinds(run, drawn)
-    expect run.stdout.contains("\nLoop ") or not has_new_loop
+    expect sections(run, "Loop") == loops_in(drawn)
     ignored = drawn.current.show("Probe").reads.difference(drawn.proposed.show("Probe").reads)
     for name in ["a", "b"] {
       expect items(run, "Values of “{name}”").has("Probe: “{name}”")

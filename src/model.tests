@@ -118,13 +118,14 @@ fn on_its_line(result: Result, starts_line: Bool) -> Result {
 }
 
 fn Scope.call(self, title: Text, parts: [Part]) -> Result {
-  // The third page on the way is included as it is, even if it's a redirect.
   var way: List<Text> = [title]
-  while way.size < 3 and @wiki.pages.get(way[way.size - 1])?.redirect is some(target) {
+  while @wiki.pages.get(way[way.size - 1])?.redirect is some(target) {
     if way.find(target) is some(first) { return looped(way[first..] + [target]) }
     way.push(target)
   }
 
+  // The third page on the way is included as it is, even if it's a redirect.
+  way.truncate(3)
   reached = way[way.size - 1]
   page = @wiki.pages.get(reached) else return Result { text: "[[:{title}]]" }
   if @callers.find(reached) is some(first) { return looped(@callers[first..] + [reached]) }
