@@ -40,6 +40,7 @@
 - A value is judged call by call, and blank values aren't listed. Testing a value counts as reading
   it. A condition that isn't worked out counts as taking every branch, for values and for loops, and
   a Lua module as reading every value of the template that invokes it.
+- No value is listed for the template's own page, since the calls there are part of the wording.
 - A page is unchecked if its calls nest over 100 deep, a text in it grows past 8 MiB, or it takes
   more work than some 600,000 calls do. Its loops and ignored values then aren't listed, and nor are
   those of a page that needs one that couldn't be fetched.

@@ -56,12 +56,13 @@ pub fn compare(
         page.title,
         wikitext.parse(proposed_text, :shown, site.tags),
       ),
+      is_template: page.title == proposal.title,
     ),
   )
 
   before = expand(site, View(snapshot, proposal, :current), page)
   after = expand(site, View(snapshot, proposal, :proposed), page)
-  conclude(before, after)
+  conclude(before, after, page.title == proposal.title)
 }
 
 // The page may be the template's own, and then its text is replaced too.
@@ -74,7 +75,9 @@ fn expand(site: Site, view: View, page: Frozen<Page>) -> Outcome {
   )
 }
 
-fn conclude(before: Outcome, after: Outcome) -> Progress {
+// On the template's own page, the calls are part of the wording. One in the old text can't be
+// matched with one in the new, so no value is called ignored there.
+fn conclude(before: Outcome, after: Outcome, is_template: Bool) -> Progress {
   // A page is called unchanged just when both expansions are complete and equal, and hide nothing.
   claim (result is :done(found) and found.verdict is :unchanged)
     == (before is :expanded(a)
@@ -100,7 +103,11 @@ fn conclude(before: Outcome, after: Outcome) -> Progress {
   claim if before is :expanded(a) and after is :expanded(b) {
     result is :done(found)
       and tells_loops(found.loops, a, b)
-      and found.ignored == supplied.newly_ignored(a.reads, b.reads)
+      and if is_template {
+        found.ignored.is_empty()
+      } else {
+        found.ignored == supplied.newly_ignored(a.reads, b.reads)
+      }
   }
 
   // Nothing else makes a loop or an ignored value.
@@ -117,7 +124,7 @@ fn conclude(before: Outcome, after: Outcome) -> Progress {
       verdict: verdict(a, b),
       differences: differences_of(a, b),
       loops: loops(a, b),
-      ignored: supplied.newly_ignored(a.reads, b.reads),
+      ignored: if is_template { [] } else { supplied.newly_ignored(a.reads, b.reads) },
     })
   }
 }

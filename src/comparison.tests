@@ -85,6 +85,13 @@ test "a value isn't listed if it's blank, was already ignored or may still be re
   expect ignored(`{{{1}}}`, `{{#invoke:M|f}}`, `{{T|x}}`) == ""
 }
 
+test "the template's own examples aren't mistaken for each other" {
+  body = `<includeonly>{{{a|}}}{{{b|}}}</includeonly>`
+  current = body + `<noinclude>{{T|a=x}}{{T|b=y}}</noinclude>`
+  proposed = body + `<noinclude>{{T|b=y}}{{T|a=x}}</noinclude>`
+  expect finding(current, proposed, current, "TM:T").ignored.is_empty()
+}
+
 test "a value is listed even if the page doesn't change" {
   found = finding(`{{{1|x}}}`, "x", `{{T|x}}`)
   expect found.verdict == :unchanged and found.ignored == [Value { name: "1", text: "x" }]

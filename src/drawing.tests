@@ -47,7 +47,7 @@ pub fn draw(seed: i128) -> Drawn {
   current.pages["First"] = saved(pen.pieces(depth, in_template: false))
   current.pages["Second"] = saved(pen.pieces(depth, in_template: false))
   current.pages["Direct"] = Page { pieces: [:call(template, pen.arguments(depth - 1, false))] }
-  probe = ["a", "b"].map(name => Part { name: [Piece.word(name)], value: [:word(name)] })
+  probe = names.map(name => Part { name: [Piece.word(name)], value: [:word(name)] })
   current.pages["Probe"] = Page { pieces: [:call(template, probe)] }
 
   var proposed = current

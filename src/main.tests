@@ -263,6 +263,28 @@ fn loops_in(drawn: Drawn) -> Map<Text, List<Text>> {
   wanted
 }
 
+fn ignored_in(drawn: Drawn) -> Map<Text, List<Text>> {
+  var wanted = Map<Text, List<Text>>()
+  for title in drawn.current.users() {
+    (before, after) = (drawn.current.show(title), drawn.proposed.show(title))
+    for value in before.reads {
+      is_read = after.reads.any(other => other.place == value.place and other.name == value.name)
+      if is_read
+          or not after.calls.has(value.place)
+          or value.text.is_blank()
+          or title == model.template {
+        continue
+      }
+
+      edit values = wanted.get_or_insert("Values of “{value.name}” that would now be ignored", [])
+      values.push("{title}: “{value.text.trim().replace("\n", "↵")}”")
+      values.sort()
+    }
+  }
+
+  wanted
+}
+
 test "the report agrees with a plain model, though every page is vandalized as it runs" (
   seed: u64,
 ) {
@@ -276,11 +298,9 @@ test "the report agrees with a plain model, though every page is vandalized as i
     expect not run.stdout.contains("vandalized")
     check_kinds(run, drawn)
     expect sections(run, "Loop") == loops_in(drawn)
-    ignored = drawn.current.show("Probe").reads.difference(drawn.proposed.show("Probe").reads)
-    for name in ["a", "b"] {
-      expect items(run, "Values of “{name}”").has("Probe: “{name}”")
-        == ignored.any(value => value.name == name)
-    }
+    listed =
+      Map.of_pairs(sections(run, "Values").map((heading, values) => (heading, values.sorted())))
+    expect listed == ignored_in(drawn)
   })
 }
 

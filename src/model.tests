@@ -66,12 +66,23 @@ fn written(parts: [Part]) -> Text {
 // A value that a call of the template is given. `place` tells that call from the page's others.
 pub data Supplied { place: Text, name: Text, text: Text }
 
-// A text, and what went into making it: the loops, and the template's values that were read.
-pub data Result { text: Text = "", loops: Set<List<Text>> = Set(), reads: Set<Supplied> = Set() }
+// A text, and what went into making it: the loops, the places where the template was called, and
+// the values that it read there.
+pub data Result {
+  text: Text = "",
+  loops: Set<List<Text>> = Set(),
+  calls: Set<Text> = Set(),
+  reads: Set<Supplied> = Set(),
+}
 
 // Takes on what went into `other`, but not its text.
 fn Result.after(self, other: Result) -> Result {
-  Result { ..self, loops: @loops.union(other.loops), reads: @reads.union(other.reads) }
+  Result {
+    text: @text,
+    loops: @loops.union(other.loops),
+    calls: @calls.union(other.calls),
+    reads: @reads.union(other.reads),
+  }
 }
 
 fn Result.plus(self, other: Result) -> Result {
@@ -146,7 +157,9 @@ fn Scope.call(self, title: Text, parts: [Part]) -> Result {
     values[name] = value
   }
 
-  Scope { ..@at(reached), values, callers: @callers + [reached] }.expand(page.pieces)
+  var result = Scope { ..@at(reached), values, callers: @callers + [reached] }.expand(page.pieces)
+  if way.has(template) { result.calls.add(@place) }
+  result
 }
 
 fn looped(chain: List<Text>) -> Result {
