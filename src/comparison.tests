@@ -41,6 +41,16 @@ test judged {
   "a", `{{Lost}}`, `{{T}}`                             => :unchecked(:blocked(:proposed, :unavailable(title("TM:Lost"), "timed out")))
 }
 
+test "in a call that isn't worked out, an escaped sign isn't taken for a separator" {
+  (current, proposed) = each(
+    (`{{#ifexpr:1|a{{!}}b}}`, `{{#ifexpr:1|a|b}}`),
+    (`{{#switch:{{#expr:1}}|1{{=}}a}}`, `{{#switch:{{#expr:1}}|1=a}}`),
+    (`{{{ {{#expr:1}}{{!}}a}}}`, `{{{ {{#expr:1}}|a}}}`),
+  )
+  expect judged(current, proposed, `{{T}}`) == :unchecked(:uncertain_difference)
+  expect judged(current, current, `{{T}}`) == :unchanged
+}
+
 test "the pages that either wording needs are asked for together" {
   expect progress(`{{A}}`, `{{B}}`, `{{T}}`) == :needs(Set.of([title("TM:A"), title("TM:B")]))
 }
@@ -112,18 +122,24 @@ fn check_drawn(site: Site, seed: i128) {
   for (name, source) in sources {
     page = samples.page(name, source)
     (before, after) = (drawn.current.show(name), drawn.proposed.show(name))
-    for (wording, wanted) in [(Wording.current, before.text), (Wording.proposed, after.text)] {
+    for (wording, wanted) in [(Wording.current, before), (Wording.proposed, after)] {
       :expanded(found) =
         expand(site, View(snapshot, proposal, wording), page) else panic("it has all its pages")
-      expect found.text == wanted
+      expect without_marks(found.text) == model.unmarked(wanted.text)
+      expect is_known(found.text) == wanted.is_known()
+        and (found.blind_spot is not none) == wanted.is_blind
     }
 
     :done(finding) = compare(site, snapshot, proposal, page) else panic("it has all its pages")
-    expect finding.verdict == if before.text == after.text { :unchanged } else { :changed }
+    expect drawn.allows(name, match finding.verdict {
+      :changed => :changed
+      :unchanged => :unchanged
+      :unchecked(_) => :unchecked
+    })
   }
 }
 
 test "pages expand as they do in a plain model" (seed: u64) {
   set_time_limit(120s)
-  check_drawn(samples.site(), seed)
+  check_drawn(samples.site(), i128(seed) * 8 + each(0..8))
 }

@@ -8,9 +8,37 @@ pub data Drawn { current: Wiki, proposed: Wiki }
 
 pub fn Drawn.proposal(self) -> Text { model.wikitext(@proposed.pages[template].pieces) }
 
+pub type Kind = changed | unchanged | unchecked
+
+// Returns whether the page may be called this kind.
+pub fn Drawn.allows(self, title: Str, kind: Kind) -> Bool {
+  (before, after) = (@current.show(title), @proposed.show(title))
+  is_blind = before.is_blind or after.is_blind
+  is_truly_same = @current.truth(title) == @proposed.truth(title)
+  match kind {
+    :changed => not is_truly_same
+    :unchanged => is_truly_same and before.text == after.text and not is_blind
+    :unchecked => {
+      // It's no excuse that a call is unworked, if the answer is plain without it.
+      (a, b) = (before.text.cut_text("‹").0.trim_end(), after.text.cut_text("‹").0.trim_end())
+      differs_at_once = not a.starts_with(b) and not b.starts_with(a)
+      is_untouched = @current == @proposed
+        or (before.calls.is_empty()
+          and after.calls.is_empty()
+          and title != template
+          and before.loops == after.loops)
+      is_known = before.is_known() and after.is_known()
+      not differs_at_once and (is_blind or not (is_known or is_untouched))
+    }
+  }
+}
+
 // A test that fails shows what it logged.
 fn Drawn.log(self) {
-  for title, page in @current.pages { Log.line("{title} is {model.wikitext(page.pieces)}") }
+  for title in @current.pages.keys().reversed() {
+    Log.line("{title} is {model.wikitext(@current.pages[title].pieces)}")
+  }
+
   Log.line("the proposal is {@proposal()}")
 }
 
@@ -32,24 +60,28 @@ const callees: List<Text> = [
 const words: List<Text> = ["a", "b", "A", "1", "01", " ", " ", "\n", "*"]
 const names: List<Text> = ["a", "b", "1", "2"]
 
-type Pen { rng: random.Rng }
+// `room` is how many more calls and functions the page may have. The model expands every branch, so
+// it would take minutes on a few large pages that call each other.
+type Pen { rng: random.Rng, room: Int = 0 }
 
 pub fn draw(seed: i128) -> Drawn {
   var pen = Pen { rng: random.new(seed) }
   depth = 1 + pen.rng.below(3)
-  wording = saved(pen.pieces(depth, in_template: true) + pen.pieces(depth, in_template: true))
+  wording = pen.page(depth, in_template: true)
 
   var current = Wiki { pages: Map() }
   current.pages[template] = wording
   current.pages["Template:R"] = model.redirect_to(template)
   current.pages["Template:Echo"] = Page { pieces: [:blank("1", none)] }
   for title in ["Template:U", "Template:V"] { current.pages[title] = pen.helper(depth) }
-  current.pages["First"] = saved(pen.pieces(depth, in_template: false))
-  current.pages["Second"] = saved(pen.pieces(depth, in_template: false))
+  current.pages["First"] = pen.page(depth, in_template: false)
+  current.pages["Second"] = pen.page(depth, in_template: false)
+  pen.room = 3
   current.pages["Direct"] = Page { pieces: [:call(template, pen.arguments(depth - 1, false))] }
   probe = names.map(name => Part { name: [Piece.word(name)], value: [:word(name)] })
   current.pages["Probe"] = Page { pieces: [:call(template, probe)] }
 
+  pen.room = 1
   var proposed = current
   proposed.pages[template] = if pen.rng.chance(0.2) {
     pen.helper(depth)
@@ -72,7 +104,12 @@ fn Pen.one_of<T: Copy>(edit self, items: [T]) -> T { items[@rng.below(items.size
 
 fn Pen.helper(edit self, depth: Int) -> Page {
   if @rng.chance(0.25) { return model.redirect_to(@one_of(callees)) }
-  saved(@pieces(depth, in_template: true))
+  @page(depth, in_template: true)
+}
+
+fn Pen.page(edit self, depth: Int, in_template: Bool) -> Page {
+  @room = 1 + @rng.below(6)
+  saved(@pieces(depth, in_template) + @pieces(depth, in_template))
 }
 
 fn Pen.pieces(edit self, depth: Int, in_template: Bool) -> Pieces {
@@ -83,7 +120,7 @@ fn Pen.pieces(edit self, depth: Int, in_template: Bool) -> Pieces {
 
 // A template has more blanks than a page does, and fewer calls.
 fn Pen.piece(edit self, depth: Int, in_template: Bool) -> Piece {
-  if depth <= 0 or @rng.chance(0.3) {
+  if depth <= 0 or @room == 0 or @rng.chance(0.3) {
     if @rng.chance(if in_template { 0.5 } else { 0.05 }) {
       return :blank(@one_of(names), if @rng.chance(0.3) { none } else { @pieces(depth - 1, false) })
     }
@@ -91,6 +128,7 @@ fn Pen.piece(edit self, depth: Int, in_template: Bool) -> Piece {
     return if @rng.chance(0.1) { :escape("{@one_of(["!", "="])}") } else { :word(@one_of(words)) }
   }
 
+  @room -= 1
   if @rng.chance(if in_template { 0.25 } else { 0.6 }) {
     return :call(@one_of(callees), @arguments(depth - 1, in_template))
   }
@@ -124,7 +162,7 @@ fn Pen.function(edit self, depth: Int, in_template: Bool) -> Piece {
   for _ in 0..@rng.below(5) {
     // What's compared with the subject is often the same again.
     label: Pieces = match @rng.below(8) {
-      0 | 1 => subject
+      0 | 1 if model.wikitext(subject).size < 30 => subject
       2 if function is :switch => [:word("#default")]
       else => @pieces(depth, in_template)
     }
@@ -183,9 +221,18 @@ fn Pen.edited_inside(edit self, piece: Piece) -> Piece? {
   }
 }
 
+// Edits a value, or escapes a `=` or a `|` that was a separator.
 fn Pen.edited_parts(edit self, take parts: List<Part>) -> List<Part>? {
   if parts.is_empty() { return none }
   index = @rng.below(parts.size)
-  parts[index].value = @edited(parts[index].value)
+  if @rng.chance(0.7) {
+    parts[index].value = @edited(parts[index].value)
+  } else if parts[index].name is some(name) {
+    parts[index] = Part { name: none, value: name + [:escape("=")] + parts[index].value }
+  } else if parts.get(index + 1) is some(next) and next.name is none {
+    parts[index].value += [Piece.escape("!")] + next.value
+    _ = parts.remove(index + 1)
+  }
+
   parts
 }

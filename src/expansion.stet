@@ -7,7 +7,7 @@ import ./sites { Site }
 import ./snapshots { Page, View }
 import ./supplied { Reads, Route }
 import ./titles { Title }
-import ./unknowns { is_known }
+import ./unknowns { is_known, separator }
 import ./wikitext { Blank, Call, Node, Nodes, Part }
 
 // Each of `loops` is a chain of calls that ends where it began. `blind_spot` names something
@@ -106,15 +106,16 @@ fn Expander.expand_in(edit self, nodes: Nodes, take frame: Frame) -> (Text, Fram
   (text, @frames.pop() else panic("each expansion removes the frames that it adds"))
 }
 
-fn Expander.expand_part(edit self, part: Part, frame: FrameId) -> Text {
+// `mark` goes before the `=`.
+fn Expander.expand_part(edit self, part: Part, frame: FrameId, mark: Str = "") -> Text {
   name = part.name else return @expand(part.value, frame)
-  "{@expand(name, frame)}={@expand(part.value, frame)}"
+  "{@expand(name, frame)}{mark}={@expand(part.value, frame)}"
 }
 
 fn Expander.fill(edit self, blank: Blank, frame: FrameId) -> Text {
   name = @expand(blank.name, frame)
   if not is_known(name) {
-    default = blank.default.map(nodes => "|{@expand(nodes, frame)}") else ""
+    default = blank.default.map(nodes => "{separator}|{@expand(nodes, frame)}") else ""
     return unknowns.marked("\{\{\{{name}{default}\}\}\}{@read_all_arguments(frame)}")
   }
 
@@ -139,7 +140,7 @@ fn Expander.read_all_arguments(edit self, frame: FrameId) -> Text {
   for name in @frames[frame].arguments.keys() {
     value = @read_argument(name, frame) else panic("the name is one of the frame's")
     @spend(work_per_node + value.size)
-    text.add("|{name}={value}")
+    text.add("{separator}|{name}{separator}={value}")
   }
 
   text
@@ -161,15 +162,15 @@ fn Expander.expand_call(edit self, call: Call, frame: FrameId) -> Text {
   if starts_block and not call.starts_line { "\n{text}" } else { text }
 }
 
-// Returns the call itself, with its parts expanded.
-fn Expander.as_written(edit self, name: Str, call: Call, frame: FrameId) -> Text {
+// Returns the call itself, with its parts expanded, and with `mark` before each separator.
+fn Expander.as_written(edit self, name: Str, call: Call, frame: FrameId, mark: Str = "") -> Text {
   var text = "\{\{{name}"
-  for part in call.parts { text.add("|{@expand_part(part, frame)}") }
+  for part in call.parts { text.add("{mark}|{@expand_part(part, frame, mark)}") }
   text + `}}`
 }
 
 fn Expander.leave_unknown(edit self, name: Str, call: Call, frame: FrameId) -> Text {
-  unknowns.marked(@as_written(name, call, frame))
+  unknowns.marked(@as_written(name, call, frame, separator))
 }
 
 const computed_name = "a name that can't be worked out"

@@ -130,7 +130,9 @@ test "a condition on a page that isn't fetched yet asks for both branches" {
   expect outcome(`{{#if:{{A}}|{{B}}|{{Lost}}}}`) == :needs(Set.of([title("TM:A"), title("TM:B")]))
 }
 
-fn bracketed(text: Str) -> Text { expanded(text).replace("\u{1}", "‹").replace("\u{2}", "›") }
+fn bracketed(text: Str) -> Text {
+  unknowns.without_marks(expanded(text).replace("\u{1}", "‹").replace("\u{2}", "›"))
+}
 
 test bracketed {
   `{{#expr:{{Echo|1}}}}`             => `‹{{#expr:[1]}}›`

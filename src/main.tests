@@ -237,11 +237,15 @@ fn kinds(run: CommandResult) -> Kinds {
 fn check_kinds(run: CommandResult, drawn: Drawn) {
   named = kinds(run)
   expect named.all() == drawn.current.users().keys().sorted()
-  expect run.exit_code == 0
+  expect not run.stdout.contains("\nThere may be more pages")
+  for title in named.changed { expect drawn.allows(title, :changed) }
+  for title in named.unchanged { expect drawn.allows(title, :unchanged) }
+  for title in named.unchecked { expect drawn.allows(title, :unchecked) }
+
+  // A page that isn't named has no change to miss. The template's own is only named if it's a user.
   for title, _ in drawn.current.pages {
-    expect named.changed.has(title)
-      == (drawn.current.show(title).text != drawn.proposed.show(title).text
-        and named.all().has(title))
+    if named.all().has(title) or title == model.template { continue }
+    expect drawn.current.truth(title) == drawn.proposed.truth(title)
   }
 }
 
@@ -277,7 +281,7 @@ fn ignored_in(drawn: Drawn) -> Map<Text, List<Text>> {
       }
 
       edit values = wanted.get_or_insert("Values of “{value.name}” that would now be ignored", [])
-      values.push("{title}: “{value.text.trim().replace("\n", "↵")}”")
+      values.push("{title}: “{model.unmarked(value.text).trim().replace("\n", "↵")}”")
       values.sort()
     }
   }
@@ -318,10 +322,8 @@ test "where a drawn wiki won't give up one page, the rest are still named once, 
     named = kinds(run)
     expect Set.of(named.all()).has_all(drawn.current.users())
     expect named.unchecked.has(hidden) == named.all().has(hidden)
-    for title in named.changed + named.unchanged {
-      expect named.unchanged.has(title)
-        == (drawn.current.show(title).text == drawn.proposed.show(title).text)
-    }
+    for title in named.changed { expect drawn.allows(title, :changed) }
+    for title in named.unchanged { expect drawn.allows(title, :unchanged) }
   })
 }
 

@@ -1,5 +1,8 @@
 // A slow, plain model of a wiki. It works on trees and not on wikitext, expands every argument
 // whether it's read or not, and calls none of the program's code.
+//
+// It expands a page in two ways. `Wiki.show` leaves some calls unworked, between ‹ and ›, as
+// README.md says that the program does. `Wiki.truth` works them all out, as a wiki would.
 
 // The page that's replaced.
 pub const template = "Template:T"
@@ -12,6 +15,9 @@ pub table Function | spelling: Str {
   upper            | "uc"
   lower_first      | "lcfirst"
   upper_first      | "ucfirst"
+  expression       | "#expr"
+  if_expression    | "#ifexpr"
+  lua              | "#invoke"
 }
 
 // An escape is `{{!}}` or `{{=}}`.
@@ -67,13 +73,17 @@ fn written(parts: [Part]) -> Text {
 pub data Supplied { place: Text, name: Text, text: Text }
 
 // A text, and what went into making it: the loops, the places where the template was called, and
-// the values that it read there.
+// the values that it read there. It's blind if something unworked could hide a change.
 pub data Result {
   text: Text = "",
   loops: Set<List<Text>> = Set(),
   calls: Set<Text> = Set(),
   reads: Set<Supplied> = Set(),
+  is_blind: Bool = false,
 }
+
+pub fn Result.is_known(self) -> Bool { not @text.contains("‹") }
+pub fn unmarked(text: Str) -> Text { text.replace("‹", "").replace("›", "") }
 
 // Takes on what went into `other`, but not its text.
 fn Result.after(self, other: Result) -> Result {
@@ -82,6 +92,7 @@ fn Result.after(self, other: Result) -> Result {
     loops: @loops.union(other.loops),
     calls: @calls.union(other.calls),
     reads: @reads.union(other.reads),
+    is_blind: @is_blind or other.is_blind,
   }
 }
 
@@ -94,12 +105,17 @@ fn Result.trimmed(self) -> Result { Result { ..self, text: @text.trim() } }
 // Where pieces are expanded: with which values, and inside calls of which pages.
 type Scope {
   wiki: read Wiki,
+  works_out_all: Bool = false,
   values: Map<Text, Result> = Map(),
   callers: List<Text> = [],
   place: Text = "",
 }
 
 pub fn Wiki.show(self, title: Str) -> Result { Scope { wiki: self }.expand(@pages[title].pieces) }
+
+pub fn Wiki.truth(self, title: Str) -> Text {
+  Scope { wiki: self, works_out_all: true }.expand(@pages[title].pieces).text
+}
 
 fn Scope.at(self, step: Str) -> Scope { Scope { ..self, place: "{@place}/{step}" } }
 
@@ -180,13 +196,30 @@ fn Scope.branch(self, part: Part) -> Branch {
 }
 
 fn Scope.run(self, function: Function, first: [Piece], parts: [Part]) -> Result {
-  subject = @at("subject").expand(first).trimmed()
+  subject = @at("subject").expand(first)
   branches = List.filled_by(parts.size, index => @at("part {index}").branch(parts[index]))
+  if @answer(function, subject.trimmed(), branches) is some(answer) { return answer.after(subject) }
+
+  var left =
+    Result { text: `‹{{` + function.spelling + ":", is_blind: function is :lua }.plus(subject)
+  for branch in branches { left = left.plus(Result { text: "|" }).plus(branch.whole) }
+  left.text.add(`}}`)
+  if function is :lua {
+    for name, value in @values { left = left.plus(Result { text: "|{name}=" }).plus(value) }
+  }
+
+  left.plus(Result { text: "›" })
+}
+
+// Returns none if the call is left unworked. The last three functions only have stand-ins.
+fn Scope.answer(self, function: Function, subject: Result, branches: [Branch]) -> Result? {
+  if not subject.is_known() { return none }
   (start, rest) = (subject.text.first_chars(1), subject.text[subject.text.first_chars(1).size..])
-  answer = match function {
+  match function {
     :if_filled => nth(branches, if subject.text == "" { 1 } else { 0 })
     :if_equal => {
       other = nth(branches, 0)
+      if not other.is_known() { return none }
       nth(branches, if is_equal(subject, other) { 1 } else { 2 }).after(other)
     }
     :switch => switched(subject, branches)
@@ -194,9 +227,11 @@ fn Scope.run(self, function: Function, first: [Piece], parts: [Part]) -> Result 
     :upper => Result { text: subject.text.upper_ascii() }
     :lower_first => Result { text: start.lower_ascii() + rest }
     :upper_first => Result { text: start.upper_ascii() + rest }
+    _ if not @works_out_all => none
+    :expression => Result { text: "{subject.text.size % 2}" }
+    :if_expression => nth(branches, subject.text.size % 2)
+    :lua => nth(branches, 0).plus(@values.get("a") else Result {}).trimmed()
   }
-
-  answer.after(subject)
 }
 
 fn nth(branches: [Branch], index: Int) -> Result {
@@ -213,7 +248,7 @@ fn valued_from(cases: [Branch], start: Int?) -> Int? {
   (try start) + (try cases[(try start)..].find_where(case => case.has_label))
 }
 
-fn switched(subject: Result, cases: [Branch]) -> Result {
+fn switched(subject: Result, cases: [Branch]) -> Result? {
   labels = cases.map(case => case.label.trimmed())
   matching = labels.find_where(label => is_equal(subject, label))
   chosen = valued_from(cases, matching)
@@ -231,7 +266,12 @@ fn switched(subject: Result, cases: [Branch]) -> Result {
   }
 
   var answer = (chosen else default).map(index => cases[index].value.trimmed()) else Result {}
-  for label in tested { answer = answer.after(label) }
+  for index, label in tested {
+    is_last_value = index == cases.size - 1 and not cases[index].has_label
+    if not label.is_known() and not is_last_value { return none }
+    answer = answer.after(label)
+  }
+
   answer
 }
 

@@ -1,14 +1,17 @@
 // A call that can't be worked out here stays in the expanded text as it's written, between two
 // marks. The marks are control characters, which the wiki allows in no page.
 
+const marks = ascii_set_where(c => 1 <= c <= 3)
+
+// Goes before a `|` or a `=` that splits such a call, since one that came from `{{!}}` doesn't.
+pub const separator = "\u{3}"
+
 pub fn marked(written: Str) -> Text { "\u{1}{written}\u{2}" }
 pub fn is_known(text: Str) -> Bool { not text.contains("\u{1}") }
-pub fn without_marks(text: Str) -> Text { text.replace("\u{1}", "").replace("\u{2}", "") }
+pub fn without_marks(text: Str) -> Text { text.split_in(marks).list().join("") }
 
 // Replaces any marks in text from outside, as the wiki does when it saves a page.
-pub fn cleaned(text: Str) -> Text {
-  text.replace("\u{1}", "\u{fffd}").replace("\u{2}", "\u{fffd}")
-}
+pub fn cleaned(text: Str) -> Text { text.split_in(marks).list().join("\u{fffd}") }
 
 // Returns whether two texts differ whatever their unknown parts stand for, supposing that equal
 // parts stand for the same. That's so if the first or the last difference is in known text.

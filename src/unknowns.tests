@@ -18,6 +18,11 @@ test differ {
   "ab", "a‹x›b"              => false
 }
 
+test "text from outside can't hold a mark" {
+  expect cleaned("a{marked(separator)}b") == "a\u{fffd}\u{fffd}\u{fffd}b"
+  expect without_marks("a{marked(separator)}b") == "ab"
+}
+
 type Piece = a | b | x | y
 
 // Writes the pieces with these texts for x and y.
