@@ -40,6 +40,8 @@
 - A value is judged call by call, and blank values aren't listed. Testing a value counts as reading
   it. A condition that isn't worked out counts as taking every branch, for values and for loops, and
   a Lua module as reading every value of the template that invokes it.
+- A call that isn't worked out may come to nothing, or begin a list. So a page is unchecked if only
+  the white space beside such a call differs, or could.
 - No value is listed for the template's own page, since the calls there are part of the wording.
 - A page is unchecked if its calls nest over 100 deep, a text in it grows past 8 MiB, or it takes
   more work than some 600,000 calls do. Its loops and ignored values then aren't listed, and nor are

@@ -51,6 +51,34 @@ test "in a call that isn't worked out, an escaped sign isn't taken for a separat
   expect judged(current, current, `{{T}}`) == :unchanged
 }
 
+// An #ifexpr may come to nothing, or begin a list.
+test "white space that hangs on a call that isn't worked out leaves the page unchecked" {
+  (current, proposed): (Text, Text) = each(
+    (`a {{#ifexpr:0|b}}.`, `{{#if:x|a {{#ifexpr:0|b}}}}.`),
+    (`.{{#ifexpr:0|b}} a`, `.{{#if:x|{{#ifexpr:0|b}} a}}`),
+    (`.{{#ifexpr:0|b}}*`, `.{{First|{{#ifexpr:0|b}}*}}`),
+    ("a\n" + `{{#ifexpr:1|* b}}`, "a\n" + `{{First|{{#ifexpr:1|* b}}}}`),
+    (`a{{#ifexpr:0|b}}.`, `{{#if:x|a {{#ifexpr:0|b}}}}.`),
+    (`{{#ifexpr:0|b}}*`, `{{#ifexpr:0|b}}{{#if:x|*}}`),
+    (`.{{{ {{#expr:1}}| a}}}`, `.{{#if:x|{{{ {{#expr:1}}| a}}}}}`),
+  )
+  expect judged(current, proposed, `{{T}}`) == :unchecked(:uncertain_difference)
+}
+
+test "a call that isn't worked out can still be moved, or have the words beside it changed" {
+  expect judged(`a {{formatnum:1}}`, `a {{First|{{#if:x| {{formatnum:1}} }}}}`, `{{T}}`)
+    == :unchanged
+  expect judged(`{{formatnum:1}} a`, `{{First|{{formatnum:1}} a}}`, `{{T}}`) == :unchanged
+  expect judged(`{{#if:x|a {{formatnum:1}}}}`, `{{#if:x|{{formatnum:1}}}}`, `{{T}}`) == :changed
+}
+
+test "a title can't pass for a mark, whatever the wiki sends" {
+  odd = Title { namespace: 0, text: "\u{1}" }
+  page = Frozen.of(Page(samples.site(), odd, `{{#if:x|{{PAGENAME}}}}`))
+  expect compare(samples.site(), Snapshot(), samples.page("TM:T", ""), page)
+    == :done(Finding { verdict: :unchanged })
+}
+
 test "the pages that either wording needs are asked for together" {
   expect progress(`{{A}}`, `{{B}}`, `{{T}}`) == :needs(Set.of([title("TM:A"), title("TM:B")]))
 }

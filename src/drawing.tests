@@ -62,10 +62,11 @@ const names: List<Text> = ["a", "b", "1", "2"]
 
 // `room` is how many more calls and functions the page may have. The model expands every branch, so
 // it would take minutes on a few large pages that call each other.
-type Pen { rng: random.Rng, room: Int = 0 }
+type Pen { rng: random.Rng, room: Int = 0, unworked_share: F64 = 0.0 }
 
 pub fn draw(seed: i128) -> Drawn {
   var pen = Pen { rng: random.new(seed) }
+  pen.unworked_share = pen.one_of([0.0, 0.2, 0.7])
   depth = 1 + pen.rng.below(3)
   wording = pen.page(depth, in_template: true)
 
@@ -150,10 +151,12 @@ fn Pen.arguments(edit self, depth: Int, in_template: Bool) -> List<Part> {
 }
 
 fn Pen.function(edit self, depth: Int, in_template: Bool) -> Piece {
-  function = if @rng.chance(0.5) {
+  function = if @rng.chance(@unworked_share) {
+    @one_of([Function.expression, :if_expression, :if_expression, :if_expression, :lua])
+  } else if @rng.chance(0.8) {
     @one_of([Function.if_filled, :if_equal, :switch])
   } else {
-    @one_of(Function.all)
+    @one_of([Function.lower, :upper, :lower_first, :upper_first])
   }
 
   subject = @pieces(depth, in_template)

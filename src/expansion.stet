@@ -7,7 +7,7 @@ import ./sites { Site }
 import ./snapshots { Page, View }
 import ./supplied { Reads, Route }
 import ./titles { Title }
-import ./unknowns { is_known, separator }
+import ./unknowns { cleaned, is_known, separator, trimmed }
 import ./wikitext { Blank, Call, Node, Nodes, Part }
 
 // Each of `loops` is a chain of calls that ends where it began. `blind_spot` names something
@@ -116,7 +116,7 @@ fn Expander.fill(edit self, blank: Blank, frame: FrameId) -> Text {
   name = @expand(blank.name, frame)
   if not is_known(name) {
     default = blank.default.map(nodes => "{separator}|{@expand(nodes, frame)}") else ""
-    return unknowns.marked("\{\{\{{name}{default}\}\}\}{@read_all_arguments(frame)}")
+    return unknowns.loosely_marked("\{\{\{{name}{default}\}\}\}{@read_all_arguments(frame)}")
   }
 
   if @read_argument(name.trim(), frame) is some(value) { return value }
@@ -129,7 +129,7 @@ fn Expander.read_argument(edit self, name: Str, frame: FrameId) -> Text? {
 
   caller = @frames[frame].caller else panic("only a call has arguments")
   expanded = @expand(argument.nodes, caller)
-  value: Text = if argument.is_named { expanded.trim() } else { expanded }
+  value: Text = if argument.is_named { trimmed(expanded) } else { expanded }
   @frames[frame].arguments[name].value = value
   value
 }
@@ -157,9 +157,7 @@ fn Expander.expand_call(edit self, call: Call, frame: FrameId) -> Text {
     :invalid => @leave_blind_spot(computed_name, name, call, frame)
   }
 
-  // A table or a list only works at the start of a line, so the wiki gives it one.
-  starts_block = text.starts_with(`{|`) or text.get(0) is some(':' | ';' | '#' | '*')
-  if starts_block and not call.starts_line { "\n{text}" } else { text }
+  if call.starts_line { text } else { unknowns.with_line_for_block(text) }
 }
 
 // Returns the call itself, with its parts expanded, and with `mark` before each separator.
@@ -215,7 +213,7 @@ fn Expander.follow(edit self, title: Title) -> Destination {
 fn Expander.include(edit self, title: Title, name: Str, call: Call, frame: FrameId) -> Text {
   (page, is_template) = match @follow(title) {
     :page(found, is_watched) => (found, is_watched)
-    :missing => return "[[:{title}]]"
+    :missing => return "[[:{cleaned(title.text)}]]"
     :circle(chain) => return @report_loop(chain)
     :not_fetched(needed) => {
       // Going on, through its arguments too, finds more pages to fetch in the same batch.
@@ -274,5 +272,5 @@ fn Expander.loop_through(self, template: Title, frame: FrameId) -> List<Title>? 
 
 fn Expander.report_loop(edit self, chain: [Title]) -> Text {
   @loops.add(copy chain)
-  `<span class="error">Template loop detected: ` + "[[{chain[0]}]]</span>"
+  `<span class="error">Template loop detected: ` + "[[{cleaned(chain[0].text)}]]</span>"
 }

@@ -30,7 +30,7 @@ fn Expander.call_function(
 
 // Returns none for any other function, or if the answer hangs on something unknown.
 fn Expander.evaluate(edit self, id: Str, first: Str?, parts: [Part], frame: FrameId) -> Text? {
-  subject = first else return variable(id, @page)
+  subject = first else return cleaned(try variable(id, @page))
   if not is_known(subject) { return none }
   match id {
     "#if" => @branch(parts, if subject.is_empty() { 1 } else { 0 }, frame)
@@ -60,28 +60,28 @@ fn variable(id: Str, page: Title) -> Text? {
 }
 
 fn Expander.branch(edit self, parts: [Part], index: Int, frame: FrameId) -> Text {
-  @expand_part(parts.get(index) else return "", frame).trim()
+  trimmed(@expand_part(parts.get(index) else return "", frame))
 }
 
 // A case with no `=` shares the next one's result. If it's the last, it's the default.
 fn Expander.switch(edit self, subject: Str, cases: [Part], frame: FrameId) -> Text? {
   var has_matched = false, is_default = false, default: Nodes? = none
   for index, case in cases {
-    if has_matched and case.name is not none { return @expand(case.value, frame).trim() }
+    if has_matched and case.name is not none { return trimmed(@expand(case.value, frame)) }
 
-    label: Text = @expand(case.name else case.value, frame).trim()
+    label = trimmed(@expand(case.name else case.value, frame))
     if case.name is none and index == cases.size - 1 { return label }
     if not is_known(label) { return none }
 
     has_matched = has_matched or is_same_value(subject, label)
     is_default = is_default or @site.words.strip("default", label) == ""
     if case.name is none { continue }
-    if has_matched { return @expand(case.value, frame).trim() }
+    if has_matched { return trimmed(@expand(case.value, frame)) }
     if is_default { default = case.value }
     is_default = false
   }
 
-  @expand(default else return "", frame).trim()
+  trimmed(@expand(default else return "", frame))
 }
 
 // Two numbers are compared by value, so that 01 equals 1.0.

@@ -1,7 +1,8 @@
 // A call that can't be worked out here stays in the expanded text as it's written, between two
 // marks. The marks are control characters, which the wiki allows in no page.
+part spacing
 
-const marks = ascii_set_where(c => 1 <= c <= 3)
+const marks = ascii_set_where(c => 1 <= c <= 8)
 
 // Goes before a `|` or a `=` that splits such a call, since one that came from `{{!}}` doesn't.
 pub const separator = "\u{3}"
@@ -20,7 +21,11 @@ pub fn surely_differ(a: Str, b: Str) -> Bool {
   claim if result { a != b }
 
   if a == b { return false }
-  if is_known(a) and is_known(b) { return true }
+  (is_known(a) and is_known(b)) or differ_in_known_text(without_padding(a), without_padding(b))
+}
+
+fn differ_in_known_text(a: Str, b: Str) -> Bool {
+  if a == b { return false }
 
   head = a.common_prefix(b)
   rest_a = a[head.size..]

@@ -1,0 +1,89 @@
+// The wiki trims some texts, and starts a new line for a call whose text begins a list. What that
+// does at an unknown part hangs on what the part stands for, which may be nothing. So hints record
+// it, and two texts are only equal if they'd be equal once filled in.
+//
+// The wiki's functions return no white space at either end, and a part is taken to be like that.
+part of unknowns
+
+const on_new_line = "\u{4}"  // The part after this gets a new line if it begins a list.
+
+// These stand at the ends of a text, where more than its first or last part could be affected.
+const trimmed_start = "\u{5}"
+const trimmed_end = "\u{6}"
+const loose_start = "\u{7}"
+const loose_end = "\u{8}"
+
+const padding = ascii_set_where(c => c.is_space() or 4 <= c <= 8)
+
+// For an unknown part that may have white space of its own.
+pub fn loosely_marked(written: Str) -> Text { loose_start + marked(written) + loose_end }
+
+// Trims a text as the wiki does.
+pub fn trimmed(text: Str) -> Text {
+  core = text.trim().trim_prefix(on_new_line)
+  if not begins_with_mark(core) and not ends_with_mark(core) { return core }
+
+  spans = outermost_parts(core)
+  (first, last) = (spans[0], spans[spans.size - 1])
+  after_first = core[first.end..]
+  before_last = core[..last.start].trim_suffix(on_new_line)
+  is_start_loose = begins_with_mark(core) and (first.start > 0 or is_soft(after_first.get(0)))
+  is_end_loose =
+    ends_with_mark(core) and (last.end < core.size or is_soft(before_last.bytes.last()))
+  "{if is_start_loose { trimmed_start } else { "" }}{core}{if is_end_loose { trimmed_end } else { "" }}"
+}
+
+// A table or a list only works at the start of a line, so the wiki gives it one. This is for the
+// text of a call that doesn't start a line itself.
+pub fn with_line_for_block(take text: Text) -> Text {
+  if begins_block(text) { return "\n{text}" }
+  if not begins_with_mark(text) { return text }
+
+  core = text.trim_prefix(on_new_line)
+  first = outermost_parts(core)[0]
+  rest = core[first.end..]
+  if first.start == 0 and not begins_with_mark(rest) and not begins_block(rest) {
+    return on_new_line + core
+  }
+
+  "{loose_start}{text}{if ends_with_mark(text) { loose_end } else { "" }}"
+}
+
+// Leaves out the hints, and the white space beside unknown parts, which may be lost or gained.
+fn without_padding(text: Str) -> Text {
+  var kept = "", rest = text, copied = 0
+  for span in outermost_parts(text) {
+    kept.add(rest[..span.start - copied].trim_end_chars(padding) + text[span.start..span.end])
+    rest = text[span.end..].trim_start_chars(padding)
+    copied = text.size - rest.size
+  }
+
+  kept + rest
+}
+
+fn begins_block(text: Str) -> Bool {
+  text.starts_with(`{|`) or text.get(0) is some(':' | ';' | '#' | '*')
+}
+
+fn begins_with_mark(text: Str) -> Bool { text.get(0) is some(byte) and marks.has(byte) }
+fn ends_with_mark(text: Str) -> Bool { text.bytes.last() is some(byte) and marks.has(byte) }
+
+// Whether trimming could go on past this byte.
+fn is_soft(next: u8?) -> Bool { next is some(byte) and (byte.is_space() or marks.has(byte)) }
+
+type Span { start: Size, end: Size }
+
+fn outermost_parts(text: Str) -> List<Span> {
+  var spans = List<Span>(), start: Size = 0, depth = 0
+  for at, byte in text.bytes {
+    if byte == 1 {
+      if depth == 0 { start = at }
+      depth += 1
+    } else if byte == 2 {
+      depth -= 1
+      if depth == 0 { spans.push(Span { start, end: at + 1 }) }
+    }
+  }
+
+  spans
+}
