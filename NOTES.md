@@ -42,6 +42,8 @@
   a Lua module as reading every value of the template that invokes it.
 - A call that isn't worked out may come to nothing, or begin a list. So a page is unchecked if only
   the white space beside such a call differs, or could.
+- `lc` and `uc` aren't worked out on a text that has a tag such as `<ref>`, and nor is a comparison of
+  two such texts that are written alike, since the wiki treats a tag apart from its text.
 - No value is listed for the template's own page, since the calls there are part of the wording.
 - A page is unchecked if its calls nest over 100 deep, a text in it grows past 8 MiB, or it takes
   more work than some 600,000 calls do. Its loops and ignored values then aren't listed, and nor are

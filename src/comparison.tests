@@ -72,6 +72,21 @@ test "a call that isn't worked out can still be moved, or have the words beside 
   expect judged(`{{#if:x|a {{formatnum:1}}}}`, `{{#if:x|{{formatnum:1}}}}`, `{{T}}`) == :changed
 }
 
+// The wiki's lc and uc pass over a tag, and no two tags are equal, however they're written.
+test "a function that treats a tag apart from its text leaves the page unchecked" {
+  expect judged("a", "A", `{{lc:<ref>{{T}}</ref>}}`) == :unchecked(:uncertain_difference)
+  expect judged(`{{uc:{{{1}}}}}`, `{{{1}}}`, `{{T|<NoWiki>a</nowiki>}}`)
+    == :unchecked(:uncertain_difference)
+  expect judged(`{{uc:{{{1}}}}}`, `{{{1}}}`, `{{T|<b>a</b>}}`) == :changed
+
+  twins = `{{T|<ref name=a/>|<ref name=a/>}}`
+  (current, proposed) = each(
+    (`{{#ifeq:{{{1}}}|{{{1}}}|a|b}}`, `{{#ifeq:{{{1}}}|{{{2}}}|a|b}}`),
+    (`{{#switch:{{{1}}}|{{{1}}}=a}}`, `{{#switch:{{{1}}}|{{{2}}}=a}}`),
+  )
+  expect judged(current, proposed, twins) == :unchecked(:blind_spot("a comparison of tags"))
+}
+
 test "a title can't pass for a mark, whatever the wiki sends" {
   odd = Title { namespace: 0, text: "\u{1}" }
   page = Frozen.of(Page(samples.site(), odd, `{{#if:x|{{PAGENAME}}}}`))

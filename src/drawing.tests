@@ -2,7 +2,7 @@
 // values are often read and conditions often met. Most proposals are one small edit, since a page
 // that's wrongly called unchanged has two wordings that are nearly the same.
 import random
-import ./model { Function, Page, Part, Piece, Pieces, Wiki, template }
+import ./model { Function, Page, Part, Piece, Pieces, Tag, Wiki, template }
 
 pub data Drawn { current: Wiki, proposed: Wiki }
 
@@ -62,11 +62,12 @@ const names: List<Text> = ["a", "b", "1", "2"]
 
 // `room` is how many more calls and functions the page may have. The model expands every branch, so
 // it would take minutes on a few large pages that call each other.
-type Pen { rng: random.Rng, room: Int = 0, unworked_share: F64 = 0.0 }
+type Pen { rng: random.Rng, room: Int = 0, unworked_share: F64 = 0.0, tag_share: F64 = 0.0 }
 
 pub fn draw(seed: i128) -> Drawn {
   var pen = Pen { rng: random.new(seed) }
   pen.unworked_share = pen.one_of([0.0, 0.2, 0.7])
+  pen.tag_share = pen.one_of([0.0, 0.1, 0.3])
   depth = 1 + pen.rng.below(3)
   wording = pen.page(depth, in_template: true)
 
@@ -78,7 +79,7 @@ pub fn draw(seed: i128) -> Drawn {
   current.pages["First"] = pen.page(depth, in_template: false)
   current.pages["Second"] = pen.page(depth, in_template: false)
   pen.room = 3
-  current.pages["Direct"] = Page { pieces: [:call(template, pen.arguments(depth - 1, false))] }
+  current.pages["Direct"] = saved([:call(template, pen.arguments(depth - 1, false))])
   probe = names.map(name => Part { name: [Piece.word(name)], value: [:word(name)] })
   current.pages["Probe"] = Page { pieces: [:call(template, probe)] }
 
@@ -96,9 +97,32 @@ pub fn draw(seed: i128) -> Drawn {
 }
 
 // A saved page doesn't end with white space.
-fn saved(take pieces: Pieces) -> Page {
+fn saved(drawn: [Piece]) -> Page {
+  var pieces = untangled(drawn, [])
   while pieces.last() is some(:word(" " | "\n")) { _ = pieces.pop() }
   Page { pieces }
+}
+
+// Takes away the tags that wikitext can't nest as a tree does: one inside another of its own kind,
+// and an <onlyinclude> inside anything.
+fn untangled(pieces: [Piece], barred: [Tag]) -> Pieces {
+  within = barred + [Tag.onlyinclude]
+  pieces.flat_map(piece => List.filled(1, match piece {
+    :word(_) | :escape(_) => piece
+    :blank(name, default) => Piece.blank(name, default.map(inside => untangled(inside, within)))
+    :call(title, parts) => Piece.call(title, untangled_parts(parts, within))
+    :function(function, subject, parts) =>
+      Piece.function(function, untangled(subject, within), untangled_parts(parts, within))
+    :tag(tag, inside) if barred.has(tag) => return untangled(inside, barred)
+    :tag(tag, inside) => Piece.tag(tag, untangled(inside, within + [tag]))
+  }))
+}
+
+fn untangled_parts(parts: [Part], barred: [Tag]) -> List<Part> {
+  parts.map(part => Part {
+    name: part.name.map(name => untangled(name, barred)),
+    value: untangled(part.value, barred),
+  })
 }
 
 fn Pen.one_of<T: Copy>(edit self, items: [T]) -> T { items[@rng.below(items.size)] }
@@ -121,6 +145,10 @@ fn Pen.pieces(edit self, depth: Int, in_template: Bool) -> Pieces {
 
 // A template has more blanks than a page does, and fewer calls.
 fn Pen.piece(edit self, depth: Int, in_template: Bool) -> Piece {
+  if depth >= 0 and @rng.chance(@tag_share) {
+    return :tag(@one_of(Tag.all), @pieces(depth - 1, in_template))
+  }
+
   if depth <= 0 or @room == 0 or @rng.chance(0.3) {
     if @rng.chance(if in_template { 0.5 } else { 0.05 }) {
       return :blank(@one_of(names), if @rng.chance(0.3) { none } else { @pieces(depth - 1, false) })
@@ -195,7 +223,7 @@ fn Pen.edited(edit self, pieces: [Piece]) -> Pieces {
 
   end = @rng.between(start, pieces.size)
   run = copy pieces[start..end]
-  replacement: Pieces = match @rng.below(6) {
+  replacement: Pieces = match @rng.below(7) {
     0 => []
     1 => run.reversed()
     2 => [:function(:if_filled, [:word("a")], [Part { name: none, value: run }])]
@@ -204,6 +232,7 @@ fn Pen.edited(edit self, pieces: [Piece]) -> Pieces {
         Part { name: if @rng.chance(0.5) { [Piece.word("1")] } else { none }, value: run },
       ]),
     ]
+    4 => [:tag(@one_of(Tag.all), run)]
     else => @pieces(1, in_template: true)
   }
 
@@ -215,6 +244,7 @@ fn Pen.edited_inside(edit self, piece: Piece) -> Piece? {
   match piece {
     :word(_) | :escape(_) => none
     :blank(name, default) => Piece.blank(name, @edited(try default))
+    :tag(tag, inside) => Piece.tag(tag, @edited(inside))
     :call(title, parts) => Piece.call(title, try @edited_parts(parts))
     :function(function, subject, parts) => if @rng.chance(0.3) {
       Piece.function(function, @edited(subject), parts)

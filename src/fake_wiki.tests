@@ -147,6 +147,6 @@ fn site_info() -> Text {
     )
     .put("functionhooks", words.filter(word => word.is_function).map(word => word.id))
     .put("variables", words.filter(word => word.is_variable).map(word => word.id))
-    .raw("extensiontags", `["<nowiki>", "<ref>"]`)
+    .raw("extensiontags", `["<nowiki>", "<poem>", "<ref>"]`)
     .finish()
 }

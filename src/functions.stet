@@ -37,9 +37,11 @@ fn Expander.evaluate(edit self, id: Str, first: Str?, parts: [Part], frame: Fram
     "#ifeq" => {
       other = @branch(parts, 0, frame)
       if not is_known(other) { return none }
-      @branch(parts, if is_same_value(subject, other) { 1 } else { 2 }, frame)
+      @branch(parts, if try @matches(subject, other) { 1 } else { 2 }, frame)
     }
     "#switch" => @switch(subject, parts, frame)
+    // The wiki passes over a tag.
+    "lc" | "uc" if wikitext.mentions_tag(subject, @site.tags) => none
     "lc" => unicode.lower(subject)
     "uc" => unicode.upper(subject)
     "lcfirst" => unicode.lower(subject.first_chars(1)) + subject[subject.first_chars(1).size..]
@@ -73,7 +75,7 @@ fn Expander.switch(edit self, subject: Str, cases: [Part], frame: FrameId) -> Te
     if case.name is none and index == cases.size - 1 { return label }
     if not is_known(label) { return none }
 
-    has_matched = has_matched or is_same_value(subject, label)
+    has_matched = has_matched or (try @matches(subject, label))
     is_default = is_default or @site.words.strip("default", label) == ""
     if case.name is none { continue }
     if has_matched { return trimmed(@expand(case.value, frame)) }
@@ -82,6 +84,15 @@ fn Expander.switch(edit self, subject: Str, cases: [Part], frame: FrameId) -> Te
   }
 
   trimmed(@expand(default else return "", frame))
+}
+
+// On the wiki, a tag such as <ref> equals itself but not another that's written alike. That can't
+// be told from their text, so this returns none.
+fn Expander.matches(edit self, left: Str, right: Str) -> Bool? {
+  if not is_same_value(left, right) { return false }
+  if not wikitext.mentions_tag(left, @site.tags) { return true }
+  if @blind_spot is none { @blind_spot = "a comparison of tags" }
+  none
 }
 
 // Two numbers are compared by value, so that 01 equals 1.0.

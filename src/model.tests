@@ -20,6 +20,8 @@ pub table Function | spelling: Str {
   lua              | "#invoke"
 }
 
+pub type Tag = ref | poem | nowiki | noinclude | includeonly | onlyinclude
+
 // An escape is `{{!}}` or `{{=}}`.
 pub type Piece =
   | word(Text)
@@ -27,11 +29,18 @@ pub type Piece =
   | blank(name: Text, default: Pieces?)
   | call(title: Text, List<Part>)
   | function(Function, subject: Pieces, List<Part>)
+  | tag(Tag, Pieces)
 
 pub type Pieces = List<Piece>
 pub data Part { name: Pieces?, value: Pieces }
 
 pub data Page { pieces: Pieces, redirect: Text? = none }
+
+// Returns the pieces that a call of the page expands.
+fn Page.included(self) -> Pieces {
+  picked = @pieces.filter(piece => piece is :tag(:onlyinclude, _))
+  if picked.is_empty() { @pieces } else { picked }
+}
 
 pub fn redirect_to(title: Str) -> Page {
   Page { pieces: [:word("#REDIRECT [[{title}]]")], redirect: title }
@@ -51,6 +60,7 @@ pub fn wikitext(pieces: [Piece]) -> Text {
       :call(title, parts) => braced(called_as(title) + written(parts))
       :function(function, subject, parts) =>
         braced("{function.spelling}:{wikitext(subject)}{written(parts)}")
+      :tag(tag, inside) => "<{tag.name}>{wikitext(inside)}</{tag.name}>"
     })
     .join("")
 }
@@ -83,7 +93,20 @@ pub data Result {
 }
 
 pub fn Result.is_known(self) -> Bool { not @text.contains("‹") }
-pub fn unmarked(text: Str) -> Text { text.replace("‹", "").replace("›", "") }
+
+// The wiki keeps a tag such as <ref> apart from the text around it. Here it's between « and », and
+// in `Wiki.truth` it also has its place, between ⟨ and ⟩.
+pub fn unmarked(text: Str) -> Text {
+  var plain = "", is_place = false
+  for c in text.chars {
+    if c is '⟨' | '⟩' { is_place = c == '⟨' }
+    if not is_place and c is not '‹' | '›' | '«' | '»' | '⟩' { plain.push_char(c) }
+  }
+
+  plain
+}
+
+fn Result.has_tag(self) -> Bool { @text.contains("«") }
 
 // Takes on what went into `other`, but not its text.
 fn Result.after(self, other: Result) -> Result {
@@ -106,6 +129,7 @@ fn Result.trimmed(self) -> Result { Result { ..self, text: @text.trim() } }
 type Scope {
   wiki: read Wiki,
   works_out_all: Bool = false,
+  is_included: Bool = false,
   values: Map<Text, Result> = Map(),
   callers: List<Text> = [],
   place: Text = "",
@@ -114,7 +138,7 @@ type Scope {
 pub fn Wiki.show(self, title: Str) -> Result { Scope { wiki: self }.expand(@pages[title].pieces) }
 
 pub fn Wiki.truth(self, title: Str) -> Text {
-  Scope { wiki: self, works_out_all: true }.expand(@pages[title].pieces).text
+  unmarked(Scope { wiki: self, works_out_all: true }.expand(@pages[title].pieces).text)
 }
 
 fn Scope.at(self, step: Str) -> Scope { Scope { ..self, place: "{@place}/{step}" } }
@@ -132,10 +156,25 @@ fn Scope.expand(self, pieces: [Piece]) -> Result {
       :call(title, parts) => on_its_line(here.call(title, parts), starts_line)
       :function(function, subject, parts) =>
         on_its_line(here.run(function, subject, parts), starts_line)
+      :tag(tag, inside) => here.enclosed(tag, inside)
     })
   }
 
   total
+}
+
+fn Scope.enclosed(self, tag: Tag, inside: [Piece]) -> Result {
+  content = match tag {
+    :onlyinclude => return @expand(inside)
+    :includeonly => return if @is_included { @expand(inside) } else { Result {} }
+    :noinclude => return if @is_included { Result {} } else { @expand(inside) }
+    :nowiki => Result { text: wikitext(inside) }
+    :poem => Scope { ..self, is_included: false }.expand(inside)
+    :ref => Scope { ..self, is_included: false, values: Map() }.expand(inside)
+  }
+
+  place = if @works_out_all { "⟨{@place}⟩" } else { "" }
+  Result { ..content, text: "«{place}<{tag.name}>{content.text}</{tag.name}>»" }
 }
 
 // A call whose text begins a list is put on a new line.
@@ -173,7 +212,13 @@ fn Scope.call(self, title: Text, parts: [Part]) -> Result {
     values[name] = value
   }
 
-  var result = Scope { ..@at(reached), values, callers: @callers + [reached] }.expand(page.pieces)
+  var result = Scope {
+    ..@at(reached),
+    is_included: true,
+    values,
+    callers: @callers + [reached],
+  }.expand(page.included())
+
   if way.has(template) { result.calls.add(@place) }
   result
 }
@@ -198,10 +243,25 @@ fn Scope.branch(self, part: Part) -> Branch {
 fn Scope.run(self, function: Function, first: [Piece], parts: [Part]) -> Result {
   subject = @at("subject").expand(first)
   branches = List.filled_by(parts.size, index => @at("part {index}").branch(parts[index]))
-  if @answer(function, subject.trimmed(), branches) is some(answer) { return answer.after(subject) }
+  @answer(function, subject.trimmed(), branches).after(subject) catch Unworked(unworked) {
+    @as_written(function, subject, branches, unworked.is_blind)
+  }
+}
 
-  var left =
-    Result { text: `‹{{` + function.spelling + ":", is_blind: function is :lua }.plus(subject)
+type Unworked { is_blind: Bool = false }
+
+fn Scope.as_written(
+  self,
+  function: Function,
+  subject: Result,
+  branches: [Branch],
+  is_blind: Bool,
+) -> Result {
+  var left = Result {
+    text: `‹{{` + function.spelling + ":",
+    is_blind: is_blind or function is :lua,
+  }.plus(subject)
+
   for branch in branches { left = left.plus(Result { text: "|" }).plus(branch.whole) }
   left.text.add(`}}`)
   if function is :lua {
@@ -211,31 +271,52 @@ fn Scope.run(self, function: Function, first: [Piece], parts: [Part]) -> Result 
   left.plus(Result { text: "›" })
 }
 
-// Returns none if the call is left unworked. The last three functions only have stand-ins.
-fn Scope.answer(self, function: Function, subject: Result, branches: [Branch]) -> Result? {
-  if not subject.is_known() { return none }
+// The last three functions only have stand-ins.
+fn Scope.answer(self, function: Function, subject: Result, branches: [Branch]) -> Result {
+  if not subject.is_known() { fail Unworked {} }
   (start, rest) = (subject.text.first_chars(1), subject.text[subject.text.first_chars(1).size..])
   match function {
     :if_filled => nth(branches, if subject.text == "" { 1 } else { 0 })
     :if_equal => {
       other = nth(branches, 0)
-      if not other.is_known() { return none }
+      @check_comparable(subject, other)
       nth(branches, if is_equal(subject, other) { 1 } else { 2 }).after(other)
     }
-    :switch => switched(subject, branches)
-    :lower => Result { text: subject.text.lower_ascii() }
-    :upper => Result { text: subject.text.upper_ascii() }
+    :switch => @switched(subject, branches)
+    :lower | :upper if subject.has_tag() and not @works_out_all => fail Unworked {}
+    :lower | :upper => Result { text: outside_tags(subject.text, to_upper: function is :upper) }
     :lower_first => Result { text: start.lower_ascii() + rest }
     :upper_first => Result { text: start.upper_ascii() + rest }
-    _ if not @works_out_all => none
-    :expression => Result { text: "{subject.text.size % 2}" }
-    :if_expression => nth(branches, subject.text.size % 2)
+    _ if not @works_out_all => fail Unworked {}
+    :expression => Result { text: "{unmarked(subject.text).size % 2}" }
+    :if_expression => nth(branches, unmarked(subject.text).size % 2)
     :lua => nth(branches, 0).plus(@values.get("a") else Result {}).trimmed()
   }
 }
 
 fn nth(branches: [Branch], index: Int) -> Result {
   branches.get(index).map(branch => branch.whole.trimmed()) else Result {}
+}
+
+fn outside_tags(text: Str, to_upper: Bool) -> Text {
+  var changed = "", depth = 0
+  for c in text.chars {
+    if c == '«' { depth += 1 }
+    if c == '»' { depth -= 1 }
+    changed.add(
+      if depth > 0 { "{c}" } else if to_upper { "{c}".upper_ascii() } else { "{c}".lower_ascii() }
+    )
+  }
+
+  changed
+}
+
+// A tag only equals itself, and not another that's written alike.
+fn Scope.check_comparable(self, subject: Result, other: Result) {
+  if not other.is_known() { fail Unworked {} }
+  if not @works_out_all and other.has_tag() and other.text == subject.text {
+    fail Unworked { is_blind: true }
+  }
 }
 
 fn is_equal(a: Result, b: Result) -> Bool {
@@ -248,7 +329,7 @@ fn valued_from(cases: [Branch], start: Int?) -> Int? {
   (try start) + (try cases[(try start)..].find_where(case => case.has_label))
 }
 
-fn switched(subject: Result, cases: [Branch]) -> Result? {
+fn Scope.switched(self, subject: Result, cases: [Branch]) -> Result {
   labels = cases.map(case => case.label.trimmed())
   matching = labels.find_where(label => is_equal(subject, label))
   chosen = valued_from(cases, matching)
@@ -268,7 +349,11 @@ fn switched(subject: Result, cases: [Branch]) -> Result? {
   var answer = (chosen else default).map(index => cases[index].value.trimmed()) else Result {}
   for index, label in tested {
     is_last_value = index == cases.size - 1 and not cases[index].has_label
-    if not label.is_known() and not is_last_value { return none }
+    is_matched = matching is some(first) and first < index
+    if not is_last_value {
+      @check_comparable(if is_matched { Result {} } else { subject }, label)
+    }
+
     answer = answer.after(label)
   }
 
@@ -277,27 +362,41 @@ fn switched(subject: Result, cases: [Branch]) -> Result? {
 
 // ## Finding pages
 
+// How a text is read. A usage list goes by all of it, whatever its tags say.
+type Reading = whole | shown | included
+
 // Returns the pages that these pieces name, on any branch.
-fn named_in(pieces: [Piece]) -> List<Text> {
+fn named_in(pieces: [Piece], reading: Reading) -> List<Text> {
   pieces.flat_map(piece => match piece {
     :word(_) | :escape(_) => List<Text>()
-    :blank(_, default) => named_in(default else [])
-    :call(title, parts) => named_in(pieces_of(parts)) + [title]
-    :function(_, subject, parts) => named_in(subject + pieces_of(parts))
+    :blank(_, default) => named_in(default else [], reading)
+    :call(title, parts) => named_in(pieces_of(parts), reading) + [title]
+    :function(_, subject, parts) => named_in(subject + pieces_of(parts), reading)
+    :tag(tag, inside) => match (tag, reading) {
+      (_, :whole) => named_in(inside, reading)
+      (:nowiki, _) | (:noinclude, :included) | (:includeonly, :shown) => List<Text>()
+      (:ref | :poem, _) => named_in(inside, :shown)
+      else => named_in(inside, reading)
+    }
   })
 }
 
 fn pieces_of(parts: [Part]) -> Pieces { parts.flat_map(part => (part.name else []) + part.value) }
 
-// Returns the pages that lead to the template.
+fn Page.names_any(self, titles: Set<Text>, reading: Reading) -> Bool {
+  if @redirect is some(target) { return titles.has(target) }
+  named_in(if reading is :included { @included() } else { @pieces }, reading)
+    .any(title => titles.has(title))
+}
+
+// Returns the pages that name the template, or a page whose call may lead to it.
 pub fn Wiki.users(self) -> Set<Text> {
-  var users = Set<Text>()
+  var leading: Set<Text> = Set.of([template])
   for _ in 0..@pages.size {
     for title, page in @pages {
-      named = page.redirect.map(target => List.filled(1, target)) else named_in(page.pieces)
-      if named.any(other => other == template or users.has(other)) { users.add(title) }
+      if page.names_any(leading, :included) { leading.add(title) }
     }
   }
 
-  users
+  Set.of(@pages.keys().filter(title => @pages[title].names_any(leading, :whole)))
 }

@@ -47,7 +47,7 @@ pub fn words() -> List<Word> {
 pub fn site() -> Site {
   Site {
     namespaces: Namespaces(namespaces()),
-    tags: Set.of(["nowiki", "ref"]),
+    tags: Set.of(["nowiki", "poem", "ref"]),
     words: Words(words()),
   }
 }

@@ -33,6 +33,12 @@ table extension_kind(name: Str) -> TagKind {
   else                               => :expanded
 }
 
+// Returns whether one of the extension tags in `tags` seems to open in `text`.
+pub fn mentions_tag(text: Str, tags: Set<Text>) -> Bool {
+  after_first = text.cut('<').1 else return false
+  after_first.split('<').any(rest => tags.has(rest[..rest.skip(0, name_bytes)].lower_ascii()))
+}
+
 fn Parser.find(self, wanted: Str, start: Int) -> Int? {
   start + (try @source.bytes[start..].find_bytes(wanted))
 }
