@@ -13,6 +13,7 @@ data Saved { at: Moment, text: Text }
 // - `refused`: a call fails if it has this field, and the field contains this text.
 // - `forgotten`: usage lists say nothing about this title.
 // - `hidden`: this page's text isn't given out.
+// - `doomed`: this page is deleted after that many calls, and then it's in `deleted`.
 // - `batches`: the titles of each call for pages, leaving out those that continue one.
 pub shared data FakeWiki {
   histories: Map<Text, List<Saved>> = Map(),
@@ -20,6 +21,9 @@ pub shared data FakeWiki {
   refused: (Text, Text)? = none,
   forgotten: Text? = none,
   hidden: Text? = none,
+  doomed: (Text, Int)? = none,
+  deleted: List<Text> = [],
+  calls: Int = 0,
   batches: List<List<Text>> = [],
 }
 
@@ -47,12 +51,18 @@ pub FakeWiki is Peers {
         fields.get("rvstart").map(text => time.parse(text) else panic("a time")),
       )
       "transcludedin|redirects" => @users(batch, start)
-      _ if fields.get("list") == "logevents" => (`{"logevents": []}`, none)
+      _ if fields.get("list") == "logevents" => (@log(fields["letype"]), none)
       else => (site_info(), none)
     }
 
     if @is_restless {
       for title in @histories.keys() { @save(title, "vandalized", now) }
+    }
+
+    @calls += 1
+    if @doomed is some((title, calls)) and calls == @calls {
+      _ = @histories.swap_remove(title)
+      @deleted.push(title)
     }
 
     var reply = json.object().put("curtimestamp", "{now}").raw("query", query)
@@ -62,6 +72,11 @@ pub FakeWiki is Peers {
 
     FakeResponse { body: reply.finish() }
   }
+}
+
+fn FakeWiki.log(self, kind: Str) -> Text {
+  events = @deleted.filter(_ => kind == "delete").map(title => listed(title).finish())
+  json.object().raw_list("logevents", events).finish()
 }
 
 const pages_per_reply = 20

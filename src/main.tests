@@ -135,6 +135,23 @@ test "a page that can't be compared is unchecked, with the reason" {
   )
 }
 
+test "a page that's deleted at any point in a run isn't taken to have been missing" {
+  Peers.is_restless = true
+  calls = each(1..20)
+  Peers.doomed = ("Template:Empty", calls)
+  with_wiki(
+    [("Template:T", "a"), ("Template:Empty", ""), ("Page", `{{#if:{{Empty}}|{{T}}}}`)],
+    () => {
+      run = preview("--all T", "b")
+      was_fetched = not run.stdout.contains(
+        "Template:Empty, which couldn't be fetched: it was moved or deleted"
+      )
+      expect kinds(run).unchanged == if was_fetched { ["Page"] } else { List<Text>() }
+      expect was_fetched or calls < Peers.calls
+    },
+  )
+}
+
 test "a usage list that breaks off is admitted, and its pages so far are checked" {
   for n in 0..5 { Peers.save("Page {n}", `{{T}}`) }
   with_wiki([("Template:T", "a")], () => {

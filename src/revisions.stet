@@ -24,11 +24,37 @@ pub fn Wiki.fetch(self, batch: [Title]) -> List<Entry> {
     why_absent = e.message
   }
 
-  var displaced: Set<Text>? = none  // It's only asked for if a page needs it.
-  batch.map(title => {
-    page = latest.get(title) else return :unavailable(why_absent)
-    @as_of_moment(page, edit displaced) catch e { :unavailable(e.message) }
-  })
+  var entries = List<Entry>(), doubtful = List<(Size, Text)>()
+  for index, title in batch {
+    page = latest.get(title) else {
+      entries.push(:unavailable(why_absent))
+      continue
+    }
+
+    // A move adds a revision, so a page with none since the moment hasn't been moved.
+    if page.revisions.first() is some(newest) and newest.timestamp <= @moment {
+      entries.push(@entry_for(page, newest))
+    } else {
+      entries.push(@from_history(page) catch e { :unavailable(e.message) })
+      doubtful.push((index, page.title))
+    }
+  }
+
+  if doubtful.is_empty() { return entries }
+
+  // The logs are read last, or they'd miss a page that goes just before its history is read.
+  displaced = @displaced_titles() catch e {
+    for (index, _) in doubtful { entries[index] = :unavailable(e.message) }
+    return entries
+  }
+
+  for (index, title) in doubtful {
+    if displaced.has(title) {
+      entries[index] = :unavailable("it was moved or deleted during the run")
+    }
+  }
+
+  entries
 }
 
 // The pages that the wiki has answered for, and the titles that it spells differently.
@@ -47,17 +73,7 @@ fn Latest.get(self, title: Title) -> read PageInfo? {
   @pages.get(@respelled.get(title.text) else title.text)
 }
 
-fn Wiki.as_of_moment(self, page: PageInfo, edit displaced: Set<Text>?) -> Entry {
-  // A move adds a revision, so this page hasn't been moved.
-  if page.revisions.first() is some(newest) and newest.timestamp <= @moment {
-    return @entry_for(page, newest)
-  }
-
-  if displaced is none { displaced = @displaced_titles() }
-  if displaced is some(logged) and logged.has(page.title) {
-    return :unavailable("it was moved or deleted during the run")
-  }
-
+fn Wiki.from_history(self, page: PageInfo) -> Entry {
   if page.revisions.is_empty() { return :missing }
 
   start = timestamp(@moment)

@@ -169,15 +169,15 @@ test "a page that was edited after the moment is taken from its history" {
         revised("B", "12:00:01", "new"),
         revised("C", "12:00:01", "new"),
       ]),
-      empty_log,
-      empty_log,
       pages([revised("A", "11:00:00", "old")], `, "continue": {"rvcontinue": "1"}`),
       pages([`{"ns": 0, "title": "B"}`]),
       pages([revised("C", "12:00:01", "new")]),
+      empty_log,
+      empty_log,
     ],
   ) == ["A: old", "missing", "the wiki sent a later revision than was asked for"]
-  expect fields_of_call(4)["titles"] == "A"
-    and fields_of_call(4)["rvstart"] == "2027-01-09T12:00:00Z"
+  expect fields_of_call(2)["titles"] == "A"
+    and fields_of_call(2)["rvstart"] == "2027-01-09T12:00:00Z"
 }
 
 test "a page that was moved or deleted after the moment isn't taken for another, or for missing" {
@@ -189,7 +189,14 @@ test "a page that was moved or deleted after the moment isn't taken for another,
   moves = `{"query": {"logevents": [{"title": "From", "params": {"target_title": "To"}}]}}`
   deletions =
     `{"query": {"logevents": [{"actionhidden": true}, {"title": "Deleted", "params": {}}]}}`
-  expect fetched(["From", "To", "Deleted"], [reply, moves, deletions])
+  (old_from, old_to) = (pages([`{"title": "From"}`]), pages([revised("To", "11:00:00", "text")]))
+  expect fetched(["From", "To", "Deleted"], [reply, old_from, old_to, moves, deletions])
     == List.filled(3, "it was moved or deleted during the run")
-  expect fields_of_call(2)["leend"] == "2027-01-09T12:00:01Z"
+  expect fields_of_call(4)["leend"] == "2027-01-09T12:00:01Z"
+}
+
+test "if the logs can't be read, only the pages that may have gone are lost" {
+  reply = pages([revised("A", "11:00:00", "a"), `{"title": "B", "missing": true}`])
+  expect fetched(["A", "B"], [reply, `{"error": {"code": "internal", "info": "Oops."}}`])
+    == ["A: a", "the wiki refused with internal: Oops."]
 }
