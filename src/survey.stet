@@ -21,6 +21,14 @@ pub fn run(wiki: Wiki, name: Str, wording: Str) -> Survey {
   // A usage list that fails is always owned up to.
   claim if succeeds and Wiki.list_users failed _ { not result.list_failures.is_empty() }
 
+  // A page only gets to be changed or unchanged by a comparison that has just finished.
+  claim before Ledger.record(_, _, finding) {
+    finding.verdict is :unchecked(_)
+      or (last comparison.compare returned progress
+        and progress is :done(found)
+        and identical(found, finding))
+  }
+
   named = wiki.site.namespaces.parse(name, titles.template_namespace)
     else fail WikiError { message: "no page could be named {name}" }
   text = as_saved(wording)
