@@ -157,7 +157,8 @@ fn Expander.expand_call(edit self, call: Call, frame: FrameId) -> Text {
     :invalid => @leave_blind_spot(computed_name, name, call, frame)
   }
 
-  if call.starts_line { text } else { unknowns.with_line_for_block(text) }
+  // Once a page is needed, this text will be thrown away, so it isn't worth spacing.
+  if call.starts_line or not @needed.is_empty() { text } else { unknowns.with_line_for_block(text) }
 }
 
 // Returns the call itself, with its parts expanded, and with `mark` before each separator.

@@ -40,13 +40,17 @@ pub fn with_line_for_block(take text: Text) -> Text {
   if not begins_with_mark(text) { return text }
 
   core = text.trim_prefix(on_new_line)
-  first = outermost_parts(core)[0]
-  rest = core[first.end..]
-  if first.start == 0 and not begins_with_mark(rest) and not begins_block(rest) {
-    return on_new_line + core
+  if core.starts_with("\u{1}") and next_part(core, 0) is some(first) {
+    rest = core[first.end..]
+    if not begins_with_mark(rest) and not begins_block(rest) {
+      if core.size == text.size { text.insert(0, on_new_line) }
+      return text
+    }
   }
 
-  "{loose_start}{text}{if ends_with_mark(text) { loose_end } else { "" }}"
+  if ends_with_mark(text) { text.add(loose_end) }
+  text.insert(0, loose_start)
+  text
 }
 
 // Leaves out the hints, and the white space beside unknown parts, which may be lost or gained.
@@ -73,17 +77,22 @@ fn is_soft(next: u8?) -> Bool { next is some(byte) and (byte.is_space() or marks
 
 type Span { start: Size, end: Size }
 
-fn outermost_parts(text: Str) -> List<Span> {
-  var spans = List<Span>(), start: Size = 0, depth = 0
-  for at, byte in text.bytes {
-    if byte == 1 {
-      if depth == 0 { start = at }
-      depth += 1
-    } else if byte == 2 {
-      depth -= 1
-      if depth == 0 { spans.push(Span { start, end: at + 1 }) }
-    }
+const brackets = ascii_set("\u{1}\u{2}")
+
+// Returns the first unknown part at or after `from`, with any that are inside it.
+fn next_part(text: Str, from: Size) -> Span? {
+  start = from + (try text.bytes[from..].find(1))
+  var end = start + 1, depth = 1
+  while depth > 0 {
+    end += (text.bytes[end..].find_in(brackets) else panic("marks come in pairs")) + 1
+    depth += if text[end - 1] == 1 { 1 } else { -1 }
   }
 
+  Span { start, end }
+}
+
+fn outermost_parts(text: Str) -> List<Span> {
+  var spans = List<Span>()
+  while next_part(text, spans.last()?.end else 0) is some(span) { spans.push(span) }
   spans
 }
