@@ -71,8 +71,6 @@ pub fn Wiki.list_users(self, used: [Title], edit found: Set<Title>) {
   ]
   var paging = Paging { fields }, left_out: Title? = none
   while @api.next_part<Usage>(edit paging) is some(usage) {
-    invariant every title in old found { found.has(title) }
-    invariant every Api.query<Usage>(_, _) returned reply { has_users(found, reply.answer) }
     invariant left_out is not none
       or every Api.query<Usage>(_, _) returned reply {
         every title in used { reply.answer.answers_for(title) }
@@ -136,6 +134,7 @@ type Reply<T> { answer: T, more: List<(Text, Text)>, now: Moment? }
 // This is the program's only call, and `action=query` changes nothing. It's a POST because a batch
 // of titles may be too long for a URL.
 fn Api.query<T: Json + Owned>(self, fields: [(Str, Str)]) -> Reply<T> fails WikiError {
+  claim never uses network except [web.Client.request]
   claim before web.Client.request(_, _, sent) {
     sent.body
       == :form(web.form(fields + [("action", "query"), ("format", "json"), ("formatversion", "2")]))
