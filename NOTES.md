@@ -9,6 +9,9 @@
   loop closes, and so it's changed or unchanged like any other. The loop is reported either way.
 - **Are the usage lists as of the moment too?** They can't be, since MediaWiki only has current ones.
   A page that stops using the template between the moment and the reading of its list isn't found.
+- **Should every batch be checked against the logs?** It would cost two more calls for each. Today
+  they're only read for a page that's missing or newly edited. So one that's undeleted or imported
+  during a run, with old revisions, is taken to have been there at the moment, in both expansions.
 
 ## Rules that must always hold
 1. Every page that's found is counted exactly once, as changed, unchanged or unchecked.
