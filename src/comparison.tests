@@ -1,3 +1,4 @@
+import random
 import ./differences { Change }
 import ./drawing
 import ./model
@@ -185,4 +186,102 @@ fn check_drawn(site: Site, seed: i128) {
 test "pages expand as they do in a plain model" (seed: u64) {
   set_time_limit(120s)
   check_drawn(samples.site(), i128(seed) * 8 + each(0..8))
+}
+
+// The model only draws markup that matches up. These are put together in any order.
+const scraps: List<Text> = [
+  `{{`,
+  `{{`,
+  `}}`,
+  `}}`,
+  `}}`,
+  `{`,
+  `}`,
+  `{{{`,
+  `}}}`,
+  "|",
+  "|",
+  "=",
+  "[[",
+  "]]",
+  ":",
+  "\n",
+  " ",
+  "*",
+  "é",
+  "1",
+  "&",
+  "#",
+  "-",
+  "/",
+  "<",
+  ">",
+  `{{T|`,
+  `{{T}}`,
+  `{{First|`,
+  `{{{1}}}`,
+  `{{{1|`,
+  `{{#if:`,
+  `{{#ifeq:`,
+  `{{#switch:`,
+  `{{#expr:`,
+  `{{#expr:1}}`,
+  `{{#invoke:`,
+  `{{lcfirst:`,
+  `{{uc:`,
+  `{{!}}`,
+  "safesubst:",
+  "<!--",
+  "-->",
+  "<ref>",
+  "</ref>",
+  "<poem>",
+  "</poem>",
+  "<nowiki>",
+  "</nowiki>",
+  "<ref/>",
+  "<noinclude>",
+  "</noinclude>",
+  "<includeonly>",
+  "</includeonly>",
+  "<onlyinclude>",
+  "</onlyinclude>",
+  "\u{1}",
+  "\u{5}",
+]
+
+fn scribble(edit rng: random.Rng) -> Text {
+  var text = ""
+  for _ in 0..rng.below(16) { text.add(scraps[rng.below(scraps.size)]) }
+  text
+}
+
+// Any other page that it calls is missing.
+fn finding_alone(site: Site, current: Str, proposed: Str, text: Str) -> Finding {
+  var snapshot = samples.snapshot([("TM:T", current), ("TM:First", `{{{1}}}`)])
+  (proposal, page) = (samples.page("TM:T", proposed), samples.page("Article", text))
+  loop {
+    match compare(site, snapshot, proposal, page) {
+      :done(found) => return found
+      :needs(pages) => for needed in pages { snapshot.add(needed, :missing) }
+    }
+  }
+}
+
+test "broken markup is compared too, and only changes if the wording does" (seed: u64) {
+  set_time_limit(120s)
+  site = samples.site()
+  var rng = random.new(seed)
+  for _ in 0..20 {
+    (current, proposed) = (scribble(edit rng), scribble(edit rng))
+    text = scribble(edit rng) + `{{T|` + scribble(edit rng) + `}}`
+    Log.line("{current} becomes {proposed} on {text}")
+
+    same = finding_alone(site, current, current, text)
+    expect same.verdict is :unchanged | :unchecked(:blind_spot(_)) and same.ignored.is_empty()
+
+    found = finding_alone(site, current, proposed, text)
+    expect found.verdict is not :changed or not found.differences.is_empty()
+    expect found.verdict is not :unchanged or found.differences.is_empty()
+  }
 }
