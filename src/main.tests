@@ -112,6 +112,21 @@ test "a loop is reported, and the other pages are still checked" {
   })
 }
 
+test "a loop is reported even if its page can't be checked" {
+  (wording, text) = each(
+    (`{{T}}{{Secret}}`[..], `{{T}}`[..]),
+    (`{{T}}`, `{{Secret}}{{T}}`),
+    (`{{T}}{{{1}}}`, `{{T|{{Deep 0}}}}`),
+  )
+  for n in 0..110 { Peers.save("Template:Deep {n}", "\{\{Deep {n + 1}\}\}") }
+  with_wiki([("Template:T", "a"), ("Template:Secret", ""), ("Page", text)], () => {
+    Peers.hidden = "Template:Secret"
+    run = preview("T", wording)
+    expect run.exit_code == 1 and items(run, "Unchecked") == ["Page"]
+    expect run.stdout.contains(": Template:T → Template:T (1 page)\n  Page\n")
+  })
+}
+
 test "a page that can't be compared is unchecked, with the reason" {
   with_wiki(
     [
