@@ -110,6 +110,13 @@ fn conclude(before: Outcome, after: Outcome, is_template: Bool) -> Progress {
       }
   }
 
+  // One expansion's loops are told whatever became of the other.
+  claim if result is :done(found) {
+    (before is not :expanded(_) or (before is :expanded(a) and has_chains(found.loops, a.loops)))
+      and (after is not :expanded(_)
+        or (after is :expanded(b) and has_chains(found.loops, b.loops)))
+  }
+
   // Nothing else makes a loop or an ignored value.
   claim if result is :done(found) and not (before is :expanded(_) and after is :expanded(_)) {
     found.loops.is_empty() and found.ignored.is_empty()
@@ -149,6 +156,12 @@ spec fn tells_loops(told: [Loop], before: Expansion, after: Expansion) -> Bool {
       :existing => before.loops.has(found.chain) and after.loops.has(found.chain)
       :mended => before.loops.has(found.chain) and not after.loops.has(found.chain)
     }
+  }
+}
+
+spec fn has_chains(told: [Loop], chains: Set<List<Title>>) -> Bool {
+  every chain in chains {
+    any found in told { found.chain == chain }
   }
 }
 

@@ -188,6 +188,25 @@ test "pages expand as they do in a plain model" (seed: u64) {
   check_drawn(samples.site(), i128(seed) * 8 + each(0..8))
 }
 
+test "a page that couldn't be fetched hides none of the loops around it" (seed: u64) {
+  set_time_limit(120s)
+  drawn = drawing.draw(seed)
+  sources = drawn.current.pages.map((name, page) => (name, model.wikitext(page.pieces)))
+  snapshot = samples.snapshot(sources.map(source => (source.0[..], source.1[..])))
+  (site, proposal) = (samples.site(), samples.page(model.template, drawn.proposal()))
+
+  for (name, source) in sources {
+    if name == model.template { continue }
+    wanted = drawn.current.show(name).loops.union(drawn.proposed.show(name).loops)
+    for text in [`{{Lost}}` + source, source + `{{Lost}}`] {
+      :done(found) =
+        compare(site, snapshot, proposal, samples.page(name, text)) else panic("it has its pages")
+      expect found.verdict is :unchecked(:blocked(_, _))
+      expect Set.of(found.loops.map(told => told.chain.map(link => link.text))) == wanted
+    }
+  }
+}
+
 // The model only draws markup that matches up. These are put together in any order.
 const scraps: List<Text> = [
   `{{`,
