@@ -49,7 +49,8 @@
   two such texts that are written alike, since the wiki treats a tag apart from its text.
 - No value is listed for the template's own page, since the calls there are part of the wording.
 - A page is unchecked if its calls nest over 100 deep, a text in it grows past 8 MiB, or it takes
-  more work than some 600,000 calls do. Its loops and ignored values then aren't listed, and nor are
-  those of a page that needs one that couldn't be fetched.
+  more work than some 600,000 calls do. The first ten loops that each wording met until then are
+  reported. A page that needs one that couldn't be fetched has all its other loops reported. Neither
+  has its ignored values listed.
 - Calls are made one at a time. One that may succeed later is tried up to four times, for a minute
   each. After five batches fail in a row no more are sent, and the pages that are left are unchecked.

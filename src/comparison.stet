@@ -19,7 +19,8 @@ pub type Reason =
   | blind_spot(Text)
   | uncertain_difference
 
-pub type LoopAge = introduced | existing | mended
+// The last two are for a loop that the other wording may have too, since its expansion was blocked.
+pub type LoopAge = introduced | existing | mended | seen_before | seen_after
 pub data Loop { chain: List<Title>, age: LoopAge }
 
 pub data Finding {
@@ -102,7 +103,6 @@ fn conclude(before: Outcome, after: Outcome, is_template: Bool) -> Progress {
   // Two finished expansions always make a finding, whatever loops they have.
   claim if before is :expanded(a) and after is :expanded(b) {
     result is :done(found)
-      and tells_loops(found.loops, a, b)
       and if is_template {
         found.ignored.is_empty()
       } else {
@@ -110,27 +110,29 @@ fn conclude(before: Outcome, after: Outcome, is_template: Bool) -> Progress {
       }
   }
 
-  // One expansion's loops are told whatever became of the other.
-  claim if result is :done(found) {
-    (before is not :expanded(_) or (before is :expanded(a) and has_chains(found.loops, a.loops)))
-      and (after is not :expanded(_)
-        or (after is :expanded(b) and has_chains(found.loops, b.loops)))
+  // Nothing else makes an ignored value.
+  claim if result is :done(found) and not (before is :expanded(_) and after is :expanded(_)) {
+    found.ignored.is_empty()
   }
 
-  // Nothing else makes a loop or an ignored value.
-  claim if result is :done(found) and not (before is :expanded(_) and after is :expanded(_)) {
-    found.loops.is_empty() and found.ignored.is_empty()
-  }
+  // A finding tells of every loop that was met, even if the page couldn't be compared.
+  claim if result is :done(found) { tells_loops(found.loops, before, after) }
 
   match (before, after) {
     (:needs(some_pages), :needs(others)) => :needs(some_pages.union(others))
     (:needs(pages), _) | (_, :needs(pages)) => :needs(pages)
-    (:blocked(obstacle), _) => :done(Finding { verdict: :unchecked(:blocked(:current, obstacle)) })
-    (_, :blocked(obstacle)) => :done(Finding { verdict: :unchecked(:blocked(:proposed, obstacle)) })
+    (:blocked(obstacle, _), _) => :done(Finding {
+      verdict: :unchecked(:blocked(:current, obstacle)),
+      loops: loops(before, after),
+    })
+    (_, :blocked(obstacle, _)) => :done(Finding {
+      verdict: :unchecked(:blocked(:proposed, obstacle)),
+      loops: loops(before, after),
+    })
     (:expanded(a), :expanded(b)) => :done(Finding {
       verdict: verdict(a, b),
       differences: differences_of(a, b),
-      loops: loops(a, b),
+      loops: loops(before, after),
       ignored: if is_template { [] } else { supplied.newly_ignored(a.reads, b.reads) },
     })
   }
@@ -148,34 +150,34 @@ fn differences_of(before: Expansion, after: Expansion) -> List<Difference> {
   differences.between(without_marks(before.text), without_marks(after.text), values)
 }
 
-// Every loop of either expansion is there, and each is put down to the wordings that have it.
-spec fn tells_loops(told: [Loop], before: Expansion, after: Expansion) -> Bool {
+// Every loop of either expansion is there. One is only said to be absent with a wording whose
+// expansion finished.
+spec fn tells_loops(told: [Loop], before: Outcome, after: Outcome) -> Bool {
   every found: Loop {
+    had = before.loops().has(found.chain)
+    has = after.loops().has(found.chain)
     told.has(found) == match found.age {
-      :introduced => not before.loops.has(found.chain) and after.loops.has(found.chain)
-      :existing => before.loops.has(found.chain) and after.loops.has(found.chain)
-      :mended => before.loops.has(found.chain) and not after.loops.has(found.chain)
+      :existing => had and has
+      :introduced => has and not had and before is :expanded(_)
+      :mended => had and not has and after is :expanded(_)
+      :seen_after => has and not had and before is not :expanded(_)
+      :seen_before => had and not has and after is not :expanded(_)
     }
   }
 }
 
-spec fn has_chains(told: [Loop], chains: Set<List<Title>>) -> Bool {
-  every chain in chains {
-    any found in told { found.chain == chain }
-  }
-}
-
-fn loops(before: Expansion, after: Expansion) -> List<Loop> {
+fn loops(before: Outcome, after: Outcome) -> List<Loop> {
   claim tells_loops(result, before, after)
 
-  after.loops.union(before.loops).map(chain => Loop {
+  (had, has) = (before.loops(), after.loops())
+  has.union(had).map(chain => Loop {
     chain,
-    age: if not before.loops.has(chain) {
-      :introduced
-    } else if after.loops.has(chain) {
-      :existing
+    age: if not had.has(chain) {
+      if before is :expanded(_) { :introduced } else { :seen_after }
+    } else if not has.has(chain) {
+      if after is :expanded(_) { :mended } else { :seen_before }
     } else {
-      :mended
+      :existing
     },
   })
 }

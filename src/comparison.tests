@@ -111,6 +111,9 @@ test "a loop is put down to the wording that has it" {
   expect finding(`{{Wrap}}`, "a", `{{T}}`).loops == [Loop { chain, age: :mended }]
   expect finding(`{{Wrap}}`, `{{Wrap}}`, `{{T}}`)
     == Finding { verdict: :unchanged, loops: [Loop { chain, age: :existing }] }
+  expect finding("a", `{{Wrap}}{{Lost}}`, `{{T}}`).loops == [Loop { chain, age: :introduced }]
+  expect finding(`{{Lost}}`, `{{Wrap}}`, `{{T}}`).loops == [Loop { chain, age: :seen_after }]
+  expect finding(`{{Wrap}}`, `{{Lost}}`, `{{T}}`).loops == [Loop { chain, age: :seen_before }]
 }
 
 fn ignored(current: Str, proposed: Str, text: Str) -> Text {

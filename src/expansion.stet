@@ -10,14 +10,26 @@ import ./titles { Title }
 import ./unknowns { cleaned, is_known, separator, trimmed }
 import ./wikitext { Blank, Call, Node, Nodes, Part }
 
-// Each of `loops` is a chain of calls that ends where it began. `blind_spot` names something
-// that wasn't run and could itself call the template, so that the same text may hide a change.
-pub data Expansion { text: Text, loops: Set<List<Title>>, blind_spot: Text?, reads: Reads }
+// Each is a chain of calls that ends where it began.
+pub type Loops = Set<List<Title>>
+
+// `blind_spot` names something that wasn't run and could itself call the template, so that the same
+// text may hide a change.
+pub data Expansion { text: Text, loops: Loops, blind_spot: Text?, reads: Reads }
 
 pub type Obstacle = too_deep | too_large | unavailable(Title, reason: Text)
 
-// `:needs` asks for pages to be fetched, and the expansion to be tried again.
-pub type Outcome = expanded(Expansion) | needs(Set<Title>) | blocked(Obstacle)
+// `:needs` asks for pages to be fetched, and the expansion to be tried again. `:blocked` has the
+// loops that were met, which may not be all.
+pub type Outcome = expanded(Expansion) | needs(Set<Title>) | blocked(Obstacle, Loops)
+
+pub fn Outcome.loops(self) -> Loops {
+  match self {
+    :expanded(done) => done.loops
+    :blocked(_, met) => met
+    :needs(_) => Set()
+  }
+}
 
 // A few lines of templates can multiply without end. These limits are meant to admit what MediaWiki
 // does by default, which is 2 MiB of included text, and a million nodes at two or more for a call.
@@ -26,6 +38,9 @@ const max_work = 256 << 20  // A byte of text costs 1.
 const work_per_node = 16
 const work_per_call = 384
 
+// Templates that all call each other make hundreds of thousands of loops before they're stopped.
+const max_loops_when_stopped = 10
+
 const max_redirects = 2  // MediaWiki includes a third redirect as text.
 
 // `nodes` is the text of `page`, read as it's shown.
@@ -33,10 +48,13 @@ pub fn expand(site: Site, view: View, page: Title, nodes: Nodes) -> Outcome {
   var expander = Expander { site, view, page }
   text = expander.expand(nodes, page_frame) catch obstacle {
     // An obstacle may lie on a branch that the missing pages will rule out.
-    return if expander.needed.is_empty() { :blocked(obstacle) } else { :needs(expander.needed) }
+    if not expander.needed.is_empty() { return :needs(expander.needed) }
+    first_loops = Set.of(expander.loops.keys().first_items(max_loops_when_stopped))
+    return :blocked(expander.lack else obstacle, first_loops)
   }
 
   if not expander.needed.is_empty() { return :needs(expander.needed) }
+  if expander.lack is some(obstacle) { return :blocked(obstacle, expander.loops) }
   :expanded(Expansion {
     text,
     loops: expander.loops,
@@ -68,7 +86,8 @@ type Expander {
   depth: Int = 0,
   work: Int = 0,
   needed: Set<Title> = Set(),
-  loops: Set<List<Title>> = Set(),
+  lack: Obstacle? = none,  // the first page that it needed and can't have
+  loops: Loops = Set(),
   blind_spot: Text? = none,
   reads: Reads = Map(),
 }
@@ -185,6 +204,7 @@ type Destination =
   | page(Frozen<Page>, is_template: Bool)
   | missing
   | not_fetched(Title)
+  | unavailable(Title, reason: Text)
   | circle(List<Title>)
 
 // A call goes no further than `max_redirects`, but any more are still followed to find a circle.
@@ -194,8 +214,8 @@ fn Expander.follow(edit self, title: Title) -> Destination {
     page = match @view.get(next) else return :not_fetched(next) {
       :page(found) => found
       :missing => return if passed.size > max_redirects { reached } else { :missing }
-      :not_wikitext => fail Obstacle.unavailable(next, "it isn't wikitext")
-      :unavailable(reason) => fail Obstacle.unavailable(next, reason)
+      :not_wikitext => return :unavailable(next, "it isn't wikitext")
+      :unavailable(reason) => return :unavailable(next, reason)
     }
 
     if passed.find(page.title) is some(first) { return :circle(passed[first..] + [page.title]) }
@@ -219,6 +239,11 @@ fn Expander.include(edit self, title: Title, name: Str, call: Call, frame: Frame
     :not_fetched(needed) => {
       // Going on, through its arguments too, finds more pages to fetch in the same batch.
       @needed.add(needed)
+      return @leave_unknown(name, call, frame)
+    }
+    :unavailable(lost, reason) => {
+      // The page can't be compared, but going on finds its loops.
+      if @lack is none { @lack = :unavailable(lost, reason) }
       return @leave_unknown(name, call, frame)
     }
   }

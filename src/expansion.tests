@@ -78,7 +78,8 @@ test "all the pages that aren't fetched yet are asked for at once" {
 }
 
 test "a page that couldn't be fetched blocks the expansion" {
-  expect outcome(`{{Echo|{{Lost}}}}`) == :blocked(:unavailable(title("TM:Lost"), "timed out"))
+  expect outcome(`{{Echo|{{Lost}}}}`)
+    == :blocked(:unavailable(title("TM:Lost"), "timed out"), Set())
 }
 
 // Each template calls the next one `calls` times.
@@ -90,9 +91,16 @@ fn chain(length: Int, calls: Int, leaf: Str) -> Outcome {
 
 test "templates that go too deep or multiply are stopped" {
   expect chain(90, 1, "a") is :expanded(_)
-  expect chain(110, 1, "a") == :blocked(:too_deep)
-  expect chain(40, 2, "a".repeat(1000)) == :blocked(:too_large)
-  expect chain(40, 2, "") == :blocked(:too_large)
+  expect chain(110, 1, "a") == :blocked(:too_deep, Set())
+  expect chain(40, 2, "a".repeat(1000)) == :blocked(:too_large, Set())
+  expect chain(40, 2, "") == :blocked(:too_large, Set())
+}
+
+test "templates that all call each other are stopped, and their first loops are kept" {
+  calls = List.filled_by(12, i => "\{\{A{i}\}\}").join("")
+  names = List.filled_by(12, i => "TM:A{i}")
+  stopped = outcome(`{{A0}}`, names.map(name => (name[..], calls[..])))
+  expect stopped is :blocked(:too_large, _) and stopped.loops().size == 10
 }
 
 test "conditions choose as the wiki's do" {

@@ -73,9 +73,11 @@ fn ranked<K: Key + Copy, V: Copy>(groups: Map<K, List<V>>) -> List<(K, List<V>)>
 fn titles_of(rows: [Row]) -> List<Text> { rows.map(row => row.title.text) }
 
 table loop_heading(age: LoopAge) -> Str {
-  :introduced => "Loop that the proposal makes"
-  :existing   => "Loop with either wording"
-  :mended     => "Loop that the proposal ends"
+  :introduced  => "Loop that the proposal makes"
+  :existing    => "Loop with either wording"
+  :mended      => "Loop that the proposal ends"
+  :seen_before => "Loop with the current wording, and perhaps with the proposal"
+  :seen_after  => "Loop with the proposal, and perhaps with the current wording"
 }
 
 fn Report.add_loops(edit self, pages: [Row]) {
