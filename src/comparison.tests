@@ -129,6 +129,11 @@ test "a value that's no longer read is listed, however it's supplied" {
   expect ignored(both, `{{{1}}}`, `<ref>{{T|b=y}}</ref><ref>{{T|b=z}}</ref>`) == "b=y b=z"
 }
 
+test "a value is listed if the proposal is a redirect that leads nowhere" {
+  proposed = "#REDIRECT [[TM:{each("Gone", "Alias", "Wrap")}]]"
+  expect ignored(`{{{1}}}`, proposed, `{{Wrap|x}}`) == "1=x"
+}
+
 test "each call of the template is judged by itself" {
   expect ignored(`{{{b}}}`, `{{#if:{{{1|}}}|{{{b}}}}}`, `{{Wrap|x|b=kept}} {{Wrap|b=lost}}`)
     == "b=lost"
