@@ -184,16 +184,26 @@ fn on_its_line(result: Result, starts_line: Bool) -> Result {
 }
 
 fn Scope.call(self, title: Text, parts: [Part]) -> Result {
-  var way: List<Text> = [title]
+  var way: List<Text> = [title], circle: List<Text>? = none
   while @wiki.pages.get(way[way.size - 1])?.redirect is some(target) {
-    if way.find(target) is some(first) { return looped(way[first..] + [target]) }
+    circle = way.find(target).map(first => way[first..] + [target])
+    if circle is not none { break }
     way.push(target)
   }
 
   // The third page on the way is included as it is, even if it's a redirect.
   way.truncate(3)
+  var result = if circle is some(chain) { looped(chain) } else { @include(way, parts) }
+
+  // It's a call of the template wherever that leads.
+  if way.has(template) { result.calls.add(@place) }
+  result
+}
+
+// `way` goes from the page that's named, through any redirects, to the one that's included.
+fn Scope.include(self, way: [Text], parts: [Part]) -> Result {
   reached = way[way.size - 1]
-  page = @wiki.pages.get(reached) else return Result { text: "[[:{title}]]" }
+  page = @wiki.pages.get(reached) else return Result { text: "[[:{way[0]}]]" }
   if @callers.find(reached) is some(first) { return looped(@callers[first..] + [reached]) }
 
   var values = Map<Text, Result>()
@@ -212,15 +222,9 @@ fn Scope.call(self, title: Text, parts: [Part]) -> Result {
     values[name] = value
   }
 
-  var result = Scope {
-    ..@at(reached),
-    is_included: true,
-    values,
-    callers: @callers + [reached],
-  }.expand(page.included())
-
-  if way.has(template) { result.calls.add(@place) }
-  result
+  Scope { ..@at(reached), is_included: true, values, callers: @callers + [reached] }.expand(
+    page.included()
+  )
 }
 
 fn looped(chain: List<Text>) -> Result {
