@@ -65,18 +65,14 @@ pub fn expand(site: Site, view: View, page: Title, nodes: Nodes) -> Outcome {
 
 // One call of a template. `caller` is the frame that its arguments are expanded in, and
 // `position` is where the call is in that frame's text.
-type Frame {
-  template: Title?,
-  caller: FrameId?,
-  position: Int = 0,
-  arguments: Map<Text, Argument> = Map(),
-}
+type Frame { template: Title?, caller: FrameId?, position: Int = 0, arguments: Arguments = Map() }
 
 type FrameId = Size
 const page_frame = 0
 
 // An argument is only expanded when it's first read, and `value` then keeps the result.
 type Argument { nodes: Nodes, is_named: Bool, value: Text? = none }
+type Arguments = Map<Text, Argument>
 
 type Expander {
   site: read Site,
@@ -198,18 +194,18 @@ fn Expander.leave_blind_spot(edit self, what: Str, name: Str, call: Call, frame:
   @leave_unknown(name, call, frame)
 }
 
-// Where a title leads, once redirects are followed. A call is also one of the template if that's a
-// redirect on the way.
+// Where a title leads, once redirects are followed.
 type Destination =
-  | page(Frozen<Page>, is_template: Bool)
+  | page(Frozen<Page>)
   | missing
   | not_fetched(Title)
   | unavailable(Title, reason: Text)
   | circle(List<Title>)
 
 // A call goes no further than `max_redirects`, but any more are still followed to find a circle.
-fn Expander.follow(edit self, title: Title) -> Destination {
-  var next = title, passed = List<Title>(), is_template = false, reached = Destination.missing
+// It sets `is_template` if the template is on the call's way, even as a redirect.
+fn Expander.follow(edit self, title: Title, edit is_template: Bool) -> Destination {
+  var next = title, passed = List<Title>(), reached = Destination.missing
   loop {
     page = match @view.get(next) else return :not_fetched(next) {
       :page(found) => found
@@ -221,7 +217,7 @@ fn Expander.follow(edit self, title: Title) -> Destination {
     if passed.find(page.title) is some(first) { return :circle(passed[first..] + [page.title]) }
     if passed.size <= max_redirects {
       is_template = is_template or @view.is_template(page)
-      reached = :page(page, is_template)
+      reached = :page(page)
     } else {
       @spend(work_per_call + passed.size)
     }
@@ -232,10 +228,28 @@ fn Expander.follow(edit self, title: Title) -> Destination {
 }
 
 fn Expander.include(edit self, title: Title, name: Str, call: Call, frame: FrameId) -> Text {
-  (page, is_template) = match @follow(title) {
-    :page(found, is_watched) => (found, is_watched)
-    :missing => return "[[:{cleaned(title.text)}]]"
-    :circle(chain) => return @report_loop(chain)
+  var is_template = false
+  (text, arguments) = match @follow(title, edit is_template) {
+    :page(page) => if @loop_through(page.title, frame) is some(chain) {
+      (@report_loop(chain), Arguments())
+    } else {
+      given = @bind(call.parts, frame)
+      if given.any((key, _) => not is_known(key)) {
+        return @leave_blind_spot(computed_name, name, call, frame)
+      }
+
+      callee = Frame {
+        template: page.title,
+        caller: frame,
+        position: call.position,
+        arguments: given,
+      }
+
+      (included, finished) = @expand_in(page.included, callee)
+      (included, take finished.arguments)
+    }
+    :missing => ("[[:{cleaned(title.text)}]]", Arguments())
+    :circle(chain) => (@report_loop(chain), Arguments())
     :not_fetched(needed) => {
       // Going on, through its arguments too, finds more pages to fetch in the same batch.
       @needed.add(needed)
@@ -248,19 +262,11 @@ fn Expander.include(edit self, title: Title, name: Str, call: Call, frame: Frame
     }
   }
 
-  if @loop_through(page.title, frame) is some(chain) { return @report_loop(chain) }
-  arguments = @bind(call.parts, frame)
-  if arguments.any((key, _) => not is_known(key)) {
-    return @leave_blind_spot(computed_name, name, call, frame)
-  }
-
-  callee = Frame { template: page.title, caller: frame, position: call.position, arguments }
-  (text, finished) = @expand_in(page.included, callee)
-  if is_template { @record_reads(finished.arguments, call, frame) }
+  if is_template { @record_reads(arguments, call, frame) }
   text
 }
 
-fn Expander.record_reads(edit self, arguments: Map<Text, Argument>, call: Call, frame: FrameId) {
+fn Expander.record_reads(edit self, arguments: Arguments, call: Call, frame: FrameId) {
   var route: Route = @ancestry(frame).map(id => (@frames[id].template, @frames[id].position))
   route.push((none, call.position))
   @spend(work_per_node * route.size)
@@ -268,8 +274,8 @@ fn Expander.record_reads(edit self, arguments: Map<Text, Argument>, call: Call, 
 }
 
 // Unnamed arguments are numbered from 1, and the last of the same name wins.
-fn Expander.bind(edit self, parts: [Part], frame: FrameId) -> Map<Text, Argument> {
-  var arguments = Map<Text, Argument>(), number = 0
+fn Expander.bind(edit self, parts: [Part], frame: FrameId) -> Arguments {
+  var arguments = Arguments(), number = 0
   for part in parts {
     if part.name is some(name) {
       arguments[@expand(name, frame).trim()] = Argument { nodes: part.value, is_named: true }
