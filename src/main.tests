@@ -103,6 +103,12 @@ test "the report groups differences, shows an example and lists ignored values" 
   })
 }
 
+test "an example shows the page as it would be, with any other change that's near" {
+  with_wiki([("Template:T", `<b>{{{1}}}</b>`), ("Page", `{{T|Ann}}`)], () => {
+    expect preview("T", `<i>{{{1}}}</i>`).stdout.ends_with("- <b>Ann</b>\n    + <i>Ann</i>\n")
+  })
+}
+
 test "a loop is reported, and the other pages are still checked" {
   with_wiki(people, () => {
     run = preview("Person", `{{{1}}}{{#if:{{{born|}}}|{{Author}}}}`)
