@@ -287,6 +287,19 @@ fn check_kinds(run: CommandResult, drawn: Drawn) {
   }
 }
 
+// An example's lines are from the page as it is, and as it would be.
+fn check_examples(run: CommandResult, drawn: Drawn) {
+  lines = run.stdout.lines()
+  for index, line in lines {
+    title = (line.strip_prefix("  For example, on ") else continue).trim_suffix(":")
+    (before, after) = (drawn.current.show(title).text, drawn.proposed.show(title).text)
+    expect printed(before).contains(lines[index + 1].trim_prefix("    - "))
+    expect printed(after).contains(lines[index + 2].trim_prefix("    + "))
+  }
+}
+
+fn printed(text: Str) -> Text { model.unmarked(text).replace("\n", "↵") }
+
 fn loops_in(drawn: Drawn) -> Map<Text, List<Text>> {
   var wanted = Map<Text, List<Text>>()
   for title in drawn.current.users().keys().sorted() {
@@ -339,6 +352,7 @@ test "the report agrees with a plain model, though every page is vandalized as i
     run = preview("--all T", drawn.proposal())
     expect not run.stdout.contains("vandalized")
     check_kinds(run, drawn)
+    check_examples(run, drawn)
     expect sections(run, "Loop") == loops_in(drawn)
     listed =
       Map.of_pairs(sections(run, "Values").map((heading, values) => (heading, values.sorted())))
