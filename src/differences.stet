@@ -9,8 +9,11 @@ pub data Value { name: Text, text: Text }
 // one edit to a template makes the same Change on pages that fill it in differently.
 pub data Change { removed: Text, added: Text }
 
-// A Change as it reads on one page, with a little of the old text on each side.
-pub data Example { lead: Text, removed: Text, added: Text, trail: Text }
+// A Change as it reads on one page, in the old text and in the new.
+pub data Example { before: Excerpt, after: Excerpt }
+
+// The part of a text that differs, with a little of the same text on each side.
+pub data Excerpt { lead: Text, middle: Text, trail: Text }
 
 // `forms` has the ways to describe it. Going from "Ann, 1950, paints" to "Ann, paints" removes
 // either ", 1950" or "1950, ", and only other pages can show which of them the template wrote.
@@ -28,14 +31,20 @@ pub fn between(before: Str, after: Str, values: [Value]) -> List<Difference> {
   var found = Map<List<Change>, Example>()
   for span in spans(old_tokens.map(token => token.text), new_tokens.map(token => token.text)) {
     _ = found.get_or_insert_by(forms(span, old_tokens, new_tokens), () => Example {
-      lead: text_of(old_tokens[..span.old_start].last_items(context_tokens)),
-      removed: text_of(old_tokens[span.old_start..span.old_end]),
-      added: text_of(new_tokens[span.new_start..span.new_end]),
-      trail: text_of(old_tokens[span.old_end..].first_items(context_tokens)),
+      before: excerpt(old_tokens, span.old_start, span.old_end),
+      after: excerpt(new_tokens, span.new_start, span.new_end),
     })
   }
 
   found.map((forms, example) => Difference { forms, example })
+}
+
+fn excerpt(all: [Token], start: Size, end: Size) -> Excerpt {
+  Excerpt {
+    lead: text_of(all[..start].last_items(context_tokens)),
+    middle: text_of(all[start..end]),
+    trail: text_of(all[end..].first_items(context_tokens)),
+  }
 }
 
 fn forms(span: Span, before: [Token], after: [Token]) -> List<Change> {

@@ -22,8 +22,12 @@ test "a page's own values are written as blanks" {
 }
 
 test "a change that's made twice has its first place as the example" {
-  expect between("one red, two red", "one blue, two blue", []).map(found => found.example)
-    == [Example { lead: "one ", removed: "red", added: "blue", trail: ", two red" }]
+  expect between("one red, two red", "one blue, two blue", []).map(found => found.example) == [
+    Example {
+      before: Excerpt { lead: "one ", middle: "red", trail: ", two red" },
+      after: Excerpt { lead: "one ", middle: "blue", trail: ", two blue" },
+    },
+  ]
 }
 
 test "pages share a group even if their own text blurs where the change is" {

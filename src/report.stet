@@ -1,7 +1,7 @@
 // Words a survey for the editor.
 import printf
 import ./comparison { Finding, Loop, LoopAge, Reason }
-import ./differences { Change, Example }
+import ./differences { Change, Example, Excerpt }
 import ./expansion { Obstacle }
 import ./survey { Survey }
 import ./titles { Title }
@@ -113,11 +113,13 @@ fn Report.describe(self, change: Change) -> Text {
 }
 
 fn Report.add_example(edit self, title: Title, example: Example) {
-  lead = @shortened(example.lead)
-  trail = @shortened(example.trail)
   @line("  For example, on {title}:")
-  @line("    - {lead}{@shortened(example.removed)}{trail}")
-  @line("    + {lead}{@shortened(example.added)}{trail}")
+  @line("    - {@quote(example.before)}")
+  @line("    + {@quote(example.after)}")
+}
+
+fn Report.quote(self, excerpt: Excerpt) -> Text {
+  @shortened(excerpt.lead) + @shortened(excerpt.middle) + @shortened(excerpt.trail)
 }
 
 fn Report.add_ignored_values(edit self, pages: [Row]) {
