@@ -164,6 +164,16 @@ test "calls with different values make the same change" {
   expect changes(found) == [Change { removed: ` (b. {{{b}}})`, added: "" }]
 }
 
+test "a call inside a value makes the same change as any other" {
+  found = finding(`Note: {{{1}}}.`, `NB: {{{1}}}.`, `{{T|one {{T|two}} three}}`)
+  expect changes(found) == [Change { removed: "Note", added: "NB" }]
+}
+
+test "a change from one call's value to another's is given in words" {
+  found = finding(`{{{1}}}`, `{{lc:{{{1}}}}}`, `{{T|Red}}, and {{T|red}}`)
+  expect changes(found) == [Change { removed: "Red", added: "red" }]
+}
+
 // Compares each page of a drawn wiki, and checks the answer against the model's.
 fn check_drawn(site: Site, seed: i128) {
   drawn = drawing.draw(seed)
