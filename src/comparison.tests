@@ -193,6 +193,10 @@ fn check_drawn(site: Site, seed: i128) {
     }
 
     :done(finding) = compare(site, snapshot, proposal, page) else panic("it has all its pages")
+    for difference in finding.differences {
+      expect difference.forms.all(form => form.removed != form.added)
+    }
+
     expect drawn.allows(name, match finding.verdict {
       :changed => :changed
       :unchanged => :unchanged

@@ -75,3 +75,13 @@ test "the spans turn the old text into the new" (
 
   expect rebuilt + before[copied..].join("") == new_text
 }
+
+test "texts that differ have a change, and no change is from a thing to itself" (
+  a: List<Piece>,
+  b: List<Piece>,
+  given: List<List<Piece>>,
+) {
+  values = given.map(value => Value { name: "1", text: joined(value.first_items(3)) })
+  found = changes(joined(a), joined(b), values)
+  expect found.is_empty() == (a == b) and found.all(((removed, added)) => removed != added)
+}
