@@ -146,7 +146,7 @@ fn verdict(before: Expansion, after: Expansion) -> Verdict {
 
 fn differences_of(before: Expansion, after: Expansion) -> List<Difference> {
   if before.text == after.text { return [] }
-  values = supplied.values(before.reads) + supplied.values(after.reads)
+  values = supplied.steady_values(before.reads, after.reads)
   differences.between(without_marks(before.text), without_marks(after.text), values)
 }
 

@@ -57,12 +57,12 @@ fn forms(span: Span, before: [Token], after: [Token]) -> List<Change> {
     return slides(after, span.new_start, span.new_end).map(added => Change { removed: "", added })
   }
 
-  [
-    Change {
-      removed: pattern_of(before[span.old_start..span.old_end]),
-      added: pattern_of(after[span.new_start..span.new_end]),
-    },
-  ]
+  (removed, added) = (before[span.old_start..span.old_end], after[span.new_start..span.new_end])
+  change = Change { removed: pattern_of(removed), added: pattern_of(added) }
+  if change.removed != change.added { return [change] }
+
+  // Two values of one blank can only be told apart by their words.
+  [Change { removed: text_of(removed), added: text_of(added) }]
 }
 
 // Returns the nearby runs whose removal leaves the same text as this one's, from left to right.

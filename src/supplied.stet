@@ -41,8 +41,20 @@ spec fn is_dropped(after: Reads, route: Route, name: Text, text: Text) -> Bool {
   after.get(route) is some(still_read) and not still_read.has(name) and not text.is_blank()
 }
 
-pub fn values(reads: Reads) -> List<Value> {
-  reads.values().flat_map(by_name => by_name.map((name, text) => shown(name, text)))
+// Returns the values that either wording read. One that comes out differently with the two is left
+// out, since it has a call of the template inside, and what differs there is the template's text.
+pub fn steady_values(before: Reads, after: Reads) -> List<Value> {
+  agreeing(before, after) + agreeing(after, before)
+}
+
+fn agreeing(reads: Reads, others: Reads) -> List<Value> {
+  reads.entry_list().flat_map(call => call.value.filter_map((name, text) => {
+    if others.get(call.key) is some(values) and values.get(name) is some(other) and other != text {
+      return none
+    }
+
+    shown(name, text)
+  }))
 }
 
 fn shown(name: Str, text: Str) -> Value { Value { name, text: without_marks(text).trim() } }
