@@ -132,6 +132,10 @@ for junk in ["{", "{{a|", "{{[[", "{{a|\n==", "<ref>", "<ref ", "</", "<!--a--> 
     report = preview(repr(junk), {"Junk": "{{Person|A|born=1}}" + junk * (MAX_PAGE_BYTES // len(junk.encode()))})
     assert "(1 changed," in report, report[:2000]
 
+values = "".join("{{Person|a %s|born=1}}" % ("b" * n) for n in range(1400))
+report = preview("values of many sizes", {"Values": "a " * 500_000 + values})
+assert "(1 changed," in report, report[:2000]
+
 report = preview(
     "pages that nest or multiply",
     {
