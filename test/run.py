@@ -132,9 +132,12 @@ for junk in ["{", "{{a|", "{{[[", "{{a|\n==", "<ref>", "<ref ", "</", "<!--a--> 
     report = preview(repr(junk), {"Junk": "{{Person|A|born=1}}" + junk * (MAX_PAGE_BYTES // len(junk.encode()))})
     assert "(1 changed," in report, report[:2000]
 
-values = "".join("{{Person|a %s|born=1}}" % ("b" * n) for n in range(1400))
-report = preview("values of many sizes", {"Values": "a " * 500_000 + values})
-assert "(1 changed," in report, report[:2000]
+# Half of each page is values of different sizes, and the rest is text that begins as they all do.
+for count, least in [(1400, 0), (100, 5000), (20, 25_000)]:
+    for filler in ["b ", "a "]:
+        values = "".join("{{Person|a %s.|born=1}}" % (filler * (least + n // 2) + "b" * (n % 2)) for n in range(count))
+        report = preview(f"{count} values of {filler!r}", {"Values": "a " * 500_000 + values})
+        assert "(1 changed," in report and "Difference 1" in report, report[:2000]
 
 report = preview(
     "pages that nest or multiply",
