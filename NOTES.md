@@ -39,7 +39,8 @@
 - A usage list counts as unread if any part of the wiki's reply leaves its title out.
 - A call follows two redirects, as the wiki does. Redirects that lead into a circle are reported as
   a loop, however many they are.
-- A page is counted once, but is listed under each kind of difference that it has.
+- A page is counted once, but is listed under each kind of difference that it has. Its own
+  values are written as blanks there, unless it has so many long ones that finding them is too slow.
 - A value is judged call by call, and blank values aren't listed. Testing a value counts as reading
   it. A condition that isn't worked out counts as taking every branch, for values and for loops, and
   a Lua module as reading every value of the template that invokes it.

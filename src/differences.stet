@@ -22,11 +22,21 @@ pub data Difference { forms: List<Change>, example: Example }
 const context_tokens = 12
 const max_slide_tokens = 4
 
+// Bounds the work that goes into trying a value where it turns out not to be. A page can be written
+// so that every word looks like the start of a long one. A byte costs 1, and this is about a
+// second.
+const max_wasted = 1 << 30
+const work_per_try = 32
+
 // Returns each kind of difference, at the first place where it occurs.
 pub fn between(before: Str, after: Str, values: [Value]) -> List<Difference> {
   index = ValueIndex(values)
-  old_tokens = tokens(before, index)
-  new_tokens = tokens(after, index)
+  var wasted = 0
+  old_tokens = tokens(before, index, edit wasted)
+  new_tokens = tokens(after, index, edit wasted)
+
+  // Both texts have to be split in the same way, so then no value is written as a blank.
+  if wasted > max_wasted { return between(before, after, []) }
 
   var found = Map<List<Change>, Example>()
   for span in spans(old_tokens.map(token => token.text), new_tokens.map(token => token.text)) {
@@ -221,23 +231,25 @@ fn ValueIndex.new(values: [Value]) -> ValueIndex {
   ValueIndex { names, sizes }
 }
 
-fn ValueIndex.first_token(self, text: Str) -> Token {
+fn ValueIndex.first_token(self, text: Str, edit wasted: Int) -> Token {
   word = first_word(text)
   sizes = @sizes.get(word) else return Token { text: word }
   for size in sizes {
+    if wasted > max_wasted { break }
+    wasted += work_per_try
     start = text.slice(0, size) else continue
-    if not is_inside_word(text, size) and @names.get(start) is some(name) {
-      return Token { text: start, name }
-    }
+    if is_inside_word(text, size) { continue }
+    if @names.get(start) is some(name) { return Token { text: start, name } }
+    wasted += size
   }
 
   Token { text: word }
 }
 
-fn tokens(text: Str, index: ValueIndex) -> List<Token> {
+fn tokens(text: Str, index: ValueIndex, edit wasted: Int) -> List<Token> {
   var found = List<Token>(), rest = text
   while not rest.is_empty() {
-    token = index.first_token(rest)
+    token = index.first_token(rest, edit wasted)
     rest = rest[token.text.size..]
     found.push(token)
   }

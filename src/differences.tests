@@ -62,8 +62,9 @@ test "the spans turn the old text into the new" (
 ) {
   index = ValueIndex([Value { name: "1", text: joined(value) }])
   (old_text, new_text) = (joined(a), joined(b))
-  before = tokens(old_text, index).map(token => token.text)
-  after = tokens(new_text, index).map(token => token.text)
+  var wasted = 0
+  before = tokens(old_text, index, edit wasted).map(token => token.text)
+  after = tokens(new_text, index, edit wasted).map(token => token.text)
 
   var rebuilt = "", copied = 0
   for span in spans(before, after) {
