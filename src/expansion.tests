@@ -120,6 +120,7 @@ test "conditions choose as the wiki's do" {
     (`{{#switch: a | #default = 0 | a = 1 }}`, "1"),
     (`{{#switch: z | #default | a = 1 | b = 2 }}`, "1"),
     (`{{#switch: z | #default = 0 | last }}`, "last"),
+    (`{{#switch: z | #Default = 0 }}`, ""),
     (`{{#switch: z | a = 1 }}`, ""),
     (`{{#switch: | = blank | other }}`, "blank"),
     (`a{{#if:x|:b}}`, "a\n:b"),
