@@ -194,7 +194,7 @@ fn Pen.function(edit self, depth: Int, in_template: Bool) -> Piece {
     // What's compared with the subject is often the same again.
     label: Pieces = match @rng.below(8) {
       0 | 1 if model.wikitext(subject).size < 30 => subject
-      2 if function is :switch => [:word("#default")]
+      2 if function is :switch => [:word("#{@one_of(["default", "default", "Default"])}")]
       else => @pieces(depth, in_template)
     }
 

@@ -158,7 +158,13 @@ fn site_info() -> Text {
     .raw("namespacealiases", "[]")
     .raw_list(
       "magicwords",
-      words.map(word => json.object().put("name", word.id).put("aliases", word.aliases).finish()),
+      words.map(
+        word => json.object()
+          .put("name", word.id)
+          .put("aliases", word.aliases)
+          .put("case-sensitive", word.is_case_sensitive)
+          .finish()
+      ),
     )
     .put("functionhooks", words.filter(word => word.is_function).map(word => word.id))
     .put("variables", words.filter(word => word.is_variable).map(word => word.id))

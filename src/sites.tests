@@ -22,3 +22,15 @@ test redirect {
   "#REDIRECT [[A"                        => "none"
   "#REDIRECT A"                          => "none"
 }
+
+test "each of the wiki's words is read in another case just if the wiki says so" {
+  words = samples.site().words
+  for word in samples.words() {
+    for alias in word.aliases {
+      for written in [alias.lower_ascii(), alias.upper_ascii()] {
+        expect (words.strip(word.id, written) == "")
+          == (written == alias or not word.is_case_sensitive)
+      }
+    }
+  }
+}
