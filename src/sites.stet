@@ -51,14 +51,21 @@ fn Words.function(self, written: Str) -> Text? {
 
 pub fn Words.is_variable(self, id: Str) -> Bool { @by_id.get(id)?.is_variable else false }
 
-// Returns what follows the word `id`, if `text` begins with it, in any case.
+// Returns what follows the word `id`, if `text` begins with it.
 pub fn Words.strip(self, id: Str, text: Str) -> Str? {
   from text
 
+  word = try @by_id.get(id)
   var longest: Size? = none
-  for alias in (try @by_id.get(id)).aliases {
+  for alias in word.aliases {
     start = text.first_chars(alias.char_count())
-    if unicode.equals_no_case(start, alias) { longest = max(longest else 0, start.size) }
+    is_match = if word.is_case_sensitive {
+      start == alias
+    } else {
+      unicode.equals_no_case(start, alias)
+    }
+
+    if is_match { longest = max(longest else 0, start.size) }
   }
 
   text[(try longest)..]
