@@ -115,6 +115,7 @@ test "conditions choose as the wiki's do" {
     (`{{#ifeq: 9007199254740993 | 9007199254740992 | a | b }}`, "b"),
     (`{{#ifeq: x | X | a | b }}`, "b"),
     (`{{#ifeq: &amp; | & | a | b }}`, "a"),
+    (`{{#ifeq: a&copy | a© | a | b }}`, "b"),
     (`{{#switch: b | a = 1 | b | c = 2 | d = {{Lost}} }}`, "2"),
     (`{{#switch: z | #default = 0 | a = 1 }}`, "0"),
     (`{{#switch: a | #default = 0 | a = 1 }}`, "1"),

@@ -18,6 +18,7 @@ test called {
   " template _: info__box#Use " => "Vorlage:Info box"
   "a\u{a0}b\u{200e}"            => "Vorlage:A b"
   "Tom &amp; Jerry"             => "Vorlage:Tom & Jerry"
+  "Q&notes"                     => "Vorlage:Q&notes"
   "Star Trek: Voyager"          => "Vorlage:Star Trek: Voyager"
   ":berlin"                     => "Berlin"
   ":benutzer:ann"               => "Benutzer:Ann"
