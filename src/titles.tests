@@ -46,3 +46,10 @@ test "only a namespace is split off" {
   expect Title { namespace: 10, text: "Vorlage:A:B" }.split() == ("Vorlage", "A:B")
   expect Title { namespace: 0, text: "A:B" }.split() == ("", "A:B")
 }
+
+test "an & only stands for another character if a whole name and a semicolon follow" {
+  (name, sign) = each(("amp", "&"), ("not", "¬"), ("copy", "©"), ("times", "×"), ("eacute", "é"))
+  rest = each("", "x", " x", "x;", "=1", "&")
+  expect called("A&{name}{rest}") == "Vorlage:A&{name}{rest}"
+  expect called("A&{name};{rest}") == "Vorlage:A{sign}{rest}"
+}
