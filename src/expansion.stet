@@ -1,7 +1,6 @@
 // Expands a page's templates as MediaWiki does, from the pages that have been fetched so far.
 part functions
 
-import html
 import unicode
 import ./sites { Site }
 import ./snapshots { Page, View }

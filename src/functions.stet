@@ -105,7 +105,7 @@ fn is_same_value(left: Str, right: Str) -> Bool {
 }
 
 fn decoded(text: Str) -> Text {
-  if text.has('&') { html.unescape(text).trim() } else { text }
+  if text.has('&') { titles.unescaped(text).trim() } else { text }
 }
 
 fn number(text: Str) -> F64? {

@@ -50,7 +50,7 @@ const forbidden =
 // Returns the page that `written` names, or none if no page could have that name. A name with no
 // namespace is in `default_namespace`, unless it begins with a colon.
 pub fn Namespaces.parse(self, written: Str, default_namespace: Int) -> Title? {
-  spaced = with_single_spaces(unicode.nfc(html.unescape(written)))
+  spaced = with_single_spaces(unicode.nfc(unescaped(written)))
   var name = spaced.cut('#').0.trim(), id = default_namespace
   if name.strip_prefix(":") is some(rest) {
     name = rest.trim()
@@ -95,6 +95,21 @@ pub fn capitalized(text: Str) -> Text {
   var rest = text
   first = rest.next_char() else return ""
   "{unicode.title_char(first)}{rest}"
+}
+
+// Decodes `&amp;`, `&#233;` and their like. Unlike a browser, the wiki needs the semicolon.
+pub fn unescaped(text: Str) -> Text {
+  (start, some(after)) = text.cut('&') else return text
+  var plain: Text = start
+  for piece in after.split('&') {
+    if html.parse_reference(piece, false) is some((sign, size)) and piece[size - 1] == ';' {
+      plain.add(sign + piece[size..])
+    } else {
+      plain.add("&{piece}")
+    }
+  }
+
+  plain
 }
 
 // Underscores and Unicode's spaces all stand for a space, and direction marks for nothing.
