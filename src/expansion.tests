@@ -113,6 +113,7 @@ test "conditions choose as the wiki's do" {
     (`{{#ifeq: 1e3 | +1000 | a | b }}`, "a"),
     (`{{#ifeq: .5 | 0.50 | a | b }}`, "a"),
     (`{{#ifeq: 9007199254740993 | 9007199254740992 | a | b }}`, "b"),
+    (`{{#ifeq: 99999999999999999999 | 99999999999999999998 | a | b }}`, "b"),
     (`{{#ifeq: x | X | a | b }}`, "b"),
     (`{{#ifeq: &amp; | & | a | b }}`, "a"),
     (`{{#ifeq: a&copy | a© | a | b }}`, "b"),
