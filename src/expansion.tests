@@ -130,6 +130,11 @@ test "conditions choose as the wiki's do" {
   for (text, wanted) in cases { expect expanded(text) == wanted }
 }
 
+test "whole numbers of any length are equal just if they're the same" (start: u64, a: u8, b: u8) {
+  stem = "{each("", "-")}1{"{start}".repeat(each(0..4))}"
+  expect is_same_value("{stem}{a}", "{stem}{b}") == (a == b)
+}
+
 test "case functions and the page's name are worked out" {
   expect expanded(`{{lc:ÄB}} {{UC: äb }} {{lcfirst:ÄB}} {{ucfirst:äb}}{{lcfirst:}}`)
     == "äb ÄB äB Äb"
