@@ -95,18 +95,21 @@ fn Expander.matches(edit self, left: Str, right: Str) -> Bool? {
   none
 }
 
-// Two numbers are compared by value, so that 01 equals 1.0.
+// Two numbers are compared by value, so that 01 equals 1.0. Whole numbers are never rounded: one
+// that's too long for an Int is compared as text.
 fn is_same_value(left: Str, right: Str) -> Bool {
   a = decoded(left)
   b = decoded(right)
   if a == b { return true }
-  if a.to_int() is some(x) and b.to_int() is some(y) { return x == y }
+  if is_whole(a) and is_whole(b) { return a.to_int() is some(x) and b.to_int() == x }
   number(a) is some(p) and number(b) is some(q) and p == q
 }
 
 fn decoded(text: Str) -> Text {
   if text.has('&') { titles.unescaped(text).trim() } else { text }
 }
+
+fn is_whole(text: Str) -> Bool { text.bytes.all(byte => byte is '0'..='9' | '+' | '-') }
 
 fn number(text: Str) -> F64? {
   is_numeral = text.bytes.all(byte => byte is '0'..='9' | '+' | '-' | '.' | 'e' | 'E')
