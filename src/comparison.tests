@@ -88,6 +88,13 @@ test "a function that treats a tag apart from its text leaves the page unchecked
   expect judged(current, proposed, twins) == :unchecked(:blind_spot("a comparison of tags"))
 }
 
+test "a page's name is escaped, so it isn't the same as a value that's written like it" {
+  (current, proposed) = (`{{formatnum:{{{1}}}}}`, `{{formatnum:{{PAGENAME}}}}`)
+  expect finding(current, proposed, `{{T|A&B}}`, "A&B").verdict == :unchecked(:uncertain_difference)
+  expect changes(finding(".", `.{{PAGENAME}}`, `{{T}}`, "*NSYNC"))
+    == [Change { removed: "", added: "&#42;NSYNC" }]
+}
+
 test "a title can't pass for a mark, whatever the wiki sends" {
   odd = Title { namespace: 0, text: "\u{1}" }
   page = Frozen.of(Page(samples.site(), odd, `{{#if:x|{{PAGENAME}}}}`))
