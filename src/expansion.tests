@@ -142,6 +142,24 @@ test "case functions and the page's name are worked out" {
   expect expanded(`{{Echo|a{{!}}b{{=}}c}}`) == "[a|b=c]"
 }
 
+test "a page's name is never markup, but still equals itself and names its page" {
+  site = samples.site()
+  sign = Char(u8(each(32..127)))
+  page = site.namespaces.parse(each("{sign}A", "A{sign}B"), 0) else return
+  snapshot = samples.snapshot([(page.text[..], "found")])
+  view = View(snapshot, samples.page("TM:T", ""), :current)
+  word = each(`{{PAGENAME}}`, `{{FULLPAGENAME}}`)
+  text = ".{word}|\{\{#ifeq:{word}|{page.text}|same\}\}|\{\{:{word}\}\}"
+  :expanded(done) =
+    expand(site, view, page, wikitext.parse(text, :shown, site.tags)) else panic("it has its pages")
+
+  (name, rest) = done.text.cut('|')
+  expect titles.unescaped(name) == ".{page.text}"
+  expect not name.bytes.any(byte => byte is '"' | '\'' | '=')
+    and name.count("&") == name.count("&#")
+  expect rest == "same|found"
+}
+
 test "a condition on a page that isn't fetched yet asks for both branches" {
   expect outcome(`{{#if:{{A}}|{{B}}|{{Lost}}}}`) == :needs(Set.of([title("TM:A"), title("TM:B")]))
 }
