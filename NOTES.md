@@ -48,6 +48,8 @@
   the white space beside such a call differs, or could.
 - `lc` and `uc` aren't worked out on a text that has a tag such as `<ref>`, and nor is a comparison of
   two such texts that are written alike, since the wiki treats a tag apart from its text.
+- `PAGENAME` and `FULLPAGENAME` write `" & ' = ;` and a leading `*` as character references, as the
+  wiki does. So such a name differs from a value that has the signs themselves.
 - No value is listed for the template's own page, since the calls there are part of the wording.
 - A page is unchecked if its calls nest over 100 deep, a text in it grows past 8 MiB, or it takes
   more work than some 600,000 calls do. The first ten loops that each wording met until then are

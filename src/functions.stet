@@ -54,11 +54,25 @@ fn variable(id: Str, page: Title) -> Text? {
   match id {
     "!" => "|"
     "=" => "="
-    "fullpagename" => page.text
+    "fullpagename" => escaped(page.text)
     "namespace" => page.split().0
-    "pagename" => page.split().1
+    "pagename" => escaped(page.split().1)
     else => none
   }
+}
+
+// The wiki writes a name so that it can't be read as markup.
+fn escaped(name: Str) -> Text {
+  var text = ""
+  for c in name.chars {
+    if c is '"' | '&' | '\'' | '=' | ';' or (c == '*' and text.is_empty()) {
+      text.add("&#{Int(c)};")
+    } else {
+      text.push_char(c)
+    }
+  }
+
+  text
 }
 
 fn Expander.branch(edit self, parts: [Part], index: Int, frame: FrameId) -> Text {
