@@ -46,6 +46,13 @@ test "a heading doesn't name or split a part" {
   expect parsed(`{{a|b` + "\n" + `=c}}`) == "(a,b\n:c)"
 }
 
+test "markup for a language's variants doesn't name or split a part" {
+  expect parsed(`{{a|-{R|b=c}-|d}}`) == `(a,-{R|b=c}-,d)`
+  expect parsed(`{{a|-{b|{{c|d}}}-{{e}}|f}}`) == `(a,-{b|(c,d)}-(e),f)`
+  expect parsed(`{{a|-{{{{b}}}|c}-|d}}`) == `(a,-{‹b›|c}-,d)`
+  expect parsed(`{{a|-{{b|c}}-|d}} -{ {{e|f}}`) == `(a,-(b,c)-,d) -{ (e,f)`
+}
+
 test "comments are dropped, along with a line that has nothing else" {
   expect parsed(`{{a<!-- | -->|b}} <!-- {{c}}`) == "(a,b) "
   expect parsed("a\n <!--1--> <!--2-->\t\nb") == "a\nb"
