@@ -57,7 +57,7 @@ const callees: List<Text> = [
   "First",
 ]
 
-const words: List<Text> = ["a", "b", "A", "1", "01", " ", " ", "\n", "*"]
+const words: List<Text> = ["a", "b", "A", "1", "01", " ", " ", "\n", "*", `-{a|b=1}-`]
 const names: List<Text> = ["a", "b", "1", "2"]
 
 // `room` is how many more calls and functions the page may have. The model expands every branch, so
