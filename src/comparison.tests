@@ -279,6 +279,8 @@ const scraps: List<Text> = [
   `{{uc:`,
   `{{!}}`,
   "safesubst:",
+  `-{`,
+  `}-`,
   "<!--",
   "-->",
   "<ref>",

@@ -33,8 +33,9 @@ pub fn parse(source: Str, reading: Reading, tags: Set<Text>) -> Nodes {
   Frozen.of(take parser.nodes)
 }
 
-// Inside a link or a heading, `|`, `=` and `}}` don't belong to the call around it.
-type Bracket = braces | link | heading
+// Inside a link, a heading or the `-{…}-` that gives a language's variants, `|`, `=` and `}}` don't
+// belong to the call around it.
+type Bracket = braces | link | heading | variants
 
 // Something that has been opened and not yet closed. `start` is the node that holds its braces, and
 // `depth` is how deep the braces that have closed inside it went.
@@ -44,6 +45,7 @@ type Opener {
   start: Int = 0,
   separators: List<Separator> = [],
   starts_line: Bool = false,
+  follows_dash: Bool = false,
   depth: Int = 0,
 }
 
@@ -67,7 +69,7 @@ type Parser {
   unclosed_tags: Set<Text> = Set(),
 }
 
-const significant = ascii_set("\{\}[]|=<\n")
+const significant = ascii_set("\{\}[]|=<-\n")
 
 fn Parser.run(edit self) {
   @has_onlyinclude =
@@ -79,6 +81,8 @@ fn Parser.run(edit self) {
     match (@source[@at], @openers.last()?.bracket) {
       ('<', _) => @read_angle_bracket()
       ('{', _) => @open_braces()
+      ('-', some(_)) => @read_dash()
+      ('}', some(:variants)) => @close_variants()
       ('}', some(:braces)) => @close_braces()
       ('|', some(:braces)) => @start_part()
       ('[', some(_)) => @open_link()
@@ -142,16 +146,29 @@ fn Parser.close_link(edit self) {
   if @innermost().count < 2 { @pop_opener() }
 }
 
-fn Parser.open_braces(edit self) {
+fn Parser.read_dash(edit self) {
+  @at += 1
+  if @source.get(@at) == '{' { @open_braces(follows_dash: true) }
+}
+
+fn Parser.close_variants(edit self) {
+  @at += 1
+  if @source.get(@at) != '-' { return }
+  @at += 1
+  @pop_opener()
+}
+
+fn Parser.open_braces(edit self, follows_dash: Bool = false) {
   count = @run_length('{')
   if count < 2 {
+    if follows_dash { @openers.push(Opener { bracket: :variants }) }
     @at += count
     return
   }
 
   starts_line = @is_at_line_start()
   start = @push_token(count)
-  @openers.push(Opener { bracket: :braces, count, start, starts_line })
+  @openers.push(Opener { bracket: :braces, count, start, starts_line, follows_dash })
 }
 
 fn Parser.start_part(edit self) {
@@ -206,7 +223,11 @@ fn Parser.close_braces(edit self) {
   }
 
   @nodes.push(if opener.depth > max_nesting { :too_deep } else { node })
-  if opener.count < 2 { @pop_opener() }
+  if opener.count == 1 and opener.follows_dash {
+    opener.bracket = :variants
+  } else if opener.count < 2 {
+    @pop_opener()
+  }
 }
 
 fn take_after(edit nodes: List<Node>, index: Int) -> Nodes { Frozen.of(nodes.split_off(index + 1)) }
