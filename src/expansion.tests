@@ -109,6 +109,7 @@ test "conditions choose as the wiki's do" {
     (`{{#if: {{{x|}}} | a | c }}`, "c"),
     (`{{#if: | a }}`, ""),
     (`{{ {{{|safesubst:}}}#si:0|a|{{Lost}}}}`, "a"),
+    (`{{{{{|safesubst:}}} #if: x | a }}`, "a"),
     (`{{#ifeq: 01 | 1.0 | a | b }}`, "a"),
     (`{{#ifeq: 1e3 | +1000 | a | b }}`, "a"),
     (`{{#ifeq: .5 | 0.50 | a | b }}`, "a"),
