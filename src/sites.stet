@@ -89,7 +89,8 @@ pub fn Site.callee(self, written: Str, has_parts: Bool, page: Title) -> Callee {
   var name = written.trim()
 
   // These only differ from a plain call when a page is saved, or in the wiki's own messages.
-  for prefix in ["safesubst", "msg", "raw"] { name = @words.strip(prefix, name) else name }
+  name = (@words.strip("safesubst", name) else name).trim()
+  for prefix in ["msg", "raw"] { name = @words.strip(prefix, name) else name }
 
   for prefix in ["subst", "msgnw"] {
     if @words.strip(prefix, name) is some(rest) { return :function(prefix, rest) }
