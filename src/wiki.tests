@@ -141,6 +141,12 @@ test "each title of a batch gets its own answer" {
   ]
 }
 
+test "a title that the wiki calls invalid isn't taken for a missing page" {
+  reply = pages([`{"title": "A%20b", "invalid": true}`])
+  expect fetched(["A%20b"], [reply, empty_log, empty_log])
+    == ["the wiki says that no page can have that name"]
+}
+
 test "a title that the wiki spells differently is matched up" {
   reply = `{"query": {"normalized": [{"from": "A", "to": "Ä"}], "pages": [`
     + revised("Ä", "11:00:00", "a")
