@@ -28,6 +28,7 @@
 - The moment is the last whole second before the run, by the wiki's clock.
 - A title that's moved or deleted after the moment, and before it's fetched, makes the pages that
   need it unchecked. A listed page that didn't yet exist, or isn't wikitext, is unchecked too.
+  So is one that calls a name which only the wiki knows to be invalid, such as `a%20b`.
 - Naming a redirect replaces the template that it leads to, unless the proposal is itself a redirect.
   Naming a template that doesn't exist is an error.
 - The proposal is tidied as a save would: line ends, trailing white space and Unicode form. `subst:`

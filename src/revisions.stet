@@ -31,6 +31,11 @@ pub fn Wiki.fetch(self, batch: [Title]) -> List<Entry> {
       continue
     }
 
+    if page.invalid {
+      entries.push(:unavailable("the wiki says that no page can have that name"))
+      continue
+    }
+
     // A move adds a revision, so a page with none since the moment hasn't been moved.
     if page.revisions.first() is some(newest) and newest.timestamp <= @moment {
       entries.push(@entry_for(page, newest))

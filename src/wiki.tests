@@ -143,8 +143,7 @@ test "each title of a batch gets its own answer" {
 
 test "a title that the wiki calls invalid isn't taken for a missing page" {
   reply = pages([`{"title": "A%20b", "invalid": true}`])
-  expect fetched(["A%20b"], [reply, empty_log, empty_log])
-    == ["the wiki says that no page can have that name"]
+  expect fetched(["A%20b"], [reply]) == ["the wiki says that no page can have that name"]
 }
 
 test "a title that the wiki spells differently is matched up" {
