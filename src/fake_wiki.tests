@@ -7,13 +7,19 @@ import server/scenarios { FakeResponse, PeerRequest, Peers }
 import ./samples
 
 data Saved { at: Moment, text: Text }
+data Event { log: Text, title: Text }
+
+// It comes after that many calls. `log` is "import", or "delete" for a page that's undeleted.
+pub data Arrival { title: Text, text: Text, calls: Int, log: Text }
 
 // - `histories`: each page's revisions, oldest first.
 // - `is_restless`: every page is vandalized after each call.
 // - `refused`: a call fails if it has this field, and the field contains this text.
 // - `forgotten`: usage lists say nothing about this title.
 // - `hidden`: this page's text isn't given out.
-// - `doomed`: this page is deleted after that many calls, and then it's in `deleted`.
+// - `doomed`: this page is deleted after that many calls, and then it's in `events`.
+// - `arrival`: a page that turns up with an old revision, and then it's in `events`.
+// - `touched`: when each such page turned up.
 // - `batches`: the titles of each call for pages, leaving out those that continue one.
 pub shared data FakeWiki {
   histories: Map<Text, List<Saved>> = Map(),
@@ -22,7 +28,9 @@ pub shared data FakeWiki {
   forgotten: Text? = none,
   hidden: Text? = none,
   doomed: (Text, Int)? = none,
-  deleted: List<Text> = [],
+  arrival: Arrival? = none,
+  touched: Map<Text, Moment> = Map(),
+  events: List<Event> = [],
   calls: Int = 0,
   batches: List<List<Text>> = [],
 }
@@ -45,9 +53,10 @@ pub FakeWiki is Peers {
     now = Moment.from_seconds(request.at.seconds())
     start = (fields.get("offset") else "0").to_int() else panic("offsets are numbers")
     (query, next) = match fields.get("prop") else "" {
-      "revisions" => @revisions(
+      "revisions" | "revisions|info" => @revisions(
         batch,
         start,
+        fields["prop"].contains("info") and start == 0,
         fields.get("rvstart").map(text => time.parse(text) else panic("a time")),
       )
       "transcludedin|redirects" => @users(batch, start)
@@ -62,7 +71,13 @@ pub FakeWiki is Peers {
     @calls += 1
     if @doomed is some((title, calls)) and calls == @calls {
       _ = @histories.swap_remove(title)
-      @deleted.push(title)
+      @events.push(Event { log: "delete", title })
+    }
+
+    if (copy @arrival) is some(page) and page.calls == @calls {
+      @save(page.title, page.text)
+      @touched[page.title] = now
+      @events.push(Event { log: page.log, title: page.title })
     }
 
     var reply = json.object().put("curtimestamp", "{now}").raw("query", query)
@@ -75,21 +90,33 @@ pub FakeWiki is Peers {
 }
 
 fn FakeWiki.log(self, kind: Str) -> Text {
-  events = @deleted.filter(_ => kind == "delete").map(title => listed(title).finish())
+  events = @events.filter(event => event.log == kind).map(event => listed(event.title).finish())
   json.object().raw_list("logevents", events).finish()
 }
 
 const pages_per_reply = 20
 const users_per_reply = 3
 
-fn FakeWiki.revisions(edit self, batch: [Text], start: Int, as_of: Moment?) -> (Text, Int?) {
+// Only the first part of a reply `has_info`.
+fn FakeWiki.revisions(
+  edit self,
+  batch: [Text],
+  start: Int,
+  has_info: Bool,
+  as_of: Moment?,
+) -> (Text, Int?) {
   expect as_of is none or batch.size == 1
   if start == 0 { @batches.push(copy batch) }
 
   end = start + pages_per_reply
   pages = List.filled_by(batch.size, index => {
-    page = listed(batch[index])
+    var page = listed(batch[index])
     history = @histories.get(batch[index]) else return page.put("missing", true).finish()
+    if has_info {
+      edited = history[history.size - 1].at
+      page = page.put("touched", "{max(edited, @touched.get(batch[index]) else edited)}")
+    }
+
     saved = history.last_where(revision => revision.at <= (as_of else revision.at))
       else return page.finish()
     if not (start <= index < end) { return page.finish() }

@@ -1,7 +1,7 @@
 // These tests run the real main against a fake wiki, on a simulated network and clock.
 import sim
 import server/scenarios { CommandResult, Peers, checkpoint, peer_address, run_command, set_peer }
-import ./fake_wiki { FakeWiki }
+import ./fake_wiki { Arrival, FakeWiki }
 import ./drawing { Drawn }
 import ./model
 
@@ -171,6 +171,13 @@ test "a page that's deleted at any point in a run isn't taken to have been missi
       expect was_fetched or calls < Peers.calls
     },
   )
+}
+
+test "a page that's undeleted during a run isn't taken to have been there" {
+  Peers.arrival = Arrival { title: "Template:Late", text: "x", calls: 1, log: "delete" }
+  with_wiki([("Template:T", "a"), ("Page", `{{#ifeq:{{Late}}|x||{{T}}}}`)], () => {
+    expect kinds(preview("--all T", "b")).unchecked == ["Page"]
+  })
 }
 
 test "a usage list that breaks off is admitted, and its pages so far are checked" {
