@@ -180,6 +180,26 @@ test "a page that's undeleted during a run isn't taken to have been there" {
   })
 }
 
+test "a page that turns up with old revisions is never used, whenever and however it comes" {
+  calls = each(1..10)
+  Peers.arrival = Arrival {
+    title: "Template:Late",
+    text: "x",
+    calls,
+    log: each("delete", "import"),
+  }
+
+  // These put it in the first part of its batch's reply, or in the second.
+  others = List.filled_by(each(0, 25), n => "\{\{Other {n}\}\}").join("")
+  with_wiki([("Template:T", "a"), ("Page", others + `{{#ifeq:{{Late}}|x||{{T}}}}`)], () => {
+    run = preview("--all T", "b")
+    named = kinds(run)
+    expect named.all() == ["Page"] and named.unchanged.is_empty()
+    expect named.changed == ["Page"]
+      or (calls < Peers.calls and run.stdout.contains("during the run"))
+  })
+}
+
 test "a usage list that breaks off is admitted, and its pages so far are checked" {
   for n in 0..5 { Peers.save("Page {n}", `{{T}}`) }
   with_wiki([("Template:T", "a")], () => {
