@@ -9,9 +9,6 @@
   loop closes, and so it's changed or unchanged like any other. The loop is reported either way.
 - **Are the usage lists as of the moment too?** They can't be, since MediaWiki only has current ones.
   A page that stops using the template between the moment and the reading of its list isn't found.
-- **Should every batch be checked against the logs?** It would cost two more calls for each. Today
-  they're only read for a page that's missing or newly edited. So one that's undeleted or imported
-  during a run, with old revisions, is taken to have been there at the moment, in both expansions.
 
 ## Rules that must always hold
 1. Every page that's found is counted exactly once, as changed, unchanged or unchecked.
@@ -26,9 +23,9 @@
 
 ## Other rules
 - The moment is the last whole second before the run, by the wiki's clock.
-- A title that's moved or deleted after the moment, and before it's fetched, makes the pages that
-  need it unchecked. A listed page that didn't yet exist, or isn't wikitext, is unchecked too.
-  So is one that calls a name which only the wiki knows to be invalid, such as `a%20b`.
+- A title that's moved, deleted, undeleted or imported after the moment, and before it's fetched,
+  makes the pages that need it unchecked. A listed page that didn't yet exist, or isn't wikitext, is
+  unchecked too. So is one that calls a name which only the wiki knows to be invalid, like `a%20b`.
 - Naming a redirect replaces the template that it leads to, unless the proposal is itself a redirect.
   Naming a template that doesn't exist is an error.
 - The proposal is tidied as a save would: line ends, trailing white space and Unicode form. `subst:`

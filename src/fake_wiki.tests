@@ -53,10 +53,9 @@ pub FakeWiki is Peers {
     now = Moment.from_seconds(request.at.seconds())
     start = (fields.get("offset") else "0").to_int() else panic("offsets are numbers")
     (query, next) = match fields.get("prop") else "" {
-      "revisions" | "revisions|info" => @revisions(
+      "revisions|info" => @revisions(
         batch,
         start,
-        fields["prop"].contains("info") and start == 0,
         fields.get("rvstart").map(text => time.parse(text) else panic("a time")),
       )
       "transcludedin|redirects" => @users(batch, start)
@@ -97,14 +96,8 @@ fn FakeWiki.log(self, kind: Str) -> Text {
 const pages_per_reply = 20
 const users_per_reply = 3
 
-// Only the first part of a reply `has_info`.
-fn FakeWiki.revisions(
-  edit self,
-  batch: [Text],
-  start: Int,
-  has_info: Bool,
-  as_of: Moment?,
-) -> (Text, Int?) {
+// Only the first part of a reply says when its pages were touched.
+fn FakeWiki.revisions(edit self, batch: [Text], start: Int, as_of: Moment?) -> (Text, Int?) {
   expect as_of is none or batch.size == 1
   if start == 0 { @batches.push(copy batch) }
 
@@ -112,7 +105,7 @@ fn FakeWiki.revisions(
   pages = List.filled_by(batch.size, index => {
     var page = listed(batch[index])
     history = @histories.get(batch[index]) else return page.put("missing", true).finish()
-    if has_info {
+    if start == 0 {
       edited = history[history.size - 1].at
       page = page.put("touched", "{max(edited, @touched.get(batch[index]) else edited)}")
     }

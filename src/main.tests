@@ -165,7 +165,7 @@ test "a page that's deleted at any point in a run isn't taken to have been missi
     () => {
       run = preview("--all T", "b")
       was_fetched = not run.stdout.contains(
-        "Template:Empty, which couldn't be fetched: it was moved or deleted"
+        "Template:Empty, which couldn't be fetched: it was moved, deleted or restored"
       )
       expect kinds(run).unchanged == if was_fetched { ["Page"] } else { List<Text>() }
       expect was_fetched or calls < Peers.calls

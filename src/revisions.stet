@@ -2,11 +2,13 @@
 //
 // The API only gives a batch's latest revisions. So the few pages that have been edited since the
 // moment are fetched again, one at a time, from their histories. But a history goes with its page
-// when that's moved or deleted, and then what the title held at the moment can't be fetched.
+// when that's moved or deleted, and then what the title held at the moment can't be fetched. And
+// a page that's undeleted or imported brings old revisions to a title that didn't have them. So the
+// logs are read for any page that the wiki has touched since the moment.
 part of wiki
 
 const content_fields: [(Str, Str)] = [
-  ("prop", "revisions"),
+  ("prop", "revisions|info"),
   ("rvprop", "timestamp|content"),
   ("rvslots", "main"),
 ]
@@ -36,9 +38,9 @@ pub fn Wiki.fetch(self, batch: [Title]) -> List<Entry> {
       continue
     }
 
-    // A move adds a revision, so a page with none since the moment hasn't been moved.
     if page.revisions.first() is some(newest) and newest.timestamp <= @moment {
       entries.push(@entry_for(page, newest))
+      if not latest.is_untouched_since(page, @moment) { doubtful.push((index, page.title)) }
     } else {
       entries.push(@from_history(page) catch e { :unavailable(e.message) })
       doubtful.push((index, page.title))
@@ -55,27 +57,38 @@ pub fn Wiki.fetch(self, batch: [Title]) -> List<Entry> {
 
   for (index, title) in doubtful {
     if displaced.has(title) {
-      entries[index] = :unavailable("it was moved or deleted during the run")
+      entries[index] = :unavailable("it was moved, deleted or restored during the run")
     }
   }
 
   entries
 }
 
-// The pages that the wiki has answered for, and the titles that it spells differently.
-type Latest { pages: Map<Text, PageInfo> = Map(), respelled: Map<Text, Text> = Map() }
+// The pages that the wiki has answered for, when it last touched each, and the titles that it
+// spells differently.
+type Latest {
+  pages: Map<Text, PageInfo> = Map(),
+  touched: Map<Text, Moment> = Map(),
+  respelled: Map<Text, Text> = Map(),
+}
 
 fn Latest.add(edit self, part: Contents) {
   for spelling in part.normalized { @respelled[spelling.from] = spelling.to }
 
-  // Each part of a long reply lists every page, but has revisions for only some.
+  // Each part of a long reply lists every page, but has revisions for only some. Only the first
+  // says when they were touched.
   for page in part.pages {
+    if page.touched is some(at) { @touched[page.title] = at }
     if page.missing or page.invalid or not page.revisions.is_empty() { @pages[page.title] = page }
   }
 }
 
 fn Latest.get(self, title: Title) -> read PageInfo? {
   @pages.get(@respelled.get(title.text) else title.text)
+}
+
+fn Latest.is_untouched_since(self, page: PageInfo, moment: Moment) -> Bool {
+  @touched.get(page.title) is some(at) and at <= moment
 }
 
 fn Wiki.from_history(self, page: PageInfo) -> Entry {
@@ -93,11 +106,12 @@ fn Wiki.from_history(self, page: PageInfo) -> Entry {
   @entry_for(page, history.revisions.first() else return :missing)
 }
 
-// Returns the titles that pages have been deleted from, or moved from or to, since the moment.
+// Returns the titles that have lost or gained a history since the moment. The log of deletions has
+// undeletions too.
 fn Wiki.displaced_titles(self) -> Set<Text> {
   var displaced = Set<Text>()
   since = timestamp(@moment + 1s)
-  for kind in ["move", "delete"] {
+  for kind in ["move", "delete", "import"] {
     fields: [(Str, Str)] = [
       ("list", "logevents"),
       ("letype", kind),
@@ -141,6 +155,7 @@ data PageInfo is Json {
   ns: Int = 0,
   missing: Bool = false,
   invalid: Bool = false,
+  touched: Moment?,
   revisions: List<Revision> = [],
 }
 

@@ -103,7 +103,9 @@ fn revised(name: Str, clock: Str, text: Str, model: Str = "wikitext") -> Text {
   slot = json.object().put("contentmodel", model).put("content", text).finish()
   `{"ns": 0, "title": "`
     + name
-    + `", "revisions": [{"timestamp": "2027-01-09T`
+    + `", "touched": "2027-01-09T`
+    + clock
+    + `Z", "revisions": [{"timestamp": "2027-01-09T`
     + clock
     + `Z", "slots": {"main": `
     + slot
@@ -130,9 +132,9 @@ test "each title of a batch gets its own answer" {
     revised("D", "11:00:00", "x", model: "css"),
     `{"ns": 0, "title": "B", "missing": true}`,
     revised("A", "12:00:00", "a"),
-    `{"ns": 0, "title": "E", "revisions": [{"timestamp": "2020-01-01T00:00:00Z", "slots": {"main": {"texthidden": true}}}]}`,
+    `{"ns": 0, "title": "E", "touched": "2020-01-01T00:00:00Z", "revisions": [{"timestamp": "2020-01-01T00:00:00Z", "slots": {"main": {"texthidden": true}}}]}`,
   ])
-  expect fetched(["A", "B", "C", "D", "E"], [reply, empty_log, empty_log]) == [
+  expect fetched(["A", "B", "C", "D", "E"], [reply, empty_log, empty_log, empty_log]) == [
     "A: a",
     "missing",
     "the wiki left it out of its reply",
@@ -179,6 +181,7 @@ test "a page that was edited after the moment is taken from its history" {
       pages([revised("C", "12:00:01", "new")]),
       empty_log,
       empty_log,
+      empty_log,
     ],
   ) == ["A: old", "missing", "the wiki sent a later revision than was asked for"]
   expect fields_of_call(2)["titles"] == "A"
@@ -195,9 +198,16 @@ test "a page that was moved or deleted after the moment isn't taken for another,
   deletions =
     `{"query": {"logevents": [{"actionhidden": true}, {"title": "Deleted", "params": {}}]}}`
   (old_from, old_to) = (pages([`{"title": "From"}`]), pages([revised("To", "11:00:00", "text")]))
-  expect fetched(["From", "To", "Deleted"], [reply, old_from, old_to, moves, deletions])
-    == List.filled(3, "it was moved or deleted during the run")
+  expect fetched(["From", "To", "Deleted"], [reply, old_from, old_to, moves, deletions, empty_log])
+    == List.filled(3, "it was moved, deleted or restored during the run")
   expect fields_of_call(4)["leend"] == "2027-01-09T12:00:01Z"
+}
+
+test "a page that was only touched since the moment is still used, once the logs are read" {
+  touched = each(`"touched": "2027-01-09T12:00:01Z", `, "")
+  page = revised("A", "11:00:00", "a").replace(`"touched": "2027-01-09T11:00:00Z", `, touched)
+  expect fetched(["A"], [pages([page]), empty_log, empty_log, empty_log]) == ["A: a"]
+  expect Http.sent.size == 5
 }
 
 test "if the logs can't be read, only the pages that may have gone are lost" {

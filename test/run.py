@@ -34,7 +34,8 @@ def latest(title):
     if title not in pages:
         return {**listed(title), "missing": True}
     slots = {"main": {"contentmodel": "wikitext", "content": pages[title]}}
-    return {**listed(title), "revisions": [{"timestamp": "2020-01-01T00:00:00Z", "slots": slots}]}
+    saved = "2020-01-01T00:00:00Z"
+    return {**listed(title), "touched": saved, "revisions": [{"timestamp": saved, "slots": slots}]}
 
 
 def answer(fields):
@@ -43,7 +44,7 @@ def answer(fields):
     if "list" in fields:
         return {"query": {"logevents": []}}
     titles = fields["titles"].split("|")
-    if fields["prop"] == "revisions":
+    if fields["prop"] == "revisions|info":
         return {"query": {"pages": [latest(title) for title in titles]}}
 
     # As in MediaWiki, the template's list has its indirect users too.
