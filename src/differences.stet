@@ -101,6 +101,9 @@ pub fn group(pages: [List<Difference>]) -> List<Group> {
     result.any(found => found.pages.has(page)) == not pages[page].is_empty()
   }
 
+  // It's only in a group whose change describes one of its own differences.
+  claim every found in result { describes_its_pages(found, pages) }
+
   var votes = Map<Change, Int>()
   for found in pages {
     for difference in found {
@@ -110,11 +113,13 @@ pub fn group(pages: [List<Difference>]) -> List<Group> {
 
   var groups = Map<Change, Group>()
   for page, found in pages {
+    invariant is_well_filed(groups, pages)
     invariant every other: Int {
       is_in_some(groups, other) == (0 <= other < page and not pages[other].is_empty())
     }
 
     for index, difference in found {
+      invariant is_well_filed(groups, pages)
       invariant every other: Int {
         is_in_some(groups, other)
           == ((0 <= other < page and not pages[other].is_empty()) or (other == page and index > 0))
@@ -133,6 +138,16 @@ pub fn group(pages: [List<Difference>]) -> List<Group> {
   }
 
   groups.values().sorted_by(each_group => -each_group.pages.size)
+}
+
+spec fn describes_its_pages(found: Group, pages: [List<Difference>]) -> Bool {
+  every page in found.pages {
+    0 <= page < pages.size and any difference in pages[page] { difference.forms.has(found.change) }
+  }
+}
+
+spec fn is_well_filed(groups: Map<Change, Group>, pages: [List<Difference>]) -> Bool {
+  every change, found in groups { found.change == change and describes_its_pages(found, pages) }
 }
 
 spec fn is_in_some(groups: Map<Change, Group>, page: Int) -> Bool {
