@@ -9,6 +9,20 @@
   loop closes, and so it's changed or unchanged like any other. The loop is reported either way.
 - **Are the usage lists as of the moment too?** They can't be, since MediaWiki only has current ones.
   A page that stops using the template between the moment and the reading of its list isn't found.
+- **Should a proposal that saving would rewrite be refused?** Today the file is taken as the text that's
+  stored. So a bare `{{safesubst:#if:…}}` is a plain call, and its pages can be called unchanged,
+  though a save would replace it for good. `[[A (b)|]]` isn't filled in either.
+- **Should naming a redirect ever replace the redirect itself with wording?** Today it replaces the
+  page that it leads to. So turning a redirect into a template can't be previewed, and naming one
+  that leads into a circle, or to a missing page, gives no report.
+- **Should an unfamiliar tag make a page unchecked?** The wiki doesn't say whether a tag fills in
+  blanks. Today any but the common ones is taken to. `<imagemap>` doesn't, so a proposal that puts a
+  blank there can be called no change.
+- **Are wikis with their own rules for names in scope?** Turkish capitalizes `i` as `İ`, and Chinese
+  finds a template under its other script. Neither is done here, so such a call is taken for one of a
+  missing page, and its page can be called unchanged. The wiki could be asked to spell each name.
+- **Should a page's loops be capped?** Every one is listed today. Eight templates that all call each
+  other make a report of 4 MB, and take some 30 MB of memory for each page that reaches them.
 
 ## Rules that must always hold
 1. Every page that's found is counted exactly once, as changed, unchanged or unchecked.
@@ -48,10 +62,14 @@
   two such texts that are written alike, since the wiki treats a tag apart from its text.
 - `PAGENAME` and `FULLPAGENAME` write `" & ' = ;` and a leading `*` as character references, as the
   wiki does. So such a name differs from a value that has the signs themselves.
+- Inside a call, `-{` opens a language's variants, as it does on a wiki with the default settings. If
+  no `}-` closes it, the call is plain text.
 - No value is listed for the template's own page, since the calls there are part of the wording.
 - A page is unchecked if its calls nest over 100 deep, a text in it grows past 8 MiB, or it takes
   more work than some 600,000 calls do. The first ten loops that each wording met until then are
   reported. A page that needs one that couldn't be fetched has all its other loops reported. Neither
   has its ignored values listed.
-- Calls are made one at a time. One that may succeed later is tried up to four times, for a minute
-  each. After five batches fail in a row no more are sent, and the pages that are left are unchecked.
+- Calls are made one at a time. One that gets no reply, or a status that may pass, is tried up to four
+  times, for a minute each. A refusal in the reply itself, such as `ratelimited`, isn't tried again.
+  After five batches in a row fail or give no usable page, no more are sent, and the pages that are
+  left are unchecked.
