@@ -71,6 +71,41 @@ test "a run that can't start says why" {
   })
 }
 
+const yes_or_no = `{{#if:{{{1|}}}|yes|no}}`
+const asking: [(Str, Str)] = [("Template:T", yes_or_no), ("A", `{{T|x}}`), ("B", `{{T}}`)]
+
+test "a proposal that saving would rewrite is refused" {
+  (wording, line): (Text, Int) = each(
+    (`{{safesubst:#if:{{{1|}}}|yes|no}}`, 1),
+    (yes_or_no + "<noinclude>\n" + `{{ SUBST:H}}</noinclude>`, 2),
+    ("a\n\n<includeonly>~~~~</includeonly>", 3),
+  )
+  with_wiki(asking, () => {
+    expect_refusal(preview("T", wording), "saving would rewrite the proposal, at line {line}\n")
+  })
+}
+
+test "a proposal that keeps its subst: and its tildes from a save is compared" {
+  wording: Text = each(
+    `{{safesubst:<noinclude/>#if:{{{1|}}}|yes|no}}`,
+    `{{{{{|safesubst:}}}#if:{{{1|}}}|yes|no}}`,
+    `{{<includeonly>safesubst:</includeonly>#if:{{{1|}}}|yes|no}}`,
+    `<includeonly>{{safesubst:#if:{{{1|}}}|yes|no}}</includeonly>`,
+    yes_or_no + `<!-- {{subst:T}} ~~~~ --><noinclude><nowiki>{{subst:T}} ~~~~</nowiki></noinclude>`,
+  )
+  with_wiki(asking, () => {
+    run = preview("T", wording)
+    expect run.exit_code == 0
+    expect body_of(run) == "Pages found: 2 (0 changed, 2 unchanged, 0 unchecked)\n"
+  })
+}
+
+test "a fetched page may have what a proposal can't" {
+  with_wiki([("Template:T", `{{safesubst:#if:x|a}}`), ("A", `{{T}} ~~~~`)], () => {
+    expect kinds(preview("--all T", "a")).unchanged == ["A"]
+  })
+}
+
 // The first line has the time.
 fn body_of(run: CommandResult) -> Str { run.stdout.cut('\n').1 else "" }
 
