@@ -2,6 +2,7 @@
 import sim
 import server/scenarios { CommandResult, Peers, checkpoint, peer_address, run_command, set_peer }
 import ./fake_wiki { Arrival, FakeWiki }
+import ./drafts
 import ./drawing { Drawn }
 import ./model
 
@@ -97,6 +98,21 @@ test "a proposal that keeps its subst: and its tildes from a save is compared" {
     run = preview("T", wording)
     expect run.exit_code == 0
     expect body_of(run) == "Pages found: 2 (0 changed, 2 unchanged, 0 unchecked)\n"
+  })
+}
+
+test "a drawn proposal gets a report just if saving would leave it alone" (seed: u64) {
+  set_time_limit(120s)
+  with_wiki(asking, () => {
+    for n in 0..4 {
+      draft = drafts.draw(i128(seed) * 4 + n)
+      run = preview("T", draft.text)
+      if draft.line is some(line) {
+        expect_refusal(run, "saving would rewrite the proposal, at line {line}\n")
+      } else {
+        expect run.stderr == "" and body_of(run).starts_with("Pages found: 2 ")
+      }
+    }
   })
 }
 

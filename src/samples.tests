@@ -17,8 +17,9 @@ pub fn words() -> List<Word> {
     Word { id: "redirect", aliases: ["#REDIRECT", "#WEITERLEITUNG"] },
     Word { id: "default", aliases: ["#default"], is_case_sensitive: true },
     Word { id: "if", aliases: ["if", "si"], is_function: true },
+    Word { id: "subst", aliases: ["SUBST:", "ERS:"] },
   ]
-  for id in ["subst", "safesubst", "msg", "msgnw", "raw"] {
+  for id in ["safesubst", "msg", "msgnw", "raw"] {
     all.push(Word { id, aliases: ["{id.upper_ascii()}:"] })
   }
 
