@@ -1,28 +1,9 @@
 # Notes
 
 ## Open questions
-- **Which encyclopedia?** SPEC.md names none. The program speaks MediaWiki's Action API, and expands
-  MediaWiki's template syntax.
-- **Which conditions are "simple"?** `#if`, `#ifeq` and `#switch` are taken to be. Others, such as
-  `#ifexpr`, and Lua modules aren't run, so a page whose answer hangs on one is unchecked.
-- **How does a page with a loop count?** It's expanded as the wiki does it, with an error where the
-  loop closes, and so it's changed or unchanged like any other. The loop is reported either way.
-- **Are the usage lists as of the moment too?** They can't be, since MediaWiki only has current ones.
-  A page that stops using the template between the moment and the reading of its list isn't found.
-- **Should a proposal that saving would rewrite be refused?** Today the file is taken as the text that's
-  stored. So a bare `{{safesubst:#if:…}}` is a plain call, and its pages can be called unchanged,
-  though a save would replace it for good. `[[A (b)|]]` isn't filled in either.
-- **Should naming a redirect ever replace the redirect itself with wording?** Today it replaces the
-  page that it leads to. So turning a redirect into a template can't be previewed, and naming one
-  that leads into a circle, or to a missing page, gives no report.
-- **Should an unfamiliar tag make a page unchecked?** The wiki doesn't say whether a tag fills in
-  blanks. Today any but the common ones is taken to. `<imagemap>` doesn't, so a proposal that puts a
-  blank there can be called no change.
-- **Are wikis with their own rules for names in scope?** Turkish capitalizes `i` as `İ`, and Chinese
-  finds a template under its other script. Neither is done here, so such a call is taken for one of a
-  missing page, and its page can be called unchanged. The wiki could be asked to spell each name.
-- **Should a page's loops be capped?** Every one is listed today. Eight templates that all call each
-  other make a report of 4 MB, and take some 30 MB of memory for each page that reaches them.
+- **Should tildes be refused anywhere inside `<includeonly>`?** Today a comment or a tag protects
+  them there too, as the owner asked. From memory, MediaWiki signs
+  `<includeonly><nowiki>~~~~</nowiki></includeonly>` all the same, which would break rule 8.
 
 ## Rules that must always hold
 1. Every page that's found is counted exactly once, as changed, unchanged or unchecked.
@@ -34,16 +15,22 @@
 5. A template loop is reported, and the other pages are still checked.
 6. A value is listed as ignored only if the old wording read it and mine doesn't.
 7. Nothing on the wiki is changed.
+8. I get no report for wording that saving would substitute or sign.
 
 ## Other rules
+- A page with a loop is expanded as the wiki does it, with an error where the loop closes, and is
+  changed or unchanged like any other.
 - The moment is the last whole second before the run, by the wiki's clock.
 - A title that's moved, deleted, undeleted or imported after the moment, and before it's fetched,
   makes the pages that need it unchecked. A listed page that didn't yet exist, or isn't wikitext, is
   unchecked too. So is one that calls a name which only the wiki knows to be invalid, like `a%20b`.
 - Naming a redirect replaces the template that it leads to, unless the proposal is itself a redirect.
   Naming a template that doesn't exist is an error.
-- The proposal is tidied as a save would: line ends, trailing white space and Unicode form. `subst:`
-  isn't worked out, and signatures stay as tildes.
+- The proposal is tidied as a save would: line ends, trailing white space and Unicode form. In a
+  fetched page, `subst:` isn't worked out, `safesubst:` makes a plain call, and tildes stay as they are.
+- A substituted call is on the line where its braces open. A function's name ends at its colon, so an
+  inclusion tag after that doesn't protect it. A name that begins with a comment isn't substituted, and
+  a tag that's never closed, such as a lone `<nowiki>`, protects nothing.
 - Redirects and templates in a usage list count as pages. The template's own page counts only if a
   list names it.
 - A page's own users are looked up only if calling it might call the template. A use inside

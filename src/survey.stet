@@ -1,8 +1,8 @@
 // A whole run: finds the pages that use the template, and compares each with both wordings.
-import unicode
 import ./carriers { Carriers }
 import ./comparison { Finding }
 import ./ledgers { Ledger }
+import ./saving
 import ./snapshots { Entry, Page, Snapshot }
 import ./titles { Title }
 import ./wiki { Wiki, WikiError, batch_size }
@@ -31,7 +31,10 @@ pub fn run(wiki: Wiki, name: Str, wording: Str) -> Survey {
 
   named = wiki.site.namespaces.parse(name, titles.template_namespace)
     else fail WikiError { message: "no page could be named {name}" }
-  text = as_saved(wording)
+  text = saving.tidied(wording)
+  if saving.first_rewritten_line(wiki.site, named, text) is some(line) {
+    fail WikiError { message: "saving would rewrite the proposal, at line {line}" }
+  }
 
   // A proposal that's itself a redirect is meant for the very page that was named.
   var snapshot = Snapshot()
@@ -57,11 +60,6 @@ pub fn run(wiki: Wiki, name: Str, wording: Str) -> Survey {
     ledger: take surveyor.ledger,
     list_failures: surveyor.list_failures,
   }
-}
-
-// Saving a page tidies it in these ways, so a file's last newline isn't a change.
-fn as_saved(wording: Str) -> Text {
-  unicode.nfc(wording.trim_prefix("\u{feff}").replace("\r\n", "\n").replace("\r", "\n").trim_end())
 }
 
 fn find_template(

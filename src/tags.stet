@@ -91,9 +91,16 @@ fn Parser.read_element(edit self, name: Str, kind: TagKind, content_start: Int) 
   has_content = kind is not :dropped and @source[content_start - 2] != '/'
   closing = if has_content { @find_closing_tag(name, content_start) } else { none }
   (content_end, end) = closing else (content_start, content_start)
+  is_unclosed = has_content and closing is none
+  if kind is not :dropped | :dropped_with_content and not is_unclosed { @note_enclosed(@at, end) }
   match kind {
     :dropped | :dropped_with_content => {
-      @drop_until(if has_content and closing is none { @source.size } else { end })
+      if edit @openers.last() is some(opener) and opener.separators.is_empty() {
+        opener.has_inclusion_tag_in_name = true
+      }
+
+      if has_content { @note_skipped(content_start, closing?.0 else @source.size) }
+      @drop_until(if is_unclosed { @source.size } else { end })
     }
     :verbatim => @at = end
     :detached | :expanded => {
@@ -131,10 +138,13 @@ fn Parser.drop_comment(edit self) {
     var end = @at
     while @source[end..].starts_with("<!--") { end = @source.skip(@comment_end(end), blanks) }
     if @source.get(end) == '\n' {
+      @note_enclosed(@at, end)
       @at = line_start
       return @drop_until(end + 1)
     }
   }
 
-  @drop_until(@comment_end(@at))
+  end = @comment_end(@at)
+  @note_enclosed(@at, end)
+  @drop_until(end)
 }

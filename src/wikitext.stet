@@ -1,6 +1,6 @@
 // Finds the calls and blanks in wikitext, by the rules of MediaWiki's preprocessor. Every text
 // parses: what doesn't match up is plain text.
-part tags
+part layouts, tags
 
 // This is MediaWiki's limit on how deep an expansion may go.
 pub const max_nesting = 100
@@ -23,8 +23,9 @@ pub data Part { name: Nodes?, value: Nodes }
 // `{{{name}}}` or `{{{name|default}}}`.
 pub data Blank { name: Nodes, default: Nodes? }
 
-// A text is read in one way when its own page is shown, and in another when a page calls it.
-pub type Reading = shown | included
+// A text is read in one way when its own page is shown, and in another when a page calls it. In a
+// part that's `skipped`, the tags that choose between those are plain text.
+pub type Reading = shown | included | skipped
 
 // `tags` has the lower-case names of the wiki's extension tags, such as "ref" and "nowiki".
 pub fn parse(source: Str, reading: Reading, tags: Set<Text>) -> Nodes {
@@ -38,7 +39,8 @@ pub fn parse(source: Str, reading: Reading, tags: Set<Text>) -> Nodes {
 type Bracket = braces | link | heading | variants
 
 // Something that has been opened and not yet closed. `start` is the node that holds its braces, and
-// `depth` is how deep the braces that have closed inside it went.
+// `depth` is how deep the braces that have closed inside it went. `name_start` is where the
+// source goes on after the braces that are still open.
 type Opener {
   bracket: Bracket,
   count: Int = 0,
@@ -47,6 +49,8 @@ type Opener {
   starts_line: Bool = false,
   follows_dash: Bool = false,
   depth: Int = 0,
+  name_start: Int = 0,
+  has_inclusion_tag_in_name: Bool = false,
 }
 
 // The nodes that hold a part's `|`, and its first `=`.
@@ -64,6 +68,7 @@ type Parser {
   nodes: List<Node> = [],
   openers: List<Opener> = [],
   has_onlyinclude: Bool = false,
+  layout: Layout? = none,  // only kept if it was asked for
   // These remember searches that failed, which would otherwise be repeated at every `<`.
   has_no_tag_end: Bool = false,
   unclosed_tags: Set<Text> = Set(),
@@ -168,7 +173,14 @@ fn Parser.open_braces(edit self, follows_dash: Bool = false) {
 
   starts_line = @is_at_line_start()
   start = @push_token(count)
-  @openers.push(Opener { bracket: :braces, count, start, starts_line, follows_dash })
+  @openers.push(Opener {
+    bracket: :braces,
+    count,
+    start,
+    starts_line,
+    follows_dash,
+    name_start: @at,
+  })
 }
 
 fn Parser.start_part(edit self) {
@@ -200,6 +212,14 @@ fn Parser.close_braces(edit self) {
   @drop_until(@at + count)
 
   edit opener = @openers[@openers.size - 1]
+  if count == 2 and edit @layout is some(found) {
+    found.names.push(Name {
+      start: opener.name_start,
+      has_inclusion_tag: opener.has_inclusion_tag_in_name,
+    })
+  }
+
+  opener.name_start -= count
   opener.count -= count
   opener.depth += 1
   separators = replace(edit opener.separators, [])

@@ -17,7 +17,11 @@ SITE = {
         "10": {"id": 10, "name": "Template", "case": "first-letter"},
     },
     "namespacealiases": [],
-    "magicwords": [{"name": "if", "aliases": ["if"]}, {"name": "redirect", "aliases": ["#REDIRECT"]}],
+    "magicwords": [
+        {"name": "if", "aliases": ["if"]},
+        {"name": "redirect", "aliases": ["#REDIRECT"]},
+        {"name": "subst", "aliases": ["SUBST:"]},
+    ],
     "functionhooks": ["if"],
     "variables": [],
     "extensiontags": ["<ref>", "<nowiki>"],
@@ -78,12 +82,12 @@ server = http.server.ThreadingHTTPServer(("127.0.0.1", int(os.environ["PORT"])),
 threading.Thread(target=server.serve_forever, daemon=True).start()
 
 
-def preview(label, articles, exit_code=0, helpers={}):
+def preview(label, articles, exit_code=0, helpers={}, wording="{{{1}}}\n"):
     pages.clear()
     pages.update({"Template:Person": "{{{1}}}{{#if:{{{born|}}}|, born {{{born}}}}}", **helpers, **articles})
     users[:] = articles
     with open("person.txt", "w") as proposal:
-        proposal.write("{{{1}}}\n")
+        proposal.write(wording)
 
     started = time.time()
     address = f"http://127.0.0.1:{server.server_port}/w/api.php"
@@ -91,7 +95,7 @@ def preview(label, articles, exit_code=0, helpers={}):
                          capture_output=True, text=True, timeout=120)
     print(f"{label}: {time.time() - started:.1f} s")
     assert run.returncode == exit_code, (label, run.returncode, run.stderr, run.stdout[:2000])
-    return run.stdout
+    return run.stdout + run.stderr
 
 
 report = preview("the example", {
@@ -153,3 +157,8 @@ report = preview(
 )
 assert "(1 changed, 0 unchanged, 3 unchecked)" in report, report
 assert "nest too deeply (2 pages)" in report and "too large (1 page)" in report, report
+
+for start, end in [("{{subst:<noinclude/>", "}}"), ("{{a|", "}}"), ("<includeonly>", ""), ("<includeonly>~<!--~~~--></includeonly>", "")]:
+    count = MAX_PAGE_BYTES // len(start + end)
+    complaint = preview(f"a proposal of {start!r}", {}, exit_code=2, wording=start * count + end * count + "\n~~~")
+    assert complaint == "template-preview: saving would rewrite the proposal, at line 2\n", complaint

@@ -1,0 +1,34 @@
+// Where things are in a text, as the wiki reads it when it's saved.
+part of wikitext
+
+// `names` has the calls that a save looks at. It passes over what's `enclosed`: the comments and
+// the extension tags, which are in order.
+pub data Layout { names: List<Name> = [], enclosed: List<Span> = [] }
+
+// All that a call has before its first `|`.
+pub data Name { start: Int, has_inclusion_tag: Bool }
+pub data Span { start: Int, end: Int }
+
+pub fn layout(source: Str, tags: Set<Text>) -> Layout {
+  Parser { source, reading: :shown, tags }.lay_out()
+}
+
+fn Parser.lay_out(take self) -> Layout {
+  @layout = Layout {}
+  @run()
+  take @layout else panic("a parser keeps its layout")
+}
+
+fn Parser.note_enclosed(edit self, start: Int, end: Int) {
+  if edit @layout is some(found) {
+    found.enclosed.push(Span { start: @offset + start, end: @offset + end })
+  }
+}
+
+// This is for what <includeonly> has. A save leaves its calls alone, but not the rest.
+fn Parser.note_skipped(edit self, start: Int, end: Int) {
+  if edit @layout is some(found) {
+    inner = Parser { source: @source[start..end], reading: :skipped, tags: @tags, offset: start }
+    found.enclosed.append(inner.lay_out().enclosed)
+  }
+}
