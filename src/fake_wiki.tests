@@ -188,6 +188,6 @@ fn site_info() -> Text {
     )
     .put("functionhooks", words.filter(word => word.is_function).map(word => word.id))
     .put("variables", words.filter(word => word.is_variable).map(word => word.id))
-    .raw("extensiontags", `["<nowiki>", "<poem>", "<ref>"]`)
+    .raw("extensiontags", `["<imagemap>", "<nowiki>", "<poem>", "<ref>"]`)
     .finish()
 }

@@ -207,6 +207,23 @@ test "a page that can't be compared is unchecked, with the reason" {
   )
 }
 
+test "a blank inside a tag that may not fill it leaves the page unchecked" {
+  with_wiki([("Template:T", "<imagemap>File:A.png</imagemap>"), ("A", `{{T}}`)], () => {
+    run = preview("T", `<imagemap>{{{1|File:A.png}}}</imagemap>`)
+    expect run.exit_code == 1 and items(run, "Unchecked: it differs if <imagemap> ") == ["A"]
+    expect kinds(preview("T", "<imagemap>File:B.png</imagemap>"))
+      == Kinds { changed: ["A"], unchanged: [], unchecked: [] }
+  })
+}
+
+test "such a tag doesn't hide that a page is unchanged, if the proposal leaves it alone" {
+  tag = `<imagemap>{{{1|File:A.png}}}</imagemap>`
+  with_wiki([("Template:T", `{{{a}}}` + tag), ("A", `{{T|a=x}}`)], () => {
+    expect kinds(preview("--all T", `{{{b|{{{a}}}}}}` + tag))
+      == Kinds { changed: [], unchanged: ["A"], unchecked: [] }
+  })
+}
+
 test "a page that's deleted at any point in a run isn't taken to have been missing" {
   Peers.is_restless = true
   calls = each(1..20)
