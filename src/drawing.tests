@@ -12,9 +12,23 @@ pub type Kind = changed | unchanged | unchecked
 
 // Returns whether the page may be called this kind.
 pub fn Drawn.allows(self, title: Str, kind: Kind) -> Bool {
-  (before, after) = (@current.show(title), @proposed.show(title))
+  // The unfamiliar tags may take their contents as written: either of them, or both.
+  guesses: List<List<Tag>> = [[:poem], [:imagemap], [:poem, :imagemap]]
+  match kind {
+    :changed => @allows_if(title, :changed, [])
+    :unchanged => (guesses + [List<Tag>()]).all(tags => @allows_if(title, :unchanged, tags))
+    :unchecked => @allows_if(title, :unchecked, [])
+      or (@allows_if(title, :unchanged, [])
+        and guesses.any(
+          tags => @allows_if(title, :changed, tags) or @allows_if(title, :unchecked, tags)
+        ))
+  }
+}
+
+fn Drawn.allows_if(self, title: Str, kind: Kind, unexpanded: [Tag]) -> Bool {
+  (before, after) = (@current.show(title, unexpanded), @proposed.show(title, unexpanded))
   is_blind = before.is_blind or after.is_blind
-  is_truly_same = @current.truth(title) == @proposed.truth(title)
+  is_truly_same = @current.truth(title, unexpanded) == @proposed.truth(title, unexpanded)
   match kind {
     :changed => not is_truly_same
     :unchanged => is_truly_same and before.text == after.text and not is_blind
@@ -69,7 +83,7 @@ pub fn draw(seed: i128) -> Drawn {
   pen.unworked_share = pen.one_of([0.0, 0.2, 0.7])
   pen.tag_share = pen.one_of([0.0, 0.1, 0.3])
   depth = 1 + pen.rng.below(3)
-  wording = pen.page(depth, in_template: true)
+  wording = pen.wrapped(pen.page(depth, in_template: true))
 
   var current = Wiki { pages: Map() }
   current.pages[template] = wording
@@ -79,7 +93,7 @@ pub fn draw(seed: i128) -> Drawn {
   current.pages["First"] = pen.page(depth, in_template: false)
   current.pages["Second"] = pen.page(depth, in_template: false)
   pen.room = 3
-  current.pages["Direct"] = saved([:call(template, pen.arguments(depth - 1, false))])
+  current.pages["Direct"] = pen.wrapped(saved([:call(template, pen.arguments(depth - 1, false))]))
   probe = names.map(name => Part { name: [Piece.word(name)], value: [:word(name)] })
   current.pages["Probe"] = Page { pieces: [:call(template, probe)] }
 
@@ -135,6 +149,12 @@ fn Pen.helper(edit self, depth: Int) -> Page {
 fn Pen.page(edit self, depth: Int, in_template: Bool) -> Page {
   @room = 1 + @rng.below(6)
   saved(@pieces(depth, in_template) + @pieces(depth, in_template))
+}
+
+// Sometimes puts all of a page in an unfamiliar tag, so that edits and calls are inside one.
+fn Pen.wrapped(edit self, take page: Page) -> Page {
+  if not @rng.chance(@tag_share) { return page }
+  saved([:tag(@one_of([Tag.poem, :imagemap]), page.pieces)])
 }
 
 fn Pen.pieces(edit self, depth: Int, in_template: Bool) -> Pieces {

@@ -20,7 +20,8 @@ pub table Function | spelling: Str {
   lua              | "#invoke"
 }
 
-pub type Tag = ref | poem | nowiki | noinclude | includeonly | onlyinclude
+// The program is unfamiliar with <poem> and <imagemap>.
+pub type Tag = ref | poem | imagemap | nowiki | noinclude | includeonly | onlyinclude
 
 // An escape is `{{!}}` or `{{=}}`.
 pub type Piece =
@@ -129,16 +130,20 @@ fn Result.trimmed(self) -> Result { Result { ..self, text: @text.trim() } }
 type Scope {
   wiki: read Wiki,
   works_out_all: Bool = false,
+  unexpanded: [Tag],
   is_included: Bool = false,
   values: Map<Text, Result> = Map(),
   callers: List<Text> = [],
   place: Text = "",
 }
 
-pub fn Wiki.show(self, title: Str) -> Result { Scope { wiki: self }.expand(@pages[title].pieces) }
+// `unexpanded` has the unfamiliar tags that take their contents as written.
+pub fn Wiki.show(self, title: Str, unexpanded: [Tag] = []) -> Result {
+  Scope { wiki: self, unexpanded }.expand(@pages[title].pieces)
+}
 
-pub fn Wiki.truth(self, title: Str) -> Text {
-  unmarked(Scope { wiki: self, works_out_all: true }.expand(@pages[title].pieces).text)
+pub fn Wiki.truth(self, title: Str, unexpanded: [Tag] = []) -> Text {
+  unmarked(Scope { wiki: self, works_out_all: true, unexpanded }.expand(@pages[title].pieces).text)
 }
 
 fn Scope.at(self, step: Str) -> Scope { Scope { ..self, place: "{@place}/{step}" } }
@@ -169,7 +174,8 @@ fn Scope.enclosed(self, tag: Tag, inside: [Piece]) -> Result {
     :includeonly => return if @is_included { @expand(inside) } else { Result {} }
     :noinclude => return if @is_included { Result {} } else { @expand(inside) }
     :nowiki => Result { text: wikitext(inside) }
-    :poem => Scope { ..self, is_included: false }.expand(inside)
+    :poem | :imagemap if @unexpanded.has(tag) => Result { text: wikitext(inside) }
+    :poem | :imagemap => Scope { ..self, is_included: false }.expand(inside)
     :ref => Scope { ..self, is_included: false, values: Map() }.expand(inside)
   }
 
@@ -379,7 +385,7 @@ fn named_in(pieces: [Piece], reading: Reading) -> List<Text> {
     :tag(tag, inside) => match (tag, reading) {
       (_, :whole) => named_in(inside, reading)
       (:nowiki, _) | (:noinclude, :included) | (:includeonly, :shown) => List<Text>()
-      (:ref | :poem, _) => named_in(inside, :shown)
+      (:ref | :poem | :imagemap, _) => named_in(inside, :shown)
       else => named_in(inside, reading)
     }
   })

@@ -48,7 +48,7 @@ pub fn words() -> List<Word> {
 pub fn site() -> Site {
   Site {
     namespaces: Namespaces(namespaces()),
-    tags: Set.of(["nowiki", "poem", "ref"]),
+    tags: Set.of(["imagemap", "nowiki", "poem", "ref"]),
     words: Words(words()),
   }
 }
