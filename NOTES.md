@@ -47,6 +47,10 @@
   the white space beside such a call differs, or could.
 - `lc` and `uc` aren't worked out on a text that has a tag such as `<ref>`, and nor is a comparison of
   two such texts that are written alike, since the wiki treats a tag apart from its text.
+- The familiar tags are `<ref>`, `<references>` and `<gallery>`, which fill no blanks, and `<nowiki>`,
+  `<pre>`, `<source>`, `<syntaxhighlight>`, `<templatedata>`, `<math>`, `<chem>`, `<ce>`, `<score>`,
+  `<timeline>`, `<hiero>` and `<graph>`, which expand nothing. Any other is unfamiliar, even `<poem>`. A
+  page's differences, loops and ignored values are those that it has with such tags expanded.
 - `PAGENAME` and `FULLPAGENAME` write `" & ' = ;` and a leading `*` as character references, as the
   wiki does. So such a name differs from a value that has the signs themselves.
 - Inside a call, `-{` opens a language's variants, as it does on a wiki with the default settings. If

@@ -69,6 +69,7 @@ fn Search.visit(edit self, nodes: Nodes) {
       :text(_) => {}
       :too_deep => @has_computed_name = true
       :detached(content) => @visit(content)
+      :unfamiliar(content) => @visit(content.nodes)
       :blank(blank) => {
         @visit(blank.name)
         if blank.default is some(default) { @visit(default) }
@@ -102,6 +103,7 @@ fn add_fixed_start(edit name: Text, nodes: Nodes) -> Bool {
   for node in nodes.value {
     match node {
       :text(text) => name.add(text)
+      :unfamiliar(content) => if not add_fixed_start(edit name, content.nodes) { return false }
       :blank(blank) if blank.name.value.is_empty() => {
         if not add_fixed_start(edit name, blank.default else return false) { return false }
       }

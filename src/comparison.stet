@@ -18,6 +18,7 @@ pub type Reason =
   | blocked(Wording, Obstacle)
   | blind_spot(Text)
   | uncertain_difference
+  | unfamiliar_tag(Text)
 
 // The last two are for a loop that the other wording may have too, since its expansion was blocked.
 pub type LoopAge = introduced | existing | mended | seen_before | seen_after
@@ -39,40 +40,100 @@ pub fn compare(
   proposal: Frozen<Page>,
   page: Frozen<Page>,
 ) -> Progress {
-  // The answer comes from expanding this one page in both views of one snapshot, the old one first.
-  // Its own text is the same both times, unless it's the template.
+  // The answer comes from the page's two expansions, except that "unchanged" may be withdrawn.
+  spec both = expand_both(site, snapshot, proposal, page)
+  spec first = conclude(both.0, both.1, is_template: page.title == proposal.title)
+  claim identical(result, first)
+    or (first is :done(had)
+      and had.verdict is :unchanged
+      and result is :done(found)
+      and found.verdict is :unchecked(_)
+      and identical(found, Finding { ..had, verdict: found.verdict }))
+
+  // It stands just if the page is also the same with any one of its unfamiliar tags as written.
+  claim (result is :done(found) and found.verdict is :unchanged)
+    == (are_alike(both)
+      and both is (:expanded(a), :expanded(b))
+      and every tag in a.guessed_tags.union(b.guessed_tags) {
+        are_alike(expand_both(site, snapshot, proposal, page, tag))
+      })
+
+  (before, after) = expand_both(site, snapshot, proposal, page)
+  var progress = conclude(before, after, page.title == proposal.title)
+  if edit progress is :done(finding)
+      and finding.verdict is :unchanged
+      and before is :expanded(current)
+      and after is :expanded(proposed) {
+    // The tags are tried one at a time, since one that's left as written hides any inside it.
+    for tag in current.guessed_tags.union(proposed.guessed_tags) {
+      if not is_unchanged(expand_both(site, snapshot, proposal, page, tag)) {
+        finding.verdict = :unchecked(:unfamiliar_tag(tag))
+        break
+      }
+    }
+  }
+
+  progress
+}
+
+// Both expansions are complete and equal, and hide nothing.
+spec fn are_alike(both: (Outcome, Outcome)) -> Bool {
+  both is (:expanded(a), :expanded(b))
+    and a.text == b.text
+    and a.blind_spot is none
+    and b.blind_spot is none
+}
+
+fn is_unchanged(both: (Outcome, Outcome)) -> Bool {
+  both is (:expanded(before), :expanded(after)) and verdict(before, after) is :unchanged
+}
+
+fn expand_both(
+  site: Site,
+  snapshot: Snapshot,
+  proposal: Frozen<Page>,
+  page: Frozen<Page>,
+  verbatim_tag: Str? = none,
+) -> (Outcome, Outcome) {
+  // This one page is expanded in both views of one snapshot, the old one first. Its own text is the
+  // same both times, unless it's the template.
   spec proposed_text = if page.title == proposal.title { proposal.text } else { page.text }
   claim identical(
-    result,
-    conclude(
-      before: expansion.expand(
-        site,
-        View(snapshot, proposal, :current),
-        page.title,
-        wikitext.parse(page.text, :shown, site.tags),
-      ),
-      after: expansion.expand(
-        site,
-        View(snapshot, proposal, :proposed),
-        page.title,
-        wikitext.parse(proposed_text, :shown, site.tags),
-      ),
-      is_template: page.title == proposal.title,
+    result.0,
+    expansion.expand(
+      site,
+      View(snapshot, proposal, :current),
+      page.title,
+      wikitext.parse(page.text, :shown, site.tags),
+      verbatim_tag,
     ),
   )
 
-  before = expand(site, View(snapshot, proposal, :current), page)
-  after = expand(site, View(snapshot, proposal, :proposed), page)
-  conclude(before, after, page.title == proposal.title)
+  claim identical(
+    result.1,
+    expansion.expand(
+      site,
+      View(snapshot, proposal, :proposed),
+      page.title,
+      wikitext.parse(proposed_text, :shown, site.tags),
+      verbatim_tag,
+    ),
+  )
+
+  (
+    expand(site, View(snapshot, proposal, :current), page, verbatim_tag),
+    expand(site, View(snapshot, proposal, :proposed), page, verbatim_tag),
+  )
 }
 
 // The page may be the template's own, and then its text is replaced too.
-fn expand(site: Site, view: View, page: Frozen<Page>) -> Outcome {
+fn expand(site: Site, view: View, page: Frozen<Page>, verbatim_tag: Str? = none) -> Outcome {
   expansion.expand(
     site,
     view,
     page.title,
     wikitext.parse(view.version_of(page).text, :shown, site.tags),
+    verbatim_tag,
   )
 }
 
@@ -80,12 +141,7 @@ fn expand(site: Site, view: View, page: Frozen<Page>) -> Outcome {
 // matched with one in the new, so no value is called ignored there.
 fn conclude(before: Outcome, after: Outcome, is_template: Bool) -> Progress {
   // A page is called unchanged just when both expansions are complete and equal, and hide nothing.
-  claim (result is :done(found) and found.verdict is :unchanged)
-    == (before is :expanded(a)
-      and after is :expanded(b)
-      and a.text == b.text
-      and a.blind_spot is none
-      and b.blind_spot is none)
+  claim (result is :done(found) and found.verdict is :unchanged) == are_alike((before, after))
 
   // It's only called changed if they differ, and always if they differ and are fully worked out.
   claim if result is :done(found) and found.verdict is :changed {

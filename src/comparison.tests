@@ -88,6 +88,21 @@ test "a function that treats a tag apart from its text leaves the page unchecked
   expect judged(current, proposed, twins) == :unchecked(:blind_spot("a comparison of tags"))
 }
 
+test "an unfamiliar tag is named if the page would differ with its contents as written" {
+  (current, proposed) = (`<imagemap>a</imagemap>`, `<imagemap>{{{1|a}}}</imagemap>`)
+  doubted = Verdict.unchecked(:unfamiliar_tag("imagemap"))
+  expect judged(current, proposed, `{{T}}`) == doubted
+    and judged(proposed, current, `{{T}}`) == doubted
+  expect judged(current, `<imagemap>a<!-- b --></imagemap>`, `{{T}}`) == doubted
+  expect judged("", "a", `<imagemap>{{T}}</imagemap>`) == :changed
+
+  // <poem> may expand its contents though <imagemap> doesn't.
+  expect judged(current, proposed, `<poem>{{T}}</poem>`) == doubted
+
+  expect judged(current, proposed, `{{#if:{{T}}|a}}`) == :unchanged
+  expect judged("a", `{{{1|a}}}`, `<imagemap>{{T}}</imagemap>`) == :unchanged
+}
+
 test "a page's name is escaped, so it isn't the same as a value that's written like it" {
   (current, proposed) = (`{{formatnum:{{{1}}}}}`, `{{formatnum:{{PAGENAME}}}}`)
   expect finding(current, proposed, `{{T|A&B}}`, "A&B").verdict == :unchecked(:uncertain_difference)

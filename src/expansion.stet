@@ -13,8 +13,15 @@ import ./wikitext { Blank, Call, Node, Nodes, Part }
 pub type Loops = Set<List<Title>>
 
 // `blind_spot` names something that wasn't run and could itself call the template, so that the same
-// text may hide a change.
-pub data Expansion { text: Text, loops: Loops, blind_spot: Text?, reads: Reads }
+// text may hide a change. `guessed_tags` has the unfamiliar tags whose contents it turned into
+// something else.
+pub data Expansion {
+  text: Text,
+  loops: Loops,
+  blind_spot: Text?,
+  guessed_tags: Set<Text>,
+  reads: Reads,
+}
 
 pub type Obstacle = too_deep | too_large | unavailable(Title, reason: Text)
 
@@ -42,9 +49,16 @@ const max_loops_when_stopped = 10
 
 const max_redirects = 2  // MediaWiki includes a third redirect as text.
 
-// `nodes` is the text of `page`, read as it's shown.
-pub fn expand(site: Site, view: View, page: Title, nodes: Nodes) -> Outcome {
-  var expander = Expander { site, view, page }
+// `nodes` is the text of `page`, read as it's shown. The contents of unfamiliar tags are expanded,
+// except for `verbatim_tag`'s.
+pub fn expand(
+  site: Site,
+  view: View,
+  page: Title,
+  nodes: Nodes,
+  verbatim_tag: Str? = none,
+) -> Outcome {
+  var expander = Expander { site, view, page, verbatim_tag }
   text = expander.expand(nodes, page_frame) catch obstacle {
     // An obstacle may lie on a branch that the missing pages will rule out.
     if not expander.needed.is_empty() { return :needs(expander.needed) }
@@ -58,6 +72,7 @@ pub fn expand(site: Site, view: View, page: Title, nodes: Nodes) -> Outcome {
     text,
     loops: expander.loops,
     blind_spot: expander.blind_spot,
+    guessed_tags: expander.guessed_tags,
     reads: expander.reads,
   })
 }
@@ -77,6 +92,7 @@ type Expander {
   site: read Site,
   view: read View,
   page: read Title,
+  verbatim_tag: Str?,
   frames: List<Frame> = [Frame { template: none, caller: none }],
   depth: Int = 0,
   work: Int = 0,
@@ -84,6 +100,7 @@ type Expander {
   lack: Obstacle? = none,  // the first page that it needed and can't have
   loops: Loops = Set(),
   blind_spot: Text? = none,
+  guessed_tags: Set<Text> = Set(),
   reads: Reads = Map(),
 }
 
@@ -96,21 +113,32 @@ fn Expander.expand(edit self, nodes: Nodes, frame: FrameId) -> Text {
   if @depth > wikitext.max_nesting { fail Obstacle.too_deep }
   @depth += 1
   var text = ""
+  @add_nodes(edit text, nodes, frame)
+  @spend(text.size)
+  @depth -= 1
+  text
+}
+
+fn Expander.add_nodes(edit self, edit text: Text, nodes: Nodes, frame: FrameId) {
   for node in nodes.value {
     match node {
       :text(plain) => text.add(plain)
       :call(call) => text.add(@expand_call(call, frame))
       :blank(blank) => text.add(@fill(blank, frame))
       :detached(content) => text.add(@expand_in(content, Frame { template: none, caller: frame }).0)
+      :unfamiliar(content) if @verbatim_tag == content.name => text.add(content.written)
+      :unfamiliar(content) => {
+        start = text.size
+        @add_nodes(edit text, content.nodes, frame)
+        if text[start..] != content.written { @guessed_tags.add(content.name) }
+      }
       :too_deep => fail Obstacle.too_deep
     }
 
     if text.size > max_text_bytes { fail Obstacle.too_large }
   }
 
-  @spend(text.size + work_per_node * nodes.value.size)
-  @depth -= 1
-  text
+  @spend(work_per_node * nodes.value.size)
 }
 
 // Returns the text, and the frame as the expansion left it.

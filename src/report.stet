@@ -166,6 +166,7 @@ fn explain(reason: Reason) -> Text {
     :blocked(:proposed, obstacle) => "with the proposal, {explain_obstacle(obstacle)}"
     :blind_spot(what) => "no difference was seen, but {what} could hide one"
     :uncertain_difference => "it differs at a call that isn't worked out here"
+    :unfamiliar_tag(name) => "it differs if <{name}> takes its contents as they're written"
   }
 }
 

@@ -12,7 +12,7 @@ type TagKind =
   | dropped_with_content
   | verbatim
   | detached  // its content is wikitext, in which no blank has a value
-  | expanded
+  | unfamiliar
 
 // Returns none for a tag that the preprocessor doesn't know, such as HTML's.
 fn Parser.tag_kind(self, name: Str) -> TagKind? {
@@ -24,13 +24,12 @@ fn Parser.tag_kind(self, name: Str) -> TagKind? {
   }
 }
 
-// The wiki doesn't say what its tags do. One that isn't listed is expanded, so that no change in it
-// is missed.
+// The wiki doesn't say what its tags do.
 table extension_kind(name: Str) -> TagKind {
   "nowiki" or "pre" or "source" or "syntaxhighlight" or "templatedata" => :verbatim
   "math" or "chem" or "ce" or "score" or "timeline" or "hiero" or "graph" => :verbatim
   "ref" or "references" or "gallery" => :detached
-  else                               => :expanded
+  else                               => :unfamiliar
 }
 
 // Returns whether one of the extension tags in `tags` seems to open in `text`.
@@ -103,7 +102,7 @@ fn Parser.read_element(edit self, name: Str, kind: TagKind, content_start: Int) 
       @drop_until(if is_unclosed { @source.size } else { end })
     }
     :verbatim => @at = end
-    :detached | :expanded => {
+    :detached | :unfamiliar => {
       var inner = Parser {
         source: @source[content_start..content_end],
         reading: :shown,
@@ -112,16 +111,19 @@ fn Parser.read_element(edit self, name: Str, kind: TagKind, content_start: Int) 
       }
 
       inner.run()
-      content = take inner.nodes
+      nodes = Frozen.of(take inner.nodes)
 
       @at = content_start
       @drop_until(content_end)
       @at = end
-      if kind is :detached and closing is not none {
-        @nodes.push(:detached(Frozen.of(content)))
-      } else {
-        @nodes.append(content)
-      }
+      if closing is none { return }
+      @nodes.push(
+        if kind is :detached {
+          :detached(nodes)
+        } else {
+          :unfamiliar(Content { name, written: @source[content_start..content_end], nodes })
+        }
+      )
     }
   }
 }

@@ -11,8 +11,9 @@ pub type Node =
   | text(Text)
   | call(Call)
   | blank(Blank)
-  | detached(Nodes)  // a tag's content that's expanded without the caller's values
-  | too_deep         // stands for braces that nest beyond `max_nesting`
+  | detached(Nodes)      // a tag's content that's expanded without the caller's values
+  | unfamiliar(Content)  // a tag's content that the wiki may or may not expand
+  | too_deep             // stands for braces that nest beyond `max_nesting`
 
 // `{{name|part|part}}`. No two calls in a text have the same `position`.
 pub data Call { name: Nodes, parts: List<Part>, position: Int, starts_line: Bool }
@@ -22,6 +23,9 @@ pub data Part { name: Nodes?, value: Nodes }
 
 // `{{{name}}}` or `{{{name|default}}}`.
 pub data Blank { name: Nodes, default: Nodes? }
+
+// What's inside the tag `<name>`, both as it's written and parsed.
+pub data Content { name: Text, written: Text, nodes: Nodes }
 
 // A text is read in one way when its own page is shown, and in another when a page calls it. In a
 // part that's `skipped`, the tags that choose between those are plain text.

@@ -7,6 +7,7 @@ fn outline(nodes: Nodes) -> Text {
       :blank(blank) =>
         "‹{outline(blank.name)}{blank.default.map(default => ",{outline(default)}") else ""}›"
       :detached(content) => "«{outline(content)}»"
+      :unfamiliar(content) => outline(content.nodes)
       :too_deep => "too deep"
     })
     .join("")
