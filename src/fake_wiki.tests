@@ -16,6 +16,7 @@ pub data Arrival { title: Text, text: Text, calls: Int, log: Text }
 // - `is_restless`: every page is vandalized after each call.
 // - `refused`: a call fails if it has this field, and the field contains this text.
 // - `forgotten`: usage lists say nothing about this title.
+// - `odd_users`: this title's usage list also names these pages, whatever their texts say.
 // - `hidden`: this page's text isn't given out.
 // - `doomed`: this page is deleted after that many calls, and then it's in `events`.
 // - `arrival`: a page that turns up with an old revision, and then it's in `events`.
@@ -26,6 +27,7 @@ pub shared data FakeWiki {
   is_restless: Bool = false,
   refused: (Text, Text)? = none,
   forgotten: Text? = none,
+  odd_users: Map<Text, List<Text>> = Map(),
   hidden: Text? = none,
   doomed: (Text, Int)? = none,
   arrival: Arrival? = none,
@@ -140,7 +142,8 @@ fn FakeWiki.users(self, batch: [Text], start: Int) -> (Text, Int?) {
     for user, history in @histories {
       text = history[0].text
       if text == "#REDIRECT [[{used}]]" { links.push(Link { used, kind: "redirects", user }) }
-      if text.contains("\{\{{name}|") or text.contains("\{\{{name}\}\}") {
+      is_odd_user = @odd_users.get(used) is some(users) and users.has(user)
+      if is_odd_user or text.contains("\{\{{name}|") or text.contains("\{\{{name}\}\}") {
         links.push(Link { used, kind: "transcludedin", user })
       }
     }

@@ -224,6 +224,24 @@ test "such a tag doesn't hide that a page is unchanged, if the proposal leaves i
   })
 }
 
+test "a page that may call the template by a name that only the wiki knows is unchecked" {
+  Peers.odd_users["Template:İl"] = ["A"]
+  with_wiki(
+    [
+      ("Template:İl", "old"),
+      ("A", `{{il}}`),
+      ("B", `{{İl}}`),
+      ("C", `{{#if:|{{İl}}}}`),
+      ("D", `{{#if:{{İl}}|x}}{{Gone}}`),
+    ],
+    () => {
+      run = preview("--all İl", "new")
+      expect kinds(run) == Kinds { changed: ["B"], unchanged: ["C", "D"], unchecked: ["A"] }
+      expect run.exit_code == 1 and items(run, "Unchecked: it calls Template:Il, ") == ["A"]
+    },
+  )
+}
+
 test "a page that's deleted at any point in a run isn't taken to have been missing" {
   Peers.is_restless = true
   calls = each(1..20)
