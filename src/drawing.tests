@@ -8,14 +8,25 @@ pub data Drawn { current: Wiki, proposed: Wiki }
 
 pub fn Drawn.proposal(self) -> Text { model.wikitext(@proposed.pages[template].pieces) }
 
+pub fn Drawn.add_page(edit self, title: Str, page: Page) {
+  @current.pages[title] = page
+  @proposed.pages[title] = page
+}
+
 pub type Kind = changed | unchanged | unchecked
 
 // Returns whether the page may be called this kind.
 pub fn Drawn.allows(self, title: Str, kind: Kind) -> Bool {
   // The unfamiliar tags may take their contents as written: either of them, or both.
   guesses: List<List<Tag>> = [[:poem], [:imagemap], [:poem, :imagemap]]
+  (before, after) = (@current.show(title), @proposed.show(title))
+  may_use_other_name = @current.lists(title)
+    and before.calls.is_empty()
+    and (before.calls_missing_page or after.calls_missing_page)
   match kind {
     :changed => @allows_if(title, :changed, [])
+    :unchanged if may_use_other_name => false
+    :unchecked if may_use_other_name and @allows_if(title, :unchanged, []) => true
     :unchanged => (guesses + [List<Tag>()]).all(tags => @allows_if(title, :unchanged, tags))
     :unchecked => @allows_if(title, :unchecked, [])
       or (@allows_if(title, :unchanged, [])
@@ -94,6 +105,8 @@ pub fn draw(seed: i128) -> Drawn {
   current.pages["Second"] = pen.page(depth, in_template: false)
   pen.room = 3
   current.pages["Direct"] = pen.wrapped(saved([:call(template, pen.arguments(depth - 1, false))]))
+  current.pages["Dormant"] =
+    saved([:tag(:includeonly, [:call(template, [])])] + pen.page(depth, in_template: false).pieces)
   probe = names.map(name => Part { name: [Piece.word(name)], value: [:word(name)] })
   current.pages["Probe"] = Page { pieces: [:call(template, probe)] }
 

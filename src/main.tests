@@ -492,6 +492,27 @@ test "where a drawn wiki won't give up one page, the rest are still named once, 
   })
 }
 
+// The wiki takes Template:Gone for another spelling of the template, and lists every page as a
+// user.
+test "a change isn't missed on a page that only reaches the template by another name" (seed: u64) {
+  set_time_limit(120s)
+  var drawn = drawing.draw(seed)
+  callee = sim.one_of(["Template:Gone", "Template:U", "Template:V"])
+  drawn.add_page("Odd", model.Page { pieces: [:call(callee, [])] })
+  for title, page in drawn.current.pages { Peers.save(title, model.wikitext(page.pieces)) }
+  Peers.odd_users[model.template] = drawn.current.pages.keys()
+
+  var real = copy drawn
+  real.add_page("Template:Gone", model.redirect_to(model.template))
+  with_wiki([], () => {
+    for title in kinds(preview("--all T", drawn.proposal())).unchanged {
+      // README.md owns up to a page that reaches it by its own name as well.
+      if not drawn.current.show(title).calls.is_empty() { continue }
+      expect real.current.truth(title) == real.proposed.truth(title)
+    }
+  })
+}
+
 test "whatever fails, no page gets a wrong verdict, and an incomplete report says so" {
   set_time_limit(120s)
   with_wiki(people, () => {

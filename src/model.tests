@@ -91,6 +91,7 @@ pub data Result {
   calls: Set<Text> = Set(),
   reads: Set<Supplied> = Set(),
   is_blind: Bool = false,
+  calls_missing_page: Bool = false,
 }
 
 pub fn Result.is_known(self) -> Bool { not @text.contains("‹") }
@@ -117,6 +118,7 @@ fn Result.after(self, other: Result) -> Result {
     calls: @calls.union(other.calls),
     reads: @reads.union(other.reads),
     is_blind: @is_blind or other.is_blind,
+    calls_missing_page: @calls_missing_page or other.calls_missing_page,
   }
 }
 
@@ -209,7 +211,8 @@ fn Scope.call(self, title: Text, parts: [Part]) -> Result {
 // `way` goes from the page that's named, through any redirects, to the one that's included.
 fn Scope.include(self, way: [Text], parts: [Part]) -> Result {
   reached = way[way.size - 1]
-  page = @wiki.pages.get(reached) else return Result { text: "[[:{way[0]}]]" }
+  page = @wiki.pages.get(reached)
+    else return Result { text: "[[:{way[0]}]]", calls_missing_page: true }
   if @callers.find(reached) is some(first) { return looped(@callers[first..] + [reached]) }
 
   var values = Map<Text, Result>()
@@ -398,6 +401,9 @@ fn Page.names_any(self, titles: Set<Text>, reading: Reading) -> Bool {
   named_in(if reading is :included { @included() } else { @pieces }, reading)
     .any(title => titles.has(title))
 }
+
+// Returns whether the template's own usage list names the page.
+pub fn Wiki.lists(self, title: Str) -> Bool { @pages[title].names_any(Set.of([template]), :whole) }
 
 // Returns the pages that name the template, or a page whose call may lead to it.
 pub fn Wiki.users(self) -> Set<Text> {
