@@ -35,7 +35,8 @@
   list names it.
 - A page's own users are looked up only if calling it might call the template. A use inside
   `<noinclude>` doesn't qualify, and a computed name or a failed fetch does.
-- A usage list counts as unread if any part of the wiki's reply leaves its title out.
+- A usage list counts as unread if any part of the wiki's reply leaves its title out. If that's the
+  template's own list, any page may be in it, as far as README.md's rule for missing names goes.
 - A call follows two redirects, as the wiki does. Redirects that lead into a circle are reported as
   a loop, however many they are.
 - A page is counted once, but is listed under each kind of difference that it has. Its own

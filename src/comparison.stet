@@ -19,6 +19,7 @@ pub type Reason =
   | blind_spot(Text)
   | uncertain_difference
   | unfamiliar_tag(Text)
+  | doubtful_name(Title)
 
 // The last two are for a loop that the other wording may have too, since its expansion was blocked.
 pub type LoopAge = introduced | existing | mended | seen_before | seen_after
@@ -34,11 +35,13 @@ pub data Finding {
 // `:needs` asks for pages to be added to the snapshot, and the comparison to be tried again.
 pub type Progress = done(Finding) | needs(Set<Title>)
 
+// `is_listed` says that the template's own usage list names the page, or may.
 pub fn compare(
   site: Site,
   snapshot: Snapshot,
   proposal: Frozen<Page>,
   page: Frozen<Page>,
+  is_listed: Bool,
 ) -> Progress {
   // The answer comes from the page's two expansions, except that "unchanged" may be withdrawn.
   spec both = expand_both(site, snapshot, proposal, page)
@@ -50,10 +53,12 @@ pub fn compare(
       and found.verdict is :unchecked(_)
       and identical(found, Finding { ..had, verdict: found.verdict }))
 
-  // It stands just if the page is also the same with any one of its unfamiliar tags as written.
+  // It stands just if no missing page could be why the page is listed, and the page is also the
+  // same with any one of its unfamiliar tags as written.
   claim (result is :done(found) and found.verdict is :unchanged)
     == (are_alike(both)
       and both is (:expanded(a), :expanded(b))
+      and (not is_listed or not a.reads.is_empty() or (a.missing is none and b.missing is none))
       and every tag in a.guessed_tags.union(b.guessed_tags) {
         are_alike(expand_both(site, snapshot, proposal, page, tag))
       })
@@ -64,6 +69,15 @@ pub fn compare(
       and finding.verdict is :unchanged
       and before is :expanded(current)
       and after is :expanded(proposed) {
+    // The wiki may have rules of its own for names, by which one that seems missing is the
+    // template.
+    if is_listed
+        and current.reads.is_empty()
+        and (current.missing else proposed.missing) is some(name) {
+      finding.verdict = :unchecked(:doubtful_name(name))
+      return progress
+    }
+
     // The tags are tried one at a time, since one that's left as written hides any inside it.
     for tag in current.guessed_tags.union(proposed.guessed_tags) {
       if not is_unchanged(expand_both(site, snapshot, proposal, page, tag)) {

@@ -10,8 +10,15 @@ fn progress(current: Str, proposed: Str, text: Str, name: Str = "Article") -> Pr
     ("TM:Alias", "#REDIRECT [[TM:T]]"),
     ("TM:Wrap", `{{T|{{{1|}}}|b={{{b|}}}}}`),
     ("TM:First", `{{{1}}}`),
+    ("TM:Stray", "#REDIRECT [[TM:Gone]]"),
   ])
-  compare(samples.site(), snapshot, samples.page("TM:T", proposed), samples.page(name, text))
+  compare(
+    samples.site(),
+    snapshot,
+    samples.page("TM:T", proposed),
+    samples.page(name, text),
+    is_listed: true,
+  )
 }
 
 fn finding(current: Str, proposed: Str, text: Str, name: Str = "Article") -> Finding {
@@ -39,6 +46,8 @@ test judged {
   "a", `{{{1|a}}}`, `{{T}} {{#expr:1}}`                => :unchanged
   "a", "a", `{{T}} {{#invoke:M|f}}`                    => :unchecked(:blind_spot("#invoke"))
   "1", "2", `{{#expr:0*{{T}}}}`                        => :unchecked(:uncertain_difference)
+  "a", "b", `{{Stray}}`                                => :unchecked(:doubtful_name(title("TM:Gone")))
+  "a", "b", `{{First|x|{{Gone}}}}`                     => :unchanged
   "a", `{{Lost}}`, `{{T}}`                             => :unchecked(:blocked(:proposed, :unavailable(title("TM:Lost"), "timed out")))
 }
 
@@ -113,7 +122,7 @@ test "a page's name is escaped, so it isn't the same as a value that's written l
 test "a title can't pass for a mark, whatever the wiki sends" {
   odd = Title { namespace: 0, text: "\u{1}" }
   page = Frozen.of(Page(samples.site(), odd, `{{#if:x|{{PAGENAME}}}}`))
-  expect compare(samples.site(), Snapshot(), samples.page("TM:T", ""), page)
+  expect compare(samples.site(), Snapshot(), samples.page("TM:T", ""), page, is_listed: true)
     == :done(Finding { verdict: :unchanged })
 }
 
@@ -214,7 +223,8 @@ fn check_drawn(site: Site, seed: i128) {
         and (found.blind_spot is not none) == wanted.is_blind
     }
 
-    :done(finding) = compare(site, snapshot, proposal, page) else panic("it has all its pages")
+    :done(finding) = compare(site, snapshot, proposal, page, drawn.current.lists(name))
+      else panic("it has all its pages")
     for difference in finding.differences {
       expect difference.forms.all(form => form.removed != form.added)
     }
@@ -243,8 +253,8 @@ test "a page that couldn't be fetched hides none of the loops around it" (seed: 
     if name == model.template { continue }
     wanted = drawn.current.show(name).loops.union(drawn.proposed.show(name).loops)
     for text in [`{{Lost}}` + source, source + `{{Lost}}`] {
-      :done(found) =
-        compare(site, snapshot, proposal, samples.page(name, text)) else panic("it has its pages")
+      :done(found) = compare(site, snapshot, proposal, samples.page(name, text), is_listed: true)
+        else panic("it has its pages")
       expect found.verdict is :unchecked(:blocked(_, _))
       expect Set.of(found.loops.map(told => told.chain.map(link => link.text))) == wanted
     }
@@ -326,7 +336,7 @@ fn finding_alone(site: Site, current: Str, proposed: Str, text: Str) -> Finding 
   var snapshot = samples.snapshot([("TM:T", current), ("TM:First", `{{{1}}}`)])
   (proposal, page) = (samples.page("TM:T", proposed), samples.page("Article", text))
   loop {
-    match compare(site, snapshot, proposal, page) {
+    match compare(site, snapshot, proposal, page, is_listed: false) {
       :done(found) => return found
       :needs(pages) => for needed in pages { snapshot.add(needed, :missing) }
     }

@@ -14,12 +14,13 @@ pub type Loops = Set<List<Title>>
 
 // `blind_spot` names something that wasn't run and could itself call the template, so that the same
 // text may hide a change. `guessed_tags` has the unfamiliar tags whose contents it turned into
-// something else.
+// something else. `missing` is the first name that it called and found no page for.
 pub data Expansion {
   text: Text,
   loops: Loops,
   blind_spot: Text?,
   guessed_tags: Set<Text>,
+  missing: Title?,
   reads: Reads,
 }
 
@@ -73,6 +74,7 @@ pub fn expand(
     loops: expander.loops,
     blind_spot: expander.blind_spot,
     guessed_tags: expander.guessed_tags,
+    missing: expander.missing,
     reads: expander.reads,
   })
 }
@@ -101,6 +103,7 @@ type Expander {
   loops: Loops = Set(),
   blind_spot: Text? = none,
   guessed_tags: Set<Text> = Set(),
+  missing: Title? = none,
   reads: Reads = Map(),
 }
 
@@ -224,7 +227,7 @@ fn Expander.leave_blind_spot(edit self, what: Str, name: Str, call: Call, frame:
 // Where a title leads, once redirects are followed.
 type Destination =
   | page(Frozen<Page>)
-  | missing
+  | missing(Title)
   | not_fetched(Title)
   | unavailable(Title, reason: Text)
   | circle(List<Title>)
@@ -232,11 +235,11 @@ type Destination =
 // A call goes no further than `max_redirects`, but any more are still followed to find a circle.
 // It sets `is_template` if the template is on the call's way, even as a redirect.
 fn Expander.follow(edit self, title: Title, edit is_template: Bool) -> Destination {
-  var next = title, passed = List<Title>(), reached = Destination.missing
+  var next = title, passed = List<Title>(), reached = Destination.missing(title)
   loop {
     page = match @view.get(next) else return :not_fetched(next) {
       :page(found) => found
-      :missing => return if passed.size > max_redirects { reached } else { :missing }
+      :missing => return if passed.size > max_redirects { reached } else { :missing(next) }
       :not_wikitext => return :unavailable(next, "it isn't wikitext")
       :unavailable(reason) => return :unavailable(next, reason)
     }
@@ -275,7 +278,10 @@ fn Expander.include(edit self, title: Title, name: Str, call: Call, frame: Frame
       (included, finished) = @expand_in(page.included, callee)
       (included, take finished.arguments)
     }
-    :missing => ("[[:{cleaned(title.text)}]]", Arguments())
+    :missing(absent) => {
+      if @missing is none { @missing = absent }
+      ("[[:{cleaned(title.text)}]]", Arguments())
+    }
     :circle(chain) => (@report_loop(chain), Arguments())
     :not_fetched(needed) => {
       // Going on, through its arguments too, finds more pages to fetch in the same batch.

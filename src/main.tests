@@ -242,6 +242,16 @@ test "a page that may call the template by a name that only the wiki knows is un
   )
 }
 
+test "a missing name only counts against a page that the template's own list names, or may" {
+  for name in ["U", "V", "W", "X"] { Peers.save("Template:{name}", `{{T}}`) }
+  with_wiki([("Template:T", "a"), ("Page", `{{#if:|{{U}}}}{{Gone}}`)], () => {
+    expect kinds(preview("--all T", "b")).unchanged == ["Page"]
+
+    Peers.refused = ("offset", "3")
+    expect kinds(preview("--all T", "b")).unchecked == ["Page"]
+  })
+}
+
 test "a page that's deleted at any point in a run isn't taken to have been missing" {
   Peers.is_restless = true
   calls = each(1..20)

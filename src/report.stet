@@ -167,6 +167,7 @@ fn explain(reason: Reason) -> Text {
     :blind_spot(what) => "no difference was seen, but {what} could hide one"
     :uncertain_difference => "it differs at a call that isn't worked out here"
     :unfamiliar_tag(name) => "it differs if <{name}> takes its contents as they're written"
+    :doubtful_name(title) => "it calls {title}, which seems to have no page but may be the template"
   }
 }
 

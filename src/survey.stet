@@ -47,10 +47,13 @@ pub fn run(wiki: Wiki, name: Str, wording: Str) -> Survey {
     carriers: Carriers(template),
   }
 
-  loop {
+  // The template's own list comes first. If that can't be read, it may name the later pages too.
+  var users = surveyor.discover_users(), are_listed = true
+  is_own_list_unread = not surveyor.list_failures.is_empty()
+  while not users.is_empty() {
+    for batch in users.chunks(batch_size) { surveyor.check(batch, are_listed) }
     users = surveyor.discover_users()
-    if users.is_empty() { break }
-    for batch in users.chunks(batch_size) { surveyor.check(batch) }
+    are_listed = is_own_list_unread
   }
 
   Survey {
@@ -142,7 +145,7 @@ fn Surveyor.discover(edit self, listed: Set<Title>) -> List<Title> {
   users.sorted_by(title => (title.namespace != titles.template_namespace, title.text[..]))
 }
 
-fn Surveyor.check(edit self, batch: [Title]) {
+fn Surveyor.check(edit self, batch: [Title], are_listed: Bool) {
   var pending = List<(Title, Frozen<Page>)>()
   for title, entry in @fetch_users(batch) {
     @carriers.consider(@wiki.site, title, entry)
@@ -158,7 +161,7 @@ fn Surveyor.check(edit self, batch: [Title]) {
   while not pending.is_empty() {
     var needed = Set<Title>(), unfinished = List<(Title, Frozen<Page>)>()
     for (title, page) in pending {
-      match comparison.compare(@wiki.site, @snapshot, @proposal, page) {
+      match comparison.compare(@wiki.site, @snapshot, @proposal, page, are_listed) {
         :done(finding) => @ledger.record(title, finding)
         :needs(pages) => {
           needed.add_all(pages)
