@@ -184,6 +184,29 @@ test "a loop is reported even if its page can't be checked" {
   })
 }
 
+// Saves the templates L1, L2 and so on, each of which calls all the others.
+fn save_tangle(size: Int) {
+  for n in 1..=size {
+    calls = List.filled_by(size, i => if i + 1 == n { "" } else { "\{\{L{i + 1}\}\}" })
+    Peers.save("Template:L{n}", calls.join(""))
+  }
+}
+
+// test/run.py has a tangle of eight, which takes too long here.
+test "a page is listed under ten loops of a kind at most, and said to have more" {
+  save_tangle(5)
+  articles = List.filled_by(20, n => "Page {n + 10}")
+  for title in articles { Peers.save(title, `{{T}}{{L1}}`) }
+  with_wiki([("Template:T", "a")], () => {
+    run = preview("--all T", `{{T}}`)
+    expect run.exit_code == 0 and kinds(run).changed == articles
+    expect items(run, "Loop that the proposal makes: Template:T → Template:T (") == articles
+    expect sections(run, "Loop with either wording").size == 10
+    expect sections(run, "Loop").values() == List.filled(11, articles)
+    expect items(run, "More loops than are listed (") == articles
+  })
+}
+
 test "a page that can't be compared is unchecked, with the reason" {
   with_wiki(
     [

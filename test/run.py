@@ -82,7 +82,7 @@ server = http.server.ThreadingHTTPServer(("127.0.0.1", int(os.environ["PORT"])),
 threading.Thread(target=server.serve_forever, daemon=True).start()
 
 
-def preview(label, articles, exit_code=0, helpers={}, wording="{{{1}}}\n"):
+def preview(label, articles, exit_code=0, helpers={}, wording="{{{1}}}\n", options=[]):
     pages.clear()
     pages.update({"Template:Person": "{{{1}}}{{#if:{{{born|}}}|, born {{{born}}}}}", **helpers, **articles})
     users[:] = articles
@@ -91,7 +91,7 @@ def preview(label, articles, exit_code=0, helpers={}, wording="{{{1}}}\n"):
 
     started = time.time()
     address = f"http://127.0.0.1:{server.server_port}/w/api.php"
-    run = subprocess.run([os.environ["PROGRAM"], "--wiki", address, "Person", "person.txt"],
+    run = subprocess.run([os.environ["PROGRAM"], *options, "--wiki", address, "Person", "person.txt"],
                          capture_output=True, text=True, timeout=120)
     print(f"{label}: {time.time() - started:.1f} s")
     assert run.returncode == exit_code, (label, run.returncode, run.stderr, run.stdout[:2000])
@@ -162,3 +162,12 @@ for start, end in [("{{subst:<noinclude/>", "}}"), ("{{a|", "}}"), ("<includeonl
     count = MAX_PAGE_BYTES // len(start + end)
     complaint = preview(f"a proposal of {start!r}", {}, exit_code=2, wording=start * count + end * count + "\n~~~")
     assert complaint == "template-preview: saving would rewrite the proposal, at line 2\n", complaint
+
+tangle = {f"Template:L{n}": "".join("{{L%d}}" % other for other in range(1, 9) if other != n) for n in range(1, 9)}
+articles = {f"Page {n}": "{{Person}}{{L1}}" for n in range(10, 30)}
+report = preview("tangled loops", articles, helpers=tangle, wording="{{Person}}", options=["--all"])
+loops = [block.split("\n") for block in report.split("\n\n") if block.startswith(("Loop", "More"))]
+assert "(20 changed," in report and sorted(heading.split(":")[0] for heading, *_ in loops) == [
+    "Loop that the proposal makes", *["Loop with either wording"] * 10, "More loops than are listed (20 pages)",
+], report[:2000]
+assert all([line.strip() for line in lines] == list(articles) for _, *lines in loops), report
