@@ -188,6 +188,11 @@ fn conclude(before: Outcome, after: Outcome, is_template: Bool) -> Progress {
   // A finding tells of every loop that was met, even if the page couldn't be compared.
   claim if result is :done(found) { tells_loops(found.loops, before, after) }
 
+  // However many that is, no more than ten of a kind are kept.
+  claim if result is :done(found) {
+    every age: LoopAge { found.loops.count(told => told.age == age) <= 10 }
+  }
+
   match (before, after) {
     (:needs(some_pages), :needs(others)) => :needs(some_pages.union(others))
     (:needs(pages), _) | (_, :needs(pages)) => :needs(pages)

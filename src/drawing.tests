@@ -3,6 +3,7 @@
 // that's wrongly called unchanged has two wordings that are nearly the same.
 import random
 import ./model { Function, Page, Part, Piece, Pieces, Tag, Wiki, template }
+import ./snapshots { Wording }
 
 pub data Drawn { current: Wiki, proposed: Wiki }
 
@@ -121,6 +122,47 @@ pub fn draw(seed: i128) -> Drawn {
   drawn = Drawn { current, proposed }
   drawn.log()
   drawn
+}
+
+const tangled: List<Text> = ["Template:U", "Template:V", "Template:W", "Template:X", template]
+
+// Draws templates that do nothing but call each other. Each page ends by asking the template
+// whether to stop, and the `stopped` wordings then make a call that nests too deeply for the
+// program.
+pub fn draw_tangle(seed: i128, stopped: [Wording]) -> Drawn {
+  var pen = Pen { rng: random.new(seed) }
+  share = pen.one_of([0.4, 0.7, 0.9])
+  asking = Piece.tag(:noinclude, [:call(template, [Part { name: none, value: [:word("stop?")] }])])
+
+  var drawn = Drawn { current: Wiki { pages: Map() }, proposed: Wiki { pages: Map() } }
+  drawn.add_page("Template:Deep", Page { pieces: [:word(`{{`.repeat(200) + `}}`.repeat(200))] })
+  for title in tangled + ["Article"] {
+    drawn.add_page(title, Page { pieces: pen.calls(share) + [asking] })
+  }
+
+  drawn.current.pages[template].pieces = [
+    answering(stopped.has(:current), pen.calls(share)),
+    asking,
+  ]
+  drawn.proposed.pages[template].pieces = [
+    answering(stopped.has(:proposed), pen.calls(share)),
+    asking,
+  ]
+  drawn.log()
+  drawn
+}
+
+fn Pen.calls(edit self, share: F64) -> Pieces {
+  tangled.filter(_ => @rng.chance(share)).map(title => Piece.call(title, []))
+}
+
+fn answering(stops: Bool, otherwise: Pieces) -> Piece {
+  answer: Pieces = if stops { [:call("Template:Deep", [])] } else { [] }
+  :function(
+    :if_filled,
+    [:blank("1", Pieces())],
+    [Part { name: none, value: answer }, Part { name: none, value: otherwise }],
+  )
 }
 
 // A saved page doesn't end with white space.

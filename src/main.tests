@@ -5,6 +5,7 @@ import ./fake_wiki { Arrival, FakeWiki }
 import ./drafts
 import ./drawing { Drawn }
 import ./model
+import ./snapshots { Wording }
 
 with scenarios
 with Peers = FakeWiki {}
@@ -446,22 +447,41 @@ fn check_examples(run: CommandResult, drawn: Drawn) {
 
 fn printed(text: Str) -> Text { model.unmarked(text).replace("\n", "↵") }
 
-fn loops_in(drawn: Drawn) -> Map<Text, List<Text>> {
-  var wanted = Map<Text, List<Text>>()
+// Each page is under all its loops of a kind, or else ten of them, and then it's said to have more.
+// `stopped` has the wordings whose expansions are stopped once they've met all their loops.
+fn check_loops(run: CommandResult, drawn: Drawn, stopped: [Wording] = []) {
+  listed = sections(run, "Loop")
+  var crowded = List<Text>(), total = 0
   for title in drawn.current.users().keys().sorted() {
     (before, after) = (drawn.current.show(title).loops, drawn.proposed.show(title).loops)
+    made = if stopped.has(:current) {
+      "Loop with the proposal, and perhaps with the current wording"
+    } else {
+      "Loop that the proposal makes"
+    }
+
+    ended = if stopped.has(:proposed) {
+      "Loop with the current wording, and perhaps with the proposal"
+    } else {
+      "Loop that the proposal ends"
+    }
+
     for (heading, chains) in [
-      ("Loop that the proposal makes", after.difference(before)),
+      (made, after.difference(before)),
       ("Loop with either wording", after.intersection(before)),
-      ("Loop that the proposal ends", before.difference(after)),
+      (ended, before.difference(after)),
     ] {
-      for chain in chains {
-        wanted.get_or_insert("{heading}: {chain.join(" → ")}", []).push(title)
-      }
+      shown = chains.count(
+        chain => listed.get("{heading}: {chain.join(" → ")}") is some(pages) and pages.has(title)
+      )
+      expect shown == min(chains.size, 10)
+      if shown < chains.size { crowded.push_unique(title) }
+      total += shown
     }
   }
 
-  wanted
+  expect items(run, "Loop").size == total and listed.all((_, pages) => pages.is_sorted())
+  expect items(run, "More loops than are listed") == crowded
 }
 
 fn ignored_in(drawn: Drawn) -> Map<Text, List<Text>> {
@@ -499,11 +519,21 @@ test "the report agrees with a plain model, though every page is vandalized as i
     expect not run.stdout.contains("vandalized")
     check_kinds(run, drawn)
     check_examples(run, drawn)
-    expect sections(run, "Loop") == loops_in(drawn)
+    check_loops(run, drawn)
     listed =
       Map.of_pairs(sections(run, "Values").map((heading, values) => (heading, values.sorted())))
     expect listed == ignored_in(drawn)
   })
+}
+
+test "in a drawn tangle, each kind of loop is told truly, even if an expansion is stopped" (
+  seed: u64,
+) {
+  set_time_limit(120s)
+  stopped = [Wording.current, :proposed].filter(_ => sim.one_of([false, true]))
+  drawn = drawing.draw_tangle(seed, stopped)
+  for title, page in drawn.current.pages { Peers.save(title, model.wikitext(page.pieces)) }
+  with_wiki([], () => check_loops(preview("--all T", drawn.proposal()), drawn, stopped))
 }
 
 test "where a drawn wiki won't give up one page, the rest are still named once, and rightly" (
