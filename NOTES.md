@@ -12,7 +12,8 @@
 3. I'm never told that a page is unchanged when it couldn't be fetched or fully compared.
 4. No page that uses the template is left out, however long the list or indirect the use. If a list
    couldn't be read to its end, I'm told so.
-5. A template loop is reported, and the other pages are still checked.
+5. A template loop is reported, and the other pages are still checked. A page that has a kind of loop
+   is listed under at least one loop of that kind, and I'm told when any are left out.
 6. A value is listed as ignored only if the old wording read it and mine doesn't.
 7. Nothing on the wiki is changed.
 8. I get no report for wording that saving would substitute or sign.
@@ -58,9 +59,9 @@
   no `}-` closes it, the call is plain text.
 - No value is listed for the template's own page, since the calls there are part of the wording.
 - A page is unchecked if its calls nest over 100 deep, a text in it grows past 8 MiB, or it takes
-  more work than some 600,000 calls do. The first ten loops that each wording met until then are
-  reported. A page that needs one that couldn't be fetched has all its other loops reported. Neither
-  has its ignored values listed.
+  more work than some 600,000 calls do. Its loops are those that each wording met until then. A
+  page that needs one that couldn't be fetched still has its other loops found. Neither has its
+  ignored values listed.
 - Calls are made one at a time. One that gets no reply, or a status that may pass, is tried up to four
   times, for a minute each. A refusal in the reply itself, such as `ratelimited`, isn't tried again.
   After five batches in a row fail or give no usable page, no more are sent, and the pages that are

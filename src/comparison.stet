@@ -25,10 +25,15 @@ pub type Reason =
 pub type LoopAge = introduced | existing | mended | seen_before | seen_after
 pub data Loop { chain: List<Title>, age: LoopAge }
 
+// Templates that all call each other make hundreds of thousands of loops, so only some are kept.
+pub data LoopList { listed: List<Loop> = [], has_more: Bool = false }
+
+const max_loops_of_an_age = 10
+
 pub data Finding {
   verdict: Verdict,
   differences: List<Difference> = [],
-  loops: List<Loop> = [],
+  loops: LoopList = LoopList {},
   ignored: List<Value> = [],
 }
 
@@ -185,13 +190,8 @@ fn conclude(before: Outcome, after: Outcome, is_template: Bool) -> Progress {
     found.ignored.is_empty()
   }
 
-  // A finding tells of every loop that was met, even if the page couldn't be compared.
-  claim if result is :done(found) { tells_loops(found.loops, before, after) }
-
-  // However many that is, no more than ten of a kind are kept.
-  claim if result is :done(found) {
-    every age: LoopAge { found.loops.count(told => told.age == age) <= 10 }
-  }
+  // A finding tells of the loops that were met, even if the page couldn't be compared.
+  claim if result is :done(found) { tells_loops(found.loops, before, after, SpecSet()) }
 
   match (before, after) {
     (:needs(some_pages), :needs(others)) => :needs(some_pages.union(others))
@@ -225,34 +225,74 @@ fn differences_of(before: Expansion, after: Expansion) -> List<Difference> {
   differences.between(without_marks(before.text), without_marks(after.text), values)
 }
 
-// Every loop of either expansion is there. One is only said to be absent with a wording whose
-// expansion finished.
-spec fn tells_loops(told: [Loop], before: Outcome, after: Outcome) -> Bool {
-  every found: Loop {
-    had = before.loops().has(found.chain)
-    has = after.loops().has(found.chain)
-    told.has(found) == match found.age {
-      :existing => had and has
-      :introduced => has and not had and before is :expanded(_)
-      :mended => had and not has and after is :expanded(_)
-      :seen_after => has and not had and before is not :expanded(_)
-      :seen_before => had and not has and after is not :expanded(_)
-    }
+// A loop is only said to be absent with a wording whose expansion finished.
+spec fn was_met(found: Loop, before: Outcome, after: Outcome) -> Bool {
+  had = before.loops().has(found.chain)
+  has = after.loops().has(found.chain)
+  match found.age {
+    :existing => had and has
+    :introduced => has and not had and before is :expanded(_)
+    :mended => had and not has and after is :expanded(_)
+    :seen_after => has and not had and before is not :expanded(_)
+    :seen_before => had and not has and after is not :expanded(_)
   }
 }
 
-fn loops(before: Outcome, after: Outcome) -> List<Loop> {
-  claim tells_loops(result, before, after)
+spec fn count_of(told: LoopList, age: LoopAge) -> Int {
+  told.listed.count(found => found.age == age)
+}
 
-  (had, has) = (before.loops(), after.loops())
-  has.union(had).map(chain => Loop {
-    chain,
-    age: if not had.has(chain) {
+// Each listed loop is true. One is only left out if ten of its age are listed, and `has_more` says
+// just whether any is. The chains in `to_come` aren't told of yet.
+spec fn tells_loops(
+  told: LoopList,
+  before: Outcome,
+  after: Outcome,
+  to_come: SpecSet<List<Title>>,
+) -> Bool {
+  (every found in told.listed {
+    was_met(found, before, after) and not to_come.has(found.chain)
+  })
+    and (every age: LoopAge { count_of(told, age) <= 10 })
+    and (every found: Loop {
+      if is_left_out(found, told, before, after) and not to_come.has(found.chain) {
+        told.has_more and count_of(told, found.age) == 10
+      }
+    })
+    and (not told.has_more or any found: Loop {
+      is_left_out(found, told, before, after) and not to_come.has(found.chain)
+    })
+}
+
+spec fn is_left_out(found: Loop, told: LoopList, before: Outcome, after: Outcome) -> Bool {
+  was_met(found, before, after) and not told.listed.has(found)
+}
+
+fn loops(before: Outcome, after: Outcome) -> LoopList {
+  claim tells_loops(result, before, after, SpecSet())
+
+  had = before.loops()
+  has = after.loops()
+  var told = LoopList {}
+  chains = has.union(had)
+  for chain in chains {
+    invariant tells_loops(told, before, after, _rest)
+
+    age: LoopAge = if not had.has(chain) {
       if before is :expanded(_) { :introduced } else { :seen_after }
     } else if not has.has(chain) {
       if after is :expanded(_) { :mended } else { :seen_before }
     } else {
       :existing
-    },
-  })
+    }
+
+    if told.listed.count(found => found.age == age) < max_loops_of_an_age {
+      told.listed.push(Loop { chain, age })
+    } else {
+      prove is_left_out(Loop { chain, age }, told, before, after)
+      told.has_more = true
+    }
+  }
+
+  told
 }

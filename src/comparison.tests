@@ -138,13 +138,15 @@ test "the template's own page is compared too" {
 
 test "a loop is put down to the wording that has it" {
   chain = ["TM:T", "TM:Wrap", "TM:T"].map(name => title(name))
-  expect finding("a", `{{Wrap}}`, `{{T}}`).loops == [Loop { chain, age: :introduced }]
-  expect finding(`{{Wrap}}`, "a", `{{T}}`).loops == [Loop { chain, age: :mended }]
+  expect finding("a", `{{Wrap}}`, `{{T}}`).loops.listed == [Loop { chain, age: :introduced }]
+  expect finding(`{{Wrap}}`, "a", `{{T}}`).loops.listed == [Loop { chain, age: :mended }]
   expect finding(`{{Wrap}}`, `{{Wrap}}`, `{{T}}`)
-    == Finding { verdict: :unchanged, loops: [Loop { chain, age: :existing }] }
-  expect finding("a", `{{Wrap}}{{Lost}}`, `{{T}}`).loops == [Loop { chain, age: :introduced }]
-  expect finding(`{{Lost}}`, `{{Wrap}}`, `{{T}}`).loops == [Loop { chain, age: :seen_after }]
-  expect finding(`{{Wrap}}`, `{{Lost}}`, `{{T}}`).loops == [Loop { chain, age: :seen_before }]
+    == Finding { verdict: :unchanged, loops: LoopList { listed: [Loop { chain, age: :existing }] } }
+  expect finding("a", `{{Wrap}}{{Lost}}`, `{{T}}`).loops.listed
+    == [Loop { chain, age: :introduced }]
+  expect finding(`{{Lost}}`, `{{Wrap}}`, `{{T}}`).loops.listed == [Loop { chain, age: :seen_after }]
+  expect finding(`{{Wrap}}`, `{{Lost}}`, `{{T}}`).loops.listed
+    == [Loop { chain, age: :seen_before }]
 }
 
 fn ignored(current: Str, proposed: Str, text: Str) -> Text {
@@ -256,7 +258,9 @@ test "a page that couldn't be fetched hides none of the loops around it" (seed: 
       :done(found) = compare(site, snapshot, proposal, samples.page(name, text), is_listed: true)
         else panic("it has its pages")
       expect found.verdict is :unchecked(:blocked(_, _))
-      expect Set.of(found.loops.map(told => told.chain.map(link => link.text))) == wanted
+      listed = Set.of(found.loops.listed.map(told => told.chain.map(link => link.text)))
+      expect wanted.has_all(listed) and listed.size >= min(wanted.size, 10)
+      expect found.loops.has_more == (listed != wanted)
     }
   }
 }

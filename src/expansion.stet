@@ -30,11 +30,13 @@ pub type Obstacle = too_deep | too_large | unavailable(Title, reason: Text)
 // loops that were met, which may not be all.
 pub type Outcome = expanded(Expansion) | needs(Set<Title>) | blocked(Obstacle, Loops)
 
-pub fn Outcome.loops(self) -> Loops {
+const no_loops: Loops = Set()
+
+pub fn Outcome.loops(self) -> read Loops {
   match self {
     :expanded(done) => done.loops
     :blocked(_, met) => met
-    :needs(_) => Set()
+    :needs(_) => no_loops
   }
 }
 
@@ -44,9 +46,6 @@ const max_text_bytes = 8 << 20
 const max_work = 256 << 20  // A byte of text costs 1.
 const work_per_node = 16
 const work_per_call = 384
-
-// Templates that all call each other make hundreds of thousands of loops before they're stopped.
-const max_loops_when_stopped = 10
 
 const max_redirects = 2  // MediaWiki includes a third redirect as text.
 
@@ -63,8 +62,7 @@ pub fn expand(
   text = expander.expand(nodes, page_frame) catch obstacle {
     // An obstacle may lie on a branch that the missing pages will rule out.
     if not expander.needed.is_empty() { return :needs(expander.needed) }
-    first_loops = Set.of(expander.loops.keys().first_items(max_loops_when_stopped))
-    return :blocked(expander.lack else obstacle, first_loops)
+    return :blocked(expander.lack else obstacle, expander.loops)
   }
 
   if not expander.needed.is_empty() { return :needs(expander.needed) }

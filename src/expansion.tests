@@ -96,11 +96,11 @@ test "templates that go too deep or multiply are stopped" {
   expect chain(40, 2, "") == :blocked(:too_large, Set())
 }
 
-test "templates that all call each other are stopped, and their first loops are kept" {
+test "templates that all call each other are stopped, and the loops until then are kept" {
   calls = List.filled_by(12, i => "\{\{A{i}\}\}").join("")
   names = List.filled_by(12, i => "TM:A{i}")
   stopped = outcome(`{{A0}}`, names.map(name => (name[..], calls[..])))
-  expect stopped is :blocked(:too_large, _) and stopped.loops().size == 10
+  expect stopped is :blocked(:too_large, _) and stopped.loops().size > 1000
 }
 
 test "conditions choose as the wiki's do" {

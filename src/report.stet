@@ -83,7 +83,7 @@ table loop_heading(age: LoopAge) -> Str {
 fn Report.add_loops(edit self, pages: [Row]) {
   var groups = Map<Loop, List<Row>>()
   for row in pages {
-    for found in row.finding.loops { groups.get_or_insert(found, []).push(row) }
+    for found in row.finding.loops.listed { groups.get_or_insert(found, []).push(row) }
   }
 
   for (found, rows) in ranked(groups) {
@@ -93,6 +93,11 @@ fn Report.add_loops(edit self, pages: [Row]) {
     )
     @list(titles_of(rows))
   }
+
+  crowded = pages.filter(row => row.finding.loops.has_more)
+  if crowded.is_empty() { return }
+  @heading("More loops than are listed", crowded.size)
+  @list(titles_of(crowded))
 }
 
 // A page with several kinds of difference is in several groups.
