@@ -13,11 +13,29 @@ pub data Change { removed: Text, added: Text }
 pub data Example { before: Excerpt, after: Excerpt }
 
 // The part of a text that differs, with a little of the same text on each side.
-pub data Excerpt { lead: Text, middle: Text, trail: Text }
+pub data Excerpt { lead: Text, middle: Frozen<Text>, trail: Text }
 
 // `forms` has the ways to describe it. Going from "Ann, 1950, paints" to "Ann, paints" removes
 // either ", 1950" or "1950, ", and only other pages can show which of them the template wrote.
-pub data Difference { forms: List<Change>, example: Example }
+pub data Difference { forms: Frozen<List<Change>>, example: Example }
+
+// Lets the differences that many pages have alike share their text. That can be megabytes, as when
+// a proposal makes or ends a tangle of loops, and each loop has its error in the text.
+pub type Pool { forms: Set<Frozen<List<Change>>> = Set(), middles: Set<Frozen<Text>> = Set() }
+
+pub fn Pool.new() -> Pool { Pool {} }
+
+pub fn Pool.share(edit self, edit difference: Difference) {
+  claim identical(difference, old difference)
+
+  share(edit @forms, edit difference.forms)
+  share(edit @middles, edit difference.example.before.middle)
+  share(edit @middles, edit difference.example.after.middle)
+}
+
+fn share<T: Key + Copy>(edit known: Set<T>, edit value: T) {
+  if known.position(value) is some(at) { value = known.key_at(at) } else { known.add(value) }
+}
 
 const context_tokens = 12
 const max_slide_tokens = 4
@@ -46,13 +64,13 @@ pub fn between(before: Str, after: Str, values: [Value]) -> List<Difference> {
     })
   }
 
-  found.map((forms, example) => Difference { forms, example })
+  found.map((forms, example) => Difference { forms: Frozen.of(forms), example })
 }
 
 fn excerpt(all: [Token], start: Size, end: Size) -> Excerpt {
   Excerpt {
     lead: text_of(all[..start].last_items(context_tokens)),
-    middle: text_of(all[start..end]),
+    middle: Frozen.of(text_of(all[start..end])),
     trail: text_of(all[end..].first_items(context_tokens)),
   }
 }

@@ -24,8 +24,8 @@ test "a page's own values are written as blanks" {
 test "a change that's made twice has its first place as the example" {
   expect between("one red, two red", "one blue, two blue", []).map(found => found.example) == [
     Example {
-      before: Excerpt { lead: "one ", middle: "red", trail: ", two red" },
-      after: Excerpt { lead: "one ", middle: "blue", trail: ", two blue" },
+      before: Excerpt { lead: "one ", middle: Frozen.of("red"), trail: ", two red" },
+      after: Excerpt { lead: "one ", middle: Frozen.of("blue"), trail: ", two blue" },
     },
   ]
 }

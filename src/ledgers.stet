@@ -1,9 +1,10 @@
 // The pages that a run has discovered, and what it found for each.
 import ./comparison { Finding }
+import ./differences { Pool }
 import ./titles { Title }
 
 // A page is unchecked from its discovery until a finding is recorded, so none can go uncounted.
-pub type Ledger { pub readonly pages: Map<Title, Finding> }
+pub type Ledger { pub readonly pages: Map<Title, Finding>, pool: Pool = Pool() }
 
 pub fn Ledger.new() -> Ledger {
   claim result.pages.is_empty()
@@ -36,6 +37,7 @@ pub fn Ledger.record(edit self, title: Title, take finding: Finding) {
     other == title or identical(@pages.get(other), (old @pages).get(other))
   }
 
+  for edit difference in finding.differences { @pool.share(edit difference) }
   @pages[title] = finding
 }
 
