@@ -12,6 +12,15 @@ data Event { log: Text, title: Text }
 // It comes after that many calls. `log` is "import", or "delete" for a page that's undeleted.
 pub data Arrival { title: Text, text: Text, calls: Int, log: Text }
 
+// A call that has `text` in its form gets the next of `replies`, while there are any. `times` has
+// when each such call came.
+pub data Trouble { text: Text, replies: List<FakeResponse>, times: List<Moment> = [] }
+
+pub fn refusal(code: Str) -> FakeResponse {
+  error = json.object().put("code", code).put("info", "No.").finish()
+  FakeResponse { body: json.object().raw("error", error).finish() }
+}
+
 // - `histories`: each page's revisions, oldest first.
 // - `is_restless`: every page is vandalized after each call.
 // - `refused`: a call fails if it has this field, and the field contains this text.
@@ -26,6 +35,7 @@ pub shared data FakeWiki {
   histories: Map<Text, List<Saved>> = Map(),
   is_restless: Bool = false,
   refused: (Text, Text)? = none,
+  trouble: Trouble? = none,
   forgotten: Text? = none,
   odd_users: Map<Text, List<Text>> = Map(),
   hidden: Text? = none,
@@ -47,6 +57,11 @@ pub FakeWiki is Peers {
     expect fields["action"] == "query"  // Nothing on the wiki is changed.
     if @refused is some((name, text)) and (fields.get(name) else "").contains(text) {
       return FakeResponse { status: 403 }
+    }
+
+    if edit @trouble is some(trouble) and request.body.contains(trouble.text) {
+      trouble.times.push(request.at)
+      if not trouble.replies.is_empty() { return trouble.replies.remove(0) }
     }
 
     batch = (fields.get("titles") else "").split('|').map(title => "{title}")

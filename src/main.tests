@@ -1,7 +1,7 @@
 // These tests run the real main against a fake wiki, on a simulated network and clock.
 import sim
 import server/scenarios { CommandResult, Peers, checkpoint, peer_address, run_command, set_peer }
-import ./fake_wiki { Arrival, FakeWiki }
+import ./fake_wiki { Arrival, FakeWiki, Trouble, refusal }
 import ./drafts
 import ./drawing { Drawn }
 import ./model
@@ -373,6 +373,27 @@ test "a wiki that keeps failing is left alone, and every page is still counted" 
     expect run.stdout.contains("couldn't be fetched: the wiki stopped answering (150 pages)")
     expect run.stdout.contains("There may be more pages")
     expect since.outgoing_calls("POST").count(call => call.contains("titles=Page")) == 5
+  })
+}
+
+const pair: [(Str, Str)] = [("Template:T", "a"), ("A", `{{T}}`), ("B", `{{T}}`)]
+
+fn troubled_calls() -> List<Moment> { Peers.trouble?.times else panic("the test made trouble") }
+
+test "a call that's refused as ratelimited is tried again, up to four times in all" {
+  (refusals, calls, wanted) = each(
+    (1, 2, Kinds { changed: ["A", "B"], unchanged: [], unchecked: [] }),
+    (99, 4, Kinds { changed: [], unchanged: [], unchecked: ["A", "B"] }),
+  )
+  Peers.trouble = Trouble {
+    text: "rvslots=main&titles=A%7CB",
+    replies: List.filled(refusals, refusal("ratelimited")),
+  }
+
+  with_wiki(pair, () => {
+    run = preview("T", "b")
+    expect kinds(run) == wanted and troubled_calls().size == calls
+    expect run.stdout.contains("the wiki refused with ratelimited: No.") == (run.exit_code == 1)
   })
 }
 
