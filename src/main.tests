@@ -1,6 +1,9 @@
 // These tests run the real main against a fake wiki, on a simulated network and clock.
+import random
 import sim
-import server/scenarios { CommandResult, Peers, checkpoint, peer_address, run_command, set_peer }
+import server/scenarios {
+  CommandResult, FakeResponse, Peers, checkpoint, peer_address, run_command, set_peer,
+}
 import ./fake_wiki { Arrival, FakeWiki, Trouble, refusal }
 import ./drafts
 import ./drawing { Drawn }
@@ -394,6 +397,61 @@ test "a call that's refused as ratelimited is tried again, up to four times in a
     run = preview("T", "b")
     expect kinds(run) == wanted and troubled_calls().size == calls
     expect run.stdout.contains("the wiki refused with ratelimited: No.") == (run.exit_code == 1)
+  })
+}
+
+type Busy = ratelimited | too_many_requests | unavailable
+
+test "any call waits for a busy wiki in the same way, however the wiki says that it's busy" (
+  seed: u64,
+) {
+  set_time_limit(120s)
+  var rng = random.new(seed)
+  asked_wait = if rng.chance(0.3) { 5s } else { 0s }
+  replies = List.filled_by(1 + rng.below(4), _ => {
+    var reply = match Busy.all[rng.below(Busy.all.size)] {
+      :ratelimited => refusal("ratelimited")
+      :too_many_requests => FakeResponse { status: 429 }
+      :unavailable => FakeResponse { status: 503 }
+    }
+
+    if asked_wait > 0s {
+      reply.headers.push(("retry-after", "{asked_wait.seconds()}"))
+    }
+
+    reply
+  })
+
+  // Each of these picks out one call. The edit makes the run read A's history, and then the logs.
+  text = each(
+    "meta=siteinfo",
+    "titles=Template%3AT&tilimit",
+    "main&titles=A%7CB",
+    "rvstart",
+    "letype=move",
+  )
+  Peers.trouble = Trouble { text, replies }
+  with_wiki(pair, () => {
+    Peers.save("A", "edited", Moment.from_seconds(4_000_000_000))
+    run = preview("T", "b")
+    expect (run.exit_code == 0) == (replies.size < 4)
+    expect run.exit_code != 0 or kinds(run).changed == ["A", "B"]
+
+    times = troubled_calls()
+    expect times.size == min(replies.size + 1, 4)
+    for index in 1..times.size {
+      longest = 1s * (1 << (index - 1))
+      expect max(longest / 2, asked_wait)
+        <= times[index] - times[index - 1]
+        <= max(longest, asked_wait) + 100ms
+    }
+  })
+}
+
+test "no other refusal is tried again" {
+  Peers.trouble = Trouble { text: "main&titles=A%7CB", replies: [refusal("readapidenied")] }
+  with_wiki(pair, () => {
+    expect kinds(preview("T", "b")).unchecked == ["A", "B"] and troubled_calls().size == 1
   })
 }
 
