@@ -62,7 +62,7 @@
   more work than some 600,000 calls do. Its loops are those that each wording met until then. A
   page that needs one that couldn't be fetched still has its other loops found. Neither has its
   ignored values listed.
-- Calls are made one at a time. One that gets no reply, or a status that may pass, is tried up to four
-  times, for a minute each. A refusal in the reply itself, such as `ratelimited`, isn't tried again.
+- Calls are made one at a time. One that gets no reply, a status that may pass or the refusal
+  `ratelimited` is tried up to four times in all, for a minute each. No other refusal is tried again.
   After five batches in a row fail or give no usable page, no more are sent, and the pages that are
   left are unchecked.

@@ -25,8 +25,6 @@ pub fn connect(url: Url) -> Wiki {
     client: web.Client {
       site: web.site(url) catch e { fail WikiError { message: e.operator_message() } },
       headers: [("user-agent", "template-preview/1.0"), ("promise-non-write-api-action", "true")],
-      timeout: 60s,
-      retry: web.Retry { statuses: [429, 500, 502, 503, 504], first_delay: 1s, max_delay: 10s },
     },
   }
 
@@ -134,8 +132,8 @@ type Reply<T> { answer: T, more: List<(Text, Text)>, now: Moment? }
 // This is the program's only call, and `action=query` changes nothing. It's a POST because a batch
 // of titles may be too long for a URL.
 fn Api.query<T: Json + Owned>(self, fields: [(Str, Str)]) -> Reply<T> fails WikiError {
-  claim never uses network except [web.Client.request]
-  claim before web.Client.request(_, _, sent) {
+  claim never uses network except [web.Client.send]
+  claim before web.Client.send(_, _, sent) {
     sent.body
       == :form(web.form(fields + [("action", "query"), ("format", "json"), ("formatversion", "2")]))
   }
@@ -145,18 +143,16 @@ fn Api.query<T: Json + Owned>(self, fields: [(Str, Str)]) -> Reply<T> fails Wiki
     method: "POST",
     body: :form(web.form(fields + fixed)),
     effect: :reads,
+    timeout: 60s,
     decompress: true,
     max_body: max_reply_bytes,
+    truncate_body: true,  // so that a status is tried again even if its body breaks off
   }
 
-  response = @client.request("/", request) catch e {
-    fail WikiError { message: e.operator_message() }
-  }
-
-  envelope = json.decode<Envelope>(response.body) catch e { fail malformed(e) }
-  if envelope.error is some(refusal) {
-    fail WikiError { message: "the wiki refused with {refusal.code}: {refusal.info}" }
-  }
+  response = @send(request)
+  body = response.full_body() catch e { fail WikiError { message: e.operator_message() } }
+  envelope = json.decode<Envelope>(body) catch e { fail malformed(e) }
+  if envelope.error is some(refusal) { fail refused(refusal) }
 
   query = envelope.query else fail WikiError { message: "the wiki's reply has no answer" }
   Reply {
@@ -166,6 +162,40 @@ fn Api.query<T: Json + Owned>(self, fields: [(Str, Str)]) -> Reply<T> fails Wiki
     ),
     now: envelope.curtimestamp,
   }
+}
+
+// The client's own retries only go by the status, and so would give up on a rate limit.
+fn Api.send(self, request: web.Request) -> web.Response {
+  retry = web.Retry {
+    statuses: [429, 500, 502, 503, 504],
+    first_delay: 1s,
+    max_delay: 10s,
+    retry_truncated: true,
+  }
+
+  outcome = web.with_retries(request, retry, () => {
+    var tried = @client.send("/", request)
+    if edit tried is :response(reply) and reply.ok() and rate_limit_in(reply) is not none {
+      reply.status = 429
+    }
+
+    tried
+  })
+
+  if outcome is :response(reply) and rate_limit_in(reply) is some(refusal) { fail refused(refusal) }
+  outcome.require_success(request) catch e { fail WikiError { message: e.operator_message() } }
+}
+
+// MediaWiki sends this refusal with status 200, though it means what 429 does.
+fn rate_limit_in(response: web.Response) -> ApiError? {
+  // This saves decoding a reply twice.
+  if not response.body.contains("ratelimited") { return none }
+  refusal = try json.try_decode<Envelope>(try response.body.utf8())?.error
+  if refusal.code == "ratelimited" { refusal } else { none }
+}
+
+fn refused(refusal: ApiError) -> WikiError {
+  WikiError { message: "the wiki refused with {refusal.code}: {refusal.info}" }
 }
 
 fn malformed(problem: json.Error) -> WikiError {

@@ -28,6 +28,7 @@ SITE = {
 }
 pages = {}
 users = []
+broken_statuses = []  # The next calls get these, each with a body that breaks off.
 
 
 def listed(title):
@@ -69,8 +70,9 @@ class Wiki(http.server.BaseHTTPRequestHandler):
         assert self.path == "/w/api.php", self.path
         form = self.rfile.read(int(self.headers["Content-Length"])).decode()
         body = json.dumps(answer(dict(urllib.parse.parse_qsl(form)))).encode()
-        self.send_response(200)
-        self.send_header("Content-Length", str(len(body)))
+        self.close_connection = bool(broken_statuses)
+        self.send_response(broken_statuses.pop() if broken_statuses else 200)
+        self.send_header("Content-Length", str(len(body) + self.close_connection))
         self.end_headers()
         self.wfile.write(body)
 
@@ -119,6 +121,10 @@ Values of “born” that would now be ignored (2 pages)
   Ann: “1950”
   Bo: “May 1961”
 """, report
+
+broken_statuses[:] = [200, 503]
+report = preview("replies that break off", {"Ann": "{{Person|Ann|born=1950}}"})
+assert "(1 changed," in report and not broken_statuses, report
 
 prose = "Some [[linked|words]] of prose.<ref>{{Cite|title=A book|year=2001}}</ref>\n" * 100
 report = preview(
