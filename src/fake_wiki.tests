@@ -26,7 +26,7 @@ pub fn refusal(code: Str) -> FakeResponse {
 // - `refused`: a call fails if it has this field, and the field contains this text.
 // - `forgotten`: usage lists say nothing about this title.
 // - `odd_users`: this title's usage list also names these pages, whatever their texts say.
-// - `hidden`: this page's text isn't given out.
+// - `hidden`: these pages' texts aren't given out.
 // - `doomed`: this page is deleted after that many calls, and then it's in `events`.
 // - `arrival`: a page that turns up with an old revision, and then it's in `events`.
 // - `touched`: when each such page turned up.
@@ -38,7 +38,7 @@ pub shared data FakeWiki {
   trouble: Trouble? = none,
   forgotten: Text? = none,
   odd_users: Map<Text, List<Text>> = Map(),
-  hidden: Text? = none,
+  hidden: List<Text> = [],
   doomed: (Text, Int)? = none,
   arrival: Arrival? = none,
   touched: Map<Text, Moment> = Map(),
@@ -131,7 +131,7 @@ fn FakeWiki.revisions(edit self, batch: [Text], start: Int, as_of: Moment?) -> (
       else return page.finish()
     if not (start <= index < end) { return page.finish() }
 
-    slot = if batch[index] == @hidden {
+    slot = if @hidden.has(batch[index]) {
       json.object().put("texthidden", true).finish()
     } else {
       json.object().put("contentmodel", "wikitext").put("content", saved.text).finish()

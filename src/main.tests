@@ -181,7 +181,7 @@ test "a loop is reported even if its page can't be checked" {
   )
   for n in 0..110 { Peers.save("Template:Deep {n}", "\{\{Deep {n + 1}\}\}") }
   with_wiki([("Template:T", "a"), ("Template:Secret", ""), ("Page", text)], () => {
-    Peers.hidden = "Template:Secret"
+    Peers.hidden = ["Template:Secret"]
     run = preview("T", wording)
     expect run.exit_code == 1 and items(run, "Unchecked") == ["Page"]
     expect run.stdout.contains(": Template:T → Template:T (1 page)\n  Page\n")
@@ -376,6 +376,18 @@ test "a wiki that keeps failing is left alone, and every page is still counted" 
     expect run.stdout.contains("couldn't be fetched: the wiki stopped answering (150 pages)")
     expect run.stdout.contains("There may be more pages")
     expect since.outgoing_calls("POST").count(call => call.contains("titles=Page")) == 5
+  })
+}
+
+test "hidden pages aren't taken for a wiki that has stopped answering" {
+  titles = List.filled_by(300, n => "P{n.zero_pad(3)}")
+  for title in titles { Peers.save(title, `{{T}}`) }
+  Peers.hidden = copy titles[..250]
+  with_wiki([("Template:T", "a")], () => {
+    run = preview("T", "b")
+    expect run.exit_code == 1
+    expect run.stdout.contains("Pages found: 300 (50 changed, 0 unchanged, 250 unchecked)")
+    expect not run.stdout.contains("usage list") and not run.stdout.contains("stopped answering")
   })
 }
 
@@ -623,7 +635,7 @@ test "where a drawn wiki won't give up one page, the rest are still named once, 
   for title, page in drawn.current.pages { Peers.save(title, model.wikitext(page.pieces)) }
 
   hidden = sim.one_of(["Template:U", "Template:V", "Template:R", "Template:Echo", "First"])
-  Peers.hidden = hidden
+  Peers.hidden = [hidden]
   with_wiki([], () => {
     run = preview("--all T", drawn.proposal())
     named = kinds(run)
