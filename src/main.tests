@@ -391,6 +391,47 @@ test "hidden pages aren't taken for a wiki that has stopped answering" {
   })
 }
 
+// Answers any call about 300 pages with these fields for each.
+fn same_for_all(fields: Str) -> FakeResponse {
+  pages = List.filled_by(300, n => `{"ns": 0, "title": "P` + "{n}\", {fields}\}")
+  FakeResponse { body: `{"query": {"pages": [` + pages.join(",") + `]}}` }
+}
+
+fn hidden_revision(year: Int) -> Text {
+  `"revisions": [{"timestamp": "` + "{year}" + `-01-01T00:00:00Z", "slots": {"main": {}}}]`
+}
+
+test "the run gives up on a wiki just if its calls fail, however useless its answers are" {
+  set_time_limit(120s)
+  (reply, is_failure) = each(
+    (FakeResponse { body: `{"query": {"pages": []}}` }, false),
+    (FakeResponse { body: `{"query": {"pages": []}, "continue": {"round": "again"}}` }, false),
+    (same_for_all(`"invalid": true`), false),
+    (same_for_all(hidden_revision(2020)), false),
+    (same_for_all(hidden_revision(2999)), false),
+    (FakeResponse { status: 403 }, true),
+    (FakeResponse { status: 0 }, true),
+    (FakeResponse { body: "<html>" }, true),
+    (FakeResponse { body: `{"batchcomplete": true}` }, true),
+    (FakeResponse { body: `{"query": {"pages": 1}}` }, true),
+    (refusal("readapidenied"), true),
+    (refusal("ratelimited"), true),
+  )
+
+  // The reply goes to the six calls for the pages' texts, or to the six for their usage lists.
+  Peers.trouble = Trouble {
+    text: each("main&titles=P", "redirects&titles=P"),
+    replies: List.filled(400, reply),
+  }
+
+  for n in 0..300 { Peers.save("P{n}", `{{T}}`) }
+  with_wiki([("Template:T", "a")], () => {
+    run = preview("T", "b")
+    expect run.stdout.contains("Pages found: 300 (")
+    expect run.stdout.contains("the wiki stopped answering") == is_failure
+  })
+}
+
 const pair: [(Str, Str)] = [("Template:T", "a"), ("A", `{{T}}`), ("B", `{{T}}`)]
 
 fn troubled_calls() -> List<Moment> { Peers.trouble?.times else panic("the test made trouble") }
