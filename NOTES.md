@@ -64,5 +64,6 @@
   ignored values listed.
 - Calls are made one at a time. One that gets no reply, a status that may pass or the refusal
   `ratelimited` is tried up to four times in all, for a minute each. No other refusal is tried again.
-  After five batches in a row fail or give no usable page, no more are sent, and the pages that are
-  left are unchecked.
+- After five batches in a row fail, no more are sent, and the pages that are left are unchecked. A batch
+  of usage lists fails if one of its calls does, and a batch of pages if failed calls lose them all. A
+  refusal or an unreadable reply is a failed call. A reply that hides a page or leaves it out isn't.

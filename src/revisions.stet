@@ -13,23 +13,27 @@ const content_fields: [(Str, Str)] = [
   ("rvslots", "main"),
 ]
 
-// Returns an entry for each title, in order. A failure makes the pages that it affects unavailable.
-pub fn Wiki.fetch(self, batch: [Title]) -> List<Entry> {
-  require batch.size <= batch_size
-  claim result.size == batch.size
+// `lost` has the indexes of the entries that are unavailable because a call failed, and not because
+// of what the wiki answered.
+pub data Fetched { entries: List<Entry>, lost: Set<Size> }
 
-  var latest = Latest {}, why_absent = "the wiki left it out of its reply"
+// Returns an entry for each title, in order. A failure makes the pages that it affects unavailable.
+pub fn Wiki.fetch(self, batch: [Title]) -> Fetched {
+  require batch.size <= batch_size
+  claim result.entries.size == batch.size
+
+  var latest = Latest {}, why_absent = WikiError { message: "the wiki left it out of its reply" }
   @api.query_all<Contents>(
     content_fields + [("titles", joined(batch)[..])],
     part => latest.add(part),
   ) catch e {
-    why_absent = e.message
+    why_absent = e
   }
 
-  var entries = List<Entry>(), doubtful = List<(Size, Text)>()
+  var entries = List<Entry>(), lost = Set<Size>(), doubtful = List<(Size, Text)>()
   for index, title in batch {
     page = latest.get(title) else {
-      entries.push(:unavailable(why_absent))
+      entries.push(unavailable(why_absent, index, edit lost))
       continue
     }
 
@@ -42,17 +46,17 @@ pub fn Wiki.fetch(self, batch: [Title]) -> List<Entry> {
       entries.push(@entry_for(page, newest))
       if not latest.is_untouched_since(page, @moment) { doubtful.push((index, page.title)) }
     } else {
-      entries.push(@from_history(page) catch e { :unavailable(e.message) })
+      entries.push(@from_history(page) catch e { unavailable(e, index, edit lost) })
       doubtful.push((index, page.title))
     }
   }
 
-  if doubtful.is_empty() { return entries }
+  if doubtful.is_empty() { return Fetched { entries, lost } }
 
   // The logs are read last, or they'd miss a page that goes just before its history is read.
   displaced = @displaced_titles() catch e {
-    for (index, _) in doubtful { entries[index] = :unavailable(e.message) }
-    return entries
+    for (index, _) in doubtful { entries[index] = unavailable(e, index, edit lost) }
+    return Fetched { entries, lost }
   }
 
   for (index, title) in doubtful {
@@ -61,7 +65,12 @@ pub fn Wiki.fetch(self, batch: [Title]) -> List<Entry> {
     }
   }
 
-  entries
+  Fetched { entries, lost }
+}
+
+fn unavailable(why: WikiError, index: Size, edit lost: Set<Size>) -> Entry {
+  if why.is_failed_call { lost.add(index) }
+  :unavailable(why.message)
 }
 
 // The pages that the wiki has answered for, when it last touched each, and the titles that it

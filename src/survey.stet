@@ -73,7 +73,7 @@ fn find_template(
 ) -> Title {
   if snapshot.entries.has(title) { fail WikiError { message: "{title} redirects in a circle" } }
 
-  entry = wiki.fetch([title])[0]
+  entry = wiki.fetch([title]).entries[0]
   snapshot.add(title, entry)
   page = match entry {
     :page(found) => found
@@ -121,7 +121,7 @@ fn Surveyor.discover_users(edit self) -> List<Title> {
     var has_failed = false
     @wiki.list_users(batch, edit listed) catch e {
       @list_failures.add(e.message)
-      has_failed = true
+      has_failed = e.is_failed_call
     }
 
     @count_call(has_failed)
@@ -197,9 +197,9 @@ fn Surveyor.fetch(edit self, wanted: [Title]) -> Map<Title, Entry> {
       continue
     }
 
-    entries = @wiki.fetch(batch)
-    @count_call(entries.all(entry => entry is :unavailable(_)))
-    for index, entry in entries { fetched[batch[index]] = entry }
+    reply = @wiki.fetch(batch)
+    @count_call(has_failed: reply.lost.size == batch.size)
+    for index, entry in reply.entries { fetched[batch[index]] = entry }
   }
 
   fetched

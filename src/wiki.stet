@@ -17,7 +17,10 @@ const max_reply_bytes = 64 << 20
 // `moment` is the time, by the wiki's clock, that every page is fetched as of.
 pub type Wiki { api: Api, pub readonly site: Site, pub readonly moment: Moment }
 
-pub data WikiError { message: Text }
+// If it isn't a failed call, the wiki answered, but not with what was needed.
+pub data WikiError { message: Text, is_failed_call: Bool = false }
+
+fn failed_call(message: Str) -> WikiError { WikiError { message, is_failed_call: true } }
 
 // `url` is the address of the wiki's api.php.
 pub fn connect(url: Url) -> Wiki {
@@ -150,11 +153,11 @@ fn Api.query<T: Json + Owned>(self, fields: [(Str, Str)]) -> Reply<T> fails Wiki
   }
 
   response = @send(request)
-  body = response.full_body() catch e { fail WikiError { message: e.operator_message() } }
+  body = response.full_body() catch e { fail failed_call(e.operator_message()) }
   envelope = json.decode<Envelope>(body) catch e { fail malformed(e) }
   if envelope.error is some(refusal) { fail refused(refusal) }
 
-  query = envelope.query else fail WikiError { message: "the wiki's reply has no answer" }
+  query = envelope.query else fail failed_call("the wiki's reply has no answer")
   Reply {
     answer: query.decode<T>() catch e { fail malformed(e) },
     more: envelope.more.map(
@@ -183,7 +186,7 @@ fn Api.send(self, request: web.Request) -> web.Response {
   })
 
   if outcome is :response(reply) and rate_limit_in(reply) is some(refusal) { fail refused(refusal) }
-  outcome.require_success(request) catch e { fail WikiError { message: e.operator_message() } }
+  outcome.require_success(request) catch e { fail failed_call(e.operator_message()) }
 }
 
 // MediaWiki sends this refusal with status 200, though it means what 429 does.
@@ -195,11 +198,11 @@ fn rate_limit_in(response: web.Response) -> ApiError? {
 }
 
 fn refused(refusal: ApiError) -> WikiError {
-  WikiError { message: "the wiki refused with {refusal.code}: {refusal.info}" }
+  failed_call("the wiki refused with {refusal.code}: {refusal.info}")
 }
 
 fn malformed(problem: json.Error) -> WikiError {
-  WikiError { message: "the reply isn't what MediaWiki's api.php sends: {problem}" }
+  failed_call("the reply isn't what MediaWiki's api.php sends: {problem}")
 }
 
 // How far a long answer has been read. `more` asks for the next part, and is none after the last.

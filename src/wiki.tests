@@ -117,7 +117,7 @@ fn pages(listed: [Str], rest: Str = "") -> Text {
 }
 
 fn fetched(names: [Str], bodies: [Str]) -> List<Text> {
-  wiki_replying(bodies).fetch(names.map(name => title(name))).map(entry => match entry {
+  wiki_replying(bodies).fetch(names.map(name => title(name))).entries.map(entry => match entry {
     :page(page) => "{page.title}: {page.text}"
     :missing => "missing"
     :not_wikitext => "it isn't wikitext"
