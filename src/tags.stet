@@ -121,7 +121,11 @@ fn Parser.read_element(edit self, name: Str, kind: TagKind, content_start: Int) 
         if kind is :detached {
           :detached(nodes)
         } else {
-          :unfamiliar(Content { name, written: @source[content_start..content_end], nodes })
+          :unfamiliar(Frozen.of(Content {
+            name,
+            written: @source[content_start..content_end],
+            nodes,
+          }))
         }
       )
     }

@@ -11,9 +11,9 @@ pub type Node =
   | text(Text)
   | call(Call)
   | blank(Blank)
-  | detached(Nodes)      // a tag's content that's expanded without the caller's values
-  | unfamiliar(Content)  // a tag's content that the wiki may or may not expand
-  | too_deep             // stands for braces that nest beyond `max_nesting`
+  | detached(Nodes)              // a tag's content that's expanded without the caller's values
+  | unfamiliar(Frozen<Content>)  // a tag's content that the wiki may or may not expand
+  | too_deep                     // stands for braces that nest beyond `max_nesting`
 
 // `{{name|part|part}}`. No two calls in a text have the same `position`.
 pub data Call { name: Nodes, parts: List<Part>, position: Int, starts_line: Bool }
