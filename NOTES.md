@@ -1,9 +1,9 @@
 # Notes
 
 ## Open questions
-- **Should tildes be refused anywhere inside `<includeonly>`?** Today a comment or a tag protects
-  them there too, as the owner asked. From memory, MediaWiki signs
-  `<includeonly><nowiki>~~~~</nowiki></includeonly>` all the same, which would break rule 8.
+- **Should a tag inside an expression count as a breakage?** With `pop=900<ref>…</ref>`, the wiki's
+  `{{#expr:{{{pop}}}/2}}` gives an error about a character of its own making, which the ticket doesn't
+  describe. Today such a call isn't worked out, so its page isn't listed as breaking.
 
 ## Rules that must always hold
 1. Every page that's found is counted exactly once, as changed, unchanged or unchecked.
@@ -17,6 +17,10 @@
 6. A value is listed as ignored only if the old wording read it and mine doesn't.
 7. Nothing on the wiki is changed.
 8. I get no report for wording that saving would substitute or sign.
+9. A changed page, other than the template's own, is listed under a breakage just if my wording makes
+   it show more of that breakage.
+10. Looking for breakages never alters a condition's answer, a page's verdict or the text that I'm shown.
+11. No page is called changed or unchanged on a guess at a result.
 
 ## Other rules
 - A page with a loop is expanded as the wiki does it, with an error where the loop closes, and is
@@ -32,6 +36,8 @@
 - A substituted call is on the line where its braces open. A function's name ends at its colon, so an
   inclusion tag after that doesn't protect it. A name that begins with a comment isn't substituted, and
   a tag that's never closed, such as a lone `<nowiki>`, protects nothing.
+- Nothing protects tildes inside `<includeonly>`. One that's itself inside a comment or a tag such as
+  `<nowiki>` or `<ref>` is only text to a save, so its tildes are allowed.
 - Redirects and templates in a usage list count as pages. The template's own page counts only if a
   list names it.
 - A page's own users are looked up only if calling it might call the template. A use inside
@@ -42,6 +48,8 @@
   a loop, however many they are.
 - A page is counted once, but is listed under each kind of difference that it has. Its own
   values are written as blanks there, unless it has so many long ones that finding them is too slow.
+- In a heading, `NAMESPACE` is a page-name word, and an error from `#expr` is its result. An empty result
+  isn't written. A result goes by its function's English name, unless it's part of a longer value.
 - A value is judged call by call, and blank values aren't listed. Testing a value counts as reading
   it. A condition that isn't worked out counts as taking every branch, for values and for loops, and
   a Lua module as reading every value of the template that invokes it.
@@ -49,10 +57,20 @@
   the white space beside such a call differs, or could.
 - `lc` and `uc` aren't worked out on a text that has a tag such as `<ref>`, and nor is a comparison of
   two such texts that are written alike, since the wiki treats a tag apart from its text.
+- Nor is an expression that has such a tag, or an `#iferror` whose only errors lie between the start of
+  its first such tag and the end of its last.
+- An expression isn't worked out if any step of it isn't finite, if `mod`, `round` or `trunc` needs a
+  whole number beyond 64 bits, or if `round` meets a number so near a half that versions of PHP disagree.
+  `#ifexpr` is left wherever `#expr` would be. An error that comes before a word like `sqrt` still stands.
+- An expression's error is in English on every wiki. The page's text has `&quot;` for its quotes.
+- `formatnum` keeps leading and trailing zeros. Its `R` is a capital, and takes any commas out of the
+  whole part, wherever they stand.
+- A breakage still counts after a case function, inside a tag such as `<ref>`, or in a call that's shown
+  as text because its name is invalid. A call of a redirect to a missing page names the missing page.
 - The familiar tags are `<ref>`, `<references>` and `<gallery>`, which fill no blanks, and `<nowiki>`,
   `<pre>`, `<source>`, `<syntaxhighlight>`, `<templatedata>`, `<math>`, `<chem>`, `<ce>`, `<score>`,
   `<timeline>`, `<hiero>` and `<graph>`, which expand nothing. Any other is unfamiliar, even `<poem>`. A
-  page's differences, loops and ignored values are those that it has with such tags expanded.
+  page's differences, breakages, loops and ignored values are those that it has with such tags expanded.
 - `PAGENAME` and `FULLPAGENAME` write `" & ' = ;` and a leading `*` as character references, as the
   wiki does. So such a name differs from a value that has the signs themselves.
 - Inside a call, `-{` opens a language's variants, as it does on a wiki with the default settings. If
