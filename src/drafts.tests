@@ -68,14 +68,21 @@ fn Pen.note_rewrite(edit self) {
   if @draft.line is none { @draft.line = @draft.text.count("\n") + 1 }
 }
 
+// Nothing protects tildes inside <includeonly>, unless that tag is itself protected.
+fn Pen.add(edit self, text: Str, inside: [Wrapper]) {
+  outermost = inside.first_where(wrapper => wrapper.keeps_tildes or wrapper is :includeonly)
+  if outermost is some(:includeonly) and text.contains("~~~") { @note_rewrite() }
+  @draft.text.add(text)
+}
+
 fn Pen.write(edit self, depth: Int, inside: [Wrapper]) {
   for _ in 0..1 + @rng.below(3) {
     match @rng.below(if depth > 0 { 12 } else { 5 }) {
       0 => {
         if not inside.any(wrapper => wrapper.keeps_tildes) { @note_rewrite() }
-        @draft.text.add("~".repeat(@rng.between(3, 6)))
+        @add("~".repeat(@rng.between(3, 6)), inside)
       }
-      1..=4 => @draft.text.add(@one_of(words))
+      1..=4 => @add(@one_of(words), inside)
       5 | 6 => {
         is_substituted = @rng.chance(0.5)
         if is_substituted and not inside.any(wrapper => wrapper.keeps_calls) { @note_rewrite() }
@@ -86,7 +93,7 @@ fn Pen.write(edit self, depth: Int, inside: [Wrapper]) {
       else => {
         // A tag can't be inside another of its own kind.
         wrapper = @one_of(Wrapper.all.filter(other => not inside.has(other)))
-        @draft.text.add(wrapper.start)
+        @add(wrapper.start, inside)
         @write(depth - 1, inside + [wrapper])
         @draft.text.add(wrapper.end)
       }

@@ -2,7 +2,7 @@
 part of wikitext
 
 // `names` has the calls that a save looks at. It passes over what's `enclosed`: the comments and
-// the extension tags, which are in order.
+// the extension tags, which are in order. Neither has anything from inside <includeonly>.
 pub data Layout { names: List<Name> = [], enclosed: List<Span> = [] }
 
 // All that a call has before its first `|`.
@@ -20,15 +20,5 @@ fn Parser.lay_out(take self) -> Layout {
 }
 
 fn Parser.note_enclosed(edit self, start: Int, end: Int) {
-  if edit @layout is some(found) {
-    found.enclosed.push(Span { start: @offset + start, end: @offset + end })
-  }
-}
-
-// This is for what <includeonly> has. A save leaves its calls alone, but not the rest.
-fn Parser.note_skipped(edit self, start: Int, end: Int) {
-  if edit @layout is some(found) {
-    inner = Parser { source: @source[start..end], reading: :skipped, tags: @tags, offset: start }
-    found.enclosed.append(inner.lay_out().enclosed)
-  }
+  if edit @layout is some(found) { found.enclosed.push(Span { start, end }) }
 }

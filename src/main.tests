@@ -84,6 +84,7 @@ test "a proposal that saving would rewrite is refused" {
     (`{{safesubst:#if:{{{1|}}}|yes|no}}`, 1),
     (yes_or_no + "<noinclude>\n" + `{{ SUBST:H}}</noinclude>`, 2),
     ("a\n\n<includeonly>~~~~</includeonly>", 3),
+    ("a\n<includeonly><nowiki>~~~~</nowiki></includeonly>", 2),
   )
   with_wiki(asking, () => {
     expect_refusal(preview("T", wording), "saving would rewrite the proposal, at line {line}\n")
@@ -102,6 +103,13 @@ test "a proposal that keeps its subst: and its tildes from a save is compared" {
     run = preview("T", wording)
     expect run.exit_code == 0
     expect body_of(run) == "Pages found: 2 (0 changed, 2 unchanged, 0 unchecked)\n"
+  })
+}
+
+test "<nowiki> still protects tildes inside <noinclude>" {
+  with_wiki([("Template:T", "a"), ("A", `{{T}}`)], () => {
+    expect kinds(preview("--all T", "a<noinclude><nowiki>~~~~</nowiki></noinclude>")).unchanged
+      == ["A"]
   })
 }
 

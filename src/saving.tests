@@ -12,21 +12,25 @@ test "the first line that a save would rewrite is found in drawn proposals" (see
 
 // Drawn proposals only have markup that matches up.
 test line_of {
-  `{{subst:H`                                    => none
-  `{{{subst:H}}`                                 => 1
-  `{{{{subst:H}}|a}}`                            => 1
-  `{{<!-- -->subst:H}}`                          => none
-  `{{subst:H<!-- <noinclude/> -->}}`             => 1
-  `{{subst:H<noinclude/>}}`                      => none
-  `<includeonly>{{</includeonly>subst:H}}`       => none
-  `<includeonly>{{subst:H}}<nowiki>~~~</nowiki>` => none
-  "<includeonly>\r~~~"                           => 2
-  "<includeonly><!--</includeonly>~~~-->"        => 1
-  "<nowiki>~~~"                                  => 1
-  "<ref name=~~~>"                               => 1
-  "<noinclude ~~~>"                              => 1
-  "<!-- ~~~"                                     => none
-  "a\n <!--~~~--> <!--~~~-->\n~~~"               => 3
+  `{{subst:H`                                       => none
+  `{{{subst:H}}`                                    => 1
+  `{{{{subst:H}}|a}}`                               => 1
+  `{{<!-- -->subst:H}}`                             => none
+  `{{subst:H<!-- <noinclude/> -->}}`                => 1
+  `{{subst:H<noinclude/>}}`                         => none
+  `<includeonly>{{</includeonly>subst:H}}`          => none
+  `<includeonly>{{subst:H}}<nowiki>~~~</nowiki>`    => 1
+  `<includeonly>{{subst:H}}<nowiki>~~</nowiki>`     => none
+  "<includeonly>\n<!--~~~--></includeonly>"         => 2
+  "<includeonly></includeonly><!--~~~-->"           => none
+  "<nowiki><includeonly>~~~</includeonly></nowiki>" => none
+  "<includeonly>\r~~~"                              => 2
+  "<includeonly><!--</includeonly>~~~-->"           => 1
+  "<nowiki>~~~"                                     => 1
+  "<ref name=~~~>"                                  => 1
+  "<noinclude ~~~>"                                 => 1
+  "<!-- ~~~"                                        => none
+  "a\n <!--~~~--> <!--~~~-->\n~~~"                  => 3
 }
 
 test "a substitution is found however deeply calls nest in it or around it" {

@@ -98,7 +98,6 @@ fn Parser.read_element(edit self, name: Str, kind: TagKind, content_start: Int) 
         opener.has_inclusion_tag_in_name = true
       }
 
-      if has_content { @note_skipped(content_start, closing?.0 else @source.size) }
       @drop_until(if is_unclosed { @source.size } else { end })
     }
     :verbatim => @at = end

@@ -27,9 +27,8 @@ pub data Blank { name: Nodes, default: Nodes? }
 // What's inside the tag `<name>`, both as it's written and parsed.
 pub data Content { name: Text, written: Text, nodes: Nodes }
 
-// A text is read in one way when its own page is shown, and in another when a page calls it. In a
-// part that's `skipped`, the tags that choose between those are plain text.
-pub type Reading = shown | included | skipped
+// A text is read in one way when its own page is shown, and in another when a page calls it.
+pub type Reading = shown | included
 
 // `tags` has the lower-case names of the wiki's extension tags, such as "ref" and "nowiki".
 pub fn parse(source: Str, reading: Reading, tags: Set<Text>) -> Nodes {
