@@ -43,9 +43,9 @@ test judged {
   "a", "#REDIRECT [[TM:First]]", `{{T|b}}`             => :changed
   "a", "#REDIRECT [[TM:First]]", `{{T|a}}`             => :unchanged
   "a", "b", `<nowiki>{{T}}</nowiki> {{First|x|{{T}}}}` => :unchanged
-  "a", `{{{1|a}}}`, `{{T}} {{#expr:1}}`                => :unchanged
+  "a", `{{{1|a}}}`, `{{T}} {{#time:1}}`                => :unchanged
   "a", "a", `{{T}} {{#invoke:M|f}}`                    => :unchecked(:blind_spot("#invoke"))
-  "1", "2", `{{#expr:0*{{T}}}}`                        => :unchecked(:uncertain_difference)
+  "1", "2", `{{#time:0*{{T}}}}`                        => :unchecked(:uncertain_difference)
   "a", "b", `{{Stray}}`                                => :unchecked(:doubtful_name(title("TM:Gone")))
   "a", "b", `{{First|x|{{Gone}}}}`                     => :unchanged
   "a", `{{Lost}}`, `{{T}}`                             => :unchecked(:blocked(:proposed, :unavailable(title("TM:Lost"), "timed out")))
@@ -53,33 +53,33 @@ test judged {
 
 test "in a call that isn't worked out, an escaped sign isn't taken for a separator" {
   (current, proposed) = each(
-    (`{{#ifexpr:1|a{{!}}b}}`, `{{#ifexpr:1|a|b}}`),
-    (`{{#switch:{{#expr:1}}|1{{=}}a}}`, `{{#switch:{{#expr:1}}|1=a}}`),
-    (`{{{ {{#expr:1}}{{!}}a}}}`, `{{{ {{#expr:1}}|a}}}`),
+    (`{{#ifexist:P|a{{!}}b}}`, `{{#ifexist:P|a|b}}`),
+    (`{{#switch:{{#time:1}}|1{{=}}a}}`, `{{#switch:{{#time:1}}|1=a}}`),
+    (`{{{ {{#time:1}}{{!}}a}}}`, `{{{ {{#time:1}}|a}}}`),
   )
   expect judged(current, proposed, `{{T}}`) == :unchecked(:uncertain_difference)
   expect judged(current, current, `{{T}}`) == :unchanged
 }
 
-// An #ifexpr may come to nothing, or begin a list.
+// An #ifexist may come to nothing, or begin a list.
 test "white space that hangs on a call that isn't worked out leaves the page unchecked" {
   (current, proposed): (Text, Text) = each(
-    (`a {{#ifexpr:0|b}}.`, `{{#if:x|a {{#ifexpr:0|b}}}}.`),
-    (`.{{#ifexpr:0|b}} a`, `.{{#if:x|{{#ifexpr:0|b}} a}}`),
-    (`.{{#ifexpr:0|b}}*`, `.{{First|{{#ifexpr:0|b}}*}}`),
-    ("a\n" + `{{#ifexpr:1|* b}}`, "a\n" + `{{First|{{#ifexpr:1|* b}}}}`),
-    (`a{{#ifexpr:0|b}}.`, `{{#if:x|a {{#ifexpr:0|b}}}}.`),
-    (`{{#ifexpr:0|b}}*`, `{{#ifexpr:0|b}}{{#if:x|*}}`),
-    (`.{{{ {{#expr:1}}| a}}}`, `.{{#if:x|{{{ {{#expr:1}}| a}}}}}`),
+    (`a {{#ifexist:P|b}}.`, `{{#if:x|a {{#ifexist:P|b}}}}.`),
+    (`.{{#ifexist:P|b}} a`, `.{{#if:x|{{#ifexist:P|b}} a}}`),
+    (`.{{#ifexist:P|b}}*`, `.{{First|{{#ifexist:P|b}}*}}`),
+    ("a\n" + `{{#ifexist:P|* b}}`, "a\n" + `{{First|{{#ifexist:P|* b}}}}`),
+    (`a{{#ifexist:P|b}}.`, `{{#if:x|a {{#ifexist:P|b}}}}.`),
+    (`{{#ifexist:P|b}}*`, `{{#ifexist:P|b}}{{#if:x|*}}`),
+    (`.{{{ {{#time:1}}| a}}}`, `.{{#if:x|{{{ {{#time:1}}| a}}}}}`),
   )
   expect judged(current, proposed, `{{T}}`) == :unchecked(:uncertain_difference)
 }
 
 test "a call that isn't worked out can still be moved, or have the words beside it changed" {
-  expect judged(`a {{formatnum:1}}`, `a {{First|{{#if:x| {{formatnum:1}} }}}}`, `{{T}}`)
+  expect judged(`a {{formatnum:-1}}`, `a {{First|{{#if:x| {{formatnum:-1}} }}}}`, `{{T}}`)
     == :unchanged
-  expect judged(`{{formatnum:1}} a`, `{{First|{{formatnum:1}} a}}`, `{{T}}`) == :unchanged
-  expect judged(`{{#if:x|a {{formatnum:1}}}}`, `{{#if:x|{{formatnum:1}}}}`, `{{T}}`) == :changed
+  expect judged(`{{formatnum:-1}} a`, `{{First|{{formatnum:-1}} a}}`, `{{T}}`) == :unchanged
+  expect judged(`{{#if:x|a {{formatnum:-1}}}}`, `{{#if:x|{{formatnum:-1}}}}`, `{{T}}`) == :changed
 }
 
 // The wiki's lc and uc pass over a tag, and no two tags are equal, however they're written.
@@ -176,7 +176,7 @@ test "each call of the template is judged by itself" {
 test "a value isn't listed if it's blank, was already ignored or may still be read" {
   expect ignored(`{{{1}}}{{{b}}}`, "", `{{Wrap}}`) == ""
   expect ignored(`{{{1}}}`, "", `{{T|b=y}}`) == ""
-  expect ignored(`{{{1}}}`, `{{#ifexpr:1|{{{1}}}}}`, `{{T|x}}`) == ""
+  expect ignored(`{{{1}}}`, `{{#ifexist:P|{{{1}}}}}`, `{{T|x}}`) == ""
   expect ignored(`{{{1}}}`, `{{#invoke:M|f}}`, `{{T|x}}`) == ""
 }
 
@@ -303,6 +303,8 @@ const scraps: List<Text> = [
   `{{#switch:`,
   `{{#expr:`,
   `{{#expr:1}}`,
+  `{{#time:`,
+  `{{#time:1}}`,
   `{{#invoke:`,
   `{{lcfirst:`,
   `{{uc:`,

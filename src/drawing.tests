@@ -255,7 +255,7 @@ fn Pen.arguments(edit self, depth: Int, in_template: Bool) -> List<Part> {
 
 fn Pen.function(edit self, depth: Int, in_template: Bool) -> Piece {
   function = if @rng.chance(@unworked_share) {
-    @one_of([Function.expression, :if_expression, :if_expression, :if_expression, :lua])
+    @one_of([Function.date, :if_exists, :if_exists, :if_exists, :lua])
   } else if @rng.chance(0.8) {
     @one_of([Function.if_filled, :if_equal, :switch])
   } else {

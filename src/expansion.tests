@@ -170,12 +170,12 @@ fn bracketed(text: Str) -> Text {
 }
 
 test bracketed {
-  `{{#expr:{{Echo|1}}}}`             => `‹{{#expr:[1]}}›`
-  `{{#if:{{#expr:1}}|{{Echo|a}}|b}}` => `‹{{#if:‹{{#expr:1}}›|[a]|b}}›`
+  `{{#time:{{Echo|1}}}}`             => `‹{{#time:[1]}}›`
+  `{{#if:{{#time:1}}|{{Echo|a}}|b}}` => `‹{{#if:‹{{#time:1}}›|[a]|b}}›`
   `{{#if:x|{{CURRENTYEAR}}|b}}`      => `‹{{CURRENTYEAR}}›`
-  `{{#switch:a|{{#expr:1}}=1|a=2}}`  => `‹{{#switch:a|‹{{#expr:1}}›=1|a=2}}›`
+  `{{#switch:a|{{#time:1}}=1|a=2}}`  => `‹{{#switch:a|‹{{#time:1}}›=1|a=2}}›`
   `{{Lua|a|b={{Echo|c}}}}`           => `‹‹{{#invoke:Box|main}}›|1=a|b=[c]›`
-  `{{{ {{#expr:1}}|a}}}`             => `‹{{{ ‹{{#expr:1}}›|a}}}›`
+  `{{{ {{#time:1}}|a}}}`             => `‹{{{ ‹{{#time:1}}›|a}}}›`
   `{{Special:Recent}}`               => `‹{{Special:Recent}}›`
   `{{#unheard of:a}}`                => `{{#unheard of:a}}`
 }
@@ -187,7 +187,7 @@ test blind_spot {
   `{{#lst:Article|intro}}`                 => "#lst"
   `{{msgnw:Echo}}`                         => "msgnw"
   `{{News {{CURRENTYEAR}}}}`               => "a name that can't be worked out"
-  `{{Echo|{{#expr:1}}=a}}`                 => "a name that can't be worked out"
+  `{{Echo|{{#time:1}}=a}}`                 => "a name that can't be worked out"
   `{{#ifexpr:{{CURRENTYEAR}}>1|{{Echo}}}}` => "none"
   `{{#if:|{{Lua}}}}`                       => "none"
 }

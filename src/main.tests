@@ -224,7 +224,7 @@ test "a page that can't be compared is unchecked, with the reason" {
     [
       ("Template:T", "1"),
       ("Lua", `{{#if:{{T}}|{{#invoke:M|f}}}}`),
-      ("Sum", `{{#expr:{{T}}}}`),
+      ("Date", `{{#time:{{T}}}}`),
       ("Needy", `{{T}}{{Secret}}`),
       ("Plain", `{{T}}`),
     ],
@@ -237,7 +237,7 @@ test "a page that can't be compared is unchecked, with the reason" {
         "no difference was seen, but #invoke could hide one (1 page)\n  Lua\n"
       )
       expect run.stdout.contains("Unchecked: it needs Template:Secret, which couldn't be fetched: ")
-      expect run.stdout.contains("  For example, on Sum:\n" + `    - {{#expr:1}}`)
+      expect run.stdout.contains("  For example, on Date:\n" + `    - {{#time:1}}`)
     },
   )
 }

@@ -15,8 +15,8 @@ pub table Function | spelling: Str {
   upper            | "uc"
   lower_first      | "lcfirst"
   upper_first      | "ucfirst"
-  expression       | "#expr"
-  if_expression    | "#ifexpr"
+  date             | "#time"
+  if_exists        | "#ifexist"
   lua              | "#invoke"
 }
 
@@ -301,8 +301,8 @@ fn Scope.answer(self, function: Function, subject: Result, branches: [Branch]) -
     :lower_first => Result { text: start.lower_ascii() + rest }
     :upper_first => Result { text: start.upper_ascii() + rest }
     _ if not @works_out_all => fail Unworked {}
-    :expression => Result { text: "{unmarked(subject.text).size % 2}" }
-    :if_expression => nth(branches, unmarked(subject.text).size % 2)
+    :date => Result { text: "{unmarked(subject.text).size % 2}" }
+    :if_exists => nth(branches, unmarked(subject.text).size % 2)
     :lua => nth(branches, 0).plus(@values.get("a") else Result {}).trimmed()
   }
 }
