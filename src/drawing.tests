@@ -256,13 +256,21 @@ fn Pen.arguments(edit self, depth: Int, in_template: Bool) -> List<Part> {
 fn Pen.function(edit self, depth: Int, in_template: Bool) -> Piece {
   function = if @rng.chance(@unworked_share) {
     @one_of([Function.date, :if_exists, :if_exists, :if_exists, :lua])
+  } else if @rng.chance(0.3) {
+    @one_of([Function.expression, :if_expression])
   } else if @rng.chance(0.8) {
     @one_of([Function.if_filled, :if_equal, :switch])
   } else {
     @one_of([Function.lower, :upper, :lower_first, :upper_first])
   }
 
-  subject = @pieces(depth, in_template)
+  subject = if function is :expression | :if_expression and @rng.chance(0.8) {
+    @operand(depth, in_template)
+      + [@one_of([Piece.word("*"), :word("/"), :escape("=")])]
+      + @operand(depth, in_template)
+  } else {
+    @pieces(depth, in_template)
+  }
 
   var parts = List<Part>()
   for _ in 0..@rng.below(5) {
@@ -284,6 +292,12 @@ fn Pen.function(edit self, depth: Int, in_template: Bool) -> Piece {
   }
 
   :function(function, subject, parts)
+}
+
+fn Pen.operand(edit self, depth: Int, in_template: Bool) -> Pieces {
+  if @rng.chance(0.3) { return @pieces(depth, in_template) }
+  number = Piece.word("{@one_of(["0", "1", "3", "1200", "1200", "pi"])}")
+  if @rng.chance(0.3) { [:blank(@one_of(names), some([number]))] } else { [number] }
 }
 
 // ## Edits

@@ -2,6 +2,7 @@
 part functions
 
 import unicode
+import ./arithmetic
 import ./sites { Site }
 import ./snapshots { Page, View }
 import ./supplied { Reads, Route }

@@ -131,6 +131,23 @@ test "conditions choose as the wiki's do" {
   for (text, wanted) in cases { expect expanded(text) == wanted }
 }
 
+test "expressions are worked out, and a branch that isn't taken isn't expanded" {
+  cases: [(Str, Str)] = [
+    (`{{#expr: {{#expr:1+2}} * {{{x|4}}} }}`, "12"),
+    (`{{#expr: }}`, ""),
+    (`{{#ifexpr: 2 > 1 | a=b | {{Lost}}{{Ping}} }}`, "a=b"),
+    (`{{#ifexpr: | {{Lost}} | b }}{{#ifexpr: -0 | a | b }}{{#ifexpr: 0 | a }}`, "bb"),
+    (`{{#ifexpr: 1/0 | {{Lost}} | {{Lost}} }}`, `<strong class="error">Division by zero.</strong>`),
+    (
+      `{{#expr: 1 & 2 }}`,
+      `<strong class="error">Expression error: Unrecognized punctuation character &quot;&amp;&quot;.</strong>`,
+    ),
+  ]
+  for (text, wanted) in cases {
+    expect expanded(text) == wanted and expansion(text).loops.is_empty()
+  }
+}
+
 test "whole numbers of any length are equal just if they're the same" (start: u64, a: u8, b: u8) {
   stem = "{each("", "-")}1{"{start}".repeat(each(0..4))}"
   expect is_same_value("{stem}{a}", "{stem}{b}") == (a == b)
@@ -176,6 +193,9 @@ test bracketed {
   `{{#switch:a|{{#time:1}}=1|a=2}}`  => `‹{{#switch:a|‹{{#time:1}}›=1|a=2}}›`
   `{{Lua|a|b={{Echo|c}}}}`           => `‹‹{{#invoke:Box|main}}›|1=a|b=[c]›`
   `{{{ {{#time:1}}|a}}}`             => `‹{{{ ‹{{#time:1}}›|a}}}›`
+  `{{#expr:{{#expr:sqrt 4}}+1}}`     => `‹{{#expr:‹{{#expr:sqrt 4}}›+1}}›`
+  `{{#ifexpr:10^400|a|b}}`           => `‹{{#ifexpr:10^400|a|b}}›`
+  `{{#expr:9<ref>a</ref>}}`          => `‹{{#expr:9<ref>a</ref>}}›`
   `{{Special:Recent}}`               => `‹{{Special:Recent}}›`
   `{{#unheard of:a}}`                => `{{#unheard of:a}}`
 }

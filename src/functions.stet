@@ -40,14 +40,38 @@ fn Expander.evaluate(edit self, id: Str, first: Str?, parts: [Part], frame: Fram
       @branch(parts, if try @matches(subject, other) { 1 } else { 2 }, frame)
     }
     "#switch" => @switch(subject, parts, frame)
-    // The wiki passes over a tag.
-    "lc" | "uc" if wikitext.mentions_tag(subject, @site.tags) => none
+    // The wiki has put a marker in place of a tag, and these see only that.
+    "lc" | "uc" | "#expr" | "#ifexpr" if wikitext.mentions_tag(subject, @site.tags) => none
+    "#expr" => {
+      answer = try arithmetic.evaluate(subject)
+
+      // The wiki expands these, and drops them.
+      for part in parts { _ = @expand_part(part, frame) }
+      match answer {
+        :value(text, _) => text
+        :error(message) => error_text(message)
+      }
+    }
+    "#ifexpr" => match try arithmetic.evaluate(subject) {
+      :value(_, is_true) => @branch(parts, if is_true { 0 } else { 1 }, frame)
+      :error(message) => error_text(message)
+    }
     "lc" => unicode.lower(subject)
     "uc" => unicode.upper(subject)
     "lcfirst" => unicode.lower(subject.first_chars(1)) + subject[subject.first_chars(1).size..]
     "ucfirst" => titles.capitalized(subject)
     else => none
   }
+}
+
+fn error_text(message: Str) -> Text {
+  safe = message
+    .replace("&", "&amp;")
+    .replace("<", "&lt;")
+    .replace(">", "&gt;")
+    .replace(`"`, "&quot;")
+    .replace("'", "&#039;")
+  `<strong class="error">` + safe + "</strong>"
 }
 
 fn variable(id: Str, page: Title) -> Text? {

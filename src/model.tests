@@ -3,6 +3,7 @@
 //
 // It expands a page in two ways. `Wiki.show` leaves some calls unworked, between ‹ and ›, as
 // README.md says that the program does. `Wiki.truth` works them all out, as a wiki would.
+import ./sums { Sum }
 
 // The page that's replaced.
 pub const template = "Template:T"
@@ -15,6 +16,8 @@ pub table Function | spelling: Str {
   upper            | "uc"
   lower_first      | "lcfirst"
   upper_first      | "ucfirst"
+  expression       | "#expr"
+  if_expression    | "#ifexpr"
   date             | "#time"
   if_exists        | "#ifexist"
   lua              | "#invoke"
@@ -300,11 +303,35 @@ fn Scope.answer(self, function: Function, subject: Result, branches: [Branch]) -
     :lower | :upper => Result { text: outside_tags(subject.text, to_upper: function is :upper) }
     :lower_first => Result { text: start.lower_ascii() + rest }
     :upper_first => Result { text: start.upper_ascii() + rest }
+    :expression | :if_expression => @calculated(function, subject, branches)
     _ if not @works_out_all => fail Unworked {}
     :date => Result { text: "{unmarked(subject.text).size % 2}" }
     :if_exists => nth(branches, unmarked(subject.text).size % 2)
     :lua => nth(branches, 0).plus(@values.get("a") else Result {}).trimmed()
   }
+}
+
+fn Scope.calculated(self, function: Function, subject: Result, branches: [Branch]) -> Result {
+  sum = if subject.has_tag() { Sum.unworked } else { sums.work_out(subject.text) }
+  if sum is :unworked and not @works_out_all { fail Unworked {} }
+
+  var result = match sum {
+    :unworked => Result { text: "{unmarked(subject.text).size % 2}" }  // a stand-in
+    :number(text) => Result { text }
+    :error(message) => Result {
+      text: `<strong class="error">`
+        + message.replace(`"`, "&quot;").replace("<", "&lt;")
+        + "</strong>",
+    }
+  }
+
+  if function is :expression {
+    for branch in branches { result = result.after(branch.whole) }
+  } else if sum is not :error(_) {
+    result = nth(branches, if result.text is "" | "0" { 1 } else { 0 })
+  }
+
+  result
 }
 
 fn nth(branches: [Branch], index: Int) -> Result {
