@@ -303,6 +303,8 @@ const scraps: List<Text> = [
   `{{#switch:`,
   `{{#expr:`,
   `{{#expr:1}}`,
+  `{{#iferror:`,
+  `<p class="error"`,
   `{{#time:`,
   `{{#time:1}}`,
   `{{#invoke:`,

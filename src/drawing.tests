@@ -257,7 +257,7 @@ fn Pen.function(edit self, depth: Int, in_template: Bool) -> Piece {
   function = if @rng.chance(@unworked_share) {
     @one_of([Function.date, :if_exists, :if_exists, :if_exists, :lua])
   } else if @rng.chance(0.3) {
-    @one_of([Function.expression, :if_expression])
+    @one_of([Function.expression, :expression, :if_expression, :if_error])
   } else if @rng.chance(0.8) {
     @one_of([Function.if_filled, :if_equal, :switch])
   } else {
@@ -268,6 +268,8 @@ fn Pen.function(edit self, depth: Int, in_template: Bool) -> Piece {
     @operand(depth, in_template)
       + [@one_of([Piece.word("*"), :word("/"), :escape("=")])]
       + @operand(depth, in_template)
+  } else if function is :if_error and @rng.chance(0.5) {
+    @pieces(depth, in_template) + [@function(depth - 1, in_template)] + @pieces(depth, in_template)
   } else {
     @pieces(depth, in_template)
   }

@@ -3,6 +3,7 @@ part functions
 
 import unicode
 import ./arithmetic
+import ./errors
 import ./sites { Site }
 import ./snapshots { Page, View }
 import ./supplied { Reads, Route }

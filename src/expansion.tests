@@ -148,6 +148,26 @@ test "expressions are worked out, and a branch that isn't taken isn't expanded" 
   }
 }
 
+test "#iferror chooses as the wiki's does" {
+  cases: [(Str, Str)] = [
+    (`{{#iferror: {{#expr:1/0}} | bad | {{Lost}} }}`, "bad"),
+    (`{{#iferror: {{#ifexpr:x}} }}`, ""),
+    (`{{#iferror: {{#expr:1+1}} | {{Ping}} | good }}`, "good"),
+    (`{{#iferror: {{#expr:1+1}} | {{Lost}} }}`, "2"),
+    (`{{#iferror: a | bad | }}`, ""),
+    (`{{#iferror: {{Gone}}{{{x}}} | bad | good }}`, "good"),
+    (`{{#iferror: <div class="error">a</div> | bad | good }}`, "bad"),
+  ]
+  for (text, wanted) in cases {
+    expect expanded(text) == wanted and expansion(text).loops.is_empty()
+  }
+}
+
+test "#iferror catches a loop, which is still reported" {
+  caught = expansion(`{{#iferror:{{Ping}}|bad|good}}`)
+  expect caught.text == "bad" and caught.loops.size == 1
+}
+
 test "whole numbers of any length are equal just if they're the same" (start: u64, a: u8, b: u8) {
   stem = "{each("", "-")}1{"{start}".repeat(each(0..4))}"
   expect is_same_value("{stem}{a}", "{stem}{b}") == (a == b)

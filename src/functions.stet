@@ -49,12 +49,19 @@ fn Expander.evaluate(edit self, id: Str, first: Str?, parts: [Part], frame: Fram
       for part in parts { _ = @expand_part(part, frame) }
       match answer {
         :value(text, _) => text
-        :error(message) => error_text(message)
+        :error(message) => errors.written(message)
       }
     }
     "#ifexpr" => match try arithmetic.evaluate(subject) {
       :value(_, is_true) => @branch(parts, if is_true { 0 } else { 1 }, frame)
-      :error(message) => error_text(message)
+      :error(message) => errors.written(message)
+    }
+    "#iferror" => if try errors.is_in(subject, @site.tags) {
+      @branch(parts, 0, frame)
+    } else if parts.size > 1 {
+      @branch(parts, 1, frame)
+    } else {
+      subject
     }
     "lc" => unicode.lower(subject)
     "uc" => unicode.upper(subject)
@@ -62,16 +69,6 @@ fn Expander.evaluate(edit self, id: Str, first: Str?, parts: [Part], frame: Fram
     "ucfirst" => titles.capitalized(subject)
     else => none
   }
-}
-
-fn error_text(message: Str) -> Text {
-  safe = message
-    .replace("&", "&amp;")
-    .replace("<", "&lt;")
-    .replace(">", "&gt;")
-    .replace(`"`, "&quot;")
-    .replace("'", "&#039;")
-  `<strong class="error">` + safe + "</strong>"
 }
 
 fn variable(id: Str, page: Title) -> Text? {

@@ -18,6 +18,7 @@ pub table Function | spelling: Str {
   upper_first      | "ucfirst"
   expression       | "#expr"
   if_expression    | "#ifexpr"
+  if_error         | "#iferror"
   date             | "#time"
   if_exists        | "#ifexist"
   lua              | "#invoke"
@@ -304,6 +305,8 @@ fn Scope.answer(self, function: Function, subject: Result, branches: [Branch]) -
     :lower_first => Result { text: start.lower_ascii() + rest }
     :upper_first => Result { text: start.upper_ascii() + rest }
     :expression | :if_expression => @calculated(function, subject, branches)
+    :if_error if @catches(subject) => nth(branches, 0)
+    :if_error => if branches.size > 1 { nth(branches, 1) } else { subject }
     _ if not @works_out_all => fail Unworked {}
     :date => Result { text: "{unmarked(subject.text).size % 2}" }
     :if_exists => nth(branches, unmarked(subject.text).size % 2)
@@ -332,6 +335,24 @@ fn Scope.calculated(self, function: Function, subject: Result, branches: [Branch
   }
 
   result
+}
+
+// The wiki doesn't see an error inside a tag. The program only trusts one that's outside them all.
+fn Scope.catches(self, subject: Result) -> Bool {
+  var seen = "", depth = 0
+  for c in subject.text.chars {
+    if c == '«' { depth += 1 }
+    if depth == 0 { seen.push_char(c) }
+    if c == '»' { depth -= 1 }
+  }
+
+  ends = subject.text.cut_text("«").0 + (subject.text.split_text("»").last() else "")
+  if has_error(subject.text) and not has_error(ends) and not @works_out_all { fail Unworked {} }
+  has_error(seen)
+}
+
+fn has_error(text: Str) -> Bool {
+  text.contains(`<span class="error">`) or text.contains(`<strong class="error">`)
 }
 
 fn nth(branches: [Branch], index: Int) -> Result {

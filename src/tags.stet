@@ -35,7 +35,29 @@ table extension_kind(name: Str) -> TagKind {
 // Returns whether one of the extension tags in `tags` seems to open in `text`.
 pub fn mentions_tag(text: Str, tags: Set<Text>) -> Bool {
   after_first = text.cut('<').1 else return false
-  after_first.split('<').any(rest => tags.has(rest[..rest.skip(0, name_bytes)].lower_ascii()))
+  after_first.split('<').any(rest => begins_with_name(rest, tags))
+}
+
+fn begins_with_name(text: Str, tags: Set<Text>) -> Bool {
+  tags.has(text[..text.skip(0, name_bytes)].lower_ascii())
+}
+
+// Returns what's before the first such tag opens, and what's after the last one closes. It returns
+// none if no tag seems to enclose anything.
+pub fn around_tags(text: Str, tags: Set<Text>) -> (Str, Str)? {
+  from text
+
+  var first: Int? = none, last: Int? = none, at = 0
+  while text.bytes[at..].find('<') is some(distance) {
+    at += distance + 1
+    if first is none {
+      if begins_with_name(text[at..], tags) { first = at - 1 }
+    } else if text[at..].strip_prefix("/") is some(rest) and begins_with_name(rest, tags) {
+      last = at
+    }
+  }
+
+  (text[..try first], text[(try last)..])
 }
 
 fn Parser.find(self, wanted: Str, start: Int) -> Int? {
