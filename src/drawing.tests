@@ -257,7 +257,7 @@ fn Pen.function(edit self, depth: Int, in_template: Bool) -> Piece {
   function = if @rng.chance(@unworked_share) {
     @one_of([Function.date, :if_exists, :if_exists, :if_exists, :lua])
   } else if @rng.chance(0.3) {
-    @one_of([Function.expression, :expression, :if_expression, :if_error])
+    @one_of([Function.expression, :expression, :if_expression, :if_error, :format_number])
   } else if @rng.chance(0.8) {
     @one_of([Function.if_filled, :if_equal, :switch])
   } else {
@@ -272,6 +272,10 @@ fn Pen.function(edit self, depth: Int, in_template: Bool) -> Piece {
     @pieces(depth, in_template) + [@function(depth - 1, in_template)] + @pieces(depth, in_template)
   } else {
     @pieces(depth, in_template)
+  }
+
+  if function is :format_number and @rng.chance(0.7) {
+    return :function(function, @operand(depth, in_template), [])
   }
 
   var parts = List<Part>()

@@ -4,6 +4,7 @@ part functions
 import unicode
 import ./arithmetic
 import ./errors
+import ./numbers
 import ./sites { Site }
 import ./snapshots { Page, View }
 import ./supplied { Reads, Route }

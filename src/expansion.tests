@@ -207,17 +207,21 @@ fn bracketed(text: Str) -> Text {
 }
 
 test bracketed {
-  `{{#time:{{Echo|1}}}}`             => `‹{{#time:[1]}}›`
-  `{{#if:{{#time:1}}|{{Echo|a}}|b}}` => `‹{{#if:‹{{#time:1}}›|[a]|b}}›`
-  `{{#if:x|{{CURRENTYEAR}}|b}}`      => `‹{{CURRENTYEAR}}›`
-  `{{#switch:a|{{#time:1}}=1|a=2}}`  => `‹{{#switch:a|‹{{#time:1}}›=1|a=2}}›`
-  `{{Lua|a|b={{Echo|c}}}}`           => `‹‹{{#invoke:Box|main}}›|1=a|b=[c]›`
-  `{{{ {{#time:1}}|a}}}`             => `‹{{{ ‹{{#time:1}}›|a}}}›`
-  `{{#expr:{{#expr:sqrt 4}}+1}}`     => `‹{{#expr:‹{{#expr:sqrt 4}}›+1}}›`
-  `{{#ifexpr:10^400|a|b}}`           => `‹{{#ifexpr:10^400|a|b}}›`
-  `{{#expr:9<ref>a</ref>}}`          => `‹{{#expr:9<ref>a</ref>}}›`
-  `{{Special:Recent}}`               => `‹{{Special:Recent}}›`
-  `{{#unheard of:a}}`                => `{{#unheard of:a}}`
+  `{{#time:{{Echo|1}}}}`                             => `‹{{#time:[1]}}›`
+  `{{#if:{{#time:1}}|{{Echo|a}}|b}}`                 => `‹{{#if:‹{{#time:1}}›|[a]|b}}›`
+  `{{#if:x|{{CURRENTYEAR}}|b}}`                      => `‹{{CURRENTYEAR}}›`
+  `{{#switch:a|{{#time:1}}=1|a=2}}`                  => `‹{{#switch:a|‹{{#time:1}}›=1|a=2}}›`
+  `{{Lua|a|b={{Echo|c}}}}`                           => `‹‹{{#invoke:Box|main}}›|1=a|b=[c]›`
+  `{{{ {{#time:1}}|a}}}`                             => `‹{{{ ‹{{#time:1}}›|a}}}›`
+  `{{#expr:{{#expr:sqrt 4}}+1}}`                     => `‹{{#expr:‹{{#expr:sqrt 4}}›+1}}›`
+  `{{#ifexpr:10^400|a|b}}`                           => `‹{{#ifexpr:10^400|a|b}}›`
+  `{{#expr:9<ref>a</ref>}}`                          => `‹{{#expr:9<ref>a</ref>}}›`
+  `{{formatnum: 1234 }} {{FORMATNUM: 1,234.5 | R }}` => "1,234 1234.5"
+  `{{formatnum:1234|NOSEP}}`                         => `‹{{formatnum:1234|NOSEP}}›`
+  `{{formatnum:1,234|r}}`                            => `‹{{formatnum:1,234|r}}›`
+  `{{formatnum:1,234|R|a}}`                          => `‹{{formatnum:1,234|R|a}}›`
+  `{{Special:Recent}}`                               => `‹{{Special:Recent}}›`
+  `{{#unheard of:a}}`                                => `{{#unheard of:a}}`
 }
 
 fn blind_spot(text: Str) -> Text { expansion(text).blind_spot else "none" }

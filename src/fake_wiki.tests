@@ -22,6 +22,7 @@ pub fn refusal(code: Str) -> FakeResponse {
 }
 
 // - `histories`: each page's revisions, oldest first.
+// - `language`: what it says its language is, if it says.
 // - `is_restless`: every page is vandalized after each call.
 // - `refused`: a call fails if it has this field, and the field contains this text.
 // - `forgotten`: usage lists say nothing about this title.
@@ -33,6 +34,7 @@ pub fn refusal(code: Str) -> FakeResponse {
 // - `batches`: the titles of each call for pages, leaving out those that continue one.
 pub shared data FakeWiki {
   histories: Map<Text, List<Saved>> = Map(),
+  language: Text? = "en",
   is_restless: Bool = false,
   refused: (Text, Text)? = none,
   trouble: Trouble? = none,
@@ -77,7 +79,8 @@ pub FakeWiki is Peers {
       )
       "transcludedin|redirects" => @users(batch, start)
       _ if fields.get("list") == "logevents" => (@log(fields["letype"]), none)
-      else => (site_info(), none)
+      else =>
+        (site_info(if fields["siprop"].split('|').has("general") { @language } else { none }), none)
     }
 
     if @is_restless {
@@ -182,7 +185,7 @@ fn listed(title: Str) -> json.Writer {
   json.object().put("ns", if title.starts_with("Template:") { 10 } else { 0 }).put("title", title)
 }
 
-fn site_info() -> Text {
+fn site_info(language: Text?) -> Text {
   var namespaces = json.object()
   for namespace in samples.namespaces() {
     info =
@@ -190,8 +193,13 @@ fn site_info() -> Text {
     namespaces = namespaces.raw("{namespace.id}", info.finish())
   }
 
+  var answer = json.object()
+  if language is some(code) {
+    answer = answer.raw("general", json.object().put("lang", code).finish())
+  }
+
   words = samples.words()
-  json.object()
+  answer
     .raw("namespaces", namespaces.finish())
     .raw("namespacealiases", "[]")
     .raw_list(

@@ -63,6 +63,12 @@ fn Expander.evaluate(edit self, id: Str, first: Str?, parts: [Part], frame: Fram
     } else {
       subject
     }
+    "formatnum" if @site.language == "en" => if parts.is_empty() {
+      numbers.with_commas(subject)
+    } else {
+      plain = try numbers.without_commas(subject)
+      if parts.size == 1 and @branch(parts, 0, frame) == "R" { plain } else { none }
+    }
     "lc" => unicode.lower(subject)
     "uc" => unicode.upper(subject)
     "lcfirst" => unicode.lower(subject.first_chars(1)) + subject[subject.first_chars(1).size..]

@@ -538,6 +538,14 @@ test "an expression that isn't worked out leaves the page unchecked" {
   })
 }
 
+test "formatnum is only worked out if the wiki says that it's in English" {
+  Peers.language = each<Text?>("en", "de", "en-gb", none)
+  with_wiki([("Template:T", `{{formatnum:{{{1}}}}}`), ("A", `{{T|1234567.8915}}`)], () => {
+    named = kinds(preview("--all T", "1,234,567.8915"))
+    expect (if Peers.language == "en" { named.unchanged } else { named.unchecked }) == ["A"]
+  })
+}
+
 test "moving a threshold only changes the pages between the two" {
   with_wiki(
     [

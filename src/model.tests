@@ -19,6 +19,7 @@ pub table Function | spelling: Str {
   expression       | "#expr"
   if_expression    | "#ifexpr"
   if_error         | "#iferror"
+  format_number    | "formatnum"
   date             | "#time"
   if_exists        | "#ifexist"
   lua              | "#invoke"
@@ -288,7 +289,7 @@ fn Scope.as_written(
   left.plus(Result { text: "›" })
 }
 
-// The last three functions only have stand-ins.
+// What the program leaves unworked only has stand-ins.
 fn Scope.answer(self, function: Function, subject: Result, branches: [Branch]) -> Result {
   if not subject.is_known() { fail Unworked {} }
   (start, rest) = (subject.text.first_chars(1), subject.text[subject.text.first_chars(1).size..])
@@ -307,8 +308,10 @@ fn Scope.answer(self, function: Function, subject: Result, branches: [Branch]) -
     :expression | :if_expression => @calculated(function, subject, branches)
     :if_error if @catches(subject) => nth(branches, 0)
     :if_error => if branches.size > 1 { nth(branches, 1) } else { subject }
+    :format_number
+      if branches.is_empty() and sums.with_commas(subject.text) is some(text) => Result { text }
     _ if not @works_out_all => fail Unworked {}
-    :date => Result { text: "{unmarked(subject.text).size % 2}" }
+    :date | :format_number => Result { text: "{unmarked(subject.text).size % 2}" }
     :if_exists => nth(branches, unmarked(subject.text).size % 2)
     :lua => nth(branches, 0).plus(@values.get("a") else Result {}).trimmed()
   }

@@ -1,4 +1,5 @@
-// The numbers in an expression, which are rounded and written as MediaWiki's PHP does it.
+// The numbers in an expression, which are rounded and written as MediaWiki's PHP does it, and the
+// commas that formatnum gives a number in English.
 
 // Only `trunc`, `mod` and the tests make whole numbers. They keep all their digits, and have no -0.
 pub type Number = whole(Int) | real(F64)
@@ -78,4 +79,28 @@ fn Digits.rounded(self, places: Int) -> Digits {
   if places < -@exponent - 17 { return Digits { value: 0, exponent: 0 } }
   unit = 10.pow(-@exponent - places)
   Digits { value: (@value + unit / 2) / unit, exponent: -places }
+}
+
+// These two return none for anything but an unsigned decimal number.
+pub fn with_commas(number: Str) -> Text? {
+  if not is_unsigned_decimal(number) { return none }
+  whole = number.cut('.').0
+  var text = ""
+  for index, digit in whole.bytes {
+    if index > 0 and (whole.size - index) % 3 == 0 { text.push(',') }
+    text.push(digit)
+  }
+
+  text + number[whole.size..]
+}
+
+pub fn without_commas(number: Str) -> Text? {
+  whole = number.cut('.').0
+  plain = whole.replace(",", "") + number[whole.size..]
+  if is_unsigned_decimal(plain) { plain } else { none }
+}
+
+fn is_unsigned_decimal(text: Str) -> Bool {
+  digits = text.bytes.count(byte => byte.is_digit())
+  digits > 0 and text.size - digits == min(text.count("."), 1)
 }

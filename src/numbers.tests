@@ -53,3 +53,17 @@ test "rounding agrees with whole-number arithmetic" (thousandths: i32) {
   wanted = (Int(thousandths).abs() * 2 + unit) / (unit * 2) * unit * Int(thousandths).sign()
   expect rounded(F64(thousandths) / 1000.0, 3 - dropped) == F64(wanted) / 1000.0
 }
+
+test "commas go in the whole part, and come out again" (whole: u64) {
+  number = Int(whole >> each(1, 20, 40, 54))
+  fraction: Text = each("", ".", ".89150")
+  expect with_commas("{number}{fraction}") == "{number.with_commas()}{fraction}"
+  expect without_commas("{number.with_commas()}{fraction}") == "{number}{fraction}"
+}
+
+test "only an unsigned decimal number has its commas put in or taken out" {
+  other =
+    each("", ".", ",", "-1000", "+1000", "1.2.3", "1e9", "1 000", "1000 km", "1.000,5", "١٢٣٤")
+  expect with_commas(other) is none and without_commas(other) is none
+  expect with_commas("1,000") is none and with_commas("0012") == "0,012"
+}

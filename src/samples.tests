@@ -50,6 +50,7 @@ pub fn site() -> Site {
     namespaces: Namespaces(namespaces()),
     tags: Set.of(["imagemap", "nowiki", "poem", "ref"]),
     words: Words(words()),
+    language: "en",
   }
 }
 

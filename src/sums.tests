@@ -82,3 +82,16 @@ fn written(value: F64) -> Sum {
   fixed = value.to_fixed(places)
   :number(if places == 0 { fixed } else { fixed.trim_end_chars("0").trim_suffix(".") })
 }
+
+// What formatnum makes of a number. A drawn wiki never gives it `R`.
+pub fn with_commas(text: Str) -> Text? {
+  if not text.char_list().all(c => is_numeral(c)) or text.to_float() is none { return none }
+  (whole, fraction) = text.cut('.')
+  var grouped = "", rest = whole
+  while rest.size > 3 {
+    grouped = ",{rest.last_bytes(3)}{grouped}"
+    rest = rest[..rest.size - 3]
+  }
+
+  "{rest}{grouped}{fraction.map(digits => ".{digits}") else ""}"
+}

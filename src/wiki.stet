@@ -33,7 +33,10 @@ pub fn connect(url: Url) -> Wiki {
 
   reply = api.query<SiteInfo>([
     ("meta", "siteinfo"),
-    ("siprop", "namespaces|namespacealiases|magicwords|functionhooks|variables|extensiontags"),
+    (
+      "siprop",
+      "general|namespaces|namespacealiases|magicwords|functionhooks|variables|extensiontags",
+    ),
     ("curtimestamp", "1"),
   ])
   now = reply.now else fail WikiError { message: "the wiki didn't say what time it is" }
@@ -234,6 +237,7 @@ fn Api.query_all<T: Json + Owned>(self, fields: [(Str, Str)], handle: fn(T)) {
 // ## Answers
 
 data SiteInfo is Json {
+  general: GeneralInfo?,
   namespaces: Map<Text, NamespaceInfo>,
   namespacealiases: List<NamespaceAlias>,
   magicwords: List<WordInfo>,
@@ -241,6 +245,8 @@ data SiteInfo is Json {
   variables: List<Text>,
   extensiontags: List<Text>,
 }
+
+data GeneralInfo is Json { lang: Text? }
 
 data NamespaceInfo is Json {
   id: Int,
@@ -276,7 +282,12 @@ fn SiteInfo.to_site(self) -> Site {
   })
 
   tags = @extensiontags.map(tag => tag.trim_prefix("<").trim_suffix(">").lower_ascii())
-  Site { namespaces: Namespaces(namespaces), tags: Set.of(tags), words: Words(words) }
+  Site {
+    namespaces: Namespaces(namespaces),
+    tags: Set.of(tags),
+    words: Words(words),
+    language: @general?.lang,
+  }
 }
 
 data Usage is Json { normalized: List<Respelling> = [], pages: List<UsedPage> }
