@@ -1,6 +1,7 @@
 // Expands one page with both wordings, and says what the proposal does to it.
 import ./differences { Difference, Value }
 import ./expansion { Expansion, Obstacle, Outcome }
+import ./outputs { Breakage }
 import ./sites { Site }
 import ./snapshots { Page, Snapshot, View, Wording }
 import ./supplied
@@ -33,6 +34,7 @@ const max_loops_of_an_age = 10
 pub data Finding {
   verdict: Verdict,
   differences: List<Difference> = [],
+  breakages: List<Breakage> = [],
   loops: LoopList = LoopList {},
   ignored: List<Value> = [],
 }
@@ -157,7 +159,8 @@ fn expand(site: Site, view: View, page: Frozen<Page>, verbatim_tag: Str? = none)
 }
 
 // On the template's own page, the calls are part of the wording. One in the old text can't be
-// matched with one in the new, so no value is called ignored there.
+// matched with one in the new, so no value is called ignored there. Nor is it said to break, since
+// it shows its own blanks unfilled.
 fn conclude(before: Outcome, after: Outcome, is_template: Bool) -> Progress {
   // A page is called unchanged just when both expansions are complete and equal, and hide nothing.
   claim (result is :done(found) and found.verdict is :unchanged) == are_alike((before, after))
@@ -204,12 +207,17 @@ fn conclude(before: Outcome, after: Outcome, is_template: Bool) -> Progress {
       verdict: :unchecked(:blocked(:proposed, obstacle)),
       loops: loops(before, after),
     })
-    (:expanded(a), :expanded(b)) => :done(Finding {
-      verdict: verdict(a, b),
-      differences: differences_of(a, b),
-      loops: loops(before, after),
-      ignored: if is_template { [] } else { supplied.newly_ignored(a.reads, b.reads) },
-    })
+    (:expanded(a), :expanded(b)) => {
+      judgment = verdict(a, b)
+      can_break = judgment is :changed and not is_template
+      :done(Finding {
+        verdict: judgment,
+        differences: differences_of(a, b),
+        breakages: if can_break { outputs.more_shown(a.trace, b.trace) } else { [] },
+        loops: loops(before, after),
+        ignored: if is_template { [] } else { supplied.newly_ignored(a.reads, b.reads) },
+      })
+    }
   }
 }
 

@@ -149,6 +149,50 @@ test "a loop is put down to the wording that has it" {
     == [Loop { chain, age: :seen_before }]
 }
 
+fn broken(current: Str, proposed: Str, text: Str) -> Text {
+  finding(current, proposed, text).breakages
+    .map(breakage => match breakage {
+      :unfilled(name) => name
+      :missing(page) => page.text
+      :error(message) => message
+    })
+    .join(", ")
+}
+
+test "a breakage counts if it reaches the text, by whatever way" {
+  cases: [(Str, Str)] = [
+    (`{{{ x }}}{{Gone|{{{y}}}}}{{#ifexpr:1/0}}`, "x, Template:Gone, Division by zero."),
+    (`{{Stray}}`, "Template:Gone"),
+    (`{{First|1={{uc:{{{x}}}}}}}`, "x"),
+    (`{{#switch:a|b|{{{x}}}}}`, "x"),
+    (`{{#iferror:{{{x}}}|a}}`, "x"),
+    (`{{Flag {{{x}}}}}`, "x"),
+    (`<ref>{{{1}}}</ref>`, "1"),
+    (`{{#expr:{{#expr:1/0}}}}`, "Expression error: Unexpected < operator."),
+    (`{{{1}}}{{{x|}}}{{First|a|{{Gone}}}}`, ""),
+    (`{{#iferror:{{{x}}}{{#expr:1/0}}|b}}`, ""),
+    (`{{#ifeq:{{{x}}}|{{Gone}}|b|c}}{{#switch:{{{x}}}|{{Gone}}=b}}`, ""),
+    (`b{{formatnum:{{{x}}}}}{{#invoke:M|{{Gone}}}}`, ""),
+    (`{<!---->{<!---->{x}}}<strong class="error">Division by zero.</strong>`, ""),
+  ]
+  for (proposed, wanted) in cases { expect broken("a", proposed, `{{T|}}`) == wanted }
+}
+
+test broken {
+  `{{{x}}}`, `b{{{x}}}`, `{{T}}`                => ""
+  `{{{x}}}`, `{{{x}}}{{{x}}}`, `{{T}}`          => "x"
+  `{{{x}}}{{{x}}}`, `{{{y}}}{{{x}}}`, `{{T}}`   => "y"
+  `{{{1}}}`, `{{{1}}}{{{1}}}`, `{{T|{{Gone}}}}` => "Template:Gone"
+  `b[[:Template:Gone]]`, `c{{Gone}}`, `{{T}}`   => "Template:Gone"
+  `[[:Template:Gone]]`, `{{Gone}}`, `{{T}}`     => ""
+  `{{#time:Y}}`, `{{{x}}}`, `{{T}}`             => ""
+}
+
+test "the template's own page never breaks" {
+  found = finding("a", `{{{x}}}{{Gone}}`, "a", "TM:T")
+  expect found.verdict == :changed and found.breakages.is_empty()
+}
+
 fn ignored(current: Str, proposed: Str, text: Str) -> Text {
   finding(current, proposed, text).ignored.map(value => "{value.name}={value.text}").join(" ")
 }
@@ -230,6 +274,12 @@ fn check_drawn(site: Site, seed: i128) {
     for difference in finding.differences {
       expect difference.forms.all(form => form.removed != form.added)
     }
+
+    expect Set.of(finding.breakages.map(breakage => match breakage {
+      :unfilled(blank) => "“{blank}” is left unfilled"
+      :missing(absent) => "{absent} doesn't exist"
+      :error(message) => message
+    })) == if finding.verdict is :changed { drawn.breakages(name) } else { Set() }
 
     expect drawn.allows(name, match finding.verdict {
       :changed => :changed

@@ -59,6 +59,15 @@ fn Drawn.allows_if(self, title: Str, kind: Kind, unexpanded: [Tag]) -> Bool {
   }
 }
 
+// Returns what the page is to be listed as breaking, if it's changed.
+pub fn Drawn.breakages(self, title: Str) -> Set<Text> {
+  if title == template { return Set() }
+  (before, after) = (@current.show(title).breakages, @proposed.show(title).breakages)
+  Set.of(
+    after.filter(one => after.count(other => other == one) > before.count(other => other == one))
+  )
+}
+
 // A test that fails shows what it logged.
 fn Drawn.log(self) {
   for title in @current.pages.keys().reversed() {

@@ -5,11 +5,12 @@ import unicode
 import ./arithmetic
 import ./errors
 import ./numbers
+import ./outputs { Output, Trace }
 import ./sites { Site }
 import ./snapshots { Page, View }
 import ./supplied { Reads, Route }
 import ./titles { Title }
-import ./unknowns { cleaned, is_known, separator, trimmed }
+import ./unknowns { cleaned, is_known, separator }
 import ./wikitext { Blank, Call, Node, Nodes, Part }
 
 // Each is a chain of calls that ends where it began.
@@ -20,6 +21,7 @@ pub type Loops = Set<List<Title>>
 // something else. `missing` is the first name that it called and found no page for.
 pub data Expansion {
   text: Text,
+  trace: Trace,
   loops: Loops,
   blind_spot: Text?,
   guessed_tags: Set<Text>,
@@ -62,7 +64,7 @@ pub fn expand(
   verbatim_tag: Str? = none,
 ) -> Outcome {
   var expander = Expander { site, view, page, verbatim_tag }
-  text = expander.expand(nodes, page_frame) catch obstacle {
+  output = expander.expand(nodes, page_frame) catch obstacle {
     // An obstacle may lie on a branch that the missing pages will rule out.
     if not expander.needed.is_empty() { return :needs(expander.needed) }
     return :blocked(expander.lack else obstacle, expander.loops)
@@ -70,8 +72,10 @@ pub fn expand(
 
   if not expander.needed.is_empty() { return :needs(expander.needed) }
   if expander.lack is some(obstacle) { return :blocked(obstacle, expander.loops) }
+  (text, trace) = output.into_parts()
   :expanded(Expansion {
     text,
+    trace,
     loops: expander.loops,
     blind_spot: expander.blind_spot,
     guessed_tags: expander.guessed_tags,
@@ -88,7 +92,7 @@ type FrameId = Size
 const page_frame = 0
 
 // An argument is only expanded when it's first read, and `value` then keeps the result.
-type Argument { nodes: Nodes, is_named: Bool, value: Text? = none }
+type Argument { nodes: Nodes, is_named: Bool, value: Output? = none }
 type Arguments = Map<Text, Argument>
 
 type Expander {
@@ -113,114 +117,136 @@ fn Expander.spend(edit self, work: Int) {
   if @work > max_work { fail Obstacle.too_large }
 }
 
-fn Expander.expand(edit self, nodes: Nodes, frame: FrameId) -> Text {
+fn Expander.expand(edit self, nodes: Nodes, frame: FrameId) -> Output {
   if @depth > wikitext.max_nesting { fail Obstacle.too_deep }
   @depth += 1
-  var text = ""
-  @add_nodes(edit text, nodes, frame)
-  @spend(text.size)
+  var output = Output("")
+  @add_nodes(edit output, nodes, frame)
+  @spend(output.text.size)
   @depth -= 1
-  text
+  output
 }
 
-fn Expander.add_nodes(edit self, edit text: Text, nodes: Nodes, frame: FrameId) {
+fn Expander.add_nodes(edit self, edit output: Output, nodes: Nodes, frame: FrameId) {
   for node in nodes.value {
     match node {
-      :text(plain) => text.add(plain)
-      :call(call) => text.add(@expand_call(call, frame))
-      :blank(blank) => text.add(@fill(blank, frame))
-      :detached(content) => text.add(@expand_in(content, Frame { template: none, caller: frame }).0)
-      :unfamiliar(content) if @verbatim_tag == content.name => text.add(content.written)
+      :text(plain) => output.add_text(plain)
+      :call(call) => output.add(@expand_call(call, frame))
+      :blank(blank) => output.add(@fill(blank, frame))
+      :detached(content) =>
+        output.add(@expand_in(content, Frame { template: none, caller: frame }).0)
+      :unfamiliar(content) if @verbatim_tag == content.name => output.add_text(content.written)
       :unfamiliar(content) => {
-        start = text.size
-        @add_nodes(edit text, content.nodes, frame)
-        if text[start..] != content.written { @guessed_tags.add(content.name) }
+        start = output.text.size
+        @add_nodes(edit output, content.nodes, frame)
+        if output.text[start..] != content.written { @guessed_tags.add(content.name) }
       }
       :too_deep => fail Obstacle.too_deep
     }
 
-    if text.size > max_text_bytes { fail Obstacle.too_large }
+    if output.text.size > max_text_bytes { fail Obstacle.too_large }
   }
 
   @spend(work_per_node * nodes.value.size)
 }
 
-// Returns the text, and the frame as the expansion left it.
-fn Expander.expand_in(edit self, nodes: Nodes, take frame: Frame) -> (Text, Frame) {
+// Returns the output, and the frame as the expansion left it.
+fn Expander.expand_in(edit self, nodes: Nodes, take frame: Frame) -> (Output, Frame) {
   @frames.push(frame)
-  text = @expand(nodes, @frames.size - 1)
-  (text, @frames.pop() else panic("each expansion removes the frames that it adds"))
+  output = @expand(nodes, @frames.size - 1)
+  (output, @frames.pop() else panic("each expansion removes the frames that it adds"))
 }
 
 // `mark` goes before the `=`.
-fn Expander.expand_part(edit self, part: Part, frame: FrameId, mark: Str = "") -> Text {
-  name = part.name else return @expand(part.value, frame)
-  "{@expand(name, frame)}{mark}={@expand(part.value, frame)}"
+fn Expander.expand_part(edit self, part: Part, frame: FrameId, mark: Str = "") -> Output {
+  var output = @expand(part.name else return @expand(part.value, frame), frame)
+  output.add_after("{mark}=", @expand(part.value, frame))
+  output
 }
 
-fn Expander.fill(edit self, blank: Blank, frame: FrameId) -> Text {
+fn Expander.fill(edit self, blank: Blank, frame: FrameId) -> Output {
   name = @expand(blank.name, frame)
-  if not is_known(name) {
-    default = blank.default.map(nodes => "{separator}|{@expand(nodes, frame)}") else ""
-    return unknowns.loosely_marked("\{\{\{{name}{default}\}\}\}{@read_all_arguments(frame)}")
+  if is_known(name.text) {
+    if @read_argument(name.text.trim(), frame) is some(value) { return value }
+    if blank.default is some(default) { return @expand(default, frame) }
   }
 
-  if @read_argument(name.trim(), frame) is some(value) { return value }
-  if blank.default is some(default) { @expand(default, frame) } else { "\{\{\{{name}\}\}\}" }
+  var written = Output("")
+  written.add_after(`{{{`, name)
+  if blank.default is some(default) { written.add_after("{separator}|", @expand(default, frame)) }
+  written.add_text(`}}}`)
+  if is_known(name.text) { return written.showing(:unfilled(name.text.trim())) }
+
+  written.add(@read_all_arguments(frame))
+  written.unworked(is_loose: true)
 }
 
-fn Expander.read_argument(edit self, name: Str, frame: FrameId) -> Text? {
+fn Expander.read_argument(edit self, name: Str, frame: FrameId) -> Output? {
   argument = try @frames[frame].arguments.get(name)
   if argument.value is some(value) { return value }
 
   caller = @frames[frame].caller else panic("only a call has arguments")
   expanded = @expand(argument.nodes, caller)
-  value: Text = if argument.is_named { trimmed(expanded) } else { expanded }
+  value = if argument.is_named { expanded.trimmed() } else { expanded }
   @frames[frame].arguments[name].value = value
   value
 }
 
 // For something unknown that may read any of the frame's arguments, and so depends on them all.
-fn Expander.read_all_arguments(edit self, frame: FrameId) -> Text {
-  var text = ""
+fn Expander.read_all_arguments(edit self, frame: FrameId) -> Output {
+  var output = Output("")
   for name in @frames[frame].arguments.keys() {
     value = @read_argument(name, frame) else panic("the name is one of the frame's")
-    @spend(work_per_node + value.size)
-    text.add("{separator}|{name}{separator}={value}")
+    @spend(work_per_node + value.text.size)
+    output.add_after("{separator}|{name}{separator}=", value)
   }
 
-  text
+  output
 }
 
-fn Expander.expand_call(edit self, call: Call, frame: FrameId) -> Text {
+fn Expander.expand_call(edit self, call: Call, frame: FrameId) -> Output {
   @spend(work_per_call + work_per_node * call.parts.size)
   name = @expand(call.name, frame)
-  text = match @site.callee(name, not call.parts.is_empty(), @page) {
+  output = match @site.callee(name.text, not call.parts.is_empty(), @page) {
     :template(title) if title.namespace < 0 => @leave_unknown(name, call, frame)  // a special page
     :template(title) => @include(title, name, call, frame)
     :function(id, first) => @call_function(id, first, name, call, frame)
-    :invalid if is_known(name) => @as_written(name, call, frame)
+    :invalid if is_known(name.text) => @as_written(name, call, frame)
     :invalid => @leave_blind_spot(computed_name, name, call, frame)
   }
 
   // Once a page is needed, this text will be thrown away, so it isn't worth spacing.
-  if call.starts_line or not @needed.is_empty() { text } else { unknowns.with_line_for_block(text) }
+  if call.starts_line or not @needed.is_empty() { output } else { output.with_line_for_block() }
 }
 
 // Returns the call itself, with its parts expanded, and with `mark` before each separator.
-fn Expander.as_written(edit self, name: Str, call: Call, frame: FrameId, mark: Str = "") -> Text {
-  var text = "\{\{{name}"
-  for part in call.parts { text.add("{mark}|{@expand_part(part, frame, mark)}") }
-  text + `}}`
+fn Expander.as_written(
+  edit self,
+  name: Output,
+  call: Call,
+  frame: FrameId,
+  mark: Str = "",
+) -> Output {
+  var output = Output("")
+  output.add_after(`{{`, name)
+  for part in call.parts { output.add_after("{mark}|", @expand_part(part, frame, mark)) }
+  output.add_text(`}}`)
+  output
 }
 
-fn Expander.leave_unknown(edit self, name: Str, call: Call, frame: FrameId) -> Text {
-  unknowns.marked(@as_written(name, call, frame, separator))
+fn Expander.leave_unknown(edit self, name: Output, call: Call, frame: FrameId) -> Output {
+  @as_written(name, call, frame, separator).unworked()
 }
 
 const computed_name = "a name that can't be worked out"
 
-fn Expander.leave_blind_spot(edit self, what: Str, name: Str, call: Call, frame: FrameId) -> Text {
+fn Expander.leave_blind_spot(
+  edit self,
+  what: Str,
+  name: Output,
+  call: Call,
+  frame: FrameId,
+) -> Output {
   if @blind_spot is none { @blind_spot = what }
   @leave_unknown(name, call, frame)
 }
@@ -258,9 +284,9 @@ fn Expander.follow(edit self, title: Title, edit is_template: Bool) -> Destinati
   }
 }
 
-fn Expander.include(edit self, title: Title, name: Str, call: Call, frame: FrameId) -> Text {
+fn Expander.include(edit self, title: Title, name: Output, call: Call, frame: FrameId) -> Output {
   var is_template = false
-  (text, arguments) = match @follow(title, edit is_template) {
+  (output, arguments) = match @follow(title, edit is_template) {
     :page(page) => if @loop_through(page.title, frame) is some(chain) {
       (@report_loop(chain), Arguments())
     } else {
@@ -281,7 +307,7 @@ fn Expander.include(edit self, title: Title, name: Str, call: Call, frame: Frame
     }
     :missing(absent) => {
       if @missing is none { @missing = absent }
-      ("[[:{cleaned(title.text)}]]", Arguments())
+      (Output("[[:{cleaned(title.text)}]]").showing(:missing(absent)), Arguments())
     }
     :circle(chain) => (@report_loop(chain), Arguments())
     :not_fetched(needed) => {
@@ -297,14 +323,15 @@ fn Expander.include(edit self, title: Title, name: Str, call: Call, frame: Frame
   }
 
   if is_template { @record_reads(arguments, call, frame) }
-  text
+  output
 }
 
 fn Expander.record_reads(edit self, arguments: Arguments, call: Call, frame: FrameId) {
   var route: Route = @ancestry(frame).map(id => (@frames[id].template, @frames[id].position))
   route.push((none, call.position))
   @spend(work_per_node * route.size)
-  @reads[route] = Map.of_pairs(arguments.filter_map((name, argument) => (name, try argument.value)))
+  @reads[route] =
+    Map.of_pairs(arguments.filter_map((name, argument) => (name, try argument.value?.text)))
 }
 
 // Unnamed arguments are numbered from 1, and the last of the same name wins.
@@ -312,7 +339,7 @@ fn Expander.bind(edit self, parts: [Part], frame: FrameId) -> Arguments {
   var arguments = Arguments(), number = 0
   for part in parts {
     if part.name is some(name) {
-      arguments[@expand(name, frame).trim()] = Argument { nodes: part.value, is_named: true }
+      arguments[@expand(name, frame).text.trim()] = Argument { nodes: part.value, is_named: true }
     } else {
       number += 1
       arguments["{number}"] = Argument { nodes: part.value, is_named: false }
@@ -336,7 +363,7 @@ fn Expander.loop_through(self, template: Title, frame: FrameId) -> List<Title>? 
   @ancestry(frame).filter(id => id >= first).filter_map(id => @frames[id].template) + [template]
 }
 
-fn Expander.report_loop(edit self, chain: [Title]) -> Text {
+fn Expander.report_loop(edit self, chain: [Title]) -> Output {
   @loops.add(copy chain)
-  `<span class="error">Template loop detected: ` + "[[{cleaned(chain[0].text)}]]</span>"
+  Output(`<span class="error">Template loop detected: ` + "[[{cleaned(chain[0].text)}]]</span>")
 }

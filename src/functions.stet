@@ -14,30 +14,40 @@ fn Expander.call_function(
   edit self,
   id: Str,
   first: Str?,
-  name: Str,
+  name: Output,
   call: Call,
   frame: FrameId,
-) -> Text {
-  if @evaluate(id, first, call.parts, frame) is some(result) { return result }
+) -> Output {
+  if @evaluate(id, first, name, call.parts, frame) is some(result) { return result }
   if self_contained.has(id) or @site.words.is_variable(id) {
     return @leave_unknown(name, call, frame)
   }
 
   // A Lua module can also read the arguments of the template that invokes it.
-  written = @leave_blind_spot(id, name, call, frame)
-  if id == "#invoke" { unknowns.marked(written + @read_all_arguments(frame)) } else { written }
+  var written = @leave_blind_spot(id, name, call, frame)
+  if id != "#invoke" { return written }
+  written.add(@read_all_arguments(frame))
+  written.unworked()
 }
 
-// Returns none for any other function, or if the answer hangs on something unknown.
-fn Expander.evaluate(edit self, id: Str, first: Str?, parts: [Part], frame: FrameId) -> Text? {
-  subject = first else return cleaned(try variable(id, @page))
+// Returns none for any other function, or if the answer hangs on something unknown. `first` is the
+// end of `name`, so any breakage in `name` is in that.
+fn Expander.evaluate(
+  edit self,
+  id: Str,
+  first: Str?,
+  name: Output,
+  parts: [Part],
+  frame: FrameId,
+) -> Output? {
+  subject = first else return Output(cleaned(try variable(id, @page)))
   if not is_known(subject) { return none }
   match id {
     "#if" => @branch(parts, if subject.is_empty() { 1 } else { 0 }, frame)
     "#ifeq" => {
       other = @branch(parts, 0, frame)
-      if not is_known(other) { return none }
-      @branch(parts, if try @matches(subject, other) { 1 } else { 2 }, frame)
+      if not is_known(other.text) { return none }
+      @branch(parts, if try @matches(subject, other.text) { 1 } else { 2 }, frame)
     }
     "#switch" => @switch(subject, parts, frame)
     // The wiki has put a marker in place of a tag, and these see only that.
@@ -48,31 +58,39 @@ fn Expander.evaluate(edit self, id: Str, first: Str?, parts: [Part], frame: Fram
       // The wiki expands these, and drops them.
       for part in parts { _ = @expand_part(part, frame) }
       match answer {
-        :value(text, _) => text
-        :error(message) => errors.written(message)
+        :value(text, _) => Output(text)
+        :error(message) => failure(message)
       }
     }
     "#ifexpr" => match try arithmetic.evaluate(subject) {
       :value(_, is_true) => @branch(parts, if is_true { 0 } else { 1 }, frame)
-      :error(message) => errors.written(message)
+      :error(message) => failure(message)
     }
     "#iferror" => if try errors.is_in(subject, @site.tags) {
       @branch(parts, 0, frame)
     } else if parts.size > 1 {
       @branch(parts, 1, frame)
     } else {
-      subject
+      name.rewritten(subject)
     }
     "formatnum" if @site.language == "en" => if parts.is_empty() {
-      numbers.with_commas(subject)
+      Output(try numbers.with_commas(subject))
     } else {
       plain = try numbers.without_commas(subject)
-      if parts.size == 1 and @branch(parts, 0, frame) == "R" { plain } else { none }
+      if parts.size == 1 and @branch(parts, 0, frame).text == "R" { Output(plain) } else { none }
     }
-    "lc" => unicode.lower(subject)
-    "uc" => unicode.upper(subject)
-    "lcfirst" => unicode.lower(subject.first_chars(1)) + subject[subject.first_chars(1).size..]
-    "ucfirst" => titles.capitalized(subject)
+    else => name.rewritten(try recased(id, subject))
+  }
+}
+
+fn failure(message: Str) -> Output { Output(errors.written(message)).showing(:error(message)) }
+
+fn recased(id: Str, text: Str) -> Text? {
+  match id {
+    "lc" => unicode.lower(text)
+    "uc" => unicode.upper(text)
+    "lcfirst" => unicode.lower(text.first_chars(1)) + text[text.first_chars(1).size..]
+    "ucfirst" => titles.capitalized(text)
     else => none
   }
 }
@@ -102,29 +120,29 @@ fn escaped(name: Str) -> Text {
   text
 }
 
-fn Expander.branch(edit self, parts: [Part], index: Int, frame: FrameId) -> Text {
-  trimmed(@expand_part(parts.get(index) else return "", frame))
+fn Expander.branch(edit self, parts: [Part], index: Int, frame: FrameId) -> Output {
+  @expand_part(parts.get(index) else return Output(""), frame).trimmed()
 }
 
 // A case with no `=` shares the next one's result. If it's the last, it's the default.
-fn Expander.switch(edit self, subject: Str, cases: [Part], frame: FrameId) -> Text? {
+fn Expander.switch(edit self, subject: Str, cases: [Part], frame: FrameId) -> Output? {
   var has_matched = false, is_default = false, default: Nodes? = none
   for index, case in cases {
-    if has_matched and case.name is not none { return trimmed(@expand(case.value, frame)) }
+    if has_matched and case.name is not none { return @expand(case.value, frame).trimmed() }
 
-    label = trimmed(@expand(case.name else case.value, frame))
+    label = @expand(case.name else case.value, frame).trimmed()
     if case.name is none and index == cases.size - 1 { return label }
-    if not is_known(label) { return none }
+    if not is_known(label.text) { return none }
 
-    has_matched = has_matched or (try @matches(subject, label))
-    is_default = is_default or @site.words.strip("default", label) == ""
+    has_matched = has_matched or (try @matches(subject, label.text))
+    is_default = is_default or @site.words.strip("default", label.text) == ""
     if case.name is none { continue }
-    if has_matched { return trimmed(@expand(case.value, frame)) }
+    if has_matched { return @expand(case.value, frame).trimmed() }
     if is_default { default = case.value }
     is_default = false
   }
 
-  trimmed(@expand(default else return "", frame))
+  @expand(default else return Output(""), frame).trimmed()
 }
 
 // On the wiki, a tag such as <ref> equals itself but not another that's written alike. That can't

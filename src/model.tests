@@ -89,9 +89,11 @@ fn written(parts: [Part]) -> Text {
 pub data Supplied { place: Text, name: Text, text: Text }
 
 // A text, and what went into making it: the loops, the places where the template was called, and
-// the values that it read there. It's blind if something unworked could hide a change.
+// the values that it read there. It's blind if something unworked could hide a change. `breakages`
+// has the report's words for each one that the text shows.
 pub data Result {
   text: Text = "",
+  breakages: List<Text> = [],
   loops: Set<List<Text>> = Set(),
   calls: Set<Text> = Set(),
   reads: Set<Supplied> = Set(),
@@ -119,6 +121,7 @@ fn Result.has_tag(self) -> Bool { @text.contains("«") }
 fn Result.after(self, other: Result) -> Result {
   Result {
     text: @text,
+    breakages: @breakages,
     loops: @loops.union(other.loops),
     calls: @calls.union(other.calls),
     reads: @reads.union(other.reads),
@@ -128,7 +131,7 @@ fn Result.after(self, other: Result) -> Result {
 }
 
 fn Result.plus(self, other: Result) -> Result {
-  Result { ..@after(other), text: @text + other.text }
+  Result { ..@after(other), text: @text + other.text, breakages: @breakages + other.breakages }
 }
 
 fn Result.trimmed(self) -> Result { Result { ..self, text: @text.trim() } }
@@ -163,8 +166,9 @@ fn Scope.expand(self, pieces: [Piece]) -> Result {
     total = total.plus(match piece {
       :word(word) => Result { text: word }
       :escape(sign) => Result { text: if sign == "!" { "|" } else { "=" } }
-      :blank(name, default) =>
-        @values.get(name) else here.expand(default else [:word(wikitext([piece]))])
+      :blank(name, some(default)) => @values.get(name) else here.expand(default)
+      :blank(name, none) => @values.get(name)
+        else Result { text: wikitext([piece]), breakages: ["“{name}” is left unfilled"] }
       :call(title, parts) => on_its_line(here.call(title, parts), starts_line)
       :function(function, subject, parts) =>
         on_its_line(here.run(function, subject, parts), starts_line)
@@ -216,8 +220,12 @@ fn Scope.call(self, title: Text, parts: [Part]) -> Result {
 // `way` goes from the page that's named, through any redirects, to the one that's included.
 fn Scope.include(self, way: [Text], parts: [Part]) -> Result {
   reached = way[way.size - 1]
-  page = @wiki.pages.get(reached)
-    else return Result { text: "[[:{way[0]}]]", calls_missing_page: true }
+  page = @wiki.pages.get(reached) else return Result {
+    text: "[[:{way[0]}]]",
+    breakages: ["{reached} doesn't exist"],
+    calls_missing_page: true,
+  }
+
   if @callers.find(reached) is some(first) { return looped(@callers[first..] + [reached]) }
 
   var values = Map<Text, Result>()
@@ -286,7 +294,7 @@ fn Scope.as_written(
     for name, value in @values { left = left.plus(Result { text: "|{name}=" }).plus(value) }
   }
 
-  left.plus(Result { text: "›" })
+  Result { ..left, text: left.text + "›", breakages: [] }
 }
 
 // What the program leaves unworked only has stand-ins.
@@ -302,9 +310,12 @@ fn Scope.answer(self, function: Function, subject: Result, branches: [Branch]) -
     }
     :switch => @switched(subject, branches)
     :lower | :upper if subject.has_tag() and not @works_out_all => fail Unworked {}
-    :lower | :upper => Result { text: outside_tags(subject.text, to_upper: function is :upper) }
-    :lower_first => Result { text: start.lower_ascii() + rest }
-    :upper_first => Result { text: start.upper_ascii() + rest }
+    :lower | :upper => Result {
+      ..subject,
+      text: outside_tags(subject.text, to_upper: function is :upper),
+    }
+    :lower_first => Result { ..subject, text: start.lower_ascii() + rest }
+    :upper_first => Result { ..subject, text: start.upper_ascii() + rest }
     :expression | :if_expression => @calculated(function, subject, branches)
     :if_error if @catches(subject) => nth(branches, 0)
     :if_error => if branches.size > 1 { nth(branches, 1) } else { subject }
@@ -328,6 +339,7 @@ fn Scope.calculated(self, function: Function, subject: Result, branches: [Branch
       text: `<strong class="error">`
         + message.replace(`"`, "&quot;").replace("<", "&lt;")
         + "</strong>",
+      breakages: [message],
     }
   }
 
