@@ -3,6 +3,7 @@ import printf
 import ./comparison { Finding, Loop, LoopAge, Reason }
 import ./differences { Change, Example, Excerpt }
 import ./expansion { Obstacle }
+import ./outputs { Breakage }
 import ./survey { Survey }
 import ./titles { Title }
 
@@ -19,6 +20,7 @@ pub fn text(found: Survey, detail: Detail) -> Text {
 
   var report = Report { detail }
   report.add_summary(found)
+  report.add_breakages(pages)
   report.add_loops(pages)
   report.add_differences(pages)
   report.add_ignored_values(pages)
@@ -60,6 +62,8 @@ fn Report.add_summary(edit self, found: Survey) {
   totals = found.ledger.totals()
   counts = "{totals.changed} changed, {totals.unchanged} unchanged, {totals.unchecked} unchecked"
   @line("Pages found: {found.ledger.pages.size} ({counts})")
+  breaking = found.ledger.pages.count((_, finding) => not finding.breakages.is_empty())
+  if breaking > 0 { @line("Pages that would break: {breaking}") }
   for failure in found.list_failures {
     @line("There may be more pages, since a usage list couldn't be read: {failure}")
   }
@@ -71,6 +75,24 @@ fn ranked<K: Key + Copy, V: Copy>(groups: Map<K, List<V>>) -> List<(K, List<V>)>
 }
 
 fn titles_of(rows: [Row]) -> List<Text> { rows.map(row => row.title.text) }
+
+fn Report.add_breakages(edit self, pages: [Row]) {
+  var groups = Map<Breakage, List<Row>>()
+  for row in pages {
+    for breakage in row.finding.breakages { groups.get_or_insert(breakage, []).push(row) }
+  }
+
+  for (breakage, rows) in ranked(groups) {
+    what: Text = match breakage {
+      :unfilled(name) => "“{@shortened(name)}” is left unfilled"
+      :missing(title) => "{title} doesn't exist"
+      :error(message) => @shortened(message)
+    }
+
+    @heading("Breaks: {what}", rows.size)
+    @list(titles_of(rows))
+  }
+}
 
 table loop_heading(age: LoopAge) -> Str {
   :introduced  => "Loop that the proposal makes"
