@@ -5,7 +5,7 @@ import unicode
 import ./arithmetic
 import ./errors
 import ./numbers
-import ./outputs { Output, Trace }
+import ./outputs { Function, Output, Trace }
 import ./sites { Site }
 import ./snapshots { Page, View }
 import ./supplied { Reads, Route }

@@ -235,3 +235,32 @@ test blind_spot {
   `{{#ifexpr:{{CURRENTYEAR}}>1|{{Echo}}}}` => "none"
   `{{#if:|{{Lua}}}}`                       => "none"
 }
+
+// Writes each result as its function's name, and its text in brackets.
+fn traced(text: Str) -> Text {
+  done = expansion(text)
+  plain = unknowns.without_marks(done.text)
+  var written = "", copied = 0
+  for result in done.trace.results(done.text) {
+    written.add(
+      "{plain[copied..result.start]}{result.function.spelling}({plain[result.start..result.end]})"
+    )
+    copied = result.end
+  }
+
+  written + plain[copied..]
+}
+
+test "a result is followed into the page's text, under the name of its outermost function" {
+  cases: [(Str, Str)] = [
+    (`1 {{#expr:1}}{{#expr:2}}km{{#expr:}}`, "1 #expr(1)#expr(2)km"),
+    (`{{formatnum:{{#expr:10^3}}}} {{UC:é{{PAGENAME}}}}`, "formatnum(1,000) uc(ÉANN)"),
+    (`{{NAMESPACE}}{{!}}{{FULLPAGENAME}}`, "NAMESPACE(User)|FULLPAGENAME(User:Ann)"),
+    (`{{Echo|1= a {{lc:B}} }} {{#if:{{lc:C}}| {{ucfirst:d}} }}`, "[a lc(b)] ucfirst(D)"),
+    (`a{{lcfirst:*B}}`, "a\nlcfirst(*B)"),
+    (`{{ #iferror: a {{#expr:1}} }}`, "a #expr(1)"),
+    (`{{#if:x| {{#ifexist:{{PAGENAME}}}} }}.{{lc:A}}`, `{{#ifexist:PAGENAME(Ann)}}.lc(a)`),
+    (`{{{ {{#time:Y}}|{{lc:A}}}}}`, `{{{ {{#time:Y}}|lc(a)}}}`),
+  ]
+  for (text, wanted) in cases { expect traced(text) == wanted }
+}

@@ -18,7 +18,10 @@ fn Expander.call_function(
   call: Call,
   frame: FrameId,
 ) -> Output {
-  if @evaluate(id, first, name, call.parts, frame) is some(result) { return result }
+  if @evaluate(id, first, name, call.parts, frame) is some(result) {
+    return result.as_result(Function.from_name(id.trim_prefix("#")) else return result)
+  }
+
   if self_contained.has(id) or @site.words.is_variable(id) {
     return @leave_unknown(name, call, frame)
   }
@@ -71,7 +74,7 @@ fn Expander.evaluate(
     } else if parts.size > 1 {
       @branch(parts, 1, frame)
     } else {
-      name.rewritten(subject)
+      name.argument(subject)
     }
     "formatnum" if @site.language == "en" => if parts.is_empty() {
       Output(try numbers.with_commas(subject))
@@ -79,7 +82,7 @@ fn Expander.evaluate(
       plain = try numbers.without_commas(subject)
       if parts.size == 1 and @branch(parts, 0, frame).text == "R" { Output(plain) } else { none }
     }
-    else => name.rewritten(try recased(id, subject))
+    else => name.recased(try recased(id, subject))
   }
 }
 

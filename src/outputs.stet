@@ -5,10 +5,27 @@ import ./unknowns
 
 pub type Breakage = unfilled(name: Text) | missing(Title) | error(message: Text)
 
+// The functions whose results differ from page to page, as values do.
+pub table Function | spelling: Str {
+  expr             | "#expr"
+  formatnum        | "formatnum"
+  lc               | "lc"
+  uc               | "uc"
+  lcfirst          | "lcfirst"
+  ucfirst          | "ucfirst"
+  pagename         | "PAGENAME"
+  fullpagename     | "FULLPAGENAME"
+  namespace        | "NAMESPACE"
+}
+
 pub type Output { pub readonly text: Text, trace: Trace = Trace {} }
 
-// `breakages` has one entry for each time that the text shows one.
-pub type Trace { breakages: List<Frozen<Breakage>> = [] }
+// `breakages` has one entry for each time that the text shows one. `sources` has one for each byte,
+// so that it can't outgrow the text however many results there are. Any beyond its end are
+// `:other`.
+pub type Trace { breakages: List<Frozen<Breakage>> = [], sources: List<Source> = [] }
+
+type Source = start_of_result(Function) | rest_of_result | other
 
 pub fn Output.new(take text: Text) -> Output { Output { text } }
 
@@ -17,6 +34,11 @@ pub fn Output.into_parts(take self) -> (Text, Trace) { (take @text, take @trace)
 pub fn Output.add_text(edit self, text: Str) { @text.add(text) }
 
 pub fn Output.add(edit self, other: Output) {
+  if not other.trace.sources.is_empty() {
+    @trace.sources.grow_to(@text.size, :other)
+    @trace.sources.extend(other.trace.sources)
+  }
+
   @text.add(other.text)
   @trace.breakages.extend(other.trace.breakages)
 }
@@ -32,21 +54,81 @@ pub fn Output.showing(take self, take breakage: Breakage) -> Output {
   self
 }
 
-pub fn Output.trimmed(take self) -> Output { @rewritten(unknowns.trimmed(@text)) }
+// Notes that the whole text is this function's result, in place of any results inside it.
+pub fn Output.as_result(take self, function: Function) -> Output {
+  (start, end) = (@text.size - @text.trim_start().size, @text.trim_end().size)
+  @trace.sources = List.filled_by(end, at => {
+    if at < start {
+      Source.other
+    } else if at == start {
+      :start_of_result(function)
+    } else {
+      :rest_of_result
+    }
+  })
+
+  self
+}
+
+// For text that still shows the breakages that this does, as it would in capitals.
+pub fn Output.recased(self, take text: Text) -> Output {
+  Output { text, trace: Trace { breakages: @trace.breakages } }
+}
+
+// Takes a function's name with its `first` argument, and leaves just the argument.
+pub fn Output.argument(take self, first: Str) -> Output {
+  @shift(first.size - @text.trim_end().size, first.size)
+  @text = first
+  self
+}
+
+pub fn Output.trimmed(take self) -> Output { @respaced(text => unknowns.trimmed(text)) }
 
 pub fn Output.with_line_for_block(take self) -> Output {
-  Output { text: unknowns.with_line_for_block(take @text), trace: take @trace }
+  @respaced(text => unknowns.with_line_for_block(text))
 }
 
 // For a call that isn't worked out, which may or may not show the breakages that are inside it.
 pub fn Output.unworked(take self, is_loose: Bool = false) -> Output {
   @trace.breakages.clear()
-  @rewritten(if is_loose { unknowns.loosely_marked(@text) } else { unknowns.marked(@text) })
+  @respaced(text => if is_loose { unknowns.loosely_marked(text) } else { unknowns.marked(text) })
 }
 
-// For text that still shows all that this does, as it would in capitals.
-pub fn Output.rewritten(take self, take text: Text) -> Output {
-  Output { text, trace: take @trace }
+// `change` may only add or remove white space and marks, at the ends of the text.
+fn Output.respaced(take self, change: fn(take Text) -> Text) -> Output {
+  has_results = not @trace.sources.is_empty()
+  margin = if has_results { unknowns.margin(@text) } else { 0 }
+  @text = change(replace(edit @text, ""))
+  if has_results { @shift(unknowns.margin(@text) - margin, @text.size) }
+  self
+}
+
+// Moves the sources along by `distance`, for a text that's now of this size.
+fn Output.shift(edit self, distance: Int, size: Int) {
+  edit sources = @trace.sources
+  if distance < 0 { sources.remove_range(0, min(-distance, sources.size)) }
+  if distance > 0 { sources = List.filled(distance, Source.other) + sources }
+  sources.truncate(size)
+}
+
+// Where a function's result is, in a text without its marks.
+pub data Result { function: Function, start: Size, end: Size }
+
+// Returns the results in `text`, in order. This has to be that text's own trace.
+pub fn Trace.results(self, text: Str) -> List<Result> {
+  var found = List<Result>(), at: Size = 0
+  for index, source in @sources {
+    if unknowns.is_mark(text[index]) { continue }
+    if source is :start_of_result(function) {
+      found.push(Result { function, start: at, end: at + 1 })
+    } else if source is :rest_of_result and edit found.last() is some(last) and last.end == at {
+      last.end += 1
+    }
+
+    at += 1
+  }
+
+  found
 }
 
 // Returns the breakages that `after` shows more times than `before` does.

@@ -9,6 +9,7 @@ pub const separator = "\u{3}"
 
 pub fn marked(written: Str) -> Text { "\u{1}{written}\u{2}" }
 pub fn is_known(text: Str) -> Bool { not text.contains("\u{1}") }
+pub fn is_mark(byte: u8) -> Bool { marks.has(byte) }
 pub fn without_marks(text: Str) -> Text { text.split_in(marks).list().join("") }
 
 // Replaces any marks in text from outside, as the wiki does when it saves a page.
