@@ -230,7 +230,13 @@ fn verdict(before: Expansion, after: Expansion) -> Verdict {
 fn differences_of(before: Expansion, after: Expansion) -> List<Difference> {
   if before.text == after.text { return [] }
   values = supplied.steady_values(before.reads, after.reads)
-  differences.between(without_marks(before.text), without_marks(after.text), values)
+  differences.between(
+    without_marks(before.text),
+    without_marks(after.text),
+    values,
+    before.trace.results(before.text),
+    after.trace.results(after.text),
+  )
 }
 
 // A loop is only said to be absent with a wording whose expansion finished.

@@ -115,8 +115,9 @@ test "an unfamiliar tag is named if the page would differ with its contents as w
 test "a page's name is escaped, so it isn't the same as a value that's written like it" {
   (current, proposed) = (`{{formatnum:{{{1}}}}}`, `{{formatnum:{{PAGENAME}}}}`)
   expect finding(current, proposed, `{{T|A&B}}`, "A&B").verdict == :unchecked(:uncertain_difference)
-  expect changes(finding(".", `.{{PAGENAME}}`, `{{T}}`, "*NSYNC"))
-    == [Change { removed: "", added: "&#42;NSYNC" }]
+  found = finding(".", `.{{PAGENAME}}`, `{{T}}`, "*NSYNC")
+  expect changes(found) == [Change.text("", `{{PAGENAME}}`)]
+  expect found.differences[0].example.after.middle.value == "&#42;NSYNC"
 }
 
 test "a title can't pass for a mark, whatever the wiki sends" {
@@ -133,7 +134,7 @@ test "the pages that either wording needs are asked for together" {
 test "the template's own page is compared too" {
   current = "<noinclude>a</noinclude>"
   found = finding(current, "<noinclude>b</noinclude>", current, "TM:T")
-  expect changes(found) == [Change { removed: "a", added: "b" }]
+  expect changes(found) == [Change.text("a", "b")]
 }
 
 test "a loop is put down to the wording that has it" {
@@ -238,17 +239,43 @@ test "a value is listed even if the page doesn't change" {
 
 test "calls with different values make the same change" {
   found = finding(`{{{1}}} (b. {{{b}}})`, `{{{1}}}`, `{{T|Ann|b=1950}}, {{T|Bo Li|b=May 1961}}.`)
-  expect changes(found) == [Change { removed: ` (b. {{{b}}})`, added: "" }]
+  expect changes(found) == [Change.text(` (b. {{{b}}})`, "")]
 }
 
 test "a call inside a value makes the same change as any other" {
   found = finding(`Note: {{{1}}}.`, `NB: {{{1}}}.`, `{{T|one {{T|two}} three}}`)
-  expect changes(found) == [Change { removed: "Note", added: "NB" }]
+  expect changes(found) == [Change.text("Note", "NB")]
 }
 
 test "a change from one call's value to another's is given in words" {
-  found = finding(`{{{1}}}`, `{{lc:{{{1}}}}}`, `{{T|Red}}, and {{T|red}}`)
-  expect changes(found) == [Change { removed: "Red", added: "red" }]
+  found = finding(`{{{1}}}`, `{{#if:{{{1}}}|red}}`, `{{T|Red}}, and {{T|red}}`)
+  expect changes(found) == [Change.text("Red", "red")]
+}
+
+test "an edit makes the same changes whatever a page's results are" (a: u16, b: u16) {
+  (current, proposed, wanted): (Text, Text, List<Change>) = each(
+    (`{{{1}}}`, `{{formatnum:{{{1}}}}}`, [:text(`{{{1}}}`, `{{formatnum}}`)]),
+    ("x", `x, {{#expr:{{{1}}}/7}}km`, [:text("", `, {{#expr}}km`)]),
+    (`{{uc:{{{2}}}}}.`, ".", [:text(`{{uc}}`, "")]),
+    (`{{uc:{{{2}}}}}`, `{{ucfirst:{{{2}}}}}`, [:text(`{{uc}}`, `{{ucfirst}}`)]),
+    (`{{formatnum:{{#expr:{{{1}}}}}}}`, `{{formatnum:{{#expr:{{{1}}}*3}}}}`, [:result(:formatnum)]),
+    (
+      `{{#expr:{{{1}}}}} {{lc:{{{2}}}}}`,
+      `{{#expr:-{{{1}}}}} {{lc:{{{2}}}!}}`,
+      [:result(:expr), :result(:lc)],
+    ),
+    (
+      `{{#expr:{{{1}}}}}–{{#expr:{{{1}}}+1}}`,
+      `{{#expr:{{{1}}}+1}}–{{#expr:{{{1}}}+2}}`,
+      [:result(:expr)],
+    ),
+    (`Big, old town: {{{1}}} a`, `{{ucfirst:big, old town}}: {{{1}}} b`, [:text("a", "b")]),
+    ("x", `x {{#ifexist:{{PAGENAME}}|a}}.`, [:text("", ` {{#ifexist:{{PAGENAME}}|a}}.`)]),
+    ("x", `x, {{{3}}}`, [:text("", `, {{{3}}}`)]),
+    (`{{#expr:2+3}} a`, `{{#expr:2+3}} a 5`, [:text("", " 5")]),
+  )
+  text = "\{\{T|{Int(a) + 1000}|li bo {b}|\{\{formatnum:{b}\}\} men\}\}"
+  expect changes(finding(current, proposed, text, "Page {b}")) == wanted
 }
 
 // Compares each page of a drawn wiki, and checks the answer against the model's.
@@ -271,8 +298,10 @@ fn check_drawn(site: Site, seed: i128) {
 
     :done(finding) = compare(site, snapshot, proposal, page, drawn.current.lists(name))
       else panic("it has all its pages")
+    expect finding.verdict is not :changed or not finding.differences.is_empty()
     for difference in finding.differences {
-      expect difference.forms.all(form => form.removed != form.added)
+      expect difference.example.before.middle != difference.example.after.middle
+      expect difference.forms.all(form => form is not :text(removed, added) or removed != added)
     }
 
     expect Set.of(finding.breakages.map(breakage => match breakage {

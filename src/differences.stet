@@ -1,13 +1,16 @@
 // Finds what differs between two expansions, in a form that's the same from page to page.
 import diff
 import unicode
+import ./outputs { Function, Result }
 
 // A value that a page gave the template, for the blank `name`.
 pub data Value { name: Text, text: Text }
 
-// Text that was replaced, with the page's own values written as blanks, such as `{{{year}}}`. So
-// one edit to a template makes the same Change on pages that fill it in differently.
-pub data Change { removed: Text, added: Text }
+// Text that was replaced, with the page's own values written as blanks, such as `{{{year}}}`, and
+// its results as calls, such as `{{#expr}}`. So one edit to a template makes the same Change on
+// pages that fill it in differently. `:result` is one that only became another of the same
+// function.
+pub type Change = text(removed: Text, added: Text) | result(Function)
 
 // A Change as it reads on one page, in the old text and in the new.
 pub data Example { before: Excerpt, after: Excerpt }
@@ -47,17 +50,24 @@ const max_wasted = 1 << 30
 const work_per_try = 32
 
 // Returns each kind of difference, at the first place where it occurs.
-pub fn between(before: Str, after: Str, values: [Value]) -> List<Difference> {
+pub fn between(
+  before: Str,
+  after: Str,
+  values: [Value],
+  old_results: [Result] = [],
+  new_results: [Result] = [],
+) -> List<Difference> {
   index = ValueIndex(values)
   var wasted = 0
-  old_tokens = tokens(before, index, edit wasted)
-  new_tokens = tokens(after, index, edit wasted)
+  old_tokens = tokens(before, old_results, index, edit wasted)
+  new_tokens = tokens(after, new_results, index, edit wasted)
 
   // Both texts have to be split in the same way, so then no value is written as a blank.
-  if wasted > max_wasted { return between(before, after, []) }
+  if wasted > max_wasted { return between(before, after, [], old_results, new_results) }
 
   var found = Map<List<Change>, Example>()
-  for span in spans(old_tokens.map(token => token.text), new_tokens.map(token => token.text)) {
+  rough = spans(old_tokens.map(token => token.text), new_tokens.map(token => token.text))
+  for span in by_result(rough, old_tokens, new_tokens) {
     _ = found.get_or_insert_by(forms(span, old_tokens, new_tokens), () => Example {
       before: excerpt(old_tokens, span.old_start, span.old_end),
       after: excerpt(new_tokens, span.new_start, span.new_end),
@@ -77,20 +87,23 @@ fn excerpt(all: [Token], start: Size, end: Size) -> Excerpt {
 
 fn forms(span: Span, before: [Token], after: [Token]) -> List<Change> {
   if span.new_start == span.new_end {
-    return slides(before, span.old_start, span.old_end)
-      .map(removed => Change { removed, added: "" })
+    return slides(before, span.old_start, span.old_end).map(removed => Change.text(removed, ""))
   }
 
   if span.old_start == span.old_end {
-    return slides(after, span.new_start, span.new_end).map(added => Change { removed: "", added })
+    return slides(after, span.new_start, span.new_end).map(added => Change.text("", added))
   }
 
   (removed, added) = (before[span.old_start..span.old_end], after[span.new_start..span.new_end])
-  change = Change { removed: pattern_of(removed), added: pattern_of(added) }
-  if change.removed != change.added { return [change] }
+  if (removed, added) is ([a], [b]) and a.shared_function(b) is some(function) {
+    return [:result(function)]
+  }
+
+  (old_pattern, new_pattern) = (pattern_of(removed), pattern_of(added))
+  if old_pattern != new_pattern { return [:text(old_pattern, new_pattern)] }
 
   // Two values of one blank can only be told apart by their words.
-  [Change { removed: text_of(removed), added: text_of(added) }]
+  [:text(text_of(removed), text_of(added))]
 }
 
 // Returns the nearby runs whose removal leaves the same text as this one's, from left to right.
@@ -237,11 +250,66 @@ fn spans(before: [Str], after: [Str]) -> List<Span> {
   joined
 }
 
-// A word, one other character, or the whole of a value for the blank `name`.
-type Token { text: Str, name: Str? = none }
+// Where only results differ, this gives each one a span of its own. It also drops a span whose text
+// is the same on both sides, which happens if that's one result on one side, and words on the
+// other.
+fn by_result(rough: [Span], before: [Token], after: [Token]) -> List<Span> {
+  // When 1–2 becomes 2–3, the two 2s have been matched, and there's a span on each side of them.
+  var joined = List<Span>()
+  for span in rough {
+    if edit joined.last() is some(last)
+        and not last.is_level()
+        and last.through(span).only_changes_results(before, after) {
+      last = last.through(span)
+    } else {
+      joined.push(span)
+    }
+  }
+
+  joined
+    .flat_map(span => if span.only_changes_results(before, after) { span.pairs() } else { [span] })
+    .filter(
+      span => text_of(before[span.old_start..span.old_end])
+        != text_of(after[span.new_start..span.new_end])
+    )
+}
+
+fn Span.is_level(self) -> Bool { @old_end - @old_start == @new_end - @new_start }
+
+fn Span.only_changes_results(self, before: [Token], after: [Token]) -> Bool {
+  if not @is_level() { return false }
+  for step, a in before[@old_start..@old_end] {
+    b = after[@new_start + step]
+    if a.text != b.text and a.shared_function(b) is none { return false }
+  }
+
+  true
+}
+
+// Splits a level span into one for each token.
+fn Span.pairs(self) -> List<Span> {
+  List.filled_by(@old_end - @old_start, step => Span {
+    old_start: @old_start + step,
+    old_end: @old_start + step + 1,
+    new_start: @new_start + step,
+    new_end: @new_start + step + 1,
+  })
+}
+
+// A word, one other character, or the whole of a value or a result.
+type Token { text: Str, origin: Origin = :other }
+type Origin = value(name: Str) | result(Function) | other
 
 fn Token.pattern(self) -> Text {
-  if @name is some(name) { "\{\{\{{name}\}\}\}" } else { @text }
+  match @origin {
+    :value(name) => "\{\{\{{name}\}\}\}"
+    :result(function) => "\{\{{function.spelling}\}\}"
+    :other => @text
+  }
+}
+
+fn Token.shared_function(self, other: Token) -> Function? {
+  if (@origin, other.origin) is (:result(a), :result(b)) and a == b { a } else { none }
 }
 
 fn text_of(run: [Token]) -> Text { run.map(token => token.text).join("") }
@@ -272,22 +340,43 @@ fn ValueIndex.first_token(self, text: Str, edit wasted: Int) -> Token {
     wasted += work_per_try
     start = text.slice(0, size) else continue
     if is_inside_word(text, size) { continue }
-    if @names.get(start) is some(name) { return Token { text: start, name } }
+    if @names.get(start) is some(name) { return Token { text: start, origin: :value(name) } }
     wasted += size
   }
 
   Token { text: word }
 }
 
-fn tokens(text: Str, index: ValueIndex, edit wasted: Int) -> List<Token> {
-  var found = List<Token>(), rest = text
-  while not rest.is_empty() {
-    token = index.first_token(rest, edit wasted)
-    rest = rest[token.text.size..]
+fn tokens(text: Str, results: [Result], index: ValueIndex, edit wasted: Int) -> List<Token> {
+  var found = List<Token>(), at: Size = 0, ahead = results
+  while at < text.size {
+    token = token_at(text, at, ahead, index, edit wasted)
+    at += token.text.size
+    while ahead.first() is some(result) and result.end <= at { ahead = ahead[1..] }
     found.push(token)
   }
 
   found
+}
+
+// `ahead` has the results from `at` on. Each is a token, unless it's part of a longer value.
+fn token_at(text: Str, at: Size, ahead: [Result], index: ValueIndex, edit wasted: Int) -> Token {
+  from text, index
+
+  next = ahead.first() else return index.first_token(text[at..], edit wasted)
+  if not is_inside_word(text, at) {
+    token = index.first_token(text[at..], edit wasted)
+    end = at + token.text.size
+    if end <= next.start { return token }
+    if token.origin is :value(_) {
+      last = ahead[ahead.partition_point(result => result.start < end) - 1]
+      if last.end <= end and token.text.size > next.end - next.start { return token }
+      wasted += token.text.size
+    }
+  }
+
+  if at < next.start { return index.first_token(text[at..next.start], edit wasted) }
+  Token { text: text[at..next.end], origin: :result(next.function) }
 }
 
 // Chinese and Japanese have no spaces, so each of their wide characters is a word by itself.

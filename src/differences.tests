@@ -1,5 +1,10 @@
 fn changes(before: Str, after: Str, values: [Value] = []) -> List<(Text, Text)> {
-  group([between(before, after, values)]).map(found => (found.change.removed, found.change.added))
+  group([between(before, after, values)]).map(found => found.change.texts())
+}
+
+fn Change.texts(self) -> (Text, Text) {
+  :text(removed, added) = self else panic("the test's texts have no results")
+  (removed, added)
 }
 
 test "a change is whole words, and a phrase stays together" {
@@ -33,10 +38,10 @@ test "a change that's made twice has its first place as the example" {
 test "pages share a group even if their own text blurs where the change is" {
   texts = [("A, b. 1, x", "A, x"), ("B, b. 1 y", "B y"), ("1, b. 1", "1"), ("C red", "C")]
   forward = group(texts.map(((long, short)) => between(long, short, [])))
-  expect forward.map(found => (found.change.removed, found.pages))
+  expect forward.map(found => (found.change.texts().0, found.pages))
     == [(", b. 1", [0, 1, 2]), (" red", [3])]
   backward = group(texts.map(((long, short)) => between(short, long, [])))
-  expect backward.map(found => (found.change.added, found.pages))
+  expect backward.map(found => (found.change.texts().1, found.pages))
     == [(", b. 1", [0, 1, 2]), (" red", [3])]
 }
 
@@ -55,19 +60,32 @@ table Piece | text: Str {
 
 fn joined(pieces: [Piece]) -> Text { pieces.map(piece => piece.text).join("") }
 
-test "the spans turn the old text into the new" (
-  a: List<Piece>,
-  b: List<Piece>,
-  value: List<Piece>,
-) {
+// A run of pieces, which may be a function's result.
+type Run { pieces: List<Piece>, is_result: Bool }
+
+fn laid_out(runs: [Run]) -> (Text, List<Result>) {
+  var text = "", results = List<Result>()
+  for run in runs {
+    start = text.size
+    text.add(joined(if run.is_result { run.pieces.first_items(3) } else { run.pieces }))
+    if run.is_result and text.size > start {
+      results.push(Result { function: :uc, start, end: text.size })
+    }
+  }
+
+  (text, results)
+}
+
+test "the spans turn the old text into the new" (a: List<Run>, b: List<Run>, value: List<Piece>) {
   index = ValueIndex([Value { name: "1", text: joined(value) }])
-  (old_text, new_text) = (joined(a), joined(b))
+  ((old_text, old_results), (new_text, new_results)) = (laid_out(a), laid_out(b))
   var wasted = 0
-  before = tokens(old_text, index, edit wasted).map(token => token.text)
-  after = tokens(new_text, index, edit wasted).map(token => token.text)
+  old_tokens = tokens(old_text, old_results, index, edit wasted)
+  new_tokens = tokens(new_text, new_results, index, edit wasted)
+  (before, after) = (old_tokens.map(token => token.text), new_tokens.map(token => token.text))
 
   var rebuilt = "", copied = 0
-  for span in spans(before, after) {
+  for span in by_result(spans(before, after), old_tokens, new_tokens) {
     rebuilt.add(
       before[copied..span.old_start].join("") + after[span.new_start..span.new_end].join("")
     )

@@ -562,6 +562,30 @@ test "moving a threshold only changes the pages between the two" {
   )
 }
 
+test "one edit makes one group, whatever each page's results are" {
+  density = `{{#expr:{{{pop}}}/{{{area}}} round 0}}`
+  with_wiki(
+    [
+      ("Template:T", density),
+      ("A", `{{T|pop=1000|area=3}}`),
+      ("B", `{{T|pop=2000|area=7}}`),
+      ("C", `{{T|pop=900|area=3}}`),
+    ],
+    () => {
+      finer = preview("--all T", density.replace("round 0", "round 1"))
+      expect kinds(finer) == Kinds { changed: ["A", "B"], unchanged: ["C"], unchecked: [] }
+      expect sections(finer, "Difference").keys() == ["Difference 1: the result of #expr changes"]
+      expect finer.stdout.contains("  For example, on A:\n    - 333\n    + 333.3\n")
+
+      category = ` [[Category:Places|{{PAGENAME}}]]`
+      sorted = preview("T", density + category)
+      expect sections(sorted, "Difference").keys() == ["Difference 1: “{category}” is added"]
+      expect kinds(sorted).changed == ["A", "B", "C"]
+      expect sorted.stdout.contains("    + 333 [[Category:Places|A]]\n")
+    },
+  )
+}
+
 const places: [(Str, Str)] = [
   ("Template:T", `{{{pop}}}`),
   ("A", `{{T|pop=90|area=4}}`),

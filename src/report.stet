@@ -133,10 +133,12 @@ fn Report.add_differences(edit self, pages: [Row]) {
 }
 
 fn Report.describe(self, change: Change) -> Text {
-  removed = "“{@shortened(change.removed)}”"
-  added = "“{@shortened(change.added)}”"
-  if change.added.is_empty() { return "{removed} is removed" }
-  if change.removed.is_empty() { "{added} is added" } else { "{removed} becomes {added}" }
+  match change {
+    :text(removed, "") => "“{@shortened(removed)}” is removed"
+    :text("", added) => "“{@shortened(added)}” is added"
+    :text(removed, added) => "“{@shortened(removed)}” becomes “{@shortened(added)}”"
+    :result(function) => "the result of {function.spelling} changes"
+  }
 }
 
 fn Report.add_example(edit self, title: Title, example: Example) {
