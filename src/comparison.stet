@@ -1,7 +1,7 @@
 // Expands one page with both wordings, and says what the proposal does to it.
 import ./differences { Difference, Value }
 import ./expansion { Expansion, Obstacle, Outcome }
-import ./outputs { Breakage }
+import ./outputs { Breakage, Trace }
 import ./sites { Site }
 import ./snapshots { Page, Snapshot, View, Wording }
 import ./supplied
@@ -193,6 +193,19 @@ fn conclude(before: Outcome, after: Outcome, is_template: Bool) -> Progress {
     found.ignored.is_empty()
   }
 
+  // A changed page, other than the template's own, has just the breakages that it shows more times
+  // with the proposal. No other page has any.
+  claim if result is :done(found) {
+    every breakage: Breakage {
+      found.breakages.has(breakage)
+        == (found.verdict is :changed
+          and not is_template
+          and before is :expanded(a)
+          and after is :expanded(b)
+          and b.trace.times(breakage) > a.trace.times(breakage))
+    }
+  }
+
   // A finding tells of the loops that were met, even if the page couldn't be compared.
   claim if result is :done(found) { tells_loops(found.loops, before, after, SpecSet()) }
 
@@ -225,6 +238,16 @@ fn verdict(before: Expansion, after: Expansion) -> Verdict {
   if unknowns.surely_differ(before.text, after.text) { return :changed }
   if before.text != after.text { return :unchecked(:uncertain_difference) }
   :unchecked(:blind_spot(before.blind_spot else after.blind_spot else return :unchanged))
+}
+
+pub proof fn traces_alter_no_verdict(
+  before: Expansion,
+  after: Expansion,
+  one: Trace,
+  other: Trace,
+) {
+  claim verdict(Expansion { ..before, trace: one }, Expansion { ..after, trace: other })
+    == verdict(before, after)
 }
 
 fn differences_of(before: Expansion, after: Expansion) -> List<Difference> {

@@ -34,6 +34,9 @@ pub fn Output.into_parts(take self) -> (Text, Trace) { (take @text, take @trace)
 pub fn Output.add_text(edit self, text: Str) { @text.add(text) }
 
 pub fn Output.add(edit self, other: Output) {
+  claim @text == old @text + other.text
+  claim @trace.breakages == old @trace.breakages + other.trace.breakages
+
   if not other.trace.sources.is_empty() {
     @trace.sources.grow_to(@text.size, :other)
     @trace.sources.extend(other.trace.sources)
@@ -50,12 +53,16 @@ pub fn Output.add_after(edit self, text: Str, other: Output) {
 
 // Notes that the text shows this breakage once more.
 pub fn Output.showing(take self, take breakage: Breakage) -> Output {
+  claim result.text == old @text
+
   @trace.breakages.push(Frozen.of(breakage))
   self
 }
 
 // Notes that the whole text is this function's result, in place of any results inside it.
 pub fn Output.as_result(take self, function: Function) -> Output {
+  claim result.text == old @text and result.trace.breakages == old @trace.breakages
+
   (start, end) = (@text.size - @text.trim_start().size, @text.trim_end().size)
   @trace.sources = List.filled_by(end, at => {
     if at < start {
@@ -133,8 +140,32 @@ pub fn Trace.results(self, text: Str) -> List<Result> {
 
 // Returns the breakages that `after` shows more times than `before` does.
 pub fn more_shown(before: Trace, after: Trace) -> List<Breakage> {
+  claim every breakage: Breakage {
+    result.has(breakage) == (after.times(breakage) > before.times(breakage))
+  }
+
   var gains = Map<Breakage, Int>()
-  for shown in after.breakages { gains.get_or_insert(shown.value, 0) += 1 }
-  for shown in before.breakages { gains.get_or_insert(shown.value, 0) -= 1 }
+  for at, shown in after.breakages {
+    invariant every one: Breakage {
+      (gains.get(one) else 0) == times_in(after.breakages[..at], one)
+    }
+
+    gains.get_or_insert(shown.value, 0) += 1
+  }
+
+  for at, shown in before.breakages {
+    invariant every one: Breakage {
+      (gains.get(one) else 0) == after.times(one) - times_in(before.breakages[..at], one)
+    }
+
+    gains.get_or_insert(shown.value, 0) -= 1
+  }
+
   gains.keys().filter(breakage => gains[breakage] > 0)
+}
+
+pub spec fn Trace.times(self, breakage: Breakage) -> Int { times_in(@breakages, breakage) }
+
+spec fn times_in(all: [Frozen<Breakage>], breakage: Breakage) -> Int {
+  all.count(shown => shown.value == breakage)
 }
