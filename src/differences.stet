@@ -298,11 +298,11 @@ fn Span.pairs(self) -> List<Span> {
 
 // A word, one other character, or the whole of a value or a result.
 type Token { text: Str, origin: Origin = :other }
-type Origin = value(name: Str) | result(Function) | other
+type Origin = value(name: Frozen<Text>) | result(Function) | other
 
 fn Token.pattern(self) -> Text {
   match @origin {
-    :value(name) => "\{\{\{{name}\}\}\}"
+    :value(name) => "\{\{\{{name.value}\}\}\}"
     :result(function) => "\{\{{function.spelling}\}\}"
     :other => @text
   }
@@ -317,14 +317,14 @@ fn pattern_of(run: [Token]) -> Text { run.map(token => token.pattern()).join("")
 
 // `names` has each value's blank, and `sizes` the sizes of the values that begin with each word,
 // largest first. A long list may have thousands of values that begin alike, but few sizes.
-type ValueIndex { names: Map<Text, Text>, sizes: Map<Text, List<Size>> }
+type ValueIndex { names: Map<Text, Frozen<Text>>, sizes: Map<Text, List<Size>> }
 
 fn ValueIndex.new(values: [Value]) -> ValueIndex {
-  var names = Map<Text, Text>(), sizes = Map<Text, List<Size>>()
+  var names = Map<Text, Frozen<Text>>(), sizes = Map<Text, List<Size>>()
   for value in values.sorted_by(value => -value.text.size) {
     has_words = value.text.char_list().any(c => unicode.is_letter(c) or unicode.is_digit(c))
     if has_words and not names.has(value.text) {
-      names[value.text] = value.name
+      names[value.text] = Frozen.of(value.name)
       sizes.get_or_insert(first_word(value.text), []).push_unique(value.text.size)
     }
   }
