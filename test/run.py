@@ -4,6 +4,7 @@
 import http.server
 import json
 import os
+import random
 import subprocess
 import threading
 import time
@@ -11,18 +12,20 @@ import urllib.parse
 
 MANY = int(os.environ.get("PAGES", 5000))
 MAX_PAGE_BYTES = 2 << 20
+FUNCTIONS = ["if", "expr", "ifexpr", "iferror", "formatnum", "uc"]
 SITE = {
+    "general": {"lang": "en"},
     "namespaces": {
         "0": {"id": 0, "name": "", "case": "first-letter"},
         "10": {"id": 10, "name": "Template", "case": "first-letter"},
     },
     "namespacealiases": [],
     "magicwords": [
-        {"name": "if", "aliases": ["if"]},
+        *({"name": name, "aliases": [name]} for name in FUNCTIONS),
         {"name": "redirect", "aliases": ["#REDIRECT"]},
         {"name": "subst", "aliases": ["SUBST:"]},
     ],
-    "functionhooks": ["if"],
+    "functionhooks": FUNCTIONS,
     "variables": [],
     "extensiontags": ["<ref>", "<nowiki>"],
 }
@@ -164,10 +167,11 @@ report = preview(
 assert "(1 changed, 0 unchanged, 3 unchecked)" in report, report
 assert "nest too deeply (2 pages)" in report and "too large (1 page)" in report, report
 
-for start, end in [("{{subst:<noinclude/>", "}}"), ("{{a|", "}}"), ("<includeonly>", ""), ("<includeonly>~<!--~~~--></includeonly>", "")]:
+for start, end, line in [("{{subst:<noinclude/>", "}}", 2), ("{{a|", "}}", 2), ("<includeonly>", "", 2),
+                         ("<includeonly>~</includeonly><!--~~~-->", "", 2), ("<includeonly>~<!--~~~--></includeonly>", "", 1)]:
     count = MAX_PAGE_BYTES // len(start + end)
     complaint = preview(f"a proposal of {start!r}", {}, exit_code=2, wording=start * count + end * count + "\n~~~")
-    assert complaint == "template-preview: saving would rewrite the proposal, at line 2\n", complaint
+    assert complaint == f"template-preview: saving would rewrite the proposal, at line {line}\n", complaint
 
 tangle = {f"Template:L{n}": "".join("{{L%d}}" % other for other in range(1, 9) if other != n) for n in range(1, 9)}
 articles = {f"Page {n}": "{{Person}}{{L1}}" for n in range(10, 30)}
@@ -177,3 +181,29 @@ assert "(20 changed," in report and sorted(heading.split(":")[0] for heading, *_
     "Loop that the proposal makes", *["Loop with either wording"] * 10, "More loops than are listed (20 pages)",
 ], report[:2000]
 assert all([line.strip() for line in lines] == list(articles) for _, *lines in loops), report
+
+# Python writes 14 digits as PHP does. Each page gives its expected result, which the current wording shows.
+rng = random.Random(1)
+quotients = [(rng.randrange(1, 10 ** rng.randint(1, 15)), rng.choice([2, 4, 8, 1024, rng.randrange(1, 10 ** 6)])) for _ in range(3000)]
+articles = {f"Sum {n}": "{{Person|%.14G|sum=%d/%d}}" % (a / b, a, b) for n, (a, b) in enumerate(quotients)}
+exponents = sum("E" in text for text in articles.values())
+report = preview("quotients", articles, exit_code=1, wording="{{#expr:{{{sum}}}}}")
+assert f"(0 changed, {len(articles) - exponents} unchanged, {exponents} unchecked)" in report, report
+
+rows = "".join("| {{Person|Name %d|n=%d}}\n" % (n, n) for n in range(60_000))
+assert len(rows) <= MAX_PAGE_BYTES
+report = preview("a long list of results", {"List": rows}, wording="{{{1}}} ({{formatnum:{{#expr:{{{n}}}/7 round 2}}}}{{{x}}})")
+assert "“ ({{formatnum}}{{{x}}})” is added" in report and "Difference 2" not in report, report[:2000]
+assert "Breaks: “x” is left unfilled (1 page)" in report, report[:2000]
+
+for call, junk in [("#expr", "1+"), ("#expr", "("), ("#expr", "9"), ("#expr", "1/3 round 9="), ("formatnum", "9"),
+                   ("#iferror", "<p "), ("#iferror", ' class="error"<ref '), ("#iferror", '<p class="'), ("uc", "{{#expr:1}}")]:
+    text = "{{Person|A|born=1}}.{{%s:%s1}}" % (call, junk * (MAX_PAGE_BYTES // len(junk)))
+    report = preview(f"{call} of {junk!r}", {"Junk": text})
+    assert "(1 changed," in report, report[:2000]
+
+# Each of these doubles one result or breakage until the page's text is as large as it may be.
+for seed, doublings in [("{{#expr:1}}", 22), ("{{{x}}}", 20)]:
+    text = "{{Twice|" * doublings + seed + "}}" * doublings + " {{Person|A|born=1}}"
+    report = preview(f"doubling {seed}", {"Doubled": text}, helpers={"Template:Twice": "{{{1}}}{{{1}}}"})
+    assert "(1 changed," in report and "would break" not in report, report[:2000]
