@@ -332,7 +332,7 @@ fn ValueIndex.new(values: [Value]) -> ValueIndex {
   ValueIndex { names, sizes }
 }
 
-fn ValueIndex.first_token(self, text: Str, edit wasted: Int) -> Token {
+inline fn ValueIndex.first_token(self, text: Str, edit wasted: Int) -> Token {
   word = first_word(text)
   sizes = @sizes.get(word) else return Token { text: word }
   for size in sizes {

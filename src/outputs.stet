@@ -43,7 +43,7 @@ pub fn Output.add(edit self, other: Output) {
   }
 
   @text.add(other.text)
-  @trace.breakages.extend(other.trace.breakages)
+  if not other.trace.breakages.is_empty() { @trace.breakages.extend(other.trace.breakages) }
 }
 
 pub fn Output.add_after(edit self, text: Str, other: Output) {
