@@ -52,6 +52,7 @@ test answer {
   "10^400 > 1"                            => "unworked"
   "-1^0.5"                                => "unworked"
   "10^19 mod 7"                           => "unworked"
+  "2.8 - 1.75 round 1"                    => "unworked"
   "0.285 * 100 round 0"                   => "unworked"
 }
 
@@ -135,7 +136,7 @@ fn combined(a: F64, sign: Str, b: F64) -> F64? {
     "mod" => if b.abs() < 1.0 { none } else { a.trunc() - (a / b.trunc()).trunc() * b.trunc() }
     "+" => a + b
     "-" => a - b
-    "round" => (a * 10.0.pow(b) * (1.0 + 1e-15)).round() / 10.0.pow(b)
+    "round" => rounded(a, 10.0.pow(b))
     "=" => one_if(a == b)
     "<>" | "!=" => one_if(a != b)
     "<" => one_if(a < b)
@@ -147,9 +148,19 @@ fn combined(a: F64, sign: Str, b: F64) -> F64? {
   }
 }
 
+// A number that falls short of a half by a hair, where versions of PHP disagree.
+type NearHalf {}
+
+fn rounded(x: F64, scale: F64) -> F64 {
+  below = (x.abs() * scale).floor()
+  half = (below + 0.5) / scale
+  if half * (1.0 - 1e-14) < x.abs() < half { fail NearHalf {} }
+  ((below + one_if(x.abs() >= half)) / scale).copysign(x)
+}
+
 test "a drawn expression has the value of its tree" (seed: u64) {
   var rng = random.new(i128(seed) * 16 + each(0..16))
-  term = draw(edit rng, depth: 3)
+  term = draw(edit rng, depth: 3) catch NearHalf(_) { return }
   Log.line("the expression is {term.text}")
   wanted = term.value else {
     expect evaluate(term.text) == :error("Division by zero.")
