@@ -1,9 +1,10 @@
 # Notes
 
 ## Open questions
-- **Should a tag inside an expression count as a breakage?** With `pop=900<ref>…</ref>`, the wiki's
-  `{{#expr:{{{pop}}}/2}}` gives an error about a character of its own making, which the ticket doesn't
-  describe. Today such a call isn't worked out, so its page isn't listed as breaking.
+- **Should a page be unchanged if it differs only inside a trusted module's call?** The ticket's words
+  allow that, but a module that's given other values may show other text, as with `{{Cite|title={{T}}}}`
+  when T changes. Rules 3 and 11 outrank the ticket there, so today such a page stays unchecked. So does
+  one where only one wording trims the module's result, which may have white space at its ends.
 
 ## Rules that must always hold
 1. Every page that's found is counted exactly once, as changed, unchanged or unchecked.
@@ -21,6 +22,9 @@
    it show more of that breakage.
 10. Looking for breakages never alters a condition's answer, a page's verdict or the text that I'm shown.
 11. No page is called changed or unchanged on a guess at a result.
+12. Trusting a module never alters which pages are changed, or any page's listed differences, breakages,
+    loops or ignored values.
+13. A page that reaches a module that I didn't name is never called unchanged.
 
 ## Other rules
 - A page with a loop is expanded as the wiki does it, with an error where the loop closes, and is
@@ -55,10 +59,15 @@
   a Lua module as reading every value of the template that invokes it.
 - A call that isn't worked out may come to nothing, or begin a list. So a page is unchecked if only
   the white space beside such a call differs, or could.
+- A module's name is always in the modules' namespace, so `--trust User:Ann` is Module:User:Ann. As on the
+  wiki, `#invoke` takes no prefix: `{{#invoke:Module:Cite}}` is Module:Module:Cite. One whose name no page
+  could have is treated like one whose name isn't worked out.
+- The report uses the wiki's own word for `Module:`, and `--trust` takes either. On a wiki with no such
+  namespace, it's `Module:`, and a name begins with a capital.
 - `lc` and `uc` aren't worked out on a text that has a tag such as `<ref>`, and nor is a comparison of
   two such texts that are written alike, since the wiki treats a tag apart from its text.
 - Nor is an expression that has such a tag, or an `#iferror` whose only errors lie between the start of
-  its first such tag and the end of its last.
+  its first such tag and the end of its last. A tag inside an expression isn't a breakage.
 - An expression isn't worked out if any step of it isn't finite, if `mod`, `round` or `trunc` needs a
   whole number beyond 64 bits, or if `round` meets a number so near a half that versions of PHP disagree.
   `#ifexpr` is left wherever `#expr` would be. An error that comes before a word like `sqrt` still stands.
