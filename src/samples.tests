@@ -1,4 +1,5 @@
 // A small wiki's settings, for the other modules' tests.
+import ./modules { Modules }
 import ./sites { Site, Word, Words }
 import ./snapshots { Page, Snapshot }
 import ./titles { Namespace, Namespaces, Title }
@@ -9,6 +10,7 @@ pub fn namespaces() -> List<Namespace> {
     Namespace { id: 0, name: "" },
     Namespace { id: 2, name: "User", has_subpages: true },
     Namespace { id: 10, name: "Template", aliases: ["TM"], has_subpages: true },
+    Namespace { id: 828, name: "Module", has_subpages: true },
   ]
 }
 
@@ -48,6 +50,7 @@ pub fn words() -> List<Word> {
 pub fn site() -> Site {
   Site {
     namespaces: Namespaces(namespaces()),
+    modules: Modules(namespaces()),
     tags: Set.of(["imagemap", "nowiki", "poem", "ref"]),
     words: Words(words()),
     language: "en",

@@ -1,9 +1,16 @@
 // What differs from one wiki to another: its namespaces, its tags, its language and its words for
 // things.
 import unicode
+import ./modules { Modules }
 import ./titles { Namespaces, Title }
 
-pub data Site { namespaces: Namespaces, tags: Set<Text>, words: Words, language: Text? }
+pub data Site {
+  namespaces: Namespaces,
+  modules: Modules,
+  tags: Set<Text>,
+  words: Words,
+  language: Text?,
+}
 
 // One of MediaWiki's magic words. `id` is the same on every wiki, and `aliases` is what people
 // write.

@@ -4,6 +4,7 @@ part revisions
 import json { Json }
 import time
 import web
+import ./modules { Modules }
 import ./sites { Site, Word, Words }
 import ./snapshots { Entry, Page }
 import ./titles { Namespace, Namespaces, Title }
@@ -284,6 +285,7 @@ fn SiteInfo.to_site(self) -> Site {
   tags = @extensiontags.map(tag => tag.trim_prefix("<").trim_suffix(">").lower_ascii())
   Site {
     namespaces: Namespaces(namespaces),
+    modules: Modules(namespaces),
     tags: Set.of(tags),
     words: Words(words),
     language: @general?.lang,
