@@ -1,6 +1,6 @@
 // Expands one page with both wordings, and says what the proposal does to it.
 import ./differences { Difference, Value }
-import ./expansion { Expansion, Obstacle, Outcome }
+import ./expansion { BlindSpot, Expansion, Obstacle, Outcome }
 import ./outputs { Breakage, Trace }
 import ./sites { Site }
 import ./snapshots { Page, Snapshot, View, Wording }
@@ -17,7 +17,7 @@ pub type Reason =
   | missing
   | not_wikitext
   | blocked(Wording, Obstacle)
-  | blind_spot(Text)
+  | blind_spot(BlindSpot)
   | uncertain_difference
   | unfamiliar_tag(Text)
   | doubtful_name(Title)
@@ -101,8 +101,8 @@ pub fn compare(
 spec fn are_alike(both: (Outcome, Outcome)) -> Bool {
   both is (:expanded(a), :expanded(b))
     and a.text == b.text
-    and a.blind_spot is none
-    and b.blind_spot is none
+    and a.blind_spots.is_empty()
+    and b.blind_spots.is_empty()
 }
 
 fn is_unchanged(both: (Outcome, Outcome)) -> Bool {
@@ -237,7 +237,8 @@ fn conclude(before: Outcome, after: Outcome, is_template: Bool) -> Progress {
 fn verdict(before: Expansion, after: Expansion) -> Verdict {
   if unknowns.surely_differ(before.text, after.text) { return :changed }
   if before.text != after.text { return :unchecked(:uncertain_difference) }
-  :unchecked(:blind_spot(before.blind_spot else after.blind_spot else return :unchanged))
+  spots = before.blind_spots.keys() + after.blind_spots.keys()
+  :unchecked(:blind_spot(spots.first() else return :unchanged))
 }
 
 pub proof fn traces_alter_no_verdict(

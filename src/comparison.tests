@@ -44,7 +44,7 @@ test judged {
   "a", "#REDIRECT [[TM:First]]", `{{T|a}}`             => :unchanged
   "a", "b", `<nowiki>{{T}}</nowiki> {{First|x|{{T}}}}` => :unchanged
   "a", `{{{1|a}}}`, `{{T}} {{#time:1}}`                => :unchanged
-  "a", "a", `{{T}} {{#invoke:M|f}}`                    => :unchecked(:blind_spot("#invoke"))
+  "a", "a", `{{T}} {{#invoke:M|f}}`                    => :unchecked(:blind_spot(:lua(title("Module:M"))))
   "1", "2", `{{#time:0*{{T}}}}`                        => :unchecked(:uncertain_difference)
   "a", "b", `{{Stray}}`                                => :unchecked(:doubtful_name(title("TM:Gone")))
   "a", "b", `{{First|x|{{Gone}}}}`                     => :unchanged
@@ -94,7 +94,7 @@ test "a function that treats a tag apart from its text leaves the page unchecked
     (`{{#ifeq:{{{1}}}|{{{1}}}|a|b}}`, `{{#ifeq:{{{1}}}|{{{2}}}|a|b}}`),
     (`{{#switch:{{{1}}}|{{{1}}}=a}}`, `{{#switch:{{{1}}}|{{{2}}}=a}}`),
   )
-  expect judged(current, proposed, twins) == :unchecked(:blind_spot("a comparison of tags"))
+  expect judged(current, proposed, twins) == :unchecked(:blind_spot(:other("a comparison of tags")))
 }
 
 test "an unfamiliar tag is named if the page would differ with its contents as written" {
@@ -293,7 +293,7 @@ fn check_drawn(site: Site, seed: i128) {
         expand(site, View(snapshot, proposal, wording), page) else panic("it has all its pages")
       expect without_marks(found.text) == model.unmarked(wanted.text)
       expect is_known(found.text) == wanted.is_known()
-        and (found.blind_spot is not none) == wanted.is_blind
+        and found.blind_spots.is_empty() != wanted.is_blind
     }
 
     :done(finding) = compare(site, snapshot, proposal, page, drawn.current.lists(name))

@@ -16,14 +16,18 @@ import ./wikitext { Blank, Call, Node, Nodes, Part }
 // Each is a chain of calls that ends where it began.
 pub type Loops = Set<List<Title>>
 
-// `blind_spot` names something that wasn't run and could itself call the template, so that the same
-// text may hide a change. `guessed_tags` has the unfamiliar tags whose contents it turned into
-// something else. `missing` is the first name that it called and found no page for.
+// Something that wasn't run and could itself call the template, so that the same text may hide a
+// change.
+pub type BlindSpot = lua(Title) | other(Text)
+
+// `blind_spots` is in the order that they were met. `guessed_tags` has the unfamiliar tags whose
+// contents it turned into something else. `missing` is the first name that it called and found no
+// page for.
 pub data Expansion {
   text: Text,
   trace: Trace,
   loops: Loops,
-  blind_spot: Text?,
+  blind_spots: Set<BlindSpot>,
   guessed_tags: Set<Text>,
   missing: Title?,
   reads: Reads,
@@ -77,7 +81,7 @@ pub fn expand(
     text,
     trace,
     loops: expander.loops,
-    blind_spot: expander.blind_spot,
+    blind_spots: expander.blind_spots,
     guessed_tags: expander.guessed_tags,
     missing: expander.missing,
     reads: expander.reads,
@@ -106,7 +110,7 @@ type Expander {
   needed: Set<Title> = Set(),
   lack: Obstacle? = none,  // the first page that it needed and can't have
   loops: Loops = Set(),
-  blind_spot: Text? = none,
+  blind_spots: Set<BlindSpot> = Set(),
   guessed_tags: Set<Text> = Set(),
   missing: Title? = none,
   reads: Reads = Map(),
@@ -238,16 +242,16 @@ fn Expander.leave_unknown(edit self, name: Output, call: Call, frame: FrameId) -
   @as_written(name, call, frame, separator).unworked()
 }
 
-const computed_name = "a name that can't be worked out"
+const computed_name = BlindSpot.other("a name that can't be worked out")
 
 fn Expander.leave_blind_spot(
   edit self,
-  what: Str,
+  spot: BlindSpot,
   name: Output,
   call: Call,
   frame: FrameId,
 ) -> Output {
-  if @blind_spot is none { @blind_spot = what }
+  @blind_spots.add(spot)
   @leave_unknown(name, call, frame)
 }
 

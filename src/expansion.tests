@@ -224,16 +224,38 @@ test bracketed {
   `{{#unheard of:a}}`                                => `{{#unheard of:a}}`
 }
 
-fn blind_spot(text: Str) -> Text { expansion(text).blind_spot else "none" }
+fn blind_spots(text: Str) -> Text {
+  expansion(text).blind_spots
+    .map(spot => match spot {
+      :lua(name) => name.text
+      :other(what) => what
+    })
+    .join(", ")
+}
 
-test blind_spot {
-  `{{Lua}}`                                => "#invoke"
+test blind_spots {
+  `{{Lua}}`                                => "Module:Box"
   `{{#lst:Article|intro}}`                 => "#lst"
   `{{msgnw:Echo}}`                         => "msgnw"
   `{{News {{CURRENTYEAR}}}}`               => "a name that can't be worked out"
   `{{Echo|{{#time:1}}=a}}`                 => "a name that can't be worked out"
-  `{{#ifexpr:{{CURRENTYEAR}}>1|{{Echo}}}}` => "none"
-  `{{#if:|{{Lua}}}}`                       => "none"
+  `{{#ifexpr:{{CURRENTYEAR}}>1|{{Echo}}}}` => ""
+  `{{#if:|{{Lua}}}}`                       => ""
+}
+
+test "each module that's reached is named, if its name is worked out" {
+  cases: [(Str, Str)] = [
+    (`{{#INVOKE: flag_icon |f}}{{safesubst:#invoke:Flag icon}}`, "Module:Flag icon"),
+    (`{{#invoke:{{#if:1|Cite}}|web}}`, "Module:Cite"),
+    (`{{#invoke:Cite{{#time:Y}}|web}}`, "#invoke"),
+    (`{{#invoke:Cite#{{#time:Y}}|web}}`, "#invoke"),
+    (`{{#invoke:{{{1}}}|web}}`, "#invoke"),
+    (`{{#invoke:{{Lua}}|web}}`, "Module:Box, #invoke"),
+    (`{{Lua|unread={{#invoke:A|f|{{#invoke:B|f}}}}}}`, "Module:Box, Module:A, Module:B"),
+    (`{{#if:{{Lua}}|{{#invoke:A|f}}|{{#lst:Article|intro}}}}`, "Module:Box, Module:A, #lst"),
+    (`{{ {{Lua}} }}`, "Module:Box, a name that can't be worked out"),
+  ]
+  for (text, wanted) in cases { expect blind_spots(text) == wanted }
 }
 
 // Writes each result as its function's name, and its text in brackets.

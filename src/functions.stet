@@ -26,11 +26,17 @@ fn Expander.call_function(
     return @leave_unknown(name, call, frame)
   }
 
+  if id != "#invoke" { return @leave_blind_spot(:other(id), name, call, frame) }
+
   // A Lua module can also read the arguments of the template that invokes it.
-  var written = @leave_blind_spot(id, name, call, frame)
-  if id != "#invoke" { return written }
+  var written = @leave_blind_spot(@module_named(first) else :other(id), name, call, frame)
   written.add(@read_all_arguments(frame))
   written.unworked()
+}
+
+fn Expander.module_named(self, first: Str?) -> BlindSpot? {
+  written = try first
+  if is_known(written) { :lua(try @site.modules.parse_invoked(written)) } else { none }
 }
 
 // Returns none for any other function, or if the answer hangs on something unknown. `first` is the
@@ -153,7 +159,7 @@ fn Expander.switch(edit self, subject: Str, cases: [Part], frame: FrameId) -> Ou
 fn Expander.matches(edit self, left: Str, right: Str) -> Bool? {
   if not is_same_value(left, right) { return false }
   if not wikitext.mentions_tag(left, @site.tags) { return true }
-  if @blind_spot is none { @blind_spot = "a comparison of tags" }
+  @blind_spots.add(:other("a comparison of tags"))
   none
 }
 

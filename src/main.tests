@@ -234,7 +234,7 @@ test "a page that can't be compared is unchecked, with the reason" {
       expect run.exit_code == 1
       expect run.stdout.contains("Pages found: 4 (1 changed, 0 unchanged, 3 unchecked)")
       expect run.stdout.contains(
-        "no difference was seen, but #invoke could hide one (1 page)\n  Lua\n"
+        "no difference was seen, but Module:M could hide one (1 page)\n  Lua\n"
       )
       expect run.stdout.contains("Unchecked: it needs Template:Secret, which couldn't be fetched: ")
       expect run.stdout.contains("  For example, on Date:\n" + `    - {{#time:1}}`)

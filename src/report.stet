@@ -193,7 +193,8 @@ fn explain(reason: Reason) -> Text {
     :not_wikitext => "it isn't wikitext"
     :blocked(:current, obstacle) => explain_obstacle(obstacle)
     :blocked(:proposed, obstacle) => "with the proposal, {explain_obstacle(obstacle)}"
-    :blind_spot(what) => "no difference was seen, but {what} could hide one"
+    :blind_spot(:lua(title)) => "no difference was seen, but {title} could hide one"
+    :blind_spot(:other(what)) => "no difference was seen, but {what} could hide one"
     :uncertain_difference => "it differs at a call that isn't worked out here"
     :unfamiliar_tag(name) => "it differs if <{name}> takes its contents as they're written"
     :doubtful_name(title) => "it calls {title}, which seems to have no page but may be the template"
