@@ -22,10 +22,11 @@ pub type BlindSpot = lua(Title) | other(Text)
 
 // `blind_spots` is in the order that they were met. `guessed_tags` has the unfamiliar tags whose
 // contents it turned into something else. `missing` is the first name that it called and found no
-// page for.
+// page for. `untrimmed_ends` has where in `text` a module's result may add white space.
 pub data Expansion {
   text: Text,
   trace: Trace,
+  untrimmed_ends: List<Int>,
   loops: Loops,
   blind_spots: Set<BlindSpot>,
   guessed_tags: Set<Text>,
@@ -76,10 +77,11 @@ pub fn expand(
 
   if not expander.needed.is_empty() { return :needs(expander.needed) }
   if expander.lack is some(obstacle) { return :blocked(obstacle, expander.loops) }
-  (text, trace) = output.into_parts()
+  (text, trace, untrimmed_ends) = output.into_parts()
   :expanded(Expansion {
     text,
     trace,
+    untrimmed_ends,
     loops: expander.loops,
     blind_spots: expander.blind_spots,
     guessed_tags: expander.guessed_tags,

@@ -258,6 +258,27 @@ test "each module that's reached is named, if its name is worked out" {
   for (text, wanted) in cases { expect blind_spots(text) == wanted }
 }
 
+// Writes a ~ for each end of a module's result that may have white space, and an m for its call.
+fn untrimmed(text: Str) -> Text {
+  done = expansion(text)
+  var written = copy done.text
+  for at in reverse done.untrimmed_ends {
+    expect done.text[at] is 1 | 2
+    written.insert(at, "~")
+  }
+
+  unknowns.without_marks(written).replace(`{{#invoke:Box|main}}`, "m")
+}
+
+test untrimmed {
+  `a {{Lua}} {{#time:Y}}`              => `a ~m~ {{#time:Y}}`
+  `{{Echo|{{Lua}}}}{{Echo|1={{Lua}}}}` => "[~m~][m]"
+  `{{#if:x| {{Lua}}a{{Lua}} }}`        => "m~a~m"
+  `{{#if:x| {{lc:É}}{{Lua}}. }}`       => "é~m~."
+  `{{#time:{{Lua}}}}`                  => `{{#time:~m~}}`
+  `{{Lua|{{Lua}}|b={{Lua}}}}`          => "~m|1=~m~|b=m~"
+}
+
 // Writes each result as its function's name, and its text in brackets.
 fn traced(text: Str) -> Text {
   done = expansion(text)

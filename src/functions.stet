@@ -31,7 +31,7 @@ fn Expander.call_function(
   // A Lua module can also read the arguments of the template that invokes it.
   var written = @leave_blind_spot(@module_named(first) else :other(id), name, call, frame)
   written.add(@read_all_arguments(frame))
-  written.unworked()
+  written.unworked_and_untrimmed()
 }
 
 fn Expander.module_named(self, first: Str?) -> BlindSpot? {

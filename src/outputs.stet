@@ -18,7 +18,9 @@ pub table Function | spelling: Str {
   namespace        | "NAMESPACE"
 }
 
-pub type Output { pub readonly text: Text, trace: Trace = Trace {} }
+// Unlike a function's result, a Lua module's may have white space at its ends. `untrimmed_ends`
+// has, in order, where the marks are of each such end that no trimming has begun at.
+pub type Output { pub readonly text: Text, trace: Trace = Trace {}, untrimmed_ends: List<Int> = [] }
 
 // `breakages` has one entry for each time that the text shows one. `sources` has one for each byte,
 // so that it can't outgrow the text however many results there are. Any beyond its end are
@@ -29,7 +31,9 @@ type Source = start_of_result(Function) | rest_of_result | other
 
 pub fn Output.new(take text: Text) -> Output { Output { text } }
 
-pub fn Output.into_parts(take self) -> (Text, Trace) { (take @text, take @trace) }
+pub fn Output.into_parts(take self) -> (Text, Trace, List<Int>) {
+  (take @text, take @trace, take @untrimmed_ends)
+}
 
 pub fn Output.add_text(edit self, text: Str) { @text.add(text) }
 
@@ -42,6 +46,7 @@ pub fn Output.add(edit self, other: Output) {
     @trace.sources.extend(other.trace.sources)
   }
 
+  for at in other.untrimmed_ends { @untrimmed_ends.push(@text.size + at) }
   @text.add(other.text)
   if not other.trace.breakages.is_empty() { @trace.breakages.extend(other.trace.breakages) }
 }
@@ -89,7 +94,12 @@ pub fn Output.argument(take self, first: Str) -> Output {
   self
 }
 
-pub fn Output.trimmed(take self) -> Output { @respaced(text => unknowns.trimmed(text)) }
+pub fn Output.trimmed(take self) -> Output {
+  var output = @respaced(text => unknowns.trimmed(text))
+  last = output.text.size - 1
+  output.untrimmed_ends.retain(at => at != 0 and at != last)
+  output
+}
 
 pub fn Output.with_line_for_block(take self) -> Output {
   @respaced(text => unknowns.with_line_for_block(text))
@@ -101,18 +111,29 @@ pub fn Output.unworked(take self, is_loose: Bool = false) -> Output {
   @respaced(text => if is_loose { unknowns.loosely_marked(text) } else { unknowns.marked(text) })
 }
 
+// For the call of a Lua module.
+pub fn Output.unworked_and_untrimmed(take self) -> Output {
+  var output = @unworked()
+  output.untrimmed_ends.insert(0, 0)
+  output.untrimmed_ends.push(output.text.size - 1)
+  output
+}
+
 // `change` may only add or remove white space and marks, at the ends of the text.
 fn Output.respaced(take self, change: fn(take Text) -> Text) -> Output {
-  has_results = not @trace.sources.is_empty()
-  margin = if has_results { unknowns.margin(@text) } else { 0 }
+  has_places = not @trace.sources.is_empty() or not @untrimmed_ends.is_empty()
+  margin = if has_places { unknowns.margin(@text) } else { 0 }
   @text = change(replace(edit @text, ""))
-  if has_results { @shift(unknowns.margin(@text) - margin, @text.size) }
+  if has_places { @shift(unknowns.margin(@text) - margin, @text.size) }
   self
 }
 
-// Moves the sources along by `distance`, for a text that's now of this size.
+// Moves the ends and the sources along by `distance`, for a text that's now of this size.
 fn Output.shift(edit self, distance: Int, size: Int) {
+  for edit at in @untrimmed_ends { at += distance }
+
   edit sources = @trace.sources
+  if sources.is_empty() { return }
   if distance < 0 { sources.remove_range(0, min(-distance, sources.size)) }
   if distance > 0 { sources = List.filled(distance, Source.other) + sources }
   sources.truncate(size)
