@@ -42,17 +42,19 @@ pub data Finding {
 // `:needs` asks for pages to be added to the snapshot, and the comparison to be tried again.
 pub type Progress = done(Finding) | needs(Set<Title>)
 
-// `is_listed` says that the template's own usage list names the page, or may.
+// `is_listed` says that the template's own usage list names the page, or may. The `trusted` modules
+// are taken not to call the template.
 pub fn compare(
   site: Site,
   snapshot: Snapshot,
   proposal: Frozen<Page>,
   page: Frozen<Page>,
   is_listed: Bool,
+  trusted: Set<Title> = Set(),
 ) -> Progress {
   // The answer comes from the page's two expansions, except that "unchanged" may be withdrawn.
   spec both = expand_both(site, snapshot, proposal, page)
-  spec first = conclude(both.0, both.1, is_template: page.title == proposal.title)
+  spec first = conclude(both.0, both.1, is_template: page.title == proposal.title, trusted: trusted)
   claim identical(result, first)
     or (first is :done(had)
       and had.verdict is :unchanged
@@ -63,15 +65,15 @@ pub fn compare(
   // It stands just if no missing page could be why the page is listed, and the page is also the
   // same with any one of its unfamiliar tags as written.
   claim (result is :done(found) and found.verdict is :unchanged)
-    == (are_alike(both)
+    == (are_alike(both, trusted)
       and both is (:expanded(a), :expanded(b))
       and (not is_listed or not a.reads.is_empty() or (a.missing is none and b.missing is none))
       and every tag in a.guessed_tags.union(b.guessed_tags) {
-        are_alike(expand_both(site, snapshot, proposal, page, tag))
+        are_alike(expand_both(site, snapshot, proposal, page, tag), trusted)
       })
 
   (before, after) = expand_both(site, snapshot, proposal, page)
-  var progress = conclude(before, after, page.title == proposal.title)
+  var progress = conclude(before, after, page.title == proposal.title, trusted)
   if edit progress is :done(finding)
       and finding.verdict is :unchanged
       and before is :expanded(current)
@@ -87,7 +89,7 @@ pub fn compare(
 
     // The tags are tried one at a time, since one that's left as written hides any inside it.
     for tag in current.guessed_tags.union(proposed.guessed_tags) {
-      if not is_unchanged(expand_both(site, snapshot, proposal, page, tag)) {
+      if not is_unchanged(expand_both(site, snapshot, proposal, page, tag), trusted) {
         finding.verdict = :unchecked(:unfamiliar_tag(tag))
         break
       }
@@ -97,16 +99,17 @@ pub fn compare(
   progress
 }
 
-// Both expansions are complete and equal, and hide nothing.
-spec fn are_alike(both: (Outcome, Outcome)) -> Bool {
+// Both expansions are complete and equal, and hide nothing but trusted modules.
+spec fn are_alike(both: (Outcome, Outcome), trusted: Set<Title>) -> Bool {
   both is (:expanded(a), :expanded(b))
     and a.text == b.text
-    and a.blind_spots.is_empty()
-    and b.blind_spots.is_empty()
+    and a.untrimmed_ends == b.untrimmed_ends
+    and (every spot in a.blind_spots { spot is :lua(name) and trusted.has(name) })
+    and (every spot in b.blind_spots { spot is :lua(name) and trusted.has(name) })
 }
 
-fn is_unchanged(both: (Outcome, Outcome)) -> Bool {
-  both is (:expanded(before), :expanded(after)) and verdict(before, after) is :unchanged
+fn is_unchanged(both: (Outcome, Outcome), trusted: Set<Title>) -> Bool {
+  both is (:expanded(before), :expanded(after)) and verdict(before, after, trusted) is :unchanged
 }
 
 fn expand_both(
@@ -161,9 +164,10 @@ fn expand(site: Site, view: View, page: Frozen<Page>, verbatim_tag: Str? = none)
 // On the template's own page, the calls are part of the wording. One in the old text can't be
 // matched with one in the new, so no value is called ignored there. Nor is it said to break, since
 // it shows its own blanks unfilled.
-fn conclude(before: Outcome, after: Outcome, is_template: Bool) -> Progress {
+fn conclude(before: Outcome, after: Outcome, is_template: Bool, trusted: Set<Title>) -> Progress {
   // A page is called unchanged just when both expansions are complete and equal, and hide nothing.
-  claim (result is :done(found) and found.verdict is :unchanged) == are_alike((before, after))
+  claim (result is :done(found) and found.verdict is :unchanged)
+    == are_alike((before, after), trusted)
 
   // It's only called changed if they differ, and always if they differ and are fully worked out.
   claim if result is :done(found) and found.verdict is :changed {
@@ -221,7 +225,7 @@ fn conclude(before: Outcome, after: Outcome, is_template: Bool) -> Progress {
       loops: loops(before, after),
     })
     (:expanded(a), :expanded(b)) => {
-      judgment = verdict(a, b)
+      judgment = verdict(a, b, trusted)
       can_break = judgment is :changed and not is_template
       :done(Finding {
         verdict: judgment,
@@ -234,11 +238,17 @@ fn conclude(before: Outcome, after: Outcome, is_template: Bool) -> Progress {
   }
 }
 
-fn verdict(before: Expansion, after: Expansion) -> Verdict {
+// A trusted module's result still isn't known, so its calls have to be the same, and trimmed alike.
+fn verdict(before: Expansion, after: Expansion, trusted: Set<Title>) -> Verdict {
   if unknowns.surely_differ(before.text, after.text) { return :changed }
   if before.text != after.text { return :unchecked(:uncertain_difference) }
-  spots = before.blind_spots.keys() + after.blind_spots.keys()
-  :unchecked(:blind_spot(spots.first() else return :unchanged))
+
+  for spot in before.blind_spots.union(after.blind_spots) {
+    if not (spot is :lua(name) and trusted.has(name)) { return :unchecked(:blind_spot(spot)) }
+  }
+
+  if before.untrimmed_ends != after.untrimmed_ends { return :unchecked(:uncertain_difference) }
+  :unchanged
 }
 
 pub proof fn traces_alter_no_verdict(
@@ -246,9 +256,10 @@ pub proof fn traces_alter_no_verdict(
   after: Expansion,
   one: Trace,
   other: Trace,
+  trusted: Set<Title>,
 ) {
-  claim verdict(Expansion { ..before, trace: one }, Expansion { ..after, trace: other })
-    == verdict(before, after)
+  claim verdict(Expansion { ..before, trace: one }, Expansion { ..after, trace: other }, trusted)
+    == verdict(before, after, trusted)
 }
 
 fn differences_of(before: Expansion, after: Expansion) -> List<Difference> {

@@ -4,13 +4,20 @@ import ./drawing
 import ./model
 import ./samples { title }
 
-fn progress(current: Str, proposed: Str, text: Str, name: Str = "Article") -> Progress {
+fn progress(
+  current: Str,
+  proposed: Str,
+  text: Str,
+  name: Str = "Article",
+  trusted: [Str] = [],
+) -> Progress {
   snapshot = samples.snapshot([
     ("TM:T", current),
     ("TM:Alias", "#REDIRECT [[TM:T]]"),
     ("TM:Wrap", `{{T|{{{1|}}}|b={{{b|}}}}}`),
     ("TM:First", `{{{1}}}`),
     ("TM:Stray", "#REDIRECT [[TM:Gone]]"),
+    ("TM:Cite", `{{#invoke:Cite|web}}`),
   ])
   compare(
     samples.site(),
@@ -18,6 +25,7 @@ fn progress(current: Str, proposed: Str, text: Str, name: Str = "Article") -> Pr
     samples.page("TM:T", proposed),
     samples.page(name, text),
     is_listed: true,
+    trusted: Set.of(trusted.map(written => title(written))),
   )
 }
 
@@ -110,6 +118,49 @@ test "an unfamiliar tag is named if the page would differ with its contents as w
 
   expect judged(current, proposed, `{{#if:{{T}}|a}}`) == :unchanged
   expect judged("a", `{{{1|a}}}`, `<imagemap>{{T}}</imagemap>`) == :unchanged
+}
+
+fn judged_with_trust(current: Str, proposed: Str, text: Str) -> Verdict {
+  :done(found) = progress(current, proposed, text, trusted: ["Module:Cite"])
+    else panic("the test has all its pages")
+  found.verdict
+}
+
+test judged_with_trust {
+  "a", "a", `{{T}}<ref>{{Cite|url=x}}</ref>`                        => :unchanged
+  "a", "b", `{{T}}{{Cite}}`                                         => :changed
+  "a", `{{{1|a}}}`, `{{Cite|title={{T}}}}`                          => :unchanged
+  `{{Cite|{{{a}}}}}`, `{{Cite|{{{b|{{{a}}}}}}}}`, `{{T|a=x}}`       => :unchanged
+  `{{Cite}}`, `{{First|{{Cite}}}}`, `{{T}}`                         => :unchanged
+  `{{{a}}}`, `{{#if:{{{b|}}}|{{{b}}}|{{{a}}}}}`, `{{T|a={{Cite}}}}` => :unchanged
+  "a", "a", `<poem>{{T}}{{Cite}}</poem>`                            => :unchanged
+}
+
+test "a trusted module's result isn't guessed at" {
+  (current, proposed, text): (Text, Text, Text) = each(
+    ("a", "b", `{{Cite|title={{T}}}}`),
+    (`{{#invoke:Cite|web}}`, `{{#invoke:Cite|book}}`, `{{T}}`),
+    (`{{#invoke:Cite|web}}`, `{{Cite}}`, `{{T|url=x}}`),
+    ("a", `a{{Cite}}`, `{{T}}`),
+    (`{{Cite}}`, `{{#if:x|{{Cite}}}}`, `.{{T}}.`),
+    (`{{#if:x|a{{Cite}}}}{{Cite}}b`, `a{{Cite}}{{#if:x|{{Cite}}b}}`, `{{T}}`),
+  )
+  expect judged_with_trust(current, proposed, text) == :unchecked(:uncertain_difference)
+}
+
+test "a trusted module hides no other reason for a page to be unchecked" {
+  other = Reason.blind_spot(:lua(title("Module:M")))
+  (current, proposed, text, wanted): (Text, Text, Text, Reason) = each(
+    ("a", "a", `{{T}}{{Cite|unread={{#invoke:M|f}}}}`, other),
+    ("a", `{{#expr:|{{#invoke:M|f}}}}a`, `{{Cite}}{{T}}`, other),
+    (`{{#expr:|{{#invoke:M|f}}}}a`, "a", `{{Cite}}{{T}}`, other),
+    ("a", "a", `{{Cite}}{{#invoke:Module:Cite}}`, :blind_spot(:lua(title("Module:Module:Cite")))),
+    ("a", "a", `{{Cite}}{{#lst:A|b}}`, :blind_spot(:other("#lst"))),
+    ("a", "a", `{{ {{Cite}} }}`, :blind_spot(:other("a name that can't be worked out"))),
+    ("a", "b", `{{Cite}}{{Gone}}`, :doubtful_name(title("TM:Gone"))),
+    (`<poem>a</poem>`, `<poem>{{{1|a}}}</poem>`, `{{Cite}}{{T}}`, :unfamiliar_tag("poem")),
+  )
+  expect judged_with_trust(current, proposed, text) == :unchecked(wanted)
 }
 
 test "a page's name is escaped, so it isn't the same as a value that's written like it" {
