@@ -1,4 +1,4 @@
-// template-preview [--all] --wiki URL TEMPLATE FILE
+// template-preview [--all] [--trust MODULE]... --wiki URL TEMPLATE FILE
 import cli
 import io
 import settings
@@ -13,9 +13,12 @@ data Options {
   template: Text,        // its name, with or without "Template:"
   file: cli.FileOrDash,  // the proposed wording, or - for standard input
   all: Bool,             // list every page and value, and cut no text short
+  trust: List<Text>,     // take it that this Lua module never calls the template
 }
 
-Options is cli.Cli { wiki as "--wiki URL", template as "TEMPLATE", file as "FILE" }
+Options is cli.Cli {
+  wiki as "--wiki URL", template as "TEMPLATE", file as "FILE", trust as "--trust MODULE"
+}
 
 // Nothing is sent to the wiki except as a query.
 claim never uses network except [wiki.Api.query]
@@ -34,7 +37,7 @@ fn main() -> u8 {
     else return stop("--wiki must be an http or https address")
   bytes = io.reader_or_stdin(options.file.path()).read_all() catch e { return stop(e.unquoted()) }
   wording = bytes.utf8() else return stop("the proposed wording isn't UTF-8")
-  found = survey.run(wiki.connect(url), options.template, wording) catch e {
+  found = survey.run(wiki.connect(url), options.template, wording, options.trust) catch e {
     return stop(e.message)
   }
 

@@ -657,6 +657,94 @@ test "breakages come before loops, largest first, and are cut short" {
   })
 }
 
+const citing: [(Str, Str)] = [
+  ("Template:T", `{{{mayor|}}}`),
+  ("Template:Cite", `{{#invoke:Cite|web}}`),
+  ("A", `{{T|mayor=Li}}<ref>{{Cite|url=x}}</ref>`),
+  ("B", `{{T|mayor=Ito}}`),
+]
+
+const second_name = `{{{leader|{{{mayor|}}}}}}`
+
+// Checks that the report's second line names these modules, and returns the run without that line.
+fn trusting(run: CommandResult, modules: Str) -> CommandResult {
+  line = "Trusted: {modules}\n"
+  expect body_of(run).starts_with(line)
+  CommandResult { ..run, stdout: run.stdout.replace(line, "") }
+}
+
+// Checks that one page is unchecked, since `what` wasn't run, and that the others are unchanged.
+fn expect_hidden(run: CommandResult, page: Str, what: Str, others: Int) {
+  expect run.exit_code == 1
+  expect body_of(run).lines() == [
+    "Pages found: {others + 1} (0 changed, {others} unchanged, 1 unchecked)",
+    "",
+    "Unchecked: no difference was seen, but {what} could hide one (1 page)",
+    "  {page}",
+  ]
+}
+
+test "a page whose only module is trusted is unchanged, and the report says what was assumed" {
+  with_wiki(citing, () => {
+    run = preview("--trust Cite T", second_name)
+    expect run.exit_code == 0
+    expect body_of(run)
+      == "Trusted: Module:Cite\nPages found: 2 (0 changed, 2 unchanged, 0 unchecked)\n"
+
+    expect_hidden(preview("T", second_name), "A", "Module:Cite", others: 1)
+  })
+}
+
+test "a page that also reaches another module is unchecked until that's trusted too" {
+  Peers.save("C", `{{T|mayor=Roy}}{{Cite|url=y}}{{#invoke:Flag icon|main|Peru}}`)
+  with_wiki(citing, () => {
+    one = trusting(preview("--trust Cite T", second_name), "Module:Cite")
+    expect_hidden(one, "C", "Module:Flag icon", others: 2)
+
+    both = preview("--all --trust flag_icon --trust Module:Cite --trust cite T", second_name)
+    expect kinds(trusting(both, "Module:Cite, Module:Flag icon")).unchanged == ["A", "B", "C"]
+  })
+}
+
+test "trust makes no difference to the pages that change" {
+  with_wiki(citing, () => {
+    run = trusting(preview("--trust Cite T", `{{{leader}}}`), "Module:Cite")
+    expect run.exit_code == 0 and kinds(run).changed == ["A", "B"]
+    expect items(run, "Breaks: “leader” is left unfilled") == ["A", "B"]
+    expect items(run, "Values") == ["A: “Li”", "B: “Ito”"]
+    expect body_of(run) == body_of(preview("T", `{{{leader}}}`))
+  })
+}
+
+test "trust covers any spelling of a module, but not a subpage or a name that isn't worked out" {
+  (covered, other, what): (Text, Text, Text) = each(
+    (`{{#invoke: cite |web}}`, `{{#invoke:Cite/sandbox|web}}`, "Module:Cite/sandbox"),
+    (`{{#invoke:{{#if:1|Cite}}|web}}`, `{{#invoke:Cite{{#time:Y}}|web}}`, "#invoke"),
+  )
+  Peers.save("A", `{{T}}` + covered)
+  Peers.save("B", `{{T}}` + other)
+  with_wiki(citing[..2], () => {
+    run = trusting(preview("--trust Cite T", second_name), "Module:Cite")
+    expect_hidden(run, "B", what, others: 1)
+  })
+}
+
+test "there's no report if no page could have a trusted name" {
+  with_wiki(citing, () => {
+    expect_refusal(preview("--trust 'a|b' T", second_name), "no page could be named a|b")
+    expect_refusal(preview("--trust Cite --trust a%20b T", second_name), "named a%20b")
+  })
+}
+
+test "the trusted modules come just before the totals, however many they are" {
+  names = List.filled_by(12, n => "M{n + 10}")
+  options = names.reversed().map(name => "--trust {name}").join(" ")
+  with_wiki(people, () => {
+    expect preview("{options} Bio", `{{{1}}}`).stdout.lines()[2..4]
+      == ["Trusted: {names.map(name => "Module:{name}").join(", ")}", people_totals]
+  })
+}
+
 // Returns the items under each heading that begins this way, without any example.
 fn sections(run: CommandResult, start: Str) -> Map<Text, List<Text>> {
   var found = Map<Text, List<Text>>()

@@ -58,6 +58,9 @@ fn Report.shortened(self, text: Str) -> Text {
 fn Report.add_summary(edit self, found: Survey) {
   if found.named != found.template { @line("{found.named} leads to {found.template}.") }
   @line("{found.template}, as of {found.moment}")
+  if not found.trusted.is_empty() {
+    @line("Trusted: {found.trusted.map(title => title.text).sorted().join(", ")}")
+  }
 
   totals = found.ledger.totals()
   counts = "{totals.changed} changed, {totals.unchanged} unchanged, {totals.unchecked} unchecked"

@@ -13,11 +13,12 @@ pub data Survey {
   named: Title,
   template: Title,
   moment: Moment,
+  trusted: Set<Title>,
   ledger: Ledger,
   list_failures: Set<Text>,
 }
 
-pub fn run(wiki: Wiki, name: Str, wording: Str) -> Survey {
+pub fn run(wiki: Wiki, name: Str, wording: Str, trusted_names: [Text]) -> Survey {
   // A usage list that fails is always owned up to.
   claim if succeeds and Wiki.list_users failed _ { not result.list_failures.is_empty() }
 
@@ -29,8 +30,9 @@ pub fn run(wiki: Wiki, name: Str, wording: Str) -> Survey {
         and identical(found, finding))
   }
 
-  named = wiki.site.namespaces.parse(name, titles.template_namespace)
-    else fail WikiError { message: "no page could be named {name}" }
+  named = wiki.site.namespaces.parse(name, titles.template_namespace) else fail invalid_name(name)
+  trusted =
+    Set.of(trusted_names.map(given => wiki.site.modules.parse(given) else fail invalid_name(given)))
   text = saving.tidied(wording)
   if saving.first_rewritten_line(wiki.site, named, text) is some(line) {
     fail WikiError { message: "saving would rewrite the proposal, at line {line}" }
@@ -44,6 +46,7 @@ pub fn run(wiki: Wiki, name: Str, wording: Str) -> Survey {
     wiki,
     snapshot,
     proposal: Frozen.of(Page(wiki.site, template, text)),
+    trusted,
     carriers: Carriers(template),
   }
 
@@ -60,10 +63,13 @@ pub fn run(wiki: Wiki, name: Str, wording: Str) -> Survey {
     named,
     template,
     moment: wiki.moment,
+    trusted,
     ledger: take surveyor.ledger,
     list_failures: surveyor.list_failures,
   }
 }
+
+fn invalid_name(name: Str) -> WikiError { WikiError { message: "no page could be named {name}" } }
 
 fn find_template(
   wiki: Wiki,
@@ -93,6 +99,7 @@ type Surveyor {
   wiki: read Wiki,
   snapshot: Snapshot,
   proposal: Frozen<Page>,
+  trusted: read Set<Title>,
   carriers: Carriers,
   ledger: Ledger = Ledger(),
   list_failures: Set<Text> = Set(),
@@ -161,7 +168,7 @@ fn Surveyor.check(edit self, batch: [Title], are_listed: Bool) {
   while not pending.is_empty() {
     var needed = Set<Title>(), unfinished = List<(Title, Frozen<Page>)>()
     for (title, page) in pending {
-      match comparison.compare(@wiki.site, @snapshot, @proposal, page, are_listed) {
+      match comparison.compare(@wiki.site, @snapshot, @proposal, page, are_listed, @trusted) {
         :done(finding) => @ledger.record(title, finding)
         :needs(pages) => {
           needed.add_all(pages)
