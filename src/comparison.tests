@@ -335,6 +335,7 @@ fn check_drawn(site: Site, seed: i128) {
   sources = drawn.current.pages.map((name, page) => (name, model.wikitext(page.pieces)))
   snapshot = samples.snapshot(sources.map(source => (source.0[..], source.1[..])))
   proposal = samples.page(model.template, drawn.proposal())
+  trusted = Set.of(drawn.trusted.map(written => title(written)))
 
   for (name, source) in sources {
     page = samples.page(name, source)
@@ -344,10 +345,12 @@ fn check_drawn(site: Site, seed: i128) {
         expand(site, View(snapshot, proposal, wording), page) else panic("it has all its pages")
       expect without_marks(found.text) == model.unmarked(wanted.text)
       expect is_known(found.text) == wanted.is_known()
-        and found.blind_spots.is_empty() != wanted.is_blind
+        and found.blind_spots.any(spot => spot is :other(_)) == wanted.is_blind
+      expect Set.of(found.blind_spots.keys().filter(spot => spot is :lua(_)))
+        == Set.of(wanted.modules.map(written => BlindSpot.lua(title(written))))
     }
 
-    :done(finding) = compare(site, snapshot, proposal, page, drawn.current.lists(name))
+    :done(finding) = compare(site, snapshot, proposal, page, drawn.current.lists(name), trusted)
       else panic("it has all its pages")
     expect finding.verdict is not :changed or not finding.differences.is_empty()
     for difference in finding.differences {

@@ -5,7 +5,7 @@ import random
 import ./model { Function, Page, Part, Piece, Pieces, Tag, Wiki, template }
 import ./snapshots { Wording }
 
-pub data Drawn { current: Wiki, proposed: Wiki }
+pub data Drawn { current: Wiki, proposed: Wiki, trusted: Set<Text> = Set() }
 
 pub fn Drawn.proposal(self) -> Text { model.wikitext(@proposed.pages[template].pieces) }
 
@@ -39,7 +39,8 @@ pub fn Drawn.allows(self, title: Str, kind: Kind) -> Bool {
 
 fn Drawn.allows_if(self, title: Str, kind: Kind, unexpanded: [Tag]) -> Bool {
   (before, after) = (@current.show(title, unexpanded), @proposed.show(title, unexpanded))
-  is_blind = before.is_blind or after.is_blind
+  is_blind =
+    before.is_blind or after.is_blind or not @trusted.has_all(before.modules.union(after.modules))
   is_truly_same = @current.truth(title, unexpanded) == @proposed.truth(title, unexpanded)
   match kind {
     :changed => not is_truly_same
@@ -74,7 +75,7 @@ fn Drawn.log(self) {
     Log.line("{title} is {model.wikitext(@current.pages[title].pieces)}")
   }
 
-  Log.line("the proposal is {@proposal()}")
+  Log.line("the proposal is {@proposal()}, and {@trusted.keys()} are trusted")
 }
 
 // Template:Gone doesn't exist.
@@ -94,14 +95,23 @@ const callees: List<Text> = [
 
 const words: List<Text> = ["a", "b", "A", "1", "01", " ", " ", "\n", "*", `-{a|b=1}-`]
 const names: List<Text> = ["a", "b", "1", "2"]
+const invoked: List<Text> = ["Cite", "Cite", " cite ", "Cite/sandbox", "flag_icon"]
+const trustable: List<Text> = ["Module:Cite", "Module:Flag icon"]
 
 // `room` is how many more calls and functions the page may have. The model expands every branch, so
 // it would take minutes on a few large pages that call each other.
-type Pen { rng: random.Rng, room: Int = 0, unworked_share: F64 = 0.0, tag_share: F64 = 0.0 }
+type Pen {
+  rng: random.Rng,
+  room: Int = 0,
+  unworked_share: F64 = 0.0,
+  lua_share: F64 = 0.0,
+  tag_share: F64 = 0.0,
+}
 
 pub fn draw(seed: i128) -> Drawn {
   var pen = Pen { rng: random.new(seed) }
   pen.unworked_share = pen.one_of([0.0, 0.2, 0.7])
+  pen.lua_share = pen.one_of([0.0, 0.0, 0.0, 0.5])
   pen.tag_share = pen.one_of([0.0, 0.1, 0.3])
   depth = 1 + pen.rng.below(3)
   wording = pen.wrapped(pen.page(depth, in_template: true))
@@ -128,7 +138,7 @@ pub fn draw(seed: i128) -> Drawn {
     saved(pen.edited(wording.pieces))
   }
 
-  drawn = Drawn { current, proposed }
+  drawn = Drawn { current, proposed, trusted: Set.of(trustable.filter(_ => pen.rng.chance(0.7))) }
   drawn.log()
   drawn
 }
@@ -263,7 +273,9 @@ fn Pen.arguments(edit self, depth: Int, in_template: Bool) -> List<Part> {
 }
 
 fn Pen.function(edit self, depth: Int, in_template: Bool) -> Piece {
-  function = if @rng.chance(@unworked_share) {
+  function = if @rng.chance(@lua_share) {
+    Function.lua
+  } else if @rng.chance(@unworked_share) {
     @one_of([Function.date, :if_exists, :if_exists, :if_exists, :lua])
   } else if @rng.chance(0.3) {
     @one_of([Function.expression, :expression, :if_expression, :if_error, :format_number])
@@ -277,6 +289,8 @@ fn Pen.function(edit self, depth: Int, in_template: Bool) -> Piece {
     @operand(depth, in_template)
       + [@one_of([Piece.word("*"), :word("/"), :escape("=")])]
       + @operand(depth, in_template)
+  } else if function is :lua and @rng.chance(0.7) {
+    [Piece.word(@one_of(invoked))]
   } else if function is :if_error and @rng.chance(0.5) {
     @pieces(depth, in_template) + [@function(depth - 1, in_template)] + @pieces(depth, in_template)
   } else {

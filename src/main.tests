@@ -800,6 +800,13 @@ fn kinds(run: CommandResult) -> Kinds {
   named
 }
 
+// Previews the drawn proposal in full, with the drawn modules trusted.
+fn preview_drawn(drawn: Drawn) -> CommandResult {
+  options = drawn.trusted.map(title => "--trust '{title}' ").join("")
+  run = preview("--all {options}T", drawn.proposal())
+  if drawn.trusted.is_empty() { run } else { trusting(run, drawn.trusted.keys().join(", ")) }
+}
+
 fn check_kinds(run: CommandResult, drawn: Drawn) {
   named = kinds(run)
   expect named.all() == drawn.current.users().keys().sorted()
@@ -908,7 +915,7 @@ test "the report agrees with a plain model, though every page is vandalized as i
 
   Peers.is_restless = true
   with_wiki([], () => {
-    run = preview("--all T", drawn.proposal())
+    run = preview_drawn(drawn)
     expect not run.stdout.contains("vandalized")
     check_kinds(run, drawn)
     check_examples(run, drawn)
@@ -920,6 +927,33 @@ test "the report agrees with a plain model, though every page is vandalized as i
   })
 }
 
+test "on a drawn wiki, trust only alters the lists of unchanged and unchecked pages" (seed: u64) {
+  set_time_limit(120s)
+  var drawn = drawing.draw(seed)
+  drawn.trusted.add("Module:Z")
+  drawn.add_page("Cited", model.Page {
+    pieces: [:call(model.template, []), :function(:lua, [:word("z")], [])],
+  })
+
+  for title, page in drawn.current.pages { Peers.save(title, model.wikitext(page.pieces)) }
+
+  with_wiki([], () => {
+    (plain, trustful) = (preview("--all T", drawn.proposal()), preview_drawn(drawn))
+    check_kinds(trustful, drawn)
+    expect kinds(plain).changed == kinds(trustful).changed
+    expect kinds(plain).unchanged.all(title => kinds(trustful).unchanged.has(title))
+    expect not kinds(plain).unchanged.has("Cited")
+    expect lists_of_changes(plain) == lists_of_changes(trustful)
+  })
+}
+
+fn lists_of_changes(run: CommandResult) -> List<Text> {
+  run.stdout.trim_end()
+    .split_text("\n\n")[1..]
+    .filter(block => not block.starts_with("Unchecked") and not block.starts_with("Unchanged"))
+    .map(block => "{block}")
+}
+
 test "in a drawn tangle, each kind of loop is told truly, even if an expansion is stopped" (
   seed: u64,
 ) {
@@ -927,7 +961,7 @@ test "in a drawn tangle, each kind of loop is told truly, even if an expansion i
   stopped = [Wording.current, :proposed].filter(_ => sim.one_of([false, true]))
   drawn = drawing.draw_tangle(seed, stopped)
   for title, page in drawn.current.pages { Peers.save(title, model.wikitext(page.pieces)) }
-  with_wiki([], () => check_loops(preview("--all T", drawn.proposal()), drawn, stopped))
+  with_wiki([], () => check_loops(preview_drawn(drawn), drawn, stopped))
 }
 
 test "where a drawn wiki won't give up one page, the rest are still named once, and rightly" (
@@ -940,7 +974,7 @@ test "where a drawn wiki won't give up one page, the rest are still named once, 
   hidden = sim.one_of(["Template:U", "Template:V", "Template:R", "Template:Echo", "First"])
   Peers.hidden = [hidden]
   with_wiki([], () => {
-    run = preview("--all T", drawn.proposal())
+    run = preview_drawn(drawn)
     named = kinds(run)
     expect Set.of(named.all()).has_all(drawn.current.users())
     expect named.unchecked.has(hidden) == named.all().has(hidden)
@@ -962,7 +996,7 @@ test "a change isn't missed on a page that only reaches the template by another 
   var real = copy drawn
   real.add_page("Template:Gone", model.redirect_to(model.template))
   with_wiki([], () => {
-    for title in kinds(preview("--all T", drawn.proposal())).unchanged {
+    for title in kinds(preview_drawn(drawn)).unchanged {
       // README.md owns up to a page that reaches it by its own name as well.
       if not drawn.current.show(title).calls.is_empty() { continue }
       expect real.current.truth(title) == real.proposed.truth(title)

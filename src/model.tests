@@ -89,14 +89,15 @@ fn written(parts: [Part]) -> Text {
 pub data Supplied { place: Text, name: Text, text: Text }
 
 // A text, and what went into making it: the loops, the places where the template was called, and
-// the values that it read there. It's blind if something unworked could hide a change. `breakages`
-// has the report's words for each one that the text shows.
+// the values that it read there. It's blind if something unworked could hide a change, other than
+// the `modules` that it names. `breakages` has the report's words for each one that the text shows.
 pub data Result {
   text: Text = "",
   breakages: List<Text> = [],
   loops: Set<List<Text>> = Set(),
   calls: Set<Text> = Set(),
   reads: Set<Supplied> = Set(),
+  modules: Set<Text> = Set(),
   is_blind: Bool = false,
   calls_missing_page: Bool = false,
 }
@@ -125,6 +126,7 @@ fn Result.after(self, other: Result) -> Result {
     loops: @loops.union(other.loops),
     calls: @calls.union(other.calls),
     reads: @reads.union(other.reads),
+    modules: @modules.union(other.modules),
     is_blind: @is_blind or other.is_blind,
     calls_missing_page: @calls_missing_page or other.calls_missing_page,
   }
@@ -283,18 +285,28 @@ fn Scope.as_written(
   branches: [Branch],
   is_blind: Bool,
 ) -> Result {
-  var left = Result {
-    text: `‹{{` + function.spelling + ":",
-    is_blind: is_blind or function is :lua,
-  }.plus(subject)
-
+  var left = Result { text: `‹{{` + function.spelling + ":", is_blind }.plus(subject)
   for branch in branches { left = left.plus(Result { text: "|" }).plus(branch.whole) }
   left.text.add(`}}`)
   if function is :lua {
+    if module_named(subject) is some(title) {
+      left.modules.add(title)
+    } else {
+      left.is_blind = true
+    }
+
     for name, value in @values { left = left.plus(Result { text: "|{name}=" }).plus(value) }
   }
 
   Result { ..left, text: left.text + "›", breakages: [] }
+}
+
+fn module_named(subject: Result) -> Text? {
+  spaced = subject.text.cut('#').0.replace("_", " ").trim()
+  name = spaced.split(' ').filter(word => word != "").join(" ")
+  is_valid = name != "" and not name.chars.any(c => c is '<' | '[' | '{' | '|' | '\n')
+  if not (subject.is_known() and is_valid) { return none }
+  "Module:{name[..1].upper_ascii()}{name[1..]}"
 }
 
 // What the program leaves unworked only has stand-ins.
@@ -324,7 +336,11 @@ fn Scope.answer(self, function: Function, subject: Result, branches: [Branch]) -
     _ if not @works_out_all => fail Unworked {}
     :date | :format_number => Result { text: "{unmarked(subject.text).size % 2}" }
     :if_exists => nth(branches, unmarked(subject.text).size % 2)
-    :lua => nth(branches, 0).plus(@values.get("a") else Result {}).trimmed()
+    :lua => {
+      // The wiki doesn't trim what a module returns.
+      shown = nth(branches, 0).plus(@values.get("a") else Result {})
+      if unmarked(subject.text).size % 2 == 0 { Result { text: " {shown.text} " } } else { shown }
+    }
   }
 }
 
