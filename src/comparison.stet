@@ -72,6 +72,13 @@ pub fn compare(
         are_alike(expand_both(site, snapshot, proposal, page, tag), trusted)
       })
 
+  // A page that reaches a module that wasn't named, with either wording, is never called unchanged.
+  claim every name: Title {
+    if not trusted.has(name) and (reaches(both.0, name) or reaches(both.1, name)) {
+      not (result is :done(found) and found.verdict is :unchanged)
+    }
+  }
+
   (before, after) = expand_both(site, snapshot, proposal, page)
   var progress = conclude(before, after, page.title == proposal.title, trusted)
   if edit progress is :done(finding)
@@ -99,6 +106,41 @@ pub fn compare(
   progress
 }
 
+spec fn reaches(outcome: Outcome, name: Title) -> Bool {
+  outcome is :expanded(done) and done.blind_spots.has(:lua(name))
+}
+
+// Whichever modules are trusted, the same pages are asked for or changed, and all but the verdict
+// is the same.
+pub proof fn trust_alters_no_change(
+  site: Site,
+  snapshot: Snapshot,
+  proposal: Frozen<Page>,
+  page: Frozen<Page>,
+  is_listed: Bool,
+  trusted: Set<Title>,
+  others: Set<Title>,
+) {
+  // The first three calls are ones that `compare` makes, so they return whenever it does.
+  spec is_template = page.title == proposal.title
+  claim if expand_both(site, snapshot, proposal, page) returns both
+      and conclude(both.0, both.1, is_template, trusted) returns _
+      and conclude(both.0, both.1, is_template, others) returns _
+      and compare(site, snapshot, proposal, page, is_listed, trusted) returns one
+      and compare(site, snapshot, proposal, page, is_listed, others) returns other {
+    tell_same_changes(one, other)
+  }
+}
+
+spec fn tell_same_changes(one: Progress, other: Progress) -> Bool {
+  identical(one, other)
+    or (one is :done(a)
+      and other is :done(b)
+      and a.verdict is not :changed
+      and b.verdict is not :changed
+      and identical(a, Finding { ..b, verdict: a.verdict }))
+}
+
 // Both expansions are complete and equal, and hide nothing but trusted modules.
 spec fn are_alike(both: (Outcome, Outcome), trusted: Set<Title>) -> Bool {
   both is (:expanded(a), :expanded(b))
@@ -109,6 +151,8 @@ spec fn are_alike(both: (Outcome, Outcome), trusted: Set<Title>) -> Bool {
 }
 
 fn is_unchanged(both: (Outcome, Outcome), trusted: Set<Title>) -> Bool {
+  claim result == are_alike(both, trusted)
+
   both is (:expanded(before), :expanded(after)) and verdict(before, after, trusted) is :unchanged
 }
 
@@ -165,7 +209,7 @@ fn expand(site: Site, view: View, page: Frozen<Page>, verbatim_tag: Str? = none)
 // matched with one in the new, so no value is called ignored there. Nor is it said to break, since
 // it shows its own blanks unfilled.
 fn conclude(before: Outcome, after: Outcome, is_template: Bool, trusted: Set<Title>) -> Progress {
-  // A page is called unchanged just when both expansions are complete and equal, and hide nothing.
+  // A page is called unchanged just when both expansions are alike.
   claim (result is :done(found) and found.verdict is :unchanged)
     == are_alike((before, after), trusted)
 
