@@ -12,7 +12,7 @@ import urllib.parse
 
 MANY = int(os.environ.get("PAGES", 5000))
 MAX_PAGE_BYTES = 2 << 20
-FUNCTIONS = ["if", "expr", "ifexpr", "iferror", "formatnum", "uc"]
+FUNCTIONS = ["if", "expr", "ifexpr", "iferror", "formatnum", "uc", "invoke"]
 SITE = {
     "general": {"lang": "en"},
     "namespaces": {
@@ -207,3 +207,25 @@ for seed, doublings in [("{{#expr:1}}", 22), ("{{{x}}}", 20)]:
     text = "{{Twice|" * doublings + seed + "}}" * doublings + " {{Person|A|born=1}}"
     report = preview(f"doubling {seed}", {"Doubled": text}, helpers={"Template:Twice": "{{{1}}}{{{1}}}"})
     assert "(1 changed," in report and "would break" not in report, report[:2000]
+
+# This wiki has no namespace for modules. Each page has 200 citations.
+lua = {"Template:Cite": "{{#invoke:Cite|web}}"}
+renamed = "{{{name|{{{1}}}}}}{{#if:{{{born|}}}|, born {{{born}}}}}"
+articles = {f"Page {n}": prose + "{{Person|Name %d}}" % n + prose for n in range(MANY // 5)}
+report = preview("cited pages", articles, helpers=lua, wording=renamed, options=["--trust", "cite"])
+assert report.split("\n")[1:] == [
+    "Trusted: Module:Cite", f"Pages found: {len(articles)} (0 changed, {len(articles)} unchanged, 0 unchecked)", "",
+], report
+
+calls = "".join("{{#invoke:M%d|f}}" % n for n in range(100_000))
+assert len(calls) <= MAX_PAGE_BYTES
+report = preview(
+    "many modules",
+    {"Many": "{{Person}}" + calls, "Doubled": "{{Person}}" + "{{Twice|" * 18 + "{{#invoke:M0}}" + "}}" * 18},
+    exit_code=1,
+    helpers={"Template:Twice": "{{#if:x|{{{1}}}{{{1}}}}}"},
+    wording=renamed,
+    options=[word for n in range(10_000) for word in ["--trust", f"m{n}"]],
+)
+assert "(0 changed, 1 unchanged, 1 unchecked)" in report and report.count("Module:") == 10_001, report[-2000:]
+assert report.endswith("but Module:M10000 could hide one (1 page)\n  Many\n"), report[-2000:]
