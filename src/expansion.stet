@@ -113,6 +113,7 @@ type Expander {
   lack: Obstacle? = none,  // the first page that it needed and can't have
   loops: Loops = Set(),
   blind_spots: Set<BlindSpot> = Set(),
+  invoked: Set<Text> = Set(),  // the modules' names as written, so that each is only parsed once
   guessed_tags: Set<Text> = Set(),
   missing: Title? = none,
   reads: Reads = Map(),

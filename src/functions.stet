@@ -28,15 +28,24 @@ fn Expander.call_function(
 
   if id != "#invoke" { return @leave_blind_spot(:other(id), name, call, frame) }
 
+  @note_module(first)
+
   // A Lua module can also read the arguments of the template that invokes it.
-  var written = @leave_blind_spot(@module_named(first) else :other(id), name, call, frame)
+  var written = @leave_unknown(name, call, frame)
   written.add(@read_all_arguments(frame))
   written.unworked_and_untrimmed()
 }
 
-fn Expander.module_named(self, first: Str?) -> BlindSpot? {
-  written = try first
-  if is_known(written) { :lua(try @site.modules.parse_invoked(written)) } else { none }
+fn Expander.note_module(edit self, first: Str?) {
+  if first is some(written) and is_known(written) {
+    if @invoked.has(written) { return }
+    if @site.modules.parse_invoked(written) is some(title) {
+      @invoked.add(written)
+      return @blind_spots.add(:lua(title))
+    }
+  }
+
+  @blind_spots.add(:other("#invoke"))
 }
 
 // Returns none for any other function, or if the answer hangs on something unknown. `first` is the
