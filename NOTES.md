@@ -4,7 +4,8 @@
 - **Should a page be unchanged if it differs only inside a trusted module's call?** The ticket's words
   allow that, but a module that's given other values may show other text, as with `{{Cite|title={{T}}}}`
   when T changes. Rules 3 and 11 outrank the ticket there, so today such a page stays unchecked. So does
-  one where only one wording trims the module's result, which may have white space at its ends.
+  one where another template now invokes the module, which can ask who did, or where only one wording
+  trims its result, which may have white space at its ends.
 
 ## Rules that must always hold
 1. Every page that's found is counted exactly once, as changed, unchanged or unchecked.

@@ -145,7 +145,7 @@ spec fn tell_same_changes(one: Progress, other: Progress) -> Bool {
 spec fn are_alike(both: (Outcome, Outcome), trusted: Set<Title>) -> Bool {
   both is (:expanded(a), :expanded(b))
     and a.text == b.text
-    and a.untrimmed_ends == b.untrimmed_ends
+    and a.module_calls == b.module_calls
     and (every spot in a.blind_spots { spot is :lua(name) and trusted.has(name) })
     and (every spot in b.blind_spots { spot is :lua(name) and trusted.has(name) })
 }
@@ -282,7 +282,7 @@ fn conclude(before: Outcome, after: Outcome, is_template: Bool, trusted: Set<Tit
   }
 }
 
-// A trusted module's result still isn't known, so its calls have to be the same, and trimmed alike.
+// A trusted module's result still isn't known, so its calls have to be the same in every way.
 fn verdict(before: Expansion, after: Expansion, trusted: Set<Title>) -> Verdict {
   if unknowns.surely_differ(before.text, after.text) { return :changed }
   if before.text != after.text { return :unchecked(:uncertain_difference) }
@@ -291,7 +291,7 @@ fn verdict(before: Expansion, after: Expansion, trusted: Set<Title>) -> Verdict 
     if not (spot is :lua(name) and trusted.has(name)) { return :unchecked(:blind_spot(spot)) }
   }
 
-  if before.untrimmed_ends != after.untrimmed_ends { return :unchecked(:uncertain_difference) }
+  if before.module_calls != after.module_calls { return :unchecked(:uncertain_difference) }
   :unchanged
 }
 

@@ -141,6 +141,7 @@ test "a trusted module's result isn't guessed at" {
     ("a", "b", `{{Cite|title={{T}}}}`),
     (`{{#invoke:Cite|web}}`, `{{#invoke:Cite|book}}`, `{{T}}`),
     (`{{#invoke:Cite|web}}`, `{{Cite}}`, `{{T|url=x}}`),
+    (`{{#invoke:Cite|web}}`, "#REDIRECT [[TM:Cite]]", `{{T|url=x}}`),
     ("a", `a{{Cite}}`, `{{T}}`),
     (`{{Cite}}`, `{{#if:x|{{Cite}}}}`, `.{{T}}.`),
     (`{{#if:x|a{{Cite}}}}{{Cite}}b`, `a{{Cite}}{{#if:x|{{Cite}}b}}`, `{{T}}`),

@@ -5,7 +5,7 @@ import unicode
 import ./arithmetic
 import ./errors
 import ./numbers
-import ./outputs { Function, Output, Trace }
+import ./outputs { Function, ModuleCall, Output, Trace }
 import ./sites { Site }
 import ./snapshots { Page, View }
 import ./supplied { Reads, Route }
@@ -22,11 +22,11 @@ pub type BlindSpot = lua(Title) | other(Text)
 
 // `blind_spots` is in the order that they were met. `guessed_tags` has the unfamiliar tags whose
 // contents it turned into something else. `missing` is the first name that it called and found no
-// page for. `untrimmed_ends` has where in `text` a module's result may add white space.
+// page for.
 pub data Expansion {
   text: Text,
   trace: Trace,
-  untrimmed_ends: List<Int>,
+  module_calls: List<ModuleCall>,
   loops: Loops,
   blind_spots: Set<BlindSpot>,
   guessed_tags: Set<Text>,
@@ -77,11 +77,11 @@ pub fn expand(
 
   if not expander.needed.is_empty() { return :needs(expander.needed) }
   if expander.lack is some(obstacle) { return :blocked(obstacle, expander.loops) }
-  (text, trace, untrimmed_ends) = output.into_parts()
+  (text, trace, module_calls) = output.into_parts()
   :expanded(Expansion {
     text,
     trace,
-    untrimmed_ends,
+    module_calls,
     loops: expander.loops,
     blind_spots: expander.blind_spots,
     guessed_tags: expander.guessed_tags,

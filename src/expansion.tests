@@ -262,7 +262,8 @@ test "each module that's reached is named, if its name is worked out" {
 fn untrimmed(text: Str) -> Text {
   done = expansion(text)
   var written = copy done.text
-  for at in reverse done.untrimmed_ends {
+  ends = done.module_calls.flat_map(call => [call.start, call.end].filter_map(at => at))
+  for at in reverse ends.sorted() {
     expect done.text[at] is 1 | 2
     written.insert(at, "~")
   }

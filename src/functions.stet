@@ -33,7 +33,7 @@ fn Expander.call_function(
   // A Lua module can also read the arguments of the template that invokes it.
   var written = @leave_unknown(name, call, frame)
   written.add(@read_all_arguments(frame))
-  written.unworked_and_untrimmed()
+  written.as_module_call(@frames[frame].template)
 }
 
 fn Expander.note_module(edit self, first: Str?) {

@@ -18,9 +18,20 @@ pub table Function | spelling: Str {
   namespace        | "NAMESPACE"
 }
 
-// Unlike a function's result, a Lua module's may have white space at its ends. `untrimmed_ends`
-// has, in order, where the marks are of each such end that no trimming has begun at.
-pub type Output { pub readonly text: Text, trace: Trace = Trace {}, untrimmed_ends: List<Int> = [] }
+pub type Output {
+  pub readonly text: Text,
+  trace: Trace = Trace {},
+  module_calls: List<ModuleCall> = [],
+}
+
+// What a Lua module's result hangs on that the text of its call doesn't show. The module can ask
+// which template invoked it. And unlike a function's result, its own may have white space at each
+// end. `start` and `end` are where the call's marks are, until that end is trimmed.
+pub data ModuleCall { invoker: Frozen<Title?>, start: Int?, end: Int? }
+
+fn ModuleCall.moved(self, distance: Int) -> ModuleCall {
+  ModuleCall { ..self, start: @start.map(at => at + distance), end: @end.map(at => at + distance) }
+}
 
 // `breakages` has one entry for each time that the text shows one. `sources` has one for each byte,
 // so that it can't outgrow the text however many results there are. Any beyond its end are
@@ -31,8 +42,8 @@ type Source = start_of_result(Function) | rest_of_result | other
 
 pub fn Output.new(take text: Text) -> Output { Output { text } }
 
-pub fn Output.into_parts(take self) -> (Text, Trace, List<Int>) {
-  (take @text, take @trace, take @untrimmed_ends)
+pub fn Output.into_parts(take self) -> (Text, Trace, List<ModuleCall>) {
+  (take @text, take @trace, take @module_calls)
 }
 
 pub fn Output.add_text(edit self, text: Str) { @text.add(text) }
@@ -46,7 +57,7 @@ pub fn Output.add(edit self, other: Output) {
     @trace.sources.extend(other.trace.sources)
   }
 
-  for at in other.untrimmed_ends { @untrimmed_ends.push(@text.size + at) }
+  for call in other.module_calls { @module_calls.push(call.moved(@text.size)) }
   @text.add(other.text)
   if not other.trace.breakages.is_empty() { @trace.breakages.extend(other.trace.breakages) }
 }
@@ -96,8 +107,11 @@ pub fn Output.argument(take self, first: Str) -> Output {
 
 pub fn Output.trimmed(take self) -> Output {
   var output = @respaced(text => unknowns.trimmed(text))
-  last = output.text.size - 1
-  output.untrimmed_ends.retain(at => at != 0 and at != last)
+  for edit call in output.module_calls {
+    if call.start == 0 { call.start = none }
+    if call.end == output.text.size - 1 { call.end = none }
+  }
+
   output
 }
 
@@ -111,26 +125,26 @@ pub fn Output.unworked(take self, is_loose: Bool = false) -> Output {
   @respaced(text => if is_loose { unknowns.loosely_marked(text) } else { unknowns.marked(text) })
 }
 
-// For the call of a Lua module.
-pub fn Output.unworked_and_untrimmed(take self) -> Output {
+// `invoker` is none for a call that's on the page itself.
+pub fn Output.as_module_call(take self, invoker: Title?) -> Output {
   var output = @unworked()
-  output.untrimmed_ends.insert(0, 0)
-  output.untrimmed_ends.push(output.text.size - 1)
+  call = ModuleCall { invoker: Frozen.of(invoker), start: 0, end: output.text.size - 1 }
+  output.module_calls.push(call)
   output
 }
 
 // `change` may only add or remove white space and marks, at the ends of the text.
 fn Output.respaced(take self, change: fn(take Text) -> Text) -> Output {
-  has_places = not @trace.sources.is_empty() or not @untrimmed_ends.is_empty()
+  has_places = not @trace.sources.is_empty() or not @module_calls.is_empty()
   margin = if has_places { unknowns.margin(@text) } else { 0 }
   @text = change(replace(edit @text, ""))
   if has_places { @shift(unknowns.margin(@text) - margin, @text.size) }
   self
 }
 
-// Moves the ends and the sources along by `distance`, for a text that's now of this size.
+// Moves the calls and the sources along by `distance`, for a text that's now of this size.
 fn Output.shift(edit self, distance: Int, size: Int) {
-  for edit at in @untrimmed_ends { at += distance }
+  for edit call in @module_calls { call = call.moved(distance) }
 
   edit sources = @trace.sources
   if sources.is_empty() { return }
