@@ -204,7 +204,7 @@ fn save_tangle(size: Int) {
   }
 }
 
-// test/run.py has a tangle of eight, which takes too long here.
+// test/tangle.py has a tangle of eight, which takes too long here.
 test "a page is listed under ten loops of a kind at most, and said to have more" {
   save_tangle(5)
   articles = List.filled_by(20, n => "Page {n + 10}")

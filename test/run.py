@@ -1,107 +1,12 @@
 #!/usr/bin/env python3
-# Runs the built program, $PROGRAM, over a real socket against a small stand-in for MediaWiki: on
-# README.md's example, on many pages, and on hostile pages of the largest size that a wiki allows.
-import http.server
-import json
+# Runs the built program on README.md's example, on many pages, and on hostile pages of the largest size
+# that a wiki allows.
 import os
 import random
-import subprocess
-import threading
-import time
-import urllib.parse
+
+from stand_in import MAX_PAGE_BYTES, broken_statuses, preview
 
 MANY = int(os.environ.get("PAGES", 5000))
-MAX_PAGE_BYTES = 2 << 20
-FUNCTIONS = ["if", "expr", "ifexpr", "iferror", "formatnum", "uc", "invoke"]
-SITE = {
-    "general": {"lang": "en"},
-    "namespaces": {
-        "0": {"id": 0, "name": "", "case": "first-letter"},
-        "10": {"id": 10, "name": "Template", "case": "first-letter"},
-    },
-    "namespacealiases": [],
-    "magicwords": [
-        *({"name": name, "aliases": [name]} for name in FUNCTIONS),
-        {"name": "redirect", "aliases": ["#REDIRECT"]},
-        {"name": "subst", "aliases": ["SUBST:"]},
-    ],
-    "functionhooks": FUNCTIONS,
-    "variables": [],
-    "extensiontags": ["<ref>", "<nowiki>"],
-}
-pages = {}
-users = []
-broken_statuses = []  # The next calls get these, each with a body that breaks off.
-
-
-def listed(title):
-    return {"ns": 10 if title.startswith("Template:") else 0, "title": title}
-
-
-def latest(title):
-    if title not in pages:
-        return {**listed(title), "missing": True}
-    slots = {"main": {"contentmodel": "wikitext", "content": pages[title]}}
-    saved = "2020-01-01T00:00:00Z"
-    return {**listed(title), "touched": saved, "revisions": [{"timestamp": saved, "slots": slots}]}
-
-
-def answer(fields):
-    if "meta" in fields:
-        return {"curtimestamp": "2027-01-09T12:00:01Z", "query": SITE}
-    if "list" in fields:
-        return {"query": {"logevents": []}}
-    titles = fields["titles"].split("|")
-    if fields["prop"] == "revisions|info":
-        return {"query": {"pages": [latest(title) for title in titles]}}
-
-    # As in MediaWiki, the template's list has its indirect users too.
-    found = users if "Template:Person" in titles else []
-    start = int(fields.get("ticontinue", 0))
-    part = {"transcludedin": [listed(title) for title in found[start:start + 500]]}
-    reply = {"query": {"pages": [{**listed(title), **(part if title == "Template:Person" else {})} for title in titles]}}
-    if start + 500 < len(found):
-        reply["continue"] = {"ticontinue": str(start + 500), "continue": "||"}
-    return reply
-
-
-class Wiki(http.server.BaseHTTPRequestHandler):
-    protocol_version = "HTTP/1.1"
-    disable_nagle_algorithm = True
-
-    def do_POST(self):
-        assert self.path == "/w/api.php", self.path
-        form = self.rfile.read(int(self.headers["Content-Length"])).decode()
-        body = json.dumps(answer(dict(urllib.parse.parse_qsl(form)))).encode()
-        self.close_connection = bool(broken_statuses)
-        self.send_response(broken_statuses.pop() if broken_statuses else 200)
-        self.send_header("Content-Length", str(len(body) + self.close_connection))
-        self.end_headers()
-        self.wfile.write(body)
-
-    def log_message(self, *_):
-        pass
-
-
-server = http.server.ThreadingHTTPServer(("127.0.0.1", int(os.environ["PORT"])), Wiki)
-threading.Thread(target=server.serve_forever, daemon=True).start()
-
-
-def preview(label, articles, exit_code=0, helpers={}, wording="{{{1}}}\n", options=[]):
-    pages.clear()
-    pages.update({"Template:Person": "{{{1}}}{{#if:{{{born|}}}|, born {{{born}}}}}", **helpers, **articles})
-    users[:] = articles
-    with open("person.txt", "w") as proposal:
-        proposal.write(wording)
-
-    started = time.time()
-    address = f"http://127.0.0.1:{server.server_port}/w/api.php"
-    run = subprocess.run([os.environ["PROGRAM"], *options, "--wiki", address, "Person", "person.txt"],
-                         capture_output=True, text=True, timeout=120)
-    print(f"{label}: {time.time() - started:.1f} s")
-    assert run.returncode == exit_code, (label, run.returncode, run.stderr, run.stdout[:2000])
-    return run.stdout + run.stderr
-
 
 report = preview("the example", {
     "Template:Author": "The author {{Person|{{{name}}}|born={{{year|}}}}}",
@@ -153,34 +58,11 @@ for count, least in [(1400, 0), (100, 5000), (20, 25_000)]:
         report = preview(f"{count} values of {filler!r}", {"Values": "a " * 500_000 + values})
         assert "(1 changed," in report and "Difference 1" in report, report[:2000]
 
-report = preview(
-    "pages that nest or multiply",
-    {
-        "Deep": "{{Person|" * 150_000 + "}}" * 150_000,
-        "Braces": "{" * 1_000_000 + "}" * 1_000_000,
-        "Bomb": "{{B0}}",
-        "Plain": "{{Person|A|born=1}}",
-    },
-    exit_code=1,
-    helpers={**{f"Template:B{n}": "{{B%d}}" % (n + 1) * 2 for n in range(60)}, "Template:B60": ""},
-)
-assert "(1 changed, 0 unchanged, 3 unchecked)" in report, report
-assert "nest too deeply (2 pages)" in report and "too large (1 page)" in report, report
-
 for start, end, line in [("{{subst:<noinclude/>", "}}", 2), ("{{a|", "}}", 2), ("<includeonly>", "", 2),
                          ("<includeonly>~</includeonly><!--~~~-->", "", 2), ("<includeonly>~<!--~~~--></includeonly>", "", 1)]:
     count = MAX_PAGE_BYTES // len(start + end)
     complaint = preview(f"a proposal of {start!r}", {}, exit_code=2, wording=start * count + end * count + "\n~~~")
     assert complaint == f"template-preview: saving would rewrite the proposal, at line {line}\n", complaint
-
-tangle = {f"Template:L{n}": "".join("{{L%d}}" % other for other in range(1, 9) if other != n) for n in range(1, 9)}
-articles = {f"Page {n}": "{{Person}}{{L1}}" for n in range(10, 30)}
-report = preview("tangled loops", articles, helpers=tangle, wording="{{Person}}", options=["--all"])
-loops = [block.split("\n") for block in report.split("\n\n") if block.startswith(("Loop", "More"))]
-assert "(20 changed," in report and sorted(heading.split(":")[0] for heading, *_ in loops) == [
-    "Loop that the proposal makes", *["Loop with either wording"] * 10, "More loops than are listed (20 pages)",
-], report[:2000]
-assert all([line.strip() for line in lines] == list(articles) for _, *lines in loops), report
 
 # Python writes 14 digits as PHP does. Each page gives its expected result, which the current wording shows.
 rng = random.Random(1)
