@@ -72,3 +72,68 @@ README.md or NOTES.md names or allows each of these. I saw each, and each could 
   does. That departs from the ticket's words, and is the open question in NOTES.md. I'd keep it.
 - **Two false alarms.** `{{#ifexist:Nope|{{T}}}}` in a proposal is a "Loop that the proposal makes", though
   that branch is never taken. Writing `[[A (b)|]]` for `[[A (b)|A]]` makes its pages changed.
+
+## 2027-01-09, of commit f1e243a
+The code is as it was for the review above, so its five bugs stand. I looked elsewhere, with another
+stand-in wiki: the ways that a tag can reach a template, the grouping of ordinary infobox edits, Unicode
+spaces, subpages, proposals that are empty or redirects, and replies with gzip, a 301 or `Retry-After`.
+Lists of 30,000 rows took under 1 s. On 420,000 drawn pages that mix functions, tags, Lua and odd
+characters, I looked only for panics and lost pages, and saw none.
+
+In each case the template is T, and its usage list names the articles that are given. What a wiki does in
+bugs 1, 4 and 5 is from my memory of MediaWiki. Bugs 2 and 3 don't depend on that.
+
+### Bugs, worst first
+1. **A page that uses T through a tag's attribute is called unchanged, even if it would break.**
+   - Input: T is `{{{1}}}` and the proposal is `{{{name}}}`. A is
+     `<gallery caption="{{T|Paris}}">A.jpg</gallery>`, and B is `<mapframe text="{{T|Paris}}" />`.
+   - Right: both are changed and break, or at least are unchecked. The wiki expands those captions, which
+     is why its list names the pages. Rule 3 says that a page that wasn't fully compared is never unchanged,
+     and README.md names no such limit.
+   - Seen: `Pages found: 2 (0 changed, 2 unchanged, 0 unchecked)`, no warning, and the exit is 0.
+   - So is a page whose tag includes other pages, as is usual on Wikisource. T goes from `Old` to `New`,
+     Page:B.djvu/1 is `{{T}}`, and P is `<pages index="B.djvu" from=1 to=2 />`. Both are listed. The first
+     is changed, but P, which shows it, is unchanged.
+2. **A value that touches a letter or digit isn't written as a blank, so each page gets its own group.**
+   - Input: T is `{{{1}}}km` and the proposal is `{{{1}}} km`. A is `{{T|5}}`, B is `{{T|12}}` and C is
+     `{{T|340}}`.
+   - Right: one difference of three pages. SPEC.md asks for groups, and README.md says that "a heading
+     writes each page's own values as blanks".
+   - Seen: three differences of one page each, such as `“5km” becomes “{{{1}}} km”`. 200 pages made 200
+     groups. So did going from `[[File:X.png|{{{w}}}px]]` to `[[File:X.png|x{{{w}}}px]]`.
+3. **Removing one row of a table makes several groups, with headings that are cut in mid-tag.**
+   - Input: T is `<table><tr><th>Born</th><td>{{{born}}}</td></tr>` followed by
+     `{{#if:{{{died|}}}|<tr><th>Died</th><td>{{{died}}}</td></tr>}}</table>`. The proposal drops the Born
+     row. A is `{{T|born=1900|died=1980}}` and B is `{{T|born=1950}}`.
+   - Right: one difference of two pages, since both lose just `<tr><th>Born</th><td>{{{born}}}</td></tr>`.
+   - Seen: A is under `“><th>Born</th><td>{{{born}}}</td></tr><tr” is removed`, and B is under
+     `“><tr><th>Born</th><td>{{{born}}}</td></tr” is removed`. So neither count is the number of pages that
+     lose the row. Adding a row does the same. Removing two of six optional rows from a `|-` table made 13
+     groups on 200 pages.
+
+These two also give a wrong "unchanged" with the exit 0, but need rarer templates.
+
+4. **A template that calls itself inside `<ref>` is taken for a loop, which hides its change.**
+   - Input: T is `{{#if:{{{1|}}}|Old|<ref>{{T|x}}</ref>}}`, the proposal has `New` for `Old`, and A is `{{T}}`.
+   - Right: A is changed, and has no loop. The wiki expands a footnote afresh, apart from the call that
+     wrote it, so it reads "Old" and then "New".
+   - Seen: A is unchanged, and under `Loop with either wording: Template:T → Template:T`.
+5. **Inclusion tags work backwards inside a template's `<poem>` or `<indicator>`.**
+   - Input: T goes from `Old` to `New`, Template:W is `<poem><includeonly>{{T}}</includeonly></poem>`, and
+     A is `{{W}}`.
+   - Right: A is changed, or at least unchecked. W is being included, so its `<includeonly>` is shown.
+   - Seen: A is unchanged. The other way about, if T is `<poem>Verse<noinclude> old note</noinclude></poem>`
+     and the proposal only rewords the note, `{{T}}` is called changed, and is quoted with the note in it.
+
+### Gaps for the owner to decide
+README.md names or allows each of these, and the review above doesn't list them. I saw each.
+
+- **A typo that spills raw markup on every page isn't a breakage.** T is `{{#if:{{{1|}}}|a}}`. If the
+  proposal has `#iff`, or loses its last brace, `{{T|x}}` is changed, but there's no `Breaks:`.
+- **A usual test for articles leaves them unchecked.** Any edit inside `{{#ifeq:{{NAMESPACE}}|{{ns:0}}|…}}`
+  does, since `ns` isn't worked out. An unfilled blank there isn't listed as breaking.
+- **Turning a redirect into a template previews another edit.** If T redirects to U, the report is of
+  replacing U, and calls a page that only has `{{U}}` changed. Its first line does say that T leads to U.
+- **Without `--all`, an example's two lines can be the same.** That's so when "town" becomes "city" in
+  `{{ucfirst:{{{1}}} is a town {{{2}}}}}` and both values are long. The heading only says that the result
+  of ucfirst changes, so the edit is shown nowhere.
