@@ -1,11 +1,7 @@
 # Notes
 
 ## Open questions
-- **Should a page be unchanged if it differs only inside a trusted module's call?** The ticket's words
-  allow that, but a module that's given other values may show other text, as with `{{Cite|title={{T}}}}`
-  when T changes. Rules 3 and 11 outrank the ticket there, so today such a page stays unchecked. So does
-  one where another template now invokes the module, which can ask who did, or where only one wording
-  trims its result, which may have white space at its ends.
+None.
 
 ## Rules that must always hold
 1. Every page that's found is counted exactly once, as changed, unchanged or unchecked.
@@ -60,6 +56,8 @@
   a Lua module as reading every value of the template that invokes it.
 - A call that isn't worked out may come to nothing, or begin a list. So a page is unchecked if only
   the white space beside such a call differs, or could.
+- A page stays unchecked if a trusted module's call is given other values, is made by another template,
+  or is trimmed by only one wording.
 - A module's name is always in the modules' namespace, so `--trust User:Ann` is Module:User:Ann. As on the
   wiki, `#invoke` takes no prefix: `{{#invoke:Module:Cite}}` is Module:Module:Cite. One whose name no page
   could have is treated like one whose name isn't worked out.
