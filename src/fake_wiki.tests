@@ -214,6 +214,6 @@ fn site_info(language: Text?) -> Text {
     )
     .put("functionhooks", words.filter(word => word.is_function).map(word => word.id))
     .put("variables", words.filter(word => word.is_variable).map(word => word.id))
-    .raw("extensiontags", `["<imagemap>", "<nowiki>", "<poem>", "<ref>"]`)
+    .put("extensiontags", samples.site().tags.map(tag => "<{tag}>"))
     .finish()
 }

@@ -259,6 +259,54 @@ test "such a tag doesn't hide that a page is unchanged, if the proposal leaves i
   })
 }
 
+// Returns the pages that are unchecked for a reason that names this tag.
+fn unchecked_for(run: CommandResult, tag: Str) -> List<Text> {
+  sections(run, "Unchecked")
+    .entry_list()
+    .flat_map(section => if section.key.contains("<{tag}>") { section.value } else { [] })
+}
+
+test "a page that may use the template in a tag's attributes is unchecked, unless it's changed" {
+  gallery = `<gallery caption="{{T|Paris}}">A.jpg</gallery>`
+  Peers.save("C", `{{#if:{{T|x}}|y}}` + gallery)
+  Peers.save("D", `{{T|Rome}}` + gallery)
+  with_wiki(
+    [
+      ("Template:T", `{{{1}}}`),
+      ("A", gallery),
+      ("B", `<mapframe text="{{T|Paris}}" />`),
+      ("E", `{{#if:{{T|x}}|y}}<gallery caption="Views">A.jpg</gallery><ref name="{{T|x}}">z</ref>`),
+    ],
+    () => {
+      run = preview("--all T", `{{{name}}}`)
+      expect kinds(run) == Kinds { changed: ["D"], unchanged: ["E"], unchecked: ["A", "B", "C"] }
+      expect unchecked_for(run, "gallery") == ["A", "C"] and unchecked_for(run, "mapframe") == ["B"]
+      expect run.exit_code == 1 and items(run, "Breaks") == ["D"]
+    },
+  )
+}
+
+test "a listed page that never reaches the template is unchecked if it has an unfamiliar tag" {
+  pages = `<pages index="B.djvu" from=1 to=2 />`
+  Peers.odd_users["Template:T"] = ["P", "Q"]
+  Peers.save("R", `{{#if:{{T}}|y}}` + pages)
+  with_wiki(
+    [
+      ("Template:T", "Old"),
+      ("Template:W", `<poem><includeonly>{{T}}</includeonly></poem>`),
+      ("P", pages),
+      ("Q", `{{W}}`),
+      ("S", `{{#if:|{{T}}}}`),
+    ],
+    () => {
+      run = preview("--all T", "New")
+      expect run.exit_code == 1 and kinds(run).unchanged == ["R", "S"]
+      expect unchecked_for(run, "pages") == ["P"]
+        and unchecked_for(run, "poem") == ["Q", "Template:W"]
+    },
+  )
+}
+
 test "a page that may call the template by a name that only the wiki knows is unchecked" {
   Peers.odd_users["Template:İl"] = ["A"]
   with_wiki(

@@ -51,7 +51,7 @@ pub fn site() -> Site {
   Site {
     namespaces: Namespaces(namespaces()),
     modules: Modules(namespaces()),
-    tags: Set.of(["imagemap", "nowiki", "poem", "ref"]),
+    tags: Set.of(["gallery", "imagemap", "mapframe", "nowiki", "pages", "poem", "ref"]),
     words: Words(words()),
     language: "en",
   }
