@@ -21,13 +21,15 @@ pub fn Drawn.allows(self, title: Str, kind: Kind) -> Bool {
   // The unfamiliar tags may take their contents as written: either of them, or both.
   guesses: List<List<Tag>> = [[:poem], [:imagemap], [:poem, :imagemap]]
   (before, after) = (@current.show(title), @proposed.show(title))
-  may_use_other_name = @current.lists(title)
-    and before.calls.is_empty()
-    and (before.calls_missing_page or after.calls_missing_page)
+  is_listed_for_no_call = @current.lists(title) and before.calls.is_empty()
+  may_use_it_unseen = [before, after].any(
+    shown => shown.meets_caption_with_braces
+      or (is_listed_for_no_call and (shown.calls_missing_page or shown.meets_unfamiliar_tag))
+  )
   match kind {
     :changed => @allows_if(title, :changed, [])
-    :unchanged if may_use_other_name => false
-    :unchecked if may_use_other_name and @allows_if(title, :unchanged, []) => true
+    :unchanged if may_use_it_unseen => false
+    :unchecked if may_use_it_unseen and before.text == after.text => true
     :unchanged => (guesses + [List<Tag>()]).all(tags => @allows_if(title, :unchanged, tags))
     :unchecked => @allows_if(title, :unchecked, [])
       or (@allows_if(title, :unchanged, [])
@@ -201,6 +203,7 @@ fn untangled(pieces: [Piece], barred: [Tag]) -> Pieces {
     :call(title, parts) => Piece.call(title, untangled_parts(parts, within))
     :function(function, subject, parts) =>
       Piece.function(function, untangled(subject, within), untangled_parts(parts, within))
+    :captioned(tag, _) => if barred.has(tag) { return Pieces() } else { piece }
     :tag(tag, inside) if barred.has(tag) => return untangled(inside, barred)
     :tag(tag, inside) => Piece.tag(tag, untangled(inside, within + [tag]))
   }))
@@ -240,6 +243,7 @@ fn Pen.pieces(edit self, depth: Int, in_template: Bool) -> Pieces {
 // A template has more blanks than a page does, and fewer calls.
 fn Pen.piece(edit self, depth: Int, in_template: Bool) -> Piece {
   if depth >= 0 and @rng.chance(@tag_share) {
+    if @rng.chance(0.2) { return @captioned() }
     return :tag(@one_of(Tag.all), @pieces(depth - 1, in_template))
   }
 
@@ -257,6 +261,11 @@ fn Pen.piece(edit self, depth: Int, in_template: Bool) -> Piece {
   }
 
   @function(depth - 1, in_template)
+}
+
+fn Pen.captioned(edit self) -> Piece {
+  caption = @one_of([Piece.word("a"), :blank(@one_of(names), none), :call(@one_of(callees), [])])
+  :captioned(@one_of([Tag.ref, :gallery, :poem, :imagemap]), [caption])
 }
 
 fn Pen.arguments(edit self, depth: Int, in_template: Bool) -> List<Part> {
@@ -360,7 +369,7 @@ fn Pen.edited(edit self, pieces: [Piece]) -> Pieces {
 // Returns none if the piece has no others inside it.
 fn Pen.edited_inside(edit self, piece: Piece) -> Piece? {
   match piece {
-    :word(_) | :escape(_) => none
+    :word(_) | :escape(_) | :captioned(_, _) => none
     :blank(name, default) => Piece.blank(name, @edited(try default))
     :tag(tag, inside) => Piece.tag(tag, @edited(inside))
     :call(title, parts) => Piece.call(title, try @edited_parts(parts))

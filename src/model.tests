@@ -26,9 +26,9 @@ pub table Function | spelling: Str {
 }
 
 // The program is unfamiliar with <poem> and <imagemap>.
-pub type Tag = ref | poem | imagemap | nowiki | noinclude | includeonly | onlyinclude
+pub type Tag = ref | gallery | poem | imagemap | nowiki | noinclude | includeonly | onlyinclude
 
-// An escape is `{{!}}` or `{{=}}`.
+// An escape is `{{!}}` or `{{=}}`. A captioned tag is empty, and has these pieces in an attribute.
 pub type Piece =
   | word(Text)
   | escape(Text)
@@ -36,6 +36,7 @@ pub type Piece =
   | call(title: Text, List<Part>)
   | function(Function, subject: Pieces, List<Part>)
   | tag(Tag, Pieces)
+  | captioned(Tag, Pieces)
 
 pub type Pieces = List<Piece>
 pub data Part { name: Pieces?, value: Pieces }
@@ -67,6 +68,7 @@ pub fn wikitext(pieces: [Piece]) -> Text {
       :function(function, subject, parts) =>
         braced("{function.spelling}:{wikitext(subject)}{written(parts)}")
       :tag(tag, inside) => "<{tag.name}>{wikitext(inside)}</{tag.name}>"
+      :captioned(tag, caption) => "<{tag.name} caption=\"{wikitext(caption)}\"></{tag.name}>"
     })
     .join("")
 }
@@ -100,6 +102,8 @@ pub data Result {
   modules: Set<Text> = Set(),
   is_blind: Bool = false,
   calls_missing_page: Bool = false,
+  meets_unfamiliar_tag: Bool = false,
+  meets_caption_with_braces: Bool = false,
 }
 
 pub fn Result.is_known(self) -> Bool { not @text.contains("‹") }
@@ -129,6 +133,8 @@ fn Result.after(self, other: Result) -> Result {
     modules: @modules.union(other.modules),
     is_blind: @is_blind or other.is_blind,
     calls_missing_page: @calls_missing_page or other.calls_missing_page,
+    meets_unfamiliar_tag: @meets_unfamiliar_tag or other.meets_unfamiliar_tag,
+    meets_caption_with_braces: @meets_caption_with_braces or other.meets_caption_with_braces,
   }
 }
 
@@ -175,6 +181,7 @@ fn Scope.expand(self, pieces: [Piece]) -> Result {
       :function(function, subject, parts) =>
         on_its_line(here.run(function, subject, parts), starts_line)
       :tag(tag, inside) => here.enclosed(tag, inside)
+      :captioned(tag, caption) => here.captioned(tag, caption)
     })
   }
 
@@ -189,11 +196,29 @@ fn Scope.enclosed(self, tag: Tag, inside: [Piece]) -> Result {
     :nowiki => Result { text: wikitext(inside) }
     :poem | :imagemap if @unexpanded.has(tag) => Result { text: wikitext(inside) }
     :poem | :imagemap => Scope { ..self, is_included: false }.expand(inside)
-    :ref => Scope { ..self, is_included: false, values: Map() }.expand(inside)
+    :ref | :gallery => Scope { ..self, is_included: false, values: Map() }.expand(inside)
   }
 
   place = if @works_out_all { "⟨{@place}⟩" } else { "" }
-  Result { ..content, text: "«{place}<{tag.name}>{content.text}</{tag.name}>»" }
+  Result {
+    ..content,
+    text: "«{place}<{tag.name}>{content.text}</{tag.name}>»",
+    meets_unfamiliar_tag: content.meets_unfamiliar_tag or tag is :poem | :imagemap,
+  }
+}
+
+// The wiki expands a caption, unless it's a <ref>'s. The program never does.
+fn Scope.captioned(self, tag: Tag, caption: [Piece]) -> Result {
+  var text = wikitext([:captioned(tag, caption)])
+  if @works_out_all {
+    text = "⟨{@place}⟩{text}{if tag is :ref { "" } else { @expand(caption).text }}"
+  }
+
+  Result {
+    text: "«{text}»",
+    meets_unfamiliar_tag: tag is :poem | :imagemap,
+    meets_caption_with_braces: tag is not :ref and wikitext(caption).contains(`{{`),
+  }
 }
 
 // A call whose text begins a list is put on a new line.
@@ -467,9 +492,11 @@ fn named_in(pieces: [Piece], reading: Reading) -> List<Text> {
     :tag(tag, inside) => match (tag, reading) {
       (_, :whole) => named_in(inside, reading)
       (:nowiki, _) | (:noinclude, :included) | (:includeonly, :shown) => List<Text>()
-      (:ref | :poem | :imagemap, _) => named_in(inside, :shown)
+      (:ref | :gallery | :poem | :imagemap, _) => named_in(inside, :shown)
       else => named_in(inside, reading)
     }
+    :captioned(:ref, _) if reading is not :whole => List<Text>()
+    :captioned(_, caption) => named_in(caption, reading)
   })
 }
 
