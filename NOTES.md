@@ -42,9 +42,10 @@ None.
 - Redirects and templates in a usage list count as pages. The template's own page counts only if a
   list names it.
 - A page's own users are looked up only if calling it might call the template. A use inside
-  `<noinclude>` doesn't qualify, and a computed name or a failed fetch does.
+  `<noinclude>` doesn't qualify. A computed name or a failed fetch does, and so does a call in the
+  attributes of `<gallery>` or an unfamiliar tag.
 - A usage list counts as unread if any part of the wiki's reply leaves its title out. If that's the
-  template's own list, any page may be in it, as far as README.md's rule for missing names goes.
+  template's own list, any page may be in it, as far as README.md's rules for names and tags go.
 - A call follows two redirects, as the wiki does. Redirects that lead into a circle are reported as
   a loop, however many they are.
 - A page is counted once, but is listed under each kind of difference that it has. Its own
@@ -79,6 +80,8 @@ None.
   `<pre>`, `<source>`, `<syntaxhighlight>`, `<templatedata>`, `<math>`, `<chem>`, `<ce>`, `<score>`,
   `<timeline>`, `<hiero>` and `<graph>`, which expand nothing. Any other is unfamiliar, even `<poem>`. A
   page's differences, breakages, loops and ignored values are those that it has with such tags expanded.
+- A page meets a tag if its expansion passes through it, even in a condition's subject, or makes it by
+  `#tag`. One that's never closed is only text.
 - `PAGENAME` and `FULLPAGENAME` write `" & ' = ;` and a leading `*` as character references, as the
   wiki does. So such a name differs from a value that has the signs themselves.
 - Inside a call, `-{` opens a language's variants, as it does on a wiki with the default settings. If

@@ -68,6 +68,7 @@ fn Search.visit(edit self, nodes: Nodes) {
     match node {
       :text(_) => {}
       :too_deep => @has_computed_name = true
+      :opening(tag) => @visit(wikitext.parse(tag.attributes, :shown, @site.tags))
       :detached(content) => @visit(content)
       :unfamiliar(content) => @visit(content.nodes)
       :blank(blank) => {
@@ -103,6 +104,7 @@ fn add_fixed_start(edit name: Text, nodes: Nodes) -> Bool {
   for node in nodes.value {
     match node {
       :text(text) => name.add(text)
+      :opening(_) => {}
       :unfamiliar(content) => if not add_fixed_start(edit name, content.nodes) { return false }
       :blank(blank) if blank.name.value.is_empty() => {
         if not add_fixed_start(edit name, blank.default else return false) { return false }

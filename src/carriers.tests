@@ -9,15 +9,17 @@ fn is_followed(entry: Entry) -> Bool {
 fn carries(text: Str) -> Bool { is_followed(:page(page("TM:User", text))) }
 
 test carries {
-  `{{t}}`                      => true
+  `{{t}}`                        => true
   `<includeonly>{{#if:{{{a|}}}|{{Other|x=<ref>{{T}}</ref>}}}}</includeonly>` => true
-  `{{{a|{{T}}}}}`              => true
-  `{{#if:{{T}}|a}}`            => true
-  "#REDIRECT [[TM:T]]"         => true
-  `{{ {{{which}}} }}`          => true
-  `{{/box}}`                   => true
-  `{{{{{|safesubst:}}}T}}`     => true
-  `{{{{{|safesubst:}}}Other}}` => false
+  `{{{a|{{T}}}}}`                => true
+  `{{#if:{{T}}|a}}`              => true
+  "#REDIRECT [[TM:T]]"           => true
+  `{{ {{{which}}} }}`            => true
+  `<gallery caption="{{T}}"/>`   => true
+  `<mapframe text="{{Other}}"/>` => false
+  `{{/box}}`                     => true
+  `{{{{{|safesubst:}}}T}}`       => true
+  `{{{{{|safesubst:}}}Other}}`   => false
   `{{#if:{{{a}}}|{{Other}}{{!}}}}<noinclude>{{T}}</noinclude>` => false
 }
 

@@ -21,6 +21,8 @@ pub type Reason =
   | uncertain_difference
   | unfamiliar_tag(Text)
   | doubtful_name(Title)
+  | calling_tag(Text)
+  | doubtful_tag(Text)
 
 // The last two are for a loop that the other wording may have too, since its expansion was blocked.
 pub type LoopAge = introduced | existing | mended | seen_before | seen_after
@@ -62,12 +64,17 @@ pub fn compare(
       and found.verdict is :unchecked(_)
       and identical(found, Finding { ..had, verdict: found.verdict }))
 
-  // It stands just if no missing page could be why the page is listed, and the page is also the
-  // same with any one of its unfamiliar tags as written.
+  // It stands just if no tag may have a call in its attributes, no missing page or unfamiliar tag
+  // could be why the page is listed, and the page is also the same with any one of its unfamiliar
+  // tags as written.
   claim (result is :done(found) and found.verdict is :unchanged)
     == (are_alike(both, trusted)
       and both is (:expanded(a), :expanded(b))
+      and (a.calling_tag is none and b.calling_tag is none)
       and (not is_listed or not a.reads.is_empty() or (a.missing is none and b.missing is none))
+      and (not is_listed
+        or not a.reads.is_empty()
+        or (a.unfamiliar_tag is none and b.unfamiliar_tag is none))
       and every tag in a.guessed_tags.union(b.guessed_tags) {
         are_alike(expand_both(site, snapshot, proposal, page, tag), trusted)
       })
@@ -87,9 +94,8 @@ pub fn compare(
       and after is :expanded(proposed) {
     // The wiki may have rules of its own for names, by which one that seems missing is the
     // template.
-    if is_listed
-        and current.reads.is_empty()
-        and (current.missing else proposed.missing) is some(name) {
+    is_use_unseen = is_listed and current.reads.is_empty()
+    if is_use_unseen and (current.missing else proposed.missing) is some(name) {
       finding.verdict = :unchecked(:doubtful_name(name))
       return progress
     }
@@ -98,8 +104,15 @@ pub fn compare(
     for tag in current.guessed_tags.union(proposed.guessed_tags) {
       if not is_unchanged(expand_both(site, snapshot, proposal, page, tag), trusted) {
         finding.verdict = :unchecked(:unfamiliar_tag(tag))
-        break
+        return progress
       }
+    }
+
+    // A tag may expand its attributes, or show other pages.
+    if (current.calling_tag else proposed.calling_tag) is some(tag) {
+      finding.verdict = :unchecked(:calling_tag(tag))
+    } else if is_use_unseen and (current.unfamiliar_tag else proposed.unfamiliar_tag) is some(tag) {
+      finding.verdict = :unchecked(:doubtful_tag(tag))
     }
   }
 

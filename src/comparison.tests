@@ -120,6 +120,19 @@ test "an unfamiliar tag is named if the page would differ with its contents as w
   expect judged("a", `{{{1|a}}}`, `<imagemap>{{T}}</imagemap>`) == :unchanged
 }
 
+test "a tag only counts against a page if the wiki would run it" {
+  (current, proposed, text, wanted): (Text, Text, Text, Verdict) = each(
+    ("a", `{{#if:<Poem a="{{{1}}}"/>|a}}`, `{{T}}`, Verdict.unchecked(:calling_tag("poem"))),
+    (`{{#if:<poem a={{T}}/>|a}}`, "a", `{{T}}`, :unchecked(:calling_tag("poem"))),
+    ("a", "b", `<ref><pages/></ref>`, :unchecked(:doubtful_tag("pages"))),
+    ("a", "b", `{{#tag:Pages||index=B}}`, :unchecked(:doubtful_tag("pages"))),
+    ("a", "b", `{{#tag:ref|x}}{{#tag:span|x}}<gallery>A.jpg</gallery><span a={{!}}/>`, :unchanged),
+    ("a", "b", `{{#if:|<pages a={{T}}/>}}<nowiki><pages a={{T}}/></nowiki>`, :unchanged),
+    ("a", "b", `<pages a={{T}}> is never closed`, :unchanged),
+  )
+  expect judged(current, proposed, text) == wanted
+}
+
 fn judged_with_trust(current: Str, proposed: Str, text: Str) -> Verdict {
   :done(found) = progress(current, proposed, text, trusted: ["Module:Cite"])
     else panic("the test has all its pages")

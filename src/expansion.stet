@@ -21,8 +21,9 @@ pub type Loops = Set<List<Title>>
 pub type BlindSpot = lua(Title) | other(Text)
 
 // `blind_spots` is in the order that they were met. `guessed_tags` has the unfamiliar tags whose
-// contents it turned into something else. `missing` is the first name that it called and found no
-// page for.
+// contents it turned into something else. The last three are each the first of their kind: a name
+// that it called and found no page for, an unfamiliar tag, and a tag that may have a call in its
+// attributes.
 pub data Expansion {
   text: Text,
   trace: Trace,
@@ -30,8 +31,10 @@ pub data Expansion {
   loops: Loops,
   blind_spots: Set<BlindSpot>,
   guessed_tags: Set<Text>,
-  missing: Title?,
   reads: Reads,
+  missing: Title?,
+  unfamiliar_tag: Text?,
+  calling_tag: Text?,
 }
 
 pub type Obstacle = too_deep | too_large | unavailable(Title, reason: Text)
@@ -85,8 +88,10 @@ pub fn expand(
     loops: expander.loops,
     blind_spots: expander.blind_spots,
     guessed_tags: expander.guessed_tags,
-    missing: expander.missing,
     reads: expander.reads,
+    missing: expander.missing,
+    unfamiliar_tag: expander.unfamiliar_tag,
+    calling_tag: expander.calling_tag,
   })
 }
 
@@ -116,6 +121,8 @@ type Expander {
   invoked: Set<Text> = Set(),  // the modules' names as written, so that each is only parsed once
   guessed_tags: Set<Text> = Set(),
   missing: Title? = none,
+  unfamiliar_tag: Text? = none,
+  calling_tag: Text? = none,
   reads: Reads = Map(),
 }
 
@@ -140,6 +147,7 @@ fn Expander.add_nodes(edit self, edit output: Output, nodes: Nodes, frame: Frame
       :text(plain) => output.add_text(plain)
       :call(call) => output.add(@expand_call(call, frame))
       :blank(blank) => output.add(@fill(blank, frame))
+      :opening(tag) => @note_tag(tag.name, tag.attributes)
       :detached(content) =>
         output.add(@expand_in(content, Frame { template: none, caller: frame }).0)
       :unfamiliar(content) if @verbatim_tag == content.name => output.add_text(content.written)
@@ -155,6 +163,11 @@ fn Expander.add_nodes(edit self, edit output: Output, nodes: Nodes, frame: Frame
   }
 
   @spend(work_per_node * nodes.value.size)
+}
+
+fn Expander.note_tag(edit self, name: Str, attributes: Str = "") {
+  if @unfamiliar_tag is none and wikitext.is_unfamiliar(name) { @unfamiliar_tag = name }
+  if @calling_tag is none and attributes.contains(`{{`) { @calling_tag = name }
 }
 
 // Returns the output, and the frame as the expansion left it.

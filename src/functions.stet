@@ -22,6 +22,7 @@ fn Expander.call_function(
     return result.as_result(Function.from_name(id.trim_prefix("#")) else return result)
   }
 
+  if id == "#tag" and first?.lower_ascii() is some(tag) and @site.tags.has(tag) { @note_tag(tag) }
   if self_contained.has(id) or @site.words.is_variable(id) {
     return @leave_unknown(name, call, frame)
   }

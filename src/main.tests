@@ -279,7 +279,7 @@ test "a page that may use the template in a tag's attributes is unchecked, unles
     ],
     () => {
       run = preview("--all T", `{{{name}}}`)
-      expect kinds(run) == Kinds { changed: ["D"], unchanged: ["E"], unchecked: ["A", "B", "C"] }
+      expect kinds(run) == Kinds { changed: ["D"], unchanged: ["E"], unchecked: ["A", "C", "B"] }
       expect unchecked_for(run, "gallery") == ["A", "C"] and unchecked_for(run, "mapframe") == ["B"]
       expect run.exit_code == 1 and items(run, "Breaks") == ["D"]
     },

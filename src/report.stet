@@ -201,6 +201,8 @@ fn explain(reason: Reason) -> Text {
     :uncertain_difference => "it differs at a call that isn't worked out here"
     :unfamiliar_tag(name) => "it differs if <{name}> takes its contents as they're written"
     :doubtful_name(title) => "it calls {title}, which seems to have no page but may be the template"
+    :calling_tag(name) => "no difference was seen, but the attributes of <{name}> could hide one"
+    :doubtful_tag(name) => "it may use the template through <{name}>"
   }
 }
 

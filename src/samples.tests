@@ -25,7 +25,9 @@ pub fn words() -> List<Word> {
     all.push(Word { id, aliases: ["{id.upper_ascii()}:"] })
   }
 
-  for id in ["ifeq", "switch", "expr", "ifexpr", "iferror", "time", "ifexist", "invoke", "lst"] {
+  for id in [
+    "ifeq", "switch", "expr", "ifexpr", "iferror", "time", "ifexist", "invoke", "lst", "tag",
+  ] {
     all.push(Word { id, aliases: [id], is_function: true })
   }
 

@@ -32,6 +32,8 @@ table extension_kind(name: Str) -> TagKind {
   else                               => :unfamiliar
 }
 
+pub fn is_unfamiliar(name: Str) -> Bool { extension_kind(name) is :unfamiliar }
+
 // Returns whether one of the extension tags in `tags` seems to open in `text`.
 pub fn mentions_tag(text: Str, tags: Set<Text>) -> Bool {
   after_first = text.cut('<').1 else return false
@@ -134,9 +136,14 @@ fn Parser.read_element(edit self, name: Str, kind: TagKind, content_start: Int) 
       inner.run()
       nodes = Frozen.of(take inner.nodes)
 
+      attributes = @source[@at + 1 + name.size..content_start - 1]
       @at = content_start
       @drop_until(content_end)
       @at = end
+      if not is_unclosed and (kind is :unfamiliar or name == "gallery") {
+        @nodes.push(:opening(Frozen.of(Opening { name, attributes })))
+      }
+
       if closing is none { return }
       @nodes.push(
         if kind is :detached {

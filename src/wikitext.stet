@@ -11,6 +11,7 @@ pub type Node =
   | text(Text)
   | call(Call)
   | blank(Blank)
+  | opening(Frozen<Opening>)     // has no text, and notes a tag that could hide a call
   | detached(Nodes)              // a tag's content that's expanded without the caller's values
   | unfamiliar(Frozen<Content>)  // a tag's content that the wiki may or may not expand
   | too_deep                     // stands for braces that nest beyond `max_nesting`
@@ -23,6 +24,9 @@ pub data Part { name: Nodes?, value: Nodes }
 
 // `{{{name}}}` or `{{{name|default}}}`.
 pub data Blank { name: Nodes, default: Nodes? }
+
+// `<name attributes>`, for <gallery> or an unfamiliar tag. The wiki may expand those attributes.
+pub data Opening { name: Text, attributes: Text }
 
 // What's inside the tag `<name>`, both as it's written and parsed.
 pub data Content { name: Text, written: Text, nodes: Nodes }

@@ -6,6 +6,7 @@ fn outline(nodes: Nodes) -> Text {
       :call(call) => "({outline(call.name)}{call.parts.map(part => outline_part(part)).join("")})"
       :blank(blank) =>
         "‹{outline(blank.name)}{blank.default.map(default => ",{outline(default)}") else ""}›"
+      :opening(_) => ""
       :detached(content) => "«{outline(content)}»"
       :unfamiliar(content) => outline(content.nodes)
       :too_deep => "too deep"
