@@ -409,6 +409,30 @@ test "a usage list that the wiki leaves out is admitted, and the other lists are
   })
 }
 
+// Previews a change to A, on a wiki that gives this reply for the template's usage list.
+fn with_list_reply(warnings: Str, users: Str, check: fn(CommandResult)) {
+  page = `{"ns": 10, "title": "Template:T"` + users + `}`
+  body = `{"warnings": ` + warnings + `, "query": {"pages": [` + page + `]}}`
+  Peers.trouble = Trouble { text: "titles=Template%3AT&tilimit", replies: [FakeResponse { body }] }
+  with_wiki([("Template:T", "a"), ("A", `{{T}}`)], () => check(preview("T", "b")))
+}
+
+test "a usage list that the wiki doesn't recognize is admitted" {
+  warnings = `{"query": {"warnings": "Unrecognized value for parameter \"prop\": transcludedin"}}`
+  with_list_reply(warnings, "", run => {
+    expect run.stdout.contains("\nThere may be more pages, since a usage list couldn't be read")
+    expect run.exit_code == 1
+  })
+}
+
+test "any other warning does no harm" {
+  warnings = `{"main": {"warnings": "Subscribe to the mediawiki-api-announce mailing list."}}`
+  with_list_reply(warnings, `, "transcludedin": [{"ns": 0, "title": "A"}]`, run => {
+    expect run.exit_code == 0 and kinds(run).changed == ["A"]
+    expect not run.stdout.contains("There may be more pages")
+  })
+}
+
 test "long lists and texts are cut short unless --all is given, and no text can steer the terminal" {
   for n in 10..22 { Peers.save("Page {n}", `{{T}}`) }
   with_wiki([("Template:T", "a")], () => {
