@@ -16,6 +16,9 @@ pub data Arrival { title: Text, text: Text, calls: Int, log: Text }
 // when each such call came.
 pub data Trouble { text: Text, replies: List<FakeResponse>, times: List<Moment> = [] }
 
+// The usage call with this number, from 0, leaves out these kinds of list and warns of that.
+pub data Lapse { kinds: List<Text>, call: Int }
+
 pub fn refusal(code: Str) -> FakeResponse {
   error = json.object().put("code", code).put("info", "No.").finish()
   FakeResponse { body: json.object().raw("error", error).finish() }
@@ -26,6 +29,7 @@ pub fn refusal(code: Str) -> FakeResponse {
 // - `is_restless`: every page is vandalized after each call.
 // - `refused`: a call fails if it has this field, and the field contains this text.
 // - `forgotten`: usage lists say nothing about this title.
+// - `notices`: the warnings that every reply has, by the part of the API that gives each.
 // - `odd_users`: this title's usage list also names these pages, whatever their texts say.
 // - `hidden`: these pages' texts aren't given out.
 // - `doomed`: this page is deleted after that many calls, and then it's in `events`.
@@ -39,6 +43,8 @@ pub shared data FakeWiki {
   refused: (Text, Text)? = none,
   trouble: Trouble? = none,
   forgotten: Text? = none,
+  lapse: Lapse? = none,
+  notices: List<(Text, Text)> = [],
   odd_users: Map<Text, List<Text>> = Map(),
   hidden: List<Text> = [],
   doomed: (Text, Int)? = none,
@@ -46,6 +52,7 @@ pub shared data FakeWiki {
   touched: Map<Text, Moment> = Map(),
   events: List<Event> = [],
   calls: Int = 0,
+  usage_calls: Int = 0,
   batches: List<List<Text>> = [],
 }
 
@@ -69,6 +76,12 @@ pub FakeWiki is Peers {
     batch = (fields.get("titles") else "").split('|').map(title => "{title}")
     expect batch.size <= 50
 
+    var unrecognized = List<Text>()
+    if fields.get("prop") == "transcludedin|redirects" {
+      if @lapse is some(lapse) and lapse.call == @usage_calls { unrecognized = lapse.kinds }
+      @usage_calls += 1
+    }
+
     now = Moment.from_seconds(request.at.seconds())
     start = (fields.get("offset") else "0").to_int() else panic("offsets are numbers")
     (query, next) = match fields.get("prop") else "" {
@@ -77,7 +90,7 @@ pub FakeWiki is Peers {
         start,
         fields.get("rvstart").map(text => time.parse(text) else panic("a time")),
       )
-      "transcludedin|redirects" => @users(batch, start)
+      "transcludedin|redirects" => @users(batch, start, unrecognized)
       _ if fields.get("list") == "logevents" => (@log(fields["letype"]), none)
       else =>
         (site_info(if fields["siprop"].split('|').has("general") { @language } else { none }), none)
@@ -104,8 +117,27 @@ pub FakeWiki is Peers {
       reply = reply.raw("continue", json.object().put("offset", "{offset}").finish())
     }
 
+    if @warnings(unrecognized) is some(warnings) { reply = reply.raw("warnings", warnings) }
     FakeResponse { body: reply.finish() }
   }
+}
+
+// The warnings of one part of the API share a text, with a line each.
+fn FakeWiki.warnings(self, unrecognized: [Text]) -> Text? {
+  var all = copy @notices
+  if not unrecognized.is_empty() {
+    noun = if unrecognized.size == 1 { "value" } else { "values" }
+    all.push(("query", "Unrecognized {noun} for parameter \"prop\": {unrecognized.join(", ")}."))
+  }
+
+  if all.is_empty() { return none }
+  var written = json.object()
+  for source, given in all.group_by(warning => warning.0) {
+    lines = given.map(warning => warning.1).join("\n")
+    written = written.raw(source, json.object().put("warnings", lines).finish())
+  }
+
+  written.finish()
 }
 
 fn FakeWiki.log(self, kind: Str) -> Text {
@@ -153,7 +185,7 @@ data Link { used: Text, kind: Text, user: Text }
 
 // The lists go by each page's first revision, as if the wiki's job queue had stalled. Every
 // part has each title that was asked about, with whichever of its users fall in that part.
-fn FakeWiki.users(self, batch: [Text], start: Int) -> (Text, Int?) {
+fn FakeWiki.users(self, batch: [Text], start: Int, unrecognized: [Text]) -> (Text, Int?) {
   var links = List<Link>()
   for used in batch {
     name = used.strip_prefix("Template:").map(bare => "{bare}") else ":{used}"
@@ -168,7 +200,7 @@ fn FakeWiki.users(self, batch: [Text], start: Int) -> (Text, Int?) {
   }
 
   end = start + users_per_reply
-  part = links[start..].first_items(users_per_reply)
+  part = links[start..].first_items(users_per_reply).filter(link => not unrecognized.has(link.kind))
   pages = batch.filter(used => used != @forgotten).map(used => {
     var page = listed(used)
     for kind, users in part.filter(link => link.used == used).group_by(link => link.kind) {

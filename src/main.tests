@@ -4,7 +4,7 @@ import sim
 import server/scenarios {
   CommandResult, FakeResponse, Peers, checkpoint, peer_address, run_command, set_peer,
 }
-import ./fake_wiki { Arrival, FakeWiki, Trouble, refusal }
+import ./fake_wiki { Arrival, FakeWiki, Lapse, Trouble, refusal }
 import ./drafts
 import ./drawing { Drawn }
 import ./model
@@ -430,6 +430,31 @@ test "any other warning does no harm" {
   with_list_reply(warnings, `, "transcludedin": [{"ns": 0, "title": "A"}]`, run => {
     expect run.exit_code == 0 and kinds(run).changed == ["A"]
     expect not run.stdout.contains("There may be more pages")
+  })
+}
+
+const notices: List<(Text, Text)> = [
+  ("main", "Unrecognized parameters: tilimit, rdlimit."),
+  ("query", `Unrecognized value for parameter "prop": other.`),
+  ("query", "Lists of redirects and transcludedin are slow today."),
+  ("redirects", `Unrecognized value for parameter "rdprop": redirects.`),
+]
+
+test "whichever reply lacks whichever list, the report is whole or says that it isn't" (seed: u64) {
+  set_time_limit(120s)
+  var rng = random.new(seed)
+  lists: List<Text> = ["transcludedin", "redirects"]
+  lapse = Lapse { kinds: lists.filter(_ => rng.chance(0.5)), call: rng.below(8) }
+  Peers.lapse = lapse
+  Peers.notices = notices.filter(_ => rng.chance(0.5))
+  with_wiki(people, () => {
+    run = preview("Person", `{{{1}}}`)
+    if lapse.kinds.is_empty() or Peers.usage_calls <= lapse.call {
+      expect run.exit_code == 0 and body_of(run) == people_report
+    } else {
+      expect run.exit_code == 1
+      expect run.stdout.contains("\nThere may be more pages, since a usage list couldn't be read")
+    }
   })
 }
 
