@@ -44,7 +44,8 @@ None.
 - A page's own users are looked up only if calling it might call the template. A use inside
   `<noinclude>` doesn't qualify. A computed name or a failed fetch does, and so does a call in the
   attributes of `<gallery>` or an unfamiliar tag.
-- A usage list counts as unread if any part of the wiki's reply leaves its title out. If that's the
+- A usage list counts as unread if any part of the wiki's reply leaves its title out, or warns that it
+  doesn't recognize the list of users or of redirects. No other warning matters. If that's the
   template's own list, any page may be in it, as far as README.md's rules for names and tags go.
 - A call follows two redirects, as the wiki does. Redirects that lead into a circle are reported as
   a loop, however many they are.

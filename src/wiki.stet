@@ -58,11 +58,9 @@ pub fn Wiki.list_users(self, used: [Title], edit found: Set<Title>) {
 
   claim if succeeds { Api.query<Usage> never failed }
 
-  // Every part then answered for every title, and none of the pages that it listed is lost.
+  // Every part then had both lists for every title, and none of the pages that it listed is lost.
   claim if succeeds {
-    every Api.query<Usage>(_, _) returned reply {
-      every title in used { reply.answer.answers_for(title) }
-    }
+    every Api.query<Usage>(_, _) returned reply { is_whole(reply, used) }
   }
 
   claim every Api.query<Usage>(_, _) returned reply { has_users(found, reply.answer) }
@@ -74,23 +72,34 @@ pub fn Wiki.list_users(self, used: [Title], edit found: Set<Title>) {
     ("tilimit", "max"),
     ("rdlimit", "max"),
   ]
-  var paging = Paging { fields }, left_out: Title? = none
-  while @api.next_part<Usage>(edit paging) is some(usage) {
-    invariant left_out is not none
-      or every Api.query<Usage>(_, _) returned reply {
-        every title in used { reply.answer.answers_for(title) }
-      }
+  var paging = Paging { fields }, gap: Text? = none
+  while @api.next_part<Usage>(edit paging) is some(part) {
+    invariant gap is not none
+      or every Api.query<Usage>(_, _) returned reply { is_whole(reply, used) }
 
-    if left_out is none {
-      left_out = used.first_where(title => not usage.answers_for(title))
-    }
-
-    usage.add_users_to(edit found)
+    if gap is none { gap = gap_in(part, used) }
+    part.answer.add_users_to(edit found)
   }
 
-  if left_out is some(title) {
-    fail WikiError { message: "the wiki left {title} out of its reply" }
+  if gap is some(message) { fail WikiError { message } }
+}
+
+spec fn is_whole(reply: Reply<Usage>, used: [Title]) -> Bool {
+  not reply.unrecognized.has("transcludedin")
+    and not reply.unrecognized.has("redirects")
+    and every title in used { reply.answer.answers_for(title) }
+}
+
+// Says what's missing from one part of a usage list, if anything is.
+fn gap_in(part: Reply<Usage>, used: [Title]) -> Text? {
+  claim (result is none) == is_whole(part, used)
+
+  if part.unrecognized.first_where(list => list is "transcludedin" | "redirects") is some(list) {
+    return "the wiki doesn't recognize {list}"
   }
+
+  left_out = try used.first_where(title => not part.answer.answers_for(title))
+  "the wiki left {left_out} out of its reply"
 }
 
 fn Usage.add_users_to(self, edit found: Set<Title>) {
@@ -125,6 +134,7 @@ type Api { client: web.Client }
 data Envelope {
   query: json.RawJson?,
   error: ApiError?,
+  warnings: json.RawJson?,
   more: Map<Text, json.RawJson> = Map(),
   curtimestamp: Moment?,
 }
@@ -133,8 +143,9 @@ Envelope is Json { more as "continue" }
 
 data ApiError is Json { code: Text, info: Text = "" }
 
-// `more` has the fields that ask for the next part of the answer, if there is one.
-type Reply<T> { answer: T, more: List<(Text, Text)>, now: Moment? }
+// `more` has the fields that ask for the next part of the answer, if there is one. `unrecognized`
+// has the values of `prop` that the wiki passed over.
+type Reply<T> { answer: T, more: List<(Text, Text)>, unrecognized: List<Text>, now: Moment? }
 
 // This is the program's only call, and `action=query` changes nothing. It's a POST because a batch
 // of titles may be too long for a URL.
@@ -167,8 +178,31 @@ fn Api.query<T: Json + Owned>(self, fields: [(Str, Str)]) -> Reply<T> fails Wiki
     more: envelope.more.map(
       (name, value) => (name, json.try_decode<Text>(value.text()) else value.text())
     ),
+    unrecognized: envelope.warnings.map(warnings => unrecognized_in(warnings)) else [],
     now: envelope.curtimestamp,
   }
+}
+
+const punctuation = ascii_set_where(c => not c.is_letter())
+
+// Each part of the API gives one text, with a line for each warning, such as
+// `Unrecognized values for parameter "prop": a, b.` Warnings in any other shape do no harm.
+fn unrecognized_in(warnings: json.RawJson) -> List<Text> {
+  parts = json.try_decode<Map<Text, json.RawJson>>(warnings.text()) else return []
+  var values = List<Text>()
+  for _, part in parts {
+    for _, text in json.try_decode<Map<Text, Text>>(part.text()) else continue {
+      for line in text.lines() {
+        (complaint, some(listed)) = line.cut_last(':') else continue
+        if complaint.contains("Unrecognized value")
+            and complaint.split_in(punctuation).has("prop") {
+          for value in listed.split_in(punctuation) { values.push(value) }
+        }
+      }
+    }
+  }
+
+  values
 }
 
 // The client's own retries only go by the status, and so would give up on a rate limit.
@@ -216,7 +250,7 @@ type Paging {
   asked: Set<List<(Text, Text)>> = Set(),
 }
 
-fn Api.next_part<T: Json + Owned>(self, edit paging: Paging) -> T? {
+fn Api.next_part<T: Json + Owned>(self, edit paging: Paging) -> Reply<T>? {
   more = try paging.more
   if paging.asked.has(more) {
     fail WikiError { message: "the wiki's list goes round in a circle" }
@@ -226,13 +260,13 @@ fn Api.next_part<T: Json + Owned>(self, edit paging: Paging) -> T? {
 
   reply = @query<T>(more.map(field => (field.0[..], field.1[..])) + paging.fields)
   paging.more = if reply.more.is_empty() { none } else { reply.more }
-  reply.answer
+  reply
 }
 
 // Passes each part of a long answer to `handle`.
 fn Api.query_all<T: Json + Owned>(self, fields: [(Str, Str)], handle: fn(T)) {
   var paging = Paging { fields }
-  while @next_part<T>(edit paging) is some(part) { handle(part) }
+  while @next_part<T>(edit paging) is some(part) { handle(part.answer) }
 }
 
 // ## Answers

@@ -93,6 +93,19 @@ test "a list is still read to its end after a part leaves a title out" {
     == ["A", "R", left_out]
 }
 
+test "a warning only makes a list unread if it's that the list isn't recognized" {
+  (warnings, wanted): (Text, List<Text>) = each(
+    (
+      `{"main": 1, "query": {"*": "Unrecognized value for parameter 'prop': redirects"}}`,
+      ["A", "the wiki doesn't recognize redirects"],
+    ),
+    (`{"transcludedin": {"warnings": "tilimit may not be over 500."}}`, ["A"]),
+    (`[{"code": "deprecation"}]`, ["A"]),
+    ("null", ["A"]),
+  )
+  expect users_from([pages([used_by_a, `{"title": "U"}`], `, "warnings": ` + warnings)]) == wanted
+}
+
 test "a list's title may be spelled differently" {
   reply = `{"query": {"normalized": [{"from": "U", "to": "Ü"}], "pages": [{"title": "Ü"}, `
   expect users_from([reply + used_by_a + `]}}`]) == ["A"]
