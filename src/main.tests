@@ -842,6 +842,33 @@ test "the trusted modules come just before the totals, however many they are" {
   })
 }
 
+const box = `{{#invoke:Box|main}}`
+
+test "prose that changes between two Lua calls that also change makes a page changed" {
+  opening = `{{Box|{{T|mayor=Li}}}} Led by {{T|mayor=Li}} today.`
+  Peers.save("A", opening + ` {{Box|{{T|mayor=Li}}}}`)
+  with_wiki([("Template:T", `{{{mayor|}}}`), ("Template:Box", box), ("B", opening)], () => {
+    trustful = trusting(preview("--trust Box T", `{{{leader}}}`), "Module:Box")
+    for run in [preview("T", `{{{leader}}}`), trustful] {
+      expect run.exit_code == 0 and kinds(run).changed == ["A", "B"]
+      expect breaking(run) == Map.of_pairs([("Breaks: “leader” is left unfilled", ["A", "B"])])
+    }
+  })
+}
+
+test "words between calls that aren't worked out count, unless they may just have moved" {
+  dated = `{{#time:Y}} old {{#time:Y}}`
+  (current, proposed, is_changed): (Text, Text, Bool) = each(
+    (dated, `{{#time:y}} new {{#time:y}}`, true),
+    (dated, `{{#time:y}}  old  {{#time:y}}`, false),
+    (`{{#ifexist:A|x}} old {{#ifexist:A|z}}`, `{{#ifexist:A|x old}} {{#ifexist:A|z|w}}`, false),
+  )
+  with_wiki([("Template:T", current), ("A", `{{T}}`)], () => {
+    named = kinds(preview("T", proposed))
+    expect (if is_changed { named.changed } else { named.unchecked }) == ["A"]
+  })
+}
+
 // Returns the items under each heading that begins this way, without any example.
 fn sections(run: CommandResult, start: Str) -> Map<Text, List<Text>> {
   var found = Map<Text, List<Text>>()
