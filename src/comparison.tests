@@ -90,6 +90,63 @@ test "a call that isn't worked out can still be moved, or have the words beside 
   expect judged(`{{#if:x|a {{formatnum:-1}}}}`, `{{#if:x|{{formatnum:-1}}}}`, `{{T}}`) == :changed
 }
 
+const unworked: List<Text> = [`{{#ifexist:P|…}}`, `{{Cite|…}}`, `{{#invoke:M|f|…}}`]
+
+// Returns a call that isn't worked out, and may show these words.
+fn call_of(edit rng: random.Rng, words: [Text]) -> Text {
+  unworked[rng.below(unworked.size)].replace("…", words.join(" "))
+}
+
+fn distinct_words(edit rng: random.Rng, count: Int) -> List<Text> {
+  var words = "abcdefghijklmnopqrstuvwxyz東京é".char_list().map(c => "{c}".repeat(1 + rng.below(3)))
+  rng.shuffle(edit words)
+  words.first_items(count)
+}
+
+test "an edit in mid-prose changes and breaks a page alike, whatever calls change around it" (
+  seed: u64,
+) {
+  var rng = random.new(seed)
+  words = distinct_words(edit rng, 3 + rng.below(6))
+  at = 1 + rng.below(words.size - 2)
+  added = [`{{{x}}}`, `{{Gone}}`, "0", "."].filter(_ => rng.chance(0.4)).map(word => "{word}")
+  edited =
+    words[..at] + added + words[if added.is_empty() or rng.chance(0.5) { at + 1 } else { at }..]
+  var current = words.join(" "), proposed = edited.join(" ")
+  alone = finding(current, proposed, `{{T}}`)
+
+  // The edit reaches each call. A word at a call's edge may have moved, but that hides nothing.
+  for _ in 0..1 + rng.below(3) {
+    (lead, trail) = (if rng.chance(0.3) { "8" } else { "" }, if rng.chance(0.3) { "9" } else { "" })
+    current = "{call_of(edit rng, words)} {current} {call_of(edit rng, words)}"
+    proposed = "{lead} {call_of(edit rng, edited)} {proposed} {call_of(edit rng, edited)} {trail}"
+  }
+
+  Log.line("{current} becomes {proposed}")
+  found = finding(current, proposed, `{{T}}`)
+  expect found.verdict == :changed and found.breakages == alone.breakages
+}
+
+// Writes the words in order, with some runs of them inside calls.
+fn partly_in_calls(edit rng: random.Rng, words: [Text]) -> Text {
+  var text = "", rest = words
+  while not rest.is_empty() {
+    run = rest.first_items(rng.below(4))
+    text.add(" " + if rng.chance(0.5) { call_of(edit rng, run) } else { run.join(" ") })
+    rest = rest[run.size..]
+  }
+
+  "{call_of(edit rng, [])}{text} {call_of(edit rng, [])}"
+}
+
+test "words that only move into and out of calls never change a page" (seed: u64) {
+  var rng = random.new(seed)
+  words = List.filled_by(1 + rng.below(10), n => "w{n}")
+  (current, proposed) = (partly_in_calls(edit rng, words), partly_in_calls(edit rng, words))
+  Log.line("{current} becomes {proposed}")
+  expect judged(current, proposed, `{{T}}`) != :changed
+}
+
 // The wiki's lc and uc pass over a tag, and no two tags are equal, however they're written.
 test "a function that treats a tag apart from its text leaves the page unchecked" {
   expect judged("a", "A", `{{lc:<ref>{{T}}</ref>}}`) == :unchecked(:uncertain_difference)
