@@ -132,7 +132,9 @@ fn partly_in_calls(edit rng: random.Rng, words: [Text]) -> Text {
   var text = "", rest = words
   while not rest.is_empty() {
     run = rest.first_items(rng.below(4))
-    text.add(" " + if rng.chance(0.5) { call_of(edit rng, run) } else { run.join(" ") })
+    text.add(
+      " " + if run.is_empty() or rng.chance(0.4) { call_of(edit rng, run) } else { run.join(" ") }
+    )
     rest = rest[run.size..]
   }
 

@@ -2,6 +2,7 @@
 import diff
 import unicode
 import ./outputs { Function, Result }
+import ./words { first_word, is_inside_word }
 
 // A value that a page gave the template, for the blank `name`.
 pub data Value { name: Text, text: Text }
@@ -377,20 +378,4 @@ fn token_at(text: Str, at: Size, ahead: [Result], index: ValueIndex, edit wasted
 
   if at < next.start { return index.first_token(text[at..next.start], edit wasted) }
   Token { text: text[at..next.end], origin: :result(next.function) }
-}
-
-// Chinese and Japanese have no spaces, so each of their wide characters is a word by itself.
-fn joins_words(c: Char) -> Bool {
-  if c <= '\u{7f}' { return c is 'a'..='z' | 'A'..='Z' | '0'..='9' }
-  (unicode.is_letter(c) or unicode.is_digit(c)) and unicode.char_width(c) < 2
-}
-
-fn first_word(text: Str) -> Str {
-  word = unicode.split_prefix_where(text, c => joins_words(c)).0
-  if word.is_empty() { text.first_chars(1) } else { word }
-}
-
-fn is_inside_word(text: Str, at: Size) -> Bool {
-  var left = text[..at], right = text[at..]
-  left.next_back() is some(a) and right.next_char() is some(b) and joins_words(a) and joins_words(b)
 }

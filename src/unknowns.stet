@@ -1,6 +1,8 @@
 // A call that can't be worked out here stays in the expanded text as it's written, between two
 // marks. The marks are control characters, which the wiki allows in no page.
-part spacing
+part spacing, stretches
+
+import ./words { words_in }
 
 const marks = ascii_set_where(c => 1 <= c <= 8)
 
@@ -15,16 +17,20 @@ pub fn without_marks(text: Str) -> Text { text.split_in(marks).list().join("") }
 // Replaces any marks in text from outside, as the wiki does when it saves a page.
 pub fn cleaned(text: Str) -> Text { text.split_in(marks).list().join("\u{fffd}") }
 
-// Returns whether two texts differ whatever their unknown parts stand for, supposing that equal
-// parts stand for the same. That's so if the first or the last difference is in known text.
+// Returns whether two texts differ outside their unknown parts, supposing that equal parts stand
+// for the same.
 pub fn surely_differ(a: Str, b: Str) -> Bool {
   claim if is_known(a) and is_known(b) { result == (a != b) }
   claim if result { a != b }
 
   if a == b { return false }
-  (is_known(a) and is_known(b)) or differ_in_known_text(without_padding(a), without_padding(b))
+  (is_known(a) and is_known(b))
+    or differ_in_known_text(without_padding(a), without_padding(b))
+    or differ_between_parts(a, b)
 }
 
+// Whether the first or the last difference is in known text. The texts then differ whatever their
+// unknown parts stand for.
 fn differ_in_known_text(a: Str, b: Str) -> Bool {
   if a == b { return false }
 

@@ -18,6 +18,30 @@ test differ {
   "ab", "a‹x›b"              => false
 }
 
+test "words between parts that differ only count if the parts couldn't well have taken them" {
+  cases: [(Str, Str, Bool)] = [
+    ("‹x› one ‹x›", "‹y› two ‹y›", true),
+    ("‹1950› 1950 ‹x›", "‹1951› 1951 ‹y›", true),
+    ("‹n› by n now ‹n›", "‹none› by none now ‹none›", true),
+    ("‹x›東‹x›", "‹y›西‹y›", true),
+    ("‹x› by Ann Li now ‹x›", "‹y› by Li Ann now ‹y›", true),
+    ("‹x› by Li ‹same› now ‹x›", "‹y› by Li Wei ‹same› now ‹y›", true),
+    ("‹x› old ‹x›", "‹y›‹z› new ‹y›", true),
+    ("‹x› old ‹x›", "‹y› new ‹y›‹z›", true),
+    ("‹x› a b c ‹x›", "‹y› ab\nc ‹y›", false),
+    ("‹x› old ‹new z›", "‹x old› new ‹z›", false),
+    ("‹x›old‹newz›", "‹xold›new‹z›", false),
+    ("‹x› in 2027 it ‹x›", "‹y› in ‹year› it ‹y›", false),
+    ("‹x› 2027 ‹month› ‹x›", "‹y› ‹year› May ‹y›", false),
+    ("2027 ‹month›", "‹year› May ‹x›", false),
+    ("‹x› km long ‹x›", "‹y› long ‹y›", false),
+    ("‹x› km from here ‹x›", "‹y› from here, about ‹y›", false),
+    ("‹x› long, ‹x› wide", "‹y› km ‹z› long, ‹y› km ‹z› wide", false),
+    ("‹x›a‹same›b‹x›", "‹y›‹same›ab‹y›", false),
+  ]
+  for (a, b, wanted) in cases { expect differ(a, b) == wanted and differ(b, a) == wanted }
+}
+
 test "text from outside can't hold a mark" {
   expect cleaned("a{marked(separator)}b") == "a\u{fffd}\u{fffd}\u{fffd}b"
   expect without_marks("a{marked(separator)}b") == "ab"
@@ -37,15 +61,14 @@ fn written(pieces: [Piece], x: Str, y: Str) -> Text {
     .join("")
 }
 
-test "texts that surely differ do so however they're filled in" (
+test "texts that differ in known text do so however they're filled in" (
   left: List<Piece>,
   right: List<Piece>,
 ) {
   unknown_x = marked("a")
   unknown_y = marked("a{unknown_x}b")
-  if not surely_differ(written(left, unknown_x, unknown_y), written(right, unknown_x, unknown_y)) {
-    return
-  }
+  (a, b) = (written(left, unknown_x, unknown_y), written(right, unknown_x, unknown_y))
+  if not differ_in_known_text(a, b) { return }
 
   fillings = ["", "a", "b", "ab", "ba"]
   for x in fillings {
