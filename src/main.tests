@@ -869,6 +869,50 @@ test "words between calls that aren't worked out count, unless they may just hav
   })
 }
 
+test "a Lua call is shown as it's written, so adding one makes one group" {
+  with_wiki(
+    [
+      ("Template:T", `{{{name}}}.`),
+      ("A", `{{T|name=Ann|born=1950}}`),
+      ("B", `{{T|born=1960|name=Bo}}`),
+      ("C", `{{T|name=Cy}}`),
+    ],
+    () => {
+      added = `{{#invoke:Check|check}}[[Category:People]]`
+      run = preview("T", `{{{name}}}.` + added)
+      expect run.exit_code == 0 and kinds(run).changed == ["A", "B", "C"]
+      expect sections(run, "Difference").keys() == ["Difference 1: “{added}” is added"]
+      expect run.stdout.ends_with("  For example, on A:\n    - Ann.\n    + Ann.{added}\n")
+    },
+  )
+}
+
+test "a value that a module can read is shown apart from the page's text" {
+  with_wiki([("Template:T", "Paris"), ("Template:Box", box), ("A", `{{Box|title={{T}}}}`)], () => {
+    run = trusting(preview("--trust Box T", "Rome"), "Module:Box")
+    expect run.exit_code == 1 and kinds(run).unchecked == ["A"]
+    expect run.stdout.lines().last_items(3) == [
+      "  For example, on A:",
+      "    - {box}  ⟦it can read the value “title”: Paris⟧",
+      "    + {box}  ⟦it can read the value “title”: Rome⟧",
+    ]
+  })
+}
+
+test "a page with many Lua calls and many values isn't too large" {
+  set_time_limit(120s)
+  row = `{{{name#}}} || {{MODULE|main|{{{nat#}}}}} || {{{club#}}}`
+  given = "|name#=Player number #|nat#=Peru|club#=Sporting club #"
+  rows = List.filled_by(300, n => row.replace("#", "{n + 1}").replace("MODULE", "#invoke:Flag"))
+  call = `{{T` + List.filled_by(300, n => given.replace("#", "{n + 1}")).join("") + `}}`
+  Peers.save("Template:T", rows.join("\n"))
+  Peers.save("A", call.repeat(2))
+  with_wiki([], () => {
+    run = preview("T", "Squad " + rows.join("\n"))
+    expect run.exit_code == 0 and kinds(run).changed == ["A"]
+  })
+}
+
 // Returns the items under each heading that begins this way, without any example.
 fn sections(run: CommandResult, start: Str) -> Map<Text, List<Text>> {
   var found = Map<Text, List<Text>>()
