@@ -426,6 +426,8 @@ fn check_drawn(site: Site, seed: i128) {
     :done(finding) = compare(site, snapshot, proposal, page, drawn.current.lists(name), trusted)
       else panic("it has all its pages")
     expect finding.verdict is not :changed or not finding.differences.is_empty()
+    expect Set.of(model.layers(before.text)) == Set.of(model.layers(after.text))
+      or not finding.differences.is_empty()
     for difference in finding.differences {
       expect difference.example.before.middle != difference.example.after.middle
       expect difference.forms.all(form => form is not :text(removed, added) or removed != added)

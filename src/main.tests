@@ -995,13 +995,25 @@ fn check_examples(run: CommandResult, drawn: Drawn) {
   lines = run.stdout.lines()
   for index, line in lines {
     title = (line.strip_prefix("  For example, on ") else continue).trim_suffix(":")
-    (before, after) = (drawn.current.show(title).text, drawn.proposed.show(title).text)
-    expect printed(before).contains(lines[index + 1].trim_prefix("    - "))
-    expect printed(after).contains(lines[index + 2].trim_prefix("    + "))
+    check_quote(lines[index + 1].trim_prefix("    - "), drawn.current.show(title).text)
+    check_quote(lines[index + 2].trim_prefix("    + "), drawn.proposed.show(title).text)
   }
 }
 
-fn printed(text: Str) -> Text { model.unmarked(text).replace("\n", "↵") }
+// Anything but the page's text is set apart, and is from a value that a module can read.
+fn check_quote(quote: Str, text: Str) {
+  layers = model.layers(text).map(layer => layer.replace("\n", "↵"))
+  (call, some(aside)) = quote.cut_text("  ⟦") else {
+    expect layers[0].contains(quote)
+    return
+  }
+
+  expect layers.any(layer => layer.contains(call))
+  if aside.trim_suffix("⟧").cut_text("”: ") is (label, some(value)) {
+    name = label.trim_prefix("it can read the value “")
+    expect layers[1..].any(layer => layer.starts_with("{name}=") and layer.contains(value))
+  }
+}
 
 // Each page is under all its loops of a kind, or else ten of them, and then it's said to have more.
 // `stopped` has the wordings whose expansions are stopped once they've met all their loops.

@@ -110,14 +110,23 @@ pub fn Result.is_known(self) -> Bool { not @text.contains("‹") }
 
 // The wiki keeps a tag such as <ref> apart from the text around it. Here it's between « and », and
 // in `Wiki.truth` it also has its place, between ⟨ and ⟩.
-pub fn unmarked(text: Str) -> Text {
-  var plain = "", is_place = false
+pub fn unmarked(text: Str) -> Text { layers(text)[0] }
+
+// A value that a module can read follows its call, as ⟦name=value⟧, but is no part of the text.
+// This returns the text, and then each such value.
+pub fn layers(text: Str) -> List<Text> {
+  var open: List<Text> = [""], closed = List<Text>(), is_place = false
   for c in text.chars {
-    if c is '⟨' | '⟩' { is_place = c == '⟨' }
-    if not is_place and c is not '‹' | '›' | '«' | '»' | '⟩' { plain.push_char(c) }
+    match c {
+      '⟨' | '⟩' => is_place = c == '⟨'
+      '⟦' => open.push("")
+      '⟧' => closed.push(open.remove(open.size - 1))
+      '‹' | '›' | '«' | '»' => {}
+      else => if not is_place { open[open.size - 1].push_char(c) }
+    }
   }
 
-  plain
+  open + closed
 }
 
 fn Result.has_tag(self) -> Bool { @text.contains("«") }
@@ -320,7 +329,9 @@ fn Scope.as_written(
       left.is_blind = true
     }
 
-    for name, value in @values { left = left.plus(Result { text: "|{name}=" }).plus(value) }
+    for name, value in @values {
+      left = left.plus(Result { ..value, text: "⟦{name}={value.text}⟧" })
+    }
   }
 
   Result { ..left, text: left.text + "›", breakages: [] }
