@@ -60,6 +60,8 @@ None.
   the white space beside such a call differs, or could.
 - A page stays unchecked if a trusted module's call is given other values, is made by another template,
   or is trimmed by only one wording.
+- The values that a call can read are compared by name, with those of a call that's written alike in the
+  other wording. If only their order differs, the page is unchecked, with no example.
 - A module's name is always in the modules' namespace, so `--trust User:Ann` is Module:User:Ann. As on the
   wiki, `#invoke` takes no prefix: `{{#invoke:Module:Cite}}` is Module:Module:Cite. One whose name no page
   could have is treated like one whose name isn't worked out.

@@ -1,12 +1,13 @@
 // Expands one page with both wordings, and says what the proposal does to it.
 import ./differences { Difference, Value }
 import ./expansion { BlindSpot, Expansion, Obstacle, Outcome }
-import ./outputs { Breakage, Trace }
+import ./outputs { Breakage, Fingerprint, Output }
+import ./readers
 import ./sites { Site }
 import ./snapshots { Page, Snapshot, View, Wording }
 import ./supplied
 import ./titles { Title }
-import ./unknowns { is_known, without_marks }
+import ./unknowns { is_known }
 import ./wikitext
 
 pub type Verdict = changed | unchanged | unchecked(Reason)
@@ -157,8 +158,8 @@ spec fn tell_same_changes(one: Progress, other: Progress) -> Bool {
 // Both expansions are complete and equal, and hide nothing but trusted modules.
 spec fn are_alike(both: (Outcome, Outcome), trusted: Set<Title>) -> Bool {
   both is (:expanded(a), :expanded(b))
-    and a.text == b.text
-    and a.module_calls == b.module_calls
+    and a.output.text == b.output.text
+    and a.output.readers == b.output.readers
     and (every spot in a.blind_spots { spot is :lua(name) and trusted.has(name) })
     and (every spot in b.blind_spots { spot is :lua(name) and trusted.has(name) })
 }
@@ -228,14 +229,14 @@ fn conclude(before: Outcome, after: Outcome, is_template: Bool, trusted: Set<Tit
 
   // It's only called changed if they differ, and always if they differ and are fully worked out.
   claim if result is :done(found) and found.verdict is :changed {
-    before is :expanded(a) and after is :expanded(b) and a.text != b.text
+    before is :expanded(a) and after is :expanded(b) and a.output.text != b.output.text
   }
 
   claim if before is :expanded(a)
       and after is :expanded(b)
-      and is_known(a.text)
-      and is_known(b.text)
-      and a.text != b.text {
+      and is_known(a.output.text)
+      and is_known(b.output.text)
+      and a.output.text != b.output.text {
     result is :done(found) and found.verdict is :changed
   }
 
@@ -263,7 +264,7 @@ fn conclude(before: Outcome, after: Outcome, is_template: Bool, trusted: Set<Tit
           and not is_template
           and before is :expanded(a)
           and after is :expanded(b)
-          and b.trace.times(breakage) > a.trace.times(breakage))
+          and b.output.trace.times(breakage) > a.output.trace.times(breakage))
     }
   }
 
@@ -287,7 +288,7 @@ fn conclude(before: Outcome, after: Outcome, is_template: Bool, trusted: Set<Tit
       :done(Finding {
         verdict: judgment,
         differences: differences_of(a, b),
-        breakages: if can_break { outputs.more_shown(a.trace, b.trace) } else { [] },
+        breakages: if can_break { outputs.more_shown(a.output.trace, b.output.trace) } else { [] },
         loops: loops(before, after),
         ignored: if is_template { [] } else { supplied.newly_ignored(a.reads, b.reads) },
       })
@@ -297,38 +298,56 @@ fn conclude(before: Outcome, after: Outcome, is_template: Bool, trusted: Set<Tit
 
 // A trusted module's result still isn't known, so its calls have to be the same in every way.
 fn verdict(before: Expansion, after: Expansion, trusted: Set<Title>) -> Verdict {
-  if unknowns.surely_differ(before.text, after.text) { return :changed }
-  if before.text != after.text { return :unchecked(:uncertain_difference) }
+  (a, b) = (before.output, after.output)
+  if a.text != b.text {
+    return if plainly_differ(before, after) { :changed } else { :unchecked(:uncertain_difference) }
+  }
+
+  if a.readers.map(reader => reader.values) != b.readers.map(reader => reader.values) {
+    return :unchecked(:uncertain_difference)
+  }
 
   for spot in before.blind_spots.union(after.blind_spots) {
     if not (spot is :lua(name) and trusted.has(name)) { return :unchecked(:blind_spot(spot)) }
   }
 
-  if before.module_calls != after.module_calls { return :unchecked(:uncertain_difference) }
+  if a.readers != b.readers { return :unchecked(:uncertain_difference) }
   :unchanged
+}
+
+fn plainly_differ(before: Expansion, after: Expansion) -> Bool {
+  var known = Set<Fingerprint>()
+  old_text = readers.numbered(before.output.text, before.output.readers, edit known)
+  new_text = readers.numbered(after.output.text, after.output.readers, edit known)
+  unknowns.surely_differ(
+    old_text,
+    new_text,
+    readers.all_values(before.readable),
+    readers.all_values(after.readable),
+  )
 }
 
 pub proof fn traces_alter_no_verdict(
   before: Expansion,
   after: Expansion,
-  one: Trace,
-  other: Trace,
+  one: Output,
+  other: Output,
   trusted: Set<Title>,
 ) {
-  claim verdict(Expansion { ..before, trace: one }, Expansion { ..after, trace: other }, trusted)
-    == verdict(before, after, trusted)
+  claim if differ_only_in_trace(one, before.output) and differ_only_in_trace(other, after.output) {
+    verdict(Expansion { ..before, output: one }, Expansion { ..after, output: other }, trusted)
+      == verdict(before, after, trusted)
+  }
+}
+
+spec fn differ_only_in_trace(a: Output, b: Output) -> Bool {
+  a.text == b.text and a.readers == b.readers
 }
 
 fn differences_of(before: Expansion, after: Expansion) -> List<Difference> {
-  if before.text == after.text { return [] }
-  values = supplied.steady_values(before.reads, after.reads)
-  differences.between(
-    without_marks(before.text),
-    without_marks(after.text),
-    values,
-    before.trace.results(before.text),
-    after.trace.results(after.text),
-  )
+  pairs = readers.pairs(before.output, after.output, before.readable, after.readable)
+  if pairs.is_empty() { return [] }
+  differences.between(pairs, supplied.steady_values(before.reads, after.reads))
 }
 
 // A loop is only said to be absent with a wording whose expansion finished.

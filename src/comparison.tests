@@ -221,6 +221,37 @@ test "a trusted module's result isn't guessed at" {
   expect judged_with_trust(current, proposed, text) == :unchecked(:uncertain_difference)
 }
 
+test "a call that's written alike is another call if it can read other values" {
+  (current, proposed): (Text, Text) = each(
+    (`{{Cite|a b}}`, `{{Cite|a}} b`),
+    (`{{Cite|a=1|b=2}}`, `{{Cite|b=2|a=1}}`),
+    (`{{Cite|{{Cite|a}}}}`, `{{Cite|{{Cite|b}}}}`),
+    (`{{Cite|{{Cite}}}}`, `{{Cite|1={{Cite}}}}`),
+    (`{{Cite|x}} old {{Cite|new z}}`, `{{Cite|x old}} new {{Cite|z}}`),
+  )
+  expect judged_with_trust(current, proposed, `{{T}}`) == :unchecked(:uncertain_difference)
+}
+
+test "a blank whose name isn't worked out is shown as it's written, though it can read any value" {
+  blank = `{{{ {{#time:Y}}}}}`
+  expect changes(finding("a", "a" + blank, `{{T|x|b=y}}`)) == [Change.text("", blank)]
+
+  found = finding(`{{{1|a}}}` + blank, `{{{1|b}}}` + blank, `{{T|x|b={{T}}}}`)
+  expect found.verdict == :unchecked(:uncertain_difference)
+  expect changes(found) == [Change.in_value(:text("a", "b"))]
+}
+
+test "a change in a value that a call can read is only listed if the page's text doesn't have it" {
+  (current, proposed, text, wanted): (Text, Text, Text, List<Change>) = each(
+    ("a", "b", `{{Cite|{{T}}}} {{T}}`, [:text("a", "b")]),
+    ("a", "b", `{{Cite|x}}{{Cite|{{Cite|in {{T}}}}}}`, [:in_value(:text("a", "b"))]),
+    (`{{Cite|a}}.`, `{{Cite|b}}!`, `{{T}}`, [:text(".", "!"), :in_value(:text("a", "b"))]),
+    (`{{Cite|a=}}`, `{{Cite|b=1}}`, `{{T}}`, [:value_withheld("a"), :value_given("b")]),
+    ("", `{{Cite|a}}`, `a {{T}}. {{Cite|b}}{{Cite|c}}`, [:text("", `{{#invoke:Cite|web}}`)]),
+  )
+  expect changes(finding(current, proposed, text)) == wanted
+}
+
 test "a trusted module hides no other reason for a page to be unchecked" {
   other = Reason.blind_spot(:lua(title("Module:M")))
   (current, proposed, text, wanted): (Text, Text, Text, Reason) = each(
@@ -349,6 +380,10 @@ test "a value isn't listed if it's blank, was already ignored or may still be re
   expect ignored(`{{{1}}}`, `{{#invoke:M|f}}`, `{{T|x}}`) == ""
 }
 
+test "a Lua call in an ignored value is shown as it's written" {
+  expect ignored(`{{{1}}}`, "", `{{T|{{Cite|url=x}}}}`) == `1={{#invoke:Cite|web}}`
+}
+
 test "the template's own examples aren't mistaken for each other" {
   body = `<includeonly>{{{a|}}}{{{b|}}}</includeonly>`
   current = body + `<noinclude>{{T|a=x}}{{T|b=y}}</noinclude>`
@@ -416,8 +451,8 @@ fn check_drawn(site: Site, seed: i128) {
     for (wording, wanted) in [(Wording.current, before), (Wording.proposed, after)] {
       :expanded(found) =
         expand(site, View(snapshot, proposal, wording), page) else panic("it has all its pages")
-      expect without_marks(found.text) == model.unmarked(wanted.text)
-      expect is_known(found.text) == wanted.is_known()
+      expect unknowns.without_marks(found.output.text) == model.unmarked(wanted.text)
+      expect is_known(found.output.text) == wanted.is_known()
         and found.blind_spots.any(spot => spot is :other(_)) == wanted.is_blind
       expect Set.of(found.blind_spots.keys().filter(spot => spot is :lua(_)))
         == Set.of(wanted.modules.map(written => BlindSpot.lua(title(written))))
@@ -429,7 +464,8 @@ fn check_drawn(site: Site, seed: i128) {
     expect Set.of(model.layers(before.text)) == Set.of(model.layers(after.text))
       or not finding.differences.is_empty()
     for difference in finding.differences {
-      expect difference.example.before.middle != difference.example.after.middle
+      (old_part, new_part) = (difference.example.before, difference.example.after)
+      expect (old_part.middle, old_part.place) != (new_part.middle, new_part.place)
       expect difference.forms.all(form => form is not :text(removed, added) or removed != added)
     }
 

@@ -10,14 +10,29 @@ pub data Value { name: Text, text: Text }
 // Text that was replaced, with the page's own values written as blanks, such as `{{{year}}}`, and
 // its results as calls, such as `{{#expr}}`. So one edit to a template makes the same Change on
 // pages that fill it in differently. `:result` is one that only became another of the same
-// function.
-pub type Change = text(removed: Text, added: Text) | result(Function)
+// function. The last three aren't in the page's text, but in the values that a call can read.
+pub type Change =
+  | text(removed: Text, added: Text)
+  | result(Function)
+  | in_value(Change)
+  | value_given(name: Text)
+  | value_withheld(name: Text)
+
+// Where a text is from. `:no_value` stands in for a value that only the other wording gives.
+pub type Place =
+  | page
+  | value(call: Frozen<Text>, name: Text)
+  | no_value(call: Frozen<Text>, name: Text)
+
+// A text as one wording has it. A pair has the old one first.
+pub data Side { text: Text, results: List<Result> = [], place: Place = :page }
+pub type Pair = (Side, Side)
 
 // A Change as it reads on one page, in the old text and in the new.
 pub data Example { before: Excerpt, after: Excerpt }
 
 // The part of a text that differs, with a little of the same text on each side.
-pub data Excerpt { lead: Text, middle: Frozen<Text>, trail: Text }
+pub data Excerpt { lead: Text, middle: Frozen<Text>, trail: Text, place: Place = :page }
 
 // `forms` has the ways to describe it. Going from "Ann, 1950, paints" to "Ann, paints" removes
 // either ", 1950" or "1950, ", and only other pages can show which of them the template wrote.
@@ -50,39 +65,61 @@ const max_slide_tokens = 4
 const max_wasted = 1 << 30
 const work_per_try = 32
 
-// Returns each kind of difference, at the first place where it occurs.
-pub fn between(
-  before: Str,
-  after: Str,
-  values: [Value],
-  old_results: [Result] = [],
-  new_results: [Result] = [],
-) -> List<Difference> {
+// Returns each kind of difference, at the first place where it occurs. One in a value is left out
+// if an earlier pair had it in the page's text.
+pub fn between(pairs: [Pair], values: [Value]) -> List<Difference> {
   index = ValueIndex(values)
-  var wasted = 0
-  old_tokens = tokens(before, old_results, index, edit wasted)
-  new_tokens = tokens(after, new_results, index, edit wasted)
+  var found = Map<List<Change>, Example>(), in_page = Set<Change>(), wasted = 0
+  for (before, after) in pairs {
+    old_tokens = tokens(before, index, edit wasted)
+    new_tokens = tokens(after, index, edit wasted)
 
-  // Both texts have to be split in the same way, so then no value is written as a blank.
-  if wasted > max_wasted { return between(before, after, [], old_results, new_results) }
+    // Both texts have to be split in the same way, so then no value is written as a blank.
+    if wasted > max_wasted { return between(pairs, []) }
 
-  var found = Map<List<Change>, Example>()
-  rough = spans(old_tokens.map(token => token.text), new_tokens.map(token => token.text))
-  for span in by_result(rough, old_tokens, new_tokens) {
-    _ = found.get_or_insert_by(forms(span, old_tokens, new_tokens), () => Example {
-      before: excerpt(old_tokens, span.old_start, span.old_end),
-      after: excerpt(new_tokens, span.new_start, span.new_end),
-    })
+    if change_of_presence(before.place, after.place) is some(change) {
+      _ = found.get_or_insert_by([change], () => Example {
+        before: excerpt(old_tokens, 0, old_tokens.size, before.place),
+        after: excerpt(new_tokens, 0, new_tokens.size, after.place),
+      })
+
+      continue
+    }
+
+    rough = spans(old_tokens.map(token => token.text), new_tokens.map(token => token.text))
+    for span in by_result(rough, old_tokens, new_tokens) {
+      var changes = forms(span, old_tokens, new_tokens)
+      if before.place is :page {
+        if pairs.size > 1 { in_page.extend(changes) }
+      } else {
+        if changes.any(change => in_page.has(change)) { continue }
+        changes = changes.map(change => Change.in_value(change))
+      }
+
+      _ = found.get_or_insert_by(changes, () => Example {
+        before: excerpt(old_tokens, span.old_start, span.old_end, before.place),
+        after: excerpt(new_tokens, span.new_start, span.new_end, after.place),
+      })
+    }
   }
 
   found.map((forms, example) => Difference { forms: Frozen.of(forms), example })
 }
 
-fn excerpt(all: [Token], start: Size, end: Size) -> Excerpt {
+fn change_of_presence(before: Place, after: Place) -> Change? {
+  match (before, after) {
+    (:no_value(_, name), _) => Change.value_given(name)
+    (_, :no_value(_, name)) => Change.value_withheld(name)
+    else => none
+  }
+}
+
+fn excerpt(all: [Token], start: Size, end: Size, place: Place) -> Excerpt {
   Excerpt {
     lead: text_of(all[..start].last_items(context_tokens)),
     middle: Frozen.of(text_of(all[start..end])),
     trail: text_of(all[end..].first_items(context_tokens)),
+    place,
   }
 }
 
@@ -348,10 +385,10 @@ inline fn ValueIndex.first_token(self, text: Str, edit wasted: Int) -> Token {
   Token { text: word }
 }
 
-fn tokens(text: Str, results: [Result], index: ValueIndex, edit wasted: Int) -> List<Token> {
-  var found = List<Token>(), at: Size = 0, ahead = results
-  while at < text.size {
-    token = token_at(text, at, ahead, index, edit wasted)
+fn tokens(side: Side, index: ValueIndex, edit wasted: Int) -> List<Token> {
+  var found = List<Token>(), at: Size = 0, ahead = side.results[..]
+  while at < side.text.size {
+    token = token_at(side.text, at, ahead, index, edit wasted)
     at += token.text.size
     while ahead.first() is some(result) and result.end <= at { ahead = ahead[1..] }
     found.push(token)

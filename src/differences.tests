@@ -1,5 +1,9 @@
+fn between_texts(before: Str, after: Str, values: [Value]) -> List<Difference> {
+  between([(Side { text: before }, Side { text: after })], values)
+}
+
 fn changes(before: Str, after: Str, values: [Value] = []) -> List<(Text, Text)> {
-  group([between(before, after, values)]).map(found => found.change.texts())
+  group([between_texts(before, after, values)]).map(found => found.change.texts())
 }
 
 fn Change.texts(self) -> (Text, Text) {
@@ -27,20 +31,21 @@ test "a page's own values are written as blanks" {
 }
 
 test "a change that's made twice has its first place as the example" {
-  expect between("one red, two red", "one blue, two blue", []).map(found => found.example) == [
-    Example {
-      before: Excerpt { lead: "one ", middle: Frozen.of("red"), trail: ", two red" },
-      after: Excerpt { lead: "one ", middle: Frozen.of("blue"), trail: ", two blue" },
-    },
-  ]
+  expect between_texts("one red, two red", "one blue, two blue", []).map(found => found.example)
+    == [
+      Example {
+        before: Excerpt { lead: "one ", middle: Frozen.of("red"), trail: ", two red" },
+        after: Excerpt { lead: "one ", middle: Frozen.of("blue"), trail: ", two blue" },
+      },
+    ]
 }
 
 test "pages share a group even if their own text blurs where the change is" {
   texts = [("A, b. 1, x", "A, x"), ("B, b. 1 y", "B y"), ("1, b. 1", "1"), ("C red", "C")]
-  forward = group(texts.map(((long, short)) => between(long, short, [])))
+  forward = group(texts.map(((long, short)) => between_texts(long, short, [])))
   expect forward.map(found => (found.change.texts().0, found.pages))
     == [(", b. 1", [0, 1, 2]), (" red", [3])]
-  backward = group(texts.map(((long, short)) => between(short, long, [])))
+  backward = group(texts.map(((long, short)) => between_texts(short, long, [])))
   expect backward.map(found => (found.change.texts().1, found.pages))
     == [(", b. 1", [0, 1, 2]), (" red", [3])]
 }
@@ -80,8 +85,8 @@ test "the spans turn the old text into the new" (a: List<Run>, b: List<Run>, val
   index = ValueIndex([Value { name: "1", text: joined(value) }])
   ((old_text, old_results), (new_text, new_results)) = (laid_out(a), laid_out(b))
   var wasted = 0
-  old_tokens = tokens(old_text, old_results, index, edit wasted)
-  new_tokens = tokens(new_text, new_results, index, edit wasted)
+  old_tokens = tokens(Side { text: old_text, results: old_results }, index, edit wasted)
+  new_tokens = tokens(Side { text: new_text, results: new_results }, index, edit wasted)
   (before, after) = (old_tokens.map(token => token.text), new_tokens.map(token => token.text))
 
   var rebuilt = "", copied = 0

@@ -5,7 +5,8 @@ import unicode
 import ./arithmetic
 import ./errors
 import ./numbers
-import ./outputs { Function, ModuleCall, Output, Trace }
+import ./outputs { Fingerprint, Function, Output }
+import ./readers { Readable, Values }
 import ./sites { Site }
 import ./snapshots { Page, View }
 import ./supplied { Reads, Route }
@@ -25,9 +26,8 @@ pub type BlindSpot = lua(Title) | other(Text)
 // that it called and found no page for, an unfamiliar tag, and a tag that may have a call in its
 // attributes.
 pub data Expansion {
-  text: Text,
-  trace: Trace,
-  module_calls: List<ModuleCall>,
+  output: Output,
+  readable: Readable,
   loops: Loops,
   blind_spots: Set<BlindSpot>,
   guessed_tags: Set<Text>,
@@ -80,11 +80,9 @@ pub fn expand(
 
   if not expander.needed.is_empty() { return :needs(expander.needed) }
   if expander.lack is some(obstacle) { return :blocked(obstacle, expander.loops) }
-  (text, trace, module_calls) = output.into_parts()
   :expanded(Expansion {
-    text,
-    trace,
-    module_calls,
+    output,
+    readable: expander.readable,
     loops: expander.loops,
     blind_spots: expander.blind_spots,
     guessed_tags: expander.guessed_tags,
@@ -96,8 +94,15 @@ pub fn expand(
 }
 
 // One call of a template. `caller` is the frame that its arguments are expanded in, and
-// `position` is where the call is in that frame's text.
-type Frame { template: Title?, caller: FrameId?, position: Int = 0, arguments: Arguments = Map() }
+// `position` is where the call is in that frame's text. `fingerprint` is set once all its arguments
+// have been read.
+type Frame {
+  template: Title?,
+  caller: FrameId?,
+  position: Int = 0,
+  arguments: Arguments = Map(),
+  fingerprint: Fingerprint? = none,
+}
 
 type FrameId = Size
 const page_frame = 0
@@ -124,6 +129,7 @@ type Expander {
   unfamiliar_tag: Text? = none,
   calling_tag: Text? = none,
   reads: Reads = Map(),
+  readable: Readable = Map(),
 }
 
 fn Expander.spend(edit self, work: Int) {
@@ -197,8 +203,7 @@ fn Expander.fill(edit self, blank: Blank, frame: FrameId) -> Output {
   written.add_text(`}}}`)
   if is_known(name.text) { return written.showing(:unfilled(name.text.trim())) }
 
-  written.add(@read_all_arguments(frame))
-  written.unworked(is_loose: true)
+  written.unworked(is_loose: true).as_reader(@read_all_arguments(frame))
 }
 
 fn Expander.read_argument(edit self, name: Str, frame: FrameId) -> Output? {
@@ -213,15 +218,20 @@ fn Expander.read_argument(edit self, name: Str, frame: FrameId) -> Output? {
 }
 
 // For something unknown that may read any of the frame's arguments, and so depends on them all.
-fn Expander.read_all_arguments(edit self, frame: FrameId) -> Output {
-  var output = Output("")
+fn Expander.read_all_arguments(edit self, frame: FrameId) -> Fingerprint {
+  if @frames[frame].fingerprint is some(known) { return known }
+
+  var values = Values()
   for name in @frames[frame].arguments.keys() {
     value = @read_argument(name, frame) else panic("the name is one of the frame's")
     @spend(work_per_node + value.text.size)
-    output.add_after("{separator}|{name}{separator}=", value)
+    values[name] = value
   }
 
-  output
+  fingerprint = readers.fingerprint(values)
+  @readable[fingerprint] = values
+  @frames[frame].fingerprint = fingerprint
+  fingerprint
 }
 
 fn Expander.expand_call(edit self, call: Call, frame: FrameId) -> Output {

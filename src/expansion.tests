@@ -31,7 +31,7 @@ fn expansion(text: Str, pages: [(Str, Str)] = templates) -> Expansion {
   done
 }
 
-fn expanded(text: Str) -> Text { expansion(text).text }
+fn expanded(text: Str) -> Text { expansion(text).output.text }
 
 test expanded {
   `{{ echo | a }}`            => "[ a ]"
@@ -57,7 +57,7 @@ test expanded {
 
 test "a loop is marked and reported, and the rest of the page is expanded" {
   looped = expansion(`{{Wrap|{{Ping}}}} {{Echo|a}}`)
-  expect looped.text
+  expect looped.output.text
     == `[ping pong <span class="error">Template loop detected: [[Template:Ping]]</span>!] [a]`
   expect looped.loops.keys() == [[title("TM:Ping"), title("TM:Pong"), title("TM:Ping")]]
   expect expansion(`{{Circle}}`).loops.keys() == [[title("TM:Circle"), title("TM:Circle")]]
@@ -165,7 +165,7 @@ test "#iferror chooses as the wiki's does" {
 
 test "#iferror catches a loop, which is still reported" {
   caught = expansion(`{{#iferror:{{Ping}}|bad|good}}`)
-  expect caught.text == "bad" and caught.loops.size == 1
+  expect caught.output.text == "bad" and caught.loops.size == 1
 }
 
 test "whole numbers of any length are equal just if they're the same" (start: u64, a: u8, b: u8) {
@@ -191,7 +191,7 @@ test "a page's name is never markup, but still equals itself and names its page"
   :expanded(done) =
     expand(site, view, page, wikitext.parse(text, :shown, site.tags)) else panic("it has its pages")
 
-  (name, rest) = done.text.cut('|')
+  (name, rest) = done.output.text.cut('|')
   expect titles.unescaped(name) == ".{page.text}"
   expect not name.bytes.any(byte => byte is '"' | '\'' | '=')
     and name.count("&") == name.count("&#")
@@ -211,7 +211,7 @@ test bracketed {
   `{{#if:{{#time:1}}|{{Echo|a}}|b}}`                 => `‹{{#if:‹{{#time:1}}›|[a]|b}}›`
   `{{#if:x|{{CURRENTYEAR}}|b}}`                      => `‹{{CURRENTYEAR}}›`
   `{{#switch:a|{{#time:1}}=1|a=2}}`                  => `‹{{#switch:a|‹{{#time:1}}›=1|a=2}}›`
-  `{{Lua|a|b={{Echo|c}}}}`                           => `‹‹{{#invoke:Box|main}}›|1=a|b=[c]›`
+  `{{Lua|a|b={{Echo|c}}}}`                           => `‹{{#invoke:Box|main}}›`
   `{{{ {{#time:1}}|a}}}`                             => `‹{{{ ‹{{#time:1}}›|a}}}›`
   `{{#expr:{{#expr:sqrt 4}}+1}}`                     => `‹{{#expr:‹{{#expr:sqrt 4}}›+1}}›`
   `{{#ifexpr:10^400|a|b}}`                           => `‹{{#ifexpr:10^400|a|b}}›`
@@ -258,17 +258,25 @@ test "each module that's reached is named, if its name is worked out" {
   for (text, wanted) in cases { expect blind_spots(text) == wanted }
 }
 
-// Writes a ~ for each end of a module's result that may have white space, and an m for its call.
 fn untrimmed(text: Str) -> Text {
   done = expansion(text)
-  var written = copy done.text
-  ends = done.module_calls.flat_map(call => [call.start, call.end].filter_map(at => at))
-  for at in reverse ends.sorted() {
-    expect done.text[at] is 1 | 2
-    written.insert(at, "~")
+  with_tildes(done.output, done.readable).replace(`{{#invoke:Box|main}}`, "m")
+}
+
+// Writes a ~ for each end of a module's result that may have white space, and before the last, the
+// values that it can read.
+fn with_tildes(output: Output, readable: Readable) -> Text {
+  var notes = List<(Int, Text)>()
+  for reader in output.readers {
+    expect output.text[reader.start] == 1 and output.text[reader.end] == 2
+    if not reader.is_start_trimmed { notes.push((reader.start, "~")) }
+    values = readable[reader.values].map((name, value) => "|{name}={with_tildes(value, readable)}")
+    notes.push((reader.end, values.join("") + if reader.is_end_trimmed { "" } else { "~" }))
   }
 
-  unknowns.without_marks(written).replace(`{{#invoke:Box|main}}`, "m")
+  var written = copy output.text
+  for (at, note) in reverse notes.sorted() { written.insert(at, note) }
+  unknowns.without_marks(written)
 }
 
 test untrimmed {
@@ -282,7 +290,7 @@ test untrimmed {
 
 // Writes each result as its function's name, and its text in brackets.
 fn traced(text: Str) -> Text {
-  done = expansion(text)
+  done = expansion(text).output
   plain = unknowns.without_marks(done.text)
   var written = "", copied = 0
   for result in done.trace.results(done.text) {

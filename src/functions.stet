@@ -32,9 +32,8 @@ fn Expander.call_function(
   @note_module(first)
 
   // A Lua module can also read the arguments of the template that invokes it.
-  var written = @leave_unknown(name, call, frame)
-  written.add(@read_all_arguments(frame))
-  written.as_module_call(@frames[frame].template)
+  written = @leave_unknown(name, call, frame)
+  written.as_reader(@read_all_arguments(frame), @frames[frame].template)
 }
 
 fn Expander.note_module(edit self, first: Str?) {

@@ -899,6 +899,22 @@ test "a value that a module can read is shown apart from the page's text" {
   })
 }
 
+test "a changed page is also listed under what only changes in the values that a call can read" {
+  with_wiki([("Template:T", `{{Box|a=x|b=y}}.`), ("Template:Box", box), ("A", `{{T}}`)], () => {
+    run = preview("T", `{{Box|a=w|c=z}}!`)
+    expect sections(run, "Difference").keys() == [
+      "Difference 1: “.” becomes “!”",
+      "Difference 2: “x” becomes “w”, in a value that a call can read",
+      "Difference 3: a call can no longer read the value “b”",
+      "Difference 4: a call can now read the value “c”",
+    ]
+    expect run.stdout.lines().last_items(2) == [
+      "    - {box}  ⟦it has no value “c” to read⟧",
+      "    + {box}  ⟦it can read the value “c”: z⟧",
+    ]
+  })
+}
+
 test "a page with many Lua calls and many values isn't too large" {
   set_time_limit(120s)
   row = `{{{name#}}} || {{MODULE|main|{{{nat#}}}}} || {{{club#}}}`

@@ -18,19 +18,36 @@ pub table Function | spelling: Str {
   namespace        | "NAMESPACE"
 }
 
+// `readers` is in the order that they end.
 pub type Output {
   pub readonly text: Text,
-  trace: Trace = Trace {},
-  module_calls: List<ModuleCall> = [],
+  pub readonly trace: Trace = Trace {},
+  pub readonly readers: List<Reader> = [],
 }
 
-// What a Lua module's result hangs on that the text of its call doesn't show. The module can ask
-// which template invoked it. And unlike a function's result, its own may have white space at each
-// end. `start` and `end` are where the call's marks are, until that end is trimmed.
-pub data ModuleCall { invoker: Frozen<Title?>, start: Int?, end: Int? }
+// A call that isn't worked out, and can read any value of the template that makes it. That's a Lua
+// module, or a blank whose name isn't known. This has what its result hangs on that its text
+// doesn't show. A module can ask which template invoked it. And unlike a function's result, its own
+// may have white space at each end. `start` and `end` are where the call's marks are.
+pub data Reader {
+  values: Fingerprint,
+  invoker: Frozen<Title?>,
+  start: Int,
+  end: Int,
+  is_start_trimmed: Bool = false,
+  is_end_trimmed: Bool = false,
+}
 
-fn ModuleCall.moved(self, distance: Int) -> ModuleCall {
-  ModuleCall { ..self, start: @start.map(at => at + distance), end: @end.map(at => at + distance) }
+pub type Fingerprint = [u8; 32]
+
+fn Reader.moved(self, distance: Int) -> Reader {
+  Reader { ..self, start: @start + distance, end: @end + distance }
+}
+
+pub fn Output.written(self, reader: Reader) -> Str {
+  from self
+
+  @text[reader.start..reader.end + 1]
 }
 
 // `breakages` has one entry for each time that the text shows one. `sources` has one for each byte,
@@ -41,10 +58,6 @@ pub type Trace { breakages: List<Frozen<Breakage>> = [], sources: List<Source> =
 type Source = start_of_result(Function) | rest_of_result | other
 
 pub fn Output.new(take text: Text) -> Output { Output { text } }
-
-pub fn Output.into_parts(take self) -> (Text, Trace, List<ModuleCall>) {
-  (take @text, take @trace, take @module_calls)
-}
 
 pub fn Output.add_text(edit self, text: Str) { @text.add(text) }
 
@@ -57,7 +70,7 @@ pub fn Output.add(edit self, other: Output) {
     @trace.sources.extend(other.trace.sources)
   }
 
-  for call in other.module_calls { @module_calls.push(call.moved(@text.size)) }
+  for reader in other.readers { @readers.push(reader.moved(@text.size)) }
   @text.add(other.text)
   if not other.trace.breakages.is_empty() { @trace.breakages.extend(other.trace.breakages) }
 }
@@ -107,9 +120,9 @@ pub fn Output.argument(take self, first: Str) -> Output {
 
 pub fn Output.trimmed(take self) -> Output {
   var output = @respaced(text => unknowns.trimmed(text))
-  for edit call in output.module_calls {
-    if call.start == 0 { call.start = none }
-    if call.end == output.text.size - 1 { call.end = none }
+  for edit reader in output.readers {
+    if reader.start == 0 { reader.is_start_trimmed = true }
+    if reader.end == output.text.size - 1 { reader.is_end_trimmed = true }
   }
 
   output
@@ -125,26 +138,26 @@ pub fn Output.unworked(take self, is_loose: Bool = false) -> Output {
   @respaced(text => if is_loose { unknowns.loosely_marked(text) } else { unknowns.marked(text) })
 }
 
-// `invoker` is none for a call that's on the page itself.
-pub fn Output.as_module_call(take self, invoker: Title?) -> Output {
-  var output = @unworked()
-  call = ModuleCall { invoker: Frozen.of(invoker), start: 0, end: output.text.size - 1 }
-  output.module_calls.push(call)
-  output
+// Notes that this text, which is one unworked call, is a reader. `invoker` is none for a blank, and
+// for a call that's on the page itself.
+pub fn Output.as_reader(take self, values: Fingerprint, invoker: Title? = none) -> Output {
+  (start, end) = unknowns.outer_marks(@text)
+  @readers.push(Reader { values, invoker: Frozen.of(invoker), start, end })
+  self
 }
 
 // `change` may only add or remove white space and marks, at the ends of the text.
 fn Output.respaced(take self, change: fn(take Text) -> Text) -> Output {
-  has_places = not @trace.sources.is_empty() or not @module_calls.is_empty()
+  has_places = not @trace.sources.is_empty() or not @readers.is_empty()
   margin = if has_places { unknowns.margin(@text) } else { 0 }
   @text = change(replace(edit @text, ""))
   if has_places { @shift(unknowns.margin(@text) - margin, @text.size) }
   self
 }
 
-// Moves the calls and the sources along by `distance`, for a text that's now of this size.
+// Moves the readers and the sources along by `distance`, for a text that's now of this size.
 fn Output.shift(edit self, distance: Int, size: Int) {
-  for edit call in @module_calls { call = call.moved(distance) }
+  for edit reader in @readers { reader = reader.moved(distance) }
 
   edit sources = @trace.sources
   if sources.is_empty() { return }

@@ -141,6 +141,9 @@ fn Report.describe(self, change: Change) -> Text {
     :text("", added) => "“{@shortened(added)}” is added"
     :text(removed, added) => "“{@shortened(removed)}” becomes “{@shortened(added)}”"
     :result(function) => "the result of {function.spelling} changes"
+    :in_value(inner) => "{@describe(inner)}, in a value that a call can read"
+    :value_given(name) => "a call can now read the value “{@shortened(name)}”"
+    :value_withheld(name) => "a call can no longer read the value “{@shortened(name)}”"
   }
 }
 
@@ -151,7 +154,12 @@ fn Report.add_example(edit self, title: Title, example: Example) {
 }
 
 fn Report.quote(self, excerpt: Excerpt) -> Text {
-  @shortened(excerpt.lead) + @shortened(excerpt.middle) + @shortened(excerpt.trail)
+  text = @shortened(excerpt.lead) + @shortened(excerpt.middle) + @shortened(excerpt.trail)
+  match excerpt.place {
+    :page => text
+    :value(call, name) => "{@shortened(call)}  ⟦it can read the value “{@shortened(name)}”: {text}⟧"
+    :no_value(call, name) => "{@shortened(call)}  ⟦it has no value “{@shortened(name)}” to read⟧"
+  }
 }
 
 fn Report.add_ignored_values(edit self, pages: [Row]) {

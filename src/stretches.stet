@@ -3,16 +3,16 @@
 part of unknowns
 
 // A text that's cut at the parts which the other text has more or fewer times. `parts` is all that
-// was cut out.
+// was cut out, and all that any part can read.
 type Cut { stretches: List<Stretch>, parts: Text }
 
 // `bare` has neither white space nor the parts that both texts have.
 type Stretch { text: Str, bare: Text }
 
-fn Cut.new(text: Str, surplus: Map<Str, Int>) -> Cut {
+fn Cut.new(text: Str, readable: Str, surplus: Map<Str, Int>) -> Cut {
   from text
 
-  var stretches = List<Stretch>(), parts = "", copied = 0
+  var stretches = List<Stretch>(), parts = "{readable}", copied = 0
   for span in outermost_parts(text) {
     if surplus[text[span.start..span.end]] == 0 { continue }
     stretches.push(Stretch(text[copied..span.start]))
@@ -38,12 +38,12 @@ fn squeezed(text: Str) -> Text { text.split_in(padding).join("") }
 
 // The stretches are paired in order, from the start and from the end. Each way, the first pair that
 // clashes decides.
-fn differ_between_parts(a: Str, b: Str) -> Bool {
+fn differ_between_parts(a: Str, b: Str, read_by_a: Str, read_by_b: Str) -> Bool {
   var surplus = Map<Str, Int>()
   for span in outermost_parts(a) { surplus.get_or_insert(a[span.start..span.end], 0) += 1 }
   for span in outermost_parts(b) { surplus.get_or_insert(b[span.start..span.end], 0) -= 1 }
 
-  (one, other) = (Cut(a, surplus), Cut(b, surplus))
+  (one, other) = (Cut(a, read_by_a, surplus), Cut(b, read_by_b, surplus))
   (left, right) = (one.stretches[..], other.stretches[..])
 
   // Each way stops short of the far end, which is where the other begins.

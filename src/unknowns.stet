@@ -14,19 +14,31 @@ pub fn is_known(text: Str) -> Bool { not text.contains("\u{1}") }
 pub fn is_mark(byte: u8) -> Bool { marks.has(byte) }
 pub fn without_marks(text: Str) -> Text { text.split_in(marks).list().join("") }
 
+// Returns where the first mark that opens a part is, and the last that closes one.
+pub fn outer_marks(text: Str) -> (Size, Size) {
+  (some(start), some(end)) =
+    (text.bytes.find(1), text.bytes.find_last(2)) else panic("it has a part")
+  (start, end)
+}
+
+// Writes a number so that it's never shown, to go inside a part.
+pub fn in_marks(number: Size) -> Text {
+  number.to_radix(4, 1).bytes.map(digit => "{Char(digit - '0' + 5)}").join("")
+}
+
 // Replaces any marks in text from outside, as the wiki does when it saves a page.
 pub fn cleaned(text: Str) -> Text { text.split_in(marks).list().join("\u{fffd}") }
 
 // Returns whether two texts differ outside their unknown parts, supposing that equal parts stand
-// for the same.
-pub fn surely_differ(a: Str, b: Str) -> Bool {
+// for the same. The last two have what each text's parts can read, besides what's written in them.
+pub fn surely_differ(a: Str, b: Str, read_by_a: Str = "", read_by_b: Str = "") -> Bool {
   claim if is_known(a) and is_known(b) { result == (a != b) }
   claim if result { a != b }
 
   if a == b { return false }
   (is_known(a) and is_known(b))
     or differ_in_known_text(without_padding(a), without_padding(b))
-    or differ_between_parts(a, b)
+    or differ_between_parts(a, b, read_by_a, read_by_b)
 }
 
 // Whether the first or the last difference is in known text. The texts then differ whatever their
