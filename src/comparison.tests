@@ -252,6 +252,18 @@ test "a change in a value that a call can read is only listed if the page's text
   expect changes(finding(current, proposed, text)) == wanted
 }
 
+test "a heading doesn't cut a Lua call that's added or removed beside others" {
+  call = each(`{{#invoke:Cite|web}}`, `{{#invoke:Check|check}}`)
+  beside = ["", `{{Cite|a}}`, `{{Cite|a}}{{Cite|b}}`, `{{#invoke:Check|other}}`]
+  for lead in beside {
+    for trail in beside {
+      text = "{lead}\{\{T\}\}{trail}"
+      expect changes(finding("", call, text)) == [Change.text("", call)]
+      expect changes(finding(call, "", text)) == [Change.text(call, "")]
+    }
+  }
+}
+
 test "a trusted module hides no other reason for a page to be unchecked" {
   other = Reason.blind_spot(:lua(title("Module:M")))
   (current, proposed, text, wanted): (Text, Text, Text, Reason) = each(

@@ -24,8 +24,17 @@ pub type Place =
   | value(call: Frozen<Text>, name: Text)
   | no_value(call: Frozen<Text>, name: Text)
 
-// A text as one wording has it. A pair has the old one first.
-pub data Side { text: Text, results: List<Result> = [], place: Place = :page }
+// A text as one wording has it. `calls` has its outermost Lua calls, in order.
+pub data Side {
+  text: Text,
+  results: List<Result> = [],
+  calls: List<Extent> = [],
+  place: Place = :page,
+}
+
+pub data Extent { start: Size, end: Size }
+
+// The old text, and the new.
 pub type Pair = (Side, Side)
 
 // A Change as it reads on one page, in the old text and in the new.
@@ -144,20 +153,36 @@ fn forms(span: Span, before: [Token], after: [Token]) -> List<Change> {
   [:text(text_of(removed), text_of(added))]
 }
 
-// Returns the nearby runs whose removal leaves the same text as this one's, from left to right.
+// Returns the nearby runs whose removal leaves the same text as this one's, from left to right. Lua
+// calls all begin and end alike, so it looks further for a run that cuts none of them.
 fn slides(all: [Token], start: Size, end: Size) -> List<Text> {
-  var left = 0, right = 0
-  while left < min(start, max_slide_tokens)
-      and all[start - left - 1].text == all[end - left - 1].text {
-    left += 1
-  }
+  size = end - start
+  whole = uncut_start(all, start, size)
+  first = whole else start
+  var left = first, right = first
+  while first - left < max_slide_tokens and can_slide(all, left - 1, size) { left -= 1 }
+  while right - first < max_slide_tokens and can_slide(all, right, size) { right += 1 }
 
-  while right < min(all.size - end, max_slide_tokens)
-      and all[start + right].text == all[end + right].text {
-    right += 1
-  }
+  List
+    .filled_by(right - left + 1, step => left + step)
+    .filter(at => whole is none or not cuts_call(all, at, size))
+    .map(at => pattern_of(all[at..at + size]))
+}
 
-  List.filled_by(left + right + 1, step => pattern_of(all[start - left + step..end - left + step]))
+// Whether removing `size` tokens at `at` leaves the same text as removing them one further on.
+fn can_slide(all: [Token], at: Int, size: Size) -> Bool {
+  at >= 0 and at + size < all.size and all[at].text == all[at + size].text
+}
+
+fn cuts_call(all: [Token], at: Size, size: Size) -> Bool {
+  all[at].continues_call or all.get(at + size)?.continues_call == true
+}
+
+fn uncut_start(all: [Token], start: Size, size: Size) -> Size? {
+  var at = start
+  while cuts_call(all, at, size) and can_slide(all, at - 1, size) { at -= 1 }
+  while cuts_call(all, at, size) and can_slide(all, at, size) { at += 1 }
+  if cuts_call(all, at, size) { none } else { at }
 }
 
 // `pages` has the indexes of the pages with this change, and `example` is from the first of them.
@@ -335,7 +360,7 @@ fn Span.pairs(self) -> List<Span> {
 }
 
 // A word, one other character, or the whole of a value or a result.
-type Token { text: Str, origin: Origin = :other }
+type Token { text: Str, origin: Origin = :other, continues_call: Bool = false }
 type Origin = value(name: Frozen<Text>) | result(Function) | other
 
 fn Token.pattern(self) -> Text {
@@ -386,9 +411,11 @@ inline fn ValueIndex.first_token(self, text: Str, edit wasted: Int) -> Token {
 }
 
 fn tokens(side: Side, index: ValueIndex, edit wasted: Int) -> List<Token> {
-  var found = List<Token>(), at: Size = 0, ahead = side.results[..]
+  var found = List<Token>(), at: Size = 0, ahead = side.results[..], calls = side.calls[..]
   while at < side.text.size {
-    token = token_at(side.text, at, ahead, index, edit wasted)
+    var token = token_at(side.text, at, ahead, index, edit wasted)
+    while calls.first() is some(call) and call.end <= at { calls = calls[1..] }
+    token.continues_call = calls.first() is some(call) and call.start < at
     at += token.text.size
     while ahead.first() is some(result) and result.end <= at { ahead = ahead[1..] }
     found.push(token)

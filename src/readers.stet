@@ -2,9 +2,9 @@
 // values are no part of the text. A template may have hundreds of both, so an expansion keeps each
 // set of values once, and its readers only have their fingerprint.
 import sha256 { Sha256 }
-import ./differences { Pair, Place, Side }
+import ./differences { Extent, Pair, Place, Side }
 import ./outputs { Fingerprint, Output, Reader }
-import ./unknowns { is_known, without_marks }
+import ./unknowns { Marks, is_known, without_marks }
 
 // By name, in the order that they were given.
 pub type Values = Map<Text, Output>
@@ -94,7 +94,20 @@ fn Search.compare(edit self, before: Output, after: Output, place: Place) {
 fn absent(call: Frozen<Text>, name: Str) -> Side { Side { text: "", place: :no_value(call, name) } }
 
 fn side(output: Output, take place: Place) -> Side {
-  Side { text: without_marks(output.text), results: output.trace.results(output.text), place }
+  marks = Marks(output.text)
+  var calls = List<Extent>()
+  for reader in output.readers {
+    call = Extent { start: marks.left_out(reader.start), end: marks.left_out(reader.end) }
+    while calls.last() is some(inner) and inner.start >= call.start { _ = calls.pop() }
+    calls.push(call)
+  }
+
+  Side {
+    text: without_marks(output.text),
+    results: output.trace.results(output.text),
+    calls,
+    place,
+  }
 }
 
 // Matches up the readers that are written alike, in order. If the texts differ, one may have been

@@ -21,6 +21,21 @@ pub fn outer_marks(text: Str) -> (Size, Size) {
   (start, end)
 }
 
+// Where a text's marks are, to tell where the rest of it will be without them.
+pub type Marks { positions: List<Size> }
+
+pub fn Marks.new(text: Str) -> Marks {
+  var positions = List<Size>(), from: Size = 0
+  while text.bytes[from..].find_in(marks) is some(distance) {
+    positions.push(from + distance)
+    from += distance + 1
+  }
+
+  Marks { positions }
+}
+
+pub fn Marks.left_out(self, at: Int) -> Size { at - @positions.partition_point(mark => mark < at) }
+
 // Writes a number so that it's never shown, to go inside a part.
 pub fn in_marks(number: Size) -> Text {
   number.to_radix(4, 1).bytes.map(digit => "{Char(digit - '0' + 5)}").join("")
