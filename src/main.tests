@@ -683,6 +683,20 @@ test "one edit makes one group, whatever each page's results are" {
   )
 }
 
+test "a value that touches a letter is written as its blank, but a word that has it isn't cut" {
+  (current, proposed, heading): (Text, Text, Text) = each(
+    (`{{{1}}}km`, `{{{1}}} km`, "“ ” is added"),
+    (`[[File:X.png|{{{1}}}px]]`, `[[File:X.png|x{{{1}}}px]]`, "“x” is added"),
+    (`{{{1}}} on A5 paper`, `{{{1}}} on A4 paper`, "“A5” becomes “A4”"),
+  )
+  Peers.save("Template:T", current)
+  with_wiki([("A", `{{T|5}}`), ("B", `{{T|12}}`), ("C", `{{T|340}}`)], () => {
+    run = preview("T", proposed)
+    expect run.exit_code == 0 and kinds(run).changed == ["A", "B", "C"]
+    expect sections(run, "Difference").keys() == ["Difference 1: {heading}"]
+  })
+}
+
 const places: [(Str, Str)] = [
   ("Template:T", `{{{pop}}}`),
   ("A", `{{T|pop=90|area=4}}`),
