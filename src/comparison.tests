@@ -449,6 +449,37 @@ test "an edit makes the same changes whatever a page's results are" (a: u16, b: 
   expect changes(finding(current, proposed, text, "Page {b}")) == wanted
 }
 
+// The template's own words have a page's digits in them, but are never a whole value.
+const own_words: List<Text> = ["px", "A5", "x", "12th", " ", "-", "é"]
+const given_values: List<Text> = ["5", "12", "340", "Li Bo", "?", `{{#expr:3}}0`]
+
+// Each way of writing a blank gives its value.
+fn draw_wording(edit rng: random.Rng) -> List<Text> {
+  List.filled_by(rng.below(4), _ => {
+    blank = "\{\{\{{1 + rng.below(2)}\}\}\}"
+    match rng.below(6) {
+      0 | 1 => blank
+      2 => `{{#if:x| {{First|` + blank + `}} }}`
+      else => own_words[rng.below(own_words.size)]
+    }
+  })
+}
+
+test "an edit makes the same changes whatever a page's values are, and whatever they touch" (
+  seed: u64,
+) {
+  var rng = random.new(seed)
+  (lead, trail) = (draw_wording(edit rng).join(""), draw_wording(edit rng).join(""))
+  current = ".{lead}{draw_wording(edit rng).join("")}{trail}."
+  proposed = ".{lead}{draw_wording(edit rng).join("")}{trail}."
+  var values = copy given_values
+  rng.shuffle(edit values)
+  Log.line("{current} becomes {proposed}, with {values[..2]}")
+
+  expect changes(finding(current, proposed, "\{\{T|{values[0]}|{values[1]}\}\}"))
+    == changes(finding(current, proposed, `{{T|Ann|Eve}}`))
+}
+
 // Compares each page of a drawn wiki, and checks the answer against the model's.
 fn check_drawn(site: Site, seed: i128) {
   drawn = drawing.draw(seed)
