@@ -51,6 +51,9 @@ None.
   a loop, however many they are.
 - A page is counted once, but is listed under each kind of difference that it has. Its own
   values are written as blanks there, unless it has so many long ones that finding them is too slow.
+- A value is written as the blank that it filled. Other text is also written as a blank if it's whole words
+  and equals one of the page's values. A default isn't written as a blank, and nor is a value that comes
+  out differently with the two wordings, since it calls the template.
 - In a heading, `NAMESPACE` is a page-name word, and an error from `#expr` is its result. An empty result
   isn't written. A result goes by its function's English name, unless it's part of a longer value.
 - A value is judged call by call, and blank values aren't listed. Testing a value counts as reading

@@ -449,6 +449,18 @@ test "an edit makes the same changes whatever a page's results are" (a: u16, b: 
   expect changes(finding(current, proposed, text, "Page {b}")) == wanted
 }
 
+test "a value is written as the blank that it filled, and the template's words as they are" {
+  (current, proposed, text, wanted): (Text, Text, Text, Change) = each(
+    (`{{{w}}}x{{{h}}}px`, "", `{{T|w=9|h=9}}`, Change.text(`{{{w}}}x{{{h}}}px`, "")),
+    (`a{{{1}}}km`, "", `{{T| 5 }}`, :text(`a {{{1}}} km`, "")),
+    (`{{#if:{{{2}}}|{{{1}}}km}}`, "", `{{T|5|km}}`, :text(`{{{1}}}km`, "")),
+    (`{{{1}}}{{{2|}}}`, `{{{1}}}`, `{{T|a|b{{T|c}}}}`, :text(`{{{2}}}`, "")),
+    (`{{#time:Y}}{{{1}}}x`, `{{#time:Y}}`, `{{T|{{#time:d}}}}`, :text(`{{{1}}}x`, "")),
+    (`{{ {{{1}}}:{{{2}}}}}km`, "", `{{T|#iferror|5}}`, :text(`{{{2}}}km`, "")),
+  )
+  expect changes(finding(current, proposed, text)) == [wanted]
+}
+
 // The template's own words have a page's digits in them, but are never a whole value.
 const own_words: List<Text> = ["px", "A5", "x", "12th", " ", "-", "é"]
 const given_values: List<Text> = ["5", "12", "340", "Li Bo", "?", `{{#expr:3}}0`]

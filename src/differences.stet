@@ -1,7 +1,7 @@
 // Finds what differs between two expansions, in a form that's the same from page to page.
 import diff
 import unicode
-import ./outputs { Function, Result }
+import ./outputs { Filling, Function, Origin }
 import ./words { first_word, is_inside_word }
 
 // A value that a page gave the template, for the blank `name`.
@@ -27,7 +27,7 @@ pub type Place =
 // A text as one wording has it. `calls` has its outermost Lua calls, in order.
 pub data Side {
   text: Text,
-  results: List<Result> = [],
+  fillings: List<Filling> = [],
   calls: List<Extent> = [],
   place: Place = :page,
 }
@@ -360,34 +360,34 @@ fn Span.pairs(self) -> List<Span> {
 }
 
 // A word, one other character, or the whole of a value or a result.
-type Token { text: Str, origin: Origin = :other, continues_call: Bool = false }
-type Origin = value(name: Frozen<Text>) | result(Function) | other
+type Token { text: Str, origin: Origin? = none, continues_call: Bool = false }
 
 fn Token.pattern(self) -> Text {
   match @origin {
-    :value(name) => "\{\{\{{name.value}\}\}\}"
-    :result(function) => "\{\{{function.spelling}\}\}"
-    :other => @text
+    some(:value(name)) => "\{\{\{{name.value}\}\}\}"
+    some(:result(function)) => "\{\{{function.spelling}\}\}"
+    none => @text
   }
 }
 
 fn Token.shared_function(self, other: Token) -> Function? {
-  if (@origin, other.origin) is (:result(a), :result(b)) and a == b { a } else { none }
+  if (@origin, other.origin) is (some(:result(a)), some(:result(b))) and a == b { a } else { none }
 }
 
 fn text_of(run: [Token]) -> Text { run.map(token => token.text).join("") }
 fn pattern_of(run: [Token]) -> Text { run.map(token => token.pattern()).join("") }
 
-// `names` has each value's blank, and `sizes` the sizes of the values that begin with each word,
-// largest first. A long list may have thousands of values that begin alike, but few sizes.
+// Finds a value that the expansion couldn't follow, such as one in a missing page's name, by its
+// words. `names` has each value's blank, and `sizes` the sizes of the values that begin with each
+// word, largest first. A long list may have thousands of values that begin alike, but few sizes.
 type ValueIndex { names: Map<Text, Frozen<Text>>, sizes: Map<Text, List<Size>> }
 
 fn ValueIndex.new(values: [Value]) -> ValueIndex {
   var names = Map<Text, Frozen<Text>>(), sizes = Map<Text, List<Size>>()
   for value in values.sorted_by(value => -value.text.size) {
-    has_words = value.text.char_list().any(c => unicode.is_letter(c) or unicode.is_digit(c))
-    if has_words and not names.has(value.text) {
-      names[value.text] = Frozen.of(value.name)
+    if names.has(value.text) { continue }
+    names[value.text] = Frozen.of(value.name)
+    if value.text.char_list().any(c => unicode.is_letter(c) or unicode.is_digit(c)) {
       sizes.get_or_insert(first_word(value.text), []).push_unique(value.text.size)
     }
   }
@@ -403,7 +403,7 @@ inline fn ValueIndex.first_token(self, text: Str, edit wasted: Int) -> Token {
     wasted += work_per_try
     start = text.slice(0, size) else continue
     if is_inside_word(text, size) { continue }
-    if @names.get(start) is some(name) { return Token { text: start, origin: :value(name) } }
+    if @names.get(start) is some(name) { return Token { text: start, origin: Origin.value(name) } }
     wasted += size
   }
 
@@ -411,35 +411,52 @@ inline fn ValueIndex.first_token(self, text: Str, edit wasted: Int) -> Token {
 }
 
 fn tokens(side: Side, index: ValueIndex, edit wasted: Int) -> List<Token> {
-  var found = List<Token>(), at: Size = 0, ahead = side.results[..], calls = side.calls[..]
+  from side, index
+
+  fillings = outermost(side, index)
+  var found = List<Token>(), at: Size = 0, ahead = fillings[..], calls = side.calls[..]
   while at < side.text.size {
     var token = token_at(side.text, at, ahead, index, edit wasted)
     while calls.first() is some(call) and call.end <= at { calls = calls[1..] }
     token.continues_call = calls.first() is some(call) and call.start < at
     at += token.text.size
-    while ahead.first() is some(result) and result.end <= at { ahead = ahead[1..] }
+    while ahead.first() is some(filling) and filling.end <= at { ahead = ahead[1..] }
     found.push(token)
   }
 
   found
 }
 
-// `ahead` has the results from `at` on. Each is a token, unless it's part of a longer value.
-fn token_at(text: Str, at: Size, ahead: [Result], index: ValueIndex, edit wasted: Int) -> Token {
+// Leaves out the values that `index` doesn't have, and then any filling that's inside another.
+fn outermost(side: Side, index: ValueIndex) -> List<Filling> {
+  var kept = List<Filling>()
+  for filling in side.fillings {
+    if filling.start < (kept.last()?.end else 0) { continue }
+    if filling.origin is :result(_) or index.names.has(side.text[filling.start..filling.end]) {
+      kept.push(filling)
+    }
+  }
+
+  kept
+}
+
+// `ahead` has the fillings from `at` on. Each is a token, unless it's part of a longer value.
+// What's between them can only be taken for a value if it's whole words.
+fn token_at(text: Str, at: Size, ahead: [Filling], index: ValueIndex, edit wasted: Int) -> Token {
   from text, index
 
-  next = ahead.first() else return index.first_token(text[at..], edit wasted)
+  limit = ahead.first()?.start else text.size
   if not is_inside_word(text, at) {
     token = index.first_token(text[at..], edit wasted)
     end = at + token.text.size
-    if end <= next.start { return token }
-    if token.origin is :value(_) {
-      last = ahead[ahead.partition_point(result => result.start < end) - 1]
-      if last.end <= end and token.text.size > next.end - next.start { return token }
+    if end <= limit { return token }
+    if token.origin is not none {
+      last = ahead[ahead.partition_point(filling => filling.start < end) - 1]
+      if last.end <= end and token.text.size > ahead[0].end - limit { return token }
       wasted += token.text.size
     }
   }
 
-  if at < next.start { return index.first_token(text[at..next.start], edit wasted) }
-  Token { text: text[at..next.end], origin: :result(next.function) }
+  if at < limit { return Token { text: first_word(text[at..limit]) } }
+  Token { text: text[at..ahead[0].end], origin: ahead[0].origin }
 }

@@ -68,25 +68,25 @@ fn joined(pieces: [Piece]) -> Text { pieces.map(piece => piece.text).join("") }
 // A run of pieces, which may be a function's result.
 type Run { pieces: List<Piece>, is_result: Bool }
 
-fn laid_out(runs: [Run]) -> (Text, List<Result>) {
-  var text = "", results = List<Result>()
+fn laid_out(runs: [Run]) -> Side {
+  var text = "", fillings = List<Filling>()
   for run in runs {
     start = text.size
     text.add(joined(if run.is_result { run.pieces.first_items(3) } else { run.pieces }))
     if run.is_result and text.size > start {
-      results.push(Result { function: :uc, start, end: text.size })
+      fillings.push(Filling { origin: :result(:uc), start, end: text.size })
     }
   }
 
-  (text, results)
+  Side { text, fillings }
 }
 
 test "the spans turn the old text into the new" (a: List<Run>, b: List<Run>, value: List<Piece>) {
   index = ValueIndex([Value { name: "1", text: joined(value) }])
-  ((old_text, old_results), (new_text, new_results)) = (laid_out(a), laid_out(b))
+  (old_side, new_side) = (laid_out(a), laid_out(b))
   var wasted = 0
-  old_tokens = tokens(Side { text: old_text, results: old_results }, index, edit wasted)
-  new_tokens = tokens(Side { text: new_text, results: new_results }, index, edit wasted)
+  old_tokens = tokens(old_side, index, edit wasted)
+  new_tokens = tokens(new_side, index, edit wasted)
   (before, after) = (old_tokens.map(token => token.text), new_tokens.map(token => token.text))
 
   var rebuilt = "", copied = 0
@@ -97,7 +97,7 @@ test "the spans turn the old text into the new" (a: List<Run>, b: List<Run>, val
     copied = span.old_end
   }
 
-  expect rebuilt + before[copied..].join("") == new_text
+  expect rebuilt + before[copied..].join("") == new_side.text
 }
 
 test "texts that differ have a change, and no change is from a thing to itself" (

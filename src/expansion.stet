@@ -99,6 +99,7 @@ pub fn expand(
 type Frame {
   template: Title?,
   caller: FrameId?,
+  is_template: Bool = false,  // whether it's a call of the one that's previewed
   position: Int = 0,
   arguments: Arguments = Map(),
   fingerprint: Fingerprint? = none,
@@ -212,7 +213,8 @@ fn Expander.read_argument(edit self, name: Str, frame: FrameId) -> Output? {
 
   caller = @frames[frame].caller else panic("only a call has arguments")
   expanded = @expand(argument.nodes, caller)
-  value = if argument.is_named { expanded.trimmed() } else { expanded }
+  var value = if argument.is_named { expanded.trimmed() } else { expanded }
+  if @frames[frame].is_template { value = value.as_value(name) }
   @frames[frame].arguments[name].value = value
   value
 }
@@ -328,6 +330,7 @@ fn Expander.include(edit self, title: Title, name: Output, call: Call, frame: Fr
       callee = Frame {
         template: page.title,
         caller: frame,
+        is_template,
         position: call.position,
         arguments: given,
       }

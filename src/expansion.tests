@@ -293,9 +293,10 @@ fn traced(text: Str) -> Text {
   done = expansion(text).output
   plain = unknowns.without_marks(done.text)
   var written = "", copied = 0
-  for result in done.trace.results(done.text) {
+  for result in done.trace.fillings(done.text) {
+    :result(function) = result.origin else panic("the test's pages give the template no values")
     written.add(
-      "{plain[copied..result.start]}{result.function.spelling}({plain[result.start..result.end]})"
+      "{plain[copied..result.start]}{function.spelling}({plain[result.start..result.end]})"
     )
     copied = result.end
   }

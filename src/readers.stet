@@ -104,7 +104,7 @@ fn side(output: Output, take place: Place) -> Side {
 
   Side {
     text: without_marks(output.text),
-    results: output.trace.results(output.text),
+    fillings: output.trace.fillings(output.text),
     calls,
     place,
   }

@@ -17,8 +17,9 @@ const padding = ascii_set_where(c => c.is_space() or 4 <= c <= 8)
 
 const margins = ascii_set_where(c => c.is_space() or 1 <= c <= 8)
 
-// Returns how many bytes of white space and marks a text begins with.
+// These return how many bytes of white space and marks a text begins or ends with.
 pub fn margin(text: Str) -> Int { text.skip(0, margins) }
+pub fn end_margin(text: Str) -> Int { text.size - text.trim_end_chars(margins).size }
 
 // For an unknown part that may have white space of its own.
 pub fn loosely_marked(written: Str) -> Text { loose_start + marked(written) + loose_end }
