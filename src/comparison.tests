@@ -127,6 +127,11 @@ test "an edit in mid-prose changes and breaks a page alike, whatever calls chang
   expect found.verdict == :changed and found.breakages == alone.breakages
 }
 
+test "a word that several calls are given isn't taken to have moved out of them" {
+  current = `{{Cite|x a}}{{#ifexist:P|x a}} x a z {{#ifexist:P|x a}}`
+  expect judged(current, `{{Cite|x x}}{{Cite|x x}} x x z {{Cite|x x}}`, `{{T}}`) == :changed
+}
+
 // Writes the words in order, with some runs of them inside calls.
 fn partly_in_calls(edit rng: random.Rng, words: [Text]) -> Text {
   var text = "", rest = words

@@ -6,7 +6,7 @@ import ./arithmetic
 import ./errors
 import ./numbers
 import ./outputs { Fingerprint, Function, Output }
-import ./readers { Readable, Values }
+import ./readers { Given, Readable, Values }
 import ./sites { Site }
 import ./snapshots { Page, View }
 import ./supplied { Reads, Route }
@@ -231,7 +231,7 @@ fn Expander.read_all_arguments(edit self, frame: FrameId) -> Fingerprint {
   }
 
   fingerprint = readers.fingerprint(values)
-  @readable[fingerprint] = values
+  @readable.get_or_insert(fingerprint, Given { values }).times += 1
   @frames[frame].fingerprint = fingerprint
   fingerprint
 }

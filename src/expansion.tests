@@ -270,7 +270,8 @@ fn with_tildes(output: Output, readable: Readable) -> Text {
   for reader in output.readers {
     expect output.text[reader.start] == 1 and output.text[reader.end] == 2
     if not reader.is_start_trimmed { notes.push((reader.start, "~")) }
-    values = readable[reader.values].map((name, value) => "|{name}={with_tildes(value, readable)}")
+    values =
+      readable[reader.values].values.map((name, value) => "|{name}={with_tildes(value, readable)}")
     notes.push((reader.end, values.join("") + if reader.is_end_trimmed { "" } else { "~" }))
   }
 

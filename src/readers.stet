@@ -8,7 +8,10 @@ import ./unknowns { Marks, is_known, without_marks }
 
 // By name, in the order that they were given.
 pub type Values = Map<Text, Output>
-pub type Readable = Map<Fingerprint, Values>
+pub type Readable = Map<Fingerprint, Given>
+
+// `times` counts the calls of templates that were given these values.
+pub data Given { values: Values, times: Size = 0 }
 
 // It's the same for values that have the same names, order, texts and readers.
 pub fn fingerprint(values: Values) -> Fingerprint {
@@ -46,8 +49,8 @@ pub fn numbered(text: Str, readers: [Reader], edit known: Set<Fingerprint>) -> T
 
 pub fn all_values(readable: Readable) -> Text {
   var text = ""
-  for _, values in readable {
-    for _, value in values { text.add(value.text + "|") }
+  for _, given in readable {
+    for _, value in given.values { text.add("{value.text}|".repeat(given.times)) }
   }
 
   text
@@ -75,7 +78,7 @@ fn Search.compare(edit self, before: Output, after: Output, place: Place) {
     @compared.add((one.values, other.values))
 
     call = Frozen.of(without_marks(before.written(one)))
-    (old_values, new_values) = (@had[one.values], @has[other.values])
+    (old_values, new_values) = (@had[one.values].values, @has[other.values].values)
     for name, value in old_values {
       if new_values.get(name) is some(new_value) {
         @compare(value, new_value, :value(call, name))
