@@ -23,7 +23,7 @@ SITE = {
     ],
     "functionhooks": FUNCTIONS,
     "variables": [],
-    "extensiontags": ["<ref>", "<nowiki>"],
+    "extensiontags": ["<ref>", "<nowiki>", "<gallery>", "<pages>"],
 }
 pages = {}
 users = []
