@@ -18,7 +18,8 @@ None.
 9. A changed page, other than the template's own, is listed under a breakage just if my wording makes
    it show more of that breakage.
 10. Looking for breakages never alters a condition's answer, a page's verdict or the text that I'm shown.
-11. No page is called changed or unchanged on a guess at a result.
+11. No page is called changed or unchanged on a guess at a result. The one exception is the limit on words
+    between calls that README.md gives, by which a page can be wrongly called changed.
 12. Trusting a module never alters which pages are changed, or any page's listed differences, breakages,
     loops or ignored values.
 13. A page that reaches a module that I didn't name is never called unchanged.
