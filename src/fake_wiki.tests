@@ -30,7 +30,7 @@ pub fn refusal(code: Str) -> FakeResponse {
 // - `refused`: a call fails if it has this field, and the field contains this text.
 // - `forgotten`: usage lists say nothing about this title.
 // - `notices`: the warnings that every reply has, by the part of the API that gives each.
-// - `odd_users`: this title's usage list also names these pages, whatever their texts say.
+// - `odd_users`: this title's usage list also names these pages, even ones that don't exist.
 // - `hidden`: these pages' texts aren't given out.
 // - `doomed`: this page is deleted after that many calls, and then it's in `events`.
 // - `arrival`: a page that turns up with an old revision, and then it's in `events`.
@@ -169,7 +169,8 @@ fn FakeWiki.revisions(edit self, batch: [Text], start: Int, as_of: Moment?) -> (
     slot = if @hidden.has(batch[index]) {
       json.object().put("texthidden", true).finish()
     } else {
-      json.object().put("contentmodel", "wikitext").put("content", saved.text).finish()
+      model = if batch[index].starts_with("Module:") { "Scribunto" } else { "wikitext" }
+      json.object().put("contentmodel", model).put("content", saved.text).finish()
     }
 
     revision = json.object()
@@ -197,6 +198,10 @@ fn FakeWiki.users(self, batch: [Text], start: Int, unrecognized: [Text]) -> (Tex
         links.push(Link { used, kind: "transcludedin", user })
       }
     }
+
+    for user in @odd_users.get(used) else continue {
+      if not @histories.has(user) { links.push(Link { used, kind: "transcludedin", user }) }
+    }
   }
 
   end = start + users_per_reply
@@ -214,7 +219,8 @@ fn FakeWiki.users(self, batch: [Text], start: Int, unrecognized: [Text]) -> (Tex
 }
 
 fn listed(title: Str) -> json.Writer {
-  json.object().put("ns", if title.starts_with("Template:") { 10 } else { 0 }).put("title", title)
+  namespace = samples.namespaces().first_where(own => title.starts_with("{own.name}:"))?.id else 0
+  json.object().put("ns", namespace).put("title", title)
 }
 
 fn site_info(language: Text?) -> Text {

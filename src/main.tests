@@ -943,6 +943,113 @@ test "a page with many Lua calls and many values isn't too large" {
   })
 }
 
+const two_tags = `<gallery caption="{{T}}"/><pages/>`
+
+test "a page with several reasons to be unchecked is only given the first" {
+  with_wiki(
+    [
+      ("Template:T", "a"),
+      ("Template:Box", box),
+      ("A", two_tags),
+      ("B", two_tags + `{{Gone}}`),
+      ("C", two_tags + `{{Gone}}{{Box}}`),
+    ],
+    () => {
+      run = preview("T", "b")
+      expect run.exit_code == 1
+      expect body_of(run).lines() == [
+        "Pages found: 3 (0 changed, 0 unchanged, 3 unchecked)",
+        "",
+        "Unchecked: no difference was seen, but the attributes of <gallery> could hide one (1 page)",
+        "  A",
+        "",
+        "Unchecked: it calls Template:Gone, which seems to have no page but may be the template (1 page)",
+        "  B",
+        "",
+        "Unchecked: no difference was seen, but Module:Box could hide one (1 page)",
+        "  C",
+      ]
+    },
+  )
+}
+
+// Checks that the report has just the page A, which is unchecked for this reason, and no example.
+fn expect_only_unchecked(run: CommandResult, reason: Str) {
+  expect run.exit_code == 1
+  expect body_of(run).lines() == [
+    "Pages found: 1 (0 changed, 0 unchanged, 1 unchecked)",
+    "",
+    "Unchecked: {reason} (1 page)",
+    "  A",
+  ]
+}
+
+test "a tag's contents come before another's attributes, as the reason" {
+  with_wiki([("Template:T", "<poem>a</poem>"), ("A", `{{T}}` + two_tags)], () => {
+    run = preview("T", `<poem>{{{1|a}}}</poem>`)
+    expect_only_unchecked(run, "it differs if <poem> takes its contents as they're written")
+  })
+}
+
+const at_a_call = "it differs at a call that isn't worked out here"
+
+test "a module's call that only one wording trims is only the reason once the module is trusted" {
+  with_wiki([("Template:T", `{{Box}}`), ("Template:Box", box), ("A", `.{{T}}.`)], () => {
+    wording = `{{#if:x|{{Box}}}}`
+    hidden = "no difference was seen, but Module:Box could hide one"
+    expect_only_unchecked(preview("T", wording), hidden)
+    expect_only_unchecked(trusting(preview("--trust Box T", wording), "Module:Box"), at_a_call)
+  })
+}
+
+test "values that a module can read in another order are the reason, even if it isn't trusted" {
+  with_wiki([("Template:T", `{{Box|a=1|b=2}}`), ("Template:Box", box), ("A", `{{T}}`)], () => {
+    wording = `{{Box|b=2|a=1}}`
+    expect_only_unchecked(preview("T", wording), at_a_call)
+    expect_only_unchecked(trusting(preview("--trust Box T", wording), "Module:Box"), at_a_call)
+  })
+}
+
+test "a listed page that doesn't exist or isn't wikitext is unchecked" {
+  Peers.odd_users["Template:T"] = ["B", "Module:M"]
+  with_wiki([("Template:T", "a"), ("A", `{{T}}`), ("Module:M", `return {}`)], () => {
+    run = preview("T", "b")
+    expect run.exit_code == 1
+    expect body_of(run).starts_with("Pages found: 3 (1 changed, 0 unchanged, 2 unchecked)\n")
+    expect sections(run, "Unchecked") == Map.of_pairs([
+      ("Unchecked: it didn't exist at that moment", ["B"]),
+      ("Unchecked: it isn't wikitext", ["Module:M"]),
+    ])
+  })
+}
+
+test "there's no report for a template that isn't wikitext, or whose text is hidden" {
+  Peers.hidden = ["Template:T"]
+  with_wiki([("Template:T", "a"), ("Module:M", `return {}`)], () => {
+    expect_refusal(preview("Module:M", "b"), "template-preview: Module:M isn't wikitext\n")
+    expect_refusal(
+      preview("T", "b"),
+      "template-preview: can't fetch Template:T: its text is hidden\n",
+    )
+  })
+}
+
+test "a proposal that nests too deeply is named as the cause" {
+  with_wiki([("Template:T", "a"), ("A", `{{T}}`)], () => {
+    run = preview("T", `{{#if:x|`.repeat(101) + "a" + `}}`.repeat(101))
+    expect_only_unchecked(run, "with the proposal, its calls nest too deeply")
+  })
+}
+
+test "a tab is shown as an arrow" {
+  with_wiki([("Template:T", "a"), ("A", `{{T}}`)], () => {
+    run = preview("T", "a\tb")
+    expect run.exit_code == 0
+    expect sections(run, "Difference") == Map.of_pairs([("Difference 1: “⇥b” is added", ["A"])])
+    expect run.stdout.ends_with("\n    + a⇥b\n")
+  })
+}
+
 // Returns the items under each heading that begins this way, without any example.
 fn sections(run: CommandResult, start: Str) -> Map<Text, List<Text>> {
   var found = Map<Text, List<Text>>()
