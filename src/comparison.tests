@@ -1,6 +1,7 @@
 import random
 import ./differences { Change }
 import ./drawing
+import ./loops { Loop }
 import ./model
 import ./samples { title }
 

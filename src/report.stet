@@ -1,8 +1,9 @@
 // Words a survey for the editor.
 import printf
-import ./comparison { Finding, Loop, LoopAge, Reason }
+import ./comparison { Finding, Reason }
 import ./differences { Change, Example, Excerpt }
 import ./expansion { Obstacle }
+import ./loops { Loop, LoopAge }
 import ./outputs { Breakage }
 import ./survey { Survey }
 import ./titles { Title }
