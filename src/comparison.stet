@@ -21,10 +21,10 @@ pub type Reason =
   | blocked(Wording, Obstacle)
   | blind_spot(BlindSpot)
   | uncertain_difference
-  | unfamiliar_tag(Text)
-  | doubtful_name(Title)
+  | guessed_tag(Text)
+  | missing_name(Title)
   | calling_tag(Text)
-  | doubtful_tag(Text)
+  | unfamiliar_tag(Text)
 
 pub data Finding {
   verdict: Verdict,
@@ -64,7 +64,9 @@ pub fn compare(
     == (are_alike(both, trusted)
       and both is (:expanded(a), :expanded(b))
       and (a.calling_tag is none and b.calling_tag is none)
-      and (not is_listed or not a.reads.is_empty() or (a.missing is none and b.missing is none))
+      and (not is_listed
+        or not a.reads.is_empty()
+        or (a.missing_name is none and b.missing_name is none))
       and (not is_listed
         or not a.reads.is_empty()
         or (a.unfamiliar_tag is none and b.unfamiliar_tag is none))
@@ -88,15 +90,15 @@ pub fn compare(
     // The wiki may have rules of its own for names, by which one that seems missing is the
     // template.
     is_use_unseen = is_listed and current.reads.is_empty()
-    if is_use_unseen and (current.missing else proposed.missing) is some(name) {
-      finding.verdict = :unchecked(:doubtful_name(name))
+    if is_use_unseen and (current.missing_name else proposed.missing_name) is some(name) {
+      finding.verdict = :unchecked(:missing_name(name))
       return progress
     }
 
     // The tags are tried one at a time, since one that's left as written hides any inside it.
     for tag in current.guessed_tags.union(proposed.guessed_tags) {
       if not is_unchanged(expand_both(site, snapshot, proposal, page, tag), trusted) {
-        finding.verdict = :unchecked(:unfamiliar_tag(tag))
+        finding.verdict = :unchecked(:guessed_tag(tag))
         return progress
       }
     }
@@ -105,7 +107,7 @@ pub fn compare(
     if (current.calling_tag else proposed.calling_tag) is some(tag) {
       finding.verdict = :unchecked(:calling_tag(tag))
     } else if is_use_unseen and (current.unfamiliar_tag else proposed.unfamiliar_tag) is some(tag) {
-      finding.verdict = :unchecked(:doubtful_tag(tag))
+      finding.verdict = :unchecked(:unfamiliar_tag(tag))
     }
   }
 

@@ -55,7 +55,7 @@ test judged {
   "a", `{{{1|a}}}`, `{{T}} {{#time:1}}`                => :unchanged
   "a", "a", `{{T}} {{#invoke:M|f}}`                    => :unchecked(:blind_spot(:lua(title("Module:M"))))
   "1", "2", `{{#time:0*{{T}}}}`                        => :unchecked(:uncertain_difference)
-  "a", "b", `{{Stray}}`                                => :unchecked(:doubtful_name(title("TM:Gone")))
+  "a", "b", `{{Stray}}`                                => :unchecked(:missing_name(title("TM:Gone")))
   "a", "b", `{{First|x|{{Gone}}}}`                     => :unchanged
   "a", `{{Lost}}`, `{{T}}`                             => :unchecked(:blocked(:proposed, :unavailable(title("TM:Lost"), "timed out")))
 }
@@ -172,7 +172,7 @@ test "a function that treats a tag apart from its text leaves the page unchecked
 
 test "an unfamiliar tag is named if the page would differ with its contents as written" {
   (current, proposed) = (`<imagemap>a</imagemap>`, `<imagemap>{{{1|a}}}</imagemap>`)
-  doubted = Verdict.unchecked(:unfamiliar_tag("imagemap"))
+  doubted = Verdict.unchecked(:guessed_tag("imagemap"))
   expect judged(current, proposed, `{{T}}`) == doubted
     and judged(proposed, current, `{{T}}`) == doubted
   expect judged(current, `<imagemap>a<!-- b --></imagemap>`, `{{T}}`) == doubted
@@ -189,8 +189,8 @@ test "a tag only counts against a page if the wiki would run it" {
   (current, proposed, text, wanted): (Text, Text, Text, Verdict) = each(
     ("a", `{{#if:<Poem a="{{{1}}}"/>|a}}`, `{{T}}`, Verdict.unchecked(:calling_tag("poem"))),
     (`{{#if:<poem a={{T}}/>|a}}`, "a", `{{T}}`, :unchecked(:calling_tag("poem"))),
-    ("a", "b", `<ref><pages/></ref>`, :unchecked(:doubtful_tag("pages"))),
-    ("a", "b", `{{#tag:Pages||index=B}}`, :unchecked(:doubtful_tag("pages"))),
+    ("a", "b", `<ref><pages/></ref>`, :unchecked(:unfamiliar_tag("pages"))),
+    ("a", "b", `{{#tag:Pages||index=B}}`, :unchecked(:unfamiliar_tag("pages"))),
     ("a", "b", `{{#tag:ref|x}}{{#tag:span|x}}<gallery>A.jpg</gallery><span a={{!}}/>`, :unchanged),
     ("a", "b", `{{#if:|<pages a={{T}}/>}}<nowiki><pages a={{T}}/></nowiki>`, :unchanged),
     ("a", "b", `<pages a={{T}}> is never closed`, :unchanged),
@@ -279,8 +279,8 @@ test "a trusted module hides no other reason for a page to be unchecked" {
     ("a", "a", `{{Cite}}{{#invoke:Module:Cite}}`, :blind_spot(:lua(title("Module:Module:Cite")))),
     ("a", "a", `{{Cite}}{{#lst:A|b}}`, :blind_spot(:other("#lst"))),
     ("a", "a", `{{ {{Cite}} }}`, :blind_spot(:other("a name that can't be worked out"))),
-    ("a", "b", `{{Cite}}{{Gone}}`, :doubtful_name(title("TM:Gone"))),
-    (`<poem>a</poem>`, `<poem>{{{1|a}}}</poem>`, `{{Cite}}{{T}}`, :unfamiliar_tag("poem")),
+    ("a", "b", `{{Cite}}{{Gone}}`, :missing_name(title("TM:Gone"))),
+    (`<poem>a</poem>`, `<poem>{{{1|a}}}</poem>`, `{{Cite}}{{T}}`, :guessed_tag("poem")),
   )
   expect judged_with_trust(current, proposed, text) == :unchecked(wanted)
 }

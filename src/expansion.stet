@@ -21,20 +21,19 @@ pub type Loops = Set<List<Title>>
 // change.
 pub type BlindSpot = lua(Title) | other(Text)
 
-// `blind_spots` is in the order that they were met. `guessed_tags` has the unfamiliar tags whose
-// contents it turned into something else. The last three are each the first of their kind: a name
-// that it called and found no page for, an unfamiliar tag, and a tag that may have a call in its
-// attributes.
+// A page's expanded text, and what was met on the way to it.
 pub data Expansion {
-  output: Output,
-  readable: Readable,
-  loops: Loops,
-  blind_spots: Set<BlindSpot>,
-  guessed_tags: Set<Text>,
-  reads: Reads,
-  missing: Title?,
-  unfamiliar_tag: Text?,
-  calling_tag: Text?,
+  output: Output = Output(""),
+  readable: Readable = Map(),
+  reads: Reads = Map(),
+  loops: Loops = Set(),
+  blind_spots: Set<BlindSpot> = Set(),  // in the order that they were met
+
+  // Each of these may cast doubt on "unchanged", for the `comparison.Reason` of the same name.
+  missing_name: Title? = none,      // the first name that it called and found no page for
+  guessed_tags: Set<Text> = Set(),  // the unfamiliar tags whose contents it altered by expanding
+  calling_tag: Text? = none,        // the first tag that may have a call in its attributes
+  unfamiliar_tag: Text? = none,     // the first unfamiliar tag, even an empty one
 }
 
 pub type Obstacle = too_deep | too_large | unavailable(Title, reason: Text)
@@ -75,22 +74,12 @@ pub fn expand(
   output = expander.expand(nodes, page_frame) catch obstacle {
     // An obstacle may lie on a branch that the missing pages will rule out.
     if not expander.needed.is_empty() { return :needs(expander.needed) }
-    return :blocked(expander.lack else obstacle, expander.loops)
+    return :blocked(expander.lack else obstacle, expander.met.loops)
   }
 
   if not expander.needed.is_empty() { return :needs(expander.needed) }
-  if expander.lack is some(obstacle) { return :blocked(obstacle, expander.loops) }
-  :expanded(Expansion {
-    output,
-    readable: expander.readable,
-    loops: expander.loops,
-    blind_spots: expander.blind_spots,
-    guessed_tags: expander.guessed_tags,
-    reads: expander.reads,
-    missing: expander.missing,
-    unfamiliar_tag: expander.unfamiliar_tag,
-    calling_tag: expander.calling_tag,
-  })
+  if expander.lack is some(obstacle) { return :blocked(obstacle, expander.met.loops) }
+  :expanded(Expansion { ..take expander.met, output })
 }
 
 // One call of a template. `caller` is the frame that its arguments are expanded in, and
@@ -121,16 +110,9 @@ type Expander {
   depth: Int = 0,
   work: Int = 0,
   needed: Set<Title> = Set(),
-  lack: Obstacle? = none,  // the first page that it needed and can't have
-  loops: Loops = Set(),
-  blind_spots: Set<BlindSpot> = Set(),
-  invoked: Set<Text> = Set(),  // the modules' names as written, so that each is only parsed once
-  guessed_tags: Set<Text> = Set(),
-  missing: Title? = none,
-  unfamiliar_tag: Text? = none,
-  calling_tag: Text? = none,
-  reads: Reads = Map(),
-  readable: Readable = Map(),
+  lack: Obstacle? = none,         // the first page that it needed and can't have
+  invoked: Set<Text> = Set(),     // the modules' names as written, so that each is only parsed once
+  met: Expansion = Expansion {},  // all but its output, which comes last
 }
 
 fn Expander.spend(edit self, work: Int) {
@@ -161,7 +143,7 @@ fn Expander.add_nodes(edit self, edit output: Output, nodes: Nodes, frame: Frame
       :unfamiliar(content) => {
         start = output.text.size
         @add_nodes(edit output, content.nodes, frame)
-        if output.text[start..] != content.written { @guessed_tags.add(content.name) }
+        if output.text[start..] != content.written { @met.guessed_tags.add(content.name) }
       }
       :too_deep => fail Obstacle.too_deep
     }
@@ -173,8 +155,8 @@ fn Expander.add_nodes(edit self, edit output: Output, nodes: Nodes, frame: Frame
 }
 
 fn Expander.note_tag(edit self, name: Str, attributes: Str = "") {
-  if @unfamiliar_tag is none and wikitext.is_unfamiliar(name) { @unfamiliar_tag = name }
-  if @calling_tag is none and attributes.contains(`{{`) { @calling_tag = name }
+  if @met.unfamiliar_tag is none and wikitext.is_unfamiliar(name) { @met.unfamiliar_tag = name }
+  if @met.calling_tag is none and attributes.contains(`{{`) { @met.calling_tag = name }
 }
 
 // Returns the output, and the frame as the expansion left it.
@@ -231,7 +213,7 @@ fn Expander.read_all_arguments(edit self, frame: FrameId) -> Fingerprint {
   }
 
   fingerprint = readers.fingerprint(values)
-  @readable.get_or_insert(fingerprint, Given { values }).times += 1
+  @met.readable.get_or_insert(fingerprint, Given { values }).times += 1
   @frames[frame].fingerprint = fingerprint
   fingerprint
 }
@@ -279,7 +261,7 @@ fn Expander.leave_blind_spot(
   call: Call,
   frame: FrameId,
 ) -> Output {
-  @blind_spots.add(spot)
+  @met.blind_spots.add(spot)
   @leave_unknown(name, call, frame)
 }
 
@@ -339,7 +321,7 @@ fn Expander.include(edit self, title: Title, name: Output, call: Call, frame: Fr
       (included, take finished.arguments)
     }
     :missing(absent) => {
-      if @missing is none { @missing = absent }
+      if @met.missing_name is none { @met.missing_name = absent }
       (Output("[[:{cleaned(title.text)}]]").showing(:missing(absent)), Arguments())
     }
     :circle(chain) => (@report_loop(chain), Arguments())
@@ -363,7 +345,7 @@ fn Expander.record_reads(edit self, arguments: Arguments, call: Call, frame: Fra
   var route: Route = @ancestry(frame).map(id => (@frames[id].template, @frames[id].position))
   route.push((none, call.position))
   @spend(work_per_node * route.size)
-  @reads[route] =
+  @met.reads[route] =
     Map.of_pairs(arguments.filter_map((name, argument) => (name, try argument.value?.text)))
 }
 
@@ -397,6 +379,6 @@ fn Expander.loop_through(self, template: Title, frame: FrameId) -> List<Title>? 
 }
 
 fn Expander.report_loop(edit self, chain: [Title]) -> Output {
-  @loops.add(copy chain)
+  @met.loops.add(copy chain)
   Output(`<span class="error">Template loop detected: ` + "[[{cleaned(chain[0].text)}]]</span>")
 }

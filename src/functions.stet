@@ -41,11 +41,11 @@ fn Expander.note_module(edit self, first: Str?) {
     if @invoked.has(written) { return }
     if @site.modules.parse_invoked(written) is some(title) {
       @invoked.add(written)
-      return @blind_spots.add(:lua(title))
+      return @met.blind_spots.add(:lua(title))
     }
   }
 
-  @blind_spots.add(:other("#invoke"))
+  @met.blind_spots.add(:other("#invoke"))
 }
 
 // Returns none for any other function, or if the answer hangs on something unknown. `first` is the
@@ -168,7 +168,7 @@ fn Expander.switch(edit self, subject: Str, cases: [Part], frame: FrameId) -> Ou
 fn Expander.matches(edit self, left: Str, right: Str) -> Bool? {
   if not is_same_value(left, right) { return false }
   if not wikitext.mentions_tag(left, @site.tags) { return true }
-  @blind_spots.add(:other("a comparison of tags"))
+  @met.blind_spots.add(:other("a comparison of tags"))
   none
 }
 

@@ -208,10 +208,10 @@ fn explain(reason: Reason) -> Text {
     :blind_spot(:lua(title)) => "no difference was seen, but {title} could hide one"
     :blind_spot(:other(what)) => "no difference was seen, but {what} could hide one"
     :uncertain_difference => "it differs at a call that isn't worked out here"
-    :unfamiliar_tag(name) => "it differs if <{name}> takes its contents as they're written"
-    :doubtful_name(title) => "it calls {title}, which seems to have no page but may be the template"
+    :guessed_tag(name) => "it differs if <{name}> takes its contents as they're written"
+    :missing_name(title) => "it calls {title}, which seems to have no page but may be the template"
     :calling_tag(name) => "no difference was seen, but the attributes of <{name}> could hide one"
-    :doubtful_tag(name) => "it may use the template through <{name}>"
+    :unfamiliar_tag(name) => "it may use the template through <{name}>"
   }
 }
 
