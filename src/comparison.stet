@@ -13,16 +13,21 @@ import ./wikitext
 
 pub type Verdict = changed | unchanged | unchecked(Reason)
 
+// A page may have several reasons to be unchecked, and is only given the first that's found.
 pub type Reason =
+  // It has no text to expand.
   | not_reached
   | not_fetched(Text)
   | missing
   | not_wikitext
+  // An expansion didn't finish.
   | blocked(Wording, Obstacle)
-  | blind_spot(BlindSpot)
+  // `verdict` can't tell whether the two expansions are alike.
   | uncertain_difference
-  | guessed_tag(Text)
+  | blind_spot(BlindSpot)
+  // They're alike, but `first_doubt` finds that the wiki's own may not be.
   | missing_name(Title)
+  | guessed_tag(Text)
   | calling_tag(Text)
   | unfamiliar_tag(Text)
 
@@ -87,31 +92,49 @@ pub fn compare(
       and finding.verdict is :unchanged
       and before is :expanded(current)
       and after is :expanded(proposed) {
-    // The wiki may have rules of its own for names, by which one that seems missing is the
-    // template.
-    is_use_unseen = is_listed and current.reads.is_empty()
-    if is_use_unseen and (current.missing_name else proposed.missing_name) is some(name) {
-      finding.verdict = :unchecked(:missing_name(name))
-      return progress
-    }
-
-    // The tags are tried one at a time, since one that's left as written hides any inside it.
-    for tag in current.guessed_tags.union(proposed.guessed_tags) {
-      if not is_unchanged(expand_both(site, snapshot, proposal, page, tag), trusted) {
-        finding.verdict = :unchecked(:guessed_tag(tag))
-        return progress
-      }
-    }
-
-    // A tag may expand its attributes, or show other pages.
-    if (current.calling_tag else proposed.calling_tag) is some(tag) {
-      finding.verdict = :unchecked(:calling_tag(tag))
-    } else if is_use_unseen and (current.unfamiliar_tag else proposed.unfamiliar_tag) is some(tag) {
-      finding.verdict = :unchecked(:unfamiliar_tag(tag))
-    }
+    doubt = first_doubt(
+      current,
+      proposed,
+      is_listed,
+      tag => is_unchanged(expand_both(site, snapshot, proposal, page, tag), trusted),
+    )
+    if doubt is some(reason) { finding.verdict = :unchecked(reason) }
   }
 
   progress
+}
+
+// Returns why a page whose expansions are alike still can't be called unchanged. Any one of these
+// four is enough, so their order only decides which reason the editor is given: it's the first.
+// `is_same_as_written` compares the page again, with one tag's contents left as they're written.
+fn first_doubt(
+  before: Expansion,
+  after: Expansion,
+  is_listed: Bool,
+  is_same_as_written: fn(Str) -> Bool,
+) -> Reason? {
+  // The wiki says that the page uses the template, but its expansion never called it.
+  is_use_unseen = is_listed and before.reads.is_empty()
+
+  // 1. The wiki may have rules of its own for names, by which a missing one is the template's.
+  if is_use_unseen and (before.missing_name else after.missing_name) is some(name) {
+    return :missing_name(name)
+  }
+
+  // 2. A tag may not expand its contents. Each is tried alone, since it would hide any inside it.
+  for tag in before.guessed_tags.union(after.guessed_tags) {
+    if not is_same_as_written(tag) { return :guessed_tag(tag) }
+  }
+
+  // 3. A tag may expand its attributes.
+  if (before.calling_tag else after.calling_tag) is some(tag) { return :calling_tag(tag) }
+
+  // 4. A tag may show other pages, which use the template.
+  if is_use_unseen and (before.unfamiliar_tag else after.unfamiliar_tag) is some(tag) {
+    return :unfamiliar_tag(tag)
+  }
+
+  none
 }
 
 spec fn reaches(outcome: Outcome, name: Title) -> Bool {
@@ -290,13 +313,14 @@ fn conclude(before: Outcome, after: Outcome, is_template: Bool, trusted: Set<Tit
   }
 }
 
-// A trusted module's result still isn't known, so its calls have to be the same in every way.
 fn verdict(before: Expansion, after: Expansion, trusted: Set<Title>) -> Verdict {
   (a, b) = (before.output, after.output)
   if a.text != b.text {
     return if plainly_differ(before, after) { :changed } else { :unchecked(:uncertain_difference) }
   }
 
+  // A value that a call can read is part of what it's given. So this is a difference that was seen,
+  // and it comes before the blind spots, which are reported as "no difference was seen".
   if a.readers.map(reader => reader.values) != b.readers.map(reader => reader.values) {
     return :unchecked(:uncertain_difference)
   }
@@ -305,6 +329,8 @@ fn verdict(before: Expansion, after: Expansion, trusted: Set<Title>) -> Verdict 
     if not (spot is :lua(name) and trusted.has(name)) { return :unchecked(:blind_spot(spot)) }
   }
 
+  // Even a trusted module's result isn't known, so it also matters which template invokes it and
+  // whether it's trimmed. No example can show those, so an untrusted module is named first.
   if a.readers != b.readers { return :unchecked(:uncertain_difference) }
   :unchanged
 }
