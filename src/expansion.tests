@@ -1,4 +1,5 @@
 import ./samples { title }
+import ./unknowns { call_end, call_start }
 
 const templates: [(Str, Str)] = [
   ("TM:Echo", `[{{{1}}}]`),
@@ -203,7 +204,7 @@ test "a condition on a page that isn't fetched yet asks for both branches" {
 }
 
 fn bracketed(text: Str) -> Text {
-  unknowns.without_marks(expanded(text).replace("\u{1}", "‹").replace("\u{2}", "›"))
+  unknowns.without_marks(expanded(text).replace(call_start, "‹").replace(call_end, "›"))
 }
 
 test bracketed {
@@ -268,7 +269,7 @@ fn untrimmed(text: Str) -> Text {
 fn with_tildes(output: Output, readable: Readable) -> Text {
   var notes = List<(Int, Text)>()
   for reader in output.readers {
-    expect output.text[reader.start] == 1 and output.text[reader.end] == 2
+    expect output.text[reader.start] == call_start[0] and output.text[reader.end] == call_end[0]
     if not reader.is_start_trimmed { notes.push((reader.start, "~")) }
     values =
       readable[reader.values].values.map((name, value) => "|{name}={with_tildes(value, readable)}")

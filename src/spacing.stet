@@ -1,27 +1,18 @@
 // The wiki trims some texts, and starts a new line for a call whose text begins a list. What that
-// does at an unknown part hangs on what the part stands for, which may be nothing. So hints record
+// does at an unworked call hangs on what the call stands for, which may be nothing. So hints record
 // it, and two texts are only equal if they'd be equal once filled in.
 //
-// The wiki's functions return no white space at either end, and a part is taken to be like that.
+// Such a call is taken to have no white space at either end, as the wiki's functions have none.
 part of unknowns
 
-const on_new_line = "\u{4}"  // The part after this gets a new line if it begins a list.
-
-// These stand at the ends of a text, where more than its first or last part could be affected.
-const trimmed_start = "\u{5}"
-const trimmed_end = "\u{6}"
-const loose_start = "\u{7}"
-const loose_end = "\u{8}"
-
-const padding = ascii_set_where(c => c.is_space() or 4 <= c <= 8)
-
-const margins = ascii_set_where(c => c.is_space() or 1 <= c <= 8)
+const padding = ascii_set_where(c => c.is_space() or hints.has(c))
+const margins = ascii_set_where(c => c.is_space() or marks.has(c))
 
 // These return how many bytes of white space and marks a text begins or ends with.
 pub fn margin(text: Str) -> Int { text.skip(0, margins) }
 pub fn end_margin(text: Str) -> Int { text.size - text.trim_end_chars(margins).size }
 
-// For an unknown part that may have white space of its own.
+// For an unworked call that may have white space of its own.
 pub fn loosely_marked(written: Str) -> Text { loose_start + marked(written) + loose_end }
 
 // Trims a text as the wiki does.
@@ -29,7 +20,7 @@ pub fn trimmed(text: Str) -> Text {
   core = text.trim().trim_prefix(on_new_line)
   if not begins_with_mark(core) and not ends_with_mark(core) { return core }
 
-  spans = outermost_parts(core)
+  spans = outermost_calls(core)
   (first, last) = (spans[0], spans[spans.size - 1])
   after_first = core[first.end..]
   before_last = core[..last.start].trim_suffix(on_new_line)
@@ -46,7 +37,7 @@ pub fn with_line_for_block(take text: Text) -> Text {
   if not begins_with_mark(text) { return text }
 
   core = text.trim_prefix(on_new_line)
-  if core.starts_with("\u{1}") and next_part(core, 0) is some(first) {
+  if core.starts_with(call_start) and next_call(core, 0) is some(first) {
     rest = core[first.end..]
     if not begins_with_mark(rest) and not begins_block(rest) {
       if core.size == text.size { text.insert(0, on_new_line) }
@@ -59,10 +50,10 @@ pub fn with_line_for_block(take text: Text) -> Text {
   text
 }
 
-// Leaves out the hints, and the white space beside unknown parts, which may be lost or gained.
+// Leaves out the hints, and the white space beside unworked calls, which may be lost or gained.
 fn without_padding(text: Str) -> Text {
   var kept = "", rest = text, copied = 0
-  for span in outermost_parts(text) {
+  for span in outermost_calls(text) {
     kept.add(rest[..span.start - copied].trim_end_chars(padding) + text[span.start..span.end])
     rest = text[span.end..].trim_start_chars(padding)
     copied = text.size - rest.size
@@ -83,22 +74,22 @@ fn is_soft(next: u8?) -> Bool { next is some(byte) and (byte.is_space() or marks
 
 type Span { start: Size, end: Size }
 
-const brackets = ascii_set("\u{1}\u{2}")
+const brackets = ascii_set_where(c => c == call_start[0] or c == call_end[0])
 
-// Returns the first unknown part at or after `from`, with any that are inside it.
-fn next_part(text: Str, from: Size) -> Span? {
-  start = from + (try text.bytes[from..].find(1))
+// Returns the first unworked call at or after `from`, with any that are inside it.
+fn next_call(text: Str, from: Size) -> Span? {
+  start = from + (try text.bytes[from..].find(call_start[0]))
   var end = start + 1, depth = 1
   while depth > 0 {
     end += (text.bytes[end..].find_in(brackets) else panic("marks come in pairs")) + 1
-    depth += if text[end - 1] == 1 { 1 } else { -1 }
+    depth += if text[end - 1] == call_start[0] { 1 } else { -1 }
   }
 
   Span { start, end }
 }
 
-fn outermost_parts(text: Str) -> List<Span> {
+fn outermost_calls(text: Str) -> List<Span> {
   var spans = List<Span>()
-  while next_part(text, spans.last()?.end else 0) is some(span) { spans.push(span) }
+  while next_call(text, spans.last()?.end else 0) is some(span) { spans.push(span) }
   spans
 }

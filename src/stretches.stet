@@ -1,32 +1,32 @@
-// Compares the words between unknown parts that differ. Such a part could stand for anything, so
+// Compares the words between unworked calls that differ. Such a call could stand for anything, so
 // this can't be told for sure, and README.md gives the rule.
 part of unknowns
 
-// A text that's cut at the parts which the other text has more or fewer times. `parts` is all that
-// was cut out, and all that any part can read.
-type Cut { stretches: List<Stretch>, parts: Text }
+// A text that's cut at the calls which the other text has more or fewer times. `calls` is all that
+// was cut out, and all that any call can read.
+type Cut { stretches: List<Stretch>, calls: Text }
 
-// `bare` has neither white space nor the parts that both texts have.
+// `bare` has neither white space nor the calls that both texts have.
 type Stretch { text: Str, bare: Text }
 
 fn Cut.new(text: Str, readable: Str, surplus: Map<Str, Int>) -> Cut {
   from text
 
-  var stretches = List<Stretch>(), parts = "{readable}", copied = 0
-  for span in outermost_parts(text) {
+  var stretches = List<Stretch>(), calls = "{readable}", copied = 0
+  for span in outermost_calls(text) {
     if surplus[text[span.start..span.end]] == 0 { continue }
     stretches.push(Stretch(text[copied..span.start]))
-    parts.add(text[span.start..span.end])
+    calls.add(text[span.start..span.end])
     copied = span.end
   }
 
   stretches.push(Stretch(text[copied..]))
-  Cut { stretches, parts }
+  Cut { stretches, calls }
 }
 
 fn Stretch.new(text: Str) -> Stretch {
   var known = "", copied = 0
-  for span in outermost_parts(text) {
+  for span in outermost_calls(text) {
     known.add(text[copied..span.start])
     copied = span.end
   }
@@ -38,10 +38,10 @@ fn squeezed(text: Str) -> Text { text.split_in(padding).join("") }
 
 // The stretches are paired in order, from the start and from the end. Each way, the first pair that
 // clashes decides.
-fn differ_between_parts(a: Str, b: Str, read_by_a: Str, read_by_b: Str) -> Bool {
+fn differ_between_calls(a: Str, b: Str, read_by_a: Str, read_by_b: Str) -> Bool {
   var surplus = Map<Str, Int>()
-  for span in outermost_parts(a) { surplus.get_or_insert(a[span.start..span.end], 0) += 1 }
-  for span in outermost_parts(b) { surplus.get_or_insert(b[span.start..span.end], 0) -= 1 }
+  for span in outermost_calls(a) { surplus.get_or_insert(a[span.start..span.end], 0) += 1 }
+  for span in outermost_calls(b) { surplus.get_or_insert(b[span.start..span.end], 0) -= 1 }
 
   (one, other) = (Cut(a, read_by_a, surplus), Cut(b, read_by_b, surplus))
   (left, right) = (one.stretches[..], other.stretches[..])
@@ -57,7 +57,7 @@ fn differ_between_parts(a: Str, b: Str, read_by_a: Str, read_by_b: Str) -> Bool 
   )
 }
 
-// Whether two stretches differ by more than what the parts at their ends could take or give.
+// Whether two stretches differ by more than what the calls at their ends could take or give.
 fn clash(a: Stretch, b: Stretch) -> Bool {
   not covers(a.bare, b.bare)
     and not covers(b.bare, a.bare)
@@ -72,7 +72,7 @@ fn covers(a: Str, b: Str) -> Bool {
 }
 
 // Whether the stretch is gone from `other`, and hasn't just moved. It may have been shared out
-// among several parts, so the longest of its words that are gone is looked for in them too.
+// among several calls, so the longest of its words that are gone is looked for in them too.
 fn Cut.loses(self, stretch: Stretch, other: Cut) -> Bool {
   if other.times(stretch) >= @times(stretch) { return false }
 
@@ -81,14 +81,14 @@ fn Cut.loses(self, stretch: Stretch, other: Cut) -> Bool {
       .filter(word => not padding.has(word[0]) and (has.get(word) else 0) < had[word])
       .max_by(word => word.size)
     else return true
-  other.times_in_parts(longest) <= @times_in_parts(longest)
+  other.times_in_calls(longest) <= @times_in_calls(longest)
 }
 
 fn Cut.times(self, stretch: Stretch) -> Int {
-  (@stretches.map(own => own.bare[..]).join("") + squeezed(@parts)).count(stretch.bare)
+  (@stretches.map(own => own.bare[..]).join("") + squeezed(@calls)).count(stretch.bare)
 }
 
-fn Cut.times_in_parts(self, word: Str) -> Int { words_in(@parts).count(own => own == word) }
+fn Cut.times_in_calls(self, word: Str) -> Int { words_in(@calls).count(own => own == word) }
 
 fn Cut.word_counts(self) -> Map<Str, Int> {
   var counts = Map<Str, Int>()

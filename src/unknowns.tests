@@ -1,7 +1,7 @@
 fn differ(a: Str, b: Str) -> Bool {
   surely_differ(
-    a.replace("‹", "\u{1}").replace("›", "\u{2}"),
-    b.replace("‹", "\u{1}").replace("›", "\u{2}"),
+    a.replace("‹", call_start).replace("›", call_end),
+    b.replace("‹", call_start).replace("›", call_end),
   )
 }
 
@@ -18,7 +18,7 @@ test differ {
   "ab", "a‹x›b"              => false
 }
 
-test "words between parts that differ only count if the parts couldn't well have taken them" {
+test "words between calls that differ only count if the calls couldn't well have taken them" {
   cases: [(Str, Str, Bool)] = [
     ("‹x› one ‹x›", "‹y› two ‹y›", true),
     ("‹1950› 1950 ‹x›", "‹1951› 1951 ‹y›", true),
@@ -45,6 +45,10 @@ test "words between parts that differ only count if the parts couldn't well have
 test "text from outside can't hold a mark" {
   expect cleaned("a{marked(separator)}b") == "a\u{fffd}\u{fffd}\u{fffd}b"
   expect without_marks("a{marked(separator)}b") == "ab"
+}
+
+test "each mark is a byte of its own, which the wiki allows in no page" {
+  expect (call_start + call_end + separator + hints).bytes.sorted() == [1, 2, 3, 4, 5, 6, 7, 8]
 }
 
 type Piece = a | b | x | y
