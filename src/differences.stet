@@ -2,6 +2,7 @@
 import diff
 import unicode
 import ./outputs { Filling, Function, Origin }
+import ./spans { Span }
 import ./words { first_word, is_inside_word }
 
 // A value that a page gave the template, for the blank `name`.
@@ -28,11 +29,9 @@ pub type Place =
 pub data Side {
   text: Text,
   fillings: List<Filling> = [],
-  calls: List<Extent> = [],
+  calls: List<Span> = [],
   place: Place = :page,
 }
-
-pub data Extent { start: Size, end: Size }
 
 // The old text, and the new.
 pub type Pair = (Side, Side)
@@ -95,9 +94,9 @@ pub fn between(pairs: [Pair], values: [Value]) -> List<Difference> {
       continue
     }
 
-    rough = spans(old_tokens.map(token => token.text), new_tokens.map(token => token.text))
-    for span in by_result(rough, old_tokens, new_tokens) {
-      var changes = forms(span, old_tokens, new_tokens)
+    rough = hunks(old_tokens.map(token => token.text), new_tokens.map(token => token.text))
+    for hunk in by_result(rough, old_tokens, new_tokens) {
+      var changes = forms(hunk, old_tokens, new_tokens)
       if before.place is :page {
         if pairs.size > 1 { in_page.extend(changes) }
       } else {
@@ -106,8 +105,8 @@ pub fn between(pairs: [Pair], values: [Value]) -> List<Difference> {
       }
 
       _ = found.get_or_insert_by(changes, () => Example {
-        before: excerpt(old_tokens, span.old_start, span.old_end, before.place),
-        after: excerpt(new_tokens, span.new_start, span.new_end, after.place),
+        before: excerpt(old_tokens, hunk.old_start, hunk.old_end, before.place),
+        after: excerpt(new_tokens, hunk.new_start, hunk.new_end, after.place),
       })
     }
   }
@@ -132,16 +131,16 @@ fn excerpt(all: [Token], start: Size, end: Size, place: Place) -> Excerpt {
   }
 }
 
-fn forms(span: Span, before: [Token], after: [Token]) -> List<Change> {
-  if span.new_start == span.new_end {
-    return slides(before, span.old_start, span.old_end).map(removed => Change.text(removed, ""))
+fn forms(hunk: Hunk, before: [Token], after: [Token]) -> List<Change> {
+  if hunk.new_start == hunk.new_end {
+    return slides(before, hunk.old_start, hunk.old_end).map(removed => Change.text(removed, ""))
   }
 
-  if span.old_start == span.old_end {
-    return slides(after, span.new_start, span.new_end).map(added => Change.text("", added))
+  if hunk.old_start == hunk.old_end {
+    return slides(after, hunk.new_start, hunk.new_end).map(added => Change.text("", added))
   }
 
-  (removed, added) = (before[span.old_start..span.old_end], after[span.new_start..span.new_end])
+  (removed, added) = (before[hunk.old_start..hunk.old_end], after[hunk.new_start..hunk.new_end])
   if (removed, added) is ([a], [b]) and a.shared_function(b) is some(function) {
     return [:result(function)]
   }
@@ -251,57 +250,57 @@ spec fn is_in_some(groups: Map<Change, Group>, page: Int) -> Bool {
 }
 
 // A run of old tokens, and the run of new ones that replaces it.
-type Span { old_start: Size, old_end: Size, new_start: Size, new_end: Size }
+type Hunk { old_start: Size, old_end: Size, new_start: Size, new_end: Size }
 
-fn Span.size(self) -> Int { @old_end - @old_start + @new_end - @new_start }
+fn Hunk.size(self) -> Int { @old_end - @old_start + @new_end - @new_start }
 
-fn Span.through(self, later: Span) -> Span {
-  Span { ..self, old_end: later.old_end, new_end: later.new_end }
+fn Hunk.through(self, later: Hunk) -> Hunk {
+  Hunk { ..self, old_end: later.old_end, new_end: later.new_end }
 }
 
 // Leaves out the tokens that both runs begin or end with.
-fn Span.trimmed(self, before: [Str], after: [Str]) -> Span {
-  var span = self
-  while span.has_both() and before[span.old_start] == after[span.new_start] {
-    span.old_start += 1
-    span.new_start += 1
+fn Hunk.trimmed(self, before: [Str], after: [Str]) -> Hunk {
+  var hunk = self
+  while hunk.has_both() and before[hunk.old_start] == after[hunk.new_start] {
+    hunk.old_start += 1
+    hunk.new_start += 1
   }
 
-  while span.has_both() and before[span.old_end - 1] == after[span.new_end - 1] {
-    span.old_end -= 1
-    span.new_end -= 1
+  while hunk.has_both() and before[hunk.old_end - 1] == after[hunk.new_end - 1] {
+    hunk.old_end -= 1
+    hunk.new_end -= 1
   }
 
-  span
+  hunk
 }
 
-fn Span.has_both(self) -> Bool { @old_start < @old_end and @new_start < @new_end }
+fn Hunk.has_both(self) -> Bool { @old_start < @old_end and @new_start < @new_end }
 
-// Returns one span in place of two, if only a space is between them, so that a phrase stays whole.
+// Returns one hunk in place of two, if only a space is between them, so that a phrase stays whole.
 // It also does if that's no longer, as when a page's full stop was matched to one in removed text.
-fn join(first: Span, second: Span, before: [Str], after: [Str]) -> Span? {
+fn join(first: Hunk, second: Hunk, before: [Str], after: [Str]) -> Hunk? {
   whole = first.through(second).trimmed(before, after)
   is_phrase = before[first.old_end..second.old_start] is [" "]
   if is_phrase or whole.size() <= first.size() + second.size() { whole } else { none }
 }
 
-fn spans(before: [Str], after: [Str]) -> List<Span> {
-  var runs = List<Span>(), old_at: Size = 0, new_at: Size = 0
+fn hunks(before: [Str], after: [Str]) -> List<Hunk> {
+  var runs = List<Hunk>(), old_at: Size = 0, new_at: Size = 0
   for step in diff.items(before, after) {
     (old_start, new_start) = (old_at, new_at)
     if step is not :added(_) { old_at += 1 }
     if step is not :removed(_) { new_at += 1 }
     if step is :same(_, _) { continue }
 
-    span = Span { old_start, old_end: old_at, new_start, new_end: new_at }
+    hunk = Hunk { old_start, old_end: old_at, new_start, new_end: new_at }
     if edit runs.last() is some(last) and last.old_end == old_start {
-      last = last.through(span)
+      last = last.through(hunk)
     } else {
-      runs.push(span)
+      runs.push(hunk)
     }
   }
 
-  var joined = List<Span>()
+  var joined = List<Hunk>()
   for run in runs {
     if edit joined.last() is some(last) and join(last, run, before, after) is some(whole) {
       last = whole
@@ -313,33 +312,33 @@ fn spans(before: [Str], after: [Str]) -> List<Span> {
   joined
 }
 
-// Where only results differ, this gives each one a span of its own. It also drops a span whose text
+// Where only results differ, this gives each one a hunk of its own. It also drops a hunk whose text
 // is the same on both sides, which happens if that's one result on one side, and words on the
 // other.
-fn by_result(rough: [Span], before: [Token], after: [Token]) -> List<Span> {
-  // When 1–2 becomes 2–3, the two 2s have been matched, and there's a span on each side of them.
-  var joined = List<Span>()
-  for span in rough {
+fn by_result(rough: [Hunk], before: [Token], after: [Token]) -> List<Hunk> {
+  // When 1–2 becomes 2–3, the two 2s have been matched, and there's a hunk on each side of them.
+  var joined = List<Hunk>()
+  for hunk in rough {
     if edit joined.last() is some(last)
         and not last.is_level()
-        and last.through(span).only_changes_results(before, after) {
-      last = last.through(span)
+        and last.through(hunk).only_changes_results(before, after) {
+      last = last.through(hunk)
     } else {
-      joined.push(span)
+      joined.push(hunk)
     }
   }
 
   joined
-    .flat_map(span => if span.only_changes_results(before, after) { span.pairs() } else { [span] })
+    .flat_map(hunk => if hunk.only_changes_results(before, after) { hunk.pairs() } else { [hunk] })
     .filter(
-      span => text_of(before[span.old_start..span.old_end])
-        != text_of(after[span.new_start..span.new_end])
+      hunk => text_of(before[hunk.old_start..hunk.old_end])
+        != text_of(after[hunk.new_start..hunk.new_end])
     )
 }
 
-fn Span.is_level(self) -> Bool { @old_end - @old_start == @new_end - @new_start }
+fn Hunk.is_level(self) -> Bool { @old_end - @old_start == @new_end - @new_start }
 
-fn Span.only_changes_results(self, before: [Token], after: [Token]) -> Bool {
+fn Hunk.only_changes_results(self, before: [Token], after: [Token]) -> Bool {
   if not @is_level() { return false }
   for step, a in before[@old_start..@old_end] {
     b = after[@new_start + step]
@@ -349,9 +348,9 @@ fn Span.only_changes_results(self, before: [Token], after: [Token]) -> Bool {
   true
 }
 
-// Splits a level span into one for each token.
-fn Span.pairs(self) -> List<Span> {
-  List.filled_by(@old_end - @old_start, step => Span {
+// Splits a level hunk into one for each token.
+fn Hunk.pairs(self) -> List<Hunk> {
+  List.filled_by(@old_end - @old_start, step => Hunk {
     old_start: @old_start + step,
     old_end: @old_start + step + 1,
     new_start: @new_start + step,

@@ -81,7 +81,7 @@ fn laid_out(runs: [Run]) -> Side {
   Side { text, fillings }
 }
 
-test "the spans turn the old text into the new" (a: List<Run>, b: List<Run>, value: List<Piece>) {
+test "the hunks turn the old text into the new" (a: List<Run>, b: List<Run>, value: List<Piece>) {
   index = ValueIndex([Value { name: "1", text: joined(value) }])
   (old_side, new_side) = (laid_out(a), laid_out(b))
   var wasted = 0
@@ -90,11 +90,11 @@ test "the spans turn the old text into the new" (a: List<Run>, b: List<Run>, val
   (before, after) = (old_tokens.map(token => token.text), new_tokens.map(token => token.text))
 
   var rebuilt = "", copied = 0
-  for span in by_result(spans(before, after), old_tokens, new_tokens) {
+  for hunk in by_result(hunks(before, after), old_tokens, new_tokens) {
     rebuilt.add(
-      before[copied..span.old_start].join("") + after[span.new_start..span.new_end].join("")
+      before[copied..hunk.old_start].join("") + after[hunk.new_start..hunk.new_end].join("")
     )
-    copied = span.old_end
+    copied = hunk.old_end
   }
 
   expect rebuilt + before[copied..].join("") == new_side.text

@@ -7,7 +7,6 @@ pub data Layout { names: List<Name> = [], enclosed: List<Span> = [] }
 
 // All that a call has before its first `|`.
 pub data Name { start: Int, has_inclusion_tag: Bool }
-pub data Span { start: Int, end: Int }
 
 pub fn layout(source: Str, tags: Set<Text>) -> Layout {
   Parser { source, reading: :shown, tags }.lay_out()

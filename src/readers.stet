@@ -2,8 +2,9 @@
 // values are no part of the text. A template may have hundreds of both, so an expansion keeps each
 // set of values once, and its readers only have their fingerprint.
 import sha256 { Sha256 }
-import ./differences { Extent, Pair, Place, Side }
+import ./differences { Pair, Place, Side }
 import ./outputs { Fingerprint, Output, Reader }
+import ./spans { Span }
 import ./unknowns { Marks, is_known, without_marks }
 
 // By name, in the order that they were given.
@@ -98,9 +99,9 @@ fn absent(call: Frozen<Text>, name: Str) -> Side { Side { text: "", place: :no_v
 
 fn side(output: Output, take place: Place) -> Side {
   marks = Marks(output.text)
-  var calls = List<Extent>()
+  var calls = List<Span>()
   for reader in output.readers {
-    call = Extent { start: marks.left_out(reader.start), end: marks.left_out(reader.end) }
+    call = Span { start: marks.left_out(reader.start), end: marks.left_out(reader.end) }
     while calls.last() is some(inner) and inner.start >= call.start { _ = calls.pop() }
     calls.push(call)
   }

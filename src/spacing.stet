@@ -72,8 +72,6 @@ fn ends_with_mark(text: Str) -> Bool { text.bytes.last() is some(byte) and marks
 // Whether trimming could go on past this byte.
 fn is_soft(next: u8?) -> Bool { next is some(byte) and (byte.is_space() or marks.has(byte)) }
 
-type Span { start: Size, end: Size }
-
 const brackets = ascii_set_where(c => c == call_start[0] or c == call_end[0])
 
 // Returns the first unworked call at or after `from`, with any that are inside it.

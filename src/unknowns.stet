@@ -2,6 +2,7 @@
 // written, between two marks. A blank whose name isn't worked out is treated as such a call.
 part spacing, stretches
 
+import ./spans { Span }
 import ./words { words_in }
 
 // ## The marks

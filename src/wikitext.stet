@@ -2,6 +2,8 @@
 // parses: what doesn't match up is plain text.
 part layouts, tags
 
+import ./spans { Span }
+
 // This is MediaWiki's limit on how deep an expansion may go.
 pub const max_nesting = 100
 

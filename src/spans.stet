@@ -1,0 +1,2 @@
+// A range of a text's bytes, from `start` up to but not including `end`.
+pub data Span { start: Size, end: Size }
