@@ -1,7 +1,7 @@
 // Finds what differs between two expansions, in a form that's the same from page to page.
 import diff
 import unicode
-import ./outputs { Filling, Function, Origin }
+import ./origins { Filling, Function, Origin }
 import ./spans { Span }
 import ./words { first_word, is_inside_word }
 

@@ -5,7 +5,8 @@ import unicode
 import ./arithmetic
 import ./errors
 import ./numbers
-import ./outputs { Fingerprint, Function, Output }
+import ./origins { Function }
+import ./outputs { Fingerprint, Output }
 import ./readers { Given, Readable, Values }
 import ./sites { Site }
 import ./snapshots { Page, View }

@@ -295,7 +295,7 @@ fn traced(text: Str) -> Text {
   done = expansion(text).output
   plain = unknowns.without_marks(done.text)
   var written = "", copied = 0
-  for result in done.trace.fillings(done.text) {
+  for result in done.fillings() {
     :result(function) = result.origin else panic("the test's pages give the template no values")
     written.add(
       "{plain[copied..result.start]}{function.spelling}({plain[result.start..result.end]})"

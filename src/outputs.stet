@@ -1,22 +1,10 @@
 // A piece of expanded text, with a trace of where some of it came from. The trace travels beside
 // the text and not in it, so no condition can see it, and no page can forge it.
+import ./origins { Filling, Function, Origins }
 import ./titles { Title }
 import ./unknowns
 
 pub type Breakage = unfilled(name: Text) | missing(Title) | error(message: Text)
-
-// The functions whose results differ from page to page, as values do.
-pub table Function | spelling: Str {
-  expr             | "#expr"
-  formatnum        | "formatnum"
-  lc               | "lc"
-  uc               | "uc"
-  lcfirst          | "lcfirst"
-  ucfirst          | "ucfirst"
-  pagename         | "PAGENAME"
-  fullpagename     | "FULLPAGENAME"
-  namespace        | "NAMESPACE"
-}
 
 // `readers` is in the order that they end.
 pub type Output {
@@ -50,24 +38,8 @@ pub fn Output.written(self, reader: Reader) -> Str {
   @text[reader.start..reader.end + 1]
 }
 
-// `breakages` has one entry for each time that the text shows one. `sources` has one for each byte,
-// so that it can't outgrow the text however many results there are. Any beyond its end are
-// `:other`. `values` has the template's values, and any that's inside another is shorter.
-pub type Trace {
-  breakages: List<Frozen<Breakage>> = [],
-  sources: List<Source> = [],
-  values: List<Filling> = [],
-}
-
-// Where a text has a value that the template was given, or a function's result.
-pub data Filling { origin: Origin, start: Size, end: Size }
-pub type Origin = value(name: Frozen<Text>) | result(Function)
-
-fn Filling.moved(self, distance: Int) -> Filling {
-  Filling { ..self, start: @start + distance, end: @end + distance }
-}
-
-type Source = start_of_result(Function) | rest_of_result | other
+// `breakages` has one entry for each time that the text shows one.
+pub type Trace { breakages: List<Frozen<Breakage>> = [], origins: Origins = Origins() }
 
 pub fn Output.new(take text: Text) -> Output { Output { text } }
 
@@ -77,13 +49,8 @@ pub fn Output.add(edit self, other: Output) {
   claim @text == old @text + other.text
   claim @trace.breakages == old @trace.breakages + other.trace.breakages
 
-  if not other.trace.sources.is_empty() {
-    @trace.sources.grow_to(@text.size, :other)
-    @trace.sources.extend(other.trace.sources)
-  }
-
+  @trace.origins.add(other.trace.origins, at: @text.size)
   for reader in other.readers { @readers.push(reader.moved(@text.size)) }
-  for value in other.trace.values { @trace.values.push(value.moved(@text.size)) }
   @text.add(other.text)
   if not other.trace.breakages.is_empty() { @trace.breakages.extend(other.trace.breakages) }
 }
@@ -105,18 +72,7 @@ pub fn Output.showing(take self, take breakage: Breakage) -> Output {
 pub fn Output.as_result(take self, function: Function) -> Output {
   claim result.text == old @text and result.trace.breakages == old @trace.breakages
 
-  (start, end) = (@text.size - @text.trim_start().size, @text.trim_end().size)
-  @trace.values.clear()
-  @trace.sources = List.filled_by(end, at => {
-    if at < start {
-      Source.other
-    } else if at == start {
-      :start_of_result(function)
-    } else {
-      :rest_of_result
-    }
-  })
-
+  @trace.origins.note_result(@text, function)
   self
 }
 
@@ -124,12 +80,7 @@ pub fn Output.as_result(take self, function: Function) -> Output {
 pub fn Output.as_value(take self, name: Str) -> Output {
   claim result.text == old @text and result.trace.breakages == old @trace.breakages
 
-  (start, end) = (unknowns.margin(@text), @text.size - unknowns.end_margin(@text))
-  is_noted = @trace.values.last() is some(inner) and (inner.start, inner.end) == (start, end)
-  if start < end and not is_noted {
-    @trace.values.push(Filling { origin: :value(Frozen.of(name)), start, end })
-  }
-
+  @trace.origins.note_value(@text, name)
   self
 }
 
@@ -175,56 +126,20 @@ pub fn Output.as_reader(take self, values: Fingerprint, invoker: Title? = none) 
 
 // `change` may only add or remove white space and marks, at the ends of the text.
 fn Output.respaced(take self, change: fn(take Text) -> Text) -> Output {
-  has_places =
-    not @trace.sources.is_empty() or not @readers.is_empty() or not @trace.values.is_empty()
+  has_places = not @trace.origins.is_empty() or not @readers.is_empty()
   margin = if has_places { unknowns.margin(@text) } else { 0 }
   @text = change(replace(edit @text, ""))
   if has_places { @shift(unknowns.margin(@text) - margin, @text.size) }
   self
 }
 
-// Moves the readers, the values and the sources along by `distance`, for a text that's now of this
-// size.
+// Moves the readers and the origins along by `distance`, for a text that's now of this size.
 fn Output.shift(edit self, distance: Int, size: Int) {
   for edit reader in @readers { reader = reader.moved(distance) }
-  @trace.values.retain(value => value.start + distance >= 0)
-  for edit value in @trace.values { value = value.moved(distance) }
-
-  edit sources = @trace.sources
-  if sources.is_empty() { return }
-  if distance < 0 { sources.remove_range(0, min(-distance, sources.size)) }
-  if distance > 0 { sources = List.filled(distance, Source.other) + sources }
-  sources.truncate(size)
+  @trace.origins.shift(distance, size)
 }
 
-// Returns where the results and the values are in `text` without its marks, in order. One comes
-// before any that's inside it, and a result before a value that's just that result. This has to be
-// that text's own trace.
-pub fn Trace.fillings(self, text: Str) -> List<Filling> {
-  var found = List<Filling>(), at: Size = 0
-  for index, source in @sources {
-    if unknowns.is_mark(text[index]) { continue }
-    if source is :start_of_result(function) {
-      found.push(Filling { origin: :result(function), start: at, end: at + 1 })
-    } else if source is :rest_of_result and edit found.last() is some(last) and last.end == at {
-      last.end += 1
-    }
-
-    at += 1
-  }
-
-  marks = unknowns.Marks(text)
-  for value in @values {
-    found.push(Filling {
-      ..value,
-      start: marks.left_out(value.start),
-      end: marks.left_out(value.end),
-    })
-  }
-
-  found.sort_by(filling => (filling.start, -filling.end))
-  found
-}
+pub fn Output.fillings(self) -> List<Filling> { @trace.origins.fillings(@text) }
 
 // Returns the breakages that `after` shows more times than `before` does.
 pub fn more_shown(before: Trace, after: Trace) -> List<Breakage> {

@@ -106,12 +106,7 @@ fn side(output: Output, take place: Place) -> Side {
     calls.push(call)
   }
 
-  Side {
-    text: without_marks(output.text),
-    fillings: output.trace.fillings(output.text),
-    calls,
-    place,
-  }
+  Side { text: without_marks(output.text), fillings: output.fillings(), calls, place }
 }
 
 // Matches up the readers that are written alike, in order. If the texts differ, one may have been
