@@ -1,6 +1,7 @@
 import random
 import ./differences { Change }
 import ./drawing
+import ./grouping
 import ./loops { Loop }
 import ./model
 import ./samples { title }
@@ -36,7 +37,7 @@ fn finding(current: Str, proposed: Str, text: Str, name: Str = "Article") -> Fin
 }
 
 fn changes(found: Finding) -> List<Change> {
-  differences.group([found.differences]).map(group => group.change)
+  grouping.group([found.differences]).map(group => group.change)
 }
 
 fn judged(current: Str, proposed: Str, text: Str) -> Verdict {

@@ -1,4 +1,6 @@
-fn between_texts(before: Str, after: Str, values: [Value]) -> List<Difference> {
+import ./grouping { group }
+
+pub fn between_texts(before: Str, after: Str, values: [Value]) -> List<Difference> {
   between([(Side { text: before }, Side { text: after })], values)
 }
 
@@ -38,16 +40,6 @@ test "a change that's made twice has its first place as the example" {
         after: Excerpt { lead: "one ", middle: Frozen.of("blue"), trail: ", two blue" },
       },
     ]
-}
-
-test "pages share a group even if their own text blurs where the change is" {
-  texts = [("A, b. 1, x", "A, x"), ("B, b. 1 y", "B y"), ("1, b. 1", "1"), ("C red", "C")]
-  forward = group(texts.map(((long, short)) => between_texts(long, short, [])))
-  expect forward.map(found => (found.change.texts().0, found.pages))
-    == [(", b. 1", [0, 1, 2]), (" red", [3])]
-  backward = group(texts.map(((long, short)) => between_texts(short, long, [])))
-  expect backward.map(found => (found.change.texts().1, found.pages))
-    == [(", b. 1", [0, 1, 2]), (" red", [3])]
 }
 
 test "thousands of changes on a page are still told apart" {

@@ -3,6 +3,7 @@ import printf
 import ./comparison { Finding, Reason }
 import ./differences { Change, Example, Excerpt }
 import ./expansion { Obstacle }
+import ./grouping
 import ./loops { Loop, LoopAge }
 import ./outputs { Breakage }
 import ./survey { Survey }
@@ -129,7 +130,7 @@ fn Report.add_loops(edit self, pages: [Row]) {
 // A page with several kinds of difference is in several groups.
 fn Report.add_differences(edit self, pages: [Row]) {
   changed = pages.filter(row => row.finding.verdict is :changed)
-  for index, group in differences.group(changed.map(row => row.finding.differences)) {
+  for index, group in grouping.group(changed.map(row => row.finding.differences)) {
     @heading("Difference {index + 1}: {@describe(group.change)}", group.pages.size)
     @list(group.pages.map(page => changed[page].title.text))
     @add_example(changed[group.pages[0]].title, group.example)
