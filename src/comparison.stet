@@ -1,12 +1,12 @@
 // Expands one page with both wordings, and says what the proposal does to it.
-import ./differences { Difference, Value }
+import ./differences { Difference }
 import ./expansion { BlindSpot, Expansion, Obstacle, Outcome }
 import ./loops { LoopList, tells_loops }
 import ./outputs { Breakage, Fingerprint, Output }
 import ./readers
 import ./sites { Site }
 import ./snapshots { Page, Snapshot, View, Wording }
-import ./supplied
+import ./supplied { Value }
 import ./titles { Title }
 import ./unknowns { is_known }
 import ./wikitext

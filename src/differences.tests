@@ -47,50 +47,15 @@ test "thousands of changes on a page are still told apart" {
   expect changes(rows, rows.replace("red", "blue")) == [("red", "blue")]
 }
 
-table Piece | text: Str {
-  a         | "a"
-  accent    | "é"
-  wide      | "東"
-  space     | " "
-  stop      | "."
+pub table Piece | text: Str {
+  a             | "a"
+  accent        | "é"
+  wide          | "東"
+  space         | " "
+  stop          | "."
 }
 
-fn joined(pieces: [Piece]) -> Text { pieces.map(piece => piece.text).join("") }
-
-// A run of pieces, which may be a function's result.
-type Run { pieces: List<Piece>, is_result: Bool }
-
-fn laid_out(runs: [Run]) -> Side {
-  var text = "", fillings = List<Filling>()
-  for run in runs {
-    start = text.size
-    text.add(joined(if run.is_result { run.pieces.first_items(3) } else { run.pieces }))
-    if run.is_result and text.size > start {
-      fillings.push(Filling { origin: :result(:uc), start, end: text.size })
-    }
-  }
-
-  Side { text, fillings }
-}
-
-test "the hunks turn the old text into the new" (a: List<Run>, b: List<Run>, value: List<Piece>) {
-  index = ValueIndex([Value { name: "1", text: joined(value) }])
-  (old_side, new_side) = (laid_out(a), laid_out(b))
-  var wasted = 0
-  old_tokens = tokens(old_side, index, edit wasted)
-  new_tokens = tokens(new_side, index, edit wasted)
-  (before, after) = (old_tokens.map(token => token.text), new_tokens.map(token => token.text))
-
-  var rebuilt = "", copied = 0
-  for hunk in by_result(hunks(before, after), old_tokens, new_tokens) {
-    rebuilt.add(
-      before[copied..hunk.old_start].join("") + after[hunk.new_start..hunk.new_end].join("")
-    )
-    copied = hunk.old_end
-  }
-
-  expect rebuilt + before[copied..].join("") == new_side.text
-}
+pub fn joined(pieces: [Piece]) -> Text { pieces.map(piece => piece.text).join("") }
 
 test "texts that differ have a change, and no change is from a thing to itself" (
   a: List<Piece>,

@@ -1,7 +1,9 @@
 // The values that a page's calls supply to the template, and which of them a wording reads.
-import ./differences { Value }
 import ./titles { Title }
 import ./unknowns { without_marks }
+
+// A value that a page gave the template, for the blank `name`.
+pub data Value { name: Text, text: Text }
 
 // Tells one call of the template from a page's other calls, in the same way for both wordings. It
 // has each call on the way down from the page, as the template that it led to and its position.
