@@ -3,7 +3,7 @@ import ./hunks { Hunk }
 import ./origins { Filling, Function }
 import ./spans { Span }
 import ./supplied { Value }
-import ./tokens { Token, ValueIndex, max_wasted, pattern_of, text_of }
+import ./tokens { Splitter, Token, pattern_of, text_of }
 
 // Text that was replaced, with the page's own values written as blanks, such as `{{{year}}}`, and
 // its results as calls, such as `{{#expr}}`. So one edit to a template makes the same Change on
@@ -67,15 +67,19 @@ const max_slide_tokens = 4
 // Returns each kind of difference, at the first place where it occurs. One in a value is left out
 // if an earlier pair had it in the page's text.
 pub fn between(pairs: [Pair], values: [Value]) -> List<Difference> {
-  index = ValueIndex(values)
-  var found = Map<List<Change>, Example>(), in_page = Set<Change>(), wasted = 0
+  // Both texts of a pair have to be split in the same way. So if looking for the values takes too
+  // long, it all starts again, and no value is written as a blank.
+  find(pairs, Splitter(values))
+    else find(pairs, Splitter([]))
+    else panic("with no values, no work is wasted")
+}
+
+// Returns none if the splitter gives up.
+fn find(pairs: [Pair], take splitter: Splitter) -> List<Difference>? {
+  var found = Map<List<Change>, Example>(), in_page = Set<Change>()
   for (before, after) in pairs {
-    old_tokens = tokens.split(before, index, edit wasted)
-    new_tokens = tokens.split(after, index, edit wasted)
-
-    // Both texts have to be split in the same way, so then no value is written as a blank.
-    if wasted > max_wasted { return between(pairs, []) }
-
+    old_tokens = try splitter.split(before)
+    new_tokens = try splitter.split(after)
     if change_of_presence(before.place, after.place) is some(change) {
       _ = found.get_or_insert_by([change], () => Example {
         before: excerpt(old_tokens, 0, old_tokens.size, before.place),

@@ -1,7 +1,7 @@
 import ./differences { Piece, Side, joined }
 import ./origins { Filling }
 import ./supplied { Value }
-import ./tokens { ValueIndex }
+import ./tokens { Splitter }
 
 // A run of pieces, which may be a function's result.
 type Run { pieces: List<Piece>, is_result: Bool }
@@ -20,11 +20,10 @@ fn laid_out(runs: [Run]) -> Side {
 }
 
 test "the hunks turn the old text into the new" (a: List<Run>, b: List<Run>, value: List<Piece>) {
-  index = ValueIndex([Value { name: "1", text: joined(value) }])
+  var splitter = Splitter([Value { name: "1", text: joined(value) }])
   (old_side, new_side) = (laid_out(a), laid_out(b))
-  var wasted = 0
-  old_tokens = tokens.split(old_side, index, edit wasted)
-  new_tokens = tokens.split(new_side, index, edit wasted)
+  (some(old_tokens), some(new_tokens)) = (splitter.split(old_side), splitter.split(new_side))
+    else panic("short texts are quick to split")
   (before, after) = (old_tokens.map(token => token.text), new_tokens.map(token => token.text))
 
   var rebuilt = "", copied = 0

@@ -2,6 +2,7 @@
 import unicode
 import ./differences { Side }
 import ./origins { Filling, Function, Origin }
+import ./spans { Span }
 import ./supplied { Value }
 import ./words { first_word, is_inside_word }
 
@@ -26,15 +27,16 @@ pub fn pattern_of(run: [Token]) -> Text { run.map(token => token.pattern()).join
 // Bounds the work that goes into trying a value where it turns out not to be. A page can be written
 // so that every word looks like the start of a long one. A byte costs 1, and this is about a
 // second.
-pub const max_wasted = 1 << 30
+const max_wasted = 1 << 30
 const work_per_try = 32
 
-// Finds a value that the expansion couldn't follow, such as one in a missing page's name, by its
-// words. `names` has each value's blank, and `sizes` the sizes of the values that begin with each
-// word, largest first. A long list may have thousands of values that begin alike, but few sizes.
-pub type ValueIndex { names: Map<Text, Frozen<Text>>, sizes: Map<Text, List<Size>> }
+// Splits the texts of one page. It finds a value that the expansion couldn't follow, such as one in
+// a missing page's name, by its words. `names` has each value's blank, and `sizes` the sizes of the
+// values that begin with each word, largest first. A long list may have thousands of values that
+// begin alike, but few sizes.
+pub type Splitter { names: Map<Text, Frozen<Text>>, sizes: Map<Text, List<Size>>, wasted: Int = 0 }
 
-pub fn ValueIndex.new(values: [Value]) -> ValueIndex {
+pub fn Splitter.new(values: [Value]) -> Splitter {
   var names = Map<Text, Frozen<Text>>(), sizes = Map<Text, List<Size>>()
   for value in values.sorted_by(value => -value.text.size) {
     if names.has(value.text) { continue }
@@ -44,31 +46,18 @@ pub fn ValueIndex.new(values: [Value]) -> ValueIndex {
     }
   }
 
-  ValueIndex { names, sizes }
+  Splitter { names, sizes }
 }
 
-inline fn ValueIndex.first_token(self, text: Str, edit wasted: Int) -> Token {
-  word = first_word(text)
-  sizes = @sizes.get(word) else return Token { text: word }
-  for size in sizes {
-    if wasted > max_wasted { break }
-    wasted += work_per_try
-    start = text.slice(0, size) else continue
-    if is_inside_word(text, size) { continue }
-    if @names.get(start) is some(name) { return Token { text: start, origin: Origin.value(name) } }
-    wasted += size
-  }
+// Returns none once it has wasted too much work on looking for values, in this text or earlier
+// ones.
+pub fn Splitter.split(edit self, side: Side) -> List<Token>? {
+  from side
 
-  Token { text: word }
-}
-
-pub fn split(side: Side, index: ValueIndex, edit wasted: Int) -> List<Token> {
-  from side, index
-
-  fillings = outermost(side, index)
+  fillings = @outermost(side)
   var found = List<Token>(), at: Size = 0, ahead = fillings[..], calls = side.calls[..]
   while at < side.text.size {
-    var token = token_at(side.text, at, ahead, index, edit wasted)
+    var token = @token_at(side.text, at, ahead)
     while calls.first() is some(call) and call.end <= at { calls = calls[1..] }
     token.continues_call = calls.first() is some(call) and call.start < at
     at += token.text.size
@@ -76,15 +65,15 @@ pub fn split(side: Side, index: ValueIndex, edit wasted: Int) -> List<Token> {
     found.push(token)
   }
 
-  found
+  if @wasted > max_wasted { none } else { found }
 }
 
-// Leaves out the values that `index` doesn't have, and then any filling that's inside another.
-fn outermost(side: Side, index: ValueIndex) -> List<Filling> {
+// Leaves out the values that it wasn't given, and then any filling that's inside another.
+fn Splitter.outermost(self, side: Side) -> List<Filling> {
   var kept = List<Filling>()
   for filling in side.fillings {
     if filling.start < (kept.last()?.end else 0) { continue }
-    if filling.origin is :result(_) or index.names.has(side.text[filling.start..filling.end]) {
+    if filling.origin is :result(_) or @names.has(side.text[filling.start..filling.end]) {
       kept.push(filling)
     }
   }
@@ -94,21 +83,49 @@ fn outermost(side: Side, index: ValueIndex) -> List<Filling> {
 
 // `ahead` has the fillings from `at` on. Each is a token, unless it's part of a longer value.
 // What's between them can only be taken for a value if it's whole words.
-fn token_at(text: Str, at: Size, ahead: [Filling], index: ValueIndex, edit wasted: Int) -> Token {
-  from text, index
+fn Splitter.token_at(edit self, text: Str, at: Size, ahead: [Filling]) -> Token {
+  from text
 
   limit = ahead.first()?.start else text.size
   if not is_inside_word(text, at) {
-    token = index.first_token(text[at..], edit wasted)
+    token = @first_token(text[at..])
     end = at + token.text.size
     if end <= limit { return token }
+
+    // It runs into the next filling, which a plain word never may.
     if token.origin is not none {
-      last = ahead[ahead.partition_point(filling => filling.start < end) - 1]
-      if last.end <= end and token.text.size > ahead[0].end - limit { return token }
-      wasted += token.text.size
+      if can_absorb(Span { start: at, end }, ahead) { return token }
+      @wasted += token.text.size
     }
   }
 
   if at < limit { return Token { text: first_word(text[at..limit]) } }
   Token { text: text[at..ahead[0].end], origin: ahead[0].origin }
+}
+
+// Whether a value that's found by its words may take the place of the fillings that it runs into,
+// as "5 men" may if the 5 is a result. It mustn't cut the last of them in two. And it has to be
+// more than just the first, whose origin was followed, where the value's is only a guess.
+fn can_absorb(value: Span, ahead: [Filling]) -> Bool {
+  first = ahead[0]
+  last = ahead[ahead.partition_point(filling => filling.start < value.end) - 1]
+  last.end <= value.end and value.end - value.start > first.end - first.start
+}
+
+// Returns the longest value that the text begins with, in whole words, or else its first word.
+inline fn Splitter.first_token(edit self, text: Str) -> Token {
+  from text
+
+  word = first_word(text)
+  sizes = @sizes.get(word) else return Token { text: word }
+  for size in sizes {
+    if @wasted > max_wasted { break }
+    @wasted += work_per_try
+    start = text.slice(0, size) else continue
+    if is_inside_word(text, size) { continue }
+    if @names.get(start) is some(name) { return Token { text: start, origin: Origin.value(name) } }
+    @wasted += size
+  }
+
+  Token { text: word }
 }
