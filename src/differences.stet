@@ -33,6 +33,11 @@ pub data Side {
 // The old text, and the new.
 pub type Pair = (Side, Side)
 
+// The texts that differ on one page: its own, and the values that its calls can read.
+pub data Pairs { page: Pair? = none, values: List<Pair> = [] }
+
+pub fn Pairs.is_empty(self) -> Bool { @page is none and @values.is_empty() }
+
 // A Change as it reads on one page, in the old text and in the new.
 pub data Example { before: Excerpt, after: Excerpt }
 
@@ -64,9 +69,8 @@ fn share<T: Key + Copy>(edit known: Set<T>, edit value: T) {
 const context_tokens = 12
 const max_slide_tokens = 4
 
-// Returns each kind of difference, at the first place where it occurs. One in a value is left out
-// if an earlier pair had it in the page's text.
-pub fn between(pairs: [Pair], values: [Value]) -> List<Difference> {
+// Returns each kind of difference, at the first place where it occurs.
+pub fn between(pairs: Pairs, values: [Value]) -> List<Difference> {
   // Both texts of a pair have to be split in the same way. So if looking for the values takes too
   // long, it all starts again, and no value is written as a blank.
   find(pairs, Splitter(values))
@@ -75,45 +79,62 @@ pub fn between(pairs: [Pair], values: [Value]) -> List<Difference> {
 }
 
 // Returns none if the splitter gives up.
-fn find(pairs: [Pair], take splitter: Splitter) -> List<Difference>? {
-  var found = Map<List<Change>, Example>(), in_page = Set<Change>()
-  for (before, after) in pairs {
-    old_tokens = try splitter.split(before)
-    new_tokens = try splitter.split(after)
-    if change_of_presence(before.place, after.place) is some(change) {
-      _ = found.get_or_insert_by([change], () => Example {
-        before: excerpt(old_tokens, 0, old_tokens.size, before.place),
-        after: excerpt(new_tokens, 0, new_tokens.size, after.place),
-      })
+fn find(pairs: Pairs, take splitter: Splitter) -> List<Difference>? {
+  var found = Found()
+  if pairs.page is some(pair) { add_in_page(edit found, try split(pair, edit splitter)) }
 
-      continue
-    }
-
-    for hunk in hunks.align(old_tokens, new_tokens) {
-      var changes = forms(hunk, old_tokens, new_tokens)
-      if before.place is :page {
-        if pairs.size > 1 { in_page.extend(changes) }
-      } else {
-        if changes.any(change => in_page.has(change)) { continue }
-        changes = changes.map(change => Change.in_value(change))
-      }
-
-      _ = found.get_or_insert_by(changes, () => Example {
-        before: excerpt(old_tokens, hunk.old_start, hunk.old_end, before.place),
-        after: excerpt(new_tokens, hunk.new_start, hunk.new_end, after.place),
-      })
+  if not pairs.values.is_empty() {
+    in_page = Set.of(found.keys().flat_map(changes => changes))
+    for pair in pairs.values {
+      add_in_value(edit found, try split(pair, edit splitter), in_page)
     }
   }
 
   found.map((forms, example) => Difference { forms: Frozen.of(forms), example })
 }
 
-fn change_of_presence(before: Place, after: Place) -> Change? {
-  match (before, after) {
-    (:no_value(_, name), _) => Change.value_given(name)
-    (_, :no_value(_, name)) => Change.value_withheld(name)
-    else => none
+// The forms of each difference, with its first example.
+type Found = Map<List<Change>, Example>
+
+type SplitPair { before: List<Token>, after: List<Token>, old_place: Place, new_place: Place }
+
+fn split(pair: Pair, edit splitter: Splitter) -> SplitPair? {
+  from pair
+
+  SplitPair {
+    before: try splitter.split(pair.0),
+    after: try splitter.split(pair.1),
+    old_place: pair.0.place,
+    new_place: pair.1.place,
   }
+}
+
+fn add_in_page(edit found: Found, pair: SplitPair) {
+  for hunk in hunks.align(pair.before, pair.after) {
+    add(edit found, forms(hunk, pair.before, pair.after), pair, hunk)
+  }
+}
+
+// A value that only one wording gives is one change. In any other, a change is left out if the
+// page's own text has it too.
+fn add_in_value(edit found: Found, pair: SplitPair, in_page: Set<Change>) {
+  whole = Hunk { old_start: 0, old_end: pair.before.size, new_start: 0, new_end: pair.after.size }
+  match (pair.old_place, pair.new_place) {
+    (:no_value(_, name), _) => add(edit found, [:value_given(name)], pair, whole)
+    (_, :no_value(_, name)) => add(edit found, [:value_withheld(name)], pair, whole)
+    else => for hunk in hunks.align(pair.before, pair.after) {
+      changes = forms(hunk, pair.before, pair.after)
+      if changes.any(change => in_page.has(change)) { continue }
+      add(edit found, changes.map(change => Change.in_value(change)), pair, hunk)
+    }
+  }
+}
+
+fn add(edit found: Found, changes: List<Change>, pair: SplitPair, hunk: Hunk) {
+  _ = found.get_or_insert_by(changes, () => Example {
+    before: excerpt(pair.before, hunk.old_start, hunk.old_end, pair.old_place),
+    after: excerpt(pair.after, hunk.new_start, hunk.new_end, pair.new_place),
+  })
 }
 
 fn excerpt(all: [Token], start: Size, end: Size, place: Place) -> Excerpt {

@@ -1,7 +1,7 @@
 import ./grouping { group }
 
 pub fn between_texts(before: Str, after: Str, values: [Value]) -> List<Difference> {
-  between([(Side { text: before }, Side { text: after })], values)
+  between(Pairs { page: (Side { text: before }, Side { text: after }) }, values)
 }
 
 fn changes(before: Str, after: Str, values: [Value] = []) -> List<(Text, Text)> {

@@ -2,7 +2,7 @@
 // values are no part of the text. A template may have hundreds of both, so an expansion keeps each
 // set of values once, and its readers only have their fingerprint.
 import sha256 { Sha256 }
-import ./differences { Pair, Place, Side }
+import ./differences { Pair, Pairs, Place, Side }
 import ./outputs { Fingerprint, Output, Reader }
 import ./spans { Span }
 import ./unknowns { Marks, is_known, without_marks }
@@ -57,11 +57,16 @@ pub fn all_values(readable: Readable) -> Text {
   text
 }
 
-// Returns the two texts, and then each value that differs for a reader which they both have.
-pub fn pairs(before: Output, after: Output, had: Readable, has: Readable) -> List<Pair> {
+// Returns the two texts if they differ, and each value that does for a reader which they both have.
+pub fn pairs(before: Output, after: Output, had: Readable, has: Readable) -> Pairs {
+  page = differing(before, after, :page)
   var search = Search { had, has }
-  search.compare(before, after, :page)
-  search.pairs
+  search.compare_values(before, after)
+  Pairs { page, values: search.pairs }
+}
+
+fn differing(before: Output, after: Output, place: Place) -> Pair? {
+  if before.text == after.text { none } else { (side(before, place), side(after, place)) }
 }
 
 type Search {
@@ -71,9 +76,7 @@ type Search {
   pairs: List<Pair> = [],
 }
 
-fn Search.compare(edit self, before: Output, after: Output, place: Place) {
-  if before.text != after.text { @pairs.push((side(before, place), side(after, place))) }
-
+fn Search.compare_values(edit self, before: Output, after: Output) {
   for (one, other) in matched(before, after) {
     if one.values == other.values or @compared.has((one.values, other.values)) { continue }
     @compared.add((one.values, other.values))
@@ -82,7 +85,8 @@ fn Search.compare(edit self, before: Output, after: Output, place: Place) {
     (old_values, new_values) = (@had[one.values].values, @has[other.values].values)
     for name, value in old_values {
       if new_values.get(name) is some(new_value) {
-        @compare(value, new_value, :value(call, name))
+        if differing(value, new_value, :value(call, name)) is some(pair) { @pairs.push(pair) }
+        @compare_values(value, new_value)
       } else {
         @pairs.push((side(value, :value(call, name)), absent(call, name)))
       }
