@@ -1,4 +1,5 @@
 import random
+import ./choices { one_of }
 
 fn answer(expression: Str) -> Text {
   match evaluate(expression) else return "unworked" {
@@ -90,7 +91,7 @@ fn draw(edit rng: random.Rng, depth: Int) -> Term {
 
   left = draw(edit rng, depth - 1)
   if rng.chance(0.25) {
-    prefix = prefixes[rng.below(prefixes.size)]
+    prefix = one_of(edit rng, prefixes)
     return Term {
       text: "{prefix} {left.within(-1)}",
       level: -1,
@@ -100,7 +101,7 @@ fn draw(edit rng: random.Rng, depth: Int) -> Term {
 
   // Powers and places are small whole numbers, so that the model's sums stay exact enough.
   level = rng.below(levels.size)
-  sign = levels[level][rng.below(levels[level].size)]
+  sign = one_of(edit rng, levels[level])
   small = rng.below(3)
   right = if sign is "^" | "round" {
     Term { text: "{small}", level: -1, value: F64(small) }
@@ -184,13 +185,7 @@ test "any run of signs gets an answer, or is left, and brackets around it change
   var rng = random.new(i128(seed) * 16 + each(0..16)), text = ""
   signs = prefixes + levels.flat_map(level => level)
   for _ in 0..rng.below(8) {
-    text.add(
-      if rng.chance(0.6) {
-        scraps[rng.below(scraps.size)]
-      } else {
-        " {signs[rng.below(signs.size)]} "
-      }
-    )
+    text.add(if rng.chance(0.6) { one_of(edit rng, scraps) } else { " {one_of(edit rng, signs)} " })
   }
 
   found = evaluate(text)

@@ -1,4 +1,5 @@
 import random
+import ./choices { one_of }
 import ./differences { Change }
 import ./drawing
 import ./grouping
@@ -96,7 +97,7 @@ const unworked: List<Text> = [`{{#ifexist:P|…}}`, `{{Cite|…}}`, `{{#invoke:M
 
 // Returns a call that isn't worked out, and may show these words.
 fn call_of(edit rng: random.Rng, words: [Text]) -> Text {
-  unworked[rng.below(unworked.size)].replace("…", words.join(" "))
+  one_of(edit rng, unworked).replace("…", words.join(" "))
 }
 
 fn distinct_words(edit rng: random.Rng, count: Int) -> List<Text> {
@@ -479,7 +480,7 @@ fn draw_wording(edit rng: random.Rng) -> List<Text> {
     match rng.below(6) {
       0 | 1 => blank
       2 => `{{#if:x| {{First|` + blank + `}} }}`
-      else => own_words[rng.below(own_words.size)]
+      else => one_of(edit rng, own_words)
     }
   })
 }
@@ -641,7 +642,7 @@ const scraps: List<Text> = [
 
 fn scribble(edit rng: random.Rng) -> Text {
   var text = ""
-  for _ in 0..rng.below(16) { text.add(scraps[rng.below(scraps.size)]) }
+  for _ in 0..rng.below(16) { text.add(one_of(edit rng, scraps)) }
   text
 }
 

@@ -1,6 +1,7 @@
 // Draws proposals that have signatures and substitutions in all sorts of places. It knows what a
 // save does to each as it writes it, so it parses nothing.
 import random
+import ./choices { one_of }
 
 // `line` is the first that saving would rewrite.
 pub data Draft { text: Text = "", line: Int? = none }
@@ -62,8 +63,6 @@ const kept: List<Text> = [
   `{{{|safesubst:}}}#if:`,
 ]
 
-fn Pen.one_of<T: Copy>(edit self, items: [T]) -> T { items[@rng.below(items.size)] }
-
 fn Pen.note_rewrite(edit self) {
   if @draft.line is none { @draft.line = @draft.text.count("\n") + 1 }
 }
@@ -82,17 +81,17 @@ fn Pen.write(edit self, depth: Int, inside: [Wrapper]) {
         if not inside.any(wrapper => wrapper.keeps_tildes) { @note_rewrite() }
         @add("~".repeat(@rng.between(3, 6)), inside)
       }
-      1..=4 => @add(@one_of(words), inside)
+      1..=4 => @add(one_of(edit @rng, words), inside)
       5 | 6 => {
         is_substituted = @rng.chance(0.5)
         if is_substituted and not inside.any(wrapper => wrapper.keeps_calls) { @note_rewrite() }
-        @draft.text.add(`{{` + @one_of(if is_substituted { substituted } else { kept }))
+        @draft.text.add(`{{` + one_of(edit @rng, if is_substituted { substituted } else { kept }))
         @write(depth - 1, inside)
         @draft.text.add(`}}`)
       }
       else => {
         // A tag can't be inside another of its own kind.
-        wrapper = @one_of(Wrapper.all.filter(other => not inside.has(other)))
+        wrapper = one_of(edit @rng, Wrapper.all.filter(other => not inside.has(other)))
         @add(wrapper.start, inside)
         @write(depth - 1, inside + [wrapper])
         @draft.text.add(wrapper.end)

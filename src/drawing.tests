@@ -2,6 +2,7 @@
 // values are often read and conditions often met. Most proposals are one small edit, since a page
 // that's wrongly called unchanged has two wordings that are nearly the same.
 import random
+import ./choices { one_of }
 import ./model { Function, Page, Part, Piece, Pieces, Tag, Wiki, template }
 import ./snapshots { Wording }
 
@@ -112,9 +113,9 @@ type Pen {
 
 pub fn draw(seed: i128) -> Drawn {
   var pen = Pen { rng: random.new(seed) }
-  pen.unworked_share = pen.one_of([0.0, 0.2, 0.7])
-  pen.lua_share = pen.one_of([0.0, 0.0, 0.0, 0.5])
-  pen.tag_share = pen.one_of([0.0, 0.1, 0.3])
+  pen.unworked_share = one_of(edit pen.rng, [0.0, 0.2, 0.7])
+  pen.lua_share = one_of(edit pen.rng, [0.0, 0.0, 0.0, 0.5])
+  pen.tag_share = one_of(edit pen.rng, [0.0, 0.1, 0.3])
   depth = 1 + pen.rng.below(3)
   wording = pen.wrapped(pen.page(depth, in_template: true))
 
@@ -152,7 +153,7 @@ const tangled: List<Text> = ["Template:U", "Template:V", "Template:W", "Template
 // program.
 pub fn draw_tangle(seed: i128, stopped: [Wording]) -> Drawn {
   var pen = Pen { rng: random.new(seed) }
-  share = pen.one_of([0.4, 0.7, 0.9])
+  share = one_of(edit pen.rng, [0.4, 0.7, 0.9])
   asking = Piece.tag(:noinclude, [:call(template, [Part { name: none, value: [:word("stop?")] }])])
 
   var drawn = Drawn { current: Wiki { pages: Map() }, proposed: Wiki { pages: Map() } }
@@ -216,10 +217,8 @@ fn untangled_parts(parts: [Part], barred: [Tag]) -> List<Part> {
   })
 }
 
-fn Pen.one_of<T: Copy>(edit self, items: [T]) -> T { items[@rng.below(items.size)] }
-
 fn Pen.helper(edit self, depth: Int) -> Page {
-  if @rng.chance(0.25) { return model.redirect_to(@one_of(callees)) }
+  if @rng.chance(0.25) { return model.redirect_to(one_of(edit @rng, callees)) }
   @page(depth, in_template: true)
 }
 
@@ -231,12 +230,15 @@ fn Pen.page(edit self, depth: Int, in_template: Bool) -> Page {
 // Sometimes puts all of a page in an unfamiliar tag, so that edits and calls are inside one.
 fn Pen.wrapped(edit self, take page: Page) -> Page {
   if not @rng.chance(@tag_share) { return page }
-  saved([:tag(@one_of([Tag.poem, :imagemap]), page.pieces)])
+  saved([:tag(one_of(edit @rng, [Tag.poem, :imagemap]), page.pieces)])
 }
 
 fn Pen.pieces(edit self, depth: Int, in_template: Bool) -> Pieces {
   var pieces = Pieces()
-  for _ in 0..@one_of([0, 1, 1, 1, 1, 2, 2, 3]) { pieces.push(@piece(depth, in_template)) }
+  for _ in 0..one_of(edit @rng, [0, 1, 1, 1, 1, 2, 2, 3]) {
+    pieces.push(@piece(depth, in_template))
+  }
+
   pieces
 }
 
@@ -244,34 +246,45 @@ fn Pen.pieces(edit self, depth: Int, in_template: Bool) -> Pieces {
 fn Pen.piece(edit self, depth: Int, in_template: Bool) -> Piece {
   if depth >= 0 and @rng.chance(@tag_share) {
     if @rng.chance(0.2) { return @captioned() }
-    return :tag(@one_of(Tag.all), @pieces(depth - 1, in_template))
+    return :tag(one_of(edit @rng, Tag.all), @pieces(depth - 1, in_template))
   }
 
   if depth <= 0 or @room == 0 or @rng.chance(0.3) {
     if @rng.chance(if in_template { 0.5 } else { 0.05 }) {
-      return :blank(@one_of(names), if @rng.chance(0.3) { none } else { @pieces(depth - 1, false) })
+      return :blank(
+        one_of(edit @rng, names),
+        if @rng.chance(0.3) { none } else { @pieces(depth - 1, false) },
+      )
     }
 
-    return if @rng.chance(0.1) { :escape("{@one_of(["!", "="])}") } else { :word(@one_of(words)) }
+    return if @rng.chance(0.1) {
+      :escape("{one_of(edit @rng, ["!", "="])}")
+    } else {
+      :word(one_of(edit @rng, words))
+    }
   }
 
   @room -= 1
   if @rng.chance(if in_template { 0.25 } else { 0.6 }) {
-    return :call(@one_of(callees), @arguments(depth - 1, in_template))
+    return :call(one_of(edit @rng, callees), @arguments(depth - 1, in_template))
   }
 
   @function(depth - 1, in_template)
 }
 
 fn Pen.captioned(edit self) -> Piece {
-  caption = @one_of([Piece.word("a"), :blank(@one_of(names), none), :call(@one_of(callees), [])])
-  :captioned(@one_of([Tag.ref, :gallery, :poem, :imagemap]), [caption])
+  caption = one_of(edit @rng, [
+    Piece.word("a"),
+    :blank(one_of(edit @rng, names), none),
+    :call(one_of(edit @rng, callees), []),
+  ])
+  :captioned(one_of(edit @rng, [Tag.ref, :gallery, :poem, :imagemap]), [caption])
 }
 
 fn Pen.arguments(edit self, depth: Int, in_template: Bool) -> List<Part> {
   var parts = List<Part>()
   for _ in 0..@rng.below(5) {
-    name: Pieces = [:word("{@one_of(["", " "])}{@one_of(names)}")]
+    name: Pieces = [:word("{one_of(edit @rng, ["", " "])}{one_of(edit @rng, names)}")]
     parts.push(Part {
       name: if @rng.chance(0.5) { name } else { none },
       value: @pieces(depth, in_template),
@@ -285,21 +298,21 @@ fn Pen.function(edit self, depth: Int, in_template: Bool) -> Piece {
   function = if @rng.chance(@lua_share) {
     Function.lua
   } else if @rng.chance(@unworked_share) {
-    @one_of([Function.date, :if_exists, :if_exists, :if_exists, :lua])
+    one_of(edit @rng, [Function.date, :if_exists, :if_exists, :if_exists, :lua])
   } else if @rng.chance(0.3) {
-    @one_of([Function.expression, :expression, :if_expression, :if_error, :format_number])
+    one_of(edit @rng, [Function.expression, :expression, :if_expression, :if_error, :format_number])
   } else if @rng.chance(0.8) {
-    @one_of([Function.if_filled, :if_equal, :switch])
+    one_of(edit @rng, [Function.if_filled, :if_equal, :switch])
   } else {
-    @one_of([Function.lower, :upper, :lower_first, :upper_first])
+    one_of(edit @rng, [Function.lower, :upper, :lower_first, :upper_first])
   }
 
   subject = if function is :expression | :if_expression and @rng.chance(0.8) {
     @operand(depth, in_template)
-      + [@one_of([Piece.word("*"), :word("/"), :escape("=")])]
+      + [one_of(edit @rng, [Piece.word("*"), :word("/"), :escape("=")])]
       + @operand(depth, in_template)
   } else if function is :lua and @rng.chance(0.7) {
-    [Piece.word(@one_of(invoked))]
+    [Piece.word(one_of(edit @rng, invoked))]
   } else if function is :if_error and @rng.chance(0.5) {
     @pieces(depth, in_template) + [@function(depth - 1, in_template)] + @pieces(depth, in_template)
   } else {
@@ -315,7 +328,7 @@ fn Pen.function(edit self, depth: Int, in_template: Bool) -> Piece {
     // What's compared with the subject is often the same again.
     label: Pieces = match @rng.below(8) {
       0 | 1 if model.wikitext(subject).size < 30 => subject
-      2 if function is :switch => [:word("#{@one_of(["default", "default", "Default"])}")]
+      2 if function is :switch => [:word("#{one_of(edit @rng, ["default", "default", "Default"])}")]
       else => @pieces(depth, in_template)
     }
 
@@ -334,8 +347,8 @@ fn Pen.function(edit self, depth: Int, in_template: Bool) -> Piece {
 
 fn Pen.operand(edit self, depth: Int, in_template: Bool) -> Pieces {
   if @rng.chance(0.3) { return @pieces(depth, in_template) }
-  number = Piece.word("{@one_of(["0", "1", "3", "1200", "1200", "pi"])}")
-  if @rng.chance(0.3) { [:blank(@one_of(names), some([number]))] } else { [number] }
+  number = Piece.word("{one_of(edit @rng, ["0", "1", "3", "1200", "1200", "pi"])}")
+  if @rng.chance(0.3) { [:blank(one_of(edit @rng, names), some([number]))] } else { [number] }
 }
 
 // ## Edits
@@ -359,7 +372,7 @@ fn Pen.edited(edit self, pieces: [Piece]) -> Pieces {
         Part { name: if @rng.chance(0.5) { [Piece.word("1")] } else { none }, value: run },
       ]),
     ]
-    4 => [:tag(@one_of(Tag.all), run)]
+    4 => [:tag(one_of(edit @rng, Tag.all), run)]
     else => @pieces(1, in_template: true)
   }
 

@@ -4,9 +4,10 @@ import sim
 import server/scenarios {
   CommandResult, FakeResponse, Peers, checkpoint, peer_address, run_command, set_peer,
 }
-import ./fake_wiki { Arrival, FakeWiki, Lapse, Trouble, refusal }
+import ./choices { one_of }
 import ./drafts
 import ./drawing { Drawn }
+import ./fake_wiki { Arrival, FakeWiki, Lapse, Trouble, refusal }
 import ./model
 import ./snapshots { Wording }
 
@@ -567,7 +568,7 @@ test "any call waits for a busy wiki in the same way, however the wiki says that
   var rng = random.new(seed)
   asked_wait = if rng.chance(0.3) { 5s } else { 0s }
   replies = List.filled_by(1 + rng.below(4), _ => {
-    var reply = match Busy.all[rng.below(Busy.all.size)] {
+    var reply = match one_of(edit rng, Busy.all) {
       :ratelimited => refusal("ratelimited")
       :too_many_requests => FakeResponse { status: 429 }
       :unavailable => FakeResponse { status: 503 }
