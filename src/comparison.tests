@@ -1,7 +1,7 @@
 import random
 import ./choices { one_of }
 import ./differences { Change }
-import ./drawing
+import ./drawing { Drawn }
 import ./grouping
 import ./loops { Loop }
 import ./model
@@ -32,8 +32,15 @@ fn progress(
   )
 }
 
-fn finding(current: Str, proposed: Str, text: Str, name: Str = "Article") -> Finding {
-  :done(found) = progress(current, proposed, text, name) else panic("the test has all its pages")
+fn finding(
+  current: Str,
+  proposed: Str,
+  text: Str,
+  name: Str = "Article",
+  trusted: [Str] = [],
+) -> Finding {
+  :done(found) =
+    progress(current, proposed, text, name, trusted) else panic("the test has all its pages")
   found
 }
 
@@ -201,9 +208,7 @@ test "a tag only counts against a page if the wiki would run it" {
 }
 
 fn judged_with_trust(current: Str, proposed: Str, text: Str) -> Verdict {
-  :done(found) = progress(current, proposed, text, trusted: ["Module:Cite"])
-    else panic("the test has all its pages")
-  found.verdict
+  finding(current, proposed, text, trusted: ["Module:Cite"]).verdict
 }
 
 test judged_with_trust {
@@ -500,15 +505,20 @@ test "an edit makes the same changes whatever a page's values are, and whatever 
     == changes(finding(current, proposed, `{{T|Ann|Eve}}`))
 }
 
+// Returns a snapshot of all a drawn wiki's pages, and its proposal.
+fn fetched(drawn: Drawn) -> (Snapshot, Frozen<Page>) {
+  sources = drawn.sources()
+  snapshot = samples.snapshot(sources.map(source => (source.0[..], source.1[..])))
+  (snapshot, samples.page(model.template, drawn.proposal()))
+}
+
 // Compares each page of a drawn wiki, and checks the answer against the model's.
 fn check_drawn(site: Site, seed: i128) {
   drawn = drawing.draw(seed)
-  sources = drawn.current.pages.map((name, page) => (name, model.wikitext(page.pieces)))
-  snapshot = samples.snapshot(sources.map(source => (source.0[..], source.1[..])))
-  proposal = samples.page(model.template, drawn.proposal())
+  (snapshot, proposal) = fetched(drawn)
   trusted = Set.of(drawn.trusted.map(written => title(written)))
 
-  for (name, source) in sources {
+  for (name, source) in drawn.sources() {
     page = samples.page(name, source)
     (before, after) = (drawn.current.show(name), drawn.proposed.show(name))
     for (wording, wanted) in [(Wording.current, before), (Wording.proposed, after)] {
@@ -554,11 +564,10 @@ test "pages expand as they do in a plain model" (seed: u64) {
 test "a page that couldn't be fetched hides none of the loops around it" (seed: u64) {
   set_time_limit(120s)
   drawn = drawing.draw(seed)
-  sources = drawn.current.pages.map((name, page) => (name, model.wikitext(page.pieces)))
-  snapshot = samples.snapshot(sources.map(source => (source.0[..], source.1[..])))
-  (site, proposal) = (samples.site(), samples.page(model.template, drawn.proposal()))
+  (snapshot, proposal) = fetched(drawn)
+  site = samples.site()
 
-  for (name, source) in sources {
+  for (name, source) in drawn.sources() {
     if name == model.template { continue }
     wanted = drawn.current.show(name).loops.union(drawn.proposed.show(name).loops)
     for text in [`{{Lost}}` + source, source + `{{Lost}}`] {

@@ -10,6 +10,11 @@ pub data Drawn { current: Wiki, proposed: Wiki, trusted: Set<Text> = Set() }
 
 pub fn Drawn.proposal(self) -> Text { model.wikitext(@proposed.pages[template].pieces) }
 
+// Returns each page's title and its current text.
+pub fn Drawn.sources(self) -> List<(Text, Text)> {
+  @current.pages.map((title, page) => (title, model.wikitext(page.pieces)))
+}
+
 pub fn Drawn.add_page(edit self, title: Str, page: Page) {
   @current.pages[title] = page
   @proposed.pages[title] = page

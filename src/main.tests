@@ -1106,6 +1106,11 @@ fn kinds(run: CommandResult) -> Kinds {
   named
 }
 
+fn with_drawn_wiki(drawn: Drawn, scene: fn()) {
+  for (title, text) in drawn.sources() { Peers.save(title, text) }
+  with_wiki([], scene)
+}
+
 // Previews the drawn proposal in full, with the drawn modules trusted.
 fn preview_drawn(drawn: Drawn) -> CommandResult {
   options = drawn.trusted.map(title => "--trust '{title}' ").join("")
@@ -1229,10 +1234,9 @@ test "the report agrees with a plain model, though every page is vandalized as i
 ) {
   set_time_limit(120s)
   drawn = drawing.draw(seed)
-  for title, page in drawn.current.pages { Peers.save(title, model.wikitext(page.pieces)) }
 
   Peers.is_restless = true
-  with_wiki([], () => {
+  with_drawn_wiki(drawn, () => {
     run = preview_drawn(drawn)
     expect not run.stdout.contains("vandalized")
     check_kinds(run, drawn)
@@ -1253,9 +1257,7 @@ test "on a drawn wiki, trust only alters the lists of unchanged and unchecked pa
     pieces: [:call(model.template, []), :function(:lua, [:word("z")], [])],
   })
 
-  for title, page in drawn.current.pages { Peers.save(title, model.wikitext(page.pieces)) }
-
-  with_wiki([], () => {
+  with_drawn_wiki(drawn, () => {
     (plain, trustful) = (preview("--all T", drawn.proposal()), preview_drawn(drawn))
     check_kinds(trustful, drawn)
     expect kinds(plain).changed == kinds(trustful).changed
@@ -1278,8 +1280,7 @@ test "in a drawn tangle, each kind of loop is told truly, even if an expansion i
   set_time_limit(120s)
   stopped = [Wording.current, :proposed].filter(_ => sim.one_of([false, true]))
   drawn = drawing.draw_tangle(seed, stopped)
-  for title, page in drawn.current.pages { Peers.save(title, model.wikitext(page.pieces)) }
-  with_wiki([], () => check_loops(preview_drawn(drawn), drawn, stopped))
+  with_drawn_wiki(drawn, () => check_loops(preview_drawn(drawn), drawn, stopped))
 }
 
 test "where a drawn wiki won't give up one page, the rest are still named once, and rightly" (
@@ -1287,11 +1288,10 @@ test "where a drawn wiki won't give up one page, the rest are still named once, 
 ) {
   set_time_limit(120s)
   drawn = drawing.draw(seed)
-  for title, page in drawn.current.pages { Peers.save(title, model.wikitext(page.pieces)) }
 
   hidden = sim.one_of(["Template:U", "Template:V", "Template:R", "Template:Echo", "First"])
   Peers.hidden = [hidden]
-  with_wiki([], () => {
+  with_drawn_wiki(drawn, () => {
     run = preview_drawn(drawn)
     named = kinds(run)
     expect Set.of(named.all()).has_all(drawn.current.users())
@@ -1308,12 +1308,11 @@ test "a change isn't missed on a page that only reaches the template by another 
   var drawn = drawing.draw(seed)
   callee = sim.one_of(["Template:Gone", "Template:U", "Template:V"])
   drawn.add_page("Odd", model.Page { pieces: [:call(callee, [])] })
-  for title, page in drawn.current.pages { Peers.save(title, model.wikitext(page.pieces)) }
   Peers.odd_users[model.template] = drawn.current.pages.keys()
 
   var real = copy drawn
   real.add_page("Template:Gone", model.redirect_to(model.template))
-  with_wiki([], () => {
+  with_drawn_wiki(drawn, () => {
     for title in kinds(preview_drawn(drawn)).unchanged {
       // README.md owns up to a page that reaches it by its own name as well.
       if not drawn.current.show(title).calls.is_empty() { continue }
