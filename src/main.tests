@@ -7,7 +7,7 @@ import server/scenarios {
 import ./choices { one_of }
 import ./drafts
 import ./drawing { Drawn }
-import ./fake_wiki { Arrival, FakeWiki, Lapse, Trouble, refusal }
+import ./fake_wiki { Arrival, FakeWiki, Lapse, Trouble, forbidding, refusal }
 import ./model
 import ./snapshots { Wording }
 
@@ -55,7 +55,7 @@ test "pages are fetched in batches, and a template only once" {
   for n in 0..120 { Peers.save("Page {n}", "\{\{T\}\} \{\{Helper {n % 2}\}\}") }
   with_wiki([("Template:T", "a")], () => {
     expect preview("T", "b").stdout.contains("Pages found: 120 (120 changed,")
-    expect Peers.batches.map(batch => batch.size) == [1, 50, 2, 50, 20]
+    expect Peers.record.batches.map(batch => batch.size) == [1, 50, 2, 50, 20]
   })
 }
 
@@ -190,7 +190,7 @@ test "a loop is reported even if its page can't be checked" {
   )
   for n in 0..110 { Peers.save("Template:Deep {n}", "\{\{Deep {n + 1}\}\}") }
   with_wiki([("Template:T", "a"), ("Template:Secret", ""), ("Page", text)], () => {
-    Peers.hidden = ["Template:Secret"]
+    Peers.quirks.hidden = ["Template:Secret"]
     run = preview("T", wording)
     expect run.exit_code == 1 and items(run, "Unchecked") == ["Page"]
     expect run.stdout.contains(": Template:T → Template:T (1 page)\n  Page\n")
@@ -230,7 +230,7 @@ test "a page that can't be compared is unchecked, with the reason" {
       ("Plain", `{{T}}`),
     ],
     () => {
-      Peers.refused = ("titles", "Template:Secret")
+      Peers.quirks.trouble = forbidding("Template%3ASecret")
       run = preview("T", "2")
       expect run.exit_code == 1
       expect run.stdout.contains("Pages found: 4 (1 changed, 0 unchanged, 3 unchecked)")
@@ -289,7 +289,7 @@ test "a page that may use the template in a tag's attributes is unchecked, unles
 
 test "a listed page that never reaches the template is unchecked if it has an unfamiliar tag" {
   pages = `<pages index="B.djvu" from=1 to=2 />`
-  Peers.odd_users["Template:T"] = ["P", "Q"]
+  Peers.quirks.odd_users["Template:T"] = ["P", "Q"]
   Peers.save("R", `{{#if:{{T}}|y}}` + pages)
   with_wiki(
     [
@@ -309,7 +309,7 @@ test "a listed page that never reaches the template is unchecked if it has an un
 }
 
 test "a page that may call the template by a name that only the wiki knows is unchecked" {
-  Peers.odd_users["Template:İl"] = ["A"]
+  Peers.quirks.odd_users["Template:İl"] = ["A"]
   with_wiki(
     [
       ("Template:İl", "old"),
@@ -331,15 +331,15 @@ test "a missing name only counts against a page that the template's own list nam
   with_wiki([("Template:T", "a"), ("Page", `{{#if:|{{U}}}}{{Gone}}`)], () => {
     expect kinds(preview("--all T", "b")).unchanged == ["Page"]
 
-    Peers.refused = ("offset", "3")
+    Peers.quirks.trouble = forbidding("offset=3")
     expect kinds(preview("--all T", "b")).unchecked == ["Page"]
   })
 }
 
 test "a page that's deleted at any point in a run isn't taken to have been missing" {
-  Peers.is_restless = true
+  Peers.quirks.is_restless = true
   calls = each(1..20)
-  Peers.doomed = ("Template:Empty", calls)
+  Peers.quirks.doomed = ("Template:Empty", calls)
   with_wiki(
     [("Template:T", "a"), ("Template:Empty", ""), ("Page", `{{#if:{{Empty}}|{{T}}}}`)],
     () => {
@@ -348,13 +348,13 @@ test "a page that's deleted at any point in a run isn't taken to have been missi
         "Template:Empty, which couldn't be fetched: it was moved, deleted or restored"
       )
       expect kinds(run).unchanged == if was_fetched { ["Page"] } else { List<Text>() }
-      expect was_fetched or calls < Peers.calls
+      expect was_fetched or calls < Peers.record.calls
     },
   )
 }
 
 test "a page that's undeleted during a run isn't taken to have been there" {
-  Peers.arrival = Arrival { title: "Template:Late", text: "x", calls: 1, log: "delete" }
+  Peers.quirks.arrival = Arrival { title: "Template:Late", text: "x", calls: 1, log: "delete" }
   with_wiki([("Template:T", "a"), ("Page", `{{#ifeq:{{Late}}|x||{{T}}}}`)], () => {
     expect kinds(preview("--all T", "b")).unchecked == ["Page"]
   })
@@ -362,7 +362,7 @@ test "a page that's undeleted during a run isn't taken to have been there" {
 
 test "a page that turns up with old revisions is never used, whenever and however it comes" {
   calls = each(1..10)
-  Peers.arrival = Arrival {
+  Peers.quirks.arrival = Arrival {
     title: "Template:Late",
     text: "x",
     calls,
@@ -376,14 +376,14 @@ test "a page that turns up with old revisions is never used, whenever and howeve
     named = kinds(run)
     expect named.all() == ["Page"] and named.unchanged.is_empty()
     expect named.changed == ["Page"]
-      or (calls < Peers.calls and run.stdout.contains("during the run"))
+      or (calls < Peers.record.calls and run.stdout.contains("during the run"))
   })
 }
 
 test "a usage list that breaks off is admitted, and its pages so far are checked" {
   for n in 0..5 { Peers.save("Page {n}", `{{T}}`) }
   with_wiki([("Template:T", "a")], () => {
-    Peers.refused = ("offset", "3")
+    Peers.quirks.trouble = forbidding("offset=3")
     run = preview("T", "b")
     expect run.exit_code == 1
     expect body_of(run)
@@ -400,7 +400,7 @@ test "a usage list that the wiki leaves out is admitted, and the other lists are
     ("Cy", "7 (3 changed, 4 unchanged"),
   )
   with_wiki(people, () => {
-    Peers.forgotten = forgotten
+    Peers.quirks.forgotten = forgotten
     run = preview("Person", `{{{1}}}`)
     expect run.exit_code == 1
     expect body_of(run).lines()[..2] == [
@@ -414,7 +414,11 @@ test "a usage list that the wiki leaves out is admitted, and the other lists are
 fn with_list_reply(warnings: Str, users: Str, check: fn(CommandResult)) {
   page = `{"ns": 10, "title": "Template:T"` + users + `}`
   body = `{"warnings": ` + warnings + `, "query": {"pages": [` + page + `]}}`
-  Peers.trouble = Trouble { text: "titles=Template%3AT&tilimit", replies: [FakeResponse { body }] }
+  Peers.quirks.trouble = Trouble {
+    text: "titles=Template%3AT&tilimit",
+    replies: [FakeResponse { body }],
+  }
+
   with_wiki([("Template:T", "a"), ("A", `{{T}}`)], () => check(preview("T", "b")))
 }
 
@@ -446,11 +450,11 @@ test "whichever reply lacks whichever list, the report is whole or says that it 
   var rng = random.new(seed)
   lists: List<Text> = ["transcludedin", "redirects"]
   lapse = Lapse { kinds: lists.filter(_ => rng.chance(0.5)), call: rng.below(8) }
-  Peers.lapse = lapse
-  Peers.notices = notices.filter(_ => rng.chance(0.5))
+  Peers.quirks.lapse = lapse
+  Peers.quirks.notices = notices.filter(_ => rng.chance(0.5))
   with_wiki(people, () => {
     run = preview("Person", `{{{1}}}`)
-    if lapse.kinds.is_empty() or Peers.usage_calls <= lapse.call {
+    if lapse.kinds.is_empty() or Peers.record.usage_calls <= lapse.call {
       expect run.exit_code == 0 and body_of(run) == people_report
     } else {
       expect run.exit_code == 1
@@ -475,7 +479,7 @@ test "long lists and texts are cut short unless --all is given, and no text can 
 test "a wiki that keeps failing is left alone, and every page is still counted" {
   for n in 0..400 { Peers.save("Page {n}", `{{T}}`) }
   with_wiki([("Template:T", "a")], () => {
-    Peers.refused = ("titles", "Page")
+    Peers.quirks.trouble = forbidding("titles=Page")
     since = checkpoint()
     run = preview("T", "b")
     expect run.exit_code == 1 and run.stdout.contains("400 (0 changed, 0 unchanged, 400 unchecked)")
@@ -488,7 +492,7 @@ test "a wiki that keeps failing is left alone, and every page is still counted" 
 test "hidden pages aren't taken for a wiki that has stopped answering" {
   titles = List.filled_by(300, n => "P{n.zero_pad(3)}")
   for title in titles { Peers.save(title, `{{T}}`) }
-  Peers.hidden = copy titles[..250]
+  Peers.quirks.hidden = copy titles[..250]
   with_wiki([("Template:T", "a")], () => {
     run = preview("T", "b")
     expect run.exit_code == 1
@@ -525,9 +529,9 @@ test "the run gives up on a wiki just if its calls fail, however useless its ans
   )
 
   // The reply goes to the six calls for the pages' texts, or to the six for their usage lists.
-  Peers.trouble = Trouble {
+  Peers.quirks.trouble = Trouble {
     text: each("main&titles=P", "redirects&titles=P"),
-    replies: List.filled(400, reply),
+    afterwards: reply,
   }
 
   for n in 0..300 { Peers.save("P{n}", `{{T}}`) }
@@ -540,21 +544,19 @@ test "the run gives up on a wiki just if its calls fail, however useless its ans
 
 const pair: [(Str, Str)] = [("Template:T", "a"), ("A", `{{T}}`), ("B", `{{T}}`)]
 
-fn troubled_calls() -> List<Moment> { Peers.trouble?.times else panic("the test made trouble") }
-
 test "a call that's refused as ratelimited is tried again, up to four times in all" {
   (refusals, calls, wanted) = each(
     (1, 2, Kinds { changed: ["A", "B"], unchanged: [], unchecked: [] }),
     (99, 4, Kinds { changed: [], unchanged: [], unchecked: ["A", "B"] }),
   )
-  Peers.trouble = Trouble {
+  Peers.quirks.trouble = Trouble {
     text: "rvslots=main&titles=A%7CB",
     replies: List.filled(refusals, refusal("ratelimited")),
   }
 
   with_wiki(pair, () => {
     run = preview("T", "b")
-    expect kinds(run) == wanted and troubled_calls().size == calls
+    expect kinds(run) == wanted and Peers.record.troubled.size == calls
     expect run.stdout.contains("the wiki refused with ratelimited: No.") == (run.exit_code == 1)
   })
 }
@@ -589,14 +591,14 @@ test "any call waits for a busy wiki in the same way, however the wiki says that
     "rvstart",
     "letype=move",
   )
-  Peers.trouble = Trouble { text, replies }
+  Peers.quirks.trouble = Trouble { text, replies }
   with_wiki(pair, () => {
     Peers.save("A", "edited", Moment.from_seconds(4_000_000_000))
     run = preview("T", "b")
     expect (run.exit_code == 0) == (replies.size < 4)
     expect run.exit_code != 0 or kinds(run).changed == ["A", "B"]
 
-    times = troubled_calls()
+    times = Peers.record.troubled
     expect times.size == min(replies.size + 1, 4)
     for index in 1..times.size {
       longest = 1s * (1 << (index - 1))
@@ -608,9 +610,9 @@ test "any call waits for a busy wiki in the same way, however the wiki says that
 }
 
 test "no other refusal is tried again" {
-  Peers.trouble = Trouble { text: "main&titles=A%7CB", replies: [refusal("readapidenied")] }
+  Peers.quirks.trouble = Trouble { text: "main&titles=A%7CB", replies: [refusal("readapidenied")] }
   with_wiki(pair, () => {
-    expect kinds(preview("T", "b")).unchecked == ["A", "B"] and troubled_calls().size == 1
+    expect kinds(preview("T", "b")).unchecked == ["A", "B"] and Peers.record.troubled.size == 1
   })
 }
 
@@ -637,10 +639,10 @@ test "an expression that isn't worked out leaves the page unchecked" {
 }
 
 test "formatnum is only worked out if the wiki says that it's in English" {
-  Peers.language = each<Text?>("en", "de", "en-gb", none)
+  Peers.quirks.language = each<Text?>("en", "de", "en-gb", none)
   with_wiki([("Template:T", `{{formatnum:{{{1}}}}}`), ("A", `{{T|1234567.8915}}`)], () => {
     named = kinds(preview("--all T", "1,234,567.8915"))
-    expect (if Peers.language == "en" { named.unchanged } else { named.unchecked }) == ["A"]
+    expect (if Peers.quirks.language == "en" { named.unchanged } else { named.unchecked }) == ["A"]
   })
 }
 
@@ -758,7 +760,7 @@ test "a page may break in two ways, but only by what reaches its text" {
 test "breakages come before loops, largest first, and are cut short" {
   for n in 10..22 { Peers.save("Page {n}", `{{T|x=}}`) }
   with_wiki([("Template:T", "a"), ("A", `{{T}}`)], () => {
-    Peers.forgotten = "A"
+    Peers.quirks.forgotten = "A"
     blocks = body_of(preview("T", `{{{x}}}{{T}}{{Gone}}`)).split_text("\n\n")
     expect blocks[0].lines()[1] == "Pages that would break: 13"
     expect blocks[0].lines()[2].starts_with("There may be more pages")
@@ -1012,7 +1014,7 @@ test "values that a module can read in another order are the reason, even if it 
 }
 
 test "a listed page that doesn't exist or isn't wikitext is unchecked" {
-  Peers.odd_users["Template:T"] = ["B", "Module:M"]
+  Peers.quirks.odd_users["Template:T"] = ["B", "Module:M"]
   with_wiki([("Template:T", "a"), ("A", `{{T}}`), ("Module:M", `return {}`)], () => {
     run = preview("T", "b")
     expect run.exit_code == 1
@@ -1025,7 +1027,7 @@ test "a listed page that doesn't exist or isn't wikitext is unchecked" {
 }
 
 test "there's no report for a template that isn't wikitext, or whose text is hidden" {
-  Peers.hidden = ["Template:T"]
+  Peers.quirks.hidden = ["Template:T"]
   with_wiki([("Template:T", "a"), ("Module:M", `return {}`)], () => {
     expect_refusal(preview("Module:M", "b"), "template-preview: Module:M isn't wikitext\n")
     expect_refusal(
@@ -1235,7 +1237,7 @@ test "the report agrees with a plain model, though every page is vandalized as i
   set_time_limit(120s)
   drawn = drawing.draw(seed)
 
-  Peers.is_restless = true
+  Peers.quirks.is_restless = true
   with_drawn_wiki(drawn, () => {
     run = preview_drawn(drawn)
     expect not run.stdout.contains("vandalized")
@@ -1290,7 +1292,7 @@ test "where a drawn wiki won't give up one page, the rest are still named once, 
   drawn = drawing.draw(seed)
 
   hidden = sim.one_of(["Template:U", "Template:V", "Template:R", "Template:Echo", "First"])
-  Peers.hidden = [hidden]
+  Peers.quirks.hidden = [hidden]
   with_drawn_wiki(drawn, () => {
     run = preview_drawn(drawn)
     named = kinds(run)
@@ -1308,7 +1310,7 @@ test "a change isn't missed on a page that only reaches the template by another 
   var drawn = drawing.draw(seed)
   callee = sim.one_of(["Template:Gone", "Template:U", "Template:V"])
   drawn.add_page("Odd", model.Page { pieces: [:call(callee, [])] })
-  Peers.odd_users[model.template] = drawn.current.pages.keys()
+  Peers.quirks.odd_users[model.template] = drawn.current.pages.keys()
 
   var real = copy drawn
   real.add_page("Template:Gone", model.redirect_to(model.template))
