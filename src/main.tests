@@ -1,25 +1,25 @@
-// These tests run the real main against a fake wiki, on a simulated network and clock.
+// These tests run the real main against a fake wiki, on a simulated network and clock. So do those
+// in runs/, which has a file for each subject.
 import random
-import sim
 import server/scenarios {
   CommandResult, FakeResponse, Peers, checkpoint, peer_address, run_command, set_peer,
 }
 import ./choices { one_of }
 import ./drafts
-import ./drawing { Drawn }
 import ./fake_wiki { Arrival, FakeWiki, Lapse, Trouble, forbidding, refusal }
-import ./model
-import ./snapshots { Wording }
+import ./runs/reading {
+  Kinds, body_of, breaking, expect_only_unchecked, expect_refusal, items, kinds, sections, trusting,
+}
 
 with scenarios
 with Peers = FakeWiki {}
 
-fn with_wiki(pages: [(Str, Str)], scene: fn()) {
+pub fn with_wiki(pages: [(Str, Str)], scene: fn()) {
   for (title, text) in pages { Peers.save(title, text) }
   scenarios.run(main, autostart: false, scene)
 }
 
-fn preview(arguments: Str, wording: [u8]) -> CommandResult {
+pub fn preview(arguments: Str, wording: [u8]) -> CommandResult {
   run_command("--wiki {peer_address("wiki")}/w/api.php {arguments} -", input: wording)
 }
 
@@ -57,10 +57,6 @@ test "pages are fetched in batches, and a template only once" {
     expect preview("T", "b").stdout.contains("Pages found: 120 (120 changed,")
     expect Peers.record.batches.map(batch => batch.size) == [1, 50, 2, 50, 20]
   })
-}
-
-fn expect_refusal(run: CommandResult, message: Str) {
-  expect run.exit_code == 2 and run.stdout == "" and run.stderr.contains(message)
 }
 
 test "a run that can't start says why" {
@@ -134,9 +130,6 @@ test "a fetched page may have what a proposal can't" {
     expect kinds(preview("--all T", "a")).unchanged == ["A"]
   })
 }
-
-// The first line has the time.
-fn body_of(run: CommandResult) -> Str { run.stdout.cut('\n').1 else "" }
 
 const people_report = """
   Pages found: 7 (3 changed, 4 unchanged, 0 unchecked)
@@ -780,13 +773,6 @@ const citing: [(Str, Str)] = [
 
 const second_name = `{{{leader|{{{mayor|}}}}}}`
 
-// Checks that the report's second line names these modules, and returns the run without that line.
-fn trusting(run: CommandResult, modules: Str) -> CommandResult {
-  line = "Trusted: {modules}\n"
-  expect body_of(run).starts_with(line)
-  CommandResult { ..run, stdout: run.stdout.replace(line, "") }
-}
-
 // Checks that one page is unchecked, since `what` wasn't run, and that the others are unchanged.
 fn expect_hidden(run: CommandResult, page: Str, what: Str, others: Int) {
   expect run.exit_code == 1
@@ -976,17 +962,6 @@ test "a page with several reasons to be unchecked is only given the first" {
   )
 }
 
-// Checks that the report has just the page A, which is unchecked for this reason, and no example.
-fn expect_only_unchecked(run: CommandResult, reason: Str) {
-  expect run.exit_code == 1
-  expect body_of(run).lines() == [
-    "Pages found: 1 (0 changed, 0 unchanged, 1 unchecked)",
-    "",
-    "Unchecked: {reason} (1 page)",
-    "  A",
-  ]
-}
-
 test "a tag's contents come before another's attributes, as the reason" {
   with_wiki([("Template:T", "<poem>a</poem>"), ("A", `{{T}}` + two_tags)], () => {
     run = preview("T", `<poem>{{{1|a}}}</poem>`)
@@ -1050,276 +1025,6 @@ test "a tab is shown as an arrow" {
     expect run.exit_code == 0
     expect sections(run, "Difference") == Map.of_pairs([("Difference 1: “⇥b” is added", ["A"])])
     expect run.stdout.ends_with("\n    + a⇥b\n")
-  })
-}
-
-// Returns the items under each heading that begins this way, without any example.
-fn sections(run: CommandResult, start: Str) -> Map<Text, List<Text>> {
-  var found = Map<Text, List<Text>>()
-  for block in run.stdout.split_text("\n\n") {
-    lines = block.lines()
-    if not lines[0].starts_with(start) { continue }
-
-    (heading, some(count)) = lines[0].cut_last('(') else panic("a heading ends with a count")
-    end = lines.find_where(line => line.starts_with("  For example, on ")) else lines.size
-    items = lines[1..end].map(line => "{line.trim()}")
-    pages = Set.of(items.map(item => "{item.cut_text(": “").0}"))
-    expect count == "{pages.size.with_noun("page", "pages")})" and not found.has(heading.trim())
-    found[heading.trim()] = items
-  }
-
-  found
-}
-
-fn items(run: CommandResult, start: Str) -> List<Text> {
-  sections(run, start).values().flat_map(listed => listed)
-}
-
-// Returns a full report's lists of breakages, and checks them against its count.
-fn breaking(run: CommandResult) -> Map<Text, List<Text>> {
-  pages = Set.of(items(run, "Breaks: ")).size
-  if pages == 0 {
-    expect not run.stdout.contains("would break")
-  } else {
-    expect body_of(run).lines()[1] == "Pages that would break: {pages}"
-  }
-
-  sections(run, "Breaks: ")
-}
-
-data Kinds { changed: List<Text>, unchanged: List<Text>, unchecked: List<Text> }
-
-fn Kinds.all(self) -> List<Text> { (@changed + @unchanged + @unchecked).sorted() }
-
-// Returns the pages that a full report names under each kind, and checks them against its totals.
-fn kinds(run: CommandResult) -> Kinds {
-  expect sections(run, "Difference").all((_, pages) => Set.of(pages).size == pages.size)
-  named = Kinds {
-    changed: Set.of(items(run, "Difference")).keys().sorted(),
-    unchanged: items(run, "Unchanged"),
-    unchecked: items(run, "Unchecked"),
-  }
-
-  expect Set.of(named.all()).size == named.all().size
-  counts = "{named.changed.size} changed, {named.unchanged.size} unchanged, {named.unchecked.size} unchecked"
-  expect body_of(run).lines()[0] == "Pages found: {named.all().size} ({counts})"
-  expect (run.exit_code == 0)
-    == (named.unchecked.is_empty() and not run.stdout.contains("\nThere may be more pages"))
-  named
-}
-
-fn with_drawn_wiki(drawn: Drawn, scene: fn()) {
-  for (title, text) in drawn.sources() { Peers.save(title, text) }
-  with_wiki([], scene)
-}
-
-// Previews the drawn proposal in full, with the drawn modules trusted.
-fn preview_drawn(drawn: Drawn) -> CommandResult {
-  options = drawn.trusted.map(title => "--trust '{title}' ").join("")
-  run = preview("--all {options}T", drawn.proposal())
-  if drawn.trusted.is_empty() { run } else { trusting(run, drawn.trusted.keys().join(", ")) }
-}
-
-fn check_kinds(run: CommandResult, drawn: Drawn) {
-  named = kinds(run)
-  expect named.all() == drawn.current.users().keys().sorted()
-  expect not run.stdout.contains("\nThere may be more pages")
-  for title in named.changed { expect drawn.allows(title, :changed) }
-  for title in named.unchanged { expect drawn.allows(title, :unchanged) }
-  for title in named.unchecked { expect drawn.allows(title, :unchecked) }
-
-  // A page that isn't named has no change to miss. The template's own is only named if it's a user.
-  for title, _ in drawn.current.pages {
-    if named.all().has(title) or title == model.template { continue }
-    expect drawn.current.truth(title) == drawn.proposed.truth(title)
-  }
-}
-
-// An example's lines are from the page as it is, and as it would be.
-fn check_examples(run: CommandResult, drawn: Drawn) {
-  lines = run.stdout.lines()
-  for index, line in lines {
-    title = (line.strip_prefix("  For example, on ") else continue).trim_suffix(":")
-    check_quote(lines[index + 1].trim_prefix("    - "), drawn.current.show(title).text)
-    check_quote(lines[index + 2].trim_prefix("    + "), drawn.proposed.show(title).text)
-  }
-}
-
-// Anything but the page's text is set apart, and is from a value that a module can read.
-fn check_quote(quote: Str, text: Str) {
-  layers = model.layers(text).map(layer => layer.replace("\n", "↵"))
-  (call, some(aside)) = quote.cut_text("  ⟦") else {
-    expect layers[0].contains(quote)
-    return
-  }
-
-  expect layers.any(layer => layer.contains(call))
-  if aside.trim_suffix("⟧").cut_text("”: ") is (label, some(value)) {
-    name = label.trim_prefix("it can read the value “")
-    expect layers[1..].any(layer => layer.starts_with("{name}=") and layer.contains(value))
-  }
-}
-
-// Each page is under all its loops of a kind, or else ten of them, and then it's said to have more.
-// `stopped` has the wordings whose expansions are stopped once they've met all their loops.
-fn check_loops(run: CommandResult, drawn: Drawn, stopped: [Wording] = []) {
-  listed = sections(run, "Loop")
-  var crowded = List<Text>(), total = 0
-  for title in drawn.current.users().keys().sorted() {
-    (before, after) = (drawn.current.show(title).loops, drawn.proposed.show(title).loops)
-    made = if stopped.has(:current) {
-      "Loop with the proposal, and perhaps with the current wording"
-    } else {
-      "Loop that the proposal makes"
-    }
-
-    ended = if stopped.has(:proposed) {
-      "Loop with the current wording, and perhaps with the proposal"
-    } else {
-      "Loop that the proposal ends"
-    }
-
-    for (heading, chains) in [
-      (made, after.difference(before)),
-      ("Loop with either wording", after.intersection(before)),
-      (ended, before.difference(after)),
-    ] {
-      shown = chains.count(
-        chain => listed.get("{heading}: {chain.join(" → ")}") is some(pages) and pages.has(title)
-      )
-      expect shown == min(chains.size, 10)
-      if shown < chains.size { crowded.push_unique(title) }
-      total += shown
-    }
-  }
-
-  expect items(run, "Loop").size == total and listed.all((_, pages) => pages.is_sorted())
-  expect items(run, "More loops than are listed") == crowded
-}
-
-fn check_breakages(run: CommandResult, drawn: Drawn) {
-  var wanted = Map<Text, List<Text>>()
-  for title in kinds(run).changed {
-    for breakage in drawn.breakages(title) {
-      wanted.get_or_insert("Breaks: {breakage}", []).push(title)
-    }
-  }
-
-  expect breaking(run) == wanted
-  expect breaking(run).values().map(pages => -pages.size).is_sorted()
-}
-
-fn ignored_in(drawn: Drawn) -> Map<Text, List<Text>> {
-  var wanted = Map<Text, List<Text>>()
-  for title in drawn.current.users() {
-    (before, after) = (drawn.current.show(title), drawn.proposed.show(title))
-    for value in before.reads {
-      is_read = after.reads.any(other => other.place == value.place and other.name == value.name)
-      if is_read
-          or not after.calls.has(value.place)
-          or value.text.is_blank()
-          or title == model.template {
-        continue
-      }
-
-      edit values = wanted.get_or_insert("Values of “{value.name}” that would now be ignored", [])
-      values.push("{title}: “{model.unmarked(value.text).trim().replace("\n", "↵")}”")
-      values.sort()
-    }
-  }
-
-  wanted
-}
-
-test "the report agrees with a plain model, though every page is vandalized as it runs" (
-  seed: u64,
-) {
-  set_time_limit(120s)
-  drawn = drawing.draw(seed)
-
-  Peers.quirks.is_restless = true
-  with_drawn_wiki(drawn, () => {
-    run = preview_drawn(drawn)
-    expect not run.stdout.contains("vandalized")
-    check_kinds(run, drawn)
-    check_examples(run, drawn)
-    check_breakages(run, drawn)
-    check_loops(run, drawn)
-    listed =
-      Map.of_pairs(sections(run, "Values").map((heading, values) => (heading, values.sorted())))
-    expect listed == ignored_in(drawn)
-  })
-}
-
-test "on a drawn wiki, trust only alters the lists of unchanged and unchecked pages" (seed: u64) {
-  set_time_limit(120s)
-  var drawn = drawing.draw(seed)
-  drawn.trusted.add("Module:Z")
-  drawn.add_page("Cited", model.Page {
-    pieces: [:call(model.template, []), :function(:lua, [:word("z")], [])],
-  })
-
-  with_drawn_wiki(drawn, () => {
-    (plain, trustful) = (preview("--all T", drawn.proposal()), preview_drawn(drawn))
-    check_kinds(trustful, drawn)
-    expect kinds(plain).changed == kinds(trustful).changed
-    expect kinds(plain).unchanged.all(title => kinds(trustful).unchanged.has(title))
-    expect not kinds(plain).unchanged.has("Cited")
-    expect lists_of_changes(plain) == lists_of_changes(trustful)
-  })
-}
-
-fn lists_of_changes(run: CommandResult) -> List<Text> {
-  run.stdout.trim_end()
-    .split_text("\n\n")[1..]
-    .filter(block => not block.starts_with("Unchecked") and not block.starts_with("Unchanged"))
-    .map(block => "{block}")
-}
-
-test "in a drawn tangle, each kind of loop is told truly, even if an expansion is stopped" (
-  seed: u64,
-) {
-  set_time_limit(120s)
-  stopped = [Wording.current, :proposed].filter(_ => sim.one_of([false, true]))
-  drawn = drawing.draw_tangle(seed, stopped)
-  with_drawn_wiki(drawn, () => check_loops(preview_drawn(drawn), drawn, stopped))
-}
-
-test "where a drawn wiki won't give up one page, the rest are still named once, and rightly" (
-  seed: u64,
-) {
-  set_time_limit(120s)
-  drawn = drawing.draw(seed)
-
-  hidden = sim.one_of(["Template:U", "Template:V", "Template:R", "Template:Echo", "First"])
-  Peers.quirks.hidden = [hidden]
-  with_drawn_wiki(drawn, () => {
-    run = preview_drawn(drawn)
-    named = kinds(run)
-    expect Set.of(named.all()).has_all(drawn.current.users())
-    expect named.unchecked.has(hidden) == named.all().has(hidden)
-    for title in named.changed { expect drawn.allows(title, :changed) }
-    for title in named.unchanged { expect drawn.allows(title, :unchanged) }
-  })
-}
-
-// The wiki takes Template:Gone for another spelling of the template, and lists every page as a
-// user.
-test "a change isn't missed on a page that only reaches the template by another name" (seed: u64) {
-  set_time_limit(120s)
-  var drawn = drawing.draw(seed)
-  callee = sim.one_of(["Template:Gone", "Template:U", "Template:V"])
-  drawn.add_page("Odd", model.Page { pieces: [:call(callee, [])] })
-  Peers.quirks.odd_users[model.template] = drawn.current.pages.keys()
-
-  var real = copy drawn
-  real.add_page("Template:Gone", model.redirect_to(model.template))
-  with_drawn_wiki(drawn, () => {
-    for title in kinds(preview_drawn(drawn)).unchanged {
-      // README.md owns up to a page that reaches it by its own name as well.
-      if not drawn.current.show(title).calls.is_empty() { continue }
-      expect real.current.truth(title) == real.proposed.truth(title)
-    }
   })
 }
 
