@@ -1,12 +1,8 @@
 // These tests run the real main against a fake wiki, on a simulated network and clock. So do those
 // in runs/, which has a file for each subject.
-import random
-import server/scenarios {
-  CommandResult, FakeResponse, Peers, checkpoint, peer_address, run_command, set_peer,
-}
-import ./choices { one_of }
+import server/scenarios { CommandResult, Peers, peer_address, run_command, set_peer }
 import ./drafts
-import ./fake_wiki { Arrival, FakeWiki, Lapse, Trouble, forbidding, refusal }
+import ./fake_wiki { FakeWiki, forbidding }
 import ./runs/reading {
   Kinds, body_of, breaking, expect_only_unchecked, expect_refusal, items, kinds, sections, trusting,
 }
@@ -23,7 +19,7 @@ pub fn preview(arguments: Str, wording: [u8]) -> CommandResult {
   run_command("--wiki {peer_address("wiki")}/w/api.php {arguments} -", input: wording)
 }
 
-const people: [(Str, Str)] = [
+pub const people: [(Str, Str)] = [
   ("Template:Person", `{{{1}}}{{#if:{{{born|}}}|, born {{{born}}}}}`),
   ("Template:Bio", "#REDIRECT [[Template:Person]]"),
   ("Template:Author", `The author {{Bio|{{{name}}}|born={{{year|}}}}}`),
@@ -35,27 +31,12 @@ const people: [(Str, Str)] = [
   ("Moss", `{{Stub}}`),
 ]
 
-const people_totals = "Pages found: 7 (3 changed, 4 unchanged, 0 unchecked)"
-
-test "pages are found directly, through redirects and through other pages" {
-  with_wiki(people, () => {
-    run = preview(each("person", "Template:Bio"), `{{{1}}}` + "\r\n")
-    expect run.exit_code == 0 and run.stdout.contains(people_totals)
-  })
-}
+pub const people_totals = "Pages found: 7 (3 changed, 4 unchanged, 0 unchecked)"
 
 test "a proposal that's a redirect replaces the redirect that's named" {
   with_wiki(people, () => {
     run = preview("Bio", "#REDIRECT [[Template:Stub]]")
     expect run.stdout.contains("Pages found: 2 (2 changed, 0 unchanged, 0 unchecked)")
-  })
-}
-
-test "pages are fetched in batches, and a template only once" {
-  for n in 0..120 { Peers.save("Page {n}", "\{\{T\}\} \{\{Helper {n % 2}\}\}") }
-  with_wiki([("Template:T", "a")], () => {
-    expect preview("T", "b").stdout.contains("Pages found: 120 (120 changed,")
-    expect Peers.record.batches.map(batch => batch.size) == [1, 50, 2, 50, 20]
   })
 }
 
@@ -131,7 +112,7 @@ test "a fetched page may have what a proposal can't" {
   })
 }
 
-const people_report = """
+pub const people_report = """
   Pages found: 7 (3 changed, 4 unchanged, 0 unchecked)
 
   Difference 1: “, born \{\{\{born\}\}\}” is removed (3 pages)
@@ -329,133 +310,6 @@ test "a missing name only counts against a page that the template's own list nam
   })
 }
 
-test "a page that's deleted at any point in a run isn't taken to have been missing" {
-  Peers.quirks.is_restless = true
-  calls = each(1..20)
-  Peers.quirks.doomed = ("Template:Empty", calls)
-  with_wiki(
-    [("Template:T", "a"), ("Template:Empty", ""), ("Page", `{{#if:{{Empty}}|{{T}}}}`)],
-    () => {
-      run = preview("--all T", "b")
-      was_fetched = not run.stdout.contains(
-        "Template:Empty, which couldn't be fetched: it was moved, deleted or restored"
-      )
-      expect kinds(run).unchanged == if was_fetched { ["Page"] } else { List<Text>() }
-      expect was_fetched or calls < Peers.record.calls
-    },
-  )
-}
-
-test "a page that's undeleted during a run isn't taken to have been there" {
-  Peers.quirks.arrival = Arrival { title: "Template:Late", text: "x", calls: 1, log: "delete" }
-  with_wiki([("Template:T", "a"), ("Page", `{{#ifeq:{{Late}}|x||{{T}}}}`)], () => {
-    expect kinds(preview("--all T", "b")).unchecked == ["Page"]
-  })
-}
-
-test "a page that turns up with old revisions is never used, whenever and however it comes" {
-  calls = each(1..10)
-  Peers.quirks.arrival = Arrival {
-    title: "Template:Late",
-    text: "x",
-    calls,
-    log: each("delete", "import"),
-  }
-
-  // These put it in the first part of its batch's reply, or in the second.
-  others = List.filled_by(each(0, 25), n => "\{\{Other {n}\}\}").join("")
-  with_wiki([("Template:T", "a"), ("Page", others + `{{#ifeq:{{Late}}|x||{{T}}}}`)], () => {
-    run = preview("--all T", "b")
-    named = kinds(run)
-    expect named.all() == ["Page"] and named.unchanged.is_empty()
-    expect named.changed == ["Page"]
-      or (calls < Peers.record.calls and run.stdout.contains("during the run"))
-  })
-}
-
-test "a usage list that breaks off is admitted, and its pages so far are checked" {
-  for n in 0..5 { Peers.save("Page {n}", `{{T}}`) }
-  with_wiki([("Template:T", "a")], () => {
-    Peers.quirks.trouble = forbidding("offset=3")
-    run = preview("T", "b")
-    expect run.exit_code == 1
-    expect body_of(run)
-      .starts_with("Pages found: 3 (3 changed, 0 unchanged, 0 unchecked)\nThere may be more pages")
-  })
-}
-
-test "a usage list that the wiki leaves out is admitted, and the other lists are still followed" {
-  (forgotten, totals) = each(
-    ("Template:Person", "0 (0 changed, 0 unchanged"),
-    ("Template:Bio", "5 (2 changed, 3 unchanged"),
-    ("Template:Author", "6 (2 changed, 4 unchanged"),
-    ("Ann", "6 (2 changed, 4 unchanged"),
-    ("Cy", "7 (3 changed, 4 unchanged"),
-  )
-  with_wiki(people, () => {
-    Peers.quirks.forgotten = forgotten
-    run = preview("Person", `{{{1}}}`)
-    expect run.exit_code == 1
-    expect body_of(run).lines()[..2] == [
-      "Pages found: {totals}, 0 unchecked)",
-      "There may be more pages, since a usage list couldn't be read: the wiki left {forgotten} out of its reply",
-    ]
-  })
-}
-
-// Previews a change to A, on a wiki that gives this reply for the template's usage list.
-fn with_list_reply(warnings: Str, users: Str, check: fn(CommandResult)) {
-  page = `{"ns": 10, "title": "Template:T"` + users + `}`
-  body = `{"warnings": ` + warnings + `, "query": {"pages": [` + page + `]}}`
-  Peers.quirks.trouble = Trouble {
-    text: "titles=Template%3AT&tilimit",
-    replies: [FakeResponse { body }],
-  }
-
-  with_wiki([("Template:T", "a"), ("A", `{{T}}`)], () => check(preview("T", "b")))
-}
-
-test "a usage list that the wiki doesn't recognize is admitted" {
-  warnings = `{"query": {"warnings": "Unrecognized value for parameter \"prop\": transcludedin"}}`
-  with_list_reply(warnings, "", run => {
-    expect run.stdout.contains("\nThere may be more pages, since a usage list couldn't be read")
-    expect run.exit_code == 1
-  })
-}
-
-test "any other warning does no harm" {
-  warnings = `{"main": {"warnings": "Subscribe to the mediawiki-api-announce mailing list."}}`
-  with_list_reply(warnings, `, "transcludedin": [{"ns": 0, "title": "A"}]`, run => {
-    expect run.exit_code == 0 and kinds(run).changed == ["A"]
-    expect not run.stdout.contains("There may be more pages")
-  })
-}
-
-const notices: List<(Text, Text)> = [
-  ("main", "Unrecognized parameters: tilimit, rdlimit."),
-  ("query", `Unrecognized value for parameter "prop": other.`),
-  ("query", "Lists of redirects and transcludedin are slow today."),
-  ("redirects", `Unrecognized value for parameter "rdprop": redirects.`),
-]
-
-test "whichever reply lacks whichever list, the report is whole or says that it isn't" (seed: u64) {
-  set_time_limit(120s)
-  var rng = random.new(seed)
-  lists: List<Text> = ["transcludedin", "redirects"]
-  lapse = Lapse { kinds: lists.filter(_ => rng.chance(0.5)), call: rng.below(8) }
-  Peers.quirks.lapse = lapse
-  Peers.quirks.notices = notices.filter(_ => rng.chance(0.5))
-  with_wiki(people, () => {
-    run = preview("Person", `{{{1}}}`)
-    if lapse.kinds.is_empty() or Peers.record.usage_calls <= lapse.call {
-      expect run.exit_code == 0 and body_of(run) == people_report
-    } else {
-      expect run.exit_code == 1
-      expect run.stdout.contains("\nThere may be more pages, since a usage list couldn't be read")
-    }
-  })
-}
-
 test "long lists and texts are cut short unless --all is given, and no text can steer the terminal" {
   for n in 10..22 { Peers.save("Page {n}", `{{T}}`) }
   with_wiki([("Template:T", "a")], () => {
@@ -466,146 +320,6 @@ test "long lists and texts are cut short unless --all is given, and no text can 
 
     full = preview("--all T", wording).stdout
     expect full.contains("  Page 21\n") and not full.contains("…")
-  })
-}
-
-test "a wiki that keeps failing is left alone, and every page is still counted" {
-  for n in 0..400 { Peers.save("Page {n}", `{{T}}`) }
-  with_wiki([("Template:T", "a")], () => {
-    Peers.quirks.trouble = forbidding("titles=Page")
-    since = checkpoint()
-    run = preview("T", "b")
-    expect run.exit_code == 1 and run.stdout.contains("400 (0 changed, 0 unchanged, 400 unchecked)")
-    expect run.stdout.contains("couldn't be fetched: the wiki stopped answering (150 pages)")
-    expect run.stdout.contains("There may be more pages")
-    expect since.outgoing_calls("POST").count(call => call.contains("titles=Page")) == 5
-  })
-}
-
-test "hidden pages aren't taken for a wiki that has stopped answering" {
-  titles = List.filled_by(300, n => "P{n.zero_pad(3)}")
-  for title in titles { Peers.save(title, `{{T}}`) }
-  Peers.quirks.hidden = copy titles[..250]
-  with_wiki([("Template:T", "a")], () => {
-    run = preview("T", "b")
-    expect run.exit_code == 1
-    expect run.stdout.contains("Pages found: 300 (50 changed, 0 unchanged, 250 unchecked)")
-    expect not run.stdout.contains("usage list") and not run.stdout.contains("stopped answering")
-  })
-}
-
-// Answers any call about 300 pages with these fields for each.
-fn same_for_all(fields: Str) -> FakeResponse {
-  pages = List.filled_by(300, n => `{"ns": 0, "title": "P` + "{n}\", {fields}\}")
-  FakeResponse { body: `{"query": {"pages": [` + pages.join(",") + `]}}` }
-}
-
-fn hidden_revision(year: Int) -> Text {
-  `"revisions": [{"timestamp": "` + "{year}" + `-01-01T00:00:00Z", "slots": {"main": {}}}]`
-}
-
-test "the run gives up on a wiki just if its calls fail, however useless its answers are" {
-  set_time_limit(120s)
-  (reply, is_failure) = each(
-    (FakeResponse { body: `{"query": {"pages": []}}` }, false),
-    (FakeResponse { body: `{"query": {"pages": []}, "continue": {"round": "again"}}` }, false),
-    (same_for_all(`"invalid": true`), false),
-    (same_for_all(hidden_revision(2020)), false),
-    (same_for_all(hidden_revision(2999)), false),
-    (FakeResponse { status: 403 }, true),
-    (FakeResponse { status: 0 }, true),
-    (FakeResponse { body: "<html>" }, true),
-    (FakeResponse { body: `{"batchcomplete": true}` }, true),
-    (FakeResponse { body: `{"query": {"pages": 1}}` }, true),
-    (refusal("readapidenied"), true),
-    (refusal("ratelimited"), true),
-  )
-
-  // The reply goes to the six calls for the pages' texts, or to the six for their usage lists.
-  Peers.quirks.trouble = Trouble {
-    text: each("main&titles=P", "redirects&titles=P"),
-    afterwards: reply,
-  }
-
-  for n in 0..300 { Peers.save("P{n}", `{{T}}`) }
-  with_wiki([("Template:T", "a")], () => {
-    run = preview("T", "b")
-    expect run.stdout.contains("Pages found: 300 (")
-    expect run.stdout.contains("the wiki stopped answering") == is_failure
-  })
-}
-
-const pair: [(Str, Str)] = [("Template:T", "a"), ("A", `{{T}}`), ("B", `{{T}}`)]
-
-test "a call that's refused as ratelimited is tried again, up to four times in all" {
-  (refusals, calls, wanted) = each(
-    (1, 2, Kinds { changed: ["A", "B"], unchanged: [], unchecked: [] }),
-    (99, 4, Kinds { changed: [], unchanged: [], unchecked: ["A", "B"] }),
-  )
-  Peers.quirks.trouble = Trouble {
-    text: "rvslots=main&titles=A%7CB",
-    replies: List.filled(refusals, refusal("ratelimited")),
-  }
-
-  with_wiki(pair, () => {
-    run = preview("T", "b")
-    expect kinds(run) == wanted and Peers.record.troubled.size == calls
-    expect run.stdout.contains("the wiki refused with ratelimited: No.") == (run.exit_code == 1)
-  })
-}
-
-type Busy = ratelimited | too_many_requests | unavailable
-
-test "any call waits for a busy wiki in the same way, however the wiki says that it's busy" (
-  seed: u64,
-) {
-  set_time_limit(120s)
-  var rng = random.new(seed)
-  asked_wait = if rng.chance(0.3) { 5s } else { 0s }
-  replies = List.filled_by(1 + rng.below(4), _ => {
-    var reply = match one_of(edit rng, Busy.all) {
-      :ratelimited => refusal("ratelimited")
-      :too_many_requests => FakeResponse { status: 429 }
-      :unavailable => FakeResponse { status: 503 }
-    }
-
-    if asked_wait > 0s {
-      reply.headers.push(("retry-after", "{asked_wait.seconds()}"))
-    }
-
-    reply
-  })
-
-  // Each of these picks out one call. The edit makes the run read A's history, and then the logs.
-  text = each(
-    "meta=siteinfo",
-    "titles=Template%3AT&tilimit",
-    "main&titles=A%7CB",
-    "rvstart",
-    "letype=move",
-  )
-  Peers.quirks.trouble = Trouble { text, replies }
-  with_wiki(pair, () => {
-    Peers.save("A", "edited", Moment.from_seconds(4_000_000_000))
-    run = preview("T", "b")
-    expect (run.exit_code == 0) == (replies.size < 4)
-    expect run.exit_code != 0 or kinds(run).changed == ["A", "B"]
-
-    times = Peers.record.troubled
-    expect times.size == min(replies.size + 1, 4)
-    for index in 1..times.size {
-      longest = 1s * (1 << (index - 1))
-      expect max(longest / 2, asked_wait)
-        <= times[index] - times[index - 1]
-        <= max(longest, asked_wait) + 100ms
-    }
-  })
-}
-
-test "no other refusal is tried again" {
-  Peers.quirks.trouble = Trouble { text: "main&titles=A%7CB", replies: [refusal("readapidenied")] }
-  with_wiki(pair, () => {
-    expect kinds(preview("T", "b")).unchecked == ["A", "B"] and Peers.record.troubled.size == 1
   })
 }
 
@@ -988,19 +702,6 @@ test "values that a module can read in another order are the reason, even if it 
   })
 }
 
-test "a listed page that doesn't exist or isn't wikitext is unchecked" {
-  Peers.quirks.odd_users["Template:T"] = ["B", "Module:M"]
-  with_wiki([("Template:T", "a"), ("A", `{{T}}`), ("Module:M", `return {}`)], () => {
-    run = preview("T", "b")
-    expect run.exit_code == 1
-    expect body_of(run).starts_with("Pages found: 3 (1 changed, 0 unchanged, 2 unchecked)\n")
-    expect sections(run, "Unchecked") == Map.of_pairs([
-      ("Unchecked: it didn't exist at that moment", ["B"]),
-      ("Unchecked: it isn't wikitext", ["Module:M"]),
-    ])
-  })
-}
-
 test "there's no report for a template that isn't wikitext, or whose text is hidden" {
   Peers.quirks.hidden = ["Template:T"]
   with_wiki([("Template:T", "a"), ("Module:M", `return {}`)], () => {
@@ -1025,31 +726,5 @@ test "a tab is shown as an arrow" {
     expect run.exit_code == 0
     expect sections(run, "Difference") == Map.of_pairs([("Difference 1: “⇥b” is added", ["A"])])
     expect run.stdout.ends_with("\n    + a⇥b\n")
-  })
-}
-
-test "whatever fails, no page gets a wrong verdict, and an incomplete report says so" {
-  set_time_limit(120s)
-  with_wiki(people, () => {
-    whole = preview("--all Person", `{{{1}}}`)
-    set_peer("wiki", :flaky(each(0, 60)))
-    run = simulate(() => preview("--all Person", `{{{1}}}`))
-    if run.exit_code == 0 {
-      expect body_of(run) == body_of(whole)
-    } else if run.exit_code == 1 {
-      expect run.stdout.contains("\nUnchecked: ")
-        or run.stdout.contains("\nThere may be more pages")
-      named = kinds(run)
-      expect named.unchanged.all(page => kinds(whole).unchanged.has(page))
-      expect named.changed.all(page => kinds(whole).changed.has(page))
-
-      // It may find more than a whole run, since it follows the list of any page that it can't
-      // fetch.
-      expect Set.of(named.all()).has_all(Set.of(kinds(whole).all()))
-        or run.stdout.contains("\nThere may be more pages")
-    } else {
-      // It couldn't start, or the simulation ended it with SIGKILL or SIGTERM.
-      expect run.exit_code is 2 | 137 | 143 and run.stdout == ""
-    }
   })
 }
