@@ -2,10 +2,8 @@
 // in runs/, which has a file for each subject.
 import server/scenarios { CommandResult, Peers, peer_address, run_command, set_peer }
 import ./drafts
-import ./fake_wiki { FakeWiki, forbidding }
-import ./runs/reading {
-  Kinds, body_of, breaking, expect_only_unchecked, expect_refusal, items, kinds, sections, trusting,
-}
+import ./fake_wiki { FakeWiki }
+import ./runs/reading { Kinds, body_of, breaking, expect_refusal, items, kinds, sections }
 
 with scenarios
 with Peers = FakeWiki {}
@@ -194,122 +192,6 @@ test "a page is listed under ten loops of a kind at most, and said to have more"
   })
 }
 
-test "a page that can't be compared is unchecked, with the reason" {
-  with_wiki(
-    [
-      ("Template:T", "1"),
-      ("Lua", `{{#if:{{T}}|{{#invoke:M|f}}}}`),
-      ("Date", `{{#time:{{T}}}}`),
-      ("Needy", `{{T}}{{Secret}}`),
-      ("Plain", `{{T}}`),
-    ],
-    () => {
-      Peers.quirks.trouble = forbidding("Template%3ASecret")
-      run = preview("T", "2")
-      expect run.exit_code == 1
-      expect run.stdout.contains("Pages found: 4 (1 changed, 0 unchanged, 3 unchecked)")
-      expect run.stdout.contains(
-        "no difference was seen, but Module:M could hide one (1 page)\n  Lua\n"
-      )
-      expect run.stdout.contains("Unchecked: it needs Template:Secret, which couldn't be fetched: ")
-      expect run.stdout.contains("  For example, on Date:\n" + `    - {{#time:1}}`)
-    },
-  )
-}
-
-test "a blank inside a tag that may not fill it leaves the page unchecked" {
-  with_wiki([("Template:T", "<imagemap>File:A.png</imagemap>"), ("A", `{{T}}`)], () => {
-    run = preview("T", `<imagemap>{{{1|File:A.png}}}</imagemap>`)
-    expect run.exit_code == 1 and items(run, "Unchecked: it differs if <imagemap> ") == ["A"]
-    expect kinds(preview("T", "<imagemap>File:B.png</imagemap>"))
-      == Kinds { changed: ["A"], unchanged: [], unchecked: [] }
-  })
-}
-
-test "such a tag doesn't hide that a page is unchanged, if the proposal leaves it alone" {
-  tag = `<imagemap>{{{1|File:A.png}}}</imagemap>`
-  with_wiki([("Template:T", `{{{a}}}` + tag), ("A", `{{T|a=x}}`)], () => {
-    expect kinds(preview("--all T", `{{{b|{{{a}}}}}}` + tag))
-      == Kinds { changed: [], unchanged: ["A"], unchecked: [] }
-  })
-}
-
-// Returns the pages that are unchecked for a reason that names this tag.
-fn unchecked_for(run: CommandResult, tag: Str) -> List<Text> {
-  sections(run, "Unchecked")
-    .entry_list()
-    .flat_map(section => if section.key.contains("<{tag}>") { section.value } else { [] })
-}
-
-test "a page that may use the template in a tag's attributes is unchecked, unless it's changed" {
-  gallery = `<gallery caption="{{T|Paris}}">A.jpg</gallery>`
-  Peers.save("C", `{{#if:{{T|x}}|y}}` + gallery)
-  Peers.save("D", `{{T|Rome}}` + gallery)
-  with_wiki(
-    [
-      ("Template:T", `{{{1}}}`),
-      ("A", gallery),
-      ("B", `<mapframe text="{{T|Paris}}" />`),
-      ("E", `{{#if:{{T|x}}|y}}<gallery caption="Views">A.jpg</gallery><ref name="{{T|x}}">z</ref>`),
-    ],
-    () => {
-      run = preview("--all T", `{{{name}}}`)
-      expect kinds(run) == Kinds { changed: ["D"], unchanged: ["E"], unchecked: ["A", "C", "B"] }
-      expect unchecked_for(run, "gallery") == ["A", "C"] and unchecked_for(run, "mapframe") == ["B"]
-      expect run.exit_code == 1 and items(run, "Breaks") == ["D"]
-    },
-  )
-}
-
-test "a listed page that never reaches the template is unchecked if it has an unfamiliar tag" {
-  pages = `<pages index="B.djvu" from=1 to=2 />`
-  Peers.quirks.odd_users["Template:T"] = ["P", "Q"]
-  Peers.save("R", `{{#if:{{T}}|y}}` + pages)
-  with_wiki(
-    [
-      ("Template:T", "Old"),
-      ("Template:W", `<poem><includeonly>{{T}}</includeonly></poem>`),
-      ("P", pages),
-      ("Q", `{{W}}`),
-      ("S", `{{#if:|{{T}}}}`),
-    ],
-    () => {
-      run = preview("--all T", "New")
-      expect run.exit_code == 1 and kinds(run).unchanged == ["R", "S"]
-      expect unchecked_for(run, "pages") == ["P"]
-        and unchecked_for(run, "poem") == ["Q", "Template:W"]
-    },
-  )
-}
-
-test "a page that may call the template by a name that only the wiki knows is unchecked" {
-  Peers.quirks.odd_users["Template:İl"] = ["A"]
-  with_wiki(
-    [
-      ("Template:İl", "old"),
-      ("A", `{{il}}`),
-      ("B", `{{İl}}`),
-      ("C", `{{#if:|{{İl}}}}`),
-      ("D", `{{#if:{{İl}}|x}}{{Gone}}`),
-    ],
-    () => {
-      run = preview("--all İl", "new")
-      expect kinds(run) == Kinds { changed: ["B"], unchanged: ["C", "D"], unchecked: ["A"] }
-      expect run.exit_code == 1 and items(run, "Unchecked: it calls Template:Il, ") == ["A"]
-    },
-  )
-}
-
-test "a missing name only counts against a page that the template's own list names, or may" {
-  for name in ["U", "V", "W", "X"] { Peers.save("Template:{name}", `{{T}}`) }
-  with_wiki([("Template:T", "a"), ("Page", `{{#if:|{{U}}}}{{Gone}}`)], () => {
-    expect kinds(preview("--all T", "b")).unchanged == ["Page"]
-
-    Peers.quirks.trouble = forbidding("offset=3")
-    expect kinds(preview("--all T", "b")).unchecked == ["Page"]
-  })
-}
-
 test "long lists and texts are cut short unless --all is given, and no text can steer the terminal" {
   for n in 10..22 { Peers.save("Page {n}", `{{T}}`) }
   with_wiki([("Template:T", "a")], () => {
@@ -478,230 +360,6 @@ test "breakages come before loops, largest first, and are cut short" {
   })
 }
 
-const citing: [(Str, Str)] = [
-  ("Template:T", `{{{mayor|}}}`),
-  ("Template:Cite", `{{#invoke:Cite|web}}`),
-  ("A", `{{T|mayor=Li}}<ref>{{Cite|url=x}}</ref>`),
-  ("B", `{{T|mayor=Ito}}`),
-]
-
-const second_name = `{{{leader|{{{mayor|}}}}}}`
-
-// Checks that one page is unchecked, since `what` wasn't run, and that the others are unchanged.
-fn expect_hidden(run: CommandResult, page: Str, what: Str, others: Int) {
-  expect run.exit_code == 1
-  expect body_of(run).lines() == [
-    "Pages found: {others + 1} (0 changed, {others} unchanged, 1 unchecked)",
-    "",
-    "Unchecked: no difference was seen, but {what} could hide one (1 page)",
-    "  {page}",
-  ]
-}
-
-test "a page whose only module is trusted is unchanged, and the report says what was assumed" {
-  with_wiki(citing, () => {
-    run = preview("--trust Cite T", second_name)
-    expect run.exit_code == 0
-    expect body_of(run)
-      == "Trusted: Module:Cite\nPages found: 2 (0 changed, 2 unchanged, 0 unchecked)\n"
-
-    expect_hidden(preview("T", second_name), "A", "Module:Cite", others: 1)
-  })
-}
-
-test "a page that also reaches another module is unchecked until that's trusted too" {
-  Peers.save("C", `{{T|mayor=Roy}}{{Cite|url=y}}{{#invoke:Flag icon|main|Peru}}`)
-  with_wiki(citing, () => {
-    one = trusting(preview("--trust Cite T", second_name), "Module:Cite")
-    expect_hidden(one, "C", "Module:Flag icon", others: 2)
-
-    both = preview("--all --trust flag_icon --trust Module:Cite --trust cite T", second_name)
-    expect kinds(trusting(both, "Module:Cite, Module:Flag icon")).unchanged == ["A", "B", "C"]
-  })
-}
-
-test "trust makes no difference to the pages that change" {
-  with_wiki(citing, () => {
-    run = trusting(preview("--trust Cite T", `{{{leader}}}`), "Module:Cite")
-    expect run.exit_code == 0 and kinds(run).changed == ["A", "B"]
-    expect items(run, "Breaks: “leader” is left unfilled") == ["A", "B"]
-    expect items(run, "Values") == ["A: “Li”", "B: “Ito”"]
-    expect body_of(run) == body_of(preview("T", `{{{leader}}}`))
-  })
-}
-
-test "trust covers any spelling of a module, but not a subpage or a name that isn't worked out" {
-  (covered, other, what): (Text, Text, Text) = each(
-    (`{{#invoke: cite |web}}`, `{{#invoke:Cite/sandbox|web}}`, "Module:Cite/sandbox"),
-    (`{{#invoke:{{#if:1|Cite}}|web}}`, `{{#invoke:Cite{{#time:Y}}|web}}`, "#invoke"),
-  )
-  Peers.save("A", `{{T}}` + covered)
-  Peers.save("B", `{{T}}` + other)
-  with_wiki(citing[..2], () => {
-    run = trusting(preview("--trust Cite T", second_name), "Module:Cite")
-    expect_hidden(run, "B", what, others: 1)
-  })
-}
-
-test "there's no report if no page could have a trusted name" {
-  with_wiki(citing, () => {
-    expect_refusal(preview("--trust 'a|b' T", second_name), "no page could be named a|b")
-    expect_refusal(preview("--trust Cite --trust a%20b T", second_name), "named a%20b")
-  })
-}
-
-test "the trusted modules come just before the totals, however many they are" {
-  names = List.filled_by(12, n => "M{n + 10}")
-  options = names.reversed().map(name => "--trust {name}").join(" ")
-  with_wiki(people, () => {
-    expect preview("{options} Bio", `{{{1}}}`).stdout.lines()[2..4]
-      == ["Trusted: {names.map(name => "Module:{name}").join(", ")}", people_totals]
-  })
-}
-
-const box = `{{#invoke:Box|main}}`
-
-test "prose that changes between two Lua calls that also change makes a page changed" {
-  opening = `{{Box|{{T|mayor=Li}}}} Led by {{T|mayor=Li}} today.`
-  Peers.save("A", opening + ` {{Box|{{T|mayor=Li}}}}`)
-  with_wiki([("Template:T", `{{{mayor|}}}`), ("Template:Box", box), ("B", opening)], () => {
-    trustful = trusting(preview("--trust Box T", `{{{leader}}}`), "Module:Box")
-    for run in [preview("T", `{{{leader}}}`), trustful] {
-      expect run.exit_code == 0 and kinds(run).changed == ["A", "B"]
-      expect breaking(run) == Map.of_pairs([("Breaks: “leader” is left unfilled", ["A", "B"])])
-    }
-  })
-}
-
-test "words between calls that aren't worked out count, unless they may just have moved" {
-  dated = `{{#time:Y}} old {{#time:Y}}`
-  (current, proposed, is_changed): (Text, Text, Bool) = each(
-    (dated, `{{#time:y}} new {{#time:y}}`, true),
-    (dated, `{{#time:y}}  old  {{#time:y}}`, false),
-    (`{{#ifexist:A|x}} old {{#ifexist:A|z}}`, `{{#ifexist:A|x old}} {{#ifexist:A|z|w}}`, false),
-  )
-  with_wiki([("Template:T", current), ("A", `{{T}}`)], () => {
-    named = kinds(preview("T", proposed))
-    expect (if is_changed { named.changed } else { named.unchecked }) == ["A"]
-  })
-}
-
-test "a Lua call is shown as it's written, so adding one makes one group" {
-  with_wiki(
-    [
-      ("Template:T", `{{{name}}}.`),
-      ("A", `{{T|name=Ann|born=1950}}`),
-      ("B", `{{T|born=1960|name=Bo}}`),
-      ("C", `{{T|name=Cy}}`),
-    ],
-    () => {
-      added = `{{#invoke:Check|check}}[[Category:People]]`
-      run = preview("T", `{{{name}}}.` + added)
-      expect run.exit_code == 0 and kinds(run).changed == ["A", "B", "C"]
-      expect sections(run, "Difference").keys() == ["Difference 1: “{added}” is added"]
-      expect run.stdout.ends_with("  For example, on A:\n    - Ann.\n    + Ann.{added}\n")
-    },
-  )
-}
-
-test "a value that a module can read is shown apart from the page's text" {
-  with_wiki([("Template:T", "Paris"), ("Template:Box", box), ("A", `{{Box|title={{T}}}}`)], () => {
-    run = trusting(preview("--trust Box T", "Rome"), "Module:Box")
-    expect run.exit_code == 1 and kinds(run).unchecked == ["A"]
-    expect run.stdout.lines().last_items(3) == [
-      "  For example, on A:",
-      "    - {box}  ⟦it can read the value “title”: Paris⟧",
-      "    + {box}  ⟦it can read the value “title”: Rome⟧",
-    ]
-  })
-}
-
-test "a changed page is also listed under what only changes in the values that a call can read" {
-  with_wiki([("Template:T", `{{Box|a=x|b=y}}.`), ("Template:Box", box), ("A", `{{T}}`)], () => {
-    run = preview("T", `{{Box|a=w|c=z}}!`)
-    expect sections(run, "Difference").keys() == [
-      "Difference 1: “.” becomes “!”",
-      "Difference 2: “x” becomes “w”, in a value that a call can read",
-      "Difference 3: a call can no longer read the value “b”",
-      "Difference 4: a call can now read the value “c”",
-    ]
-    expect run.stdout.lines().last_items(2) == [
-      "    - {box}  ⟦it has no value “c” to read⟧",
-      "    + {box}  ⟦it can read the value “c”: z⟧",
-    ]
-  })
-}
-
-test "a page with many Lua calls and many values isn't too large" {
-  set_time_limit(120s)
-  row = `{{{name#}}} || {{MODULE|main|{{{nat#}}}}} || {{{club#}}}`
-  given = "|name#=Player number #|nat#=Peru|club#=Sporting club #"
-  rows = List.filled_by(300, n => row.replace("#", "{n + 1}").replace("MODULE", "#invoke:Flag"))
-  call = `{{T` + List.filled_by(300, n => given.replace("#", "{n + 1}")).join("") + `}}`
-  Peers.save("Template:T", rows.join("\n"))
-  Peers.save("A", call.repeat(2))
-  with_wiki([], () => {
-    run = preview("T", "Squad " + rows.join("\n"))
-    expect run.exit_code == 0 and kinds(run).changed == ["A"]
-  })
-}
-
-const two_tags = `<gallery caption="{{T}}"/><pages/>`
-
-test "a page with several reasons to be unchecked is only given the first" {
-  with_wiki(
-    [
-      ("Template:T", "a"),
-      ("Template:Box", box),
-      ("A", two_tags),
-      ("B", two_tags + `{{Gone}}`),
-      ("C", two_tags + `{{Gone}}{{Box}}`),
-    ],
-    () => {
-      run = preview("T", "b")
-      expect run.exit_code == 1
-      expect body_of(run).lines() == [
-        "Pages found: 3 (0 changed, 0 unchanged, 3 unchecked)",
-        "",
-        "Unchecked: no difference was seen, but the attributes of <gallery> could hide one (1 page)",
-        "  A",
-        "",
-        "Unchecked: it calls Template:Gone, which seems to have no page but may be the template (1 page)",
-        "  B",
-        "",
-        "Unchecked: no difference was seen, but Module:Box could hide one (1 page)",
-        "  C",
-      ]
-    },
-  )
-}
-
-test "a tag's contents come before another's attributes, as the reason" {
-  with_wiki([("Template:T", "<poem>a</poem>"), ("A", `{{T}}` + two_tags)], () => {
-    run = preview("T", `<poem>{{{1|a}}}</poem>`)
-    expect_only_unchecked(run, "it differs if <poem> takes its contents as they're written")
-  })
-}
-
-const at_a_call = "it differs at a call that isn't worked out here"
-
-test "a module's call that only one wording trims is only the reason once the module is trusted" {
-  with_wiki([("Template:T", `{{Box}}`), ("Template:Box", box), ("A", `.{{T}}.`)], () => {
-    wording = `{{#if:x|{{Box}}}}`
-    hidden = "no difference was seen, but Module:Box could hide one"
-    expect_only_unchecked(preview("T", wording), hidden)
-    expect_only_unchecked(trusting(preview("--trust Box T", wording), "Module:Box"), at_a_call)
-  })
-}
-
-test "values that a module can read in another order are the reason, even if it isn't trusted" {
-  with_wiki([("Template:T", `{{Box|a=1|b=2}}`), ("Template:Box", box), ("A", `{{T}}`)], () => {
-    wording = `{{Box|b=2|a=1}}`
-    expect_only_unchecked(preview("T", wording), at_a_call)
-    expect_only_unchecked(trusting(preview("--trust Box T", wording), "Module:Box"), at_a_call)
-  })
-}
-
 test "there's no report for a template that isn't wikitext, or whose text is hidden" {
   Peers.quirks.hidden = ["Template:T"]
   with_wiki([("Template:T", "a"), ("Module:M", `return {}`)], () => {
@@ -710,13 +368,6 @@ test "there's no report for a template that isn't wikitext, or whose text is hid
       preview("T", "b"),
       "template-preview: can't fetch Template:T: its text is hidden\n",
     )
-  })
-}
-
-test "a proposal that nests too deeply is named as the cause" {
-  with_wiki([("Template:T", "a"), ("A", `{{T}}`)], () => {
-    run = preview("T", `{{#if:x|`.repeat(101) + "a" + `}}`.repeat(101))
-    expect_only_unchecked(run, "with the proposal, its calls nest too deeply")
   })
 }
 
