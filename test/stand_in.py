@@ -83,6 +83,10 @@ server = http.server.ThreadingHTTPServer(("127.0.0.1", int(os.environ["PORT"])),
 threading.Thread(target=server.serve_forever, daemon=True).start()
 
 
+def filled(piece):
+    return piece * ((MAX_PAGE_BYTES - 100) // len(piece))
+
+
 def preview(label, articles, exit_code=0, helpers={}, wording="{{{1}}}\n", options=[]):
     pages.clear()
     pages.update({"Template:Person": "{{{1}}}{{#if:{{{born|}}}|, born {{{born}}}}}", **helpers, **articles})

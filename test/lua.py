@@ -1,18 +1,9 @@
 #!/usr/bin/env python3
-# Runs the built program on the largest pages of Lua calls, of tags, and of values that touch letters.
-from stand_in import MAX_PAGE_BYTES, preview
+# Runs the built program on the largest pages of Lua calls.
+from stand_in import MAX_PAGE_BYTES, filled, preview
 
 BOX = {"Template:Box": "{{#invoke:Box|main}}"}
 CALL = "{{Person|A|born=1}}"
-
-
-def filled(piece):
-    return piece * ((MAX_PAGE_BYTES - 100) // len(piece))
-
-
-for tag in ['<gallery caption="{{a}}"/>', "<pages/>"]:
-    report = preview(f"many of {tag}", {"Tags": filled(tag)}, exit_code=1)
-    assert tag[:6] in report and "1 unchecked)" in report, report
 
 # Each of 20,000 calls can read all 60,000 values.
 rows = "\n".join("{{{a%d}}} {{#invoke:Flag|main|{{{b%d}}}}} {{{c%d}}}" % (n, n, n) for n in range(20_000))
@@ -42,13 +33,15 @@ report = preview(
 )
 assert report.endswith("⟦it can read the value “1”: A⟧\n"), report
 
-pixels = {"Template:Person": "{{{1}}}px"}
-rows = "".join("{{Person|%d}} " % n for n in range(120_000))
-assert len(rows) <= MAX_PAGE_BYTES
-report = preview("values that touch letters", {"Sizes": rows}, helpers=pixels, wording="x{{{1}}}px")
-assert "“x” is added" in report and "Difference 2" not in report, report[:2000]
-
-twice = "{{{1}}}{{{1}}}"
-report = preview("a doubled value", {"Doubled": "{{Person|" * 22 + "a" + "}}" * 22 + " {{Person|b|.}}"},
-                 helpers={"Template:Person": twice}, wording=twice + "{{{2|}}}")
-assert "(1 changed," in report, report[:2000]
+calls = "".join("{{#invoke:M%d|f}}" % n for n in range(100_000))
+assert len(calls) <= MAX_PAGE_BYTES
+report = preview(
+    "many modules",
+    {"Many": "{{Person}}" + calls, "Doubled": "{{Person}}" + "{{Twice|" * 18 + "{{#invoke:M0}}" + "}}" * 18},
+    exit_code=1,
+    helpers={"Template:Twice": "{{#if:x|{{{1}}}{{{1}}}}}"},
+    wording="{{{name|{{{1}}}}}}{{#if:{{{born|}}}|, born {{{born}}}}}",
+    options=[word for n in range(10_000) for word in ["--trust", f"m{n}"]],
+)
+assert "(0 changed, 1 unchanged, 1 unchecked)" in report and report.count("Module:") == 10_001, report[-2000:]
+assert report.endswith("but Module:M10000 could hide one (1 page)\n  Many\n"), report[-2000:]
