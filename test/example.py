@@ -1,25 +1,20 @@
 #!/usr/bin/env python3
-# Runs the built program on README.md's example.
-from stand_in import preview
+# Runs README.md's example as it's shown there, but with the program that's built and a port that's free.
+import os
+import pathlib
+import re
+import subprocess
+import textwrap
 
-report = preview("the example", {
-    "Template:Author": "The author {{Person|{{{name}}}|born={{{year|}}}}}",
-    "Ann": "{{Person|Ann|born=1950}}, paints.",
-    "Bo": "{{Author|name=Bo Li|year=May 1961}} writes.",
-    "Cy": "{{Person|Cy}} sings.",
-})
-assert report == """\
-Template:Person, as of 2027-01-09T12:00:00.000Z
-Pages found: 4 (2 changed, 2 unchanged, 0 unchecked)
+from example_wiki import PAGES
 
-Difference 1: “, born {{{born}}}” is removed (2 pages)
-  Ann
-  Bo
-  For example, on Ann:
-    - Ann, born 1950, paints.
-    + Ann, paints.
+top = pathlib.Path(__file__).resolve().parent.parent
+section = (top / "README.md").read_text().split("\n## An example\n")[1].split("\n## ")[0]
+pages, commands, report = map(textwrap.dedent, re.findall(r"^    .*\n(?:\n?    .*\n)*", section, re.M))
+assert dict(line.split(None, 1) for line in pages.splitlines()) == PAGES, pages
 
-Values of “born” that would now be ignored (2 pages)
-  Ann: “1950”
-  Bo: “May 1961”
-""", report
+build, command = commands.split("\n", 1)
+assert build == "stet release -o out/template-preview", build
+command = command.replace("out/template-preview", '"$PROGRAM"').replace("8765", os.environ["PORT"])
+run = subprocess.run(command, shell=True, cwd=top, capture_output=True, text=True, timeout=120)
+assert (run.returncode, run.stdout, run.stderr) == (0, report, ""), run

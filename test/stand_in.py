@@ -1,4 +1,5 @@
 # A small stand-in for MediaWiki on a real socket, and a way to run the built program, $PROGRAM, against it.
+import functools
 import http.server
 import json
 import os
@@ -79,8 +80,12 @@ class Wiki(http.server.BaseHTTPRequestHandler):
         pass
 
 
-server = http.server.ThreadingHTTPServer(("127.0.0.1", int(os.environ["PORT"])), Wiki)
-threading.Thread(target=server.serve_forever, daemon=True).start()
+# Starts the wiki, unless it's running. It stops when this process does.
+@functools.cache
+def serve(port):
+    server = http.server.ThreadingHTTPServer(("127.0.0.1", port), Wiki)
+    threading.Thread(target=server.serve_forever, daemon=True).start()
+    return f"http://127.0.0.1:{server.server_port}/w/api.php"
 
 
 def filled(piece):
@@ -94,8 +99,8 @@ def preview(label, articles, exit_code=0, helpers={}, wording="{{{1}}}\n", optio
     with open("person.txt", "w") as proposal:
         proposal.write(wording)
 
+    address = serve(int(os.environ["PORT"]))
     started = time.time()
-    address = f"http://127.0.0.1:{server.server_port}/w/api.php"
     run = subprocess.run([os.environ["PROGRAM"], *options, "--wiki", address, "Person", "person.txt"],
                          capture_output=True, text=True, timeout=120)
     print(f"{label}: {time.time() - started:.1f} s")
