@@ -2,7 +2,7 @@
 // whether it's read or not, and calls none of the program's code.
 //
 // It expands a page in two ways. `Wiki.show` leaves some calls unworked, between ‹ and ›, as
-// README.md says that the program does. `Wiki.truth` works them all out, as a wiki would.
+// NOTES.md says that the program does. `Wiki.truth` works them all out, as a wiki would.
 import ./sums { Sum }
 
 // The page that's replaced.

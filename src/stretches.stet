@@ -1,5 +1,5 @@
 // Compares the words between unworked calls that differ. Such a call could stand for anything, so
-// this can't be told for sure, and README.md gives the rule.
+// this can't be told for sure, and NOTES.md gives the rule.
 part of unknowns
 
 // A text that's cut at the calls which the other text has more or fewer times. `calls` is all that
