@@ -84,7 +84,8 @@ fn find(pairs: Pairs, take splitter: Splitter) -> List<Difference>? {
   if pairs.page is some(pair) { add_in_page(edit found, try split(pair, edit splitter)) }
 
   if not pairs.values.is_empty() {
-    in_page = Set.of(found.keys().flat_map(changes => changes))
+    var in_page = Set<Change>()
+    for changes, _ in found { in_page.extend(changes) }
     for pair in pairs.values {
       add_in_value(edit found, try split(pair, edit splitter), in_page)
     }
